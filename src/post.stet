@@ -1,0 +1,27 @@
+// A post, as it's stored.
+import json { Json }
+import server/store
+
+// Posts are numbered from 1, in the order that they were saved. The whole team sees all of them, so
+// there's nothing to guess, and a small number costs a reader few bytes.
+pub type PostId = Int where it >= 1
+
+pub type Priority = urgent | routine
+pub Priority is Json
+
+// A text that's kept as a JSON string, with its quotes and escapes. Its size is then just what it
+// costs to send, so a bundle can be planned without encoding all that's unread.
+pub type Quoted { pub readonly json: Text }
+pub Quoted is store.Row, Equal
+
+pub fn Quoted.new(text: Str) -> Quoted { Quoted { json: json.quote(text) } }
+
+pub data Post {
+  author_id: Text,
+  author_name: Quoted,  // The post keeps this after its author has left the team.
+  posted_at: Moment,
+  priority: Priority,
+  headline: Quoted,
+  summary: Quoted,
+  body: Quoted,
+}

@@ -1,0 +1,67 @@
+import tasks
+import server/scenarios { anonymous, day, move_clock, stored_rows, wait }
+import ./scenes { draft, with_server, worker }
+
+test "only a member can post" with scenarios {
+  with_server(() => {
+    expect anonymous().post("/posts", draft("Hello")).status() == 401
+    expect worker("ann").post("/posts", draft("Hello")).body == `{"id":1}`
+  })
+}
+
+test "a post needs a priority and three texts, which are measured in characters" with scenarios {
+  with_server(() => {
+    ann = worker("ann")
+    longest = draft("क".repeat(200), summary: "क".repeat(1_000), body: "क".repeat(20_000))
+    expect ann.post("/posts", longest).status() == 201
+    for refused in [
+      draft(""),
+      draft(" \u{a0}"),
+      draft("a".repeat(201)),
+      draft("Hello", "whenever"),
+      draft("Hello", summary: ""),
+      draft("Hello", summary: "a".repeat(1_001)),
+      draft("Hello", body: ""),
+      draft("Hello", body: "a".repeat(20_001)),
+    ] {
+      expect ann.post("/posts", refused).status() == 400
+    }
+  })
+}
+
+test "whatever fails, an accepted post is kept and a retry doesn't save it twice" with scenarios {
+  with_server(() => {
+    ann = worker("ann")
+    senders = List.filled_by(3, i => ann.with_header("idempotency-key", "key-{i}"))
+    replies = simulate(() => tasks.map_index(3, i => senders[i].post("/posts", draft("Hello"))))
+    for i, sender in senders {
+      retry = sender.post("/posts", draft("Hello"))
+      expect retry.status() == 201
+      if replies[i].end is :status(201) { expect retry.body == replies[i].body }
+    }
+
+    expect stored_rows("posts").size == 3
+  })
+}
+
+test "a post that's retried three weeks later isn't saved twice" with scenarios {
+  with_server(() => {
+    ann = worker("ann").with_header("idempotency-key", "key")
+    expect ann.post("/posts", draft("Hello")).int_at("id") == 1
+    wait(day * 21)
+    expect ann.post("/posts", draft("Hello")).int_at("id") == 1
+  })
+}
+
+test "a member can make 1,000 posts in 24 hours" with scenarios {
+  set_time_limit(120s)
+  with_server(() => {
+    ann = worker("ann")
+    for _ in 0..1_000 { expect ann.post("/posts", draft("Hello")).status() == 201 }
+    move_clock(23h)
+    expect ann.post("/posts", draft("Hello")).status() == 429
+    expect worker("bo").post("/posts", draft("Hello")).status() == 201
+    move_clock(1h)
+    expect ann.post("/posts", draft("Hello")).status() == 201
+  })
+}

@@ -1,0 +1,46 @@
+// The stored data, and the rules that it follows. Rows are kept in memory, and each change is
+// synced to a log on disk before its response is sent.
+import server/saved_state { Tx }
+import server/store
+import ./post { Post, PostId }
+
+pub data PostIndexes { by_author: store.Index<(Text, Moment)> }
+
+pub PostIndexes is store.Indexes<PostId, Frozen<Post>> {
+  fn add_keys(edit self, _id: PostId, post: Frozen<Post>) {
+    @by_author.add((post.author_id, post.posted_at))
+  }
+}
+
+pub type State {
+  // The rows are frozen so that looking through them doesn't copy their text.
+  pub posts: store.Table<PostId, Frozen<Post>, store.InMemory, PostIndexes> = store.Table(),
+}
+
+pub State is store.Tables
+
+pub const database = saved_state.Database<State>.new()
+
+pub fn State.count_posts_since(self, author_id: Str, since: Moment) -> Int {
+  @posts.all_by(it => it.by_author).under(author_id).after((author_id, since)).count()
+}
+
+pub State is saved_state.Stored {
+  keeps_members = true
+
+  // This runs after every change, whichever route made it. If a rule is broken, nothing is saved.
+  fn rules(before: State, after: State, edit tx: Tx) {
+    State { posts } = after  // A new table won't compile until it's listed here.
+
+    tx.guard_rule(
+      "a post is never changed or removed",
+      posts.all_old_rows(before.posts, _ => false),
+    )
+
+    no_gaps = posts.all_changes(before.posts, (id, _, _) => id <= posts.size())
+    tx.guard_rule("posts are numbered without gaps", no_gaps)
+
+    true_author = posts.all_new_values(before.posts, post => post.author_id, id => id == tx.user_id)
+    tx.guard_rule("a post's author is the member who sent it", true_author)
+  }
+}

@@ -1,0 +1,39 @@
+// These tests break each rule in `State.rules` on purpose. The routes never do, so nothing else
+// would notice if a rule were weakened or removed.
+import ./post { Quoted }
+
+// Returns whether the rules let `user_id` make this edit to a board that has one post, by Ann.
+fn is_allowed(user_id: Str, make_edit: fn(edit State)) -> Bool {
+  var before = State {}
+  before.posts.put(1, post_by("ann"))
+  var after = copy before, tx = saved_state.fake_tx(user_id, Moment.epoch())
+  make_edit(edit after)
+  saved_state.run_rules(before, after, edit tx)
+  tx.broken_rule is none
+}
+
+fn post_by(author: Str, headline: Str = "Hello") -> Frozen<Post> {
+  Frozen.of(Post {
+    author_id: author,
+    author_name: Quoted(author),
+    posted_at: Moment.epoch(),
+    priority: :routine,
+    headline: Quoted(headline),
+    summary: Quoted("In short."),
+    body: Quoted("At length."),
+  })
+}
+
+test "a post is never changed or removed" {
+  expect not is_allowed("ann", state => state.posts.remove(1))
+  expect not is_allowed("ann", state => state.posts.put(1, post_by("ann", "Changed")))
+}
+
+test "posts are numbered without gaps" {
+  expect is_allowed("ann", state => state.posts.put(2, post_by("ann")))
+  expect not is_allowed("ann", state => state.posts.put(3, post_by("ann")))
+}
+
+test "a post's author is the member who sent it" {
+  expect not is_allowed("bo", state => state.posts.put(2, post_by("ann")))
+}
