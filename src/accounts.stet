@@ -1,28 +1,103 @@
-// Signing up, and logging in and out.
-import server/http { Anyone, NoLimit, Request, Response, SignedIn }
+// The team. Nobody joins by themselves: the admin or a coordinator adds each member.
+import json { Json }
+import server/account { Password }
+import server/http { Anyone, Created, NoLimit, Reply, Request, Response, SignedIn, Staff }
 import server/members
 import server/verbs { Verbs }
 import ./state { database }
 
+// server/members lets staff manage only those of a lower rank, and give no rank above their own.
+pub table Role | rank: Int {
+  worker       | 0
+  coordinator  | 1
+  admin        | 2
+}
+
+pub Role is Json
+
+// Logging in again would use up some of a day's signal, so a session outlasts a long trip.
+pub const member_options = members.Options { lifetime: 24h * 365, idle_timeout: 24h * 90 }
+
 pub fn add_routes(edit router: http.Router<Text>) {
   router.write("POST /logout", log_out)
+  router.read("GET /members", list)
+  router.write("DELETE /members/:id", remove)
 
   // These hash a password, so they get a longer time limit.
   router.with(members.slow, group => {
-    group.write("POST /join", join)
     group.write("POST /login", log_in)
+    group.write("POST /members", add)
+    group.write("PUT /members/:id/password", reset_password)
+    group.write("PUT /me/password", change_password)
   })
-}
-
-fn join(_: Anyone<NoLimit>, request: Request) -> Response {
-  members.sign_up_by_name(request, database)
 }
 
 // server/members limits the rate of this itself.
 fn log_in(_: Anyone<NoLimit>, request: Request) -> Response {
-  members.log_in_by_name(request, database)
+  login = members.login_in(request, "name")
+  members.log_in(request, login, database, (_, member) => http.json_of(200, view_of(member)))
 }
 
 fn log_out(caller: SignedIn<Text>, request: Request) -> Response {
   members.log_out(request, caller, database)
+}
+
+data MemberView is Json { id: Text, name: Text, role: Role }
+
+fn view_of(member: members.Member) -> MemberView {
+  role = Role.all.first_where(each => each.rank == member.role) else panic("every rank is a Role's")
+  MemberView { id: member.id, name: member.name, role }
+}
+
+data Team is Json { members: List<MemberView> }
+
+fn list(_: Staff<Text>) -> Team {
+  Team { members: database.members().list().items.map(view_of) }
+}
+
+data NewMember is Json { name: Text, password: Text, role: Role }
+
+fn add(caller: Staff<Text>, request: Request, new: NewMember) -> Response {
+  hash = members.hash_password(new.password, database)
+  database.write(request, caller, (_, tx) => {
+    member = members.add_account(edit tx, new.name, hash, database)
+    members.set_role(edit tx, member.id, new.role.rank, members.as_staff(caller), database)
+    Created(MemberView { id: member.id, name: member.name, role: new.role }).respond()
+  })
+}
+
+// Their posts stay on the board, since others may have replied to them.
+fn remove(caller: Staff<Text>, request: Request, id: Str) -> Response {
+  database.write(request, caller, (_, tx) => {
+    members.remove_account(edit tx, id, members.as_staff(caller), database)
+    http.empty(204)
+  })
+}
+
+data PasswordReset is Json { password: Text }
+
+fn reset_password(
+  caller: Staff<Text>,
+  request: Request,
+  id: Str,
+  reset: PasswordReset,
+) -> Response {
+  hash = members.hash_password(reset.password, database)
+  database.write(request, caller, (_, tx) => {
+    members.set_password(edit tx, id, hash, members.as_staff(caller), database)
+    http.empty(204)
+  })
+}
+
+data PasswordChange is Json { old_password: Password, password: Password }
+
+fn change_password(caller: SignedIn<Text>, request: Request, change: PasswordChange) -> Response {
+  members.new_password(
+    request,
+    caller,
+    change.old_password,
+    change.password,
+    database,
+    (_, member) => { http.json_of(200, view_of(member)) },
+  )
 }

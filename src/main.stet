@@ -9,12 +9,15 @@ import server/config
 import server/http
 import server/members
 import server/saved_state
-import ./accounts
+import ./accounts { Role }
 import ./posts
 import ./state { database }
 
-// A worker whose signal dropped during a post may not be able to retry it for weeks.
-const store_options = saved_state.Options { idempotency_key_ttl: 24h * 30 }
+const store_options = saved_state.Options {
+  members: accounts.member_options,
+  // A worker whose signal dropped during a post may not be able to retry it for weeks.
+  idempotency_key_ttl: 24h * 30,
+}
 
 fn add_routes(edit router: http.Router<Text>) {
   accounts.add_routes(edit router)
@@ -33,12 +36,14 @@ pub fn main() {
 
   http_config = http.Config {
     max_body: 65_536,
+    staff_role: Role.coordinator.rank,
     logged_params: ["id"],  // The log shows each write's :id, so it mustn't be a secret.
   }
 
   // Check the settings first, since opening the data may upgrade it, and that can't be undone.
   http_config.validate(host)
   with saved_state.Store = database.open(store_options) {
+    members.add_admin_from_env("ADMIN_NAME", "ADMIN_PASSWORD", database, Role.admin.rank)
     cores.each(config.core_count(port), _ => {
       http.serve(
         host,

@@ -1,12 +1,28 @@
 // Helpers for the tests that run the real server on a simulated network, disk and clock.
 import json
-import server/scenarios { TestClient, anonymous, as_user }
+import server/scenarios { Reply, TestClient, anonymous, as_user }
 import ./main
 
-pub fn with_server(scene: fn()) { scenarios.run(main.main, scene) }
+pub fn with_server(scene: fn()) {
+  scenarios.run(main.main, settings: ["ADMIN_NAME=sita", "ADMIN_PASSWORD=sita password"], scene)
+}
 
+pub fn log_in_as(name: Str) -> TestClient {
+  login = json.object().put("name", name).put("password", "{name} password").finish()
+  as_user(name).with_login(anonymous().post("/login", login))
+}
+
+pub fn admin() -> TestClient { log_in_as("sita") }
+
+pub fn add_member(staff: TestClient, name: Str, role: Str) -> Reply {
+  member = json.object().put("name", name).put("password", "{name} password").put("role", role)
+  staff.post("/members", member.finish())
+}
+
+// Adds a worker to the team, and logs them in.
 pub fn worker(name: Str) -> TestClient {
-  as_user(name).with_login(anonymous().post("/join", "name={name}&password={name}+password", :form))
+  expect add_member(admin(), name, "worker").status() == 201
+  log_in_as(name)
 }
 
 // The body of a request to make a post.

@@ -1,0 +1,34 @@
+// These tests find each route by themselves, including any that's added later.
+import json
+import server/access_test { Customer }
+import server/request_search
+import server/scenarios
+import ./scenes { add_member, admin, draft, log_in_as, with_server, worker }
+
+fn set_up_team(name: Str) -> Customer {
+  change = json.object().put("old_password", "{name} password").put("password", "{name} password")
+  expect worker(name).put("/me/password", change.finish()).status() == 200
+
+  (boss, member) = (admin(), log_in_as(name))
+  _ = member.post("/posts", draft("From {name}"))
+
+  gone_id = add_member(boss, "{name}-gone", "worker").text_at("id")
+  gone = log_in_as("{name}-gone")
+  _ = boss.delete("/members/{gone_id}")
+  Customer {
+    people: [member],
+    staff: [boss],
+    staff_only: ["/members/*"],
+    refused: [(gone, "/* except /login /healthz")],
+  }
+}
+
+test "only the team can use the board, and only staff can manage the team" with scenarios {
+  set_time_limit(5m)
+  access_test.run(with_server, set_up_team, [:shared("/*")])
+}
+
+test "no sequence of requests breaks a rule or gets a 500" (seed: request_search.Seed)
+    with scenarios {
+  request_search.run(with_server, seed, set_up_team)
+}
