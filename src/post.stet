@@ -9,6 +9,11 @@ pub type PostId = Int where it >= 1
 pub type Priority = urgent | routine
 pub Priority is Json
 
+// How much of a post someone has, or is sent. Each depth includes those before it.
+pub type Depth = nothing | headline | summary | body
+
+pub fn Depth.includes(self, part: Depth) -> Bool { Int(self) >= Int(part) }
+
 // A text that's kept as a JSON string, with its quotes and escapes. Its size is then just what it
 // costs to send, so a bundle can be planned without encoding all that's unread.
 pub type Quoted { pub readonly json: Text }
@@ -20,6 +25,7 @@ pub data Post {
   author_id: Text,
   author_name: Quoted,  // The post keeps this after its author has left the team.
   posted_at: Moment,
+  parent: PostId?,
   priority: Priority,
   headline: Quoted,
   summary: Quoted,

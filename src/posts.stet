@@ -4,16 +4,22 @@ import json { Json }
 import unicode
 import server/http { Created, Reply, Request, Response, SignedIn }
 import server/verbs { Verbs }
+import ./entry { Entry }
 import ./post { Post, PostId, Priority, Quoted }
-import ./state { database }
+import ./state { database, State }
 
 pub fn add_routes(edit router: http.Router<Text>) {
+  router.read("GET /posts/:id", show)
+
   // This has room for the longest post, even if each character is sent as a 12-byte escape.
   router.with(http.Options { max_body: 256 << 10 }, group => group.write("POST /posts", create))
 }
 
 // No person writes this many. It stops a runaway client from filling the server.
 const max_daily_posts = 1_000
+
+// Packing a reply walks up its thread, so this bounds the work for each post.
+const max_ancestors = 500
 
 // The limits count characters, so that Nepali gets as much room as English.
 fn is_text_within(text: Str, max_chars: Int) -> Bool {
@@ -27,7 +33,14 @@ type Summary = Text
 
 type Body = Text where is_text_within(it, 20_000), "must have 1 to 20,000 characters, not all blank"
 
-data NewPost is Json { priority: Priority, headline: Headline, summary: Summary, body: Body }
+data NewPost is Json {
+  parent: PostId?,
+  priority: Priority,
+  headline: Headline,
+  summary: Summary,
+  body: Body,
+}
+
 data Posted is Json { id: PostId }
 
 fn create(caller: SignedIn<Text>, request: Request, new: NewPost) -> Response {
@@ -36,12 +49,15 @@ fn create(caller: SignedIn<Text>, request: Request, new: NewPost) -> Response {
       fail error.new(429, "You can make {max_daily_posts} posts in 24 hours.", code: "too_many")
     }
 
+    if new.parent is some(parent) { check_can_reply(state, parent) }
+
     author = tx.members.get(tx.user_id) else panic("the store refuses a removed member's writes")
     id = state.posts.size() + 1
     post = Post {
       author_id: tx.user_id,
       author_name: Quoted(author.name),
       posted_at: tx.now,
+      parent: new.parent,
       priority: new.priority,
       headline: Quoted(new.headline),
       summary: Quoted(new.summary),
@@ -51,4 +67,27 @@ fn create(caller: SignedIn<Text>, request: Request, new: NewPost) -> Response {
     state.posts.insert(id, Frozen.of(post))
     Created(Posted { id }).respond()
   })
+}
+
+fn check_can_reply(state: State, parent_id: PostId) {
+  parent = state.posts.get(parent_id)
+    else fail error.new(422, "There's no post {parent_id} to reply to.", code: "no_parent")
+  if state.ancestors(parent).size >= max_ancestors {
+    fail error.new(422, "Replies can nest {max_ancestors} deep.", code: "too_deep")
+  }
+}
+
+// Sends one whole post, after the headlines above it in its thread.
+fn show(_: SignedIn<Text>, request: Request, id: PostId) -> Response {
+  body: Text = database.read(request, state => {
+    post = error.found(state.posts.get(id))
+    var thread: List<Text> = [Entry(id, post, :nothing).to_json(:body)]
+    for (ancestor_id, ancestor) in state.ancestors(post) {
+      thread.push(Entry(ancestor_id, ancestor, :nothing).to_json(:headline))
+    }
+
+    `{"posts":[` + thread.reversed().join(",") + "]}"
+  })
+
+  http.json(200, body)
 }

@@ -65,3 +65,43 @@ test "a member can make 1,000 posts in 24 hours" with scenarios {
     expect ann.post("/posts", draft("Hello")).status() == 201
   })
 }
+
+test "a reply is fetched with the headlines above it" with scenarios {
+  with_server(() => {
+    (ann, bo) = (worker("ann"), worker("bo"))
+    _ = ann.post("/posts", draft("Road survey"))
+    _ = ann.post("/posts", draft("Lunch"))
+    _ = ann.post("/posts", draft("Which road?", parent: 1))
+    _ = ann.post("/posts", draft("The upper one", parent: 3))
+
+    thread = bo.get("/posts/4")
+    expect thread.int_at("posts.size") == 3
+    expect thread.text_at("posts.0.headline") == "Road survey"
+    expect thread.text_at("posts.1.headline") == "Which road?"
+    expect thread.text_at("posts.2.from") == "ann"
+      and thread.text_at("posts.2.body") == "At length."
+    expect thread.body.count("At length.") == 1
+    expect bo.get("/posts/5").status() == 404
+  })
+}
+
+test "a reply needs a parent that's already on the board" with scenarios {
+  with_server(() => {
+    refusal = worker("ann").post("/posts", draft("To myself", parent: 1))
+    expect refusal.status() == 422 and refusal.text_at("error") == "no_parent"
+  })
+}
+
+test "replies nest 500 deep" with scenarios {
+  set_time_limit(120s)
+  with_server(() => {
+    ann = worker("ann")
+    _ = ann.post("/posts", draft("Hello"))
+    for parent in 1..=500 {
+      expect ann.post("/posts", draft("Yes", parent: parent)).status() == 201
+    }
+
+    expect ann.post("/posts", draft("Yes", parent: 501)).text_at("error") == "too_deep"
+    expect ann.post("/posts", draft("No", parent: 500)).status() == 201
+  })
+}

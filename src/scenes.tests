@@ -25,17 +25,15 @@ pub fn worker(name: Str) -> TestClient {
   log_in_as(name)
 }
 
+data Draft is json.Json { parent: Int?, priority: Text, headline: Text, summary: Text, body: Text }
+
 // The body of a request to make a post.
 pub fn draft(
   headline: Str,
   priority: Str = "routine",
   summary: Str = "In short.",
   body: Str = "At length.",
+  parent: Int? = none,
 ) -> Text {
-  json.object()
-    .put("priority", priority)
-    .put("headline", headline)
-    .put("summary", summary)
-    .put("body", body)
-    .finish()
+  json.encode(Draft { parent, priority, headline, summary, body })
 }

@@ -25,6 +25,18 @@ pub fn State.count_posts_since(self, author_id: Str, since: Moment) -> Int {
   @posts.all_by(it => it.by_author).under(author_id).after((author_id, since)).count()
 }
 
+// Returns a post's parent, that post's parent, and so on up to the start of its thread.
+pub fn State.ancestors(self, post: Post) -> List<(PostId, Frozen<Post>)> {
+  var found = List<(PostId, Frozen<Post>)>(), next = post.parent
+  while next is some(id) {
+    ancestor = @posts.get(id) else panic("the rules keep every parent on the board")
+    next = ancestor.parent
+    found.push((id, ancestor))
+  }
+
+  found
+}
+
 pub State is saved_state.Stored {
   keeps_members = true
 
@@ -39,6 +51,12 @@ pub State is saved_state.Stored {
 
     no_gaps = posts.all_changes(before.posts, (id, _, _) => id <= posts.size())
     tx.guard_rule("posts are numbered without gaps", no_gaps)
+
+    parent_is_earlier = posts.all_changes(before.posts, (id, _, post) => {
+      if post?.parent is some(parent) { parent < id } else { true }
+    })
+
+    tx.guard_rule("a reply comes after its parent", parent_is_earlier)
 
     true_author = posts.all_new_values(before.posts, post => post.author_id, id => id == tx.user_id)
     tx.guard_rule("a post's author is the member who sent it", true_author)

@@ -1,6 +1,7 @@
 // These tests break each rule in `State.rules` on purpose. The routes never do, so nothing else
 // would notice if a rule were weakened or removed.
 import ./post { Quoted }
+import ./samples { sample_post }
 
 // Returns whether the rules let `user_id` make this edit to a board that has one post, by Ann.
 fn is_allowed(user_id: Str, make_edit: fn(edit State)) -> Bool {
@@ -13,15 +14,7 @@ fn is_allowed(user_id: Str, make_edit: fn(edit State)) -> Bool {
 }
 
 fn post_by(author: Str, headline: Str = "Hello") -> Frozen<Post> {
-  Frozen.of(Post {
-    author_id: author,
-    author_name: Quoted(author),
-    posted_at: Moment.epoch(),
-    priority: :routine,
-    headline: Quoted(headline),
-    summary: Quoted("In short."),
-    body: Quoted("At length."),
-  })
+  Frozen.of(Post { ..sample_post(), author_id: author, headline: Quoted(headline) })
 }
 
 test "a post is never changed or removed" {
@@ -36,4 +29,10 @@ test "posts are numbered without gaps" {
 
 test "a post's author is the member who sent it" {
   expect not is_allowed("bo", state => state.posts.put(2, post_by("ann")))
+}
+
+test "a reply comes after its parent" {
+  parent = each(1, 2, 3)
+  reply = Frozen.of(Post { ..sample_post(), parent })
+  expect is_allowed("ann", state => state.posts.put(2, reply)) == (parent == 1)
 }

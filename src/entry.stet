@@ -1,0 +1,40 @@
+// How a post is written for a reader. An entry has the post's id and only the parts that they lack.
+import ./post { Depth, Post, PostId }
+
+pub type Entry {
+  pub readonly post: Frozen<Post>,
+  pub readonly held: Depth,  // how much of the post the reader already has
+  id_field: Text,
+  headline_fields: Text,  // These are left empty if the reader has the headline.
+}
+
+const summary_label = `,"summary":`
+const body_label = `,"body":`
+
+pub fn Entry.new(id: PostId, post: Frozen<Post>, held: Depth) -> Entry {
+  headline_fields = if held is :nothing { headline_fields_of(post) } else { "" }
+  Entry { post, held, id_field: "\"id\":{id}", headline_fields }
+}
+
+// A headline travels with the facts that are needed to make sense of it.
+fn headline_fields_of(post: Post) -> Text {
+  var fields = ""
+  if post.parent is some(parent) { fields.add(",\"parent\":{parent}") }
+  fields.add(",\"priority\":\"{post.priority.name}\",\"from\":{post.author_name.json}")
+  fields.add(",\"at\":{post.posted_at.seconds()},\"headline\":{post.headline.json}")
+  fields
+}
+
+// Returns the JSON object that takes the reader from what they have to `depth`.
+pub fn Entry.to_json(self, depth: Depth) -> Text {
+  require not @held.includes(depth)
+
+  var text = "\{{@id_field}"
+  if @held is :nothing { text.add(@headline_fields) }
+  if depth.includes(:summary) and not @held.includes(:summary) {
+    text.add(summary_label + @post.summary.json)
+  }
+
+  if depth is :body { text.add(body_label + @post.body.json) }
+  text + "}"
+}

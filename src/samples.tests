@@ -1,0 +1,15 @@
+import ./post { Post, Quoted }
+
+// A routine post by Ann, for tests to vary.
+pub fn sample_post() -> Post {
+  Post {
+    author_id: "ann",
+    author_name: Quoted("Ann"),
+    posted_at: Moment.from_seconds(1_800_000_000),
+    parent: none,
+    priority: :routine,
+    headline: Quoted("Hello"),
+    summary: Quoted("In short."),
+    body: Quoted("At length."),
+  }
+}
