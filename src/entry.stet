@@ -1,4 +1,5 @@
 // How a post is written for a reader. An entry has the post's id and only the parts that they lack.
+import ./packing { Candidate, Sizes }
 import ./post { Depth, Post, PostId }
 
 pub type Entry {
@@ -37,4 +38,16 @@ pub fn Entry.to_json(self, depth: Depth) -> Text {
 
   if depth is :body { text.add(body_label + @post.body.json) }
   text + "}"
+}
+
+// Measures what `to_json` would write, along with the comma that comes before it in a list.
+pub fn Entry.to_candidate(self) -> Candidate {
+  sizes = Sizes {
+    frame: `,{}`.size + @id_field.size,
+    headline: @headline_fields.size,
+    summary: summary_label.size + @post.summary.json.size,
+    body: body_label.size + @post.body.json.size,
+  }
+
+  Candidate { parent: @post.parent.map(id => id - 1), priority: @post.priority, held: @held, sizes }
 }

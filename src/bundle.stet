@@ -1,0 +1,96 @@
+// Writes a bundle: the posts that were chosen, what's still waiting, and the id that confirms it.
+import codec
+import sha256
+import ./entry { Entry }
+import ./packing { Candidate }
+import ./post { Depth, Post, PostId, Priority }
+
+// A post in a bundle, and how much of it the reader has once that bundle has arrived.
+pub data Delivery { post: PostId, depth: Depth }
+
+pub data Bundle { id: Text, deliveries: List<Delivery>, json: Text }
+
+// Even a bundle with no posts would take `needed` bytes.
+pub data TooSmall { needed: Int }
+
+const opening = `{"posts":[`
+const id_size = 8
+
+// `posts` is the whole board, from post 1 on, and `held` is how much of each the reader has.
+pub fn pack(posts: [Frozen<Post>], held: [Depth], max_bytes: Size) -> Bundle {
+  require held.size == posts.size
+
+  entries = List.filled_by(posts.size, at => Entry(at + 1, posts[at], held[at]))
+  candidates = entries.map(entry => entry.to_candidate())
+
+  // Sending something only lowers the numbers that are waiting, so they're at their widest now.
+  waiting_size = waiting_after(candidates, held).to_json().size
+  needed = opening.size + closing(" ".repeat(waiting_size), " ".repeat(id_size)).size
+  if max_bytes < needed { fail TooSmall { needed } }
+
+  // Each entry pays for a comma, and the first doesn't need one.
+  depths = packing.choose(candidates, max_bytes - needed + 1)
+
+  var json: Text = opening, deliveries = List<Delivery>()
+  for at, entry in entries {
+    if entry.held.includes(depths[at]) { continue }
+    if not deliveries.is_empty() { json.push(',') }
+    json.add(entry.to_json(depths[at]))
+    deliveries.push(Delivery { post: at + 1, depth: depths[at] })
+  }
+
+  // The numbers keep their width, so that whether a post fits doesn't depend on what's left out.
+  waiting = waiting_after(candidates, depths).to_json()
+  id = id_of(deliveries)
+  json.add(closing(waiting + " ".repeat(waiting_size - waiting.size), id))
+  Bundle { id, deliveries, json }
+}
+
+// The id comes last, so a reader whose signal drops partway through has nothing to confirm.
+fn closing(waiting: Str, id: Str) -> Text { "],\"waiting\":{waiting},\"id\":\"{id}\"}" }
+
+// The id depends only on the contents, so a bundle that's offered again keeps it.
+fn id_of(deliveries: [Delivery]) -> Text {
+  var hash = sha256.Sha256.new()
+  for delivery in deliveries { hash.add("{delivery.post} {delivery.depth.name},") }
+  codec.base64_url(hash.digest()).first_bytes(id_size)
+}
+
+// `bytes` is what all that's waiting would add to a bundle.
+data Waiting { urgent: Parts, routine: Parts, bytes: Int }
+data Parts { headlines: Int, summaries: Int, bodies: Int }
+
+// Counts what the reader will still lack once they have each post to these depths.
+fn waiting_after(posts: [Candidate], depths: [Depth]) -> Waiting {
+  var bytes = 0
+  for at, post in posts { bytes += post.sizes.between(depths[at], :body) }
+  Waiting {
+    urgent: missing_parts(posts, depths, :urgent),
+    routine: missing_parts(posts, depths, :routine),
+    bytes,
+  }
+}
+
+fn missing_parts(posts: [Candidate], depths: [Depth], priority: Priority) -> Parts {
+  Parts {
+    headlines: count_missing(posts, depths, priority, :headline),
+    summaries: count_missing(posts, depths, priority, :summary),
+    bodies: count_missing(posts, depths, priority, :body),
+  }
+}
+
+fn count_missing(posts: [Candidate], depths: [Depth], priority: Priority, part: Depth) -> Int {
+  var count = 0
+  for at, post in posts {
+    if post.priority == priority and not depths[at].includes(part) { count += 1 }
+  }
+
+  count
+}
+
+fn Waiting.to_json(self) -> Text {
+  "\{\"urgent\":{@urgent.to_json()},\"routine\":{@routine.to_json()},\"bytes\":{@bytes}}"
+}
+
+// These go in every bundle, so they're sent without their names.
+fn Parts.to_json(self) -> Text { "[{@headlines},{@summaries},{@bodies}]" }

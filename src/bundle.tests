@@ -1,0 +1,45 @@
+import json
+import ./post { Quoted }
+import ./samples { sample_post }
+
+fn survey_and_warning() -> List<Frozen<Post>> {
+  warning = Post { ..sample_post(), parent: 1, priority: :urgent, headline: Quoted("पहिरो") }
+  [Frozen.of(sample_post()), Frozen.of(warning)]
+}
+
+test "a bundle has its posts, what's waiting and its id" {
+  bundle = pack(survey_and_warning(), [:nothing, :nothing], 262)
+  expect bundle.json
+    == `{"posts":[`
+      + `{"id":1,"priority":"routine","from":"Ann","at":1800000000,"headline":"Hello"},`
+      + `{"id":2,"parent":1,"priority":"urgent","from":"Ann","at":1800000000,"headline":"पहिरो"}`
+      + `],"waiting":{"urgent":[0,1,1],"routine":[0,1,1],"bytes":102},"id":"`
+      + bundle.id
+      + `"}`
+  expect bundle.deliveries
+    == [Delivery { post: 1, depth: :headline }, Delivery { post: 2, depth: :headline }]
+}
+
+test "a bundle can use its very last byte" {
+  (posts, held) = (survey_and_warning(), [Depth.nothing, :nothing])
+  whole = pack(posts, held, 1_000)
+  expect pack(posts, held, whole.json.size) == whole
+
+  short = pack(posts, held, whole.json.size - 1)
+  expect short.deliveries.map(each => each.depth) == [:summary, :body]
+  expect short.id != whole.id
+}
+
+test "an allowance that can't say what's waiting is refused" {
+  expect pack([], [], 84) fails TooSmall { needed: 85 }
+  expect pack([], [], 85).json.size == 85
+}
+
+test "a bundle stays within its size as the waiting numbers lose digits" {
+  posts = List.filled(11, Frozen.of(sample_post()))
+  for max_bytes in 100..1_500 {
+    text = pack(posts, List.filled(11, Depth.nothing), max_bytes).json
+    expect text.size <= max_bytes
+    _ = json.parse(text)
+  }
+}
