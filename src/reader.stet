@@ -1,0 +1,58 @@
+// What one member has received, and the bundles that they've been offered.
+import server/store
+import ./bundle { Delivery }
+import ./post { Depth, Post, PostId }
+
+// A confirmation may come late or twice, so this many of each kind of bundle are remembered.
+const remembered_bundles = 20
+
+data Offer { id: Text, deliveries: List<Delivery> }
+
+pub type Reader {
+  received: List<Depth>,      // by post, starting at post 1
+  unconfirmed: List<Offer>,   // oldest first
+  confirmed_ids: List<Text>,  // oldest first
+}
+
+pub Reader is store.Row, Equal
+
+pub data UnknownBundle {}
+
+pub fn Reader.new() -> Reader { Reader { received: [], unconfirmed: [], confirmed_ids: [] } }
+
+// How much of a post was in the bundles that they've confirmed.
+fn Reader.depth_of(self, post: PostId) -> Depth { @received.get(post - 1) else :nothing }
+
+// How much of a post this reader has, given their member id. An author has all of their own.
+pub fn Reader.depth_held(self, member_id: Str, id: PostId, post: Post) -> Depth {
+  if post.author_id == member_id { :body } else { @depth_of(id) }
+}
+
+// Remembers what was in a bundle, in case it's confirmed.
+pub fn Reader.offer(edit self, id: Str, deliveries: [Delivery]) {
+  @unconfirmed.retain(offer => offer.id != id)
+  @unconfirmed.push(Offer { id, deliveries })
+  if @unconfirmed.size > remembered_bundles { _ = @unconfirmed.remove(0) }
+}
+
+// Marks what was in a bundle as received. Confirming it again changes nothing.
+pub fn Reader.confirm(edit self, id: Str) {
+  at = @unconfirmed.find_where(offer => offer.id == id) else {
+    if @confirmed_ids.has(id) { return }
+    fail UnknownBundle {}
+  }
+
+  offer = @unconfirmed.remove(at)
+  for delivery in offer.deliveries { @receive(delivery) }
+
+  @confirmed_ids.retain(each => each != id)
+  @confirmed_ids.push(id)
+  if @confirmed_ids.size > remembered_bundles { _ = @confirmed_ids.remove(0) }
+}
+
+fn Reader.receive(edit self, delivery: Delivery) {
+  // Bundles can be confirmed in any order, so a later one may have brought more of this post.
+  if @depth_of(delivery.post).includes(delivery.depth) { return }
+  @received.grow_to(delivery.post, :nothing)
+  @received[delivery.post - 1] = delivery.depth
+}

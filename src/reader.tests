@@ -1,0 +1,41 @@
+test "only a confirmed bundle counts as received" {
+  var reader = Reader()
+  reader.offer("lost", [Delivery { post: 1, depth: :body }])
+  reader.offer("arrived", [Delivery { post: 2, depth: :summary }])
+  expect reader.depth_of(2) == :nothing
+
+  reader.confirm("arrived")
+  expect [1, 2, 3].map(post => reader.depth_of(post)) == [:nothing, :summary, :nothing]
+  expect reader.confirm("made up") fails UnknownBundle {}
+}
+
+test "a late confirmation adds what's new and takes nothing back" {
+  var reader = Reader()
+  reader.offer("early", [
+    Delivery { post: 1, depth: :headline },
+    Delivery { post: 3, depth: :headline },
+  ])
+  reader.offer("late", [Delivery { post: 3, depth: :body }])
+  for id in ["late", "early", "late"] { reader.confirm(id) }
+  expect reader.depth_of(1) == :headline and reader.depth_of(3) == :body
+}
+
+test "the 20 bundles that were offered last can be confirmed" {
+  var reader = Reader()
+  for number in 1..=20 { reader.offer("{number}", []) }
+  for _ in 0..50 { reader.offer("1", []) }
+  reader.offer("21", [])
+  expect reader.confirm("2") fails UnknownBundle {}
+  for id in ["1", "3", "21"] { reader.confirm(id) }
+}
+
+test "the 20 bundles that were confirmed last can be confirmed again" {
+  var reader = Reader()
+  for number in 1..=21 {
+    reader.offer("{number}", [])
+    reader.confirm("{number}")
+  }
+
+  reader.confirm("2")
+  expect reader.confirm("1") fails UnknownBundle {}
+}
