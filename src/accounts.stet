@@ -4,7 +4,7 @@ import server/account { Password }
 import server/http { Anyone, Created, NoLimit, Reply, Request, Response, SignedIn, Staff }
 import server/members
 import server/verbs { Verbs }
-import ./state { database }
+import ./state { database, State }
 
 // server/members lets staff manage only those of a lower rank, and give no rank above their own.
 pub table Role | rank: Int {
@@ -30,6 +30,8 @@ pub fn add_routes(edit router: http.Router<Text>) {
     group.write("PUT /members/:id/password", reset_password)
     group.write("PUT /me/password", change_password)
   })
+
+  members.on_removed(edit router, database, State.remove_member)
 }
 
 // server/members limits the rate of this itself.

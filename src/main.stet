@@ -10,6 +10,7 @@ import server/http
 import server/members
 import server/saved_state
 import ./accounts { Role }
+import ./bundles
 import ./posts
 import ./state { database }
 
@@ -22,6 +23,7 @@ const store_options = saved_state.Options {
 fn add_routes(edit router: http.Router<Text>) {
   accounts.add_routes(edit router)
   posts.add_routes(edit router)
+  bundles.add_routes(edit router)
   router.health("/healthz", () => true)
 }
 

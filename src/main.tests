@@ -3,7 +3,7 @@ import json
 import server/access_test { Customer }
 import server/request_search
 import server/scenarios
-import ./scenes { add_member, admin, draft, log_in_as, with_server, worker }
+import ./scenes { add_member, admin, ask, confirm_bundle, draft, log_in_as, with_server, worker }
 
 fn set_up_team(name: Str) -> Customer {
   change = json.object().put("old_password", "{name} password").put("password", "{name} password")
@@ -11,6 +11,8 @@ fn set_up_team(name: Str) -> Customer {
 
   (boss, member) = (admin(), log_in_as(name))
   _ = member.post("/posts", draft("From {name}"))
+  _ = boss.post("/posts", draft("To {name}", "urgent", parent: 1))
+  _ = confirm_bundle(member, ask(member, 300).text_at("id"))
 
   gone_id = add_member(boss, "{name}-gone", "worker").text_at("id")
   gone = log_in_as("{name}-gone")

@@ -77,12 +77,14 @@ fn check_can_reply(state: State, parent_id: PostId) {
   }
 }
 
-// Sends one whole post, after the headlines above it in its thread.
-fn show(_: SignedIn<Text>, request: Request, id: PostId) -> Response {
+// Sends one whole post, after the headlines above it that the caller lacks.
+fn show(caller: SignedIn<Text>, request: Request, id: PostId) -> Response {
   body: Text = database.read(request, state => {
     post = error.found(state.posts.get(id))
+    reader = state.reader(caller.id)
     var thread: List<Text> = [Entry(id, post, :nothing).to_json(:body)]
     for (ancestor_id, ancestor) in state.ancestors(post) {
+      if reader.depth_held(caller.id, ancestor_id, ancestor) is not :nothing { break }
       thread.push(Entry(ancestor_id, ancestor, :nothing).to_json(:headline))
     }
 

@@ -37,3 +37,14 @@ pub fn draft(
 ) -> Text {
   json.encode(Draft { parent, priority, headline, summary, body })
 }
+
+data Wanted is json.Json { bytes: Int, confirm: Text? }
+
+// Asks for a bundle, and may confirm an earlier one.
+pub fn ask(reader: TestClient, bytes: Int, confirm: Str? = none) -> Reply {
+  reader.post("/bundles", json.encode(Wanted { bytes, confirm }))
+}
+
+pub fn confirm_bundle(reader: TestClient, id: Str) -> Reply {
+  reader.post("/bundles/{id}/confirm", "")
+}

@@ -36,3 +36,8 @@ test "a reply comes after its parent" {
   reply = Frozen.of(Post { ..sample_post(), parent })
   expect is_allowed("ann", state => state.posts.put(2, reply)) == (parent == 1)
 }
+
+test "only a member changes what they've received" {
+  expect is_allowed("ann", state => state.readers.put("ann", Reader()))
+  expect not is_allowed("bo", state => state.readers.put("ann", Reader()))
+}
