@@ -12,7 +12,8 @@ fn set_up_team(name: Str) -> Customer {
   (boss, member) = (admin(), log_in_as(name))
   _ = member.post("/posts", draft("From {name}"))
   _ = boss.post("/posts", draft("To {name}", "urgent", parent: 1))
-  _ = confirm_bundle(member, ask(member, 300).text_at("id"))
+  first = ask(member, 300).text_at("id")
+  _ = confirm_bundle(member, ask(member, 300, first).text_at("id"))
 
   gone_id = add_member(boss, "{name}-gone", "worker").text_at("id")
   gone = log_in_as("{name}-gone")

@@ -1,0 +1,187 @@
+// Plays a reader's phone against the real server, and holds each bundle to SPEC.md's rules. It
+// works from the JSON alone, and shares no code with the server.
+import json { Json }
+import server/scenarios { Reply, kill, start }
+import ./scenes { ask, confirm_bundle, draft, with_server, worker }
+
+// A post, or the parts of one that were sent.
+data Sent is Json {
+  id: Int,
+  parent: Int? = none,
+  priority: Text? = none,
+  from: Text? = none,
+  at: Int? = none,
+  headline: Text? = none,
+  summary: Text? = none,
+  body: Text? = none,
+}
+
+fn Sent.texts(self) -> [Text?; 3] { [@headline, @summary, @body] }
+
+// `has` lists each text that the reader has, by its post's id and its place in `texts`.
+type Phone { has: Set<(Int, Int)> = Set() }
+
+fn Phone.keep(edit self, posts: [Sent]) {
+  for post in posts {
+    for part, text in post.texts() {
+      if text is not none { @has.add((post.id, part)) }
+    }
+  }
+}
+
+fn Phone.has_headline(self, id: Int) -> Bool { @has.has((id, 0)) }
+
+// The headlines that the phone needs in order to show these posts' headlines.
+fn Phone.needs(self, board: [Sent], ids: [Int]) -> List<Sent> {
+  var needed = Set.of(ids), headlines = List<Sent>()
+  for post in reverse board {
+    if not needed.has(post.id) or @has_headline(post.id) { continue }
+    headlines.push(Sent { ..post, summary: none, body: none })
+    if post.parent is some(parent) { needed.add(parent) }
+  }
+
+  headlines
+}
+
+fn posts_in(bundle: Reply) -> List<Sent> { json.decode<List<Sent>>(bundle.json_at("posts")) }
+
+fn check_bundle(board: [Sent], phone: Phone, bundle: Reply, max_bytes: Int) {
+  expect bundle.bytes().size <= max_bytes
+
+  var after = copy phone
+  for sent in posts_in(bundle) {
+    post = board[sent.id - 1]
+    if post.parent is some(parent) { expect after.has_headline(parent) }
+    after.keep([sent])
+    for part, text in sent.texts() {
+      if text is none { continue }
+      expect text == post.texts()[part] and not phone.has.has((post.id, part))
+      expect part == 0 or after.has.has((post.id, part - 1))
+    }
+  }
+
+  for priority in ["urgent", "routine"] {
+    for part in 0..3 {
+      expect bundle.int_at("waiting.{priority}.{part}")
+        == board.count(post => post.priority == priority and not after.has.has((post.id, part)))
+    }
+  }
+
+  check_urgency(board, phone, bundle, max_bytes)
+}
+
+// An urgent headline that's left waiting wouldn't fit even if the routine text were taken out.
+fn check_urgency(board: [Sent], phone: Phone, bundle: Reply, max_bytes: Int) {
+  sent = posts_in(bundle)
+  room = max_bytes - (bundle.bytes().size - json.encode(sent).size)
+  urgent_ids = sent.filter(post => post.priority == "urgent").map(post => post.id)
+  for post in board {
+    if post.priority != "urgent" or phone.has_headline(post.id) or urgent_ids.has(post.id) {
+      continue
+    }
+
+    // A routine parent may stay only if this post needs one too.
+    kept = urgent_ids.filter(
+      id => needs_routine(board, phone, post.id) or not needs_routine(board, phone, id)
+    )
+    expect json.encode(phone.needs(board, kept + [post.id])).size > room
+  }
+}
+
+fn needs_routine(board: [Sent], phone: Phone, id: Int) -> Bool {
+  phone.needs(board, [id]).any(post => post.priority == "routine")
+}
+
+table Wording | text: Str {
+  short       | "Ok"
+  nepali      | "पहिरोले बाटो बन्द छ"
+  escaped     | "\"Go\"\n\\back\u{1}"
+  long        | "The upper trail is closed until the engineers have looked at the second bridge, so go round by the river"
+}
+
+type Author = ann | raj | reader
+data NewPost { author: Author, is_urgent: Bool, parent: u8?, texts: [Wording; 3] }
+type Allowance = Int where 110 <= it <= 900
+type Action = post(NewPost) | ask(Allowance) | ask_and_confirm(Allowance, u8) | confirm(u8) | crash
+type Actions = List<Action> where it.size <= 20
+
+test "every bundle keeps the rules, and the reader catches up in the end" (
+  backlog: [NewPost; 8],
+  actions: Actions,
+) with scenarios {
+  set_time_limit(5m)
+  with_server(() => {
+    authors = Author.all.map(author => worker(author.name))
+    reader = authors[Int(Author.reader)]
+    var board = List<Sent>(), phone = Phone {}, bundles: List<Reply> = [ask(reader, 110)]
+
+    for action in backlog.map(new => Action.post(new)) + actions {
+      match action {
+        :post(new) => {
+          priority = if new.is_urgent { "urgent" } else { "routine" }
+          parent = if board.is_empty() {
+            none
+          } else {
+            new.parent.map(back => board.size - Int(back) % board.size)
+          }
+
+          (headline, summary, body) = (new.texts[0].text, new.texts[1].text, new.texts[2].text)
+          id = authors[Int(new.author)].post(
+            "/posts",
+            draft(headline, priority, summary, body, parent),
+          ).int_at("id")
+          post = Sent {
+            id,
+            parent,
+            priority,
+            from: new.author.name,
+            at: Clock.now().seconds(),
+            headline,
+            summary,
+            body,
+          }
+
+          if new.author is :reader { phone.keep([post]) }
+          board.push(post)
+        }
+        :ask(bytes) => {
+          bundle = ask(reader, bytes)
+          check_bundle(board, phone, bundle, bytes)
+          expect ask(reader, bytes).body == bundle.body
+          bundles.push(bundle)
+        }
+        :ask_and_confirm(bytes, back) => {
+          earlier = recent(bundles, back)
+          bundle = ask(reader, bytes, earlier.text_at("id"))
+          phone.keep(posts_in(earlier))
+          check_bundle(board, phone, bundle, bytes)
+          bundles.push(bundle)
+        }
+        :confirm(back) => {
+          earlier = recent(bundles, back)
+          expect confirm_bundle(reader, earlier.text_at("id")).status() == 204
+          phone.keep(posts_in(earlier))
+        }
+        :crash => {
+          kill()
+          start([])
+        }
+      }
+    }
+
+    // Any one text fits in 400 bytes, so each bundle has to bring something.
+    while phone.has.size < board.size * 3 {
+      bundle = ask(reader, 400)
+      check_bundle(board, phone, bundle, 400)
+      expect not posts_in(bundle).is_empty()
+      expect confirm_bundle(reader, bundle.text_at("id")).status() == 204
+      phone.keep(posts_in(bundle))
+    }
+
+    expect ask(reader, 400).int_at("waiting.bytes") == 0
+  })
+}
+
+fn recent(bundles: [Reply], back: u8) -> Reply {
+  bundles[bundles.size - 1 - Int(back) % bundles.size]
+}
