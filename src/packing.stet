@@ -35,38 +35,45 @@ pub fn choose(posts: [Candidate], room: Size) -> List<Depth> {
   require parents_come_first(posts)
 
   var plan = Plan { depths: posts.map(post => post.held), room }
-
-  // Urgent headlines that need no routine parent go first, so that one can't crowd them out.
-  for at in reverse 0..posts.size {
-    if plan.is_all_urgent(posts, at) and plan.headline_cost(posts, at) <= plan.room {
-      plan.add_headlines_down_to(posts, at)
-    }
-  }
-
-  plan.add_headlines(posts, :urgent)
-
-  // An urgent reply may be under more headlines than any one bundle can hold. Sending the first of
-  // them now lets a later bundle reach it.
-  for at in reverse 0..posts.size {
-    if posts[at].priority is :urgent { plan.add_headlines_down_to(posts, at) }
-  }
-
+  turns = turns_of(posts)
+  plan.add_headlines(posts, turns, :urgent_alone)
+  plan.add_headlines(posts, turns, :urgent_under_routine)
+  plan.start_urgent_threads(posts)
   plan.deepen_all(posts, :urgent, :headline, :summary)
   plan.deepen_all(posts, :urgent, :summary, :body)
-  plan.add_headlines(posts, :routine)
+  plan.add_headlines(posts, turns, :routine)
   plan.deepen_all(posts, :routine, :headline, :summary)
   plan.deepen_all(posts, :routine, :summary, :body)
   plan.depths
+}
+
+// When a headline is packed. Urgent ones that need no routine headline above them go first, so that
+// no routine text can crowd them out.
+type Turn = urgent_alone | urgent_under_routine | routine
+
+fn turns_of(posts: [Candidate]) -> List<Turn> {
+  var turns = List<Turn>()
+  for post in posts {
+    needs_routine = post.parent is some(parent)
+      and posts[parent].held is :nothing
+      and turns[parent] is not :urgent_alone
+    turns.push(match post.priority {
+      :urgent => if needs_routine { :urgent_under_routine } else { :urgent_alone }
+      :routine => :routine
+    })
+  }
+
+  turns
 }
 
 // A bundle that's being filled, and the bytes that it has left. Each pass goes from the newest post
 // to the oldest, and skips what doesn't fit.
 type Plan { depths: List<Depth>, room: Int }
 
-// Adds each headline of this priority that fits along with the headlines that it needs.
-fn Plan.add_headlines(edit self, posts: [Candidate], priority: Priority) {
+// Adds each headline of this turn that fits along with the headlines that it needs.
+fn Plan.add_headlines(edit self, posts: [Candidate], turns: [Turn], turn: Turn) {
   for at in reverse 0..posts.size {
-    if posts[at].priority == priority and @headline_cost(posts, at) <= @room {
+    if turns[at] == turn and @headline_cost(posts, at) <= @room {
       @add_headlines_down_to(posts, at)
     }
   }
@@ -79,11 +86,12 @@ fn Plan.headline_cost(self, posts: [Candidate], at: Size) -> Int {
   above + posts[at].cost(:headline)
 }
 
-// Whether all of those headlines are urgent.
-fn Plan.is_all_urgent(self, posts: [Candidate], at: Size) -> Bool {
-  if @depths[at] is not :nothing { return true }
-  if posts[at].priority is not :urgent { return false }
-  if posts[at].parent is some(parent) { @is_all_urgent(posts, parent) } else { true }
+// An urgent reply may be under more headlines than any one bundle can hold. Sending the first of
+// them now lets a later bundle reach it.
+fn Plan.start_urgent_threads(edit self, posts: [Candidate]) {
+  for at in reverse 0..posts.size {
+    if posts[at].priority is :urgent { @add_headlines_down_to(posts, at) }
+  }
 }
 
 // Adds the missing headlines from the top of a thread down to this post, until one doesn't fit.
