@@ -1,8 +1,10 @@
 // Writes a bundle: the posts that were chosen, what's still waiting, and the id that confirms it.
+part proofs/bundle
+
 import codec
 import sha256
 import ./entry { Entry }
-import ./packing { Candidate }
+import ./packing { Candidate, has_headline }
 import ./post { Depth, Post, PostId, Priority }
 
 // A post in a bundle, and how much of it the reader has once that bundle has arrived.
@@ -16,15 +18,32 @@ pub data TooSmall { needed: Int }
 const opening = `{"posts":[`
 const id_size = 8
 
+pub spec fn delivers(deliveries: [Delivery], id: Int) -> Bool {
+  any delivery in deliveries { delivery.post == id }
+}
+
+// Each reply that's new to the reader comes with its parent, unless they already have that.
+pub spec fn brings_parents(posts: [Frozen<Post>], held: [Depth], deliveries: [Delivery]) -> Bool {
+  every at, post in posts {
+    if post.parent is some(parent) and delivers(deliveries, at + 1) and not has_headline(held, at) {
+      delivers(deliveries, parent) or has_headline(held, parent - 1)
+    }
+  }
+}
+
 // `posts` is the whole board, from post 1 on, and `held` is how much of each the reader has.
 pub fn pack(posts: [Frozen<Post>], held: [Depth], max_bytes: Size) -> Bundle {
   require held.size == posts.size
+  claim if succeeds { result.json.size <= max_bytes }
+  claim if max_bytes >= 250 { succeeds }
+  claim if succeeds { brings_parents(posts, held, result.deliveries) }
 
   entries = List.filled_by(posts.size, at => Entry(at + 1, posts[at], held[at]))
   candidates = entries.map(entry => entry.to_candidate())
 
   // Sending something only lowers the numbers that are waiting, so they're at their widest now.
-  waiting_size = waiting_after(candidates, held).to_json().size
+  unread = waiting_after(candidates, held)
+  waiting_size = unread.to_json().size
   needed = opening.size + closing(" ".repeat(waiting_size), " ".repeat(id_size)).size
   if max_bytes < needed { fail TooSmall { needed } }
 
@@ -33,6 +52,16 @@ pub fn pack(posts: [Frozen<Post>], held: [Depth], max_bytes: Size) -> Bundle {
 
   var json: Text = opening, deliveries = List<Delivery>()
   for at, entry in entries {
+    invariant json.size + min(deliveries.size, 1)
+      == opening.size + packing.total_cost(candidates, depths, at)
+    invariant every delivery in deliveries {
+      delivery.post <= at and has_headline(depths, delivery.post - 1)
+    }
+
+    invariant every done in 0..at {
+      held[done].includes(depths[done]) or delivers(deliveries, done + 1)
+    }
+
     if entry.held.includes(depths[at]) { continue }
     if not deliveries.is_empty() { json.push(',') }
     json.add(entry.to_json(depths[at]))
@@ -40,7 +69,11 @@ pub fn pack(posts: [Frozen<Post>], held: [Depth], max_bytes: Size) -> Bundle {
   }
 
   // The numbers keep their width, so that whether a post fits doesn't depend on what's left out.
-  waiting = waiting_after(candidates, depths).to_json()
+  left = waiting_after(candidates, depths)
+  waiting = left.to_json()
+
+  prove waiting.size <= waiting_size by { less_is_waiting(candidates, held, depths, unread, left) }
+
   id = id_of(deliveries)
   json.add(closing(waiting + " ".repeat(waiting_size - waiting.size), id))
   Bundle { id, deliveries, json }
@@ -51,6 +84,8 @@ fn closing(waiting: Str, id: Str) -> Text { "],\"waiting\":{waiting},\"id\":\"{i
 
 // The id depends only on the contents, so a bundle that's offered again keeps it.
 fn id_of(deliveries: [Delivery]) -> Text {
+  claim result.size <= id_size
+
   var hash = sha256.Sha256.new()
   for delivery in deliveries { hash.add("{delivery.post} {delivery.depth.name},") }
   codec.base64_url(hash.digest()).first_bytes(id_size)
@@ -62,8 +97,16 @@ data Parts { headlines: Int, summaries: Int, bodies: Int }
 
 // Counts what the reader will still lack once they have each post to these depths.
 fn waiting_after(posts: [Candidate], depths: [Depth]) -> Waiting {
+  require depths.size == posts.size
+  claim result.describes(posts, depths)
+
   var bytes = 0
-  for at, post in posts { bytes += post.sizes.between(depths[at], :body) }
+  for at, post in posts {
+    invariant bytes == bytes_missing(posts, depths, at)
+
+    bytes += post.sizes.between(depths[at], :body)
+  }
+
   Waiting {
     urgent: missing_parts(posts, depths, :urgent),
     routine: missing_parts(posts, depths, :routine),
@@ -80,8 +123,13 @@ fn missing_parts(posts: [Candidate], depths: [Depth], priority: Priority) -> Par
 }
 
 fn count_missing(posts: [Candidate], depths: [Depth], priority: Priority, part: Depth) -> Int {
+  require depths.size == posts.size
+  claim result == number_missing(posts, depths, priority, part, posts.size)
+
   var count = 0
   for at, post in posts {
+    invariant count == number_missing(posts, depths, priority, part, at)
+
     if post.priority == priority and not depths[at].includes(part) { count += 1 }
   }
 
@@ -89,6 +137,8 @@ fn count_missing(posts: [Candidate], depths: [Depth], priority: Priority, part: 
 }
 
 fn Waiting.to_json(self) -> Text {
+  claim result.size == `{"urgent":[,,],"routine":[,,],"bytes":}`.size + @digits()
+
   "\{\"urgent\":{@urgent.to_json()},\"routine\":{@routine.to_json()},\"bytes\":{@bytes}}"
 }
 

@@ -29,6 +29,7 @@ fn headline_fields_of(post: Post) -> Text {
 // Returns the JSON object that takes the reader from what they have to `depth`.
 pub fn Entry.to_json(self, depth: Depth) -> Text {
   require not @held.includes(depth)
+  claim ",".size + result.size == @sizes().between(@held, depth)
 
   var text = "\{{@id_field}"
   if @held is :nothing { text.add(@headline_fields) }
@@ -41,13 +42,20 @@ pub fn Entry.to_json(self, depth: Depth) -> Text {
 }
 
 // Measures what `to_json` would write, along with the comma that comes before it in a list.
-pub fn Entry.to_candidate(self) -> Candidate {
-  sizes = Sizes {
+pub fn Entry.sizes(self) -> Sizes {
+  Sizes {
     frame: `,{}`.size + @id_field.size,
     headline: @headline_fields.size,
     summary: summary_label.size + @post.summary.json.size,
     body: body_label.size + @post.body.json.size,
   }
+}
 
-  Candidate { parent: @post.parent.map(id => id - 1), priority: @post.priority, held: @held, sizes }
+pub fn Entry.to_candidate(self) -> Candidate {
+  Candidate {
+    parent: @post.parent.map(id => id - 1),
+    priority: @post.priority,
+    held: @held,
+    sizes: @sizes(),
+  }
 }

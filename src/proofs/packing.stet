@@ -3,7 +3,7 @@
 // so has room for whichever of the rival's headlines comes next.
 part of packing
 
-spec fn is_within(depths: [Depth], other: [Depth]) -> Bool {
+pub spec fn is_within(depths: [Depth], other: [Depth]) -> Bool {
   depths.size == other.size and every at, depth in depths { other[at].includes(depth) }
 }
 
