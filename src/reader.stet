@@ -30,20 +30,42 @@ pub fn Reader.depth_held(self, member_id: Str, id: PostId, post: Post) -> Depth 
 
 // Remembers what was in a bundle, in case it's confirmed.
 pub fn Reader.offer(edit self, id: Str, deliveries: [Delivery]) {
+  claim @received == old @received
+
   @unconfirmed.retain(offer => offer.id != id)
   @unconfirmed.push(Offer { id, deliveries })
   if @unconfirmed.size > remembered_bundles { _ = @unconfirmed.remove(0) }
 }
 
+// The reader has what they had before, and these deliveries, and nothing else.
+spec fn Reader.has_gained(self, before: Reader, deliveries: [Delivery]) -> Bool {
+  deliveries.all(each => @depth_of(each.post).includes(each.depth)) and every post: PostId {
+    @depth_of(post).includes(before.depth_of(post))
+      and (@depth_of(post) == before.depth_of(post)
+        or deliveries.any(each => each.post == post and each.depth == @depth_of(post)))
+  }
+}
+
 // Marks what was in a bundle as received. Confirming it again changes nothing.
 pub fn Reader.confirm(edit self, id: Str) {
+  claim if (old @unconfirmed).find_where(each => each.id == id) is some(found) {
+    succeeds and @has_gained(old self, (old @unconfirmed)[found].deliveries)
+  } else {
+    @received == old @received
+  }
+
   at = @unconfirmed.find_where(offer => offer.id == id) else {
     if @confirmed_ids.has(id) { return }
     fail UnknownBundle {}
   }
 
   offer = @unconfirmed.remove(at)
-  for delivery in offer.deliveries { @receive(delivery) }
+  spec before = self
+  for done, delivery in offer.deliveries {
+    invariant @has_gained(before, offer.deliveries[..done])
+
+    @receive(delivery)
+  }
 
   @confirmed_ids.retain(each => each != id)
   @confirmed_ids.push(id)
@@ -51,6 +73,16 @@ pub fn Reader.confirm(edit self, id: Str) {
 }
 
 fn Reader.receive(edit self, delivery: Delivery) {
+  claim every post: PostId {
+    was = (old self).depth_of(post)
+    @depth_of(post)
+      == if post == delivery.post and not was.includes(delivery.depth) {
+        delivery.depth
+      } else {
+        was
+      }
+  }
+
   // Bundles can be confirmed in any order, so a later one may have brought more of this post.
   if @depth_of(delivery.post).includes(delivery.depth) { return }
   @received.grow_to(delivery.post, :nothing)
