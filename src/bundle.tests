@@ -43,3 +43,21 @@ test "a bundle stays within its size as the waiting numbers lose digits" {
     _ = json.parse(text)
   }
 }
+
+test "the bytes that are waiting are what it takes to send the rest" {
+  (posts, held) =
+    (survey_and_warning(), [each(Depth.all), each(Depth.nothing, :headline, :summary)])
+  empty = pack(posts, held, 90).json
+  whole = pack(posts, held, 1_000).json
+  expect whole.size == empty.size + json.parse(empty).at("waiting").at("bytes").int() - ",".size
+}
+
+test "the costliest headline fits in 1,700 bytes" {
+  post = Post {
+    ..sample_post(),
+    author_name: Quoted("\"".repeat(64)),
+    headline: Quoted("\u{1}".repeat(200)),
+  }
+
+  expect pack([Frozen.of(post)], [:nothing], 1_700).deliveries.size == 1
+}
