@@ -9,6 +9,8 @@
 - **Is an unconfirmed bundle offered again exactly as it was?** Only if it's still the best bundle.
   Its posts stay unread and are packed afresh, since a replay could exceed a smaller allowance or
   hold back a new urgent post.
+- **Should old posts expire?** Here none do. The whole board is kept in memory, and an old urgent
+  post still goes ahead of today's routine ones for someone who hasn't read it.
 
 ## Rules that must always hold
 1. My bundle is never larger than the number of bytes that I asked for.
@@ -19,3 +21,22 @@
 5. My bundle tells me truly what's still waiting.
 6. A post that was accepted is never lost or changed.
 7. Only my team can read the board or post to it.
+
+## Other rules
+- A post needs all three of its texts, and none may be blank.
+- A text is never cut. One that's larger than the allowance waits for a larger one, or is fetched by
+  `GET /posts/:id`.
+- An allowance that can't even say what's waiting gets 422, and a `confirm` sent with it isn't saved.
+  An error's body isn't held to the allowance.
+- A bundle is sent only once its offer is saved, so that it can be confirmed. A full server
+  refuses posts first (507), and bundles too once its reserve is gone. Staff's posts can use that up.
+- A reader can confirm any of the last 20 unconfirmed bundles, in any order, and repeat any of their
+  last 20 confirmations. Any other id gets 404 `no_bundle`: ask again without it, and nothing is lost.
+- An author already has their own posts. A new member has the whole board waiting.
+- What's been received is kept for each account, not each phone. To start again on an empty phone, a
+  member is removed and added back.
+- A removed member's posts stay, under the name that they had.
+- Staff can give no role above their own, and can remove or reset only those of a lower role. Since
+  they set those members' passwords, they could sign in as them.
+- A session lasts a year, or 90 days without use. A post's idempotency key lasts 30 days.
+- A member can make 1,000 posts in 24 hours (429), and replies nest 500 deep (422).

@@ -1,3 +1,97 @@
 # Catch Up in Few Bytes
 
-An HTTP message board for a field team with a weak connection. SPEC.md describes it.
+A message board for a field team that may get one minute of signal a day. A reader says how many
+bytes they can take, and gets the most useful unread text that fits, with a count of what's waiting.
+
+## Running it
+
+    stet build
+    ADMIN_NAME=sita ADMIN_PASSWORD='a long password' tmp/main
+
+That adds the first member. `HOST` (127.0.0.1), `PORT` (8080) and `DATA` (the folder `data`) say
+where it listens and saves. In the field, put it behind TLS, and set `HOSTS` to its public name.
+
+Sita adds a worker and posts a warning, and the worker asks for 300 bytes:
+
+    api=127.0.0.1:8080
+    field() { sed "s/.*\"$1\":\"\([^\"]*\)\".*/\1/"; }
+    sita=$(curl -s $api/login --json '{"name":"sita","password":"a long password"}' | field token)
+    curl -s $api/members --oauth2-bearer $sita \
+      --json '{"name":"bikash","password":"up in the hills","role":"worker"}'
+    curl -s $api/posts --oauth2-bearer $sita --json '{"priority":"urgent",
+      "headline":"Bridge is out at Dobhan","summary":"Take the upper trail.",
+      "body":"The east footing washed away last night. The upper trail adds two hours, so leave by noon."}'
+
+    bikash=$(curl -s $api/login --json '{"name":"bikash","password":"up in the hills"}' | field token)
+    curl -s $api/bundles --oauth2-bearer $bikash --json '{"bytes":300}'
+
+The body doesn't fit, so he gets this, without the line breaks:
+
+    {"posts":[{"id":1,"priority":"urgent","from":"sita","at":1799354400,
+      "headline":"Bridge is out at Dobhan","summary":"Take the upper trail."}],
+     "waiting":{"urgent":[0,0,1],"routine":[0,0,0],"bytes":109},"id":"X5pBsxzH"}
+
+Once his phone has saved it, one request confirms it and fetches the next:
+
+    curl -s $api/bundles --oauth2-bearer $bikash --json '{"bytes":300,"confirm":"X5pBsxzH"}'
+
+## Bundles
+
+- `posts` has only the parts that the reader lacks, so merge them by `id`. A parent comes before its
+  replies. `parent`, `priority`, `from` and `at` (Unix seconds) come with the headline.
+- `waiting` counts the `[headlines, summaries, bodies]` of each priority that remain after this
+  bundle, and the bytes that they would add to one.
+- `bytes` limits the response's body. Leave about 200 more for HTTP's headers. 250 bytes can always
+  say what's waiting, and 1,700 can carry any one headline.
+- Until a bundle is confirmed, its text stays unread and is offered again.
+
+A bundle is filled in this order. Each step takes the newest post first, and skips what doesn't fit.
+
+1. Urgent headlines that need no routine headline above them.
+2. The other urgent headlines, with the headlines above them.
+3. The start of any thread that's too long to reach its urgent reply in this bundle.
+4. Urgent summaries, and then urgent bodies.
+5. Routine headlines, then summaries, then bodies.
+
+## Routes
+
+Bodies are JSON. All routes but `/login` and `/healthz` need `Authorization: Bearer TOKEN`.
+
+| Route | Body | What it does |
+|-|-|-|
+| `POST /posts` | `priority` (`urgent` or `routine`), `headline`, `summary`, `body`, and `parent` for a reply | Returns the post's `id`. Send an `Idempotency-Key` header, so that a retry can't post twice. |
+| `POST /bundles` | `bytes` (up to 1,000,000), and optionally `confirm` | Returns a bundle. It's safe to retry. |
+| `POST /bundles/:id/confirm` | | Marks a bundle as received. It's safe to retry. |
+| `GET /posts/:id` | | Returns a whole post and the missing headlines above it, with no limit on size. It marks nothing as read. |
+| `POST /login` | `name`, `password` | Returns a `token`. |
+| `POST /logout` | | Ends the session. |
+| `PUT /me/password` | `old_password`, `password` | Ends the caller's sessions, and returns a new `token`. |
+| `GET /members` | | Lists the team. |
+| `POST /members` | `name`, `password`, `role` (`worker`, `coordinator` or `admin`) | Adds a member. |
+| `PUT /members/:id/password` | `password` | Resets a password, and ends that member's sessions. |
+| `DELETE /members/:id` | | Removes a member. |
+
+Only coordinators and admins can use `/members`. A headline can have 200 characters, a summary 1,000
+and a body 20,000. An error looks like `{"error":"too_small","message":"Ask for at least 85 bytes."}`.
+
+## What's proved, and what's tested
+
+**Proved,** for any board and any record of what the reader has:
+
+- A bundle's JSON is never larger than the allowance, and the packer never turns down an allowance
+  of 250 bytes or more as too small (`pack` in src/bundle.stet).
+- A reply that's new to the reader is packed only with its parent, unless they have that one's
+  headline (`pack`).
+- No other choice of posts that fits has this bundle's urgent headlines and one more, whatever else
+  it leaves out. Nor do routine parents keep out an urgent headline that needs none (`choose` in
+  src/packing.stet). That this choice is given all of the allowance that's free is only tested.
+- Offering a bundle marks nothing as read. Confirming one marks just what was recorded for it, and
+  takes nothing back (src/reader.stet).
+
+**Checked on every write:** a post is never changed or removed, comes after its parent, and has its
+sender as its author. Only a member changes what they've received.
+
+**Only tested:** that the routes pack from the right reader's record and save the bundle that they
+send; that the JSON has the right text and `waiting` counts; the order in steps 3 to 5, and that the
+newest goes first; that a reader catches up in the end, and isn't sent what they've confirmed; who
+may call each route; and that posts and confirmations survive crashes, retries and races.

@@ -29,7 +29,7 @@ fn offer(caller: SignedIn<Text>, request: Request, wanted: Wanted) -> Response {
     if wanted.confirm is some(id) { confirm_or_refuse(edit reader, id) }
     reader.offer(packed.id, packed.deliveries)
     state.readers.put(tx.user_id, reader)
-    tx.allow_when_full()  // A board that has no room for more posts can still be read.
+    tx.allow_when_full()  // Reading may use the store's reserve once the board is full.
     http.json(200, packed.json)
   })
 }
