@@ -84,7 +84,8 @@ and a body 20,000. An error looks like `{"error":"too_small","message":"Ask for 
   headline (`pack`).
 - No other choice of posts that fits has this bundle's urgent headlines and one more, whatever else
   it leaves out. Nor do routine parents keep out an urgent headline that needs none (`choose` in
-  src/packing.stet). That this choice is given all of the allowance that's free is only tested.
+  src/packing.stet). That it's given each post's true priority, and all of the allowance that's
+  free, is only tested.
 - Offering a bundle marks nothing as read. Confirming one marks just what was recorded for it, and
   takes nothing back (src/reader.stet).
 

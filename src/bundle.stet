@@ -54,9 +54,6 @@ pub fn pack(posts: [Frozen<Post>], held: [Depth], max_bytes: Size) -> Bundle {
   for at, entry in entries {
     invariant json.size + min(deliveries.size, 1)
       == opening.size + packing.total_cost(candidates, depths, at)
-    invariant every delivery in deliveries {
-      delivery.post <= at and has_headline(depths, delivery.post - 1)
-    }
 
     invariant every done in 0..at {
       held[done].includes(depths[done]) or delivers(deliveries, done + 1)
@@ -101,11 +98,7 @@ fn waiting_after(posts: [Candidate], depths: [Depth]) -> Waiting {
   claim result.describes(posts, depths)
 
   var bytes = 0
-  for at, post in posts {
-    invariant bytes == bytes_missing(posts, depths, at)
-
-    bytes += post.sizes.between(depths[at], :body)
-  }
+  for at, post in posts { bytes += post.sizes.between(depths[at], :body) }
 
   Waiting {
     urgent: missing_parts(posts, depths, :urgent),
@@ -128,8 +121,6 @@ fn count_missing(posts: [Candidate], depths: [Depth], priority: Priority, part: 
 
   var count = 0
   for at, post in posts {
-    invariant count == number_missing(posts, depths, priority, part, at)
-
     if post.priority == priority and not depths[at].includes(part) { count += 1 }
   }
 

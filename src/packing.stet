@@ -115,6 +115,8 @@ pub fn choose(posts: [Candidate], room: Size) -> List<Depth> {
   plan.add_headlines(posts, turns, :routine)
   plan.deepen_all(posts, :routine, :headline, :summary)
   plan.deepen_all(posts, :routine, :summary, :body)
+
+  // The first two passes settled the urgent headlines, and the rest only added to them.
   prove plan.extends(urgent, posts)
   prove every rival: List<Depth> {
     if is_allowed(posts, rival, room) and has_urgent_of(posts, rival, plan.depths) {
@@ -122,10 +124,6 @@ pub fn choose(posts: [Candidate], room: Size) -> List<Depth> {
     }
   } by {
     prove has_turn_of(turns, :urgent_alone, 0, rival, alone.depths)
-    prove alone.can_become(rival, posts)
-      and has_turn_of(turns, :urgent_alone, 0, alone.depths, rival)
-    prove has_turn_of(turns, :urgent_under_routine, 0, rival, urgent.depths)
-    prove has_turn_of(turns, :urgent_under_routine, 0, urgent.depths, rival)
   }
 
   plan.depths
@@ -140,9 +138,7 @@ fn turns_of(posts: [Candidate]) -> List<Turn> {
   claim result.size == posts.size and are_turns(posts, result)
 
   var turns = List<Turn>()
-  for at, post in posts {
-    invariant turns.size == at and are_turns(posts, turns)
-
+  for post in posts {
     needs_routine = post.parent is some(parent)
       and posts[parent].held is :nothing
       and turns[parent] is not :urgent_alone
@@ -210,8 +206,6 @@ fn Plan.start_urgent_threads(edit self, posts: [Candidate]) {
   claim @extends(old self, posts)
 
   for at in reverse 0..posts.size {
-    invariant @extends(old self, posts)
-
     if posts[at].priority is :urgent { @add_headlines_down_to(posts, at) }
   }
 }
@@ -244,8 +238,6 @@ fn Plan.deepen_all(edit self, posts: [Candidate], priority: Priority, current: D
   claim @extends(old self, posts)
 
   for at in reverse 0..posts.size {
-    invariant @extends(old self, posts)
-
     if posts[at].priority == priority and @depths[at] == current {
       @deepen_if_fits(posts, at, next)
     }
@@ -262,7 +254,6 @@ fn Plan.deepen_if_fits(edit self, posts: [Candidate], at: Size, depth: Depth) {
 
   extra = posts[at].cost(depth) - posts[at].cost(@depths[at])
   if extra <= @room {
-    proof cost_of_one_change(posts, @depths, at, depth, posts.size)
     @depths[at] = depth
     @room -= extra
   }

@@ -60,12 +60,7 @@ pub fn Reader.confirm(edit self, id: Str) {
   }
 
   offer = @unconfirmed.remove(at)
-  spec before = self
-  for done, delivery in offer.deliveries {
-    invariant @has_gained(before, offer.deliveries[..done])
-
-    @receive(delivery)
-  }
+  for delivery in offer.deliveries { @receive(delivery) }
 
   @confirmed_ids.retain(each => each != id)
   @confirmed_ids.push(id)

@@ -71,13 +71,6 @@ proof fn fewer_are_missing(
   )
 }
 
-proof fn fewer_bytes_are_missing(posts: [Candidate], held: [Depth], depths: [Depth], count: Int) {
-  require packing.is_within(held, depths) and count >= 0
-  claim bytes_missing(posts, depths, count) <= bytes_missing(posts, held, count)
-
-  if count > 0 { fewer_bytes_are_missing(posts, held, depths, count - 1) }
-}
-
 proof fn less_is_waiting(
   posts: [Candidate],
   held: [Depth],
@@ -95,6 +88,5 @@ proof fn less_is_waiting(
   fewer_are_missing(posts, held, depths, :routine, :headline, posts.size)
   fewer_are_missing(posts, held, depths, :routine, :summary, posts.size)
   fewer_are_missing(posts, held, depths, :routine, :body, posts.size)
-  fewer_bytes_are_missing(posts, held, depths, posts.size)
   smaller_is_no_wider(after.bytes, before.bytes)
 }

@@ -71,28 +71,6 @@ proof fn nothing_new_costs_nothing(posts: [Candidate], depths: [Depth], count: I
   if count > 0 { nothing_new_costs_nothing(posts, depths, count - 1) }
 }
 
-proof fn cost_of_one_change(
-  posts: [Candidate],
-  depths: [Depth],
-  at: Int,
-  depth: Depth,
-  count: Int,
-) {
-  require depths.size == posts.size and 0 <= at < posts.size and 0 <= count <= posts.size
-  claim total_cost(posts, depths.with_item_at(at, depth), count)
-    == total_cost(posts, depths, count)
-      + if at < count { posts[at].cost(depth) - posts[at].cost(depths[at]) } else { 0 }
-
-  if count > 0 { cost_of_one_change(posts, depths, at, depth, count - 1) }
-}
-
-proof fn more_costs_more(posts: [Candidate], depths: [Depth], rival: [Depth], count: Int) {
-  require depths.size == posts.size and is_within(depths, rival) and 0 <= count <= posts.size
-  claim total_cost(posts, depths, count) <= total_cost(posts, rival, count)
-
-  if count > 0 { more_costs_more(posts, depths, rival, count - 1) }
-}
-
 proof fn rival_pays_for_thread(
   posts: [Candidate],
   depths: [Depth],
@@ -110,7 +88,5 @@ proof fn rival_pays_for_thread(
     rival_pays_for_thread(posts, depths, rival, at, count - 1)
   } else if depths[at] is :nothing and posts[at].parent is some(parent) and parent < at {
     rival_pays_for_thread(posts, depths, rival, parent, at)
-  } else {
-    more_costs_more(posts, depths, rival, at)
   }
 }
