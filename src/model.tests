@@ -43,6 +43,30 @@ fn Phone.needs(self, board: [Sent], ids: [Int]) -> List<Sent> {
   headlines
 }
 
+// The parts of a post that the phone lacks, if there are any.
+fn Phone.lacks(self, post: Sent) -> Sent? {
+  if @has.has((post.id, 2)) { return none }
+  if not @has_headline(post.id) { return post }
+  summary = if @has.has((post.id, 1)) { none } else { post.summary }
+  Sent { id: post.id, summary, body: post.body }
+}
+
+data Waiting is Json { urgent: List<Int>, routine: List<Int>, bytes: Int }
+
+fn Phone.waiting(self, board: [Sent]) -> Waiting {
+  Waiting {
+    urgent: @count_missing(board, "urgent"),
+    routine: @count_missing(board, "routine"),
+    bytes: board.filter_map(post => @lacks(post)).sum(rest => ",".size + json.encode(rest).size),
+  }
+}
+
+fn Phone.count_missing(self, board: [Sent], priority: Str) -> List<Int> {
+  List.filled_by(3, part => {
+    board.count(post => post.priority == priority and not @has.has((post.id, part)))
+  })
+}
+
 fn posts_in(bundle: Reply) -> List<Sent> { json.decode<List<Sent>>(bundle.json_at("posts")) }
 
 fn check_bundle(board: [Sent], phone: Phone, bundle: Reply, max_bytes: Int) {
@@ -60,13 +84,7 @@ fn check_bundle(board: [Sent], phone: Phone, bundle: Reply, max_bytes: Int) {
     }
   }
 
-  for priority in ["urgent", "routine"] {
-    for part in 0..3 {
-      expect bundle.int_at("waiting.{priority}.{part}")
-        == board.count(post => post.priority == priority and not after.has.has((post.id, part)))
-    }
-  }
-
+  expect json.decode<Waiting>(bundle.json_at("waiting")) == after.waiting(board)
   check_urgency(board, phone, bundle, max_bytes)
 }
 
