@@ -1,11 +1,10 @@
 // Writes a bundle: the posts that were chosen, what's still waiting, and the id that confirms it.
-part proofs/bundle
-
 import codec
 import sha256
 import ./entry { Entry }
 import ./packing { Candidate, has_headline }
-import ./post { Depth, Post, PostId, Priority }
+import ./post { Depth, Post, PostId }
+import ./waiting { less_is_waiting, waiting_after }
 
 // A post in a bundle, and how much of it the reader has once that bundle has arrived.
 pub data Delivery { post: PostId, depth: Depth }
@@ -67,17 +66,17 @@ pub fn pack(posts: [Frozen<Post>], held: [Depth], max_bytes: Size) -> Bundle {
 
   // The numbers keep their width, so that whether a post fits doesn't depend on what's left out.
   left = waiting_after(candidates, depths)
-  waiting = left.to_json()
+  numbers = left.to_json()
 
-  prove waiting.size <= waiting_size by { less_is_waiting(candidates, held, depths, unread, left) }
+  prove numbers.size <= waiting_size by { less_is_waiting(candidates, held, depths, unread, left) }
 
   id = id_of(deliveries)
-  json.add(closing(waiting + " ".repeat(waiting_size - waiting.size), id))
+  json.add(closing(numbers + " ".repeat(waiting_size - numbers.size), id))
   Bundle { id, deliveries, json }
 }
 
 // The id comes last, so a reader whose signal drops partway through has nothing to confirm.
-fn closing(waiting: Str, id: Str) -> Text { "],\"waiting\":{waiting},\"id\":\"{id}\"}" }
+fn closing(numbers: Str, id: Str) -> Text { "],\"waiting\":{numbers},\"id\":\"{id}\"}" }
 
 // The id depends only on the contents, so a bundle that's offered again keeps it.
 fn id_of(deliveries: [Delivery]) -> Text {
@@ -87,51 +86,3 @@ fn id_of(deliveries: [Delivery]) -> Text {
   for delivery in deliveries { hash.add("{delivery.post} {delivery.depth.name},") }
   codec.base64_url(hash.digest()).first_bytes(id_size)
 }
-
-// `bytes` is what all that's waiting would add to a bundle.
-data Waiting { urgent: Parts, routine: Parts, bytes: Int }
-data Parts { headlines: Int, summaries: Int, bodies: Int }
-
-// Counts what the reader will still lack once they have each post to these depths.
-fn waiting_after(posts: [Candidate], depths: [Depth]) -> Waiting {
-  require depths.size == posts.size
-  claim result.describes(posts, depths)
-
-  var bytes = 0
-  for at, post in posts { bytes += post.sizes.between(depths[at], :body) }
-
-  Waiting {
-    urgent: missing_parts(posts, depths, :urgent),
-    routine: missing_parts(posts, depths, :routine),
-    bytes,
-  }
-}
-
-fn missing_parts(posts: [Candidate], depths: [Depth], priority: Priority) -> Parts {
-  Parts {
-    headlines: count_missing(posts, depths, priority, :headline),
-    summaries: count_missing(posts, depths, priority, :summary),
-    bodies: count_missing(posts, depths, priority, :body),
-  }
-}
-
-fn count_missing(posts: [Candidate], depths: [Depth], priority: Priority, part: Depth) -> Int {
-  require depths.size == posts.size
-  claim result == number_missing(posts, depths, priority, part, posts.size)
-
-  var count = 0
-  for at, post in posts {
-    if post.priority == priority and not depths[at].includes(part) { count += 1 }
-  }
-
-  count
-}
-
-fn Waiting.to_json(self) -> Text {
-  claim result.size == `{"urgent":[,,],"routine":[,,],"bytes":}`.size + @digits()
-
-  "\{\"urgent\":{@urgent.to_json()},\"routine\":{@routine.to_json()},\"bytes\":{@bytes}}"
-}
-
-// These go in every bundle, so they're sent without their names.
-fn Parts.to_json(self) -> Text { "[{@headlines},{@summaries},{@bodies}]" }

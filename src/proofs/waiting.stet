@@ -1,5 +1,5 @@
 // Why the numbers that say what's waiting never outgrow the room that was set aside for them.
-part of bundle
+part of waiting
 
 // How many of the first `count` posts have this priority and lack this part.
 spec fn number_missing(
@@ -29,7 +29,7 @@ spec fn Parts.describes(self, posts: [Candidate], depths: [Depth], priority: Pri
     and @bodies == number_missing(posts, depths, priority, :body, posts.size)
 }
 
-spec fn Waiting.describes(self, posts: [Candidate], depths: [Depth]) -> Bool {
+pub spec fn Waiting.describes(self, posts: [Candidate], depths: [Depth]) -> Bool {
   @urgent.describes(posts, depths, :urgent)
     and @routine.describes(posts, depths, :routine)
     and @bytes == bytes_missing(posts, depths, posts.size)
@@ -37,7 +37,7 @@ spec fn Waiting.describes(self, posts: [Candidate], depths: [Depth]) -> Bool {
 
 spec fn width(number: Int) -> Int { signed_decimal(number).size }
 spec fn Parts.digits(self) -> Int { width(@headlines) + width(@summaries) + width(@bodies) }
-spec fn Waiting.digits(self) -> Int { @urgent.digits() + @routine.digits() + width(@bytes) }
+pub spec fn Waiting.digits(self) -> Int { @urgent.digits() + @routine.digits() + width(@bytes) }
 
 proof fn smaller_is_no_wider(small: Int, large: Int) {
   require 0 <= small <= large
@@ -71,7 +71,7 @@ proof fn fewer_are_missing(
   )
 }
 
-proof fn less_is_waiting(
+pub proof fn less_is_waiting(
   posts: [Candidate],
   held: [Depth],
   depths: [Depth],
