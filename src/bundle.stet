@@ -4,7 +4,7 @@ import sha256
 import ./entry { Entry }
 import ./packing { Candidate, has_headline }
 import ./post { Depth, Post, PostId }
-import ./waiting { less_is_waiting, waiting_after }
+import ./waiting { waiting_after }
 
 // A post in a bundle, and how much of it the reader has once that bundle has arrived.
 pub data Delivery { post: PostId, depth: Depth }
@@ -40,14 +40,12 @@ pub fn pack(posts: [Frozen<Post>], held: [Depth], max_bytes: Size) -> Bundle {
   entries = List.filled_by(posts.size, at => Entry(at + 1, posts[at], held[at]))
   candidates = entries.map(entry => entry.to_candidate())
 
-  // Sending something only lowers the numbers that are waiting, so they're at their widest now.
   unread = waiting_after(candidates, held)
-  waiting_size = unread.to_json().size
-  needed = opening.size + closing(" ".repeat(waiting_size), " ".repeat(id_size)).size
+  needed = opening.size + closing(unread.to_json(), " ".repeat(id_size)).size
   if max_bytes < needed { fail TooSmall { needed } }
 
   // Each entry pays for a comma, and the first doesn't need one.
-  depths = packing.choose(candidates, max_bytes - needed + 1)
+  depths = packing.choose(candidates, max_bytes - needed + unread.digits() + ",".size)
 
   var json: Text = opening, deliveries = List<Delivery>()
   for at, entry in entries {
@@ -64,14 +62,8 @@ pub fn pack(posts: [Frozen<Post>], held: [Depth], max_bytes: Size) -> Bundle {
     deliveries.push(Delivery { post: at + 1, depth: depths[at] })
   }
 
-  // The numbers keep their width, so that whether a post fits doesn't depend on what's left out.
-  left = waiting_after(candidates, depths)
-  numbers = left.to_json()
-
-  prove numbers.size <= waiting_size by { less_is_waiting(candidates, held, depths, unread, left) }
-
   id = id_of(deliveries)
-  json.add(closing(numbers + " ".repeat(waiting_size - numbers.size), id))
+  json.add(closing(waiting_after(candidates, depths).to_json(), id))
   Bundle { id, deliveries, json }
 }
 

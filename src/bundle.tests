@@ -49,7 +49,9 @@ test "the bytes that are waiting are what it takes to send the rest" {
     (survey_and_warning(), [each(Depth.all), each(Depth.nothing, :headline, :summary)])
   empty = pack(posts, held, 90).json
   whole = pack(posts, held, 1_000).json
-  expect whole.size == empty.size + json.parse(empty).at("waiting").at("bytes").int() - ",".size
+  bytes = json.parse(empty).at("waiting").at("bytes").int()
+  digits_saved = "{bytes}".size - "0".size
+  expect whole.size == empty.size + bytes - ",".size - digits_saved
 }
 
 test "the costliest headline fits in 1,700 bytes" {

@@ -34,6 +34,19 @@ test "a new urgent post goes ahead of an unconfirmed bundle, even in a retry" wi
   })
 }
 
+test "an urgent headline gets the byte that it takes off the waiting numbers" with scenarios {
+  with_server(() => {
+    _ = admin().post("/posts", draft("Bridge is out at Dobhan", "urgent", "s", "b".repeat(800)))
+    _ = admin().post("/posts", draft("Lunch", "routine", "s", "b"))
+    bo = worker("bo")
+    expect ask(bo, 181).text_at("posts.0.headline") == "Lunch"
+
+    exact = ask(bo, 182)
+    expect exact.text_at("posts.0.headline") == "Bridge is out at Dobhan"
+    expect exact.bytes().size == 182 and ask(bo, 183).body == exact.body
+  })
+}
+
 test "an author isn't sent their own post, even as a parent" with scenarios {
   with_server(() => {
     (ann, bo) = (worker("ann"), worker("bo"))

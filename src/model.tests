@@ -1,7 +1,8 @@
 // Plays a reader's phone against the real server, and holds each bundle to SPEC.md's rules. It
 // works from the JSON alone, and shares no code with the server.
+import arrays
 import json { Json }
-import server/scenarios { Reply, kill, start }
+import server/scenarios { Reply, TestClient, kill, start }
 import ./scenes { ask, confirm_bundle, draft, with_server, worker }
 
 // A post, or the parts of one that were sent.
@@ -67,15 +68,29 @@ fn Phone.count_missing(self, board: [Sent], priority: Str) -> List<Int> {
   })
 }
 
+data Bundle is Json { posts: List<Sent>, waiting: Waiting, id: Text }
+
+// The JSON of a bundle that has these posts, with no byte to spare.
+fn bundle_json(board: [Sent], phone: Phone, posts: [Sent], id: Str) -> Text {
+  var after = copy phone
+  after.keep(posts)
+  json.encode(Bundle { posts, waiting: after.waiting(board), id })
+}
+
 fn posts_in(bundle: Reply) -> List<Sent> { json.decode<List<Sent>>(bundle.json_at("posts")) }
 
 fn check_bundle(board: [Sent], phone: Phone, bundle: Reply, max_bytes: Int) {
   expect bundle.bytes().size <= max_bytes
+  expect bundle.body == bundle_json(board, phone, posts_in(bundle), bundle.text_at("id"))
 
   var after = copy phone
   for sent in posts_in(bundle) {
     post = board[sent.id - 1]
     if post.parent is some(parent) { expect after.has_headline(parent) }
+    if sent.headline is not none {
+      expect sent == Sent { ..post, summary: sent.summary, body: sent.body }
+    }
+
     after.keep([sent])
     for part, text in sent.texts() {
       if text is none { continue }
@@ -84,15 +99,12 @@ fn check_bundle(board: [Sent], phone: Phone, bundle: Reply, max_bytes: Int) {
     }
   }
 
-  expect json.decode<Waiting>(bundle.json_at("waiting")) == after.waiting(board)
   check_urgency(board, phone, bundle, max_bytes)
 }
 
 // An urgent headline that's left waiting wouldn't fit even if the routine text were taken out.
 fn check_urgency(board: [Sent], phone: Phone, bundle: Reply, max_bytes: Int) {
-  sent = posts_in(bundle)
-  room = max_bytes - (bundle.bytes().size - json.encode(sent).size)
-  urgent_ids = sent.filter(post => post.priority == "urgent").map(post => post.id)
+  urgent_ids = posts_in(bundle).filter(post => post.priority == "urgent").map(post => post.id)
   for post in board {
     if post.priority != "urgent" or phone.has_headline(post.id) or urgent_ids.has(post.id) {
       continue
@@ -102,12 +114,35 @@ fn check_urgency(board: [Sent], phone: Phone, bundle: Reply, max_bytes: Int) {
     kept = urgent_ids.filter(
       id => needs_routine(board, phone, post.id) or not needs_routine(board, phone, id)
     )
-    expect json.encode(phone.needs(board, kept + [post.id])).size > room
+    rival = bundle_json(board, phone, phone.needs(board, kept + [post.id]), "8 bytes.")
+    expect rival.size > max_bytes
   }
 }
 
 fn needs_routine(board: [Sent], phone: Phone, id: Int) -> Bool {
   phone.needs(board, [id]).any(post => post.priority == "routine")
+}
+
+fn make_post(author: TestClient, from: Str, priority: Str, texts: [Str; 3], parent: Int?) -> Sent {
+  (headline, summary, body) = (texts[0], texts[1], texts[2])
+  id = author.post("/posts", draft(headline, priority, summary, body, parent)).int_at("id")
+  Sent { id, parent, priority, from, at: Clock.now().seconds(), headline, summary, body }
+}
+
+// A slip of one byte shows only at one allowance, which a generated history seldom asks for. Here
+// the first few headlines take a digit off both a count and the bytes, alone or with their parent.
+test "every allowance keeps the rules as the waiting numbers lose digits" with scenarios {
+  set_time_limit(120s)
+  parent = each(none, some(1))
+  with_server(() => {
+    (ann, reader) = (worker("ann"), worker("reader"))
+    var board: List<Sent> = [make_post(ann, "ann", "routine", ["Lunch", "s", "b"], none)]
+    for _ in 0..10 {
+      board.push(make_post(ann, "ann", "urgent", ["Go", "s", "b"], parent))
+    }
+
+    for bytes in 91..400 { check_bundle(board, Phone {}, ask(reader, bytes), bytes) }
+  })
 }
 
 table Wording | text: Str {
@@ -143,22 +178,8 @@ test "every bundle keeps the rules, and the reader catches up in the end" (
             new.parent.map(back => board.size - Int(back) % board.size)
           }
 
-          (headline, summary, body) = (new.texts[0].text, new.texts[1].text, new.texts[2].text)
-          id = authors[Int(new.author)].post(
-            "/posts",
-            draft(headline, priority, summary, body, parent),
-          ).int_at("id")
-          post = Sent {
-            id,
-            parent,
-            priority,
-            from: new.author.name,
-            at: Clock.now().seconds(),
-            headline,
-            summary,
-            body,
-          }
-
+          texts = arrays.map(new.texts, wording => wording.text)
+          post = make_post(authors[Int(new.author)], new.author.name, priority, texts, parent)
           if new.author is :reader { phone.keep([post]) }
           board.push(post)
         }

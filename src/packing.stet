@@ -2,6 +2,7 @@
 part proofs/packing
 
 import ./post { Depth, Priority }
+import ./waiting { Waiting, digits_waiting, one_post_changes, waiting_after }
 
 // The bytes that each part of a post takes in a bundle. `frame` is paid once if any part is sent.
 pub data Sizes { frame: Size, headline: Size, summary: Size, body: Size }
@@ -21,8 +22,15 @@ fn Sizes.up_to(self, depth: Depth) -> Int {
 }
 
 // A post, as it stands for one reader. These are listed oldest first, and `parent` is a position in
-// that list.
+// that list. Sending a part can take digits off the numbers that are waiting, but within these
+// bounds it never saves more than it costs. So what didn't fit in a bundle can't fit later.
 pub data Candidate { parent: Size?, priority: Priority, held: Depth, sizes: Sizes }
+  where sizes.frame <= max_frame_size
+    and min(sizes.summary, sizes.body) >= min_part_size
+    and (held is not :nothing or sizes.headline >= min_part_size)
+
+const max_frame_size = 28  // a comma, braces, and the longest id with its label
+const min_part_size = 8    // the shortest label
 
 pub fn Candidate.cost(self, depth: Depth) -> Int { @sizes.between(@held, depth) }
 
@@ -42,18 +50,26 @@ pub spec fn has_headline(depths: [Depth], at: Int) -> Bool {
   0 <= at < depths.size and depths[at] is not :nothing
 }
 
+pub spec fn keeps_held(posts: [Candidate], depths: [Depth]) -> Bool {
+  depths.size == posts.size and every at, post in posts { depths[at].includes(post.held) }
+}
+
 // The reader keeps what they had, and has the parent's headline for each new headline.
 pub spec fn is_coherent(posts: [Candidate], depths: [Depth]) -> Bool {
-  depths.size == posts.size and every at, post in posts {
-    depths[at].includes(post.held)
-      and if post.held is :nothing and has_headline(depths, at) and post.parent is some(parent) {
-        has_headline(depths, parent)
-      }
+  keeps_held(posts, depths) and every at, post in posts {
+    if post.held is :nothing and has_headline(depths, at) and post.parent is some(parent) {
+      has_headline(depths, parent)
+    }
   }
 }
 
+// The bytes that depend on what's chosen: the posts, and the numbers that say what's left waiting.
+pub spec fn room_taken(posts: [Candidate], depths: [Depth]) -> Int {
+  total_cost(posts, depths, posts.size) + digits_waiting(posts, depths)
+}
+
 pub spec fn is_allowed(posts: [Candidate], depths: [Depth], room: Int) -> Bool {
-  is_coherent(posts, depths) and total_cost(posts, depths, posts.size) <= room
+  is_coherent(posts, depths) and room_taken(posts, depths) <= room
 }
 
 // `depths` has every urgent headline that `other` has.
@@ -79,9 +95,11 @@ spec fn has_standalone_of(posts: [Candidate], depths: [Depth], other: [Depth]) -
   }
 }
 
-// Returns how much of each post the reader will have once the bundle has arrived.
+// Returns how much of each post the reader will have once the bundle has arrived. `room` is for the
+// posts and the digits of what's waiting, so it has to be enough for those of an empty bundle.
 pub fn choose(posts: [Candidate], room: Size) -> List<Depth> {
   require parents_come_first(posts)
+  proved require digits_waiting(posts, posts.map(post => post.held)) <= room
   claim is_allowed(posts, result, room)
 
   // No bundle that fits has these urgent headlines and one more, whatever else it leaves out.
@@ -98,7 +116,8 @@ pub fn choose(posts: [Candidate], room: Size) -> List<Depth> {
     }
   }
 
-  var plan = Plan { depths: posts.map(post => post.held), room }
+  held = posts.map(post => post.held)
+  var plan = Plan { depths: held, budget: Budget { room, waiting: waiting_after(posts, held) } }
   proof nothing_new_costs_nothing(posts, plan.depths, posts.size)
   prove every rival: List<Depth> {
     if is_allowed(posts, rival, room) { plan.can_become(rival, posts) }
@@ -151,9 +170,21 @@ fn turns_of(posts: [Candidate]) -> List<Turn> {
   turns
 }
 
-// A bundle that's being filled, and the bytes that it has left. Each pass goes from the newest post
-// to the oldest, and skips what doesn't fit.
-type Plan { depths: List<Depth>, room: Int }
+// The bytes that a bundle's posts have left, and the numbers that still have to be written in them.
+type Budget { room: Int, waiting: Waiting }
+
+fn Budget.is_enough(self) -> Bool { @waiting.digits() <= @room }
+
+fn Budget.after_sending(self, post: Candidate, from: Depth, to: Depth) -> Budget {
+  Budget {
+    room: @room - (post.cost(to) - post.cost(from)),
+    waiting: @waiting.after_sending(post, from, to),
+  }
+}
+
+// A bundle that's being filled. Each pass goes from the newest post to the oldest, and skips what
+// doesn't fit.
+type Plan { depths: List<Depth>, budget: Budget }
 
 // Adds each headline of this turn that fits along with the headlines that it needs.
 fn Plan.add_headlines(edit self, posts: [Candidate], turns: [Turn], turn: Turn) {
@@ -174,29 +205,43 @@ fn Plan.add_headlines(edit self, posts: [Candidate], turns: [Turn], turn: Turn) 
     }
 
     prove every rival: List<Depth> {
-      if @can_become(rival, posts) and has_headline(rival, at) {
-        thread_cost(posts, @depths, at) <= @room
-      }
+      if @can_become(rival, posts) and has_headline(rival, at) { @has_room_for_thread(posts, at) }
     } by {
-      rival_pays_for_thread(posts, @depths, rival, at, posts.size)
+      rival_has_thread(posts, @depths, rival, at)
+      less_takes_less(posts, with_thread(posts, @depths, at), rival)
     }
 
-    if turns[at] == turn and @headline_cost(posts, at) <= @room {
+    if turns[at] != turn { continue }
+    if @budget_after_thread(posts, at, @budget.room) is some(left) and left.is_enough() {
       @add_headlines_down_to(posts, at)
     }
   }
 }
 
-// The cost of a post's headline and the missing ones above it.
-fn Plan.headline_cost(self, posts: [Candidate], at: Size) -> Int {
+// What would be left after a post's headline and the missing ones above it. It returns none as soon
+// as they cost more than `room`, which saves walking the rest of a long thread.
+fn Plan.budget_after_thread(self, posts: [Candidate], at: Size, room: Int) -> Budget? {
   proved require @is_sound(posts) and at < posts.size
-  claim result == thread_cost(posts, @depths, at)
+  spec thread = with_thread(posts, @depths, at)
+  claim if result is some(budget) {
+    budget.describes(posts, thread, @allowance(posts))
+  } else {
+    total_cost(posts, thread, posts.size) > total_cost(posts, @depths, posts.size) + room
+  }
 
-  if @depths[at] is not :nothing { return 0 }
+  if @depths[at] is not :nothing { return @budget }
+  room_above = room - posts[at].cost(:headline)
+  if room_above < 0 { return none }
 
-  // allow(may-not-terminate): a parent comes first, and posting limits how deep replies nest
-  above = if posts[at].parent is some(parent) { @headline_cost(posts, parent) } else { 0 }
-  above + posts[at].cost(:headline)
+  above = if posts[at].parent is some(parent) {
+    // allow(may-not-terminate): a parent comes first, and posting limits how deep replies nest
+    try @budget_after_thread(posts, parent, room_above)
+  } else {
+    @budget
+  }
+
+  proof one_post_changes(posts, above_thread(posts, @depths, at), at, :headline)
+  above.after_sending(posts[at], :nothing, :headline)
 }
 
 // An urgent reply may be under more headlines than any one bundle can hold. Sending the first of
@@ -215,8 +260,10 @@ fn Plan.add_headlines_down_to(edit self, posts: [Candidate], at: Size) {
   proved require @is_sound(posts) and at < posts.size
   claim @extends(old self, posts)
   claim every later in at + 1..posts.size { @depths[later] == (old @depths)[later] }
-  claim @room >= old @room - thread_cost(posts, old @depths, at)
-  claim if thread_cost(posts, old @depths, at) <= old @room { has_headline(@depths, at) }
+  claim if (old self).has_room_for_thread(posts, at) {
+    @depths == with_thread(posts, old @depths, at)
+  }
+
   claim every rival: List<Depth> {
     if is_coherent(posts, rival) and is_within(old @depths, rival) and has_headline(rival, at) {
       is_within(@depths, rival)
@@ -224,6 +271,7 @@ fn Plan.add_headlines_down_to(edit self, posts: [Candidate], at: Size) {
   }
 
   if @depths[at] is not :nothing { return }
+  proof less_takes_less(posts, above_thread(posts, @depths, at), with_thread(posts, @depths, at))
   if posts[at].parent is some(parent) {
     // allow(may-not-terminate): a parent comes first, and posting limits how deep replies nest
     @add_headlines_down_to(posts, parent)
@@ -250,11 +298,14 @@ fn Plan.deepen_if_fits(edit self, posts: [Candidate], at: Size, depth: Depth) {
     has_headline(@depths, parent)
   }
 
+  spec deeper = (old @depths).with_item_at(at, depth)
   claim @extends(old self, posts)
+  claim @depths == if room_taken(posts, deeper) <= @allowance(posts) { deeper } else { old @depths }
 
-  extra = posts[at].cost(depth) - posts[at].cost(@depths[at])
-  if extra <= @room {
+  proof one_post_changes(posts, @depths, at, depth)
+  budget = @budget.after_sending(posts[at], @depths[at], depth)
+  if budget.is_enough() {
     @depths[at] = depth
-    @room -= extra
+    @budget = budget
   }
 }

@@ -5,44 +5,51 @@ fn unread(priority: Priority, parent: Size? = none, headline: Size = 10) -> Cand
   Candidate { parent, priority, held: :nothing, sizes }
 }
 
+// Chooses with this many bytes more than an empty bundle takes.
+fn fill(posts: [Candidate], spare: Size) -> List<Depth> {
+  choose(posts, waiting_after(posts, posts.map(post => post.held)).digits() + spare)
+}
+
 test "an urgent post is sent whole before a routine one starts" {
   posts = [unread(:urgent), unread(:routine)]
-  expect choose(posts, 9) == [:nothing, :nothing]
-  expect choose(posts, 10) == [:headline, :nothing]
-  expect choose(posts, 30) == [:summary, :nothing]
-  expect choose(posts, 130) == [:body, :nothing]
-  expect choose(posts, 259) == [:body, :summary]
-  expect choose(posts, 260) == [:body, :body]
+  expect fill(posts, 9) == [:nothing, :nothing]
+  expect fill(posts, 10) == [:headline, :nothing]
+  expect fill(posts, 30) == [:summary, :nothing]
+  expect fill(posts, 130) == [:body, :nothing]
+
+  // The bytes that are waiting fall from 260 to 0, which leaves two more for the posts.
+  expect fill(posts, 257) == [:body, :summary]
+  expect fill(posts, 258) == [:body, :body]
 }
 
 test "every headline comes before any summary, and the newest comes first" {
   priority = each(Priority.all)
   posts = [unread(priority), unread(priority), unread(priority)]
-  expect choose(posts, 20) == [:nothing, :headline, :headline]
-  expect choose(posts, 50) == [:headline, :headline, :summary]
-  expect choose(posts, 190) == [:summary, :summary, :body]
+  expect fill(posts, 20) == [:nothing, :headline, :headline]
+  expect fill(posts, 50) == [:headline, :headline, :summary]
+  expect fill(posts, 190) == [:summary, :summary, :body]
 }
 
 test "an urgent headline that can't fit doesn't hold up the rest" {
   posts = [unread(:routine), unread(:urgent), unread(:urgent, headline: 50)]
-  expect choose(posts, 20) == [:headline, :headline, :nothing]
+  expect fill(posts, 20) == [:headline, :headline, :nothing]
 }
 
 test "a reply pays for the headlines above it that the reader lacks" {
   var posts = [unread(:routine), unread(:routine, 0), unread(:urgent, 1), unread(:routine)]
-  expect choose(posts, 30) == [:headline, :headline, :headline, :nothing]
+  expect fill(posts, 30) == [:headline, :headline, :headline, :nothing]
   posts[1].held = :body
-  expect choose(posts, 10) == [:nothing, :body, :headline, :nothing]
+  expect fill(posts, 10) == [:nothing, :body, :headline, :nothing]
 }
 
 test "two replies pay for their parent once" {
   posts = [unread(:routine), unread(:urgent, 0), unread(:urgent, 0)]
-  expect choose(posts, 30) == [:headline, :headline, :headline]
+  expect fill(posts, 30) == [:headline, :headline, :headline]
 }
 
 test "a routine parent doesn't crowd out an urgent headline that stands alone" {
   posts = [unread(:urgent, headline: 15), unread(:routine), unread(:urgent, 1)]
-  expect choose(posts, 20) == [:headline, :nothing, :nothing]
+  expect fill(posts, 20) == [:headline, :nothing, :nothing]
 }
 
 test "an urgent reply that fits comes before the start of a thread that doesn't" {
@@ -53,18 +60,18 @@ test "an urgent reply that fits comes before the start of a thread that doesn't"
     unread(:routine, 2),
     unread(:urgent, 3),
   ]
-  expect choose(posts, 20) == [:headline, :headline, :nothing, :nothing, :nothing]
+  expect fill(posts, 20) == [:headline, :headline, :nothing, :nothing, :nothing]
 }
 
 test "a thread that's too long for one bundle is started ahead of newer routine posts" {
   posts = [unread(:routine), unread(:routine, 0), unread(:urgent, 1), unread(:routine)]
-  expect choose(posts, 20) == [:headline, :headline, :nothing, :nothing]
+  expect fill(posts, 20) == [:headline, :headline, :nothing, :nothing]
 }
 
 test "a reader pays for the frame again, but not for what they have" {
   posts = [Candidate { ..unread(:routine), held: :headline }]
-  expect choose(posts, 21) == [:headline]
-  expect choose(posts, 22) == [:summary]
+  expect fill(posts, 21) == [:headline]
+  expect fill(posts, 22) == [:summary]
 }
 
-expect choose([], 100) == []
+expect fill([], 100) == []

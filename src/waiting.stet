@@ -1,7 +1,7 @@
 // The numbers at the end of a bundle, which say what the reader still lacks.
 part proofs/waiting
 
-import ./packing { Candidate }
+import ./packing { Candidate, is_within, keeps_held, total_cost }
 import ./post { Depth, Priority }
 
 // `bytes` is what all that's waiting would add to a bundle.
@@ -43,9 +43,49 @@ fn count_missing(posts: [Candidate], depths: [Depth], priority: Priority, part: 
   count
 }
 
-pub fn Waiting.to_json(self) -> Text {
-  claim result.size == `{"urgent":[,,],"routine":[,,],"bytes":}`.size + @digits()
+// What's waiting once a post goes from one depth to a deeper one.
+pub fn Waiting.after_sending(self, post: Candidate, from: Depth, to: Depth) -> Waiting {
+  bytes = @bytes - post.sizes.between(from, :body) + post.sizes.between(to, :body)
+  match post.priority {
+    :urgent => Waiting { ..self, urgent: @urgent.after_sending(from, to), bytes }
+    :routine => Waiting { ..self, routine: @routine.after_sending(from, to), bytes }
+  }
+}
 
+fn Parts.after_sending(self, from: Depth, to: Depth) -> Parts {
+  Parts {
+    headlines: @headlines - count_sent(:headline, from, to),
+    summaries: @summaries - count_sent(:summary, from, to),
+    bodies: @bodies - count_sent(:body, from, to),
+  }
+}
+
+fn count_sent(part: Depth, from: Depth, to: Depth) -> Int {
+  if to.includes(part) and not from.includes(part) { 1 } else { 0 }
+}
+
+// The bytes that the seven numbers take in a bundle.
+pub fn Waiting.digits(self) -> Int { @urgent.digits() + @routine.digits() + count_digits(@bytes) }
+
+fn Parts.digits(self) -> Int {
+  count_digits(@headlines) + count_digits(@summaries) + count_digits(@bodies)
+}
+
+fn count_digits(number: Int) -> Int {
+  claim if number >= 0 { result == width(number) }
+
+  var digits = 1, rest = number
+  while rest >= 10 {
+    invariant if number >= 0 { rest >= 0 and digits + width(rest) == width(number) + 1 }
+
+    digits += 1
+    rest /= 10
+  }
+
+  digits
+}
+
+pub fn Waiting.to_json(self) -> Text {
   "\{\"urgent\":{@urgent.to_json()},\"routine\":{@routine.to_json()},\"bytes\":{@bytes}}"
 }
 

@@ -7,15 +7,22 @@ pub spec fn is_within(depths: [Depth], other: [Depth]) -> Bool {
   depths.size == other.size and every at, depth in depths { other[at].includes(depth) }
 }
 
+// This is what's left of `allowance` in a bundle that brings the reader to these depths.
+spec fn Budget.describes(self, posts: [Candidate], depths: [Depth], allowance: Int) -> Bool {
+  @room == allowance - total_cost(posts, depths, posts.size) and @waiting.describes(posts, depths)
+}
+
 spec fn Plan.is_sound(self, posts: [Candidate]) -> Bool {
-  @room >= 0 and is_coherent(posts, @depths) and every at, post in posts {
-    if post.parent is some(parent) { parent < at }
-  }
+  is_allowed(posts, @depths, @allowance(posts))
+    and @budget.waiting.describes(posts, @depths)
+    and every at, post in posts {
+      if post.parent is some(parent) { parent < at }
+    }
 }
 
 // The bytes that the plan started with.
 spec fn Plan.allowance(self, posts: [Candidate]) -> Int {
-  @room + total_cost(posts, @depths, posts.size)
+  @budget.room + total_cost(posts, @depths, posts.size)
 }
 
 // The plan has only grown, and has paid for all that it added.
@@ -49,19 +56,34 @@ spec fn has_turn_of(
   }
 }
 
-// The cost of a post's headline and the missing ones above it.
-spec fn thread_cost(posts: [Candidate], depths: [Depth], at: Int) -> Int {
-  claim result >= 0
-  decreases max(at, 0)
-
-  if not (0 <= at < posts.size) or has_headline(depths, at) { return 0 }
-  above = if posts[at].parent is some(parent) and parent < at {
-    thread_cost(posts, depths, parent)
-  } else {
-    0
+// These depths, with a post's headline and the missing ones above it.
+spec fn with_thread(posts: [Candidate], depths: [Depth], at: Int) -> [Depth] {
+  claim is_within(depths, result)
+  claim every later in 0..depths.size {
+    if later > at { result[later] == depths[later] }
   }
 
-  above + posts[at].cost(:headline)
+  claim if 0 <= at < posts.size and depths.size == posts.size { has_headline(result, at) }
+  decreases max(at, 0)
+
+  if not (0 <= at < min(posts.size, depths.size)) or has_headline(depths, at) { return depths }
+  above = if posts[at].parent is some(parent) and parent < at {
+    with_thread(posts, depths, parent)
+  } else {
+    depths
+  }
+
+  above.with_item_at(at, :headline)
+}
+
+// These depths, with just the missing headlines above a post.
+spec fn above_thread(posts: [Candidate], depths: [Depth], at: Int) -> [Depth] {
+  parent = posts.get(at)?.parent else return depths
+  with_thread(posts, depths, parent)
+}
+
+spec fn Plan.has_room_for_thread(self, posts: [Candidate], at: Int) -> Bool {
+  room_taken(posts, with_thread(posts, @depths, at)) <= @allowance(posts)
 }
 
 proof fn nothing_new_costs_nothing(posts: [Candidate], depths: [Depth], count: Int) {
@@ -71,22 +93,21 @@ proof fn nothing_new_costs_nothing(posts: [Candidate], depths: [Depth], count: I
   if count > 0 { nothing_new_costs_nothing(posts, depths, count - 1) }
 }
 
-proof fn rival_pays_for_thread(
-  posts: [Candidate],
-  depths: [Depth],
-  rival: [Depth],
-  at: Int,
-  count: Int,
-) {
+proof fn rival_has_thread(posts: [Candidate], depths: [Depth], rival: [Depth], at: Int) {
   require is_coherent(posts, depths) and is_coherent(posts, rival) and is_within(depths, rival)
-  require has_headline(rival, at) and at < count <= posts.size
-  claim total_cost(posts, depths, count) + thread_cost(posts, depths, at)
-    <= total_cost(posts, rival, count)
-  decreases count
+  require has_headline(rival, at)
+  claim is_within(with_thread(posts, depths, at), rival)
+  decreases at
 
-  if at < count - 1 {
-    rival_pays_for_thread(posts, depths, rival, at, count - 1)
-  } else if depths[at] is :nothing and posts[at].parent is some(parent) and parent < at {
-    rival_pays_for_thread(posts, depths, rival, parent, at)
+  if depths[at] is :nothing and posts[at].parent is some(parent) and parent < at {
+    rival_has_thread(posts, depths, rival, parent)
   }
+}
+
+// Leaving something out of a bundle never makes it larger, though the waiting numbers may widen.
+pub proof fn less_takes_less(posts: [Candidate], less: [Depth], more: [Depth]) {
+  require keeps_held(posts, less) and is_within(less, more)
+  claim room_taken(posts, less) <= room_taken(posts, more)
+
+  waiting.digits_cost_less_than_parts(posts, less, more)
 }

@@ -1,4 +1,4 @@
-// Why the numbers that say what's waiting never outgrow the room that was set aside for them.
+// What the waiting numbers count, and why the digits that a part saves never pay for that part.
 part of waiting
 
 // How many of the first `count` posts have this priority and lack this part.
@@ -36,57 +36,116 @@ pub spec fn Waiting.describes(self, posts: [Candidate], depths: [Depth]) -> Bool
 }
 
 spec fn width(number: Int) -> Int { signed_decimal(number).size }
-spec fn Parts.digits(self) -> Int { width(@headlines) + width(@summaries) + width(@bodies) }
-pub spec fn Waiting.digits(self) -> Int { @urgent.digits() + @routine.digits() + width(@bytes) }
 
-proof fn smaller_is_no_wider(small: Int, large: Int) {
-  require 0 <= small <= large
-  claim width(small) <= width(large)
-  decreases small
-
-  if small >= 10 { smaller_is_no_wider(small / 10, large / 10) }
+spec fn digits_missing(posts: [Candidate], depths: [Depth], priority: Priority) -> Int {
+  width(number_missing(posts, depths, priority, :headline, posts.size))
+    + width(number_missing(posts, depths, priority, :summary, posts.size))
+    + width(number_missing(posts, depths, priority, :body, posts.size))
 }
 
-proof fn fewer_are_missing(
+// The bytes that the seven numbers take, once the reader has each post to these depths.
+pub spec fn digits_waiting(posts: [Candidate], depths: [Depth]) -> Int {
+  digits_missing(posts, depths, :urgent)
+    + digits_missing(posts, depths, :routine)
+    + width(bytes_missing(posts, depths, posts.size))
+}
+
+// Each total moves by just the share of the post that changed.
+pub proof fn one_post_changes(posts: [Candidate], depths: [Depth], at: Int, depth: Depth) {
+  require depths.size == posts.size and 0 <= at < posts.size and depth.includes(depths[at])
+
+  spec post = posts[at]
+  spec deeper = depths.with_item_at(at, depth)
+  claim total_cost(posts, deeper, posts.size)
+    == total_cost(posts, depths, posts.size) - post.cost(depths[at]) + post.cost(depth)
+  claim bytes_missing(posts, deeper, posts.size)
+    == bytes_missing(posts, depths, posts.size)
+      - post.sizes.between(depths[at], :body)
+      + post.sizes.between(depth, :body)
+  claim every priority: Priority {
+    every part: Depth {
+      is_sent = post.priority == priority and depth.includes(part) and not depths[at].includes(part)
+      number_missing(posts, deeper, priority, part, posts.size)
+        == number_missing(posts, depths, priority, part, posts.size) - if is_sent { 1 } else { 0 }
+    }
+  }
+}
+
+proof fn widens_slowly(small: Int, large: Int) {
+  require 0 <= small <= large
+  claim width(large) - width(small) <= (large - small + 9) / 10
+  decreases large
+
+  if large >= 10 { widens_slowly(small / 10, large / 10) }
+}
+
+// How many more of the first `count` posts lack this part at the lesser depths.
+spec fn extra_missing(
   posts: [Candidate],
-  held: [Depth],
-  depths: [Depth],
+  less: [Depth],
+  more: [Depth],
   priority: Priority,
   part: Depth,
   count: Int,
-) {
-  require packing.is_within(held, depths) and count >= 0
-  claim number_missing(posts, depths, priority, part, count)
-    <= number_missing(posts, held, priority, part, count)
-  claim width(number_missing(posts, depths, priority, part, count))
-    <= width(number_missing(posts, held, priority, part, count))
-
-  if count > 0 {
-    fewer_are_missing(posts, held, depths, priority, part, count - 1)
-  }
-
-  smaller_is_no_wider(
-    number_missing(posts, depths, priority, part, count),
-    number_missing(posts, held, priority, part, count),
-  )
+) -> Int {
+  number_missing(posts, less, priority, part, count)
+    - number_missing(posts, more, priority, part, count)
 }
 
-pub proof fn less_is_waiting(
-  posts: [Candidate],
-  held: [Depth],
-  depths: [Depth],
-  before: Waiting,
-  after: Waiting,
-) {
-  require packing.is_within(held, depths)
-  require before.describes(posts, held) and after.describes(posts, depths)
-  claim after.digits() <= before.digits()
+spec fn extra_parts(posts: [Candidate], less: [Depth], more: [Depth], count: Int) -> Int {
+  extra_missing(posts, less, more, :urgent, :headline, count)
+    + extra_missing(posts, less, more, :urgent, :summary, count)
+    + extra_missing(posts, less, more, :urgent, :body, count)
+    + extra_missing(posts, less, more, :routine, :headline, count)
+    + extra_missing(posts, less, more, :routine, :summary, count)
+    + extra_missing(posts, less, more, :routine, :body, count)
+}
 
-  fewer_are_missing(posts, held, depths, :urgent, :headline, posts.size)
-  fewer_are_missing(posts, held, depths, :urgent, :summary, posts.size)
-  fewer_are_missing(posts, held, depths, :urgent, :body, posts.size)
-  fewer_are_missing(posts, held, depths, :routine, :headline, posts.size)
-  fewer_are_missing(posts, held, depths, :routine, :summary, posts.size)
-  fewer_are_missing(posts, held, depths, :routine, :body, posts.size)
-  smaller_is_no_wider(after.bytes, before.bytes)
+// Each part that's sent pays for a digit of its count, and one for each ten of the bytes, rounded
+// up.
+proof fn parts_pay_for_digits(posts: [Candidate], less: [Depth], more: [Depth], count: Int) {
+  require keeps_held(posts, less) and is_within(less, more) and 0 <= count <= posts.size
+
+  spec extra_bytes = bytes_missing(posts, less, count) - bytes_missing(posts, more, count)
+  spec extra_cost = total_cost(posts, more, count) - total_cost(posts, less, count)
+  claim 0 <= extra_bytes <= 10 * (extra_cost - 2 * extra_parts(posts, less, more, count))
+  claim extra_bytes == 0 or extra_parts(posts, less, more, count) > 0
+  claim extra_parts(posts, less, more, count) >= 0
+
+  if count > 0 { parts_pay_for_digits(posts, less, more, count - 1) }
+}
+
+proof fn counts_widen_slowly(
+  posts: [Candidate],
+  less: [Depth],
+  more: [Depth],
+  priority: Priority,
+  part: Depth,
+) {
+  require is_within(less, more)
+
+  spec larger = number_missing(posts, less, priority, part, posts.size)
+  spec smaller = number_missing(posts, more, priority, part, posts.size)
+  claim width(larger) - width(smaller) <= larger - smaller
+
+  prove every count in 0..=posts.size {
+    extra_missing(posts, less, more, priority, part, count) >= 0
+  }
+
+  widens_slowly(smaller, larger)
+}
+
+pub proof fn digits_cost_less_than_parts(posts: [Candidate], less: [Depth], more: [Depth]) {
+  require keeps_held(posts, less) and is_within(less, more)
+  claim digits_waiting(posts, less) - digits_waiting(posts, more)
+    <= total_cost(posts, more, posts.size) - total_cost(posts, less, posts.size)
+
+  parts_pay_for_digits(posts, less, more, posts.size)
+  widens_slowly(bytes_missing(posts, more, posts.size), bytes_missing(posts, less, posts.size))
+  counts_widen_slowly(posts, less, more, :urgent, :headline)
+  counts_widen_slowly(posts, less, more, :urgent, :summary)
+  counts_widen_slowly(posts, less, more, :urgent, :body)
+  counts_widen_slowly(posts, less, more, :routine, :headline)
+  counts_widen_slowly(posts, less, more, :routine, :summary)
+  counts_widen_slowly(posts, less, more, :routine, :body)
 }
