@@ -1,10 +1,13 @@
 // Writes a bundle: the posts that were chosen, what's still waiting, and the id that confirms it.
+part proofs/bundle
+
 import codec
 import sha256
 import ./entry { Entry }
 import ./packing { Candidate, has_headline }
-import ./post { Depth, Post, PostId }
-import ./waiting { waiting_after }
+import ./post { Depth, Post, PostId, Priority }
+import ./waiting { Waiting, waiting_after }
+import ./wire { bundle_json }
 
 // A post in a bundle, and how much of it the reader has once that bundle has arrived.
 pub data Delivery { post: PostId, depth: Depth }
@@ -16,6 +19,10 @@ pub data TooSmall { needed: Int }
 
 const opening = `{"posts":[`
 const id_size = 8
+
+// The bytes of a bundle that are neither posts nor the digits of what's waiting.
+const fixed_size =
+  `{"posts":[],"waiting":{"urgent":[,,],"routine":[,,],"bytes":},"id":""}`.size + id_size
 
 pub spec fn delivers(deliveries: [Delivery], id: Int) -> Bool {
   any delivery in deliveries { delivery.post == id }
@@ -30,6 +37,16 @@ pub spec fn brings_parents(posts: [Frozen<Post>], held: [Depth], deliveries: [De
   }
 }
 
+// How much of each post a reader has once they've confirmed these deliveries.
+pub spec fn depths_after(held: [Depth], deliveries: [Delivery]) -> [Depth] {
+  claim result.size == held.size
+
+  last = deliveries.last() else return held
+  earlier = depths_after(held, deliveries[..deliveries.size - 1])
+  if last.post > held.size or earlier[last.post - 1].includes(last.depth) { return earlier }
+  earlier.with_item_at(last.post - 1, last.depth)
+}
+
 // `posts` is the whole board, from post 1 on, and `held` is how much of each the reader has.
 pub fn pack(posts: [Frozen<Post>], held: [Depth], max_bytes: Size) -> Bundle {
   require held.size == posts.size
@@ -37,42 +54,100 @@ pub fn pack(posts: [Frozen<Post>], held: [Depth], max_bytes: Size) -> Bundle {
   claim if max_bytes >= 250 { succeeds }
   claim if succeeds { brings_parents(posts, held, result.deliveries) }
 
-  entries = List.filled_by(posts.size, at => Entry(at + 1, posts[at], held[at]))
-  candidates = entries.map(entry => entry.to_candidate())
+  // The JSON has just the text that a confirmation would mark as read, and says what that leaves.
+  claim if succeeds {
+    result.json == bundle_json(posts, held, depths_after(held, result.deliveries), result.id)
+      and result.deliveries.all(delivery => delivery.post <= posts.size)
+  }
 
-  unread = waiting_after(candidates, held)
-  needed = opening.size + closing(unread.to_json(), " ".repeat(id_size)).size
+  backlog = Backlog(posts, held)
+  depths = backlog.choose(max_bytes)
+  deliveries = deliveries_of(held, depths)
+  id = id_of(deliveries)
+  Bundle { id, deliveries, json: backlog.to_json(depths, id) }
+}
+
+// The board as it stands for one reader, with each post ready to be written and to be measured.
+type Backlog {
+  posts: [Frozen<Post>],
+  held: [Depth],
+  entries: List<Entry>,
+  candidates: List<Candidate>,
+}
+  claim @entries.size == @posts.size and @held.size == @posts.size and every at, entry in @entries {
+    entry.id == at + 1 and entry.post == @posts[at] and entry.held == @held[at]
+  }
+  claim stand_for(@candidates, @posts, @held)
+
+fn Backlog.new(posts: [Frozen<Post>], held: [Depth]) -> Backlog {
+  proved require held.size == posts.size
+  claim result.posts == posts and result.held == held
+
+  entries = List.filled_by(posts.size, at => Entry(at + 1, posts[at], held[at]))
+  Backlog { posts, held, entries, candidates: entries.map(entry => entry.to_candidate()) }
+}
+
+// Returns how much of each post the reader will have once the bundle has arrived.
+fn Backlog.choose(self, max_bytes: Size) -> List<Depth> {
+  claim if succeeds { wire.is_possible(@posts, @held, result, max_bytes) }
+  claim if max_bytes >= 250 { succeeds }
+
+  digits = waiting_after(@candidates, @held).digits()
+  needed = fixed_size + digits
+  prove digits == waiting.digits_waiting(@candidates, @held)
   if max_bytes < needed { fail TooSmall { needed } }
 
   // Each entry pays for a comma, and the first doesn't need one.
-  depths = packing.choose(candidates, max_bytes - needed + unread.digits() + ",".size)
-
-  var json: Text = opening, deliveries = List<Delivery>()
-  for at, entry in entries {
-    invariant json.size + min(deliveries.size, 1)
-      == opening.size + packing.total_cost(candidates, depths, at)
-
-    invariant every done in 0..at {
-      held[done].includes(depths[done]) or delivers(deliveries, done + 1)
-    }
-
-    if entry.held.includes(depths[at]) { continue }
-    if not deliveries.is_empty() { json.push(',') }
-    json.add(entry.to_json(depths[at]))
-    deliveries.push(Delivery { post: at + 1, depth: depths[at] })
-  }
-
-  id = id_of(deliveries)
-  json.add(closing(waiting_after(candidates, depths).to_json(), id))
-  Bundle { id, deliveries, json }
+  room = max_bytes - fixed_size + ",".size
+  prove @candidates.map(candidate => candidate.held) == @held
+  depths = packing.choose(@candidates, room)
+  proof allowed_is_possible(@candidates, @posts, @held, depths, max_bytes)
+  depths
 }
 
-// The id comes last, so a reader whose signal drops partway through has nothing to confirm.
-fn closing(numbers: Str, id: Str) -> Text { "],\"waiting\":{numbers},\"id\":\"{id}\"}" }
+fn Backlog.to_json(self, depths: [Depth], id: Str) -> Text {
+  proved require packing.is_within(@held, depths)
+  claim result == bundle_json(@posts, @held, depths, id)
+
+  var json: Text = opening
+  for at, entry in @entries {
+    invariant json == opening.bytes + wire.entries_json(@posts, @held, depths, at)
+
+    if entry.held.includes(depths[at]) { continue }
+    if json.size > opening.size { json.push(',') }
+    json.add(entry.to_json(depths[at]))
+  }
+
+  left = waiting_after(@candidates, depths)
+  proof waiting_is_true(@candidates, @posts, @held, depths, left)
+
+  // The id comes last, so a reader whose signal drops partway through has nothing to confirm.
+  json + "],\"waiting\":{left.to_json()},\"id\":\"{id}\"}"
+}
+
+fn deliveries_of(held: [Depth], depths: [Depth]) -> List<Delivery> {
+  proved require packing.is_within(held, depths)
+  claim depths_after(held, result) == depths
+  claim result.all(delivery => delivery.post <= held.size)
+  claim every at in 0..held.size { delivers(result, at + 1) == (depths[at] != held[at]) }
+
+  var deliveries = List<Delivery>()
+  for at, depth in depths {
+    invariant depths_after(held, deliveries) == depths[..at] + held[at..]
+    invariant deliveries.all(delivery => delivery.post <= at)
+    invariant every done in 0..at {
+      delivers(deliveries, done + 1) == (depths[done] != held[done])
+    }
+
+    if depth != held[at] { deliveries.push(Delivery { post: at + 1, depth }) }
+  }
+
+  deliveries
+}
 
 // The id depends only on the contents, so a bundle that's offered again keeps it.
 fn id_of(deliveries: [Delivery]) -> Text {
-  claim result.size <= id_size
+  claim result.size == id_size
 
   var hash = sha256.Sha256.new()
   for delivery in deliveries { hash.add("{delivery.post} {delivery.depth.name},") }

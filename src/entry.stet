@@ -1,24 +1,30 @@
 // How a post is written for a reader. An entry has the post's id and only the parts that they lack.
 import ./packing { Candidate, Sizes }
 import ./post { Depth, Post, PostId }
+import ./wire { entry_json, headline_json }
 
 pub type Entry {
+  pub readonly id: PostId,
   pub readonly post: Frozen<Post>,
   pub readonly held: Depth,  // how much of the post the reader already has
   id_field: Text,
   headline_fields: Text,  // These are left empty if the reader has the headline.
 }
+  claim @id_field == `"id":`.bytes + signed_decimal(@id)
+  claim if @held is :nothing { @headline_fields == headline_json(@post) }
 
 const summary_label = `,"summary":`
 const body_label = `,"body":`
 
 pub fn Entry.new(id: PostId, post: Frozen<Post>, held: Depth) -> Entry {
   headline_fields = if held is :nothing { headline_fields_of(post) } else { "" }
-  Entry { post, held, id_field: "\"id\":{id}", headline_fields }
+  Entry { id, post, held, id_field: "\"id\":{id}", headline_fields }
 }
 
 // A headline travels with the facts that are needed to make sense of it.
 fn headline_fields_of(post: Post) -> Text {
+  claim result == headline_json(post)
+
   var fields = ""
   if post.parent is some(parent) { fields.add(",\"parent\":{parent}") }
   fields.add(",\"priority\":\"{post.priority.name}\",\"from\":{post.author_name.json}")
@@ -29,6 +35,7 @@ fn headline_fields_of(post: Post) -> Text {
 // Returns the JSON object that takes the reader from what they have to `depth`.
 pub fn Entry.to_json(self, depth: Depth) -> Text {
   require not @held.includes(depth)
+  claim result == entry_json(@id, @post, @held, depth)
   claim ",".size + result.size == @sizes().between(@held, depth)
 
   var text = "\{{@id_field}"
@@ -51,7 +58,29 @@ pub fn Entry.sizes(self) -> Sizes {
   }
 }
 
+// The candidate says truly how a post stands for this reader, and what the rest of it would cost.
+pub spec fn stands_for(candidate: Candidate, id: Int, post: Post, held: Depth) -> Bool {
+  has_parent = match (candidate.parent, post.parent) {
+    (some(position), some(parent)) => position + 1 == parent
+    (none, none) => true
+    else => false
+  }
+
+  has_parent
+    and candidate.priority == post.priority
+    and candidate.held == held
+    and every from: Depth {
+      every to: Depth {
+        if from.includes(held) and not from.includes(to) {
+          candidate.sizes.between(from, to) == ",".size + entry_json(id, post, from, to).size
+        }
+      }
+    }
+}
+
 pub fn Entry.to_candidate(self) -> Candidate {
+  claim stands_for(result, @id, @post, @held)
+
   Candidate {
     parent: @post.parent.map(id => id - 1),
     priority: @post.priority,

@@ -2,7 +2,7 @@
 part of waiting
 
 // How many of the first `count` posts have this priority and lack this part.
-spec fn number_missing(
+pub spec fn number_missing(
   posts: [Candidate],
   depths: [Depth],
   priority: Priority,
@@ -16,7 +16,7 @@ spec fn number_missing(
   number_missing(posts, depths, priority, part, count - 1) + if is_missing { 1 } else { 0 }
 }
 
-spec fn bytes_missing(posts: [Candidate], depths: [Depth], count: Int) -> Int {
+pub spec fn bytes_missing(posts: [Candidate], depths: [Depth], count: Int) -> Int {
   claim result >= 0
 
   if not (0 < count <= min(posts.size, depths.size)) { return 0 }

@@ -1,0 +1,95 @@
+// Why the sizes and counts that the packer works with are those of the JSON in wire.stet.
+part of bundle
+
+spec fn stand_for(candidates: [Candidate], posts: [Frozen<Post>], held: [Depth]) -> Bool {
+  candidates.size == posts.size and held.size == posts.size and every at, candidate in candidates {
+    entry.stands_for(candidate, at + 1, posts[at], held[at])
+  }
+}
+
+proof fn totals_agree(
+  candidates: [Candidate],
+  posts: [Frozen<Post>],
+  held: [Depth],
+  depths: [Depth],
+  count: Int,
+) {
+  require stand_for(candidates, posts, held) and packing.is_within(held, depths)
+  require 0 <= count <= posts.size
+
+  spec entries_size = wire.entries_json(posts, held, depths, count).size
+  claim packing.total_cost(candidates, depths, count) == entries_size + min(entries_size, 1)
+  claim waiting.bytes_missing(candidates, depths, count) == wire.bytes_unsent(posts, depths, count)
+  claim every priority: Priority {
+    every part: Depth {
+      waiting.number_missing(candidates, depths, priority, part, count)
+        == wire.number_unsent(posts, depths, priority, part, count)
+    }
+  }
+
+  if count > 0 {
+    totals_agree(candidates, posts, held, depths, count - 1)
+    prove entry.stands_for(candidates[count - 1], count, posts[count - 1], held[count - 1])
+  }
+}
+
+proof fn waiting_is_true(
+  candidates: [Candidate],
+  posts: [Frozen<Post>],
+  held: [Depth],
+  depths: [Depth],
+  left: Waiting,
+) {
+  require stand_for(candidates, posts, held) and packing.is_within(held, depths)
+  require left.describes(candidates, depths)
+  claim left.to_json() == wire.waiting_json(posts, depths)
+
+  totals_agree(candidates, posts, held, depths, posts.size)
+}
+
+proof fn size_is_room_taken(
+  candidates: [Candidate],
+  posts: [Frozen<Post>],
+  held: [Depth],
+  depths: [Depth],
+) {
+  require stand_for(candidates, posts, held) and packing.is_within(held, depths)
+
+  spec spare_comma = min(packing.total_cost(candidates, depths, posts.size), 1)
+  claim wire.bundle_size(posts, held, depths)
+    == fixed_size + packing.room_taken(candidates, depths) - spare_comma
+
+  totals_agree(candidates, posts, held, depths, posts.size)
+}
+
+// A choice that costs nothing sends nothing.
+proof fn free_is_empty(candidates: [Candidate], depths: [Depth], count: Int) {
+  require packing.keeps_held(candidates, depths) and 0 <= count <= depths.size
+  claim packing.total_cost(candidates, depths, count) >= 0
+  claim (packing.total_cost(candidates, depths, count) == 0)
+    == every at in 0..count { depths[at] == candidates[at].held }
+
+  if count > 0 { free_is_empty(candidates, depths, count - 1) }
+}
+
+// If an empty bundle fits, the packer allows just the bundles that are possible.
+proof fn allowed_is_possible(
+  candidates: [Candidate],
+  posts: [Frozen<Post>],
+  held: [Depth],
+  depths: [Depth],
+  max_bytes: Int,
+) {
+  require stand_for(candidates, posts, held)
+  require fixed_size + waiting.digits_waiting(candidates, held) <= max_bytes
+  claim packing.is_allowed(candidates, depths, max_bytes - fixed_size + 1)
+    == wire.is_possible(posts, held, depths, max_bytes)
+
+  prove packing.is_coherent(candidates, depths) == wire.has_parents(posts, held, depths)
+
+  if packing.is_coherent(candidates, depths) {
+    size_is_room_taken(candidates, posts, held, depths)
+    free_is_empty(candidates, depths, posts.size)
+    prove if packing.total_cost(candidates, depths, posts.size) == 0 { depths == held }
+  }
+}

@@ -1,0 +1,128 @@
+// What a bundle has to look like, byte for byte, for the claims of `pack`. This is worked out from
+// the stored posts alone, and shares no code with the packer. None of it runs.
+//
+// `posts` is the whole board, from post 1 on. `held` is how much of each the reader has now, and
+// `depths` is how much they have once the bundle has arrived.
+import ./post { Depth, Post, Priority }
+
+// This bundle fits, and brings the parents that it needs.
+pub spec fn is_possible(
+  posts: [Frozen<Post>],
+  held: [Depth],
+  depths: [Depth],
+  max_bytes: Int,
+) -> Bool {
+  has_parents(posts, held, depths) and bundle_size(posts, held, depths) <= max_bytes
+}
+
+// The reader keeps what they had, and has the parent's headline for each new headline.
+pub spec fn has_parents(posts: [Frozen<Post>], held: [Depth], depths: [Depth]) -> Bool {
+  held.size == posts.size and depths.size == posts.size and every at, post in posts {
+    depths[at].includes(held[at])
+      and if is_sent(:headline, held[at], depths[at]) and post.parent is some(parent) {
+        parent <= posts.size and depths[parent - 1] is not :nothing
+      }
+  }
+}
+
+pub spec fn bundle_size(posts: [Frozen<Post>], held: [Depth], depths: [Depth]) -> Int {
+  bundle_json(posts, held, depths, "8 bytes.").size
+}
+
+// The text that takes a reader from `held` to `depths`, what they'll still lack, and an id.
+pub spec fn bundle_json(posts: [Frozen<Post>], held: [Depth], depths: [Depth], id: Str) -> [u8] {
+  `{"posts":[`.bytes
+    + entries_json(posts, held, depths, posts.size)
+    + `],"waiting":`.bytes
+    + waiting_json(posts, depths)
+    + `,"id":"`.bytes
+    + id.bytes
+    + `"}`.bytes
+}
+
+// The entries for the first `count` posts, with commas between them.
+pub spec fn entries_json(
+  posts: [Frozen<Post>],
+  held: [Depth],
+  depths: [Depth],
+  count: Int,
+) -> [u8] {
+  if not (0 < count <= min(posts.size, min(held.size, depths.size))) { return [] }
+  at = count - 1
+  earlier = entries_json(posts, held, depths, at)
+  if held[at].includes(depths[at]) { return earlier }
+  entry = entry_json(at + 1, posts[at], held[at], depths[at])
+  if earlier.size == 0 { entry } else { earlier + ",".bytes + entry }
+}
+
+pub spec fn entry_json(id: Int, post: Post, held: Depth, depth: Depth) -> [u8] {
+  var text = `{"id":`.bytes + signed_decimal(id)
+  if is_sent(:headline, held, depth) { text = text + headline_json(post) }
+  if is_sent(:summary, held, depth) { text = text + `,"summary":`.bytes + post.summary.json.bytes }
+  if is_sent(:body, held, depth) { text = text + `,"body":`.bytes + post.body.json.bytes }
+  text + "}".bytes
+}
+
+spec fn is_sent(part: Depth, held: Depth, depth: Depth) -> Bool {
+  depth.includes(part) and not held.includes(part)
+}
+
+pub spec fn headline_json(post: Post) -> [u8] {
+  parent = if post.parent is some(id) { `,"parent":`.bytes + signed_decimal(id) } else { "".bytes }
+  priority = match post.priority {
+    :urgent => `,"priority":"urgent"`.bytes
+    :routine => `,"priority":"routine"`.bytes
+  }
+
+  parent
+    + priority
+    + `,"from":`.bytes
+    + post.author_name.json.bytes
+    + `,"at":`.bytes
+    + signed_decimal(post.posted_at.seconds())
+    + `,"headline":`.bytes
+    + post.headline.json.bytes
+}
+
+pub spec fn waiting_json(posts: [Frozen<Post>], depths: [Depth]) -> [u8] {
+  `{"urgent":`.bytes
+    + counts_json(posts, depths, :urgent)
+    + `,"routine":`.bytes
+    + counts_json(posts, depths, :routine)
+    + `,"bytes":`.bytes
+    + signed_decimal(bytes_unsent(posts, depths, posts.size))
+    + "}".bytes
+}
+
+pub spec fn counts_json(posts: [Frozen<Post>], depths: [Depth], priority: Priority) -> [u8] {
+  "[".bytes
+    + signed_decimal(number_unsent(posts, depths, priority, :headline, posts.size))
+    + ",".bytes
+    + signed_decimal(number_unsent(posts, depths, priority, :summary, posts.size))
+    + ",".bytes
+    + signed_decimal(number_unsent(posts, depths, priority, :body, posts.size))
+    + "]".bytes
+}
+
+// How many of the first `count` posts have this priority and lack this part.
+pub spec fn number_unsent(
+  posts: [Frozen<Post>],
+  depths: [Depth],
+  priority: Priority,
+  part: Depth,
+  count: Int,
+) -> Int {
+  if not (0 < count <= min(posts.size, depths.size)) { return 0 }
+  at = count - 1
+  is_unsent = posts[at].priority == priority and not depths[at].includes(part)
+  number_unsent(posts, depths, priority, part, at) + if is_unsent { 1 } else { 0 }
+}
+
+// The size of the entries that would complete the first `count` posts, each with a comma.
+pub spec fn bytes_unsent(posts: [Frozen<Post>], depths: [Depth], count: Int) -> Int {
+  if not (0 < count <= min(posts.size, depths.size)) { return 0 }
+  at = count - 1
+  earlier = bytes_unsent(posts, depths, at)
+  if depths[at] is :body { return earlier }
+  earlier + ",".size + entry_json(at + 1, posts[at], depths[at], :body).size
+}
