@@ -60,6 +60,17 @@ pub fn pack(posts: [Frozen<Post>], held: [Depth], max_bytes: Size) -> Bundle {
       and result.deliveries.all(delivery => delivery.post <= posts.size)
   }
 
+  claim if succeeds {
+    wire.puts_urgent_first(posts, held, depths_after(held, result.deliveries), max_bytes)
+  }
+
+  // It refuses only if no bundle at all would fit, and then asks for the size of an empty one.
+  claim fails == (wire.bundle_size(posts, held, held) > max_bytes)
+  claim if fails TooSmall { needed } { needed == wire.bundle_size(posts, held, held) }
+  claim every rival: List<Depth> {
+    if wire.is_possible(posts, held, rival, max_bytes) { succeeds }
+  }
+
   backlog = Backlog(posts, held)
   depths = backlog.choose(max_bytes)
   deliveries = deliveries_of(held, depths)
@@ -90,11 +101,18 @@ fn Backlog.new(posts: [Frozen<Post>], held: [Depth]) -> Backlog {
 // Returns how much of each post the reader will have once the bundle has arrived.
 fn Backlog.choose(self, max_bytes: Size) -> List<Depth> {
   claim if succeeds { wire.is_possible(@posts, @held, result, max_bytes) }
+  claim if succeeds { wire.puts_urgent_first(@posts, @held, result, max_bytes) }
   claim if max_bytes >= 250 { succeeds }
+  claim fails == (wire.bundle_size(@posts, @held, @held) > max_bytes)
+  claim if fails TooSmall { needed } { needed == wire.bundle_size(@posts, @held, @held) }
+  claim every rival: List<Depth> {
+    if wire.is_possible(@posts, @held, rival, max_bytes) { succeeds }
+  }
 
   digits = waiting_after(@candidates, @held).digits()
   needed = fixed_size + digits
   prove digits == waiting.digits_waiting(@candidates, @held)
+  proof empty_is_smallest(@candidates, @posts, @held)
   if max_bytes < needed { fail TooSmall { needed } }
 
   // Each entry pays for a comma, and the first doesn't need one.
@@ -102,6 +120,17 @@ fn Backlog.choose(self, max_bytes: Size) -> List<Depth> {
   prove @candidates.map(candidate => candidate.held) == @held
   depths = packing.choose(@candidates, room)
   proof allowed_is_possible(@candidates, @posts, @held, depths, max_bytes)
+  prove wire.puts_urgent_first(@posts, @held, depths, max_bytes) by {
+    urgency_agrees(@candidates, @posts, @held)
+    prove every rival: List<Depth> {
+      if wire.is_possible(@posts, @held, rival, max_bytes) {
+        packing.is_allowed(@candidates, rival, room)
+      }
+    } by {
+      allowed_is_possible(@candidates, @posts, @held, rival, max_bytes)
+    }
+  }
+
   depths
 }
 

@@ -80,7 +80,7 @@ pub spec fn has_urgent_of(posts: [Candidate], depths: [Depth], other: [Depth]) -
 }
 
 // The post is urgent, and so is every headline that it needs above it.
-spec fn stands_alone(posts: [Candidate], at: Int) -> Bool {
+pub spec fn stands_alone(posts: [Candidate], at: Int) -> Bool {
   decreases max(at, 0)
 
   if not (0 <= at < posts.size) or posts[at].priority is :routine { return false }
@@ -89,7 +89,7 @@ spec fn stands_alone(posts: [Candidate], at: Int) -> Bool {
 }
 
 // `depths` has every such headline that `other` has.
-spec fn has_standalone_of(posts: [Candidate], depths: [Depth], other: [Depth]) -> Bool {
+pub spec fn has_standalone_of(posts: [Candidate], depths: [Depth], other: [Depth]) -> Bool {
   every at in 0..posts.size {
     if stands_alone(posts, at) and has_headline(other, at) { has_headline(depths, at) }
   }

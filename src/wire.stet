@@ -3,6 +3,7 @@
 //
 // `posts` is the whole board, from post 1 on. `held` is how much of each the reader has now, and
 // `depths` is how much they have once the bundle has arrived.
+import ./packing { has_headline }
 import ./post { Depth, Post, Priority }
 
 // This bundle fits, and brings the parents that it needs.
@@ -22,6 +23,53 @@ pub spec fn has_parents(posts: [Frozen<Post>], held: [Depth], depths: [Depth]) -
       and if is_sent(:headline, held[at], depths[at]) and post.parent is some(parent) {
         parent <= posts.size and depths[parent - 1] is not :nothing
       }
+  }
+}
+
+// No possible bundle has the urgent headlines in `depths` and one more, whatever else it leaves
+// out. Nor would one that stands alone fit in place of the routine parents and their urgent
+// replies.
+pub spec fn puts_urgent_first(
+  posts: [Frozen<Post>],
+  held: [Depth],
+  depths: [Depth],
+  max_bytes: Int,
+) -> Bool {
+  every rival: List<Depth> {
+    if is_possible(posts, held, rival, max_bytes) {
+      (if has_urgent_of(posts, rival, depths) { has_urgent_of(posts, depths, rival) })
+        and if has_standalone_of(posts, held, rival, depths) {
+          has_standalone_of(posts, held, depths, rival)
+        }
+    }
+  }
+}
+
+// `depths` has every urgent headline that `other` has.
+pub spec fn has_urgent_of(posts: [Frozen<Post>], depths: [Depth], other: [Depth]) -> Bool {
+  every at, post in posts {
+    if post.priority is :urgent and has_headline(other, at) { has_headline(depths, at) }
+  }
+}
+
+// The post is urgent, and so is every headline that the reader needs above it.
+pub spec fn stands_alone(posts: [Frozen<Post>], held: [Depth], at: Int) -> Bool {
+  decreases max(at, 0)
+
+  if not (0 <= at < posts.size) or posts[at].priority is :routine { return false }
+  parent = posts[at].parent else return true
+  parent <= at and (has_headline(held, parent - 1) or stands_alone(posts, held, parent - 1))
+}
+
+// `depths` has every such headline that `other` has.
+pub spec fn has_standalone_of(
+  posts: [Frozen<Post>],
+  held: [Depth],
+  depths: [Depth],
+  other: [Depth],
+) -> Bool {
+  every at in 0..posts.size {
+    if stands_alone(posts, held, at) and has_headline(other, at) { has_headline(depths, at) }
   }
 }
 

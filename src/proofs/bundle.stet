@@ -93,3 +93,45 @@ proof fn allowed_is_possible(
     prove if packing.total_cost(candidates, depths, posts.size) == 0 { depths == held }
   }
 }
+
+proof fn empty_is_smallest(candidates: [Candidate], posts: [Frozen<Post>], held: [Depth]) {
+  require stand_for(candidates, posts, held)
+  claim wire.bundle_size(posts, held, held) == fixed_size + waiting.digits_waiting(candidates, held)
+  claim every rival: List<Depth> {
+    if wire.has_parents(posts, held, rival) {
+      wire.bundle_size(posts, held, held) <= wire.bundle_size(posts, held, rival)
+    }
+  } by {
+    size_is_room_taken(candidates, posts, held, rival)
+    free_is_empty(candidates, rival, posts.size)
+    waiting.digits_cost_less_than_parts(candidates, held, rival)
+  }
+
+  size_is_room_taken(candidates, posts, held, held)
+  free_is_empty(candidates, held, posts.size)
+}
+
+proof fn standing_alone_agrees(
+  candidates: [Candidate],
+  posts: [Frozen<Post>],
+  held: [Depth],
+  at: Int,
+) {
+  require stand_for(candidates, posts, held) and 0 <= at < posts.size
+  claim packing.stands_alone(candidates, at) == wire.stands_alone(posts, held, at)
+  decreases at
+
+  if candidates[at].parent is some(parent) and parent < at {
+    standing_alone_agrees(candidates, posts, held, parent)
+  }
+}
+
+proof fn urgency_agrees(candidates: [Candidate], posts: [Frozen<Post>], held: [Depth]) {
+  require stand_for(candidates, posts, held)
+  claim every at in 0..posts.size {
+    candidates[at].priority == posts[at].priority
+      and packing.stands_alone(candidates, at) == wire.stands_alone(posts, held, at)
+  } by {
+    standing_alone_agrees(candidates, posts, held, at)
+  }
+}

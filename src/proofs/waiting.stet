@@ -101,14 +101,14 @@ spec fn extra_parts(posts: [Candidate], less: [Depth], more: [Depth], count: Int
     + extra_missing(posts, less, more, :routine, :body, count)
 }
 
-// Each part that's sent pays for a digit of its count, and one for each ten of the bytes, rounded
-// up.
+// Each part that's sent more than pays for a digit of its count, and one for each ten of the bytes,
+// rounded up.
 proof fn parts_pay_for_digits(posts: [Candidate], less: [Depth], more: [Depth], count: Int) {
   require keeps_held(posts, less) and is_within(less, more) and 0 <= count <= posts.size
 
   spec extra_bytes = bytes_missing(posts, less, count) - bytes_missing(posts, more, count)
   spec extra_cost = total_cost(posts, more, count) - total_cost(posts, less, count)
-  claim 0 <= extra_bytes <= 10 * (extra_cost - 2 * extra_parts(posts, less, more, count))
+  claim 0 <= extra_bytes <= 10 * (extra_cost - 3 * extra_parts(posts, less, more, count))
   claim extra_bytes == 0 or extra_parts(posts, less, more, count) > 0
   claim extra_parts(posts, less, more, count) >= 0
 
@@ -137,8 +137,10 @@ proof fn counts_widen_slowly(
 
 pub proof fn digits_cost_less_than_parts(posts: [Candidate], less: [Depth], more: [Depth]) {
   require keeps_held(posts, less) and is_within(less, more)
-  claim digits_waiting(posts, less) - digits_waiting(posts, more)
-    <= total_cost(posts, more, posts.size) - total_cost(posts, less, posts.size)
+
+  spec extra_cost = total_cost(posts, more, posts.size) - total_cost(posts, less, posts.size)
+  claim digits_waiting(posts, less) - digits_waiting(posts, more) <= max(extra_cost - 1, 0)
+  claim extra_cost >= 0
 
   parts_pay_for_digits(posts, less, more, posts.size)
   widens_slowly(bytes_missing(posts, more, posts.size), bytes_missing(posts, less, posts.size))
