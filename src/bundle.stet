@@ -60,8 +60,11 @@ pub fn pack(posts: [Frozen<Post>], held: [Depth], max_bytes: Size) -> Bundle {
       and result.deliveries.all(delivery => delivery.post <= posts.size)
   }
 
+  // No urgent headline is left out for routine text, and nothing is left out that could be added.
   claim if succeeds {
-    wire.puts_urgent_first(posts, held, depths_after(held, result.deliveries), max_bytes)
+    after = depths_after(held, result.deliveries)
+    wire.puts_urgent_first(posts, held, after, max_bytes)
+      and wire.is_full(posts, held, after, max_bytes)
   }
 
   // It refuses only if no bundle at all would fit, and then asks for the size of an empty one.
@@ -102,6 +105,7 @@ fn Backlog.new(posts: [Frozen<Post>], held: [Depth]) -> Backlog {
 fn Backlog.choose(self, max_bytes: Size) -> List<Depth> {
   claim if succeeds { wire.is_possible(@posts, @held, result, max_bytes) }
   claim if succeeds { wire.puts_urgent_first(@posts, @held, result, max_bytes) }
+  claim if succeeds { wire.is_full(@posts, @held, result, max_bytes) }
   claim if max_bytes >= 250 { succeeds }
   claim fails == (wire.bundle_size(@posts, @held, @held) > max_bytes)
   claim if fails TooSmall { needed } { needed == wire.bundle_size(@posts, @held, @held) }
@@ -120,15 +124,13 @@ fn Backlog.choose(self, max_bytes: Size) -> List<Depth> {
   prove @candidates.map(candidate => candidate.held) == @held
   depths = packing.choose(@candidates, room)
   proof allowed_is_possible(@candidates, @posts, @held, depths, max_bytes)
-  prove wire.puts_urgent_first(@posts, @held, depths, max_bytes) by {
-    urgency_agrees(@candidates, @posts, @held)
-    prove every rival: List<Depth> {
-      if wire.is_possible(@posts, @held, rival, max_bytes) {
-        packing.is_allowed(@candidates, rival, room)
-      }
-    } by {
-      allowed_is_possible(@candidates, @posts, @held, rival, max_bytes)
+  proof urgency_agrees(@candidates, @posts, @held)
+  prove every rival: List<Depth> {
+    if wire.is_possible(@posts, @held, rival, max_bytes) {
+      packing.is_allowed(@candidates, rival, room)
     }
+  } by {
+    allowed_is_possible(@candidates, @posts, @held, rival, max_bytes)
   }
 
   depths

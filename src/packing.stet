@@ -116,6 +116,11 @@ pub fn choose(posts: [Candidate], room: Size) -> List<Depth> {
     }
   }
 
+  // Nothing at all could be added.
+  claim every rival: List<Depth> {
+    if is_allowed(posts, rival, room) and is_within(result, rival) { is_within(rival, result) }
+  }
+
   held = posts.map(post => post.held)
   var plan = Plan { depths: held, budget: Budget { room, waiting: waiting_after(posts, held) } }
   proof nothing_new_costs_nothing(posts, plan.depths, posts.size)
@@ -131,7 +136,9 @@ pub fn choose(posts: [Candidate], room: Size) -> List<Depth> {
   plan.start_urgent_threads(posts)
   plan.deepen_all(posts, :urgent, :headline, :summary)
   plan.deepen_all(posts, :urgent, :summary, :body)
+  spec all_urgent = plan
   plan.add_headlines(posts, turns, :routine)
+  spec routine = plan
   plan.deepen_all(posts, :routine, :headline, :summary)
   plan.deepen_all(posts, :routine, :summary, :body)
 
@@ -143,6 +150,21 @@ pub fn choose(posts: [Candidate], room: Size) -> List<Depth> {
     }
   } by {
     prove has_turn_of(turns, :urgent_alone, 0, rival, alone.depths)
+  }
+
+  // A rival that has all of this was in reach at each pass, which then took all that it has.
+  prove every rival: List<Depth> {
+    if plan.can_become(rival, posts) { is_within(rival, plan.depths) }
+  } by {
+    prove alone.can_become(rival, posts) and urgent.can_become(rival, posts)
+    prove all_urgent.can_become(rival, posts) and routine.can_become(rival, posts)
+    prove has_urgent_of(posts, urgent.depths, rival)
+    prove has_part_of(posts, :urgent, :summary, all_urgent.depths, rival)
+    prove has_part_of(posts, :urgent, :body, all_urgent.depths, rival)
+    prove has_turn_of(turns, :routine, 0, routine.depths, rival)
+    prove has_part_of(posts, :routine, :headline, routine.depths, rival)
+    prove has_part_of(posts, :routine, :summary, plan.depths, rival)
+    prove has_part_of(posts, :routine, :body, plan.depths, rival)
   }
 
   plan.depths
@@ -282,10 +304,34 @@ fn Plan.add_headlines_down_to(edit self, posts: [Candidate], at: Size) {
 }
 
 fn Plan.deepen_all(edit self, posts: [Candidate], priority: Priority, current: Depth, next: Depth) {
-  proved require @is_sound(posts) and current is not :nothing and next.includes(current)
+  proved require @is_sound(posts) and current is not :nothing and Int(next) == Int(current) + 1
   claim @extends(old self, posts)
+  claim every rival: List<Depth> {
+    if @can_become(rival, posts) and has_part_of(posts, priority, current, old @depths, rival) {
+      has_part_of(posts, priority, next, @depths, rival)
+    }
+  }
 
   for at in reverse 0..posts.size {
+    invariant @extends(old self, posts)
+    invariant every rival: List<Depth> {
+      if @can_become(rival, posts) and has_part_of(posts, priority, current, old @depths, rival) {
+        every done in at..posts.size {
+          if posts[done].priority == priority and rival[done].includes(next) {
+            @depths[done].includes(next)
+          }
+        }
+      }
+    }
+
+    prove every rival: List<Depth> {
+      if @can_become(rival, posts) and @depths[at] == current and rival[at].includes(next) {
+        room_taken(posts, @depths.with_item_at(at, next)) <= @allowance(posts)
+      }
+    } by {
+      less_takes_less(posts, @depths.with_item_at(at, next), rival)
+    }
+
     if posts[at].priority == priority and @depths[at] == current {
       @deepen_if_fits(posts, at, next)
     }

@@ -3,7 +3,7 @@
 //
 // `posts` is the whole board, from post 1 on. `held` is how much of each the reader has now, and
 // `depths` is how much they have once the bundle has arrived.
-import ./packing { has_headline }
+import ./packing { has_headline, is_within }
 import ./post { Depth, Post, Priority }
 
 // This bundle fits, and brings the parents that it needs.
@@ -41,6 +41,15 @@ pub spec fn puts_urgent_first(
         and if has_standalone_of(posts, held, rival, depths) {
           has_standalone_of(posts, held, depths, rival)
         }
+    }
+  }
+}
+
+// No other possible bundle has all that this one has.
+pub spec fn is_full(posts: [Frozen<Post>], held: [Depth], depths: [Depth], max_bytes: Int) -> Bool {
+  every rival: List<Depth> {
+    if is_possible(posts, held, rival, max_bytes) and is_within(depths, rival) {
+      is_within(rival, depths)
     }
   }
 }

@@ -56,6 +56,19 @@ spec fn has_turn_of(
   }
 }
 
+// `depths` has this part of every post of this priority for which `other` has it.
+spec fn has_part_of(
+  posts: [Candidate],
+  priority: Priority,
+  part: Depth,
+  depths: [Depth],
+  other: [Depth],
+) -> Bool {
+  depths.size == posts.size and other.size == posts.size and every at, post in posts {
+    if post.priority == priority and other[at].includes(part) { depths[at].includes(part) }
+  }
+}
+
 // These depths, with a post's headline and the missing ones above it.
 spec fn with_thread(posts: [Candidate], depths: [Depth], at: Int) -> [Depth] {
   claim is_within(depths, result)
