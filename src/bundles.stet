@@ -27,7 +27,10 @@ fn offer(caller: SignedIn<Text>, request: Request, wanted: Wanted) -> Response {
   database.write(request, rules.caller(caller).ignore_idempotency_key(), (state, tx) => {
     var reader = state.reader(tx.user_id)
     if wanted.confirm is some(id) { confirm_or_refuse(edit reader, id) }
-    reader.offer(packed.id, packed.deliveries)
+    reader.offer(packed.id, packed.deliveries) catch _ {
+      fail error.new(409, "Ask for a different number of bytes.", code: "id_in_use")
+    }
+
     state.readers.put(tx.user_id, reader)
     tx.allow_when_full()  // Reading may use the store's reserve once the board is full.
     http.json(200, packed.json)

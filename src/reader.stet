@@ -1,4 +1,6 @@
 // What one member has received, and the bundles that they've been offered.
+part proofs/reader
+
 import server/store
 import ./bundle { Delivery }
 import ./post { Depth, Post, PostId }
@@ -17,6 +19,7 @@ pub type Reader {
 pub Reader is store.Row, Equal
 
 pub data UnknownBundle {}
+pub data IdInUse {}
 
 pub fn Reader.new() -> Reader { Reader { received: [], unconfirmed: [], confirmed_ids: [] } }
 
@@ -28,13 +31,31 @@ pub fn Reader.depth_held(self, member_id: Str, id: PostId, post: Post) -> Depth 
   if post.author_id == member_id { :body } else { @depth_of(id) }
 }
 
+// What a confirmation of this id would mark as received, if that bundle is still unconfirmed.
+pub spec fn Reader.offered(self, id: Str) -> List<Delivery>? {
+  at = try @unconfirmed.find_where(offer => offer.id == id)
+  @unconfirmed[at].deliveries
+}
+
 // Remembers what was in a bundle, in case it's confirmed.
 pub fn Reader.offer(edit self, id: Str, deliveries: [Delivery]) {
-  claim @received == old @received
+  claim @received == old @received and @confirmed_ids == old @confirmed_ids
+  claim fails == (old self).is_id_taken(id, deliveries)
+  claim if succeeds { @offered(id) is some(kept) and kept == deliveries } else { self == old self }
+  claim every offer in @unconfirmed { offer.id == id or (old @unconfirmed).has(offer) }
 
+  if @is_id_taken(id, deliveries) { fail IdInUse {} }
   @unconfirmed.retain(offer => offer.id != id)
   @unconfirmed.push(Offer { id, deliveries })
   if @unconfirmed.size > remembered_bundles { _ = @unconfirmed.remove(0) }
+}
+
+// An id is a short hash, so two bundles could share one. Confirming the first mustn't then mark the
+// second, which may never have arrived.
+fn Reader.is_id_taken(self, id: Str, deliveries: [Delivery]) -> Bool {
+  @unconfirmed.any(offer => offer.id == id and offer.deliveries != deliveries)
+    or (@confirmed_ids.has(id)
+      and deliveries.any(each => not @depth_of(each.post).includes(each.depth)))
 }
 
 // The reader has what they had before, and these deliveries, and nothing else.
@@ -48,11 +69,13 @@ spec fn Reader.has_gained(self, before: Reader, deliveries: [Delivery]) -> Bool 
 
 // Marks what was in a bundle as received. Confirming it again changes nothing.
 pub fn Reader.confirm(edit self, id: Str) {
-  claim if (old @unconfirmed).find_where(each => each.id == id) is some(found) {
-    succeeds and @has_gained(old self, (old @unconfirmed)[found].deliveries)
+  claim if (old self).offered(id) is some(deliveries) {
+    succeeds and @has_gained(old self, deliveries) and @confirmed_ids.has(id)
   } else {
-    @received == old @received
+    self == old self and succeeds == @confirmed_ids.has(id)
   }
+
+  claim every offer in @unconfirmed { (old @unconfirmed).has(offer) }
 
   at = @unconfirmed.find_where(offer => offer.id == id) else {
     if @confirmed_ids.has(id) { return }

@@ -20,6 +20,21 @@ test "a late confirmation adds what's new and takes nothing back" {
   expect reader.depth_of(1) == :headline and reader.depth_of(3) == :body
 }
 
+test "an id that stands for one bundle isn't given to another" {
+  (short, long) = ([Delivery { post: 1, depth: :headline }], [Delivery { post: 1, depth: :body }])
+  var reader = Reader()
+  reader.offer("same", short)
+  reader.offer("same", short)
+  expect reader.offer("same", long) fails IdInUse {}
+
+  // The confirmation may be repeated, and a request that raced with it may offer that bundle again.
+  reader.confirm("same")
+  expect reader.offer("same", long) fails IdInUse {}
+  reader.offer("same", short)
+  reader.confirm("same")
+  expect reader.depth_of(1) == :headline
+}
+
 test "the 20 bundles that were offered last can be confirmed" {
   var reader = Reader()
   for number in 1..=20 { reader.offer("{number}", []) }
