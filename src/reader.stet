@@ -31,6 +31,13 @@ pub fn Reader.depth_held(self, member_id: Str, id: PostId, post: Post) -> Depth 
   if post.author_id == member_id { :body } else { @depth_of(id) }
 }
 
+// The reader has at least as much of each post as they had before.
+pub fn Reader.has_all_of(self, before: Reader) -> Bool {
+  claim result == every post: PostId { @depth_of(post).includes(before.depth_of(post)) }
+
+  every at, depth in before.received { @depth_of(at + 1).includes(depth) }
+}
+
 // What a confirmation of this id would mark as received, if that bundle is still unconfirmed.
 pub spec fn Reader.offered(self, id: Str) -> List<Delivery>? {
   at = try @unconfirmed.find_where(offer => offer.id == id)
@@ -67,6 +74,13 @@ spec fn Reader.has_gained(self, before: Reader, deliveries: [Delivery]) -> Bool 
   }
 }
 
+// Whatever the reader has gained was in one bundle that they were offered, and have now confirmed.
+pub spec fn Reader.gained_by_confirming(self, before: Reader) -> Bool {
+  @received == before.received or any id in @confirmed_ids {
+    before.offered(id) is some(deliveries) and @has_gained(before, deliveries)
+  }
+}
+
 // Marks what was in a bundle as received. Confirming it again changes nothing.
 pub fn Reader.confirm(edit self, id: Str) {
   claim if (old self).offered(id) is some(deliveries) {
@@ -75,6 +89,7 @@ pub fn Reader.confirm(edit self, id: Str) {
     self == old self and succeeds == @confirmed_ids.has(id)
   }
 
+  claim @gained_by_confirming(old self)
   claim every offer in @unconfirmed { (old @unconfirmed).has(offer) }
 
   at = @unconfirmed.find_where(offer => offer.id == id) else {

@@ -29,6 +29,7 @@ pub fn State.reader(self, member_id: Str) -> Reader { @readers.get(member_id) el
 // The library calls this as the member who was removed.
 pub fn State.remove_member(edit self, edit tx: Tx, _member_id: Str) {
   State { posts: _, readers: _ } = self  // A new table won't compile until it's listed here.
+  if tx.members.get(tx.user_id) is not none { panic("a member is removed before their rows are") }
   @readers.remove(tx.user_id)
 }
 
@@ -48,6 +49,15 @@ pub fn State.ancestors(self, post: Post) -> List<(PostId, Frozen<Post>)> {
   found
 }
 
+// The posts are numbered from 1 to their count.
+pub spec fn State.is_numbered(self) -> Bool {
+  every id: PostId {
+    if @posts.row(id) is not none { id <= @posts.size() }
+  }
+}
+
+pub proof fn new_state_is_numbered() { claim State {}.is_numbered() }
+
 pub State is saved_state.Stored {
   keeps_members = true
 
@@ -55,24 +65,47 @@ pub State is saved_state.Stored {
   fn rules(before: State, after: State, edit tx: Tx) {
     State { posts, readers } = after  // A new table won't compile until it's listed here.
 
-    tx.guard_rule(
-      "a post is never changed or removed",
-      posts.all_old_rows(before.posts, _ => false),
-    )
+    posts_are_fixed = posts.all_old_rows(before.posts, _ => false)
+    kept_posts_are_fixed = tx.keeps_rule("a post is never changed or removed", posts_are_fixed)
+    proved require kept_posts_are_fixed
 
     no_gaps = posts.all_changes(before.posts, (id, _, _) => id <= posts.size())
-    tx.guard_rule("posts are numbered without gaps", no_gaps)
+    kept_no_gaps = tx.keeps_rule("posts are numbered without gaps", no_gaps)
+    proved require kept_no_gaps
 
     parent_is_earlier = posts.all_changes(before.posts, (id, _, post) => {
       if post?.parent is some(parent) { parent < id } else { true }
     })
 
+    // This one's proof needs the numbering, so it's below.
     tx.guard_rule("a reply comes after its parent", parent_is_earlier)
 
     true_author = posts.all_new_values(before.posts, post => post.author_id, id => id == tx.user_id)
-    tx.guard_rule("a post's author is the member who sent it", true_author)
+    kept_true_author = tx.keeps_rule("a post's author is the member who sent it", true_author)
+    proved require kept_true_author
 
     only_own_row = readers.all_changes(before.readers, (id, _, _) => id == tx.user_id)
-    tx.guard_rule("only a member changes what they've received", only_own_row)
+    kept_only_own_row = tx.keeps_rule("only a member changes what they've received", only_own_row)
+    proved require kept_only_own_row
+
+    // A bundle is packed before its offer is saved, and counts on the reader still having all this.
+    only_gains = readers.all_changes(before.readers, (id, old_row, new_row) => {
+      was = old_row else return true
+      if new_row is some(reader) { reader.has_all_of(was) } else { tx.members.get(id) is none }
+    })
+
+    kept_only_gains = tx.keeps_rule("a member never loses what they've received", only_gains)
+    proved require kept_only_gains
+
+    if not tx.skips_proof {
+      proved require if before.is_numbered() { after.is_numbered() and parent_is_earlier }
+
+      // Nothing counts as read unless this change confirmed a bundle that had it.
+      proved require every id: Text {
+        if readers.row(id) is some(reader) {
+          reader.gained_by_confirming(before.readers.row(id) else Reader())
+        }
+      }
+    }
   }
 }

@@ -1,6 +1,9 @@
 // These tests break each rule in `State.rules` on purpose. The routes never do, so nothing else
 // would notice if a rule were weakened or removed.
-import ./post { Quoted }
+import system { FakeDisk }
+import server/members
+import ./bundle { Delivery }
+import ./post { Depth, Quoted }
 import ./samples { sample_post }
 
 // Returns whether the rules let `user_id` make this edit to a board that has one post, by Ann.
@@ -40,4 +43,38 @@ test "a reply comes after its parent" {
 test "only a member changes what they've received" {
   expect is_allowed("ann", state => state.readers.put("ann", Reader()))
   expect not is_allowed("bo", state => state.readers.put("ann", Reader()))
+}
+
+fn reader_with(depth: Depth) -> Reader {
+  var reader = Reader()
+  reader.offer("id", [Delivery { post: 2, depth }]) catch _ { panic("a new reader has no ids") }
+  reader.confirm("id") catch _ { panic("it was just offered") }
+  reader
+}
+
+// Returns whether the rules let a reader who has post 2's summary be saved like this, or deleted.
+fn can_become(reader: Reader?, id: Str, team: members.Members) -> Bool {
+  var before = State {}, tx = saved_state.fake_tx(id, Moment.epoch())
+  tx.members = copy team
+  before.readers.put(id, reader_with(:summary))
+
+  var after = copy before
+  if reader is some(row) { after.readers.put(id, row) } else { after.readers.remove(id) }
+  saved_state.run_rules(before, after, edit tx)
+  tx.broken_rule is none
+}
+
+test "a member never loses what they've received"
+    with Fs, Disk, FileInfo, FileControl = FakeDisk.new() {
+  with saved_state.Store = database.open_in("data") {
+    var sign_up = saved_state.fake_tx("", Moment.epoch())
+    hash = members.hash_password("a long password", database)
+    (ann, team) =
+      (members.add_account(edit sign_up, "ann", hash, database).id, copy sign_up.members)
+
+    expect can_become(reader_with(:body), ann, team)
+    for less in [reader_with(:headline), Reader()] { expect not can_become(less, ann, team) }
+    expect not can_become(none, ann, team)
+    expect can_become(none, "removed", team)
+  }
 }
