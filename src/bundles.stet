@@ -19,47 +19,82 @@ type Allowance = Int where 1 <= it <= 1_000_000
 data Wanted is Json { bytes: Allowance, confirm: Text? }
 
 fn offer(caller: SignedIn<Text>, request: Request, wanted: Wanted) -> Response {
+  // The bundle that's saved and sent is the one that was packed for this caller and this request.
+  claim before save_offer(_, _, confirmed, saved) {
+    confirmed == wanted.confirm and any pack_for(_, member_id, asked) returned made {
+      member_id == caller.id and asked == wanted and made == saved
+    }
+  }
+
   // Packing looks at the whole board, so it's done before the change, where it holds up no writer.
-  // The bundle stays valid whatever is saved meanwhile, since posts and receipts are only added.
+  // The bundle stays valid whatever is saved meanwhile, since `State.rules` lets posts and receipts
+  // only be added.
   packed = database.read(request, state => pack_for(state, caller.id, wanted))
 
   // This is safe to repeat, and a replayed response would leave out urgent posts that came since.
   database.write(request, rules.caller(caller).ignore_idempotency_key(), (state, tx) => {
-    var reader = state.reader(tx.user_id)
-    if wanted.confirm is some(id) { confirm_or_refuse(edit reader, id) }
-    reader.offer(packed.id, packed.deliveries) catch _ {
-      fail error.new(409, "Ask for a different number of bytes.", code: "id_in_use")
-    }
-
-    state.readers.put(tx.user_id, reader)
     tx.allow_when_full()  // Reading may use the store's reserve once the board is full.
-    http.json(200, packed.json)
+    save_offer(edit state, tx.user_id, wanted.confirm, packed)
   })
 }
 
 fn pack_for(state: State, member_id: Str, wanted: Wanted) -> Bundle {
-  var reader = state.reader(member_id)
-  if wanted.confirm is some(id) { confirm_or_refuse(edit reader, id) }
+  // It's packed from the whole board, for what this member has, in the bytes that they asked for.
+  claim before bundle.pack(posts, held, max_bytes) {
+    posts == state.board()
+      and held == reader_after(state, member_id, wanted.confirm).depths_held(member_id, posts)
+      and max_bytes == wanted.bytes
+  }
 
-  posts = state.posts.all().values()
-  held = List.filled_by(posts.size, at => reader.depth_held(member_id, at + 1, posts[at]))
+  claim if succeeds { last bundle.pack returned packed and result == packed }
+
+  posts = state.board()
+  held = reader_after(state, member_id, wanted.confirm).depths_held(member_id, posts)
   bundle.pack(posts, held, wanted.bytes) catch bundle.TooSmall { needed } {
     fail error.new(422, "Ask for at least {needed} bytes.", code: "too_small")
   }
 }
 
+// Saves the confirmation that came with a request and the bundle that answers it.
+fn save_offer(edit state: State, member_id: Str, confirmed: Str?, packed: Bundle) -> Response {
+  claim if succeeds {
+    reader = state.reader(member_id)
+    identical(result, http.json(200, packed.json))
+      and reader.offered(packed.id) == some(packed.deliveries)
+      and reader.has_gained(reader_after(old state, member_id, confirmed), [])
+  }
+
+  var reader = reader_after(state, member_id, confirmed)
+  reader.offer(packed.id, packed.deliveries) catch _ {
+    fail error.new(409, "Ask for a different number of bytes.", code: "id_in_use")
+  }
+
+  state.readers.put(member_id, reader)
+  http.json(200, packed.json)
+}
+
 fn confirm(caller: SignedIn<Text>, request: Request, id: Str) -> Response {
   database.write(request, caller, (state, tx) => {
-    var reader = state.reader(tx.user_id)
-    confirm_or_refuse(edit reader, id)
-    state.readers.put(tx.user_id, reader)
+    state.readers.put(tx.user_id, reader_after(state, tx.user_id, id))
     tx.allow_when_full()
     http.empty(204)
   })
 }
 
-fn confirm_or_refuse(edit reader: Reader, id: Str) {
+// Returns a member's record as it is once they've confirmed this bundle, if they named one.
+fn reader_after(state: State, member_id: Str, confirmed: Str?) -> Reader {
+  spec before = state.reader(member_id)
+  claim if confirmed is some(id) and before.offered(id) is some(deliveries) {
+    succeeds and result.has_gained(before, deliveries)
+  } else if succeeds {
+    result == before
+  }
+
+  var reader = state.reader(member_id)
+  id = confirmed else return reader
   reader.confirm(id) catch _ {
     fail error.new(404, "You have no such bundle.", code: "no_bundle")
   }
+
+  reader
 }

@@ -31,6 +31,15 @@ pub fn Reader.depth_held(self, member_id: Str, id: PostId, post: Post) -> Depth 
   if post.author_id == member_id { :body } else { @depth_of(id) }
 }
 
+// The same for the whole board, from post 1 on.
+pub fn Reader.depths_held(self, member_id: Str, posts: [Frozen<Post>]) -> List<Depth> {
+  claim result.size == posts.size and every at, post in posts {
+    result[at] == if post.author_id == member_id { :body } else { @depth_of(at + 1) }
+  }
+
+  List.filled_by(posts.size, at => @depth_held(member_id, at + 1, posts[at]))
+}
+
 // The reader has at least as much of each post as they had before.
 pub fn Reader.has_all_of(self, before: Reader) -> Bool {
   claim result == every post: PostId { @depth_of(post).includes(before.depth_of(post)) }
@@ -66,7 +75,7 @@ fn Reader.is_id_taken(self, id: Str, deliveries: [Delivery]) -> Bool {
 }
 
 // The reader has what they had before, and these deliveries, and nothing else.
-spec fn Reader.has_gained(self, before: Reader, deliveries: [Delivery]) -> Bool {
+pub spec fn Reader.has_gained(self, before: Reader, deliveries: [Delivery]) -> Bool {
   deliveries.all(each => @depth_of(each.post).includes(each.depth)) and every post: PostId {
     @depth_of(post).includes(before.depth_of(post))
       and (@depth_of(post) == before.depth_of(post)

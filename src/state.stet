@@ -26,6 +26,16 @@ pub const database = saved_state.Database<State>.new()
 // A member has no row until they first ask for a bundle.
 pub fn State.reader(self, member_id: Str) -> Reader { @readers.get(member_id) else Reader() }
 
+// Every post, from post 1 on.
+pub fn State.board(self) -> List<Frozen<Post>> {
+  claim if @is_numbered() {
+    result.size == @posts.size() and every at, post in result { @posts.row(at + 1) == some(post) }
+  }
+
+  proof ids_are_positions(@posts.entries().map(row => row.0))
+  @posts.all().values()
+}
+
 // The library calls this as the member who was removed.
 pub fn State.remove_member(edit self, edit tx: Tx, _member_id: Str) {
   State { posts: _, readers: _ } = self  // A new table won't compile until it's listed here.
@@ -53,6 +63,13 @@ pub fn State.ancestors(self, post: Post) -> List<(PostId, Frozen<Post>)> {
 pub spec fn State.is_numbered(self) -> Bool {
   every id: PostId {
     if @posts.row(id) is not none { id <= @posts.size() }
+  }
+}
+
+proof fn ids_are_positions(ids: [Int]) {
+  claim if (every at in 1..ids.size { ids[at - 1] < ids[at] })
+      and ids.all(id => 1 <= id <= ids.size) {
+    every at, id in ids { id == at + 1 }
   }
 }
 
