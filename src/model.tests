@@ -155,7 +155,15 @@ table Wording | text: Str {
 type Author = ann | raj | reader
 data NewPost { author: Author, is_urgent: Bool, parent: u8?, texts: [Wording; 3] }
 type Allowance = Int where 110 <= it <= 900
-type Action = post(NewPost) | ask(Allowance) | ask_and_confirm(Allowance, u8) | confirm(u8) | crash
+
+type Action =
+  | post(NewPost)
+  | ask(Allowance)
+  | ask_and_confirm(Allowance, u8)
+  | confirm(u8)
+  | fetch(u8)
+  | crash
+
 type Actions = List<Action> where it.size <= 20
 
 test "every bundle keeps the rules, and the reader catches up in the end" (
@@ -200,6 +208,12 @@ test "every bundle keeps the rules, and the reader catches up in the end" (
           earlier = recent(bundles, back)
           expect confirm_bundle(reader, earlier.text_at("id")).status() == 204
           phone.keep(posts_in(earlier))
+        }
+        :fetch(back) => {
+          // The headlines above a post are sent unless they've been confirmed, and none is marked.
+          post = board[board.size - 1 - Int(back) % board.size]
+          above = phone.needs(board, if post.parent is some(parent) { [parent] } else { [] })
+          expect posts_in(reader.get("/posts/{post.id}")) == above.reversed() + [post]
         }
         :crash => {
           kill()

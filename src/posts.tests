@@ -1,6 +1,6 @@
 import tasks
 import server/scenarios { anonymous, day, move_clock, stored_rows, wait }
-import ./scenes { draft, with_server, worker }
+import ./scenes { ask, confirm_bundle, draft, with_server, worker }
 
 test "only a member can post" with scenarios {
   with_server(() => {
@@ -82,6 +82,20 @@ test "a reply is fetched with the headlines above it" with scenarios {
       and thread.text_at("posts.2.body") == "At length."
     expect thread.body.count("At length.") == 1
     expect bo.get("/posts/5").status() == 404
+  })
+}
+
+test "a fetched reply comes without its parent only once that's confirmed" with scenarios {
+  with_server(() => {
+    (ann, bo) = (worker("ann"), worker("bo"))
+    _ = ann.post("/posts", draft("Which road?"))
+    offered = ask(bo, 1_000).text_at("id")
+    _ = ann.post("/posts", draft("The upper one", parent: 1))
+    expect bo.get("/posts/2").text_at("posts.0.headline") == "Which road?"
+
+    _ = confirm_bundle(bo, offered)
+    expect bo.get("/posts/2").int_at("posts.size") == 1
+    expect ask(bo, 1_000).text_at("posts.0.headline") == "The upper one"
   })
 }
 
