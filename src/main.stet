@@ -21,6 +21,13 @@ const store_options = saved_state.Options {
 }
 
 fn add_routes(edit router: http.Router<Text>) {
+  // Someone who isn't signed in can do nothing but log in.
+  claim before http.Router.adds(_, route, _) {
+    route.entry is :credential | :staff
+      or route.text == "POST /login"
+      or route.text == "GET /healthz"
+  }
+
   accounts.add_routes(edit router)
   posts.add_routes(edit router)
   bundles.add_routes(edit router)

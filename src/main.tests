@@ -2,7 +2,8 @@
 import json
 import server/access_test { Customer }
 import server/request_search
-import server/scenarios
+import server/scenarios { anonymous }
+import server/two_worlds
 import ./scenes { add_member, admin, ask, confirm_bundle, draft, log_in_as, with_server, worker }
 
 fn set_up_team(name: Str) -> Customer {
@@ -29,6 +30,22 @@ fn set_up_team(name: Str) -> Customer {
 test "only the team can use the board, and only staff can manage the team" with scenarios {
   set_time_limit(5m)
   access_test.run(with_server, set_up_team, [:shared("/*")])
+}
+
+test "neither a stranger nor a removed member can tell that a post was made" with scenarios {
+  set_time_limit(5m)
+  two_worlds.run(with_server, worlds => {
+    gone_id = add_member(admin(), "gone", "worker").text_at("id")
+    (ann, gone) = (worker("ann"), log_in_as("gone"))
+    _ = ask(gone, 300)
+    _ = admin().delete("/members/{gone_id}")
+    _ = worlds.secretly(
+      owner: ann,
+      outsiders: [gone, anonymous()],
+      () => ann.post("/posts", draft("Bridge is out", "urgent")),
+    )
+    worlds.also_get(["/posts/1"])
+  })
 }
 
 test "no sequence of requests breaks a rule or gets a 500" (seed: request_search.Seed)
