@@ -115,7 +115,6 @@ fn Backlog.choose(self, max_bytes: Size) -> List<Depth> {
 
   digits = waiting_after(@candidates, @held).digits()
   needed = fixed_size + digits
-  prove digits == waiting.digits_waiting(@candidates, @held)
   proof empty_is_smallest(@candidates, @posts, @held)
   if max_bytes < needed { fail TooSmall { needed } }
 
@@ -125,6 +124,8 @@ fn Backlog.choose(self, max_bytes: Size) -> List<Depth> {
   depths = packing.choose(@candidates, room)
   proof allowed_is_possible(@candidates, @posts, @held, depths, max_bytes)
   proof urgency_agrees(@candidates, @posts, @held)
+
+  // The room is exact, so the packer's claims cover every bundle whose JSON would fit.
   prove every rival: List<Depth> {
     if wire.is_possible(@posts, @held, rival, max_bytes) {
       packing.is_allowed(@candidates, rival, room)
@@ -165,10 +166,6 @@ fn deliveries_of(held: [Depth], depths: [Depth]) -> List<Delivery> {
   var deliveries = List<Delivery>()
   for at, depth in depths {
     invariant depths_after(held, deliveries) == depths[..at] + held[at..]
-    invariant deliveries.all(delivery => delivery.post <= at)
-    invariant every done in 0..at {
-      delivers(deliveries, done + 1) == (depths[done] != held[done])
-    }
 
     if depth != held[at] { deliveries.push(Delivery { post: at + 1, depth }) }
   }

@@ -156,8 +156,11 @@ pub fn choose(posts: [Candidate], room: Size) -> List<Depth> {
   prove every rival: List<Depth> {
     if plan.can_become(rival, posts) { is_within(rival, plan.depths) }
   } by {
+    // Each plan along the way is within the rival.
     prove alone.can_become(rival, posts) and urgent.can_become(rival, posts)
     prove all_urgent.can_become(rival, posts) and routine.can_become(rival, posts)
+
+    // So each pass leaves nothing of its kind that the rival has.
     prove has_urgent_of(posts, urgent.depths, rival)
     prove has_part_of(posts, :urgent, :summary, all_urgent.depths, rival)
     prove has_part_of(posts, :urgent, :body, all_urgent.depths, rival)

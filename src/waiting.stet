@@ -76,8 +76,6 @@ fn count_digits(number: Int) -> Int {
 
   var digits = 1, rest = number
   while rest >= 10 {
-    invariant if number >= 0 { rest >= 0 and digits + width(rest) == width(number) + 1 }
-
     digits += 1
     rest /= 10
   }

@@ -27,10 +27,7 @@ proof fn totals_agree(
     }
   }
 
-  if count > 0 {
-    totals_agree(candidates, posts, held, depths, count - 1)
-    prove entry.stands_for(candidates[count - 1], count, posts[count - 1], held[count - 1])
-  }
+  if count > 0 { totals_agree(candidates, posts, held, depths, count - 1) }
 }
 
 proof fn waiting_is_true(
@@ -85,8 +82,6 @@ proof fn allowed_is_possible(
   claim packing.is_allowed(candidates, depths, max_bytes - fixed_size + 1)
     == wire.is_possible(posts, held, depths, max_bytes)
 
-  prove packing.is_coherent(candidates, depths) == wire.has_parents(posts, held, depths)
-
   if packing.is_coherent(candidates, depths) {
     size_is_room_taken(candidates, posts, held, depths)
     free_is_empty(candidates, depths, posts.size)
@@ -103,27 +98,10 @@ proof fn empty_is_smallest(candidates: [Candidate], posts: [Frozen<Post>], held:
     }
   } by {
     size_is_room_taken(candidates, posts, held, rival)
-    free_is_empty(candidates, rival, posts.size)
     waiting.digits_cost_less_than_parts(candidates, held, rival)
   }
 
-  size_is_room_taken(candidates, posts, held, held)
   free_is_empty(candidates, held, posts.size)
-}
-
-proof fn standing_alone_agrees(
-  candidates: [Candidate],
-  posts: [Frozen<Post>],
-  held: [Depth],
-  at: Int,
-) {
-  require stand_for(candidates, posts, held) and 0 <= at < posts.size
-  claim packing.stands_alone(candidates, at) == wire.stands_alone(posts, held, at)
-  decreases at
-
-  if candidates[at].parent is some(parent) and parent < at {
-    standing_alone_agrees(candidates, posts, held, parent)
-  }
 }
 
 proof fn urgency_agrees(candidates: [Candidate], posts: [Frozen<Post>], held: [Depth]) {
@@ -131,7 +109,5 @@ proof fn urgency_agrees(candidates: [Candidate], posts: [Frozen<Post>], held: [D
   claim every at in 0..posts.size {
     candidates[at].priority == posts[at].priority
       and packing.stands_alone(candidates, at) == wire.stands_alone(posts, held, at)
-  } by {
-    standing_alone_agrees(candidates, posts, held, at)
   }
 }

@@ -101,8 +101,8 @@ spec fn extra_parts(posts: [Candidate], less: [Depth], more: [Depth], count: Int
     + extra_missing(posts, less, more, :routine, :body, count)
 }
 
-// Each part that's sent more than pays for a digit of its count, and one for each ten of the bytes,
-// rounded up.
+// Each part that's sent costs more than a digit of its count, and a digit for every ten bytes that
+// it takes off the total.
 proof fn parts_pay_for_digits(posts: [Candidate], less: [Depth], more: [Depth], count: Int) {
   require keeps_held(posts, less) and is_within(less, more) and 0 <= count <= posts.size
 
@@ -128,10 +128,6 @@ proof fn counts_widen_slowly(
   spec smaller = number_missing(posts, more, priority, part, posts.size)
   claim width(larger) - width(smaller) <= larger - smaller
 
-  prove every count in 0..=posts.size {
-    extra_missing(posts, less, more, priority, part, count) >= 0
-  }
-
   widens_slowly(smaller, larger)
 }
 
@@ -144,6 +140,8 @@ pub proof fn digits_cost_less_than_parts(posts: [Candidate], less: [Depth], more
 
   parts_pay_for_digits(posts, less, more, posts.size)
   widens_slowly(bytes_missing(posts, more, posts.size), bytes_missing(posts, less, posts.size))
+
+  // Each of the six counts gains at most one digit for each part that's left out.
   counts_widen_slowly(posts, less, more, :urgent, :headline)
   counts_widen_slowly(posts, less, more, :urgent, :summary)
   counts_widen_slowly(posts, less, more, :urgent, :body)
