@@ -1,6 +1,5 @@
 // Plays a reader's phone against the real server, and holds each bundle to SPEC.md's rules. It
 // works from the JSON alone, and shares no code with the server.
-import arrays
 import json { Json }
 import server/scenarios { Reply, TestClient, kill, start }
 import ./scenes { ask, confirm_bundle, draft, with_server, worker }
@@ -123,7 +122,7 @@ fn needs_routine(board: [Sent], phone: Phone, id: Int) -> Bool {
   phone.needs(board, [id]).any(post => post.priority == "routine")
 }
 
-fn make_post(author: TestClient, from: Str, priority: Str, texts: [Str; 3], parent: Int?) -> Sent {
+fn make_post(author: TestClient, from: Str, priority: Str, texts: [Str], parent: Int?) -> Sent {
   (headline, summary, body) = (texts[0], texts[1], texts[2])
   id = author.post("/posts", draft(headline, priority, summary, body, parent)).int_at("id")
   Sent { id, parent, priority, from, at: Clock.now().seconds(), headline, summary, body }
@@ -186,7 +185,7 @@ test "every bundle keeps the rules, and the reader catches up in the end" (
             new.parent.map(back => board.size - Int(back) % board.size)
           }
 
-          texts = arrays.map(new.texts, wording => wording.text)
+          texts = new.texts.map(wording => wording.text)
           post = make_post(authors[Int(new.author)], new.author.name, priority, texts, parent)
           if new.author is :reader { phone.keep([post]) }
           board.push(post)
