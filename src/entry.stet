@@ -79,7 +79,9 @@ pub spec fn stands_for(candidate: Candidate, id: Int, post: Post, held: Depth) -
 }
 
 pub fn Entry.to_candidate(self) -> Candidate {
+  require if @post.parent is some(parent) { Size.of(parent - 1) is not none } else { true }
   claim stands_for(result, @id, @post, @held)
+  claim never panics  // Whatever its texts, a post is within a Candidate's bounds.
 
   Candidate {
     parent: @post.parent.map(id => id - 1),
