@@ -32,6 +32,8 @@
   refuses posts first (507), and bundles too once its reserve is gone. Staff's posts can use that up.
 - A reader can confirm any of the last 20 unconfirmed bundles, in any order, and repeat any of their
   last 20 confirmations. Any other id gets 404 `no_bundle`: ask again without it, and nothing is lost.
+- A bundle's id is a short hash. In the rare case that a different bundle among those already has it,
+  the request gets 409 `id_in_use`, and saves nothing. Ask for fewer bytes, so that the bundle differs.
 - An author already has their own posts. A new member has the whole board waiting.
 - What's been received is kept for each account, not each phone. To start again on an empty phone, a
   member is removed and added back.

@@ -40,7 +40,7 @@ Once his phone has saved it, one request confirms it and fetches the next:
 - `posts` has only the parts that the reader lacks, so merge them by `id`. A parent comes before its
   replies. `parent`, `priority`, `from` and `at` (Unix seconds) come with the headline.
 - `waiting` counts the `[headlines, summaries, bodies]` of each priority that remain after this
-  bundle, and the bytes that they would add to one.
+  bundle, and the bytes that they would take in `posts`, with a comma for each post.
 - `bytes` limits the response's body. Leave about 200 more for HTTP's headers. 250 bytes can always
   say what's waiting, and 1,700 can carry any one headline.
 - Until a bundle is confirmed, its text stays unread and is offered again.
@@ -76,23 +76,51 @@ and a body 20,000. An error looks like `{"error":"too_small","message":"Ask for 
 
 ## What's proved, and what's tested
 
-**Proved,** for any board and any record of what the reader has:
+**Proved of each bundle,** for any board, any record of what the reader has and any allowance (`pack`
+in src/bundle.stet). src/wire.stet spells out the bytes that these are about.
 
-- A bundle's JSON is never larger than the allowance, and the packer never turns down an allowance
-  of 250 bytes or more as too small (`pack` in src/bundle.stet).
-- A reply that's new to the reader is packed only with its parent, unless they have that one's
-  headline (`pack`).
-- No other choice of posts that fits has this bundle's urgent headlines and one more, whatever else
-  it leaves out. Nor do routine parents keep out an urgent headline that needs none (`choose` in
-  src/packing.stet). That it's given each post's true priority, and all of the allowance that's
-  free, is only tested.
-- Offering a bundle marks nothing as read. Confirming one marks just what was recorded for it, and
-  takes nothing back (src/reader.stet).
+- Its JSON is never larger than the allowance. An allowance is too small only if no bundle at all
+  would fit, and 250 bytes never is.
+- A reply that's new to the reader comes with its parent's headline, unless they have that.
+- No other bundle that fits has these urgent headlines and one more, whatever else it leaves out.
+  Nor do routine parents keep out an urgent headline that needs none. Each of those other bundles is
+  measured by its own JSON, with its own `waiting`.
+- No further headline, summary or body could be added and still fit.
+- It has just the stored text that confirming it would mark as read, and none that the reader has.
+- `waiting` has the true counts and bytes of what the reader would still lack.
 
-**Checked on every write:** a post is never changed or removed, comes after its parent, and has its
-sender as its author. Only a member changes what they've received.
+**Proved of confirmations** (src/reader.stet and src/proofs/reader.stet):
 
-**Only tested:** that the routes pack from the right reader's record and save the bundle that they
-send; that the JSON has the right text and `waiting` counts; the order in steps 3 to 5, and that the
-newest goes first; that a reader catches up in the end, and isn't sent what they've confirmed; who
-may call each route; and that posts and confirmations survive crashes, retries and races.
+- Offering a bundle marks nothing as read, and records its posts and depths under its id. Confirming
+  that id marks just those, and takes nothing back.
+- If an id is offered twice, or again after it was confirmed, confirming it marks only what the
+  reader was sent. That stops at the last 20 bundles of each kind. An older id is told from a new one
+  only by being a 48-bit hash of its bundle.
+
+**Proved of the routes:**
+
+- `POST /bundles` packs from the whole board and the caller's record, in the bytes that they asked
+  for. The step that saves the offer returns that same bundle's JSON (src/bundles.stet).
+- Every route but `/login` and `/healthz` needs a signed-in caller (src/main.stet).
+- No route or job changes or removes a post, leaves a gap in the numbers, puts a reply before its
+  parent, or saves a post as another member's. Only a member changes what they've received, and
+  they lose none of it until they're removed (`State.rules` in src/state.stet). All of that is also
+  checked on every write.
+- Nothing is marked as read unless the same change confirms a bundle that had it (`State.rules`).
+  This one isn't checked at run time.
+
+The proofs take the store and HTTP libraries at their word, and say nothing of a request that panics
+or runs out of time or memory. The order of posts is proved for a store that began empty.
+
+**Checked at run time only:** the limits on texts, allowances, posts a day and depth of replies.
+
+**Only tested:**
+
+- That the bytes in src/wire.stet are valid JSON, and that a post's text reads back as it was written.
+- Which of the bundles that meet the rules is chosen: the order in steps 3 to 5, and newest first.
+- That a valid request is accepted and its response is sent, that the last 20 bundles can be
+  confirmed, and that a reader catches up in the end.
+- That `GET /posts/:id` brings the missing headlines above a post.
+- That a session is its member's and ends when it should, what each role may do, and that no reply
+  to a stranger or a removed member depends on what was posted.
+- That posts and confirmations survive crashes, retries and races.

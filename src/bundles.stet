@@ -66,7 +66,7 @@ fn save_offer(edit state: State, member_id: Str, confirmed: Str?, packed: Bundle
 
   var reader = reader_after(state, member_id, confirmed)
   reader.offer(packed.id, packed.deliveries) catch _ {
-    fail error.new(409, "Ask for a different number of bytes.", code: "id_in_use")
+    fail error.new(409, "Ask for a smaller bundle.", code: "id_in_use")
   }
 
   state.readers.put(member_id, reader)

@@ -1,5 +1,5 @@
 // What a bundle has to look like, byte for byte, for the claims of `pack`. This is worked out from
-// the stored posts alone, and shares no code with the packer. None of it runs.
+// the stored posts alone, and not from the packer's sizes or its writer. None of it runs.
 //
 // `posts` is the whole board, from post 1 on. `held` is how much of each the reader has now, and
 // `depths` is how much they have once the bundle has arrived.
