@@ -1,0 +1,56 @@
+// Starts and calls the built server, for the scripts here. Each runs in an empty folder, with the
+// program's path in PROGRAM, a free port in PORT, and that port's address in URL.
+import exec
+import json { Json }
+import settings
+import web
+
+data Login is Json { name: Text, password: Text }
+data Session is Json { token: Text }
+data NewMember is Json { name: Text, password: Text, role: Text }
+pub data Draft is Json { parent: Int?, priority: Text, headline: Text, summary: Text, body: Text }
+pub data Entry is Json { id: Int, body: Text? }
+pub data Bundle is Json { posts: List<Entry>, id: Text }
+pub data Wanted is Json { bytes: Int, confirm: Text? }
+
+const password = "a long password"
+
+// Starts the server with Ann as its admin, and waits until it says that it's ready.
+pub fn start(more_settings: [exec.EnvVar] = []) -> exec.Child {
+  program = settings.program("PROGRAM") else panic("PROGRAM isn't set")
+  admin: List<exec.EnvVar> = [
+    exec.EnvVar { name: "ADMIN_NAME", value: "ann" },
+    exec.EnvVar { name: "ADMIN_PASSWORD", value: password },
+  ]
+
+  options = exec.Start {
+    output: :pipe,
+    error: :inherit,
+    overrides: exec.any_environment(),
+    settings: admin + more_settings,
+  }
+
+  :started(server) = exec.start(program, options) else panic("the server didn't start")
+  if Exec.stream(server, :output)?.next() is none { panic("the server didn't start") }
+  server
+}
+
+pub fn log_in(name: Str) -> web.Client {
+  url = settings.url("URL") else panic("URL isn't set")
+  var api = web.Client { site: web.site(url) }
+  token = api.post_json<Session>("/login", json.encode(Login { name, password })).token
+  api.auth = web.bearer_from_secret(copy token, url)
+  api
+}
+
+// Adds a member to the team, and logs them in.
+pub fn add_member(staff: web.Client, name: Str, role: Str) -> web.Client {
+  _ = staff.post("/members", :json(json.encode(NewMember { name, password, role })))
+  log_in(name)
+}
+
+pub fn ask(reader: web.Client, wanted: Wanted) -> Bundle {
+  response = reader.post("/bundles", :json(json.encode(wanted)))
+  if response.body.size > wanted.bytes { panic("a bundle is over its allowance") }
+  response.parse_json<Bundle>()
+}
