@@ -1,6 +1,7 @@
+import runtime
 import tasks
 import server/scenarios { anonymous, day, move_clock, stored_rows, wait }
-import ./scenes { ask, confirm_bundle, draft, with_server, worker }
+import ./scenes { add_member, admin, ask, confirm_bundle, draft, log_in_as, with_server, worker }
 
 test "only a member can post" with scenarios {
   with_server(() => {
@@ -63,6 +64,25 @@ test "a member can make 1,000 posts in 24 hours" with scenarios {
     expect worker("bo").post("/posts", draft("Hello")).status() == 201
     move_clock(1h)
     expect ann.post("/posts", draft("Hello")).status() == 201
+  })
+}
+
+test "a server that's short of memory takes no post from anyone, but still answers a retry"
+    with scenarios {
+  role = each("worker", "coordinator", "admin")
+  with_server(() => {
+    _ = add_member(admin(), "ann", role)
+    ann = log_in_as("ann")
+    retrying = ann.with_header("idempotency-key", "key")
+    expect retrying.post("/posts", draft("Hello")).int_at("id") == 1
+
+    runtime.simulate_memory_shortage(true)
+    refusal = ann.post("/posts", draft("One more"))
+    expect refusal.status() == 507 and refusal.text_at("error") == "memory"
+    expect retrying.post("/posts", draft("Hello")).int_at("id") == 1
+
+    runtime.simulate_memory_shortage(false)
+    expect ann.post("/posts", draft("One more")).int_at("id") == 2
   })
 }
 
