@@ -28,8 +28,9 @@
   `GET /posts/:id`.
 - An allowance that can't even say what's waiting gets 422, and a `confirm` sent with it isn't saved.
   An error's body isn't held to the allowance.
-- A bundle is sent only once its offer is saved, so that it can be confirmed. A full server
-  refuses posts first (507), and bundles too once its reserve is gone. Staff's posts can use that up.
+- A bundle is sent only once its offer is saved, so that it can be confirmed.
+- Once half of the server's memory is taken, every new post gets 507 `memory`, whoever sends it and
+  however urgent it is. The other half is for reading the board.
 - A reader can confirm any of the last 20 unconfirmed bundles, in any order, and repeat any of their
   last 20 confirmations. Any other id gets 404 `no_bundle`: ask again without it, and nothing is lost.
 - A bundle's id is a short hash. In the rare case that a different bundle among those already has it,
