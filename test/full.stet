@@ -75,4 +75,5 @@ fn main() {
   check_full_board("longest-by-coordinators", "coordinator", longest)
   check_full_board("longest-by-admins", "admin", longest)
   check_full_board("longest-by-workers", "worker", longest)
+  check_full_board("all-headline", "worker", draft_of(200, 1, 1))
 }
