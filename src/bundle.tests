@@ -1,4 +1,5 @@
 import json
+import tasks
 import ./post { Quoted }
 import ./samples { sample_post }
 
@@ -62,4 +63,27 @@ test "the costliest headline fits in 1,700 bytes" {
   }
 
   expect pack([Frozen.of(post)], [:nothing], 1_700).deliveries.size == 1
+}
+
+type TextSize = Int where 1 <= it <= 2_000
+
+// A full board takes half of the server's memory, so there's no room for a copy of its text.
+test "packing takes little memory for each post, however long its texts are" (
+  sizes: [TextSize; 4],
+  priority: Priority,
+  held: Depth,
+) {
+  texts = sizes.map(size => Quoted("a".repeat(size)))
+  post = Post {
+    ..sample_post(),
+    priority,
+    author_name: texts[0],
+    headline: texts[1],
+    summary: texts[2],
+    body: texts[3],
+  }
+
+  (posts, depths) = (List.filled(10_000, Frozen.of(post)), List.filled(10_000, held))
+  limits = tasks.Limits { memory: posts.size * 128 }
+  expect tasks.isolated(limits: limits, () => pack(posts, depths, 1_000).json.size) <= 1_000
 }
