@@ -81,24 +81,17 @@ pub fn pack(posts: [Frozen<Post>], held: [Depth], max_bytes: Size) -> Bundle {
   Bundle { id, deliveries, json: backlog.to_json(depths, id) }
 }
 
-// The board as it stands for one reader, with each post ready to be written and to be measured.
-type Backlog {
-  posts: [Frozen<Post>],
-  held: [Depth],
-  entries: List<Entry>,
-  candidates: List<Candidate>,
-}
-  claim @entries.size == @posts.size and @held.size == @posts.size and every at, entry in @entries {
-    entry.id == at + 1 and entry.post == @posts[at] and entry.held == @held[at]
-  }
+// The board as it stands for one reader. It keeps each post's sizes and not its Entry, since a
+// large board leaves no room for a copy of its headlines.
+type Backlog { posts: [Frozen<Post>], held: [Depth], candidates: List<Candidate> }
   claim stand_for(@candidates, @posts, @held)
 
 fn Backlog.new(posts: [Frozen<Post>], held: [Depth]) -> Backlog {
   proved require held.size == posts.size
   claim result.posts == posts and result.held == held
 
-  entries = List.filled_by(posts.size, at => Entry(at + 1, posts[at], held[at]))
-  Backlog { posts, held, entries, candidates: entries.map(entry => entry.to_candidate()) }
+  candidates = List.filled_by(posts.size, at => Entry(at + 1, posts[at], held[at]).to_candidate())
+  Backlog { posts, held, candidates }
 }
 
 // Returns how much of each post the reader will have once the bundle has arrived.
@@ -142,12 +135,12 @@ fn Backlog.to_json(self, depths: [Depth], id: Str) -> Text {
   claim result == bundle_json(@posts, @held, depths, id)
 
   var json: Text = opening
-  for at, entry in @entries {
+  for at, post in @posts {
     invariant json == opening.bytes + wire.entries_json(@posts, @held, depths, at)
 
-    if entry.held.includes(depths[at]) { continue }
+    if @held[at].includes(depths[at]) { continue }
     if json.size > opening.size { json.push(',') }
-    json.add(entry.to_json(depths[at]))
+    json.add(Entry(at + 1, post, @held[at]).to_json(depths[at]))
   }
 
   left = waiting_after(@candidates, depths)
