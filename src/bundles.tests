@@ -34,6 +34,17 @@ test "a new urgent post goes ahead of an unconfirmed bundle, even in a retry" wi
   })
 }
 
+test "a confirmation's idempotency key isn't kept" with scenarios {
+  with_server(() => {
+    (ann, bo) = (worker("ann"), worker("bo").with_header("idempotency-key", "key"))
+    for headline in ["One", "Two"] {
+      _ = ann.post("/posts", draft(headline))
+      expect confirm_bundle(bo, ask(bo, 1_000).text_at("id")).status() == 204
+      expect ask(bo, 1_000).int_at("posts.size") == 0
+    }
+  })
+}
+
 test "an urgent headline gets the byte that it takes off the waiting numbers" with scenarios {
   with_server(() => {
     _ = admin().post("/posts", draft("Bridge is out at Dobhan", "urgent", "s", "b".repeat(800)))
