@@ -74,7 +74,8 @@ fn save_offer(edit state: State, member_id: Str, confirmed: Str?, packed: Bundle
 }
 
 fn confirm(caller: SignedIn<Text>, request: Request, id: Str) -> Response {
-  database.write(request, caller, (state, tx) => {
+  // This is safe to repeat too, and stored keys would take the memory that's left for reading.
+  database.write(request, rules.caller(caller).ignore_idempotency_key(), (state, tx) => {
     state.readers.put(tx.user_id, reader_after(state, tx.user_id, id))
     tx.allow_when_full()
     http.empty(204)
