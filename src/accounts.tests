@@ -58,3 +58,34 @@ test "a session outlasts two months without signal" with scenarios {
     expect ann.post("/posts", draft("Back again")).status() == 201
   })
 }
+
+test "a session ends after 90 days without use" with scenarios {
+  (idle_days, status) = each((89, 201), (91, 401))
+  with_server(() => {
+    ann = worker("ann")
+    move_clock(day * idle_days)
+    expect ann.post("/posts", draft("Back again")).status() == status
+  })
+}
+
+test "a session that's in use ends after a year" with scenarios {
+  with_server(() => {
+    ann = worker("ann")
+    for _ in 0..7 {
+      move_clock(day * 52)
+      expect ann.post("/posts", draft("Still here")).status() == 201
+    }
+
+    move_clock(day * 2)
+    expect ann.post("/posts", draft("Still here")).status() == 401
+  })
+}
+
+test "logging out ends that session and no other" with scenarios {
+  with_server(() => {
+    (phone, laptop) = (worker("ann"), log_in_as("ann"))
+    expect phone.post("/logout", "").status() == 204
+    expect phone.post("/posts", draft("Hello")).status() == 401
+    expect laptop.post("/posts", draft("Hello")).status() == 201
+  })
+}
