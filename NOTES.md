@@ -6,11 +6,21 @@
 - **May an urgent reply bring a routine parent's headline while another urgent headline waits?**
   The rules about parents and urgency pull against each other there. Here it may, but only after
   every urgent headline that needs no routine text has had its turn.
+- **Does "would fit" mean beside the urgent headlines already chosen?** Here it does. If two each fit
+  alone but not together, one goes, and routine text may fill the rest. It could be left empty instead.
 - **Is an unconfirmed bundle offered again exactly as it was?** Only if it's still the best bundle.
   Its posts stay unread and are packed afresh, since a replay could exceed a smaller allowance or
   hold back a new urgent post.
 - **Should old posts expire?** Here none do. The whole board is kept in memory, and an old urgent
-  post still goes ahead of today's routine ones for someone who hasn't read it.
+  post still goes ahead of today's routine ones for someone who hasn't read it. Each bundle looks at
+  every post, and each reader keeps up to 20 offers. So on a full board, many requests at once, or
+  many large unconfirmed bundles, can use up the memory that's left, and a bundle then gets 500.
+- **Should a bundle be sent when its offer can't be saved?** Here it isn't, so a full disk stops even
+  urgent headlines (507). It could be sent anyway, but couldn't be confirmed, and would keep coming.
+- **How is an admin shut out?** Here nobody can remove an admin or reset their password, even if they
+  leave the team. Admins could be allowed to remove each other, or `ADMIN_NAME` could outrank them.
+- **Should a coordinator be able to add another?** Here they can, and they choose its password. So
+  one who is removed could come back as any member whose password they set, until that's changed.
 
 ## Rules that must always hold
 1. My bundle is never larger than the number of bytes that I asked for.
@@ -23,7 +33,8 @@
 7. Only my team can read the board or post to it.
 
 ## Other rules
-- A post needs all three of its texts, and none may be blank.
+- A post needs all three of its texts, and none may be only white space.
+- A member's name can have 64 bytes, which is about 21 Nepali characters.
 - A text is never cut. One that's larger than the allowance waits for a larger one, or is fetched by
   `GET /posts/:id`.
 - An allowance that can't even say what's waiting gets 422, and a `confirm` sent with it isn't saved.

@@ -9,7 +9,11 @@ bytes they can take, and gets the most useful unread text that fits, with a coun
     ADMIN_NAME=sita ADMIN_PASSWORD='a long password' tmp/main
 
 That adds the first member. `HOST` (127.0.0.1), `PORT` (8080) and `DATA` (the folder `data`) say
-where it listens and saves. In the field, put it behind TLS, and set `HOSTS` to its public name.
+where it listens and saves. The board can take half of `STET_MEMORY`, which is the machine's memory
+unless you set it.
+
+In the field, put it behind a TLS proxy that sends `X-Forwarded-For`. Set `HOSTS` to its public name,
+and `STET_BEHIND_PROXY=https`, or a stranger's wrong passwords will hold up everyone's logins.
 
 Sita adds a worker and posts a warning, and the worker asks for 300 bytes:
 
@@ -120,7 +124,10 @@ or runs out of time or memory. The order of posts is proved for a store that beg
 - Which of the bundles that meet the rules is chosen: the order in steps 3 to 5, and newest first.
 - That a valid request is accepted and its response is sent, that the last 20 bundles can be
   confirmed, and that a reader catches up in the end.
+- That a post is saved with the priority and parent that were sent, and that
+  `POST /bundles/:id/confirm` confirms the bundle that it names.
 - That `GET /posts/:id` brings the missing headlines above a post.
 - That a session is its member's and ends when it should, what each role may do, and that no reply
   to a stranger or a removed member depends on what was posted.
 - That posts and confirmations survive crashes, retries and races.
+- That a board which is too full for another post can still be read, by one reader at a time.
