@@ -1,22 +1,6 @@
 # Notes
 
 ## Open questions
-- **Do HTTP's headers count toward the requested bytes?** Here they don't: the number limits the
-  response's body. A proxy and TLS add bytes that the service can't see, so the client leaves room.
-- **May an urgent reply bring a routine parent's headline while another urgent headline waits?**
-  The rules about parents and urgency pull against each other there. Here it may, but only after
-  every urgent headline that needs no routine text has had its turn.
-- **Does "would fit" mean beside the urgent headlines already chosen?** Here it does. If two each fit
-  alone but not together, one goes, and routine text may fill the rest. It could be left empty instead.
-- **Is an unconfirmed bundle offered again exactly as it was?** Only if it's still the best bundle.
-  Its posts stay unread and are packed afresh, since a replay could exceed a smaller allowance or
-  hold back a new urgent post.
-- **Should old posts expire?** Here none do. The whole board is kept in memory, and an old urgent
-  post still goes ahead of today's routine ones for someone who hasn't read it. Each bundle looks at
-  every post, and each reader keeps up to 20 offers. So on a full board, many requests at once, or
-  many large unconfirmed bundles, can use up the memory that's left, and a bundle then gets 500.
-- **Should a bundle be sent when its offer can't be saved?** Here it isn't, so a full disk stops even
-  urgent headlines (507). It could be sent anyway, but couldn't be confirmed, and would keep coming.
 - **How is an admin shut out?** Here nobody can remove an admin or reset their password, even if they
   leave the team. Admins could be allowed to remove each other, or `ADMIN_NAME` could outrank them.
 - **Should a coordinator be able to add another?** Here they can, and they choose its password. So
@@ -39,7 +23,12 @@
   `GET /posts/:id`.
 - An allowance that can't even say what's waiting gets 422, and a `confirm` sent with it isn't saved.
   An error's body isn't held to the allowance.
-- A bundle is sent only once its offer is saved, so that it can be confirmed.
+- HTTP's headers don't count toward the allowance.
+- An urgent reply may bring a routine parent's headline, after the urgent headlines that need none.
+- "Would fit" means beside the urgent headlines already chosen. Routine text may fill what's left.
+- An unconfirmed bundle is packed afresh, so it's the same again only if it's still the best bundle.
+- A bundle whose offer can't be saved isn't sent, so a full disk stops even urgent headlines (507).
+- Posts don't expire. An old urgent post goes ahead of today's routine ones until it's been read.
 - Once half of the server's memory is taken, every new post gets 507 `memory`, whoever sends it and
   however urgent it is. The other half is for reading the board.
 - A reader can confirm any of the last 20 unconfirmed bundles, in any order, and repeat any of their
