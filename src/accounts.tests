@@ -1,5 +1,8 @@
 import server/scenarios { anonymous, day, move_clock }
-import ./scenes { add_member, admin, draft, log_in_as, with_server, worker }
+import ./scenes {
+  add_member, admin, ask, draft, id_of, is_outranked, log_in_as, remove_member, restart_with_admin,
+  send_login, set_password, with_server, worker,
+}
 
 test "only staff add members, and never above their own role" with scenarios {
   with_server(() => {
@@ -23,6 +26,61 @@ test "a coordinator can't remove a peer or take over their account" with scenari
     expect maya.put("/members/{peer}/password", `{"password":"mine from now"}`).status() == 403
     expect maya.delete("/members/{peer}").status() == 403
     expect admin().delete("/members/{peer}").status() == 204
+  })
+}
+
+test "added admins are equals, and nobody can remove themselves" with scenarios {
+  with_server(() => {
+    sita = admin()
+    for name in ["ram", "hari"] { expect add_member(sita, name, "admin").status() == 201 }
+    team = sita.get("/members")
+    for at in 0..3 { expect team.text_at("members.{at}.role") == "admin" }
+
+    ram = log_in_as("ram")
+    for name in ["sita", "hari", "ram"] {
+      expect is_outranked(remove_member(ram, id_of(name)))
+      expect is_outranked(set_password(ram, id_of(name), "mine from now"))
+    }
+
+    expect is_outranked(remove_member(sita, id_of("sita")))
+  })
+}
+
+test "the admin from ADMIN_NAME can reset an added admin's password" with scenarios {
+  with_server(() => {
+    id = add_member(admin(), "hari", "admin").text_at("id")
+    lost_phone = log_in_as("hari")
+    expect set_password(admin(), id, "a new password").status() == 204
+    expect ask(lost_phone, 1_000).status() == 401
+    expect send_login("hari", "hari password").status() == 401
+    expect send_login("hari", "a new password").text_at("role") == "admin"
+  })
+}
+
+test "the admin from ADMIN_NAME can remove an added admin, whose posts stay" with scenarios {
+  with_server(() => {
+    for name in ["ram", "hari"] { _ = add_member(admin(), name, "admin") }
+    ram = log_in_as("ram")
+    _ = ram.post("/posts", draft("Goodbye"))
+    expect remove_member(admin(), id_of("ram")).status() == 204
+    expect ask(ram, 1_000).status() == 401
+    expect send_login("ram", "ram password").status() == 401
+    expect ask(log_in_as("hari"), 1_000).text_at("posts.0.from") == "ram"
+  })
+}
+
+test "a new ADMIN_NAME outranks the last, and a used one changes nothing" with scenarios {
+  with_server(() => {
+    sita = admin()
+    for name in ["maya", "sita"] {
+      restart_with_admin(name)
+      expect is_outranked(remove_member(sita, id_of("maya")))
+    }
+
+    expect remove_member(log_in_as("maya"), id_of("sita")).status() == 204
+    restart_with_admin("sita")
+    expect ask(sita, 1_000).status() == 401
+    expect send_login("sita", "sita password").status() == 401
   })
 }
 

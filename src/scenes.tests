@@ -1,22 +1,41 @@
 // Helpers for the tests that run the real server on a simulated network, disk and clock.
 import json
-import server/scenarios { Reply, TestClient, anonymous, as_user }
+import server/scenarios { Reply, TestClient, anonymous, as_user, start }
 import ./main
 
 pub fn with_server(scene: fn()) {
   scenarios.run(main.main, settings: ["ADMIN_NAME=sita", "ADMIN_PASSWORD=sita password"], scene)
 }
 
-pub fn log_in_as(name: Str) -> TestClient {
-  login = json.object().put("name", name).put("password", "{name} password").finish()
-  as_user(name).with_login(anonymous().post("/login", login))
+pub fn restart_with_admin(name: Str) {
+  start(["ADMIN_NAME={name}", "ADMIN_PASSWORD={name} password"])
 }
+
+pub fn send_login(name: Str, password: Str) -> Reply {
+  anonymous().post("/login", json.object().put("name", name).put("password", password).finish())
+}
+
+pub fn log_in_as(name: Str) -> TestClient {
+  as_user(name).with_login(send_login(name, "{name} password"))
+}
+
+pub fn id_of(name: Str) -> Text { send_login(name, "{name} password").text_at("id") }
 
 pub fn admin() -> TestClient { log_in_as("sita") }
 
 pub fn add_member(staff: TestClient, name: Str, role: Str) -> Reply {
   member = json.object().put("name", name).put("password", "{name} password").put("role", role)
   staff.post("/members", member.finish())
+}
+
+pub fn remove_member(staff: TestClient, id: Str) -> Reply { staff.delete("/members/{id}") }
+
+pub fn set_password(staff: TestClient, id: Str, password: Str) -> Reply {
+  staff.put("/members/{id}/password", json.object().put("password", password).finish())
+}
+
+pub fn is_outranked(reply: Reply) -> Bool {
+  reply.status() == 403 and reply.text_at("error") == "outranked"
 }
 
 // Adds a worker to the team, and logs them in.
