@@ -1,8 +1,6 @@
 # Notes
 
 ## Open questions
-- **How is an admin shut out?** Here nobody can remove an admin or reset their password, even if they
-  leave the team. Admins could be allowed to remove each other, or `ADMIN_NAME` could outrank them.
 - **Should a coordinator be able to add another?** Here they can, and they choose its password. So
   one who is removed could come back as any member whose password they set, until that's changed.
 
@@ -15,6 +13,8 @@
 5. My bundle tells me truly what's still waiting.
 6. A post that was accepted is never lost or changed.
 7. Only my team can read the board or post to it.
+8. Once a member is removed, whatever their role, they can't get in under that account again.
+9. Nobody can remove or reset a member whom they don't outrank, or add one who outranks them.
 
 ## Other rules
 - A post needs all three of its texts, and none may be only white space.
@@ -39,7 +39,7 @@
 - What's been received is kept for each account, not each phone. To start again on an empty phone, a
   member is removed and added back.
 - A removed member's posts stay, under the name that they had.
-- Staff can give no role above their own, and can remove or reset only those of a lower role. Since
-  they set those members' passwords, they could sign in as them.
+- A name counts as used once `ADMIN_NAME` has had it, even if it added nobody because a member had
+  that name. Any other removed member's name is free, and `ADMIN_NAME` makes a new account with it.
 - A session lasts a year, or 90 days without use. A post's idempotency key lasts 30 days.
 - A member can make 1,000 posts in 24 hours (429), and replies nest 500 deep (422).

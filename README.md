@@ -78,6 +78,22 @@ Bodies are JSON. All routes but `/login` and `/healthz` need `Authorization: Bea
 Only coordinators and admins can use `/members`. A headline can have 200 characters, a summary 1,000
 and a body 20,000. An error looks like `{"error":"too_small","message":"Ask for at least 85 bytes."}`.
 
+## Who may manage whom
+
+Staff can remove a member, or reset their password, only if they outrank them. Otherwise they get 403
+`outranked`, so nobody can remove themselves. From the top, the ranks are:
+
+1. The admins added by `ADMIN_NAME`, the newest first.
+2. The admins added through `POST /members`, who are equals. Both kinds show as `admin`.
+3. Coordinators.
+4. Workers.
+
+Restarting with a new `ADMIN_NAME` and `ADMIN_PASSWORD` adds an admin above everyone. Restarting with
+a name that `ADMIN_NAME` has had before, or that a member has, changes nothing. Admins who were saved
+before there were ranks among them stay equals, in the second rank.
+
+Staff can give no role above their own.
+
 ## What's proved, and what's tested
 
 **Proved of each bundle,** for any board, any record of what the reader has and any allowance (`pack`

@@ -7,6 +7,7 @@ import server/verbs { Verbs }
 import ./state { database, State }
 
 // server/members lets staff manage only those of a lower rank, and give no rank above their own.
+// An admin who was added by ADMIN_NAME has a rank above all of these.
 pub table Role | rank: Int {
   worker       | 0
   coordinator  | 1
@@ -17,6 +18,14 @@ pub Role is Json
 
 // Logging in again would use up some of a day's signal, so a session outlasts a long trip.
 pub const member_options = members.Options { lifetime: 24h * 365, idle_timeout: 24h * 90 }
+
+// Adds the admin whom ADMIN_NAME names, unless it has named them before. They outrank everyone, so
+// whoever runs the server can always have a member shut out.
+pub fn add_admin_from_env() {
+  var highest = Role.admin.rank
+  for member in database.members().list().items { highest = max(highest, member.role) }
+  members.add_admin_from_env("ADMIN_NAME", "ADMIN_PASSWORD", database, highest + 1)
+}
 
 pub fn add_routes(edit router: http.Router<Text>) {
   router.write("POST /logout", log_out)
@@ -47,7 +56,7 @@ fn log_out(caller: SignedIn<Text>, request: Request) -> Response {
 data MemberView is Json { id: Text, name: Text, role: Role }
 
 fn view_of(member: members.Member) -> MemberView {
-  role = Role.all.first_where(each => each.rank == member.role) else panic("every rank is a Role's")
+  role = Role.all.last_where(each => each.rank <= member.role) else panic("no rank is negative")
   MemberView { id: member.id, name: member.name, role }
 }
 

@@ -1,4 +1,6 @@
+import server/saved_state
 import server/scenarios { anonymous, day, move_clock }
+import ./main
 import ./scenes {
   add_member, admin, ask, draft, id_of, is_outranked, log_in_as, remove_member, restart_with_admin,
   send_login, set_password, with_server, worker,
@@ -81,6 +83,35 @@ test "a new ADMIN_NAME outranks the last, and a used one changes nothing" with s
     restart_with_admin("sita")
     expect ask(sita, 1_000).status() == 401
     expect send_login("sita", "sita password").status() == 401
+  })
+}
+
+// Saves what a first start did when the admin from ADMIN_NAME got rank 2, like any other admin.
+fn save_old_admin() {
+  with saved_state.Store = database.open() {
+    if database.members().list().items.is_empty() {
+      members.add_admin_from_env("ADMIN_NAME", "ADMIN_PASSWORD", database, 2)
+    }
+  }
+}
+
+fn main_on_old_data() -> u8 {
+  save_old_admin() catch _ { return 1 }
+  main.main()
+}
+
+test "admins in old data stay equals until there's a new ADMIN_NAME" with scenarios {
+  settings = ["ADMIN_NAME=sita", "ADMIN_PASSWORD=sita password"]
+  scenarios.run(main_on_old_data, settings: settings, () => {
+    ram_id = add_member(admin(), "ram", "admin").text_at("id")
+    restart_with_admin("sita")
+    expect is_outranked(remove_member(admin(), ram_id))
+    expect is_outranked(remove_member(log_in_as("ram"), id_of("sita")))
+
+    restart_with_admin("maya")
+    for name in ["sita", "ram"] {
+      expect remove_member(log_in_as("maya"), id_of(name)).status() == 204
+    }
   })
 }
 
