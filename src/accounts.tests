@@ -20,6 +20,18 @@ test "only staff add members, and never above their own role" with scenarios {
   })
 }
 
+test "a coordinator adds only workers" with scenarios {
+  with_server(() => {
+    _ = add_member(admin(), "hari", "admin")
+    expect add_member(log_in_as("hari"), "gita", "coordinator").status() == 201
+
+    gita = log_in_as("gita")
+    for name in ["spare", "hari"] { expect is_outranked(add_member(gita, name, "coordinator")) }
+    expect not gita.get("/members").contains("spare")
+    expect add_member(gita, "spare", "worker").status() == 201
+  })
+}
+
 test "a coordinator can't remove a peer or take over their account" with scenarios {
   with_server(() => {
     peer = add_member(admin(), "raj", "coordinator").text_at("id")
