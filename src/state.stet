@@ -2,6 +2,7 @@
 // synced to a log on disk before its response is sent.
 import server/saved_state { Tx }
 import server/store
+import ./accounts { Role }
 import ./post { Post, PostId }
 import ./reader { Reader }
 
@@ -113,6 +114,13 @@ pub State is saved_state.Stored {
 
     kept_only_gains = tx.keeps_rule("a member never loses what they've received", only_gains)
     proved require kept_only_gains
+
+    // Whoever adds a member knows their password, and so could go on using their role.
+    may_give_roles = tx.members.new_roles().all(given => {
+      given.role == Role.worker.rank or tx.role >= max(given.role, Role.admin.rank)
+    })
+
+    tx.guard_rule("only an admin adds staff, and none who outrank them", may_give_roles)
 
     if not tx.skips_proof {
       proved require if before.is_numbered() { after.is_numbered() and parent_is_earlier }

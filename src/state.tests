@@ -78,3 +78,16 @@ test "a member never loses what they've received"
     expect can_become(none, "removed", team)
   }
 }
+
+test "only an admin adds staff, and none who outrank them"
+    with Fs, Disk, FileInfo, FileControl = FakeDisk.new() {
+  (own_rank, highest_allowed) = each((0, 0), (1, 0), (2, 2), (3, 3))
+  given_rank = each(0..=4)
+  with saved_state.Store = database.open_in("data") {
+    var tx = saved_state.fake_tx("ann", Moment.epoch(), role: own_rank)
+    id = members.add_account(edit tx, "bo", members.no_password(), database).id
+    members.set_role(edit tx, id, given_rank, members.allowed_by_app(), database)
+    saved_state.run_rules(State {}, State {}, edit tx)
+    expect (tx.broken_rule is none) == (given_rank <= highest_allowed)
+  }
+}

@@ -21,9 +21,9 @@ fn Account.outranks(self, other: Account) -> Bool {
 }
 
 table may_add(by: Role, new: Role) -> Bool {
-  :admin       | _                       => true
-  :coordinator | :worker or :coordinator => true
-  _            | _                       => false
+  :admin       | _       => true
+  :coordinator | :worker => true
+  _            | _       => false
 }
 
 // Each number picks one of the members that there are by then. In `restart_with_used_name`, it
@@ -126,6 +126,11 @@ test "staff manage just those whom they outrank, and the removed stay out" (step
       team.check_who_gets_in()
     }
 
+    for by in 0..team.members.size {
+      for role in Role.all { team.take_step(:add(u8(by), role)) }
+    }
+
+    team.check_who_gets_in()
     team.check_every_pair()
   })
 }
