@@ -1,8 +1,7 @@
 # Notes
 
 ## Open questions
-- **Should a coordinator be able to add another?** Here they can, and they choose its password. So
-  one who is removed could come back as any member whose password they set, until that's changed.
+None.
 
 ## Rules that must always hold
 1. My bundle is never larger than the number of bytes that I asked for.

@@ -92,7 +92,25 @@ Restarting with a new `ADMIN_NAME` and `ADMIN_PASSWORD` adds an admin above ever
 a name that `ADMIN_NAME` has had before, or that a member has, changes nothing. Admins who were saved
 before there were ranks among them stay equals, in the second rank.
 
-Staff can give no role above their own.
+An admin can add a member in any role. A coordinator can add only workers, and otherwise gets 403
+`outranked`.
+
+### When one of the staff leaves
+
+Staff know the passwords that they set, and the server can't tell who's typing. So someone who was
+removed can still log in to any other account that they added or reset, until its password changes.
+An admin may have added another admin for just that. To shut them out:
+
+1. If they're the newest admin from `ADMIN_NAME`, or may know that admin's password, or nobody
+   outranks them, restart with a new `ADMIN_NAME` and a new `ADMIN_PASSWORD`.
+2. As the newest admin from `ADMIN_NAME`, remove them with `DELETE /members/:id`.
+3. Go through `GET /members`, admins first and then coordinators. Remove each account that isn't a
+   teammate's. Reset each password that they may have set, and tell its owner the new one. That ends
+   the account's sessions. The list doesn't say who set a password, so if in doubt, reset it.
+4. List the members again, and repeat step 3 for any that were added or reset meanwhile.
+
+For a lost phone, take the same steps, but reset its owner's password in step 2. Members should change
+a password that they were given, with `PUT /me/password`, so that only they know it.
 
 ## What's proved, and what's tested
 

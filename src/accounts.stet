@@ -1,4 +1,5 @@
 // The team. Nobody joins by themselves: the admin or a coordinator adds each member.
+import error
 import json { Json }
 import server/account { Password }
 import server/http { Anyone, Created, NoLimit, Reply, Request, Response, SignedIn, Staff }
@@ -71,6 +72,10 @@ data NewMember is Json { name: Text, password: Text, role: Role }
 fn add(caller: Staff<Text>, request: Request, new: NewMember) -> Response {
   hash = members.hash_password(new.password, database)
   database.write(request, caller, (_, tx) => {
+    if tx.role < Role.admin.rank and new.role is not :worker {
+      fail error.forbidden("outranked", code: "outranked")
+    }
+
     member = members.add_account(edit tx, new.name, hash, database)
     members.set_role(edit tx, member.id, new.role.rank, members.as_staff(caller), database)
     Created(MemberView { id: member.id, name: member.name, role: new.role }).respond()
