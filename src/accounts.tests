@@ -1,3 +1,4 @@
+import tasks
 import server/saved_state
 import server/scenarios { anonymous, day, move_clock }
 import ./main
@@ -133,6 +134,27 @@ test "a removed member is shut out" with scenarios {
     ann = log_in_as("ann")
     expect admin().delete("/members/{id}").status() == 204
     expect ann.post("/posts", draft("Hello")).status() == 401
+  })
+}
+
+test "an admin can't keep a session by racing their removal" with scenarios {
+  with_server(() => {
+    id = add_member(admin(), "ram", "admin").text_at("id")
+    (sita, ram) = (admin(), log_in_as("ram"))
+    replies = simulate(only: [], () => tasks.map_index(3, i => match i {
+      0 => remove_member(sita, id)
+      1 => send_login("ram", "ram password")
+      else => ram.put("/me/password", `{"old_password":"ram password","password":"only mine now"}`)
+    }))
+
+    expect replies[0].status() == 204 and ask(ram, 250).status() == 401
+    for session in replies.filter(reply => reply.status() == 200) {
+      expect ask(anonymous().with_login(session), 250).status() == 401
+    }
+
+    for password in ["ram password", "only mine now"] {
+      expect send_login("ram", password).status() == 401
+    }
   })
 }
 
