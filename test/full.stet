@@ -50,14 +50,52 @@ fn check_can_read(name: Str) {
   _ = reader.post("/bundles/{next.id}/confirm", :empty)
 }
 
+// The workers all ask at once, five times over, and each gets the bundle that they get alone.
+fn check_can_ask_together(team: [web.Client], bytes: Int) {
+  wanted = json.encode(Wanted { bytes, confirm: none })
+  var rounds = List<List<List<u8>>>()
+  for _ in 0..5 {
+    rounds.push(tasks.map(team, worker => worker.post("/bundles", :json(wanted)).body))
+  }
+
+  for at, worker in team {
+    alone = worker.post("/bundles", :json(wanted)).body
+    if rounds.any(round => round[at] != alone) { panic("asking together changed a bundle") }
+  }
+}
+
+// Adds workers who wait at most 10 seconds for an answer.
+fn add_team(admin: web.Client, size: Size) -> List<web.Client> {
+  var team = List<web.Client>()
+  for number in 0..size {
+    team.push(web.Client { ..add_member(admin, "worker {number}", "worker"), timeout: 10s })
+  }
+
+  team
+}
+
+fn start_small_server(folder: Setting) -> exec.Child {
+  start([
+    exec.EnvVar { name: "STET_MEMORY", value: "128M" },
+    exec.EnvVar { name: "STET_CORES", value: "4" },
+    exec.EnvVar { name: "DATA", value: folder },
+  ])
+}
+
+fn check_ordinary_board() {
+  Log.line("Filling a board: ordinary")
+  server = start_small_server("ordinary")
+  ann = log_in("ann")
+  team = add_team(ann, 30)
+  (headline, summary, body) = ("h".repeat(55), "s".repeat(205), "b".repeat(1_005))
+  fill_board(ann, "worker", Draft { parent: none, priority: "routine", headline, summary, body })
+  check_can_ask_together(team, 2_000)
+  _ = exec.stop(server, :kill, 0s)
+}
+
 fn check_full_board(name: Setting, role: Str, draft: Draft) {
   Log.line("Filling a board: {name}")
-  small_server = [
-    exec.EnvVar { name: "STET_MEMORY", value: "128M" },
-    exec.EnvVar { name: "DATA", value: name },
-  ]
-
-  var server = start(small_server)
+  var server = start_small_server(name)
   ann = log_in("ann")
   for reader in ["bo", "cy"] { _ = add_member(ann, reader, "worker") }
   _ = ann.post("/posts", :json(json.encode(Draft { ..draft_of(5, 5, 5), priority: "urgent" })))
@@ -65,12 +103,13 @@ fn check_full_board(name: Setting, role: Str, draft: Draft) {
   check_can_read("bo")
 
   _ = exec.stop(server, :kill, 0s)
-  server = start(small_server)
+  server = start_small_server(name)
   check_can_read("cy")
   _ = exec.stop(server, :kill, 0s)
 }
 
 fn main() {
+  check_ordinary_board()
   longest = draft_of(200, 1_000, 20_000)
   check_full_board("longest-by-coordinators", "coordinator", longest)
   check_full_board("longest-by-admins", "admin", longest)
