@@ -82,24 +82,15 @@ fn start_small_server(folder: Setting) -> exec.Child {
   ])
 }
 
-fn check_ordinary_board() {
-  Log.line("Filling a board: ordinary")
-  server = start_small_server("ordinary")
-  ann = log_in("ann")
-  team = add_team(ann, 30)
-  (headline, summary, body) = ("h".repeat(55), "s".repeat(205), "b".repeat(1_005))
-  fill_board(ann, "worker", Draft { parent: none, priority: "routine", headline, summary, body })
-  check_can_ask_together(team, 2_000)
-  _ = exec.stop(server, :kill, 0s)
-}
-
 fn check_full_board(name: Setting, role: Str, draft: Draft) {
   Log.line("Filling a board: {name}")
   var server = start_small_server(name)
   ann = log_in("ann")
   for reader in ["bo", "cy"] { _ = add_member(ann, reader, "worker") }
   _ = ann.post("/posts", :json(json.encode(Draft { ..draft_of(5, 5, 5), priority: "urgent" })))
+  team = add_team(ann, 30)
   fill_board(ann, role, draft)
+  for bytes in [2_000, 250, 1_000_000] { check_can_ask_together(team, bytes) }
   check_can_read("bo")
 
   _ = exec.stop(server, :kill, 0s)
@@ -109,7 +100,10 @@ fn check_full_board(name: Setting, role: Str, draft: Draft) {
 }
 
 fn main() {
-  check_ordinary_board()
+  (headline, summary, body) = ("h".repeat(55), "s".repeat(205), "b".repeat(1_005))
+  ordinary = Draft { parent: none, priority: "routine", headline, summary, body }
+  check_full_board("ordinary", "worker", ordinary)
+
   longest = draft_of(200, 1_000, 20_000)
   check_full_board("longest-by-coordinators", "coordinator", longest)
   check_full_board("longest-by-admins", "admin", longest)
