@@ -14,6 +14,7 @@ None.
 7. Only my team can read the board or post to it.
 8. Once a member is removed, whatever their role, they can't get in under that account again.
 9. Nobody can remove or reset a member whom they don't outrank, or add one who outranks them.
+10. Asking at the same time as others gets me the same bundle as asking alone.
 
 ## Other rules
 - A post needs all three of its texts, and none may be only white space.
@@ -30,6 +31,8 @@ None.
 - Posts don't expire. An old urgent post goes ahead of today's routine ones until it's been read.
 - Once half of the server's memory is taken, every new post gets 507 `memory`, whoever sends it and
   however urgent it is. The other half is for reading the board.
+- A request for a bundle waits its turn while others are using the memory for packing. If that takes
+  all of a request's 30 seconds, it gets 503 `busy`, and saves nothing.
 - A reader can confirm any of the last 20 unconfirmed bundles, in any order, and repeat any of their
   last 20 confirmations. Any other id gets 404 `no_bundle`: ask again without it, and nothing is lost.
 - A bundle's id is a short hash. In the rare case that a different bundle among those already has it,

@@ -81,6 +81,11 @@ pub fn pack(posts: [Frozen<Post>], held: [Depth], max_bytes: Size) -> Bundle {
   Bundle { id, deliveries, json: backlog.to_json(depths, id) }
 }
 
+// About how much memory `pack` takes. The JSON is counted several times, as it's copied to grow.
+pub fn memory_to_pack(post_count: Size, max_bytes: Size) -> Size {
+  post_count * 128 + max_bytes * 4
+}
+
 // The board as it stands for one reader. It keeps each post's sizes and not its Entry, since a
 // large board leaves no room for a copy of its headlines.
 type Backlog { posts: [Frozen<Post>], held: [Depth], candidates: List<Candidate> }

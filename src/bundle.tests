@@ -87,3 +87,12 @@ test "packing takes little memory for each post, however long its texts are" (
   limits = tasks.Limits { memory: posts.size * 128 }
   expect tasks.isolated(limits: limits, () => pack(posts, depths, 1_000).json.size) <= 1_000
 }
+
+test "packing stays within the memory that's set aside for it" {
+  max_bytes = each(250, 2_000, 100_000, 530_000, 1_000_000)
+  post = Post { ..sample_post(), body: Quoted("a".repeat(each(1, 20_000))) }
+  posts = List.filled(each(1_000, 20_000), Frozen.of(post))
+  held = List.filled(posts.size, Depth.nothing)
+  limits = tasks.Limits { memory: memory_to_pack(posts.size, max_bytes) }
+  expect tasks.isolated(limits: limits, () => pack(posts, held, max_bytes).json.size) <= max_bytes
+}

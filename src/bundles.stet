@@ -1,8 +1,10 @@
 // The routes for catching up.
 import error
 import json { Json }
+import runtime
 import server/http { Request, Response, SignedIn }
 import server/rules
+import server/slots
 import server/verbs { Verbs }
 import ./bundle { Bundle }
 import ./reader { Reader }
@@ -29,13 +31,29 @@ fn offer(caller: SignedIn<Text>, request: Request, wanted: Wanted) -> Response {
   // Packing looks at the whole board, so it's done before the change, where it holds up no writer.
   // The bundle stays valid whatever is saved meanwhile, since `State.rules` lets posts and receipts
   // only be added.
-  packed = database.read(request, state => pack_for(state, caller.id, wanted))
+  packed = with_room_to_pack(wanted.bytes, () => {
+    database.read(request, state => pack_for(state, caller.id, wanted))
+  })
 
   // This is safe to repeat, and a replayed response would leave out urgent posts that came since.
   database.write(request, rules.caller(caller).ignore_idempotency_key(), (state, tx) => {
     tx.allow_when_full()  // Reading may use the store's reserve once the board is full.
     save_offer(edit state, tx.user_id, wanted.confirm, packed)
   })
+}
+
+// Waits until there's memory to pack in, so that a team who all ask at once take turns.
+fn with_room_to_pack(bytes: Allowance, pack: fn() -> Bundle fails error.Error) -> Bundle {
+  needed = bundle.memory_to_pack(database.state().posts.size(), bytes)
+
+  // A full board takes half of the memory, and requests are stopped at three quarters. Most of what
+  // lies between is left for offers, responses and the store's own work. A bundle that needs more
+  // than this share is packed alone.
+  share = (runtime.read(:memory_limit) else return pack()) / 16
+
+  // The request's own time limit ends the wait.
+  slots.run_when_free_by_size("packing", needed, share, forever, pack)
+    else fail error.unavailable("there was no turn to pack a bundle", code: "busy")
 }
 
 fn pack_for(state: State, member_id: Str, wanted: Wanted) -> Bundle {
