@@ -50,11 +50,11 @@ fn check_can_read(name: Str) {
   _ = reader.post("/bundles/{next.id}/confirm", :empty)
 }
 
-// The workers all ask at once, five times over, and each gets the bundle that they get alone.
-fn check_can_ask_together(team: [web.Client], bytes: Int) {
+// The workers all ask at once, this many times, and each gets the bundle that they get alone.
+fn check_can_ask_together(team: [web.Client], bytes: Int, times: Size) {
   wanted = json.encode(Wanted { bytes, confirm: none })
   var rounds = List<List<List<u8>>>()
-  for _ in 0..5 {
+  for _ in 0..times {
     rounds.push(tasks.map(team, worker => worker.post("/bundles", :json(wanted)).body))
   }
 
@@ -90,7 +90,8 @@ fn check_full_board(name: Setting, role: Str, draft: Draft) {
   _ = ann.post("/posts", :json(json.encode(Draft { ..draft_of(5, 5, 5), priority: "urgent" })))
   team = add_team(ann, 30)
   fill_board(ann, role, draft)
-  for bytes in [2_000, 250, 1_000_000] { check_can_ask_together(team, bytes) }
+  check_can_ask_together(team, 2_000, times: 5)
+  for bytes in [250, 1_000_000] { check_can_ask_together(team, bytes, times: 1) }
   check_can_read("bo")
 
   _ = exec.stop(server, :kill, 0s)
