@@ -10,7 +10,7 @@ bytes they can take, and gets the most useful unread text that fits, with a coun
 
 That adds the first member. `HOST` (127.0.0.1), `PORT` (8080) and `DATA` (the folder `data`) say
 where it listens and saves. The board can take half of `STET_MEMORY`, which is the machine's memory
-unless you set it.
+unless you set it. [Memory](#memory) says how much to allow.
 
 In the field, put it behind a TLS proxy that sends `X-Forwarded-For`. Set `HOSTS` to its public name,
 and `STET_BEHIND_PROXY=https`, or a stranger's wrong passwords will hold up everyone's logins.
@@ -112,6 +112,33 @@ An admin may have added another admin for just that. To shut them out:
 For a lost phone, take the same steps, but reset its owner's password in step 2. Members should change
 a password that they were given, with `PUT /me/password`, so that only they know it.
 
+## Memory
+
+**Allow at least 128 MB.** If readers ask for bundles of near 1 MB, allow 16 MB for each of them, so
+512 MB for a team of 30. Posts don't expire, so double `STET_MEMORY` once a post gets 507 `memory` or
+a bundle gets 500.
+
+Requests that come together take turns at the memory for packing. On four cores, 30 workers who each
+ask a full board for 2,000 bytes at once all get their bundles:
+
+| `STET_MEMORY` | Each post's text | Posts on a full board | Longest wait |
+|-|-|-|-|
+| 128M | 1,265 bytes | 30,000 | 0.4 s |
+| 128M | 3 bytes | 135,000 | 2 s |
+| 512M | 1,265 bytes | 145,000 | 2 s |
+| 512M | 3 bytes | 670,000 | 10 s |
+
+A bundle can still get 500 or 503 in these cases. Its posts stay unread, so it's safe to ask again.
+
+- **Hundreds of unconfirmed 1 MB bundles.** Each keeps about 0.2 MB, and a reader can have 20. A full
+  128 MB board has room for about 200, and a full 512 MB board for all 600 of a team of 30.
+- **A board full of one-letter posts.** Packing takes up to 128 bytes for each post, however short.
+  That leaves room for only about 60 unconfirmed 1 MB bundles in 128 MB, or 500 in 512 MB. Allow twice
+  the memory that the board filled.
+- **A 32 MB server.** Once its board is full, it can't be relied on even for small bundles.
+- **A very large crowd.** A full 128 MB board serves about 150 requests at once, and more may get 503.
+  So does any request that has waited 30 seconds for its turn.
+
 ## What's proved, and what's tested
 
 **Proved of each bundle,** for any board, any record of what the reader has and any allowance (`pack`
@@ -150,7 +177,8 @@ in src/bundle.stet). src/wire.stet spells out the bytes that these are about.
 The proofs take the store and HTTP libraries at their word, and say nothing of a request that panics
 or runs out of time or memory. The order of posts is proved for a store that began empty.
 
-**Checked at run time only:** the limits on texts, allowances, posts a day and depth of replies.
+**Checked at run time only:** the limits on texts, allowances, posts a day and depth of replies, and
+that only an admin adds staff, and none who outrank them (`State.rules`).
 
 **Only tested:**
 
@@ -163,5 +191,8 @@ or runs out of time or memory. The order of posts is proved for a store that beg
 - That `GET /posts/:id` brings the missing headlines above a post.
 - That a session is its member's and ends when it should, what each role may do, and that no reply
   to a stranger or a removed member depends on what was posted.
+- Who outranks whom, that staff can remove and reset just those members, and that a removed member
+  stays out, across restarts (src/team_model.tests).
 - That posts and confirmations survive crashes, retries and races.
-- That a board which is too full for another post can still be read, by one reader at a time.
+- That a board which is too full for another post can still be read, and that 30 readers who ask at
+  once each get the bundle that they'd get alone (test/full.stet).
