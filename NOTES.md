@@ -10,11 +10,18 @@ None.
 4. Nothing counts as read until I confirm a bundle that had it, and what I've confirmed isn't sent
    again.
 5. My bundle tells me truly what's still waiting.
-6. A post that was accepted is never lost or changed.
+6. A post that was accepted is never lost or changed. Ending it never deletes or alters its text.
 7. Only my team can read the board or post to it.
 8. Once a member is removed, whatever their role, they can't get in under that account again.
 9. Nobody can remove or reset a member whom they don't outrank, or add one who outranks them.
 10. Asking at the same time as others gets me the same bundle as asking alone.
+11. Once a post has ended, no new bundle brings me its summary or body, and its headline comes only
+    when a current reply needs it, showing its marks or its expiry.
+12. If someone else withdraws a post that I have, every bundle brings the notice or counts it as
+    waiting, until I've confirmed it.
+13. I'm never sent any text while the notice of an urgent post is left waiting and would fit beside
+    the other such notices.
+14. A post that has ended stays ended, and its first withdrawal stands.
 
 ## Other rules
 - A post needs all three of its texts, and none may be only white space.
@@ -25,12 +32,22 @@ None.
   An error's body isn't held to the allowance.
 - HTTP's headers don't count toward the allowance.
 - An urgent reply may bring a routine parent's headline, after the urgent headlines that need none.
-- "Would fit" means beside the urgent headlines already chosen. Routine text may fill what's left.
+- "Would fit" means beside the notices of urgent posts and the urgent headlines already chosen.
+  Routine text may fill what's left. An ended post's headline counts as routine.
 - An unconfirmed bundle is packed afresh, so it's the same again only if it's still the best bundle.
 - A bundle whose offer can't be saved isn't sent, so a full disk stops even urgent headlines (507).
-- Posts don't expire. An old urgent post goes ahead of today's routine ones until it's been read.
+- An old urgent post goes ahead of today's routine ones until it's been read, or has ended.
+- A bundle shows the board as it was when it was packed. If a post is withdrawn while that bundle is
+  on its way, the reader is owed the notice once they confirm it.
+- An ended headline that a current reply needs may come ahead of that reply, in an earlier bundle.
+- Someone who withdraws or replaces a post that's already withdrawn is still owed its notice.
+- Fetching a post by `GET /posts/:id` neither earns its notice nor settles it.
+- A `replaces` below 1 gets 400, as a `parent` does.
+- If the server's clock is set back, a post stays expired so long as anyone was sent a bundle after
+  it expired.
 - Once half of the server's memory is taken, every new post gets 507 `memory`, whoever sends it and
-  however urgent it is. The other half is for reading the board.
+  however urgent it is. The other half is for reading the board and withdrawing posts. Ending a post
+  frees no memory.
 - A request for a bundle waits its turn while others are using the memory for packing. If that takes
   all of a request's 30 seconds, it gets 503 `busy`, and saves nothing.
 - A reader can confirm any of the last 20 unconfirmed bundles, in any order, and repeat any of their
