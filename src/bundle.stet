@@ -5,7 +5,7 @@ import codec
 import sha256
 import ./entry { Entry }
 import ./packing { Candidate, has_headline }
-import ./post { Depth, Post, PostId, Priority }
+import ./post { Depth, Listing, PostId, Priority }
 import ./waiting { Waiting, waiting_after }
 import ./wire { bundle_json }
 
@@ -29,9 +29,11 @@ pub spec fn delivers(deliveries: [Delivery], id: Int) -> Bool {
 }
 
 // Each reply that's new to the reader comes with its parent, unless they already have that.
-pub spec fn brings_parents(posts: [Frozen<Post>], held: [Depth], deliveries: [Delivery]) -> Bool {
-  every at, post in posts {
-    if post.parent is some(parent) and delivers(deliveries, at + 1) and not has_headline(held, at) {
+pub spec fn brings_parents(posts: [Listing], held: [Depth], deliveries: [Delivery]) -> Bool {
+  every at, listing in posts {
+    if listing.post.parent is some(parent)
+        and delivers(deliveries, at + 1)
+        and not has_headline(held, at) {
       delivers(deliveries, parent) or has_headline(held, parent - 1)
     }
   }
@@ -48,7 +50,7 @@ pub spec fn depths_after(held: [Depth], deliveries: [Delivery]) -> [Depth] {
 }
 
 // `posts` is the whole board, from post 1 on, and `held` is how much of each the reader has.
-pub fn pack(posts: [Frozen<Post>], held: [Depth], max_bytes: Size) -> Bundle {
+pub fn pack(posts: [Listing], held: [Depth], max_bytes: Size) -> Bundle {
   require held.size == posts.size
   claim if succeeds { result.json.size <= max_bytes }
   claim if max_bytes >= 250 { succeeds }
@@ -88,10 +90,10 @@ pub fn memory_to_pack(post_count: Size, max_bytes: Size) -> Size {
 
 // The board as it stands for one reader. It keeps each post's sizes and not its Entry, since a
 // large board leaves no room for a copy of its headlines.
-type Backlog { posts: [Frozen<Post>], held: [Depth], candidates: List<Candidate> }
+type Backlog { posts: [Listing], held: [Depth], candidates: List<Candidate> }
   claim stand_for(@candidates, @posts, @held)
 
-fn Backlog.new(posts: [Frozen<Post>], held: [Depth]) -> Backlog {
+fn Backlog.new(posts: [Listing], held: [Depth]) -> Backlog {
   proved require held.size == posts.size
   claim result.posts == posts and result.held == held
 
@@ -140,12 +142,12 @@ fn Backlog.to_json(self, depths: [Depth], id: Str) -> Text {
   claim result == bundle_json(@posts, @held, depths, id)
 
   var json: Text = opening
-  for at, post in @posts {
+  for at, listing in @posts {
     invariant json == opening.bytes + wire.entries_json(@posts, @held, depths, at)
 
     if @held[at].includes(depths[at]) { continue }
     if json.size > opening.size { json.push(',') }
-    json.add(Entry(at + 1, post, @held[at]).to_json(depths[at]))
+    json.add(Entry(at + 1, listing, @held[at]).to_json(depths[at]))
   }
 
   left = waiting_after(@candidates, depths)

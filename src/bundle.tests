@@ -1,11 +1,11 @@
 import json
 import tasks
-import ./post { Quoted }
-import ./samples { sample_post }
+import ./post { Post, Quoted }
+import ./samples { current, sample_post }
 
-fn survey_and_warning() -> List<Frozen<Post>> {
+fn survey_and_warning() -> List<Listing> {
   warning = Post { ..sample_post(), parent: 1, priority: :urgent, headline: Quoted("पहिरो") }
-  [Frozen.of(sample_post()), Frozen.of(warning)]
+  [current(sample_post()), current(warning)]
 }
 
 test "a bundle has its posts, what's waiting and its id" {
@@ -37,7 +37,7 @@ test "an allowance that can't say what's waiting is refused" {
 }
 
 test "a bundle stays within its size as the waiting numbers lose digits" {
-  posts = List.filled(11, Frozen.of(sample_post()))
+  posts = List.filled(11, current(sample_post()))
   for max_bytes in 100..1_500 {
     text = pack(posts, List.filled(11, Depth.nothing), max_bytes).json
     expect text.size <= max_bytes
@@ -62,7 +62,7 @@ test "the costliest headline fits in 1,700 bytes" {
     headline: Quoted("\u{1}".repeat(200)),
   }
 
-  expect pack([Frozen.of(post)], [:nothing], 1_700).deliveries.size == 1
+  expect pack([current(post)], [:nothing], 1_700).deliveries.size == 1
 }
 
 type TextSize = Int where 1 <= it <= 2_000
@@ -83,7 +83,7 @@ test "packing takes little memory for each post, however long its texts are" (
     body: texts[3],
   }
 
-  (posts, depths) = (List.filled(10_000, Frozen.of(post)), List.filled(10_000, held))
+  (posts, depths) = (List.filled(10_000, current(post)), List.filled(10_000, held))
   limits = tasks.Limits { memory: posts.size * 128 }
   expect tasks.isolated(limits: limits, () => pack(posts, depths, 1_000).json.size) <= 1_000
 }
@@ -91,7 +91,7 @@ test "packing takes little memory for each post, however long its texts are" (
 test "packing stays within the memory that's set aside for it" {
   max_bytes = each(250, 2_000, 100_000, 530_000, 1_000_000)
   post = Post { ..sample_post(), body: Quoted("a".repeat(each(1, 20_000))) }
-  posts = List.filled(each(1_000, 20_000), Frozen.of(post))
+  posts = List.filled(each(1_000, 20_000), current(post))
   held = List.filled(posts.size, Depth.nothing)
   limits = tasks.Limits { memory: memory_to_pack(posts.size, max_bytes) }
   expect tasks.isolated(limits: limits, () => pack(posts, held, max_bytes).json.size) <= max_bytes

@@ -1,24 +1,27 @@
 // How a post is written for a reader. An entry has the post's id and only the parts that they lack.
 import ./packing { Candidate, Sizes }
-import ./post { Depth, Post, PostId }
-import ./wire { entry_json, headline_json }
+import ./post { Depth, Listing, Post, PostId }
+import ./wire { entry_json, headline_json, marks_json }
 
 pub type Entry {
   pub readonly id: PostId,
-  pub readonly post: Frozen<Post>,
+  pub readonly listing: Listing,
   pub readonly held: Depth,  // how much of the post the reader already has
   id_field: Text,
   headline_fields: Text,  // These are left empty if the reader has the headline.
+  mark_fields: Text,      // Every entry for a withdrawn post ends with these.
 }
   claim @id_field == `"id":`.bytes + signed_decimal(@id)
-  claim if @held is :nothing { @headline_fields == headline_json(@post) }
+  claim if @held is :nothing { @headline_fields == headline_json(@listing.post) }
+  claim @mark_fields == marks_json(@listing)
 
 const summary_label = `,"summary":`
 const body_label = `,"body":`
 
-pub fn Entry.new(id: PostId, post: Frozen<Post>, held: Depth) -> Entry {
-  headline_fields = if held is :nothing { headline_fields_of(post) } else { "" }
-  Entry { id, post, held, id_field: "\"id\":{id}", headline_fields }
+pub fn Entry.new(id: PostId, listing: Listing, held: Depth) -> Entry {
+  headline_fields = if held is :nothing { headline_fields_of(listing.post) } else { "" }
+  mark_fields = mark_fields_of(listing)
+  Entry { id, listing, held, id_field: "\"id\":{id}", headline_fields, mark_fields }
 }
 
 // A headline travels with the facts that are needed to make sense of it.
@@ -32,34 +35,44 @@ fn headline_fields_of(post: Post) -> Text {
   fields
 }
 
+fn mark_fields_of(listing: Listing) -> Text {
+  claim result == marks_json(listing)
+
+  withdrawal = listing.withdrawal else return ""
+  var fields: Text = `,"withdrawn":true`
+  if withdrawal.replaced_by is some(id) { fields.add(",\"replaced_by\":{id}") }
+  fields
+}
+
 // Returns the JSON object that takes the reader from what they have to `depth`.
 pub fn Entry.to_json(self, depth: Depth) -> Text {
   require not @held.includes(depth)
-  claim result == entry_json(@id, @post, @held, depth)
+  claim result == entry_json(@id, @listing, @held, depth)
   claim ",".size + result.size == @sizes().between(@held, depth)
 
   var text = "\{{@id_field}"
   if @held is :nothing { text.add(@headline_fields) }
   if depth.includes(:summary) and not @held.includes(:summary) {
-    text.add(summary_label + @post.summary.json)
+    text.add(summary_label + @listing.post.summary.json)
   }
 
-  if depth is :body { text.add(body_label + @post.body.json) }
-  text + "}"
+  if depth is :body { text.add(body_label + @listing.post.body.json) }
+  text + @mark_fields + "}"
 }
 
 // Measures what `to_json` would write, along with the comma that comes before it in a list.
 pub fn Entry.sizes(self) -> Sizes {
   Sizes {
-    frame: `,{}`.size + @id_field.size,
+    frame: `,{}`.size + @id_field.size + @mark_fields.size,
     headline: @headline_fields.size,
-    summary: summary_label.size + @post.summary.json.size,
-    body: body_label.size + @post.body.json.size,
+    summary: summary_label.size + @listing.post.summary.json.size,
+    body: body_label.size + @listing.post.body.json.size,
   }
 }
 
 // The candidate says truly how a post stands for this reader, and what the rest of it would cost.
-pub spec fn stands_for(candidate: Candidate, id: Int, post: Post, held: Depth) -> Bool {
+pub spec fn stands_for(candidate: Candidate, id: Int, listing: Listing, held: Depth) -> Bool {
+  post = listing.post
   has_parent = match (candidate.parent, post.parent) {
     (some(position), some(parent)) => position + 1 == parent
     (none, none) => true
@@ -72,20 +85,20 @@ pub spec fn stands_for(candidate: Candidate, id: Int, post: Post, held: Depth) -
     and every from: Depth {
       every to: Depth {
         if from.includes(held) and not from.includes(to) {
-          candidate.sizes.between(from, to) == ",".size + entry_json(id, post, from, to).size
+          candidate.sizes.between(from, to) == ",".size + entry_json(id, listing, from, to).size
         }
       }
     }
 }
 
 pub fn Entry.to_candidate(self) -> Candidate {
-  require if @post.parent is some(parent) { Size.of(parent - 1) is not none } else { true }
-  claim stands_for(result, @id, @post, @held)
+  require if @listing.post.parent is some(parent) { Size.of(parent - 1) is not none } else { true }
+  claim stands_for(result, @id, @listing, @held)
   claim never panics  // Whatever its texts, a post is within a Candidate's bounds.
 
   Candidate {
-    parent: @post.parent.map(id => id - 1),
-    priority: @post.priority,
+    parent: @listing.post.parent.map(id => id - 1),
+    priority: @listing.post.priority,
     held: @held,
     sizes: @sizes(),
   }

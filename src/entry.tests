@@ -1,9 +1,9 @@
 import json
 import ./post { Quoted }
-import ./samples { sample_post }
+import ./samples { current, sample_post }
 
 test "an entry has only the parts that the reader lacks" {
-  reply = Frozen.of(Post { ..sample_post(), parent: 3 })
+  reply = current(Post { ..sample_post(), parent: 3 })
   expect Entry(7, reply, :nothing).to_json(:headline)
     == `{"id":7,"parent":3,"priority":"routine","from":"Ann","at":1800000000,"headline":"Hello"}`
   expect Entry(7, reply, :headline).to_json(:summary) == `{"id":7,"summary":"In short."}`
@@ -13,7 +13,7 @@ test "an entry has only the parts that the reader lacks" {
 }
 
 test "Nepali is sent as UTF-8, which is half the size of its escapes" {
-  post = Frozen.of(Post { ..sample_post(), body: Quoted("पहिरो") })
+  post = current(Post { ..sample_post(), body: Quoted("पहिरो") })
   expect Entry(1, post, :summary).to_json(:body) == `{"id":1,"body":"पहिरो"}`
 }
 
@@ -27,6 +27,6 @@ test "any text reads back as it was written" (text: Text) {
     body: quoted,
   }
 
-  sent = json.parse(Entry(1, Frozen.of(post), :nothing).to_json(:body))
+  sent = json.parse(Entry(1, current(post), :nothing).to_json(:body))
   for field in ["from", "headline", "summary", "body"] { expect sent.at(field).text() == text }
 }

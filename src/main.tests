@@ -4,7 +4,9 @@ import server/access_test { Customer }
 import server/request_search
 import server/scenarios { anonymous }
 import server/two_worlds
-import ./scenes { add_member, admin, ask, confirm_bundle, draft, log_in_as, with_server, worker }
+import ./scenes {
+  add_member, admin, ask, confirm_bundle, draft, log_in_as, with_server, withdraw, worker,
+}
 
 fn set_up_team(name: Str) -> Customer {
   change = json.object().put("old_password", "{name} password").put("password", "{name} password")
@@ -13,6 +15,7 @@ fn set_up_team(name: Str) -> Customer {
   (boss, member) = (admin(), log_in_as(name))
   _ = member.post("/posts", draft("From {name}"))
   _ = boss.post("/posts", draft("To {name}", "urgent", parent: 1))
+  _ = withdraw(member, member.post("/posts", draft("A slip")).int_at("id"))
   first = ask(member, 300).text_at("id")
   _ = confirm_bundle(member, ask(member, 300, first).text_at("id"))
 

@@ -29,7 +29,7 @@ pub data Candidate { parent: Size?, priority: Priority, held: Depth, sizes: Size
     and min(sizes.summary, sizes.body) >= min_part_size
     and (held is not :nothing or sizes.headline >= min_part_size)
 
-const max_frame_size = 28  // a comma, braces, and the longest id with its label
+const max_frame_size = 79  // a comma, braces, the longest id with its label, and marks
 const min_part_size = 8    // the shortest label
 
 pub fn Candidate.cost(self, depth: Depth) -> Int { @sizes.between(@held, depth) }

@@ -31,3 +31,9 @@ pub data Post {
   summary: Quoted,
   body: Quoted,
 }
+
+// This is kept apart from its post, which never changes.
+pub data Withdrawal { member_id: Text, replaced_by: PostId? }
+
+// A post, and what has become of it.
+pub data Listing { post: Frozen<Post>, withdrawal: Frozen<Withdrawal>? = none }

@@ -4,13 +4,16 @@ import json { Json }
 import runtime
 import unicode
 import server/http { Created, Reply, Request, Response, SignedIn }
+import server/rules
 import server/verbs { Verbs }
+import ./accounts { Role }
 import ./entry { Entry }
-import ./post { Post, PostId, Priority, Quoted }
+import ./post { Post, PostId, Priority, Quoted, Withdrawal }
 import ./state { database, State }
 
 pub fn add_routes(edit router: http.Router<Text>) {
   router.read("GET /posts/:id", show)
+  router.write("POST /posts/:id/withdraw", withdraw)
 
   // This has room for the longest post, even if each character is sent as a 12-byte escape.
   router.with(http.Options { max_body: 256 << 10 }, group => group.write("POST /posts", create))
@@ -93,15 +96,33 @@ fn check_can_reply(state: State, parent_id: PostId) {
   }
 }
 
+fn withdraw(caller: SignedIn<Text>, request: Request, id: PostId) -> Response {
+  // This is safe to repeat, and stored keys would take the memory that's left for reading.
+  database.write(request, rules.caller(caller).ignore_idempotency_key(), (state, tx) => {
+    tx.allow_when_full()
+    post = error.found(state.posts.get(id))
+    if post.author_id != tx.user_id and tx.role < Role.coordinator.rank { fail error.forbidden() }
+    if not state.withdrawals.has(id) {
+      state.withdrawals.insert(id, Frozen.of(Withdrawal {
+        member_id: tx.user_id,
+        replaced_by: none,
+      }))
+    }
+
+    http.empty(204)
+  })
+}
+
 // Sends one whole post, after the headlines above it that the caller lacks.
 fn show(caller: SignedIn<Text>, request: Request, id: PostId) -> Response {
   body: Text = database.read(request, state => {
     post = error.found(state.posts.get(id))
     reader = state.reader(caller.id)
-    var thread: List<Text> = [Entry(id, post, :nothing).to_json(:body)]
+    var thread: List<Text> = [Entry(id, state.listing(id, post), :nothing).to_json(:body)]
     for (ancestor_id, ancestor) in state.ancestors(post) {
-      if reader.depth_held(caller.id, ancestor_id, ancestor) is not :nothing { break }
-      thread.push(Entry(ancestor_id, ancestor, :nothing).to_json(:headline))
+      listing = state.listing(ancestor_id, ancestor)
+      if reader.depth_held(caller.id, ancestor_id, listing) is not :nothing { break }
+      thread.push(Entry(ancestor_id, listing, :nothing).to_json(:headline))
     }
 
     `{"posts":[` + thread.reversed().join(",") + "]}"

@@ -3,7 +3,7 @@ part proofs/reader
 
 import server/store
 import ./bundle { Delivery }
-import ./post { Depth, Post, PostId }
+import ./post { Depth, Listing, PostId }
 
 // A confirmation may come late or twice, so this many of each kind of bundle are remembered.
 const remembered_bundles = 20
@@ -27,14 +27,14 @@ pub fn Reader.new() -> Reader { Reader { received: [], unconfirmed: [], confirme
 fn Reader.depth_of(self, post: PostId) -> Depth { @received.get(post - 1) else :nothing }
 
 // How much of a post this reader has, given their member id. An author has all of their own.
-pub fn Reader.depth_held(self, member_id: Str, id: PostId, post: Post) -> Depth {
-  if post.author_id == member_id { :body } else { @depth_of(id) }
+pub fn Reader.depth_held(self, member_id: Str, id: PostId, listing: Listing) -> Depth {
+  if listing.post.author_id == member_id { :body } else { @depth_of(id) }
 }
 
 // The same for the whole board, from post 1 on.
-pub fn Reader.depths_held(self, member_id: Str, posts: [Frozen<Post>]) -> List<Depth> {
-  claim result.size == posts.size and every at, post in posts {
-    result[at] == if post.author_id == member_id { :body } else { @depth_of(at + 1) }
+pub fn Reader.depths_held(self, member_id: Str, posts: [Listing]) -> List<Depth> {
+  claim result.size == posts.size and every at, listing in posts {
+    result[at] == if listing.post.author_id == member_id { :body } else { @depth_of(at + 1) }
   }
 
   List.filled_by(posts.size, at => @depth_held(member_id, at + 1, posts[at]))

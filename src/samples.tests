@@ -1,4 +1,4 @@
-import ./post { Post, Quoted }
+import ./post { Listing, Post, Quoted }
 
 // A routine post by Ann, for tests to vary.
 pub fn sample_post() -> Post {
@@ -13,3 +13,5 @@ pub fn sample_post() -> Post {
     body: Quoted("At length."),
   }
 }
+
+pub fn current(post: Post) -> Listing { Listing { post: Frozen.of(post) } }

@@ -67,3 +67,5 @@ pub fn ask(reader: TestClient, bytes: Int, confirm: Str? = none) -> Reply {
 pub fn confirm_bundle(reader: TestClient, id: Str) -> Reply {
   reader.post("/bundles/{id}/confirm", "")
 }
+
+pub fn withdraw(member: TestClient, id: Int) -> Reply { member.post("/posts/{id}/withdraw", "") }

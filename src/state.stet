@@ -3,7 +3,7 @@
 import server/saved_state { Tx }
 import server/store
 import ./accounts { Role }
-import ./post { Post, PostId }
+import ./post { Listing, Post, PostId, Withdrawal }
 import ./reader { Reader }
 
 pub data PostIndexes { by_author: store.Index<(Text, Moment)> }
@@ -17,6 +17,7 @@ pub PostIndexes is store.Indexes<PostId, Frozen<Post>> {
 pub type State {
   // The rows are frozen so that looking through them doesn't copy their text.
   pub posts: store.Table<PostId, Frozen<Post>, store.InMemory, PostIndexes> = store.Table(),
+  pub withdrawals: store.Table<PostId, Frozen<Withdrawal>> = store.Table(),
   pub readers: store.Table<Text, Reader> = store.Table(),  // by member id
 }
 
@@ -27,19 +28,27 @@ pub const database = saved_state.Database<State>.new()
 // A member has no row until they first ask for a bundle.
 pub fn State.reader(self, member_id: Str) -> Reader { @readers.get(member_id) else Reader() }
 
+pub fn State.listing(self, id: PostId, post: Frozen<Post>) -> Listing {
+  Listing { post, withdrawal: @withdrawals.get(id) }
+}
+
 // Every post, from post 1 on.
-pub fn State.board(self) -> List<Frozen<Post>> {
+pub fn State.board(self) -> List<Listing> {
   claim if @is_numbered() {
-    result.size == @posts.size() and every at, post in result { @posts.row(at + 1) == some(post) }
+    result.size == @posts.size() and every at, listing in result {
+      @posts.row(at + 1) == some(listing.post) and @withdrawals.row(at + 1) == listing.withdrawal
+    }
   }
 
   proof ids_are_positions(@posts.entries().map(row => row.0))
-  @posts.all().values()
+  posts = @posts.all().values()
+  List.filled_by(posts.size, at => @listing(at + 1, posts[at]))
 }
 
 // The library calls this as the member who was removed.
 pub fn State.remove_member(edit self, edit tx: Tx, _member_id: Str) {
-  State { posts: _, readers: _ } = self  // A new table won't compile until it's listed here.
+  // A new table won't compile until it's listed here.
+  State { posts: _, withdrawals: _, readers: _ } = self
   if tx.members.get(tx.user_id) is not none { panic("a member is removed before their rows are") }
   @readers.remove(tx.user_id)
 }
@@ -81,7 +90,8 @@ pub State is saved_state.Stored {
 
   // This runs after every change, whichever route made it. If a rule is broken, nothing is saved.
   fn rules(before: State, after: State, edit tx: Tx) {
-    State { posts, readers } = after  // A new table won't compile until it's listed here.
+    // A new table won't compile until it's listed here.
+    State { posts, withdrawals, readers } = after
 
     posts_are_fixed = posts.all_old_rows(before.posts, _ => false)
     kept_posts_are_fixed = tx.keeps_rule("a post is never changed or removed", posts_are_fixed)
@@ -101,6 +111,19 @@ pub State is saved_state.Stored {
     true_author = posts.all_new_values(before.posts, post => post.author_id, id => id == tx.user_id)
     kept_true_author = tx.keeps_rule("a post's author is the member who sent it", true_author)
     proved require kept_true_author
+
+    first_stands = withdrawals.all_old_rows(before.withdrawals, _ => false)
+    kept_first_stands = tx.keeps_rule("a withdrawal is never changed or removed", first_stands)
+    proved require kept_first_stands
+
+    may_withdraw = withdrawals.all_changes(before.withdrawals, (id, _, withdrawal) => {
+      post = before.posts.get(id) else return false
+      withdrawal?.member_id == tx.user_id
+        and (post.author_id == tx.user_id or tx.role >= Role.coordinator.rank)
+    })
+
+    kept_may_withdraw = tx.keeps_rule("only its author or staff withdraw a post", may_withdraw)
+    proved require kept_may_withdraw
 
     only_own_row = readers.all_changes(before.readers, (id, _, _) => id == tx.user_id)
     kept_only_own_row = tx.keeps_rule("only a member changes what they've received", only_own_row)

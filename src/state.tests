@@ -7,10 +7,10 @@ import ./post { Depth, Quoted }
 import ./samples { sample_post }
 
 // Returns whether the rules let `user_id` make this edit to a board that has one post, by Ann.
-fn is_allowed(user_id: Str, make_edit: fn(edit State)) -> Bool {
+fn is_allowed(user_id: Str, make_edit: fn(edit State), role: Role = :worker) -> Bool {
   var before = State {}
   before.posts.put(1, post_by("ann"))
-  var after = copy before, tx = saved_state.fake_tx(user_id, Moment.epoch())
+  var after = copy before, tx = saved_state.fake_tx(user_id, Moment.epoch(), role.rank)
   make_edit(edit after)
   saved_state.run_rules(before, after, edit tx)
   tx.broken_rule is none
@@ -38,6 +38,35 @@ test "a reply comes after its parent" {
   parent = each(1, 2, 3)
   reply = Frozen.of(Post { ..sample_post(), parent })
   expect is_allowed("ann", state => state.posts.put(2, reply)) == (parent == 1)
+}
+
+fn withdrawal_by(member_id: Str) -> Frozen<Withdrawal> {
+  Frozen.of(Withdrawal { member_id, replaced_by: none })
+}
+
+test "only its author or staff withdraw a post, and in their own name" {
+  by = withdrawal_by("bo")
+  expect is_allowed("ann", state => state.withdrawals.put(1, withdrawal_by("ann")))
+  expect is_allowed("bo", state => state.withdrawals.put(1, by), :coordinator)
+  expect not is_allowed("bo", state => state.withdrawals.put(1, by))
+  expect not is_allowed("bo", state => state.withdrawals.put(2, by), :admin)
+  expect not is_allowed("ann", state => state.withdrawals.put(1, by))
+}
+
+test "a withdrawal is never changed or removed" {
+  var before = State {}, tx = saved_state.fake_tx("ann", Moment.epoch())
+  before.posts.put(1, post_by("ann"))
+  before.withdrawals.put(1, withdrawal_by("bo"))
+
+  var after = copy before
+  if each(true, false) {
+    after.withdrawals.remove(1)
+  } else {
+    after.withdrawals.put(1, withdrawal_by("ann"))
+  }
+
+  saved_state.run_rules(before, after, edit tx)
+  expect tx.broken_rule is not none
 }
 
 test "only a member changes what they've received" {

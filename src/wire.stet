@@ -4,23 +4,18 @@
 // `posts` is the whole board, from post 1 on. `held` is how much of each the reader has now, and
 // `depths` is how much they have once the bundle has arrived.
 import ./packing { has_headline, is_within }
-import ./post { Depth, Post, Priority }
+import ./post { Depth, Listing, Post, Priority }
 
 // This bundle fits, and brings the parents that it needs.
-pub spec fn is_possible(
-  posts: [Frozen<Post>],
-  held: [Depth],
-  depths: [Depth],
-  max_bytes: Int,
-) -> Bool {
+pub spec fn is_possible(posts: [Listing], held: [Depth], depths: [Depth], max_bytes: Int) -> Bool {
   has_parents(posts, held, depths) and bundle_size(posts, held, depths) <= max_bytes
 }
 
 // The reader keeps what they had, and has the parent's headline for each new headline.
-pub spec fn has_parents(posts: [Frozen<Post>], held: [Depth], depths: [Depth]) -> Bool {
-  held.size == posts.size and depths.size == posts.size and every at, post in posts {
+pub spec fn has_parents(posts: [Listing], held: [Depth], depths: [Depth]) -> Bool {
+  held.size == posts.size and depths.size == posts.size and every at, listing in posts {
     depths[at].includes(held[at])
-      and if is_sent(:headline, held[at], depths[at]) and post.parent is some(parent) {
+      and if is_sent(:headline, held[at], depths[at]) and listing.post.parent is some(parent) {
         parent <= posts.size and depths[parent - 1] is not :nothing
       }
   }
@@ -30,7 +25,7 @@ pub spec fn has_parents(posts: [Frozen<Post>], held: [Depth], depths: [Depth]) -
 // out. Nor would one that stands alone fit in place of the routine parents and their urgent
 // replies.
 pub spec fn puts_urgent_first(
-  posts: [Frozen<Post>],
+  posts: [Listing],
   held: [Depth],
   depths: [Depth],
   max_bytes: Int,
@@ -46,7 +41,7 @@ pub spec fn puts_urgent_first(
 }
 
 // No other possible bundle has all that this one has.
-pub spec fn is_full(posts: [Frozen<Post>], held: [Depth], depths: [Depth], max_bytes: Int) -> Bool {
+pub spec fn is_full(posts: [Listing], held: [Depth], depths: [Depth], max_bytes: Int) -> Bool {
   every rival: List<Depth> {
     if is_possible(posts, held, rival, max_bytes) and is_within(depths, rival) {
       is_within(rival, depths)
@@ -55,24 +50,24 @@ pub spec fn is_full(posts: [Frozen<Post>], held: [Depth], depths: [Depth], max_b
 }
 
 // `depths` has every urgent headline that `other` has.
-pub spec fn has_urgent_of(posts: [Frozen<Post>], depths: [Depth], other: [Depth]) -> Bool {
-  every at, post in posts {
-    if post.priority is :urgent and has_headline(other, at) { has_headline(depths, at) }
+pub spec fn has_urgent_of(posts: [Listing], depths: [Depth], other: [Depth]) -> Bool {
+  every at, listing in posts {
+    if listing.post.priority is :urgent and has_headline(other, at) { has_headline(depths, at) }
   }
 }
 
 // The post is urgent, and so is every headline that the reader needs above it.
-pub spec fn stands_alone(posts: [Frozen<Post>], held: [Depth], at: Int) -> Bool {
+pub spec fn stands_alone(posts: [Listing], held: [Depth], at: Int) -> Bool {
   decreases max(at, 0)
 
-  if not (0 <= at < posts.size) or posts[at].priority is :routine { return false }
-  parent = posts[at].parent else return true
+  if not (0 <= at < posts.size) or posts[at].post.priority is :routine { return false }
+  parent = posts[at].post.parent else return true
   parent <= at and (has_headline(held, parent - 1) or stands_alone(posts, held, parent - 1))
 }
 
 // `depths` has every such headline that `other` has.
 pub spec fn has_standalone_of(
-  posts: [Frozen<Post>],
+  posts: [Listing],
   held: [Depth],
   depths: [Depth],
   other: [Depth],
@@ -82,12 +77,12 @@ pub spec fn has_standalone_of(
   }
 }
 
-pub spec fn bundle_size(posts: [Frozen<Post>], held: [Depth], depths: [Depth]) -> Int {
+pub spec fn bundle_size(posts: [Listing], held: [Depth], depths: [Depth]) -> Int {
   bundle_json(posts, held, depths, "8 bytes.").size
 }
 
 // The text that takes a reader from `held` to `depths`, what they'll still lack, and an id.
-pub spec fn bundle_json(posts: [Frozen<Post>], held: [Depth], depths: [Depth], id: Str) -> [u8] {
+pub spec fn bundle_json(posts: [Listing], held: [Depth], depths: [Depth], id: Str) -> [u8] {
   `{"posts":[`.bytes
     + entries_json(posts, held, depths, posts.size)
     + `],"waiting":`.bytes
@@ -98,12 +93,7 @@ pub spec fn bundle_json(posts: [Frozen<Post>], held: [Depth], depths: [Depth], i
 }
 
 // The entries for the first `count` posts, with commas between them.
-pub spec fn entries_json(
-  posts: [Frozen<Post>],
-  held: [Depth],
-  depths: [Depth],
-  count: Int,
-) -> [u8] {
+pub spec fn entries_json(posts: [Listing], held: [Depth], depths: [Depth], count: Int) -> [u8] {
   if not (0 < count <= min(posts.size, min(held.size, depths.size))) { return [] }
   at = count - 1
   earlier = entries_json(posts, held, depths, at)
@@ -112,12 +102,19 @@ pub spec fn entries_json(
   if earlier.size == 0 { entry } else { earlier + ",".bytes + entry }
 }
 
-pub spec fn entry_json(id: Int, post: Post, held: Depth, depth: Depth) -> [u8] {
+pub spec fn entry_json(id: Int, listing: Listing, held: Depth, depth: Depth) -> [u8] {
+  post = listing.post
   var text = `{"id":`.bytes + signed_decimal(id)
   if is_sent(:headline, held, depth) { text = text + headline_json(post) }
   if is_sent(:summary, held, depth) { text = text + `,"summary":`.bytes + post.summary.json.bytes }
   if is_sent(:body, held, depth) { text = text + `,"body":`.bytes + post.body.json.bytes }
-  text + "}".bytes
+  text + marks_json(listing) + "}".bytes
+}
+
+pub spec fn marks_json(listing: Listing) -> [u8] {
+  withdrawal = listing.withdrawal else return []
+  id = withdrawal.replaced_by else return `,"withdrawn":true`.bytes
+  `,"withdrawn":true,"replaced_by":`.bytes + signed_decimal(id)
 }
 
 spec fn is_sent(part: Depth, held: Depth, depth: Depth) -> Bool {
@@ -141,7 +138,7 @@ pub spec fn headline_json(post: Post) -> [u8] {
     + post.headline.json.bytes
 }
 
-pub spec fn waiting_json(posts: [Frozen<Post>], depths: [Depth]) -> [u8] {
+pub spec fn waiting_json(posts: [Listing], depths: [Depth]) -> [u8] {
   `{"urgent":`.bytes
     + counts_json(posts, depths, :urgent)
     + `,"routine":`.bytes
@@ -151,7 +148,7 @@ pub spec fn waiting_json(posts: [Frozen<Post>], depths: [Depth]) -> [u8] {
     + "}".bytes
 }
 
-pub spec fn counts_json(posts: [Frozen<Post>], depths: [Depth], priority: Priority) -> [u8] {
+pub spec fn counts_json(posts: [Listing], depths: [Depth], priority: Priority) -> [u8] {
   "[".bytes
     + signed_decimal(number_unsent(posts, depths, priority, :headline, posts.size))
     + ",".bytes
@@ -163,7 +160,7 @@ pub spec fn counts_json(posts: [Frozen<Post>], depths: [Depth], priority: Priori
 
 // How many of the first `count` posts have this priority and lack this part.
 pub spec fn number_unsent(
-  posts: [Frozen<Post>],
+  posts: [Listing],
   depths: [Depth],
   priority: Priority,
   part: Depth,
@@ -171,12 +168,12 @@ pub spec fn number_unsent(
 ) -> Int {
   if not (0 < count <= min(posts.size, depths.size)) { return 0 }
   at = count - 1
-  is_unsent = posts[at].priority == priority and not depths[at].includes(part)
+  is_unsent = posts[at].post.priority == priority and not depths[at].includes(part)
   number_unsent(posts, depths, priority, part, at) + if is_unsent { 1 } else { 0 }
 }
 
 // The size of the entries that would complete the first `count` posts, each with a comma.
-pub spec fn bytes_unsent(posts: [Frozen<Post>], depths: [Depth], count: Int) -> Int {
+pub spec fn bytes_unsent(posts: [Listing], depths: [Depth], count: Int) -> Int {
   if not (0 < count <= min(posts.size, depths.size)) { return 0 }
   at = count - 1
   earlier = bytes_unsent(posts, depths, at)

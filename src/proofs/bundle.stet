@@ -1,7 +1,7 @@
 // Why the sizes and counts that the packer works with are those of the JSON in wire.stet.
 part of bundle
 
-spec fn stand_for(candidates: [Candidate], posts: [Frozen<Post>], held: [Depth]) -> Bool {
+spec fn stand_for(candidates: [Candidate], posts: [Listing], held: [Depth]) -> Bool {
   candidates.size == posts.size and held.size == posts.size and every at, candidate in candidates {
     entry.stands_for(candidate, at + 1, posts[at], held[at])
   }
@@ -9,7 +9,7 @@ spec fn stand_for(candidates: [Candidate], posts: [Frozen<Post>], held: [Depth])
 
 proof fn totals_agree(
   candidates: [Candidate],
-  posts: [Frozen<Post>],
+  posts: [Listing],
   held: [Depth],
   depths: [Depth],
   count: Int,
@@ -32,7 +32,7 @@ proof fn totals_agree(
 
 proof fn waiting_is_true(
   candidates: [Candidate],
-  posts: [Frozen<Post>],
+  posts: [Listing],
   held: [Depth],
   depths: [Depth],
   left: Waiting,
@@ -46,7 +46,7 @@ proof fn waiting_is_true(
 
 proof fn size_is_room_taken(
   candidates: [Candidate],
-  posts: [Frozen<Post>],
+  posts: [Listing],
   held: [Depth],
   depths: [Depth],
 ) {
@@ -72,7 +72,7 @@ proof fn free_is_empty(candidates: [Candidate], depths: [Depth], count: Int) {
 // If an empty bundle fits, the packer allows just the bundles that are possible.
 proof fn allowed_is_possible(
   candidates: [Candidate],
-  posts: [Frozen<Post>],
+  posts: [Listing],
   held: [Depth],
   depths: [Depth],
   max_bytes: Int,
@@ -89,7 +89,7 @@ proof fn allowed_is_possible(
   }
 }
 
-proof fn empty_is_smallest(candidates: [Candidate], posts: [Frozen<Post>], held: [Depth]) {
+proof fn empty_is_smallest(candidates: [Candidate], posts: [Listing], held: [Depth]) {
   require stand_for(candidates, posts, held)
   claim wire.bundle_size(posts, held, held) == fixed_size + waiting.digits_waiting(candidates, held)
   claim every rival: List<Depth> {
@@ -104,10 +104,10 @@ proof fn empty_is_smallest(candidates: [Candidate], posts: [Frozen<Post>], held:
   free_is_empty(candidates, held, posts.size)
 }
 
-proof fn urgency_agrees(candidates: [Candidate], posts: [Frozen<Post>], held: [Depth]) {
+proof fn urgency_agrees(candidates: [Candidate], posts: [Listing], held: [Depth]) {
   require stand_for(candidates, posts, held)
   claim every at in 0..posts.size {
-    candidates[at].priority == posts[at].priority
+    candidates[at].priority == posts[at].post.priority
       and packing.stands_alone(candidates, at) == wire.stands_alone(posts, held, at)
   }
 }

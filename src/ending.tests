@@ -1,0 +1,39 @@
+// Withdrawing, replacing and expiring posts, on the whole server.
+import server/scenarios { power_loss, start }
+import ./scenes { add_member, admin, draft, log_in_as, with_server, withdraw, worker }
+
+test "a post can be withdrawn by its author or by staff, and keeps its text" with scenarios {
+  (name, status) = each(("ann", 204), ("gita", 204), ("sita", 204), ("bo", 403))
+  with_server(() => {
+    _ = add_member(admin(), "gita", "coordinator")
+    (ann, bo) = (worker("ann"), worker("bo"))
+    _ = ann.post("/posts", draft("Take the upper trail"))
+    before = bo.get("/posts/1").body
+
+    member = log_in_as(name)
+    for _ in 0..2 { expect withdraw(member, 1).status() == status }
+    for unknown in [0, 2] { expect withdraw(member, unknown).status() == 404 }
+
+    power_loss()
+    start([])
+    marks = if status == 204 { `,"withdrawn":true` } else { "" }
+    expect bo.get("/posts/1").body == before.replace("}]", marks + "}]")
+
+    _ = withdraw(ann, 1)
+    expect withdraw(bo, 1).text_at("error") == "forbidden"
+  })
+}
+
+test "a withdrawn post can be replied to, and has its marks above a fetched reply" with scenarios {
+  with_server(() => {
+    (ann, bo) = (worker("ann"), worker("bo"))
+    _ = ann.post("/posts", draft("Take the upper trail"))
+    _ = withdraw(ann, 1)
+    expect ann.post("/posts", draft("Why not?", parent: 1)).status() == 201
+
+    thread = bo.get("/posts/2")
+    expect thread.json_at("posts.0")
+      .ends_with(`"headline":"Take the upper trail","withdrawn":true}`)
+    expect thread.json_at("posts.1").ends_with(`"body":"At length."}`)
+  })
+}
