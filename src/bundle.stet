@@ -62,6 +62,11 @@ pub fn pack(posts: [Listing], held: [Depth], max_bytes: Size) -> Bundle {
       and result.deliveries.all(delivery => delivery.post <= posts.size)
   }
 
+  // A post that has ended brings no text but a headline that a current reply needs.
+  claim if succeeds {
+    wire.has_no_stale_text(posts, held, depths_after(held, result.deliveries))
+  }
+
   // No urgent headline is left out for routine text, and nothing is left out that could be added.
   claim if succeeds {
     after = depths_after(held, result.deliveries)
@@ -97,8 +102,28 @@ fn Backlog.new(posts: [Listing], held: [Depth]) -> Backlog {
   proved require held.size == posts.size
   claim result.posts == posts and result.held == held
 
-  candidates = List.filled_by(posts.size, at => Entry(at + 1, posts[at], held[at]).to_candidate())
+  needed = needed_headlines(posts, held)
+  candidates =
+    List.filled_by(posts.size, at => Entry(at + 1, posts[at], held[at]).to_candidate(needed[at]))
   Backlog { posts, held, candidates }
+}
+
+// Finds the headlines that the reader lacks and needs: each current post's, and those above it.
+fn needed_headlines(posts: [Listing], held: [Depth]) -> List<Bool> {
+  proved require held.size == posts.size
+  claim result.size == posts.size
+  claim every at in 0..posts.size { result[at] == wire.needs_headline(posts, held, at) }
+
+  var needed = List.filled(posts.size, false)
+  for at, listing in reverse posts {
+    needed[at] = held[at] is :nothing and (needed[at] or listing.is_current())
+    if needed[at] and listing.post.parent is some(parent) {
+      if parent > at { panic("a reply comes after its parent") }
+      needed[parent - 1] = true
+    }
+  }
+
+  needed
 }
 
 // Returns how much of each post the reader will have once the bundle has arrived.

@@ -1,7 +1,7 @@
 import json
 import tasks
 import ./post { Post, Quoted }
-import ./samples { current, sample_post }
+import ./samples { current, sample_post, withdrawn }
 
 fn survey_and_warning() -> List<Listing> {
   warning = Post { ..sample_post(), parent: 1, priority: :urgent, headline: Quoted("पहिरो") }
@@ -53,6 +53,32 @@ test "the bytes that are waiting are what it takes to send the rest" {
   bytes = json.parse(empty).at("waiting").at("bytes").int()
   digits_saved = "{bytes}".size - "0".size
   expect whole.size == empty.size + bytes - ",".size - digits_saved
+}
+
+fn ids_in(bundle: Bundle) -> List<Int> { bundle.deliveries.map(each => each.post) }
+
+test "ended headlines are sent only as far up as a current reply needs them" {
+  posts = [
+    withdrawn(sample_post()),
+    withdrawn(Post { ..sample_post(), parent: 1 }),
+    current(Post { ..sample_post(), parent: 2 }),
+    withdrawn(Post { ..sample_post(), parent: 3 }),
+  ]
+
+  expect ids_in(pack(posts, [:nothing, :nothing, :nothing, :nothing], 1_000)) == [1, 2, 3]
+  expect ids_in(pack(posts, [:nothing, :nothing, :headline, :nothing], 1_000)) == [3]
+  expect not ids_in(pack(posts, [:nothing, :body, :nothing, :nothing], 1_000)).has(1)
+}
+
+test "an ended urgent headline is packed and counted as a routine one" {
+  posts = [
+    withdrawn(Post { ..sample_post(), priority: :urgent }),
+    current(Post { ..sample_post(), parent: 1 }),
+    current(sample_post()),
+  ]
+
+  bundle = pack(posts, List.filled(3, Depth.nothing), 185)
+  expect ids_in(bundle) == [3] and bundle.json.contains(`"urgent":[0,0,0],"routine":[2,2,2]`)
 }
 
 test "the costliest headline fits in 1,700 bytes" {

@@ -1,6 +1,6 @@
 // Withdrawing, replacing and expiring posts, on the whole server.
 import server/scenarios { power_loss, start }
-import ./scenes { add_member, admin, draft, log_in_as, with_server, withdraw, worker }
+import ./scenes { add_member, admin, ask, draft, log_in_as, with_server, withdraw, worker }
 
 test "a post can be withdrawn by its author or by staff, and keeps its text" with scenarios {
   (name, status) = each(("ann", 204), ("gita", 204), ("sita", 204), ("bo", 403))
@@ -35,5 +35,25 @@ test "a withdrawn post can be replied to, and has its marks above a fetched repl
     expect thread.json_at("posts.0")
       .ends_with(`"headline":"Take the upper trail","withdrawn":true}`)
     expect thread.json_at("posts.1").ends_with(`"body":"At length."}`)
+  })
+}
+
+const nothing_waiting = `{"urgent":[0,0,0],"routine":[0,0,0],"bytes":0}`
+
+test "a newcomer gets nothing of a withdrawn post but a headline that a reply needs"
+    with scenarios {
+  with_server(() => {
+    (ann, bo) = (worker("ann"), worker("bo"))
+    _ = ann.post("/posts", draft("Take the upper trail", "urgent"))
+    _ = withdraw(ann, 1)
+    empty = ask(bo, 1_000)
+    expect empty.json_at("posts") == "[]" and empty.json_at("waiting") == nothing_waiting
+
+    _ = ann.post("/posts", draft("Why not?", parent: 1))
+    thread = ask(bo, 1_000)
+    expect thread.text_at("posts.0.priority") == "urgent"
+    expect thread.json_at("posts.0").ends_with(`"Take the upper trail","withdrawn":true}`)
+    expect thread.text_at("posts.1.body") == "At length."
+    expect thread.json_at("waiting") == nothing_waiting
   })
 }

@@ -71,7 +71,13 @@ pub fn Entry.sizes(self) -> Sizes {
 }
 
 // The candidate says truly how a post stands for this reader, and what the rest of it would cost.
-pub spec fn stands_for(candidate: Candidate, id: Int, listing: Listing, held: Depth) -> Bool {
+pub spec fn stands_for(
+  candidate: Candidate,
+  id: Int,
+  listing: Listing,
+  held: Depth,
+  goal: Depth,
+) -> Bool {
   post = listing.post
   has_parent = match (candidate.parent, post.parent) {
     (some(position), some(parent)) => position + 1 == parent
@@ -80,8 +86,9 @@ pub spec fn stands_for(candidate: Candidate, id: Int, listing: Listing, held: De
   }
 
   has_parent
-    and candidate.priority == post.priority
+    and candidate.priority == wire.priority_of(listing)
     and candidate.held == held
+    and candidate.goal == goal
     and every from: Depth {
       every to: Depth {
         if from.includes(held) and not from.includes(to) {
@@ -91,15 +98,22 @@ pub spec fn stands_for(candidate: Candidate, id: Int, listing: Listing, held: De
     }
 }
 
-pub fn Entry.to_candidate(self) -> Candidate {
+// `is_needed` says that the reader lacks the headline, and that a current post can't do without it.
+pub fn Entry.to_candidate(self, is_needed: Bool) -> Candidate {
   require if @listing.post.parent is some(parent) { Size.of(parent - 1) is not none } else { true }
-  claim stands_for(result, @id, @listing, @held)
+  claim stands_for(result, @id, @listing, @held, wire.goal_of(@listing, is_needed))
   claim never panics  // Whatever its texts, a post is within a Candidate's bounds.
 
   Candidate {
     parent: @listing.post.parent.map(id => id - 1),
-    priority: @listing.post.priority,
+    priority: if @listing.is_current() { @listing.post.priority } else { :routine },
     held: @held,
+    goal: @goal(is_needed),
     sizes: @sizes(),
   }
+}
+
+fn Entry.goal(self, is_needed: Bool) -> Depth {
+  if @listing.is_current() { return :body }
+  if is_needed { :headline } else { :nothing }
 }

@@ -22,21 +22,41 @@ fn Sizes.up_to(self, depth: Depth) -> Int {
 }
 
 // A post, as it stands for one reader. These are listed oldest first, and `parent` is a position in
-// that list. Sending a part can take digits off the numbers that are waiting, but within these
-// bounds it never saves more than it costs. So what didn't fit in a bundle can't fit later.
-pub data Candidate { parent: Size?, priority: Priority, held: Depth, sizes: Sizes }
-  where sizes.frame <= max_frame_size
+// that list. `goal` is the most that may be sent, which is less than all once the post has ended.
+//
+// Sending a part can take digits off the numbers that are waiting, but within these bounds it never
+// saves more than it costs. So what didn't fit in a bundle can't fit later.
+pub data Candidate { parent: Size?, priority: Priority, held: Depth, goal: Depth, sizes: Sizes }
+  where (goal is not :body or sizes.frame <= max_frame_size)
     and min(sizes.summary, sizes.body) >= min_part_size
     and (held is not :nothing or sizes.headline >= min_part_size)
 
-const max_frame_size = 79  // a comma, braces, the longest id with its label, and marks
+const max_frame_size = 28  // a comma, braces, and the longest id with its label
 const min_part_size = 8    // the shortest label
 
 pub fn Candidate.cost(self, depth: Depth) -> Int { @sizes.between(@held, depth) }
 
+// Whether the reader may have this much of the post once a bundle has arrived.
+pub fn Candidate.can_reach(self, depth: Depth) -> Bool {
+  depth == @held or (depth.includes(@held) and @goal.includes(depth))
+}
+
+// Whether this part counts as waiting until it's sent.
+pub fn Candidate.awaits(self, part: Depth) -> Bool { @goal.includes(part) }
+
 pub fn parents_come_first(posts: [Candidate]) -> Bool {
   every at, post in posts {
     if post.parent is some(parent) { parent < at } else { true }
+  }
+}
+
+// Each headline that's waiting has its parent's either held or waiting too.
+pub spec fn has_whole_threads(posts: [Candidate]) -> Bool {
+  every post in posts {
+    if post.held is :nothing and post.goal is not :nothing and post.parent is some(parent) {
+      parent < posts.size
+        and (posts[parent].held is not :nothing or posts[parent].goal is not :nothing)
+    }
   }
 }
 
@@ -50,13 +70,14 @@ pub spec fn has_headline(depths: [Depth], at: Int) -> Bool {
   0 <= at < depths.size and depths[at] is not :nothing
 }
 
-pub spec fn keeps_held(posts: [Candidate], depths: [Depth]) -> Bool {
-  depths.size == posts.size and every at, post in posts { depths[at].includes(post.held) }
+pub spec fn are_reachable(posts: [Candidate], depths: [Depth]) -> Bool {
+  depths.size == posts.size and every at, post in posts { post.can_reach(depths[at]) }
 }
 
-// The reader keeps what they had, and has the parent's headline for each new headline.
+// The reader keeps what they had, gets only what may be sent, and has the parent's headline for
+// each new headline.
 pub spec fn is_coherent(posts: [Candidate], depths: [Depth]) -> Bool {
-  keeps_held(posts, depths) and every at, post in posts {
+  are_reachable(posts, depths) and every at, post in posts {
     if post.held is :nothing and has_headline(depths, at) and post.parent is some(parent) {
       has_headline(depths, parent)
     }
@@ -99,6 +120,7 @@ pub spec fn has_standalone_of(posts: [Candidate], depths: [Depth], other: [Depth
 // posts and the digits of what's waiting, so it has to be enough for those of an empty bundle.
 pub fn choose(posts: [Candidate], room: Size) -> List<Depth> {
   require parents_come_first(posts)
+  proved require has_whole_threads(posts)
   proved require digits_waiting(posts, posts.map(post => post.held)) <= room
   claim is_allowed(posts, result, room)
 
@@ -236,7 +258,7 @@ fn Plan.add_headlines(edit self, posts: [Candidate], turns: [Turn], turn: Turn) 
       less_takes_less(posts, with_thread(posts, @depths, at), rival)
     }
 
-    if turns[at] != turn { continue }
+    if turns[at] != turn or posts[at].goal is :nothing { continue }
     if @budget_after_thread(posts, at, @budget.room) is some(left) and left.is_enough() {
       @add_headlines_down_to(posts, at)
     }
@@ -247,6 +269,7 @@ fn Plan.add_headlines(edit self, posts: [Candidate], turns: [Turn], turn: Turn) 
 // as they cost more than `room`, which saves walking the rest of a long thread.
 fn Plan.budget_after_thread(self, posts: [Candidate], at: Size, room: Int) -> Budget? {
   proved require @is_sound(posts) and at < posts.size
+  proved require has_headline(@depths, at) or posts[at].goal is not :nothing
   spec thread = with_thread(posts, @depths, at)
   claim if result is some(budget) {
     budget.describes(posts, thread, @allowance(posts))
@@ -276,13 +299,16 @@ fn Plan.start_urgent_threads(edit self, posts: [Candidate]) {
   claim @extends(old self, posts)
 
   for at in reverse 0..posts.size {
-    if posts[at].priority is :urgent { @add_headlines_down_to(posts, at) }
+    if posts[at].priority is :urgent and posts[at].goal is not :nothing {
+      @add_headlines_down_to(posts, at)
+    }
   }
 }
 
 // Adds the missing headlines from the top of a thread down to this post, until one doesn't fit.
 fn Plan.add_headlines_down_to(edit self, posts: [Candidate], at: Size) {
   proved require @is_sound(posts) and at < posts.size
+  proved require has_headline(@depths, at) or posts[at].goal is not :nothing
   claim @extends(old self, posts)
   claim every later in at + 1..posts.size { @depths[later] == (old @depths)[later] }
   claim if (old self).has_room_for_thread(posts, at) {
@@ -335,7 +361,7 @@ fn Plan.deepen_all(edit self, posts: [Candidate], priority: Priority, current: D
       less_takes_less(posts, @depths.with_item_at(at, next), rival)
     }
 
-    if posts[at].priority == priority and @depths[at] == current {
+    if posts[at].priority == priority and @depths[at] == current and posts[at].awaits(next) {
       @deepen_if_fits(posts, at, next)
     }
   }
@@ -343,6 +369,7 @@ fn Plan.deepen_all(edit self, posts: [Candidate], priority: Priority, current: D
 
 fn Plan.deepen_if_fits(edit self, posts: [Candidate], at: Size, depth: Depth) {
   proved require @is_sound(posts) and at < posts.size and depth.includes(@depths[at])
+  proved require posts[at].can_reach(depth)
   proved require if @depths[at] is :nothing and posts[at].parent is some(parent) {
     has_headline(@depths, parent)
   }

@@ -2,7 +2,7 @@
 // and its body another 100.
 fn unread(priority: Priority, parent: Size? = none, headline: Size = 10) -> Candidate {
   sizes = Sizes { frame: 2, headline: headline - 2, summary: 20, body: 100 }
-  Candidate { parent, priority, held: :nothing, sizes }
+  Candidate { parent, priority, held: :nothing, goal: :body, sizes }
 }
 
 // Chooses with this many bytes more than an empty bundle takes.
@@ -72,6 +72,12 @@ test "a reader pays for the frame again, but not for what they have" {
   posts = [Candidate { ..unread(:routine), held: :headline }]
   expect fill(posts, 21) == [:headline]
   expect fill(posts, 22) == [:summary]
+}
+
+test "nothing is sent beyond a post's goal" {
+  goals = [Depth.nothing, :headline, :body]
+  priority = each(Priority.all)
+  expect fill(goals.map(goal => Candidate { ..unread(priority), goal }), 1_000) == goals
 }
 
 expect fill([], 100) == []

@@ -37,3 +37,5 @@ pub data Withdrawal { member_id: Text, replaced_by: PostId? }
 
 // A post, and what has become of it.
 pub data Listing { post: Frozen<Post>, withdrawal: Frozen<Withdrawal>? = none }
+
+pub fn Listing.is_current(self) -> Bool { @withdrawal is none }

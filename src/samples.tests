@@ -1,4 +1,4 @@
-import ./post { Listing, Post, Quoted }
+import ./post { Listing, Post, Quoted, Withdrawal }
 
 // A routine post by Ann, for tests to vary.
 pub fn sample_post() -> Post {
@@ -15,3 +15,7 @@ pub fn sample_post() -> Post {
 }
 
 pub fn current(post: Post) -> Listing { Listing { post: Frozen.of(post) } }
+
+pub fn withdrawn(post: Post, replaced_by: Int? = none) -> Listing {
+  Listing { ..current(post), withdrawal: Frozen.of(Withdrawal { member_id: "ann", replaced_by }) }
+}

@@ -1,7 +1,7 @@
 // The numbers at the end of a bundle, which say what the reader still lacks.
 part proofs/waiting
 
-import ./packing { Candidate, is_within, keeps_held, total_cost }
+import ./packing { Candidate, is_within, are_reachable, total_cost }
 import ./post { Depth, Priority }
 
 // `bytes` is what all that's waiting would add to a bundle.
@@ -14,7 +14,7 @@ pub fn waiting_after(posts: [Candidate], depths: [Depth]) -> Waiting {
   claim result.describes(posts, depths)
 
   var bytes = 0
-  for at, post in posts { bytes += post.sizes.between(depths[at], :body) }
+  for at, post in posts { bytes += post.sizes.between(depths[at], post.goal) }
 
   Waiting {
     urgent: missing_parts(posts, depths, :urgent),
@@ -37,7 +37,9 @@ fn count_missing(posts: [Candidate], depths: [Depth], priority: Priority, part: 
 
   var count = 0
   for at, post in posts {
-    if post.priority == priority and not depths[at].includes(part) { count += 1 }
+    if post.priority == priority and post.awaits(part) and not depths[at].includes(part) {
+      count += 1
+    }
   }
 
   count
@@ -45,7 +47,7 @@ fn count_missing(posts: [Candidate], depths: [Depth], priority: Priority, part: 
 
 // What's waiting once a post goes from one depth to a deeper one.
 pub fn Waiting.after_sending(self, post: Candidate, from: Depth, to: Depth) -> Waiting {
-  bytes = @bytes - post.sizes.between(from, :body) + post.sizes.between(to, :body)
+  bytes = @bytes - post.sizes.between(from, post.goal) + post.sizes.between(to, post.goal)
   match post.priority {
     :urgent => Waiting { ..self, urgent: @urgent.after_sending(from, to), bytes }
     :routine => Waiting { ..self, routine: @routine.after_sending(from, to), bytes }

@@ -6,9 +6,55 @@
 import ./packing { has_headline, is_within }
 import ./post { Depth, Listing, Post, Priority }
 
-// This bundle fits, and brings the parents that it needs.
+// This bundle fits, has only what was waiting, and brings the parents that it needs.
 pub spec fn is_possible(posts: [Listing], held: [Depth], depths: [Depth], max_bytes: Int) -> Bool {
-  has_parents(posts, held, depths) and bundle_size(posts, held, depths) <= max_bytes
+  has_parents(posts, held, depths)
+    and was_waiting(posts, held, depths)
+    and bundle_size(posts, held, depths) <= max_bytes
+}
+
+pub spec fn has_ended(listing: Listing) -> Bool { listing.withdrawal is not none }
+
+// The reader lacks this headline, and it's a current post's or lies above one that they need.
+pub spec fn needs_headline(posts: [Listing], depths: [Depth], at: Int) -> Bool {
+  decreases max(posts.size - at, 0)
+
+  if not (0 <= at < min(posts.size, depths.size)) or depths[at] is not :nothing { return false }
+  not has_ended(posts[at]) or any reply in at + 1..posts.size {
+    posts[reply].post.parent is some(parent)
+      and parent == at + 1
+      and needs_headline(posts, depths, reply)
+  }
+}
+
+// How much of a post a reader at these depths has to have before none of it is waiting.
+pub spec fn goal(posts: [Listing], depths: [Depth], at: Int) -> Depth {
+  if not (0 <= at < min(posts.size, depths.size)) { return :nothing }
+  goal_of(posts[at], needs_headline(posts, depths, at))
+}
+
+pub spec fn goal_of(listing: Listing, is_needed: Bool) -> Depth {
+  if not has_ended(listing) { :body } else if is_needed { :headline } else { :nothing }
+}
+
+// The priority that a post's text is packed and counted under.
+pub spec fn priority_of(listing: Listing) -> Priority {
+  if has_ended(listing) { :routine } else { listing.post.priority }
+}
+
+pub spec fn was_waiting(posts: [Listing], held: [Depth], depths: [Depth]) -> Bool {
+  held.size == depths.size
+    and every at, depth in depths { depth == held[at] or goal(posts, held, at).includes(depth) }
+}
+
+pub spec fn has_no_stale_text(posts: [Listing], held: [Depth], depths: [Depth]) -> Bool {
+  held.size == posts.size and depths.size == posts.size and every at, listing in posts {
+    if has_ended(listing) {
+      not is_sent(:summary, held[at], depths[at])
+        and not is_sent(:body, held[at], depths[at])
+        and if is_sent(:headline, held[at], depths[at]) { needs_headline(posts, held, at) }
+    }
+  }
 }
 
 // The reader keeps what they had, and has the parent's headline for each new headline.
@@ -52,7 +98,7 @@ pub spec fn is_full(posts: [Listing], held: [Depth], depths: [Depth], max_bytes:
 // `depths` has every urgent headline that `other` has.
 pub spec fn has_urgent_of(posts: [Listing], depths: [Depth], other: [Depth]) -> Bool {
   every at, listing in posts {
-    if listing.post.priority is :urgent and has_headline(other, at) { has_headline(depths, at) }
+    if priority_of(listing) is :urgent and has_headline(other, at) { has_headline(depths, at) }
   }
 }
 
@@ -60,7 +106,7 @@ pub spec fn has_urgent_of(posts: [Listing], depths: [Depth], other: [Depth]) -> 
 pub spec fn stands_alone(posts: [Listing], held: [Depth], at: Int) -> Bool {
   decreases max(at, 0)
 
-  if not (0 <= at < posts.size) or posts[at].post.priority is :routine { return false }
+  if not (0 <= at < posts.size) or priority_of(posts[at]) is :routine { return false }
   parent = posts[at].post.parent else return true
   parent <= at and (has_headline(held, parent - 1) or stands_alone(posts, held, parent - 1))
 }
@@ -168,7 +214,8 @@ pub spec fn number_unsent(
 ) -> Int {
   if not (0 < count <= min(posts.size, depths.size)) { return 0 }
   at = count - 1
-  is_unsent = posts[at].post.priority == priority and not depths[at].includes(part)
+  is_unsent =
+    priority_of(posts[at]) == priority and is_sent(part, depths[at], goal(posts, depths, at))
   number_unsent(posts, depths, priority, part, at) + if is_unsent { 1 } else { 0 }
 }
 
@@ -177,6 +224,6 @@ pub spec fn bytes_unsent(posts: [Listing], depths: [Depth], count: Int) -> Int {
   if not (0 < count <= min(posts.size, depths.size)) { return 0 }
   at = count - 1
   earlier = bytes_unsent(posts, depths, at)
-  if depths[at] is :body { return earlier }
-  earlier + ",".size + entry_json(at + 1, posts[at], depths[at], :body).size
+  if depths[at].includes(goal(posts, depths, at)) { return earlier }
+  earlier + ",".size + entry_json(at + 1, posts[at], depths[at], goal(posts, depths, at)).size
 }

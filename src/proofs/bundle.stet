@@ -3,7 +3,7 @@ part of bundle
 
 spec fn stand_for(candidates: [Candidate], posts: [Listing], held: [Depth]) -> Bool {
   candidates.size == posts.size and held.size == posts.size and every at, candidate in candidates {
-    entry.stands_for(candidate, at + 1, posts[at], held[at])
+    entry.stands_for(candidate, at + 1, posts[at], held[at], wire.goal(posts, held, at))
   }
 }
 
@@ -61,7 +61,7 @@ proof fn size_is_room_taken(
 
 // A choice that costs nothing sends nothing.
 proof fn free_is_empty(candidates: [Candidate], depths: [Depth], count: Int) {
-  require packing.keeps_held(candidates, depths) and 0 <= count <= depths.size
+  require packing.are_reachable(candidates, depths) and 0 <= count <= depths.size
   claim packing.total_cost(candidates, depths, count) >= 0
   claim (packing.total_cost(candidates, depths, count) == 0)
     == every at in 0..count { depths[at] == candidates[at].held }
@@ -107,7 +107,7 @@ proof fn empty_is_smallest(candidates: [Candidate], posts: [Listing], held: [Dep
 proof fn urgency_agrees(candidates: [Candidate], posts: [Listing], held: [Depth]) {
   require stand_for(candidates, posts, held)
   claim every at in 0..posts.size {
-    candidates[at].priority == posts[at].post.priority
+    candidates[at].priority == wire.priority_of(posts[at])
       and packing.stands_alone(candidates, at) == wire.stands_alone(posts, held, at)
   }
 }

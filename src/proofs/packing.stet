@@ -15,6 +15,7 @@ spec fn Budget.describes(self, posts: [Candidate], depths: [Depth], allowance: I
 spec fn Plan.is_sound(self, posts: [Candidate]) -> Bool {
   is_allowed(posts, @depths, @allowance(posts))
     and @budget.waiting.describes(posts, @depths)
+    and has_whole_threads(posts)
     and every at, post in posts {
       if post.parent is some(parent) { parent < at }
     }
@@ -119,7 +120,7 @@ proof fn rival_has_thread(posts: [Candidate], depths: [Depth], rival: [Depth], a
 
 // Leaving something out of a bundle never makes it larger, though the waiting numbers may widen.
 pub proof fn less_takes_less(posts: [Candidate], less: [Depth], more: [Depth]) {
-  require keeps_held(posts, less) and is_within(less, more)
+  require are_reachable(posts, less) and is_within(less, more)
   claim room_taken(posts, less) <= room_taken(posts, more)
 
   waiting.digits_cost_less_than_parts(posts, less, more)

@@ -12,7 +12,9 @@ pub spec fn number_missing(
   claim result >= 0
 
   if not (0 < count <= min(posts.size, depths.size)) { return 0 }
-  is_missing = posts[count - 1].priority == priority and not depths[count - 1].includes(part)
+  post = posts[count - 1]
+  is_missing =
+    post.priority == priority and post.awaits(part) and not depths[count - 1].includes(part)
   number_missing(posts, depths, priority, part, count - 1) + if is_missing { 1 } else { 0 }
 }
 
@@ -20,7 +22,8 @@ pub spec fn bytes_missing(posts: [Candidate], depths: [Depth], count: Int) -> In
   claim result >= 0
 
   if not (0 < count <= min(posts.size, depths.size)) { return 0 }
-  bytes_missing(posts, depths, count - 1) + posts[count - 1].sizes.between(depths[count - 1], :body)
+  post = posts[count - 1]
+  bytes_missing(posts, depths, count - 1) + post.sizes.between(depths[count - 1], post.goal)
 }
 
 spec fn Parts.describes(self, posts: [Candidate], depths: [Depth], priority: Priority) -> Bool {
@@ -60,11 +63,14 @@ pub proof fn one_post_changes(posts: [Candidate], depths: [Depth], at: Int, dept
     == total_cost(posts, depths, posts.size) - post.cost(depths[at]) + post.cost(depth)
   claim bytes_missing(posts, deeper, posts.size)
     == bytes_missing(posts, depths, posts.size)
-      - post.sizes.between(depths[at], :body)
-      + post.sizes.between(depth, :body)
+      - post.sizes.between(depths[at], post.goal)
+      + post.sizes.between(depth, post.goal)
   claim every priority: Priority {
     every part: Depth {
-      is_sent = post.priority == priority and depth.includes(part) and not depths[at].includes(part)
+      is_sent = post.priority == priority
+        and post.awaits(part)
+        and depth.includes(part)
+        and not depths[at].includes(part)
       number_missing(posts, deeper, priority, part, posts.size)
         == number_missing(posts, depths, priority, part, posts.size) - if is_sent { 1 } else { 0 }
     }
@@ -104,7 +110,7 @@ spec fn extra_parts(posts: [Candidate], less: [Depth], more: [Depth], count: Int
 // Each part that's sent costs more than a digit of its count, and a digit for every ten bytes that
 // it takes off the total.
 proof fn parts_pay_for_digits(posts: [Candidate], less: [Depth], more: [Depth], count: Int) {
-  require keeps_held(posts, less) and is_within(less, more) and 0 <= count <= posts.size
+  require are_reachable(posts, less) and is_within(less, more) and 0 <= count <= posts.size
 
   spec extra_bytes = bytes_missing(posts, less, count) - bytes_missing(posts, more, count)
   spec extra_cost = total_cost(posts, more, count) - total_cost(posts, less, count)
@@ -132,7 +138,7 @@ proof fn counts_widen_slowly(
 }
 
 pub proof fn digits_cost_less_than_parts(posts: [Candidate], less: [Depth], more: [Depth]) {
-  require keeps_held(posts, less) and is_within(less, more)
+  require are_reachable(posts, less) and is_within(less, more)
 
   spec extra_cost = total_cost(posts, more, posts.size) - total_cost(posts, less, posts.size)
   claim digits_waiting(posts, less) - digits_waiting(posts, more) <= max(extra_cost - 1, 0)
