@@ -67,10 +67,12 @@ pub fn pack(posts: [Listing], held: [Depth], max_bytes: Size) -> Bundle {
     wire.has_no_stale_text(posts, held, depths_after(held, result.deliveries))
   }
 
-  // No urgent headline is left out for routine text, and nothing is left out that could be added.
+  // No urgent notice is left out for any text, nor an urgent headline for routine text. Nothing is
+  // left out that could be added.
   claim if succeeds {
     after = depths_after(held, result.deliveries)
-    wire.puts_urgent_first(posts, held, after, max_bytes)
+    wire.puts_notices_first(posts, held, after, max_bytes)
+      and wire.puts_urgent_first(posts, held, after, max_bytes)
       and wire.is_full(posts, held, after, max_bytes)
   }
 
@@ -129,6 +131,7 @@ fn needed_headlines(posts: [Listing], held: [Depth]) -> List<Bool> {
 // Returns how much of each post the reader will have once the bundle has arrived.
 fn Backlog.choose(self, max_bytes: Size) -> List<Depth> {
   claim if succeeds { wire.is_possible(@posts, @held, result, max_bytes) }
+  claim if succeeds { wire.puts_notices_first(@posts, @held, result, max_bytes) }
   claim if succeeds { wire.puts_urgent_first(@posts, @held, result, max_bytes) }
   claim if succeeds { wire.is_full(@posts, @held, result, max_bytes) }
   claim if max_bytes >= 250 { succeeds }

@@ -1,6 +1,9 @@
 // Withdrawing, replacing and expiring posts, on the whole server.
+import tasks
 import server/scenarios { power_loss, start }
-import ./scenes { add_member, admin, ask, draft, log_in_as, with_server, withdraw, worker }
+import ./scenes {
+  add_member, admin, ask, confirm_bundle, draft, log_in_as, with_server, withdraw, worker,
+}
 
 test "a post can be withdrawn by its author or by staff, and keeps its text" with scenarios {
   (name, status) = each(("ann", 204), ("gita", 204), ("sita", 204), ("bo", 403))
@@ -55,5 +58,42 @@ test "a newcomer gets nothing of a withdrawn post but a headline that a reply ne
     expect thread.json_at("posts.0").ends_with(`"Take the upper trail","withdrawn":true}`)
     expect thread.text_at("posts.1.body") == "At length."
     expect thread.json_at("waiting") == nothing_waiting
+  })
+}
+
+const notice = `[{"id":1,"withdrawn":true}]`
+
+test "a notice is offered until it's confirmed, to all who have the post but its withdrawer"
+    with scenarios {
+  with_server(() => {
+    (sita, ann, bo) = (admin(), worker("ann"), worker("bo"))
+    _ = ann.post("/posts", draft("Take the upper trail"))
+    for reader in [sita, bo] { _ = confirm_bundle(reader, ask(reader, 1_000).text_at("id")) }
+    for member in [sita, ann] { expect withdraw(member, 1).status() == 204 }
+    expect ask(sita, 1_000).json_at("posts") == "[]"
+
+    for reader in [ann, bo] {
+      expect ask(reader, 98).int_at("waiting.notices") == 1
+      for _ in 0..2 { expect ask(reader, 1_000).json_at("posts") == notice }
+      next = ask(reader, 1_000, ask(reader, 1_000).text_at("id"))
+      expect next.json_at("posts") == "[]" and next.json_at("waiting") == nothing_waiting
+    }
+  })
+}
+
+test "a bundle that races a withdrawal has none of the post, or is followed by the notice"
+    with scenarios {
+  with_server(() => {
+    (sita, ann, bo) = (admin(), worker("ann"), worker("bo"))
+    _ = ann.post("/posts", draft("Take the upper trail"))
+    replies = simulate(only: [], () => tasks.map_index(3, i => match i {
+      0 => ask(bo, 1_000)
+      1 => withdraw(ann, 1)
+      else => withdraw(sita, 1)
+    }))
+
+    expect replies[1].status() == 204 and replies[2].status() == 204
+    next = ask(bo, 1_000, replies[0].text_at("id"))
+    expect next.json_at("posts") == if replies[0].json_at("posts") == "[]" { "[]" } else { notice }
   })
 }

@@ -52,7 +52,7 @@ pub fn Entry.to_json(self, depth: Depth) -> Text {
 
   var text = "\{{@id_field}"
   if @held is :nothing { text.add(@headline_fields) }
-  if depth.includes(:summary) and not @held.includes(:summary) {
+  if depth is :summary | :body and not @held.includes(:summary) {
     text.add(summary_label + @listing.post.summary.json)
   }
 
@@ -87,6 +87,7 @@ pub spec fn stands_for(
 
   has_parent
     and candidate.priority == wire.priority_of(listing)
+    and candidate.notice_priority == post.priority
     and candidate.held == held
     and candidate.goal == goal
     and every from: Depth {
@@ -101,12 +102,13 @@ pub spec fn stands_for(
 // `is_needed` says that the reader lacks the headline, and that a current post can't do without it.
 pub fn Entry.to_candidate(self, is_needed: Bool) -> Candidate {
   require if @listing.post.parent is some(parent) { Size.of(parent - 1) is not none } else { true }
-  claim stands_for(result, @id, @listing, @held, wire.goal_of(@listing, is_needed))
+  claim stands_for(result, @id, @listing, @held, wire.goal_of(@listing, @held, is_needed))
   claim never panics  // Whatever its texts, a post is within a Candidate's bounds.
 
   Candidate {
     parent: @listing.post.parent.map(id => id - 1),
     priority: if @listing.is_current() { @listing.post.priority } else { :routine },
+    notice_priority: @listing.post.priority,
     held: @held,
     goal: @goal(is_needed),
     sizes: @sizes(),
@@ -115,5 +117,6 @@ pub fn Entry.to_candidate(self, is_needed: Bool) -> Candidate {
 
 fn Entry.goal(self, is_needed: Bool) -> Depth {
   if @listing.is_current() { return :body }
+  if @listing.withdrawal is not none and (is_needed or @held is not :nothing) { return :marks }
   if is_needed { :headline } else { :nothing }
 }

@@ -1,6 +1,6 @@
 import json
 import ./post { Quoted }
-import ./samples { current, sample_post }
+import ./samples { current, sample_post, withdrawn }
 
 test "an entry has only the parts that the reader lacks" {
   reply = current(Post { ..sample_post(), parent: 3 })
@@ -10,6 +10,14 @@ test "an entry has only the parts that the reader lacks" {
   expect Entry(7, reply, :headline).to_json(:body)
     == `{"id":7,"summary":"In short.","body":"At length."}`
   expect Entry(7, reply, :summary).to_json(:body) == `{"id":7,"body":"At length."}`
+}
+
+test "a notice has just the id and the marks, and a withdrawn headline has them too" {
+  held = each(Depth.headline, :summary, :body)
+  expect Entry(7, withdrawn(sample_post()), held).to_json(:marks) == `{"id":7,"withdrawn":true}`
+  expect Entry(7, withdrawn(sample_post(), 9), :nothing).to_json(:marks)
+    == `{"id":7,"priority":"routine","from":"Ann","at":1800000000,"headline":"Hello",`
+      + `"withdrawn":true,"replaced_by":9}`
 }
 
 test "Nepali is sent as UTF-8, which is half the size of its escapes" {

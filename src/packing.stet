@@ -4,12 +4,18 @@ part proofs/packing
 import ./post { Depth, Priority }
 import ./waiting { Waiting, digits_waiting, one_post_changes, waiting_after }
 
-// The bytes that each part of a post takes in a bundle. `frame` is paid once if any part is sent.
+// The bytes that each part of a post takes in a bundle. `frame` is paid once if any part is sent,
+// and includes any marks.
 pub data Sizes { frame: Size, headline: Size, summary: Size, body: Size }
 
 // The bytes that take a reader from one depth to another.
 pub fn Sizes.between(self, held: Depth, depth: Depth) -> Int {
-  if held.includes(depth) { 0 } else { @frame + @up_to(depth) - @up_to(held) }
+  if held.includes(depth) { return 0 }
+  if depth is :marks {
+    return if held is :nothing { @frame + @headline } else { @frame }
+  }
+
+  @frame + @up_to(depth) - @up_to(held)
 }
 
 fn Sizes.up_to(self, depth: Depth) -> Int {
@@ -17,7 +23,7 @@ fn Sizes.up_to(self, depth: Depth) -> Int {
     :nothing => 0
     :headline => @headline
     :summary => @headline + @summary
-    :body => @headline + @summary + @body
+    :body | :marks => @headline + @summary + @body
   }
 }
 
@@ -26,23 +32,45 @@ fn Sizes.up_to(self, depth: Depth) -> Int {
 //
 // Sending a part can take digits off the numbers that are waiting, but within these bounds it never
 // saves more than it costs. So what didn't fit in a bundle can't fit later.
-pub data Candidate { parent: Size?, priority: Priority, held: Depth, goal: Depth, sizes: Sizes }
-  where (goal is not :body or sizes.frame <= max_frame_size)
+pub data Candidate {
+  parent: Size?,
+  priority: Priority,  // of its text, which is routine once it has ended
+  notice_priority: Priority,
+  held: Depth,
+  goal: Depth,
+  sizes: Sizes,
+}
+  where (goal is :nothing | :headline | :marks or sizes.frame <= max_frame_size)
+    and (goal is not :marks or sizes.frame >= min_notice_size)
     and min(sizes.summary, sizes.body) >= min_part_size
     and (held is not :nothing or sizes.headline >= min_part_size)
 
-const max_frame_size = 28  // a comma, braces, and the longest id with its label
-const min_part_size = 8    // the shortest label
+const max_frame_size = 28   // a comma, braces, and the longest id with its label
+const min_notice_size = 26  // a comma and the shortest notice
+const min_part_size = 8     // the shortest label
 
 pub fn Candidate.cost(self, depth: Depth) -> Int { @sizes.between(@held, depth) }
 
 // Whether the reader may have this much of the post once a bundle has arrived.
 pub fn Candidate.can_reach(self, depth: Depth) -> Bool {
-  depth == @held or (depth.includes(@held) and @goal.includes(depth))
+  if depth == @held { return true }
+  if @goal is :marks { depth is :marks } else { depth.includes(@held) and @goal.includes(depth) }
 }
 
-// Whether this part counts as waiting until it's sent.
-pub fn Candidate.awaits(self, part: Depth) -> Bool { @goal.includes(part) }
+// The depth that its headline brings the reader to. A withdrawn post's comes with its marks.
+fn Candidate.headline_depth(self) -> Depth {
+  if @goal is :marks { :marks } else { :headline }
+}
+
+// Whether this part counts as waiting until it's sent. Marks count only where they're a notice.
+pub fn Candidate.awaits(self, part: Depth) -> Bool {
+  if @goal is not :marks { return @goal.includes(part) }
+  if @held is :nothing { part is :headline } else { part is :marks }
+}
+
+pub fn Candidate.is_notice(self, priority: Priority) -> Bool {
+  @awaits(:marks) and @notice_priority == priority
+}
 
 pub fn parents_come_first(posts: [Candidate]) -> Bool {
   every at, post in posts {
@@ -93,6 +121,18 @@ pub spec fn is_allowed(posts: [Candidate], depths: [Depth], room: Int) -> Bool {
   is_coherent(posts, depths) and room_taken(posts, depths) <= room
 }
 
+// `depths` has every notice of this priority that `other` has.
+pub spec fn has_notices_of(
+  posts: [Candidate],
+  priority: Priority,
+  depths: [Depth],
+  other: [Depth],
+) -> Bool {
+  depths.size == posts.size and other.size == posts.size and every at, post in posts {
+    if post.is_notice(priority) and other[at] is :marks { depths[at] is :marks }
+  }
+}
+
 // `depths` has every urgent headline that `other` has.
 pub spec fn has_urgent_of(posts: [Candidate], depths: [Depth], other: [Depth]) -> Bool {
   every at, post in posts {
@@ -124,16 +164,27 @@ pub fn choose(posts: [Candidate], room: Size) -> List<Depth> {
   proved require digits_waiting(posts, posts.map(post => post.held)) <= room
   claim is_allowed(posts, result, room)
 
-  // No bundle that fits has these urgent headlines and one more, whatever else it leaves out.
+  // No bundle that fits has these urgent notices and one more, whatever else it leaves out.
   claim every rival: List<Depth> {
-    if is_allowed(posts, rival, room) and has_urgent_of(posts, rival, result) {
+    if is_allowed(posts, rival, room) and has_notices_of(posts, :urgent, rival, result) {
+      has_notices_of(posts, :urgent, result, rival)
+    }
+  }
+
+  // Nor does one have those notices, these urgent headlines and one more.
+  claim every rival: List<Depth> {
+    if is_allowed(posts, rival, room)
+        and has_notices_of(posts, :urgent, rival, result)
+        and has_urgent_of(posts, rival, result) {
       has_urgent_of(posts, result, rival)
     }
   }
 
   // Nor would one that stands alone fit in place of the routine parents and their urgent replies.
   claim every rival: List<Depth> {
-    if is_allowed(posts, rival, room) and has_standalone_of(posts, rival, result) {
+    if is_allowed(posts, rival, room)
+        and has_notices_of(posts, :urgent, rival, result)
+        and has_standalone_of(posts, rival, result) {
       has_standalone_of(posts, result, rival)
     }
   }
@@ -151,6 +202,8 @@ pub fn choose(posts: [Candidate], room: Size) -> List<Depth> {
   }
 
   turns = turns_of(posts)
+  plan.add_notices(posts, :urgent)
+  spec warned = plan
   plan.add_headlines(posts, turns, :urgent_alone)
   spec alone = plan
   plan.add_headlines(posts, turns, :urgent_under_routine)
@@ -159,6 +212,8 @@ pub fn choose(posts: [Candidate], room: Size) -> List<Depth> {
   plan.deepen_all(posts, :urgent, :headline, :summary)
   plan.deepen_all(posts, :urgent, :summary, :body)
   spec all_urgent = plan
+  plan.add_notices(posts, :routine)
+  spec all_notices = plan
   plan.add_headlines(posts, turns, :routine)
   spec routine = plan
   plan.deepen_all(posts, :routine, :headline, :summary)
@@ -233,6 +288,20 @@ fn Budget.after_sending(self, post: Candidate, from: Depth, to: Depth) -> Budget
 // doesn't fit.
 type Plan { depths: List<Depth>, budget: Budget }
 
+fn Plan.add_notices(edit self, posts: [Candidate], priority: Priority) {
+  proved require @is_sound(posts)
+  claim @extends(old self, posts)
+  claim every rival: List<Depth> {
+    if (old self).can_become(rival, posts) and has_notices_of(posts, priority, rival, @depths) {
+      is_within(@depths, rival) and has_notices_of(posts, priority, @depths, rival)
+    }
+  }
+
+  for at in reverse 0..posts.size {
+    if posts[at].is_notice(priority) { @deepen_if_fits(posts, at, :marks) }
+  }
+}
+
 // Adds each headline of this turn that fits along with the headlines that it needs.
 fn Plan.add_headlines(edit self, posts: [Candidate], turns: [Turn], turn: Turn) {
   proved require @is_sound(posts) and turns.size == posts.size
@@ -278,7 +347,8 @@ fn Plan.budget_after_thread(self, posts: [Candidate], at: Size, room: Int) -> Bu
   }
 
   if @depths[at] is not :nothing { return @budget }
-  room_above = room - posts[at].cost(:headline)
+  depth = posts[at].headline_depth()
+  room_above = room - posts[at].cost(depth)
   if room_above < 0 { return none }
 
   above = if posts[at].parent is some(parent) {
@@ -288,8 +358,8 @@ fn Plan.budget_after_thread(self, posts: [Candidate], at: Size, room: Int) -> Bu
     @budget
   }
 
-  proof one_post_changes(posts, above_thread(posts, @depths, at), at, :headline)
-  above.after_sending(posts[at], :nothing, :headline)
+  proof one_post_changes(posts, above_thread(posts, @depths, at), at, depth)
+  above.after_sending(posts[at], :nothing, depth)
 }
 
 // An urgent reply may be under more headlines than any one bundle can hold. Sending the first of
@@ -329,11 +399,12 @@ fn Plan.add_headlines_down_to(edit self, posts: [Candidate], at: Size) {
     if @depths[parent] is :nothing { return }
   }
 
-  @deepen_if_fits(posts, at, :headline)
+  @deepen_if_fits(posts, at, posts[at].headline_depth())
 }
 
 fn Plan.deepen_all(edit self, posts: [Candidate], priority: Priority, current: Depth, next: Depth) {
   proved require @is_sound(posts) and current is not :nothing and Int(next) == Int(current) + 1
+  proved require next is not :marks
   claim @extends(old self, posts)
   claim every rival: List<Depth> {
     if @can_become(rival, posts) and has_part_of(posts, priority, current, old @depths, rival) {

@@ -2,7 +2,20 @@
 // and its body another 100.
 fn unread(priority: Priority, parent: Size? = none, headline: Size = 10) -> Candidate {
   sizes = Sizes { frame: 2, headline: headline - 2, summary: 20, body: 100 }
-  Candidate { parent, priority, held: :nothing, goal: :body, sizes }
+  Candidate { parent, priority, notice_priority: priority, held: :nothing, goal: :body, sizes }
+}
+
+// A withdrawn post that the reader has, whose notice costs 30 bytes unless the test says otherwise.
+fn notice(priority: Priority, frame: Size = 30) -> Candidate {
+  sizes = Sizes { frame, headline: 0, summary: 20, body: 100 }
+  Candidate {
+    parent: none,
+    priority: :routine,
+    notice_priority: priority,
+    held: :body,
+    goal: :marks,
+    sizes,
+  }
 }
 
 // Chooses with this many bytes more than an empty bundle takes.
@@ -78,6 +91,22 @@ test "nothing is sent beyond a post's goal" {
   goals = [Depth.nothing, :headline, :body]
   priority = each(Priority.all)
   expect fill(goals.map(goal => Candidate { ..unread(priority), goal }), 1_000) == goals
+}
+
+test "an urgent notice comes first, and a routine one between urgent bodies and routine headlines" {
+  posts = [notice(:urgent), notice(:routine), unread(:urgent), unread(:routine)]
+  expect fill(posts, 30) == [:marks, :body, :nothing, :nothing]
+  expect fill(posts, 160) == [:marks, :body, :body, :nothing]
+
+  // The last notice takes the 12 bytes of `,"notices":1` off what's waiting.
+  expect fill(posts, 177) == [:marks, :body, :body, :headline]
+  expect fill(posts, 178) == [:marks, :marks, :body, :nothing]
+}
+
+test "the newest notice comes first, and one that can't fit doesn't hold up the rest" {
+  priority = each(Priority.all)
+  posts = [notice(priority), notice(priority), notice(priority, 60)]
+  expect fill(posts, 30) == [:body, :marks, :body]
 }
 
 expect fill([], 100) == []

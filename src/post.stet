@@ -10,7 +10,10 @@ pub type Priority = urgent | routine
 pub Priority is Json
 
 // How much of a post someone has, or is sent. Each depth includes those before it.
-pub type Depth = nothing | headline | summary | body
+//
+// `marks` is for a withdrawn post, and stands for its headline and its marks. It counts as the
+// deepest, since someone who has those is never sent any more of that post.
+pub type Depth = nothing | headline | summary | body | marks
 
 pub fn Depth.includes(self, part: Depth) -> Bool { Int(self) >= Int(part) }
 

@@ -26,15 +26,31 @@ pub fn Reader.new() -> Reader { Reader { received: [], unconfirmed: [], confirme
 // How much of a post was in the bundles that they've confirmed.
 fn Reader.depth_of(self, post: PostId) -> Depth { @received.get(post - 1) else :nothing }
 
-// How much of a post this reader has, given their member id. An author has all of their own.
+// How much of a post this reader has, given their member id. An author has the text of their own,
+// and whoever withdrew a post that they have knows its marks.
 pub fn Reader.depth_held(self, member_id: Str, id: PostId, listing: Listing) -> Depth {
-  if listing.post.author_id == member_id { :body } else { @depth_of(id) }
+  received = @depth_of(id)
+  depth = if listing.post.author_id == member_id and received is not :marks {
+    :body
+  } else {
+    received
+  }
+
+  is_withdrawer = listing.withdrawal is some(withdrawal) and withdrawal.member_id == member_id
+  if is_withdrawer and depth is not :nothing { :marks } else { depth }
 }
 
 // The same for the whole board, from post 1 on.
 pub fn Reader.depths_held(self, member_id: Str, posts: [Listing]) -> List<Depth> {
   claim result.size == posts.size and every at, listing in posts {
-    result[at] == if listing.post.author_id == member_id { :body } else { @depth_of(at + 1) }
+    received = @depth_of(at + 1)
+    is_author = listing.post.author_id == member_id
+    is_withdrawer = listing.withdrawal is some(withdrawal) and withdrawal.member_id == member_id
+    if received is :marks or (is_withdrawer and (is_author or received is not :nothing)) {
+      result[at] is :marks
+    } else {
+      result[at] == if is_author { :body } else { received }
+    }
   }
 
   List.filled_by(posts.size, at => @depth_held(member_id, at + 1, posts[at]))

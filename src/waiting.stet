@@ -5,7 +5,7 @@ import ./packing { Candidate, is_within, are_reachable, total_cost }
 import ./post { Depth, Priority }
 
 // `bytes` is what all that's waiting would add to a bundle.
-pub data Waiting { urgent: Parts, routine: Parts, bytes: Int }
+pub data Waiting { urgent: Parts, routine: Parts, bytes: Int, notices: Int }
 pub data Parts { headlines: Int, summaries: Int, bodies: Int }
 
 // Counts what the reader will still lack once they have each post to these depths.
@@ -13,13 +13,17 @@ pub fn waiting_after(posts: [Candidate], depths: [Depth]) -> Waiting {
   require depths.size == posts.size
   claim result.describes(posts, depths)
 
-  var bytes = 0
-  for at, post in posts { bytes += post.sizes.between(depths[at], post.goal) }
+  var bytes = 0, notices = 0
+  for at, post in posts {
+    bytes += post.sizes.between(depths[at], post.goal)
+    if post.awaits(:marks) and depths[at] is not :marks { notices += 1 }
+  }
 
   Waiting {
     urgent: missing_parts(posts, depths, :urgent),
     routine: missing_parts(posts, depths, :routine),
     bytes,
+    notices,
   }
 }
 
@@ -48,26 +52,33 @@ fn count_missing(posts: [Candidate], depths: [Depth], priority: Priority, part: 
 // What's waiting once a post goes from one depth to a deeper one.
 pub fn Waiting.after_sending(self, post: Candidate, from: Depth, to: Depth) -> Waiting {
   bytes = @bytes - post.sizes.between(from, post.goal) + post.sizes.between(to, post.goal)
+  notices = @notices - count_sent(post, :marks, from, to)
   match post.priority {
-    :urgent => Waiting { ..self, urgent: @urgent.after_sending(from, to), bytes }
-    :routine => Waiting { ..self, routine: @routine.after_sending(from, to), bytes }
+    :urgent => Waiting { ..self, urgent: @urgent.after_sending(post, from, to), bytes, notices }
+    :routine => Waiting { ..self, routine: @routine.after_sending(post, from, to), bytes, notices }
   }
 }
 
-fn Parts.after_sending(self, from: Depth, to: Depth) -> Parts {
+fn Parts.after_sending(self, post: Candidate, from: Depth, to: Depth) -> Parts {
   Parts {
-    headlines: @headlines - count_sent(:headline, from, to),
-    summaries: @summaries - count_sent(:summary, from, to),
-    bodies: @bodies - count_sent(:body, from, to),
+    headlines: @headlines - count_sent(post, :headline, from, to),
+    summaries: @summaries - count_sent(post, :summary, from, to),
+    bodies: @bodies - count_sent(post, :body, from, to),
   }
 }
 
-fn count_sent(part: Depth, from: Depth, to: Depth) -> Int {
-  if to.includes(part) and not from.includes(part) { 1 } else { 0 }
+fn count_sent(post: Candidate, part: Depth, from: Depth, to: Depth) -> Int {
+  if post.awaits(part) and to.includes(part) and not from.includes(part) { 1 } else { 0 }
 }
 
-// The bytes that the seven numbers take in a bundle.
-pub fn Waiting.digits(self) -> Int { @urgent.digits() + @routine.digits() + count_digits(@bytes) }
+const notices_label = `,"notices":`
+
+// The bytes that the numbers take in a bundle. That includes the label of `notices`, which is left
+// out along with its number if there are none.
+pub fn Waiting.digits(self) -> Int {
+  notices = if @notices > 0 { notices_label.size + count_digits(@notices) } else { 0 }
+  @urgent.digits() + @routine.digits() + count_digits(@bytes) + notices
+}
 
 fn Parts.digits(self) -> Int {
   count_digits(@headlines) + count_digits(@summaries) + count_digits(@bodies)
@@ -86,7 +97,8 @@ fn count_digits(number: Int) -> Int {
 }
 
 pub fn Waiting.to_json(self) -> Text {
-  "\{\"urgent\":{@urgent.to_json()},\"routine\":{@routine.to_json()},\"bytes\":{@bytes}}"
+  notices = if @notices > 0 { "{notices_label}{@notices}" } else { "" }
+  "\{\"urgent\":{@urgent.to_json()},\"routine\":{@routine.to_json()},\"bytes\":{@bytes}{notices}}"
 }
 
 // These go in every bundle, so they're sent without their names.

@@ -30,11 +30,21 @@ pub spec fn needs_headline(posts: [Listing], depths: [Depth], at: Int) -> Bool {
 // How much of a post a reader at these depths has to have before none of it is waiting.
 pub spec fn goal(posts: [Listing], depths: [Depth], at: Int) -> Depth {
   if not (0 <= at < min(posts.size, depths.size)) { return :nothing }
-  goal_of(posts[at], needs_headline(posts, depths, at))
+  goal_of(posts[at], depths[at], needs_headline(posts, depths, at))
 }
 
-pub spec fn goal_of(listing: Listing, is_needed: Bool) -> Depth {
-  if not has_ended(listing) { :body } else if is_needed { :headline } else { :nothing }
+pub spec fn goal_of(listing: Listing, held: Depth, is_needed: Bool) -> Depth {
+  if not has_ended(listing) { return :body }
+  if is_needed {
+    return if listing.withdrawal is none { :headline } else { :marks }
+  }
+
+  if listing.withdrawal is not none and held is not :nothing { :marks } else { :nothing }
+}
+
+// The reader has a withdrawn post's headline, and not its marks.
+pub spec fn is_owed_notice(listing: Listing, held: Depth) -> Bool {
+  listing.withdrawal is not none and held is :headline | :summary | :body
 }
 
 // The priority that a post's text is packed and counted under.
@@ -43,8 +53,10 @@ pub spec fn priority_of(listing: Listing) -> Priority {
 }
 
 pub spec fn was_waiting(posts: [Listing], held: [Depth], depths: [Depth]) -> Bool {
-  held.size == depths.size
-    and every at, depth in depths { depth == held[at] or goal(posts, held, at).includes(depth) }
+  held.size == depths.size and every at, depth in depths {
+    most = goal(posts, held, at)
+    depth == held[at] or if most is :marks { depth is :marks } else { most.includes(depth) }
+  }
 }
 
 pub spec fn has_no_stale_text(posts: [Listing], held: [Depth], depths: [Depth]) -> Bool {
@@ -67,9 +79,25 @@ pub spec fn has_parents(posts: [Listing], held: [Depth], depths: [Depth]) -> Boo
   }
 }
 
-// No possible bundle has the urgent headlines in `depths` and one more, whatever else it leaves
-// out. Nor would one that stands alone fit in place of the routine parents and their urgent
-// replies.
+// No possible bundle has the urgent posts' notices in `depths` and one more, whatever else it
+// leaves out.
+pub spec fn puts_notices_first(
+  posts: [Listing],
+  held: [Depth],
+  depths: [Depth],
+  max_bytes: Int,
+) -> Bool {
+  every rival: List<Depth> {
+    if is_possible(posts, held, rival, max_bytes)
+        and has_urgent_notices_of(posts, held, rival, depths) {
+      has_urgent_notices_of(posts, held, depths, rival)
+    }
+  }
+}
+
+// No possible bundle has those notices, the urgent headlines in `depths` and one more, whatever
+// else it leaves out. Nor would one that stands alone fit in place of the routine parents and their
+// urgent replies.
 pub spec fn puts_urgent_first(
   posts: [Listing],
   held: [Depth],
@@ -77,7 +105,8 @@ pub spec fn puts_urgent_first(
   max_bytes: Int,
 ) -> Bool {
   every rival: List<Depth> {
-    if is_possible(posts, held, rival, max_bytes) {
+    if is_possible(posts, held, rival, max_bytes)
+        and has_urgent_notices_of(posts, held, rival, depths) {
       (if has_urgent_of(posts, rival, depths) { has_urgent_of(posts, depths, rival) })
         and if has_standalone_of(posts, held, rival, depths) {
           has_standalone_of(posts, held, depths, rival)
@@ -93,6 +122,25 @@ pub spec fn is_full(posts: [Listing], held: [Depth], depths: [Depth], max_bytes:
       is_within(rival, depths)
     }
   }
+}
+
+// `depths` has every notice of an urgent post that `other` has.
+pub spec fn has_urgent_notices_of(
+  posts: [Listing],
+  held: [Depth],
+  depths: [Depth],
+  other: [Depth],
+) -> Bool {
+  held.size == posts.size
+    and depths.size == posts.size
+    and other.size == posts.size
+    and every at, listing in posts {
+      if listing.post.priority is :urgent
+          and is_owed_notice(listing, held[at])
+          and other[at] is :marks {
+        depths[at] is :marks
+      }
+    }
 }
 
 // `depths` has every urgent headline that `other` has.
@@ -163,8 +211,9 @@ pub spec fn marks_json(listing: Listing) -> [u8] {
   `,"withdrawn":true,"replaced_by":`.bytes + signed_decimal(id)
 }
 
+// The only text that comes on the way to `marks` is the headline.
 spec fn is_sent(part: Depth, held: Depth, depth: Depth) -> Bool {
-  depth.includes(part) and not held.includes(part)
+  depth.includes(part) and not held.includes(part) and (depth is not :marks or part is :headline)
 }
 
 pub spec fn headline_json(post: Post) -> [u8] {
@@ -191,7 +240,19 @@ pub spec fn waiting_json(posts: [Listing], depths: [Depth]) -> [u8] {
     + counts_json(posts, depths, :routine)
     + `,"bytes":`.bytes
     + signed_decimal(bytes_unsent(posts, depths, posts.size))
+    + notices_json(notices_unsent(posts, depths, posts.size))
     + "}".bytes
+}
+
+pub spec fn notices_json(count: Int) -> [u8] {
+  if count > 0 { `,"notices":`.bytes + signed_decimal(count) } else { [] }
+}
+
+// How many of the first `count` posts the reader is still owed a notice of.
+pub spec fn notices_unsent(posts: [Listing], depths: [Depth], count: Int) -> Int {
+  if not (0 < count <= min(posts.size, depths.size)) { return 0 }
+  at = count - 1
+  notices_unsent(posts, depths, at) + if is_owed_notice(posts[at], depths[at]) { 1 } else { 0 }
 }
 
 pub spec fn counts_json(posts: [Listing], depths: [Depth], priority: Priority) -> [u8] {

@@ -87,7 +87,7 @@ spec fn with_thread(posts: [Candidate], depths: [Depth], at: Int) -> [Depth] {
     depths
   }
 
-  above.with_item_at(at, :headline)
+  above.with_item_at(at, posts[at].headline_depth())
 }
 
 // These depths, with just the missing headlines above a post.

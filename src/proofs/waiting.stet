@@ -18,6 +18,14 @@ pub spec fn number_missing(
   number_missing(posts, depths, priority, part, count - 1) + if is_missing { 1 } else { 0 }
 }
 
+pub spec fn notices_missing(posts: [Candidate], depths: [Depth], count: Int) -> Int {
+  claim result >= 0
+
+  if not (0 < count <= min(posts.size, depths.size)) { return 0 }
+  is_missing = posts[count - 1].awaits(:marks) and depths[count - 1] is not :marks
+  notices_missing(posts, depths, count - 1) + if is_missing { 1 } else { 0 }
+}
+
 pub spec fn bytes_missing(posts: [Candidate], depths: [Depth], count: Int) -> Int {
   claim result >= 0
 
@@ -36,9 +44,14 @@ pub spec fn Waiting.describes(self, posts: [Candidate], depths: [Depth]) -> Bool
   @urgent.describes(posts, depths, :urgent)
     and @routine.describes(posts, depths, :routine)
     and @bytes == bytes_missing(posts, depths, posts.size)
+    and @notices == notices_missing(posts, depths, posts.size)
 }
 
 spec fn width(number: Int) -> Int { signed_decimal(number).size }
+
+spec fn notices_width(count: Int) -> Int {
+  if count > 0 { notices_label.size + width(count) } else { 0 }
+}
 
 spec fn digits_missing(posts: [Candidate], depths: [Depth], priority: Priority) -> Int {
   width(number_missing(posts, depths, priority, :headline, posts.size))
@@ -46,11 +59,12 @@ spec fn digits_missing(posts: [Candidate], depths: [Depth], priority: Priority) 
     + width(number_missing(posts, depths, priority, :body, posts.size))
 }
 
-// The bytes that the seven numbers take, once the reader has each post to these depths.
+// The bytes that the numbers take, once the reader has each post to these depths.
 pub spec fn digits_waiting(posts: [Candidate], depths: [Depth]) -> Int {
   digits_missing(posts, depths, :urgent)
     + digits_missing(posts, depths, :routine)
     + width(bytes_missing(posts, depths, posts.size))
+    + notices_width(notices_missing(posts, depths, posts.size))
 }
 
 // Each total moves by just the share of the post that changed.
