@@ -1,6 +1,7 @@
 // Withdrawing, replacing and expiring posts, on the whole server.
+import runtime
 import tasks
-import server/scenarios { power_loss, start }
+import server/scenarios { power_loss, start, stored_rows }
 import ./scenes {
   add_member, admin, ask, confirm_bundle, draft, log_in_as, with_server, withdraw, worker,
 }
@@ -95,5 +96,36 @@ test "a bundle that races a withdrawal has none of the post, or is followed by t
     expect replies[1].status() == 204 and replies[2].status() == 204
     next = ask(bo, 1_000, replies[0].text_at("id"))
     expect next.json_at("posts") == if replies[0].json_at("posts") == "[]" { "[]" } else { notice }
+  })
+}
+
+test "whatever fails, a replacement and its withdrawal are saved together, and the first stands"
+    with scenarios {
+  with_server(() => {
+    senders = [worker("ann"), admin()].map(member => member.with_header("idempotency-key", "key"))
+    _ = log_in_as("ann").post("/posts", draft("Take the upper trail"))
+    correction = draft("Upper trail is closed", replaces: 1)
+    _ = simulate(() => tasks.map(senders, sender => sender.post("/posts", correction)))
+    expect senders[0].get("/posts/1").contains("withdrawn") == (stored_rows("posts").size > 1)
+
+    for sender in senders { expect sender.post("/posts", correction).status() == 201 }
+    expect stored_rows("posts").size == 3
+    expect senders[0].get("/posts/1").int_at("posts.0.replaced_by") == 2
+  })
+}
+
+test "a replacement that's refused withdraws nothing" with scenarios {
+  with_server(() => {
+    (sita, ann) = (admin(), worker("ann"))
+    _ = ann.post("/posts", draft("Take the upper trail"))
+    expect ann.post("/posts", draft("No", parent: 9, replaces: 1)).text_at("error") == "no_parent"
+    expect ann.post("/posts", draft("Itself", replaces: 2)).text_at("error") == "no_post"
+
+    runtime.simulate_memory_shortage(true)
+    expect ann.post("/posts", draft("No", replaces: 1)).status() == 507
+    expect stored_rows("posts").size == 1 and not ann.get("/posts/1").contains("withdrawn")
+
+    // This shortage is far past a full board, and the store takes only staff's changes.
+    expect withdraw(sita, 1).status() == 204 and ann.get("/posts/1").contains("withdrawn")
   })
 }

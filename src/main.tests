@@ -15,7 +15,8 @@ fn set_up_team(name: Str) -> Customer {
   (boss, member) = (admin(), log_in_as(name))
   _ = member.post("/posts", draft("From {name}"))
   _ = boss.post("/posts", draft("To {name}", "urgent", parent: 1))
-  _ = withdraw(member, member.post("/posts", draft("A slip")).int_at("id"))
+  slip = member.post("/posts", draft("A slip")).int_at("id")
+  _ = withdraw(member, member.post("/posts", draft("Another", replaces: slip)).int_at("id"))
   first = ask(member, 300).text_at("id")
   _ = confirm_bundle(member, ask(member, 300, first).text_at("id"))
 

@@ -5,6 +5,7 @@ import runtime
 import unicode
 import server/http { Created, Reply, Request, Response, SignedIn }
 import server/rules
+import server/saved_state { Tx }
 import server/verbs { Verbs }
 import ./accounts { Role }
 import ./entry { Entry }
@@ -39,6 +40,7 @@ type Body = Text where is_text_within(it, 20_000), "must have 1 to 20,000 charac
 
 data NewPost is Json {
   parent: PostId?,
+  replaces: PostId?,
   priority: Priority,
   headline: Headline,
   summary: Summary,
@@ -63,6 +65,14 @@ fn create(caller: SignedIn<Text>, request: Request, new: NewPost) -> Response {
 
     author = tx.members.get(tx.user_id) else panic("the store refuses a removed member's writes")
     id = state.posts.size() + 1
+    if new.replaces is some(old_id) {
+      if not state.posts.has(old_id) {
+        fail error.new(422, "There's no post {old_id} to replace.", code: "no_post")
+      }
+
+      withdraw_post(edit state, tx, old_id, replaced_by: id)
+    }
+
     post = Post {
       author_id: tx.user_id,
       author_name: Quoted(author.name),
@@ -100,17 +110,17 @@ fn withdraw(caller: SignedIn<Text>, request: Request, id: PostId) -> Response {
   // This is safe to repeat, and stored keys would take the memory that's left for reading.
   database.write(request, rules.caller(caller).ignore_idempotency_key(), (state, tx) => {
     tx.allow_when_full()
-    post = error.found(state.posts.get(id))
-    if post.author_id != tx.user_id and tx.role < Role.coordinator.rank { fail error.forbidden() }
-    if not state.withdrawals.has(id) {
-      state.withdrawals.insert(id, Frozen.of(Withdrawal {
-        member_id: tx.user_id,
-        replaced_by: none,
-      }))
-    }
-
+    withdraw_post(edit state, tx, id, replaced_by: none)
     http.empty(204)
   })
+}
+
+// If the post is already withdrawn, the first withdrawal stands.
+fn withdraw_post(edit state: State, tx: Tx, id: PostId, replaced_by: PostId?) {
+  post = error.found(state.posts.get(id))
+  if post.author_id != tx.user_id and tx.role < Role.coordinator.rank { fail error.forbidden() }
+  if state.withdrawals.has(id) { return }
+  state.withdrawals.insert(id, Frozen.of(Withdrawal { member_id: tx.user_id, replaced_by }))
 }
 
 // Sends one whole post, after the headlines above it that the caller lacks.

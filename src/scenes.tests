@@ -44,7 +44,14 @@ pub fn worker(name: Str) -> TestClient {
   log_in_as(name)
 }
 
-data Draft is json.Json { parent: Int?, priority: Text, headline: Text, summary: Text, body: Text }
+data Draft is json.Json {
+  parent: Int?,
+  replaces: Int?,
+  priority: Text,
+  headline: Text,
+  summary: Text,
+  body: Text,
+}
 
 // The body of a request to make a post.
 pub fn draft(
@@ -53,8 +60,9 @@ pub fn draft(
   summary: Str = "In short.",
   body: Str = "At length.",
   parent: Int? = none,
+  replaces: Int? = none,
 ) -> Text {
-  json.encode(Draft { parent, priority, headline, summary, body })
+  json.encode(Draft { parent, replaces, priority, headline, summary, body })
 }
 
 data Wanted is json.Json { bytes: Int, confirm: Text? }

@@ -125,6 +125,15 @@ pub State is saved_state.Stored {
     kept_may_withdraw = tx.keeps_rule("only its author or staff withdraw a post", may_withdraw)
     proved require kept_may_withdraw
 
+    replaced_by_new = withdrawals.all_changes(before.withdrawals, (_, _, withdrawal) => {
+      id = withdrawal?.replaced_by else return true
+      posts.has(id) and not before.posts.has(id)
+    })
+
+    kept_replaced_by_new =
+      tx.keeps_rule("a replacement is added in the same change", replaced_by_new)
+    proved require kept_replaced_by_new
+
     only_own_row = readers.all_changes(before.readers, (id, _, _) => id == tx.user_id)
     kept_only_own_row = tx.keeps_rule("only a member changes what they've received", only_own_row)
     proved require kept_only_own_row

@@ -53,6 +53,16 @@ test "only its author or staff withdraw a post, and in their own name" {
   expect not is_allowed("ann", state => state.withdrawals.put(1, by))
 }
 
+test "a replacement is added in the same change" {
+  replaced_by = each(1, 2, 3)
+  is_kept = is_allowed("ann", state => {
+    state.posts.put(2, post_by("ann"))
+    state.withdrawals.put(1, Frozen.of(Withdrawal { member_id: "ann", replaced_by }))
+  })
+
+  expect is_kept == (replaced_by == 2)
+}
+
 test "a withdrawal is never changed or removed" {
   var before = State {}, tx = saved_state.fake_tx("ann", Moment.epoch())
   before.posts.put(1, post_by("ann"))

@@ -1,0 +1,116 @@
+// One team's story of withdrawn, replaced and expired posts, to the byte. Each part goes on from
+// the one before.
+import server/scenarios { Reply, TestClient, kill, start }
+import ./scenes {
+  add_member, admin, ask, confirm_bundle, draft, log_in_as, with_server, withdraw, worker,
+}
+
+data Team { sita: TestClient, gita: TestClient, bo: TestClient, ann: TestClient, dev: TestClient }
+
+const nothing_waiting = `{"urgent":[0,0,0],"routine":[0,0,0],"bytes":0}`
+const first_notice = `{"id":1,"withdrawn":true,"replaced_by":2}`
+
+fn expect_bundle(bundle: Reply, posts: [Text], waiting: Str = nothing_waiting) {
+  expect bundle.json_at("posts") == "[{posts.join(",")}]"
+  expect bundle.json_at("waiting") == waiting
+}
+
+fn expect_error(reply: Reply, status: Int, code: Str) {
+  expect reply.status() == status and reply.text_at("error") == code
+}
+
+fn confirm(reader: TestClient, bundle: Reply) {
+  expect confirm_bundle(reader, bundle.text_at("id")).status() == 204
+}
+
+// The entry for the whole of a post.
+fn Team.whole(self, id: Int) -> Text { @sita.get("/posts/{id}").json_at("posts.0") }
+
+// Returns the bundle that Ann doesn't confirm.
+fn Team.warn(self) -> Reply {
+  _ = @sita.post("/posts", draft("Bridge is out", "urgent", "Take the upper trail.", "b"))
+  (to_bo, to_ann) = (ask(@bo, 1_000), ask(@ann, 1_000))
+  for bundle in [to_bo, to_ann] { expect_bundle(bundle, [@whole(1)]) }
+  confirm(@bo, to_bo)
+
+  expect_error(withdraw(@bo, 1), 403, "forbidden")
+  expect_error(@bo.post("/posts", draft("No", replaces: 1)), 403, "forbidden")
+  expect withdraw(@gita, 9).status() == 404
+  expect_error(@gita.post("/posts", draft("No", replaces: 9)), 422, "no_post")
+  expect @sita.get("/posts/2").status() == 404
+  to_ann
+}
+
+fn Team.replace_warning(self) {
+  _ = @gita.post("/posts", draft("Upper trail is closed", "urgent", "s", "b", replaces: 1))
+  expect_error(ask(@bo, 98), 422, "too_small")
+  expect ask(@bo, 98).text_at("message") == "Ask for at least 99 bytes."
+  expect_bundle(ask(@bo, 127), [], `{"urgent":[1,1,1],"routine":[0,0,0],"bytes":161,"notices":1}`)
+  for bytes in [128, 220] {
+    expect_bundle(
+      ask(@bo, bytes),
+      [first_notice],
+      `{"urgent":[1,1,1],"routine":[0,0,0],"bytes":119}`,
+    )
+  }
+
+  for reader in [@bo, @sita] { expect_bundle(ask(reader, 245), [first_notice, @whole(2)]) }
+  expect_bundle(ask(@gita, 1_000), [])
+}
+
+fn Team.confirm_late(self, old_bundle: Reply) {
+  expect_bundle(ask(@ann, 1_000), [@whole(2)])
+  bundle = ask(@ann, 1_000, old_bundle.text_at("id"))
+  expect_bundle(bundle, [first_notice, @whole(2)])
+  confirm(@ann, bundle)
+
+  kill()
+  start([])
+  expect_bundle(ask(@ann, 1_000), [])
+  expect_bundle(ask(@bo, 1_000), [first_notice, @whole(2)])
+}
+
+fn Team.reply_to_withdrawn(self) {
+  _ = @bo.post("/posts", draft("Seen it", "routine", "s", "b", parent: 1))
+  expect_bundle(ask(@dev, 323), [@whole(2)], `{"urgent":[0,0,0],"routine":[2,1,1],"bytes":234}`)
+
+  at = @dev.get("/posts/1").int_at("posts.0.at")
+  headline =
+    `{"id":1,"priority":"urgent","from":"sita","at":` + "{at}" + `,"headline":"Bridge is out"`
+  marks = `,"withdrawn":true,"replaced_by":2}`
+  expect_bundle(ask(@dev, 437), [
+    headline + marks,
+    @whole(2),
+    @bo.get("/posts/3").json_at("posts.0"),
+  ])
+  expect @whole(1) == headline + `,"summary":"Take the upper trail.","body":"b"` + marks
+}
+
+fn Team.withdraw_again(self) {
+  for reply in [withdraw(@bo, 3), withdraw(@bo, 3), withdraw(@sita, 1)] {
+    expect reply.status() == 204
+  }
+
+  expect @dev.get("/posts/1").int_at("posts.0.replaced_by") == 2
+  expect_bundle(ask(@dev, 1_000), [@whole(2)])
+  expect_bundle(ask(@ann, 1_000), [])
+}
+
+test "a team is told of the posts that end" with scenarios {
+  with_server(() => {
+    _ = add_member(admin(), "gita", "coordinator")
+    team = Team {
+      sita: admin(),
+      gita: log_in_as("gita"),
+      bo: worker("bo"),
+      ann: worker("ann"),
+      dev: worker("dev"),
+    }
+
+    unconfirmed = team.warn()
+    team.replace_warning()
+    team.confirm_late(unconfirmed)
+    team.reply_to_withdrawn()
+    team.withdraw_again()
+  })
+}
