@@ -89,6 +89,10 @@ test "the costliest headline fits in 1,700 bytes" {
   }
 
   expect pack([current(post)], [:nothing], 1_700).deliveries.size == 1
+
+  ended = withdrawn(Post { ..post, expires_at: post.posted_at + 1h }, Int.max_value())
+  posts = [ended, current(Post { ..post, parent: 1 })]
+  expect ids_in(pack(posts, [:nothing, :nothing], 1_700)) == [1]
 }
 
 type TextSize = Int where 1 <= it <= 2_000

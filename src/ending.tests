@@ -1,9 +1,10 @@
 // Withdrawing, replacing and expiring posts, on the whole server.
 import runtime
 import tasks
-import server/scenarios { power_loss, start, stored_rows }
+import server/scenarios { day, move_clock, power_loss, start, stored_rows }
 import ./scenes {
-  add_member, admin, ask, confirm_bundle, draft, log_in_as, with_server, withdraw, worker,
+  add_member, admin, ask, confirm_bundle, draft, log_in_as, seconds_in, with_server, withdraw,
+  worker,
 }
 
 test "a post can be withdrawn by its author or by staff, and keeps its text" with scenarios {
@@ -127,5 +128,51 @@ test "a replacement that's refused withdraws nothing" with scenarios {
 
     // This shortage is far past a full board, and the store takes only staff's changes.
     expect withdraw(sita, 1).status() == 204 and ann.get("/posts/1").contains("withdrawn")
+  })
+}
+
+test "an expiry has to be in the future, by 366 days at most" with scenarios {
+  with_server(() => {
+    ann = worker("ann")
+    _ = ann.post("/posts", draft("Clinic today"))
+    for expires in [
+      Int.min_value(),
+      0,
+      seconds_in(0s),
+      seconds_in(day * 366 + 1s),
+      Int.max_value(),
+    ] {
+      refusal = ann.post("/posts", draft("Clinic", replaces: 1, expires: expires))
+      expect refusal.status() == 422 and refusal.text_at("error") == "bad_expiry"
+    }
+
+    expect not ann.get("/posts/1").contains("withdrawn")
+    for expires in [seconds_in(1s), seconds_in(day * 366)] {
+      id = ann.post("/posts", draft("Clinic", expires: expires)).int_at("id")
+      expect ann.get("/posts/{id}").int_at("posts.0.expires") == expires
+    }
+  })
+}
+
+test "a post ends at the second that it expires, and can still be replied to and withdrawn"
+    with scenarios {
+  with_server(() => {
+    (ann, bo) = (worker("ann"), worker("bo"))
+    expires = seconds_in(1h)
+    _ = ann.post("/posts", draft("Clinic today", "urgent", expires: expires))
+    move_clock(Moment.from_seconds(expires) - Clock.now() - 1ms)
+    expect ask(bo, 1_000).text_at("posts.0.body") == "At length."
+    move_clock(1ms)
+    expect ask(bo, 1_000).json_at("posts") == "[]"
+    expect bo.get("/posts/1").text_at("posts.0.body") == "At length."
+
+    _ = ann.post("/posts", draft("Who came?", parent: 1))
+    expect ask(bo, 100).json_at("waiting.routine") == "[2,1,1]"
+    thread = ask(bo, 1_000)
+    expect thread.json_at("posts.0")
+      .ends_with("\"expires\":{expires},\"headline\":\"Clinic today\"}")
+
+    expect withdraw(ann, 1).status() == 204
+    expect ask(bo, 1_000, thread.text_at("id")).json_at("posts") == notice
   })
 }

@@ -1,8 +1,9 @@
 // One team's story of withdrawn, replaced and expired posts, to the byte. Each part goes on from
 // the one before.
-import server/scenarios { Reply, TestClient, kill, start }
+import server/scenarios { Reply, TestClient, day, kill, start, wait }
 import ./scenes {
-  add_member, admin, ask, confirm_bundle, draft, log_in_as, with_server, withdraw, worker,
+  add_member, admin, ask, confirm_bundle, draft, log_in_as, seconds_in, with_server, withdraw,
+  worker,
 }
 
 data Team { sita: TestClient, gita: TestClient, bo: TestClient, ann: TestClient, dev: TestClient }
@@ -96,6 +97,41 @@ fn Team.withdraw_again(self) {
   expect_bundle(ask(@ann, 1_000), [])
 }
 
+fn Team.expire(self) {
+  for expires in [seconds_in(0s) - 1, seconds_in(day * 367)] {
+    expect_error(@sita.post("/posts", draft("Clinic today", expires: expires)), 422, "bad_expiry")
+  }
+
+  (sender, expires) = (@sita.with_header("idempotency-key", "key"), seconds_in(5s))
+  clinic = draft("Clinic today", "routine", "s", "b", expires: expires)
+  expect sender.post("/posts", clinic).int_at("id") == 4
+  bundle = ask(@ann, 192)
+  expect bundle.text_at("posts.0.headline") == "Clinic today"
+  expect bundle.int_at("posts.0.expires") == expires and not bundle.contains("summary")
+  confirm(@ann, bundle)
+
+  wait(5s)
+  expect_bundle(ask(@ann, 1_000), [])
+  expect_bundle(ask(@dev, 1_000), [@whole(2)])
+  expect sender.post("/posts", clinic).int_at("id") == 4
+}
+
+fn Team.withdraw_routine(self) {
+  _ = @sita.post("/posts", draft("Rice has come", "routine", "s", "b"))
+  bundle = ask(@ann, 1_000)
+  expect_bundle(bundle, [@whole(5)])
+  confirm(@ann, bundle)
+
+  _ = withdraw(@sita, 5)
+  _ = @sita.post("/posts", draft("River is rising", "urgent", "s", "b"))
+  expect_bundle(
+    ask(@ann, 222),
+    [@whole(6)],
+    `{"urgent":[0,0,0],"routine":[0,0,0],"bytes":26,"notices":1}`,
+  )
+  expect_bundle(ask(@ann, 223), [`{"id":5,"withdrawn":true}`, @whole(6)])
+}
+
 test "a team is told of the posts that end" with scenarios {
   with_server(() => {
     _ = add_member(admin(), "gita", "coordinator")
@@ -112,5 +148,7 @@ test "a team is told of the posts that end" with scenarios {
     team.confirm_late(unconfirmed)
     team.reply_to_withdrawn()
     team.withdraw_again()
+    team.expire()
+    team.withdraw_routine()
   })
 }

@@ -31,7 +31,9 @@ fn headline_fields_of(post: Post) -> Text {
   var fields = ""
   if post.parent is some(parent) { fields.add(",\"parent\":{parent}") }
   fields.add(",\"priority\":\"{post.priority.name}\",\"from\":{post.author_name.json}")
-  fields.add(",\"at\":{post.posted_at.seconds()},\"headline\":{post.headline.json}")
+  fields.add(",\"at\":{post.posted_at.seconds()}")
+  if post.expires_at is some(end) { fields.add(",\"expires\":{end.seconds()}") }
+  fields.add(",\"headline\":{post.headline.json}")
   fields
 }
 

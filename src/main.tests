@@ -5,7 +5,8 @@ import server/request_search
 import server/scenarios { anonymous }
 import server/two_worlds
 import ./scenes {
-  add_member, admin, ask, confirm_bundle, draft, log_in_as, with_server, withdraw, worker,
+  add_member, admin, ask, confirm_bundle, draft, log_in_as, seconds_in, with_server, withdraw,
+  worker,
 }
 
 fn set_up_team(name: Str) -> Customer {
@@ -15,7 +16,7 @@ fn set_up_team(name: Str) -> Customer {
   (boss, member) = (admin(), log_in_as(name))
   _ = member.post("/posts", draft("From {name}"))
   _ = boss.post("/posts", draft("To {name}", "urgent", parent: 1))
-  slip = member.post("/posts", draft("A slip")).int_at("id")
+  slip = member.post("/posts", draft("A slip", expires: seconds_in(1h))).int_at("id")
   _ = withdraw(member, member.post("/posts", draft("Another", replaces: slip)).int_at("id"))
   first = ask(member, 300).text_at("id")
   _ = confirm_bundle(member, ask(member, 300, first).text_at("id"))

@@ -33,12 +33,19 @@ pub data Post {
   headline: Quoted,
   summary: Quoted,
   body: Quoted,
+  expires_at: Moment? = none,
 }
+
+pub fn Post.has_expired(self, now: Moment) -> Bool { @expires_at is some(end) and end <= now }
 
 // This is kept apart from its post, which never changes.
 pub data Withdrawal { member_id: Text, replaced_by: PostId? }
 
 // A post, and what has become of it.
-pub data Listing { post: Frozen<Post>, withdrawal: Frozen<Withdrawal>? = none }
+pub data Listing {
+  post: Frozen<Post>,
+  withdrawal: Frozen<Withdrawal>? = none,
+  has_expired: Bool = false,
+}
 
-pub fn Listing.is_current(self) -> Bool { @withdrawal is none }
+pub fn Listing.is_current(self) -> Bool { @withdrawal is none and not @has_expired }

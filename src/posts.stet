@@ -26,6 +26,8 @@ const max_daily_posts = 1_000
 // Packing a reply walks up its thread, so this bounds the work for each post.
 const max_ancestors = 500
 
+const max_days_to_expiry = 366
+
 // The limits count characters, so that Nepali gets as much room as English.
 fn is_text_within(text: Str, max_chars: Int) -> Bool {
   not unicode.trim(text).is_empty() and text.char_count() <= max_chars
@@ -45,6 +47,7 @@ data NewPost is Json {
   headline: Headline,
   summary: Summary,
   body: Body,
+  expires: Int?,  // in Unix seconds
 }
 
 data Posted is Json { id: PostId }
@@ -62,6 +65,7 @@ fn create(caller: SignedIn<Text>, request: Request, new: NewPost) -> Response {
     }
 
     if new.parent is some(parent) { check_can_reply(state, parent) }
+    expires_at = new.expires.map(seconds => checked_expiry(seconds, tx.now))
 
     author = tx.members.get(tx.user_id) else panic("the store refuses a removed member's writes")
     id = state.posts.size() + 1
@@ -82,6 +86,7 @@ fn create(caller: SignedIn<Text>, request: Request, new: NewPost) -> Response {
       headline: Quoted(new.headline),
       summary: Quoted(new.summary),
       body: Quoted(new.body),
+      expires_at,
     }
 
     state.posts.insert(id, Frozen.of(post))
@@ -106,6 +111,19 @@ fn check_can_reply(state: State, parent_id: PostId) {
   }
 }
 
+fn checked_expiry(seconds: Int, now: Moment) -> Moment {
+  if Moment.checked_from_seconds(seconds) is some(end)
+      and now < end <= now + 24h * max_days_to_expiry {
+    return end
+  }
+
+  fail error.new(
+    422,
+    "A post can expire within the next {max_days_to_expiry} days.",
+    code: "bad_expiry",
+  )
+}
+
 fn withdraw(caller: SignedIn<Text>, request: Request, id: PostId) -> Response {
   // This is safe to repeat, and stored keys would take the memory that's left for reading.
   database.write(request, rules.caller(caller).ignore_idempotency_key(), (state, tx) => {
@@ -125,12 +143,13 @@ fn withdraw_post(edit state: State, tx: Tx, id: PostId, replaced_by: PostId?) {
 
 // Sends one whole post, after the headlines above it that the caller lacks.
 fn show(caller: SignedIn<Text>, request: Request, id: PostId) -> Response {
+  now = Clock.now()
   body: Text = database.read(request, state => {
     post = error.found(state.posts.get(id))
     reader = state.reader(caller.id)
-    var thread: List<Text> = [Entry(id, state.listing(id, post), :nothing).to_json(:body)]
+    var thread: List<Text> = [Entry(id, state.listing(id, post, now), :nothing).to_json(:body)]
     for (ancestor_id, ancestor) in state.ancestors(post) {
-      listing = state.listing(ancestor_id, ancestor)
+      listing = state.listing(ancestor_id, ancestor, now)
       if reader.depth_held(caller.id, ancestor_id, listing) is not :nothing { break }
       thread.push(Entry(ancestor_id, listing, :nothing).to_json(:headline))
     }

@@ -47,6 +47,7 @@ pub fn worker(name: Str) -> TestClient {
 data Draft is json.Json {
   parent: Int?,
   replaces: Int?,
+  expires: Int?,
   priority: Text,
   headline: Text,
   summary: Text,
@@ -61,8 +62,9 @@ pub fn draft(
   body: Str = "At length.",
   parent: Int? = none,
   replaces: Int? = none,
+  expires: Int? = none,
 ) -> Text {
-  json.encode(Draft { parent, replaces, priority, headline, summary, body })
+  json.encode(Draft { parent, replaces, expires, priority, headline, summary, body })
 }
 
 data Wanted is json.Json { bytes: Int, confirm: Text? }
@@ -77,3 +79,6 @@ pub fn confirm_bundle(reader: TestClient, id: Str) -> Reply {
 }
 
 pub fn withdraw(member: TestClient, id: Int) -> Reply { member.post("/posts/{id}/withdraw", "") }
+
+// The time that's this far ahead, in Unix seconds.
+pub fn seconds_in(time: Duration) -> Int { (Clock.now() + time).seconds() }

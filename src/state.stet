@@ -28,21 +28,23 @@ pub const database = saved_state.Database<State>.new()
 // A member has no row until they first ask for a bundle.
 pub fn State.reader(self, member_id: Str) -> Reader { @readers.get(member_id) else Reader() }
 
-pub fn State.listing(self, id: PostId, post: Frozen<Post>) -> Listing {
-  Listing { post, withdrawal: @withdrawals.get(id) }
+pub fn State.listing(self, id: PostId, post: Frozen<Post>, now: Moment) -> Listing {
+  Listing { post, withdrawal: @withdrawals.get(id), has_expired: post.has_expired(now) }
 }
 
 // Every post, from post 1 on.
-pub fn State.board(self) -> List<Listing> {
+pub fn State.board(self, now: Moment) -> List<Listing> {
   claim if @is_numbered() {
     result.size == @posts.size() and every at, listing in result {
-      @posts.row(at + 1) == some(listing.post) and @withdrawals.row(at + 1) == listing.withdrawal
+      @posts.row(at + 1) == some(listing.post)
+        and @withdrawals.row(at + 1) == listing.withdrawal
+        and listing.has_expired == (listing.post.expires_at is some(end) and end <= now)
     }
   }
 
   proof ids_are_positions(@posts.entries().map(row => row.0))
   posts = @posts.all().values()
-  List.filled_by(posts.size, at => @listing(at + 1, posts[at]))
+  List.filled_by(posts.size, at => @listing(at + 1, posts[at], now))
 }
 
 // The library calls this as the member who was removed.

@@ -13,7 +13,9 @@ pub spec fn is_possible(posts: [Listing], held: [Depth], depths: [Depth], max_by
     and bundle_size(posts, held, depths) <= max_bytes
 }
 
-pub spec fn has_ended(listing: Listing) -> Bool { listing.withdrawal is not none }
+pub spec fn has_ended(listing: Listing) -> Bool {
+  listing.withdrawal is not none or listing.has_expired
+}
 
 // The reader lacks this headline, and it's a current post's or lies above one that they need.
 pub spec fn needs_headline(posts: [Listing], depths: [Depth], at: Int) -> Bool {
@@ -223,12 +225,19 @@ pub spec fn headline_json(post: Post) -> [u8] {
     :routine => `,"priority":"routine"`.bytes
   }
 
+  expires = if post.expires_at is some(end) {
+    `,"expires":`.bytes + signed_decimal(end.seconds())
+  } else {
+    "".bytes
+  }
+
   parent
     + priority
     + `,"from":`.bytes
     + post.author_name.json.bytes
     + `,"at":`.bytes
     + signed_decimal(post.posted_at.seconds())
+    + expires
     + `,"headline":`.bytes
     + post.headline.json.bytes
 }
