@@ -176,3 +176,21 @@ test "a post ends at the second that it expires, and can still be replied to and
     expect ask(bo, 1_000, thread.text_at("id")).json_at("posts") == notice
   })
 }
+
+test "setting the clock back revives no post, and ends no new one early" with scenarios {
+  with_server(() => {
+    (ann, bo) = (worker("ann"), worker("bo"))
+    _ = ann.post("/posts", draft("Clinic today", expires: seconds_in(1h)))
+    move_clock(3h)
+    expect ask(bo, 1_000).json_at("posts") == "[]"
+
+    power_loss()
+    move_clock(0s - 3h)
+    start([])
+    _ = ann.post("/posts", draft("River is rising", expires: seconds_in(1h)))
+    for _ in 0..2 {
+      bundle = ask(bo, 1_000)
+      expect bundle.int_at("posts.size") == 1 and bundle.int_at("posts.0.id") == 2
+    }
+  })
+}

@@ -36,8 +36,6 @@ pub data Post {
   expires_at: Moment? = none,
 }
 
-pub fn Post.has_expired(self, now: Moment) -> Bool { @expires_at is some(end) and end <= now }
-
 // This is kept apart from its post, which never changes.
 pub data Withdrawal { member_id: Text, replaced_by: PostId? }
 

@@ -5,6 +5,7 @@ import server/store
 import ./accounts { Role }
 import ./post { Listing, Post, PostId, Withdrawal }
 import ./reader { Reader }
+import ./timeline { Timeline }
 
 pub data PostIndexes { by_author: store.Index<(Text, Moment)> }
 
@@ -19,6 +20,7 @@ pub type State {
   pub posts: store.Table<PostId, Frozen<Post>, store.InMemory, PostIndexes> = store.Table(),
   pub withdrawals: store.Table<PostId, Frozen<Withdrawal>> = store.Table(),
   pub readers: store.Table<Text, Reader> = store.Table(),  // by member id
+  pub timeline: Timeline = Timeline(),
 }
 
 pub State is store.Tables
@@ -29,7 +31,8 @@ pub const database = saved_state.Database<State>.new()
 pub fn State.reader(self, member_id: Str) -> Reader { @readers.get(member_id) else Reader() }
 
 pub fn State.listing(self, id: PostId, post: Frozen<Post>, now: Moment) -> Listing {
-  Listing { post, withdrawal: @withdrawals.get(id), has_expired: post.has_expired(now) }
+  has_expired = post.expires_at is some(end) and (end <= now or @timeline.has_reached(id, end))
+  Listing { post, withdrawal: @withdrawals.get(id), has_expired }
 }
 
 // Every post, from post 1 on.
@@ -38,7 +41,9 @@ pub fn State.board(self, now: Moment) -> List<Listing> {
     result.size == @posts.size() and every at, listing in result {
       @posts.row(at + 1) == some(listing.post)
         and @withdrawals.row(at + 1) == listing.withdrawal
-        and listing.has_expired == (listing.post.expires_at is some(end) and end <= now)
+        and listing.has_expired
+          == (listing.post.expires_at is some(end)
+            and (end <= now or @timeline.has_reached(at + 1, end)))
     }
   }
 
@@ -50,7 +55,7 @@ pub fn State.board(self, now: Moment) -> List<Listing> {
 // The library calls this as the member who was removed.
 pub fn State.remove_member(edit self, edit tx: Tx, _member_id: Str) {
   // A new table won't compile until it's listed here.
-  State { posts: _, withdrawals: _, readers: _ } = self
+  State { posts: _, withdrawals: _, readers: _, timeline: _ } = self
   if tx.members.get(tx.user_id) is not none { panic("a member is removed before their rows are") }
   @readers.remove(tx.user_id)
 }
@@ -93,7 +98,7 @@ pub State is saved_state.Stored {
   // This runs after every change, whichever route made it. If a rule is broken, nothing is saved.
   fn rules(before: State, after: State, edit tx: Tx) {
     // A new table won't compile until it's listed here.
-    State { posts, withdrawals, readers } = after
+    State { posts, withdrawals, readers, timeline } = after
 
     posts_are_fixed = posts.all_old_rows(before.posts, _ => false)
     kept_posts_are_fixed = tx.keeps_rule("a post is never changed or removed", posts_are_fixed)
@@ -135,6 +140,10 @@ pub State is saved_state.Stored {
     kept_replaced_by_new =
       tx.keeps_rule("a replacement is added in the same change", replaced_by_new)
     proved require kept_replaced_by_new
+
+    kept_expired =
+      tx.keeps_rule("an expired post stays expired", timeline.has_all_of(before.timeline))
+    proved require kept_expired
 
     only_own_row = readers.all_changes(before.readers, (id, _, _) => id == tx.user_id)
     kept_only_own_row = tx.keeps_rule("only a member changes what they've received", only_own_row)
