@@ -1,8 +1,11 @@
-// Plays a reader's phone against the real server, and holds each bundle to SPEC.md's rules. It
+// Plays a reader's phone against the real server, and holds each bundle to NOTES.md's rules. It
 // works from the JSON alone, and shares no code with the server.
 import json { Json }
-import server/scenarios { Reply, TestClient, kill, start }
-import ./scenes { ask, confirm_bundle, draft, with_server, worker }
+import server/scenarios { Reply, TestClient, kill, move_clock, start }
+import ./scenes {
+  add_member, admin, ask, confirm_bundle, draft, log_in_as, seconds_in, with_server, withdraw,
+  worker,
+}
 
 // A post, or the parts of one that were sent.
 data Sent is Json {
@@ -11,18 +14,33 @@ data Sent is Json {
   priority: Text? = none,
   from: Text? = none,
   at: Int? = none,
+  expires: Int? = none,
   headline: Text? = none,
   summary: Text? = none,
   body: Text? = none,
+  withdrawn: Bool? = none,
+  replaced_by: Int? = none,
 }
 
 fn Sent.texts(self) -> [Text?; 3] { [@headline, @summary, @body] }
 
+fn Sent.has_ended(self) -> Bool {
+  @withdrawn is not none or (@expires is some(end) and end <= Clock.now().seconds())
+}
+
+fn Sent.counts_as_urgent(self) -> Bool { @priority == "urgent" and not @has_ended() }
+fn Sent.is_notice(self) -> Bool { @texts().all(text => text is none) }
+
+fn Sent.notice(self) -> Sent {
+  Sent { id: @id, withdrawn: @withdrawn, replaced_by: @replaced_by }
+}
+
 // `has` lists each text that the reader has, by its post's id and its place in `texts`.
-type Phone { has: Set<(Int, Int)> = Set() }
+type Phone { has: Set<(Int, Int)> = Set(), knows_withdrawn: Set<Int> = Set() }
 
 fn Phone.keep(edit self, posts: [Sent]) {
   for post in posts {
+    if post.withdrawn is not none { @knows_withdrawn.add(post.id) }
     for part, text in post.texts() {
       if text is not none { @has.add((post.id, part)) }
     }
@@ -43,28 +61,39 @@ fn Phone.needs(self, board: [Sent], ids: [Int]) -> List<Sent> {
   headlines
 }
 
-// The parts of a post that the phone lacks, if there are any.
-fn Phone.lacks(self, post: Sent) -> Sent? {
+fn Phone.is_owed_notice(self, post: Sent) -> Bool {
+  post.withdrawn is not none and @has_headline(post.id) and not @knows_withdrawn.has(post.id)
+}
+
+// What's still to be sent of a post, if anything is.
+fn Phone.lacks(self, board: [Sent], post: Sent) -> Sent? {
+  if @is_owed_notice(post) { return post.notice() }
+  if post.has_ended() {
+    current_ids = board.filter(each => not each.has_ended()).map(each => each.id)
+    return @needs(board, current_ids).first_where(headline => headline.id == post.id)
+  }
+
   if @has.has((post.id, 2)) { return none }
   if not @has_headline(post.id) { return post }
   summary = if @has.has((post.id, 1)) { none } else { post.summary }
   Sent { id: post.id, summary, body: post.body }
 }
 
-data Waiting is Json { urgent: List<Int>, routine: List<Int>, bytes: Int }
+data Waiting is Json { urgent: List<Int>, routine: List<Int>, bytes: Int, notices: Int? }
 
 fn Phone.waiting(self, board: [Sent]) -> Waiting {
+  unsent = board.filter_map(post => @lacks(board, post))
+  notices = unsent.count(rest => rest.is_notice())
   Waiting {
-    urgent: @count_missing(board, "urgent"),
-    routine: @count_missing(board, "routine"),
-    bytes: board.filter_map(post => @lacks(post)).sum(rest => ",".size + json.encode(rest).size),
+    urgent: count_texts(unsent.filter(rest => board[rest.id - 1].counts_as_urgent())),
+    routine: count_texts(unsent.filter(rest => not board[rest.id - 1].counts_as_urgent())),
+    bytes: unsent.sum(rest => ",".size + json.encode(rest).size),
+    notices: if notices > 0 { notices } else { none },
   }
 }
 
-fn Phone.count_missing(self, board: [Sent], priority: Str) -> List<Int> {
-  List.filled_by(3, part => {
-    board.count(post => post.priority == priority and not @has.has((post.id, part)))
-  })
+fn count_texts(posts: [Sent]) -> List<Int> {
+  List.filled_by(3, part => posts.count(post => post.texts()[part] is not none))
 }
 
 data Bundle is Json { posts: List<Sent>, waiting: Waiting, id: Text }
@@ -85,6 +114,8 @@ fn check_bundle(board: [Sent], phone: Phone, bundle: Reply, max_bytes: Int) {
   var after = copy phone
   for sent in posts_in(bundle) {
     post = board[sent.id - 1]
+    if post.has_ended() or sent.is_notice() { expect phone.lacks(board, post) == sent }
+    if sent.is_notice() { continue }
     if post.parent is some(parent) { expect after.has_headline(parent) }
     if sent.headline is not none {
       expect sent == Sent { ..post, summary: sent.summary, body: sent.body }
@@ -98,14 +129,57 @@ fn check_bundle(board: [Sent], phone: Phone, bundle: Reply, max_bytes: Int) {
     }
   }
 
+  ids = posts_in(bundle).map(sent => sent.id)
+  expect ids.is_sorted() and Set.of(ids).size == ids.size
+  check_notices(board, phone, bundle, max_bytes)
   check_urgency(board, phone, bundle, max_bytes)
+}
+
+// The bundle has just the notices that fit, newest first, beside what's packed ahead of them.
+fn check_notices(board: [Sent], phone: Phone, bundle: Reply, max_bytes: Int) {
+  expect notices_in(board, bundle, "urgent")
+    == notices_that_fit(board, phone, [], "urgent", max_bytes)
+
+  // Urgent text is ahead of routine notices, and so is the start of any urgent post's thread.
+  above_urgent =
+    phone.needs(board, board.filter(post => post.counts_as_urgent()).map(post => post.id))
+  urgent_text = posts_in(bundle).filter(sent => board[sent.id - 1].counts_as_urgent())
+  parents = above_urgent.filter(
+    post => not post.counts_as_urgent() and posts_in(bundle).any(sent => sent.id == post.id)
+  )
+  ahead = notices_in(board, bundle, "urgent") + urgent_text + parents
+  expect notices_in(board, bundle, "routine")
+    == notices_that_fit(board, phone, ahead, "routine", max_bytes)
+}
+
+fn notices_in(board: [Sent], bundle: Reply, priority: Str) -> List<Sent> {
+  posts_in(bundle).filter(sent => sent.is_notice() and board[sent.id - 1].priority == priority)
+}
+
+fn notices_that_fit(
+  board: [Sent],
+  phone: Phone,
+  ahead: [Sent],
+  priority: Str,
+  max_bytes: Int,
+) -> List<Sent> {
+  var chosen = List<Sent>()
+  for post in reverse board {
+    if post.priority != priority or not phone.is_owed_notice(post) { continue }
+    if bundle_json(board, phone, ahead + chosen + [post.notice()], "8 bytes.").size <= max_bytes {
+      chosen.push(post.notice())
+    }
+  }
+
+  chosen.reversed()
 }
 
 // An urgent headline that's left waiting wouldn't fit even if the routine text were taken out.
 fn check_urgency(board: [Sent], phone: Phone, bundle: Reply, max_bytes: Int) {
-  urgent_ids = posts_in(bundle).filter(post => post.priority == "urgent").map(post => post.id)
+  urgent_ids = posts_in(bundle).filter(post => post.counts_as_urgent()).map(post => post.id)
+  notices = notices_in(board, bundle, "urgent")
   for post in board {
-    if post.priority != "urgent" or phone.has_headline(post.id) or urgent_ids.has(post.id) {
+    if not post.counts_as_urgent() or phone.has_headline(post.id) or urgent_ids.has(post.id) {
       continue
     }
 
@@ -113,19 +187,28 @@ fn check_urgency(board: [Sent], phone: Phone, bundle: Reply, max_bytes: Int) {
     kept = urgent_ids.filter(
       id => needs_routine(board, phone, post.id) or not needs_routine(board, phone, id)
     )
-    rival = bundle_json(board, phone, phone.needs(board, kept + [post.id]), "8 bytes.")
+    rival = bundle_json(board, phone, notices + phone.needs(board, kept + [post.id]), "8 bytes.")
     expect rival.size > max_bytes
   }
 }
 
 fn needs_routine(board: [Sent], phone: Phone, id: Int) -> Bool {
-  phone.needs(board, [id]).any(post => post.priority == "routine")
+  phone.needs(board, [id]).any(post => not post.counts_as_urgent())
 }
 
-fn make_post(author: TestClient, from: Str, priority: Str, texts: [Str], parent: Int?) -> Sent {
+fn make_post(
+  author: TestClient,
+  from: Str,
+  priority: Str,
+  texts: [Str],
+  parent: Int?,
+  replaces: Int? = none,
+  expires: Int? = none,
+) -> Sent {
   (headline, summary, body) = (texts[0], texts[1], texts[2])
-  id = author.post("/posts", draft(headline, priority, summary, body, parent)).int_at("id")
-  Sent { id, parent, priority, from, at: Clock.now().seconds(), headline, summary, body }
+  id = author.post("/posts", draft(headline, priority, summary, body, parent, replaces, expires))
+    .int_at("id")
+  Sent { id, parent, priority, from, at: Clock.now().seconds(), expires, headline, summary, body }
 }
 
 // A slip of one byte shows only at one allowance, which a generated history seldom asks for. Here
@@ -144,6 +227,37 @@ test "every allowance keeps the rules as the waiting numbers lose digits" with s
   })
 }
 
+// The first withdrawal stands, and only the member who made it needs no notice.
+fn mark_withdrawn(edit post: Sent, edit phone: Phone, is_by_reader: Bool, replaced_by: Int?) {
+  if post.withdrawn is not none { return }
+  post = Sent { ..post, withdrawn: true, replaced_by }
+  if is_by_reader { phone.knows_withdrawn.add(post.id) }
+}
+
+// Here the first notice takes a digit off their count, and the last takes the count away.
+test "every allowance keeps the rules as notices run out" with scenarios {
+  set_time_limit(120s)
+  urgent_count = each(0, 5, 10)
+  with_server(() => {
+    (sita, reader) = (admin(), worker("reader"))
+    var board = List<Sent>(), phone = Phone {}
+    for at in 0..10 {
+      priority = if at < urgent_count { "urgent" } else { "routine" }
+      board.push(make_post(reader, "reader", priority, ["Go", "s", "b"], none))
+    }
+
+    phone.keep(board)
+    board.push(make_post(sita, "sita", "urgent", ["Stay", "s", "b"], none, replaces: 3))
+    mark_withdrawn(edit board[2], edit phone, false, 11)
+    for edit post in board[..10] {
+      _ = withdraw(sita, post.id)
+      mark_withdrawn(edit post, edit phone, false, none)
+    }
+
+    for bytes in 100..500 { check_bundle(board, phone, ask(reader, bytes), bytes) }
+  })
+}
+
 table Wording | text: Str {
   short       | "Ok"
   nepali      | "पहिरोले बाटो बन्द छ"
@@ -152,11 +266,13 @@ table Wording | text: Str {
 }
 
 type Author = ann | raj | reader
-data NewPost { author: Author, is_urgent: Bool, parent: u8?, texts: [Wording; 3] }
+data NewPost { author: Author, is_urgent: Bool, parent: u8?, texts: [Wording; 3], expires: Bool }
 type Allowance = Int where 110 <= it <= 900
 
 type Action =
-  | post(NewPost)
+  | post(NewPost, u8?)  // It may replace an earlier one.
+  | withdraw(Author, u8)
+  | hour_passes
   | ask(Allowance)
   | ask_and_confirm(Allowance, u8)
   | confirm(u8)
@@ -171,13 +287,14 @@ test "every bundle keeps the rules, and the reader catches up in the end" (
 ) with scenarios {
   set_time_limit(5m)
   with_server(() => {
-    authors = Author.all.map(author => worker(author.name))
+    for author in Author.all { _ = add_member(admin(), author.name, "coordinator") }
+    authors = Author.all.map(author => log_in_as(author.name))
     reader = authors[Int(Author.reader)]
     var board = List<Sent>(), phone = Phone {}, bundles: List<Reply> = [ask(reader, 110)]
 
-    for action in backlog.map(new => Action.post(new)) + actions {
+    for action in backlog.map(new => Action.post(new, none)) + actions {
       match action {
-        :post(new) => {
+        :post(new, replaced) => {
           priority = if new.is_urgent { "urgent" } else { "routine" }
           parent = if board.is_empty() {
             none
@@ -186,10 +303,23 @@ test "every bundle keeps the rules, and the reader catches up in the end" (
           }
 
           texts = new.texts.map(wording => wording.text)
-          post = make_post(authors[Int(new.author)], new.author.name, priority, texts, parent)
+          replaces = replaced.map(back => board.size - Int(back) % board.size)
+          expires = if new.expires { some(seconds_in(1h)) } else { none }
+          author = authors[Int(new.author)]
+          post = make_post(author, new.author.name, priority, texts, parent, replaces, expires)
+          if replaces is some(id) {
+            mark_withdrawn(edit board[id - 1], edit phone, new.author is :reader, post.id)
+          }
+
           if new.author is :reader { phone.keep([post]) }
           board.push(post)
         }
+        :withdraw(member, back) => {
+          id = board.size - Int(back) % board.size
+          expect withdraw(authors[Int(member)], id).status() == 204
+          mark_withdrawn(edit board[id - 1], edit phone, member is :reader, none)
+        }
+        :hour_passes => move_clock(1h)
         :ask(bytes) => {
           bundle = ask(reader, bytes)
           check_bundle(board, phone, bundle, bytes)
@@ -222,7 +352,7 @@ test "every bundle keeps the rules, and the reader catches up in the end" (
     }
 
     // Any one text fits in 400 bytes, so each bundle has to bring something.
-    while phone.has.size < board.size * 3 {
+    while phone.waiting(board).bytes > 0 {
       bundle = ask(reader, 400)
       check_bundle(board, phone, bundle, 400)
       expect not posts_in(bundle).is_empty()
@@ -230,6 +360,7 @@ test "every bundle keeps the rules, and the reader catches up in the end" (
       phone.keep(posts_in(bundle))
     }
 
+    expect board.all(post => post.has_ended() or phone.has.has((post.id, 2)))
     expect ask(reader, 400).int_at("waiting.bytes") == 0
   })
 }
