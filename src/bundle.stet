@@ -118,7 +118,7 @@ fn needed_headlines(posts: [Listing], held: [Depth]) -> List<Bool> {
 
   var needed = List.filled(posts.size, false)
   for at, listing in reverse posts {
-    needed[at] = held[at] is :nothing and (needed[at] or listing.is_current())
+    needed[at] = held[at] is :nothing and (needed[at] or listing.status is :current)
     if needed[at] and listing.post.parent is some(parent) {
       if parent > at { panic("a reply comes after its parent") }
       needed[parent - 1] = true

@@ -61,14 +61,14 @@ fn with_room_to_pack(bytes: Allowance, pack: fn() -> Bundle fails error.Error) -
 fn pack_for(state: State, member_id: Str, wanted: Wanted, now: Moment) -> Bundle {
   // It's packed from the whole board, for what this member has, in the bytes that they asked for.
   claim before bundle.pack(posts, held, max_bytes) {
-    posts == state.board(now)
+    posts == state.board(member_id, now)
       and held == reader_after(state, member_id, wanted.confirm).depths_held(member_id, posts)
       and max_bytes == wanted.bytes
   }
 
   claim if succeeds { last bundle.pack returned packed and result == packed }
 
-  posts = state.board(now)
+  posts = state.board(member_id, now)
   held = reader_after(state, member_id, wanted.confirm).depths_held(member_id, posts)
   bundle.pack(posts, held, wanted.bytes) catch bundle.TooSmall { needed } {
     fail error.new(422, "Ask for at least {needed} bytes.", code: "too_small")

@@ -40,10 +40,11 @@ fn headline_fields_of(post: Post) -> Text {
 fn mark_fields_of(listing: Listing) -> Text {
   claim result == marks_json(listing)
 
-  withdrawal = listing.withdrawal else return ""
-  var fields: Text = `,"withdrawn":true`
-  if withdrawal.replaced_by is some(id) { fields.add(",\"replaced_by\":{id}") }
-  fields
+  match listing.status {
+    :current | :expired => ""
+    :withdrawn => `,"withdrawn":true`
+    :replaced(id) => ",\"withdrawn\":true,\"replaced_by\":{id}"
+  }
 }
 
 // Returns the JSON object that takes the reader from what they have to `depth`.
@@ -109,7 +110,7 @@ pub fn Entry.to_candidate(self, is_needed: Bool) -> Candidate {
 
   Candidate {
     parent: @listing.post.parent.map(id => id - 1),
-    priority: if @listing.is_current() { @listing.post.priority } else { :routine },
+    priority: if @listing.status is :current { @listing.post.priority } else { :routine },
     notice_priority: @listing.post.priority,
     held: @held,
     goal: @goal(is_needed),
@@ -118,7 +119,7 @@ pub fn Entry.to_candidate(self, is_needed: Bool) -> Candidate {
 }
 
 fn Entry.goal(self, is_needed: Bool) -> Depth {
-  if @listing.is_current() { return :body }
-  if @listing.withdrawal is not none and (is_needed or @held is not :nothing) { return :marks }
+  if @listing.status is :current { return :body }
+  if @listing.status.is_withdrawn() and (is_needed or @held is not :nothing) { return :marks }
   if is_needed { :headline } else { :nothing }
 }

@@ -39,11 +39,10 @@ pub data Post {
 // This is kept apart from its post, which never changes.
 pub data Withdrawal { member_id: Text, replaced_by: PostId? }
 
-// A post, and what has become of it.
-pub data Listing {
-  post: Frozen<Post>,
-  withdrawal: Frozen<Withdrawal>? = none,
-  has_expired: Bool = false,
-}
+// A post that has expired and been withdrawn too counts as withdrawn.
+pub type Status = current | expired | withdrawn | replaced(PostId)
 
-pub fn Listing.is_current(self) -> Bool { @withdrawal is none and not @has_expired }
+pub fn Status.is_withdrawn(self) -> Bool { self is :withdrawn | :replaced(_) }
+
+// A post, and what has become of it. Packing holds one for each post, so it's kept small.
+pub data Listing { post: Frozen<Post>, status: Status, is_withdrawn_by_reader: Bool = false }

@@ -138,7 +138,7 @@ fn withdraw_post(edit state: State, tx: Tx, id: PostId, replaced_by: PostId?) {
   post = error.found(state.posts.get(id))
   if post.author_id != tx.user_id and tx.role < Role.coordinator.rank { fail error.forbidden() }
   if state.withdrawals.has(id) { return }
-  state.withdrawals.insert(id, Frozen.of(Withdrawal { member_id: tx.user_id, replaced_by }))
+  state.withdrawals.insert(id, Withdrawal { member_id: tx.user_id, replaced_by })
 }
 
 // Sends one whole post, after the headlines above it that the caller lacks.
@@ -147,9 +147,11 @@ fn show(caller: SignedIn<Text>, request: Request, id: PostId) -> Response {
   body: Text = database.read(request, state => {
     post = error.found(state.posts.get(id))
     reader = state.reader(caller.id)
-    var thread: List<Text> = [Entry(id, state.listing(id, post, now), :nothing).to_json(:body)]
+    var thread: List<Text> = [
+      Entry(id, state.listing(id, post, caller.id, now), :nothing).to_json(:body),
+    ]
     for (ancestor_id, ancestor) in state.ancestors(post) {
-      listing = state.listing(ancestor_id, ancestor, now)
+      listing = state.listing(ancestor_id, ancestor, caller.id, now)
       if reader.depth_held(caller.id, ancestor_id, listing) is not :nothing { break }
       thread.push(Entry(ancestor_id, listing, :nothing).to_json(:headline))
     }

@@ -36,8 +36,7 @@ pub fn Reader.depth_held(self, member_id: Str, id: PostId, listing: Listing) -> 
     received
   }
 
-  is_withdrawer = listing.withdrawal is some(withdrawal) and withdrawal.member_id == member_id
-  if is_withdrawer and depth is not :nothing { :marks } else { depth }
+  if listing.is_withdrawn_by_reader and depth is not :nothing { :marks } else { depth }
 }
 
 // The same for the whole board, from post 1 on.
@@ -45,8 +44,8 @@ pub fn Reader.depths_held(self, member_id: Str, posts: [Listing]) -> List<Depth>
   claim result.size == posts.size and every at, listing in posts {
     received = @depth_of(at + 1)
     is_author = listing.post.author_id == member_id
-    is_withdrawer = listing.withdrawal is some(withdrawal) and withdrawal.member_id == member_id
-    if received is :marks or (is_withdrawer and (is_author or received is not :nothing)) {
+    if received is :marks
+        or (listing.is_withdrawn_by_reader and (is_author or received is not :nothing)) {
       result[at] is :marks
     } else {
       result[at] == if is_author { :body } else { received }

@@ -1,4 +1,4 @@
-import ./post { Listing, Post, Quoted, Withdrawal }
+import ./post { Listing, Post, Quoted }
 
 // A routine post by Ann, for tests to vary.
 pub fn sample_post() -> Post {
@@ -14,8 +14,11 @@ pub fn sample_post() -> Post {
   }
 }
 
-pub fn current(post: Post) -> Listing { Listing { post: Frozen.of(post) } }
+pub fn current(post: Post) -> Listing { Listing { post: Frozen.of(post), status: :current } }
 
 pub fn withdrawn(post: Post, replaced_by: Int? = none) -> Listing {
-  Listing { ..current(post), withdrawal: Frozen.of(Withdrawal { member_id: "ann", replaced_by }) }
+  Listing {
+    ..current(post),
+    status: if replaced_by is some(id) { :replaced(id) } else { :withdrawn },
+  }
 }

@@ -3,7 +3,7 @@
 import server/saved_state { Tx }
 import server/store
 import ./accounts { Role }
-import ./post { Listing, Post, PostId, Withdrawal }
+import ./post { Listing, Post, PostId, Status, Withdrawal }
 import ./reader { Reader }
 import ./timeline { Timeline }
 
@@ -18,7 +18,7 @@ pub PostIndexes is store.Indexes<PostId, Frozen<Post>> {
 pub type State {
   // The rows are frozen so that looking through them doesn't copy their text.
   pub posts: store.Table<PostId, Frozen<Post>, store.InMemory, PostIndexes> = store.Table(),
-  pub withdrawals: store.Table<PostId, Frozen<Withdrawal>> = store.Table(),
+  pub withdrawals: store.Table<PostId, Withdrawal> = store.Table(),
   pub readers: store.Table<Text, Reader> = store.Table(),  // by member id
   pub timeline: Timeline = Timeline(),
 }
@@ -30,26 +30,57 @@ pub const database = saved_state.Database<State>.new()
 // A member has no row until they first ask for a bundle.
 pub fn State.reader(self, member_id: Str) -> Reader { @readers.get(member_id) else Reader() }
 
-pub fn State.listing(self, id: PostId, post: Frozen<Post>, now: Moment) -> Listing {
+pub fn State.listing(
+  self,
+  id: PostId,
+  take post: Frozen<Post>,
+  reader_id: Str,
+  now: Moment,
+) -> Listing {
+  claim result.post == old post and @is_listed_truly(id, result, reader_id, now)
+
+  if @withdrawals.get(id) is some(withdrawal) {
+    status: Status = if withdrawal.replaced_by is some(by) { :replaced(by) } else { :withdrawn }
+    return Listing { post, status, is_withdrawn_by_reader: withdrawal.member_id == reader_id }
+  }
+
   has_expired = post.expires_at is some(end) and (end <= now or @timeline.has_reached(id, end))
-  Listing { post, withdrawal: @withdrawals.get(id), has_expired }
+  Listing { post, status: if has_expired { :expired } else { :current } }
+}
+
+pub spec fn State.is_listed_truly(
+  self,
+  id: PostId,
+  listing: Listing,
+  reader_id: Str,
+  now: Moment,
+) -> Bool {
+  withdrawal = @withdrawals.row(id)
+  is_past = listing.post.expires_at is some(end) and (end <= now or @timeline.has_reached(id, end))
+  listing.is_withdrawn_by_reader == (withdrawal is some(row) and row.member_id == reader_id)
+    and match listing.status {
+      :current => withdrawal is none and not is_past
+      :expired => withdrawal is none and is_past
+      :withdrawn => withdrawal is some(row) and row.replaced_by is none
+      :replaced(by) => withdrawal is some(row) and row.replaced_by == some(by)
+    }
 }
 
 // Every post, from post 1 on.
-pub fn State.board(self, now: Moment) -> List<Listing> {
+pub fn State.board(self, reader_id: Str, now: Moment) -> List<Listing> {
   claim if @is_numbered() {
     result.size == @posts.size() and every at, listing in result {
-      @posts.row(at + 1) == some(listing.post)
-        and @withdrawals.row(at + 1) == listing.withdrawal
-        and listing.has_expired
-          == (listing.post.expires_at is some(end)
-            and (end <= now or @timeline.has_reached(at + 1, end)))
+      @posts.row(at + 1) == some(listing.post) and @is_listed_truly(at + 1, listing, reader_id, now)
     }
   }
 
   proof ids_are_positions(@posts.entries().map(row => row.0))
   posts = @posts.all().values()
-  List.filled_by(posts.size, at => @listing(at + 1, posts[at], now))
+  var board = List<Listing>()
+  board.reserve(posts.size)
+  for at, post in take posts { board.push(@listing(at + 1, post, reader_id, now)) }
+
+  board
 }
 
 // The library calls this as the member who was removed.

@@ -40,9 +40,7 @@ test "a reply comes after its parent" {
   expect is_allowed("ann", state => state.posts.put(2, reply)) == (parent == 1)
 }
 
-fn withdrawal_by(member_id: Str) -> Frozen<Withdrawal> {
-  Frozen.of(Withdrawal { member_id, replaced_by: none })
-}
+fn withdrawal_by(member_id: Str) -> Withdrawal { Withdrawal { member_id, replaced_by: none } }
 
 test "only its author or staff withdraw a post, and in their own name" {
   by = withdrawal_by("bo")
@@ -57,7 +55,7 @@ test "a replacement is added in the same change" {
   replaced_by = each(1, 2, 3)
   is_kept = is_allowed("ann", state => {
     state.posts.put(2, post_by("ann"))
-    state.withdrawals.put(1, Frozen.of(Withdrawal { member_id: "ann", replaced_by }))
+    state.withdrawals.put(1, Withdrawal { member_id: "ann", replaced_by })
   })
 
   expect is_kept == (replaced_by == 2)

@@ -13,9 +13,7 @@ pub spec fn is_possible(posts: [Listing], held: [Depth], depths: [Depth], max_by
     and bundle_size(posts, held, depths) <= max_bytes
 }
 
-pub spec fn has_ended(listing: Listing) -> Bool {
-  listing.withdrawal is not none or listing.has_expired
-}
+pub spec fn has_ended(listing: Listing) -> Bool { listing.status is not :current }
 
 // The reader lacks this headline, and it's a current post's or lies above one that they need.
 pub spec fn needs_headline(posts: [Listing], depths: [Depth], at: Int) -> Bool {
@@ -38,15 +36,15 @@ pub spec fn goal(posts: [Listing], depths: [Depth], at: Int) -> Depth {
 pub spec fn goal_of(listing: Listing, held: Depth, is_needed: Bool) -> Depth {
   if not has_ended(listing) { return :body }
   if is_needed {
-    return if listing.withdrawal is none { :headline } else { :marks }
+    return if listing.status is :expired { :headline } else { :marks }
   }
 
-  if listing.withdrawal is not none and held is not :nothing { :marks } else { :nothing }
+  if listing.status is not :expired and held is not :nothing { :marks } else { :nothing }
 }
 
 // The reader has a withdrawn post's headline, and not its marks.
 pub spec fn is_owed_notice(listing: Listing, held: Depth) -> Bool {
-  listing.withdrawal is not none and held is :headline | :summary | :body
+  listing.status is :withdrawn | :replaced(_) and held is :headline | :summary | :body
 }
 
 // The priority that a post's text is packed and counted under.
@@ -208,9 +206,11 @@ pub spec fn entry_json(id: Int, listing: Listing, held: Depth, depth: Depth) -> 
 }
 
 pub spec fn marks_json(listing: Listing) -> [u8] {
-  withdrawal = listing.withdrawal else return []
-  id = withdrawal.replaced_by else return `,"withdrawn":true`.bytes
-  `,"withdrawn":true,"replaced_by":`.bytes + signed_decimal(id)
+  match listing.status {
+    :current | :expired => []
+    :withdrawn => `,"withdrawn":true`.bytes
+    :replaced(id) => `,"withdrawn":true,"replaced_by":`.bytes + signed_decimal(id)
+  }
 }
 
 // The only text that comes on the way to `marks` is the headline.
