@@ -5,7 +5,7 @@ import ./wire { entry_json, headline_json, marks_json }
 
 pub type Entry {
   pub readonly id: PostId,
-  pub readonly listing: Listing,
+  pub readonly listing: read Listing,
   pub readonly held: Depth,  // how much of the post the reader already has
   id_field: Text,
   headline_fields: Text,  // These are left empty if the reader has the headline.
