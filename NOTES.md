@@ -47,7 +47,7 @@ None.
   it expired.
 - Once half of the server's memory is taken, every new post gets 507 `memory`, whoever sends it and
   however urgent it is. The other half is for reading the board and withdrawing posts. Ending a post
-  frees no memory.
+  frees no memory. The board stays full until a 32nd of the memory is freed, or the server restarts.
 - A request for a bundle waits its turn while others are using the memory for packing. If that takes
   all of a request's 30 seconds, it gets 503 `busy`, and saves nothing.
 - A reader can confirm any of the last 20 unconfirmed bundles, in any order, and repeat any of their

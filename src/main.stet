@@ -11,6 +11,7 @@ import server/members
 import server/saved_state
 import ./accounts { Role }
 import ./bundles
+import ./capacity
 import ./posts
 import ./state { database }
 
@@ -51,7 +52,7 @@ pub fn main() {
 
   // Check the settings first, since opening the data may upgrade it, and that can't be undone.
   http_config.validate(host)
-  with saved_state.Store = database.open(store_options) {
+  with saved_state.Store = database.open(store_options), capacity.Capacity = capacity.Gauge() {
     accounts.add_admin_from_env()
     cores.each(config.core_count(port), _ => {
       http.serve(

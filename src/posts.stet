@@ -1,13 +1,13 @@
 // The routes for posts.
 import error
 import json { Json }
-import runtime
 import unicode
 import server/http { Created, Reply, Request, Response, SignedIn }
 import server/rules
 import server/saved_state { Tx }
 import server/verbs { Verbs }
 import ./accounts { Role }
+import ./capacity
 import ./entry { Entry }
 import ./post { Post, PostId, Priority, Quoted, Withdrawal }
 import ./state { database, State }
@@ -53,7 +53,7 @@ data NewPost is Json {
 data Posted is Json { id: PostId }
 
 fn create(caller: SignedIn<Text>, request: Request, new: NewPost) -> Response {
-  is_full = is_board_full()
+  is_full = capacity.is_board_full()
   database.write(request, caller, (state, tx) => {
     // This is inside the change, so that a retry of an accepted post still gets its id.
     if is_full {
@@ -92,15 +92,6 @@ fn create(caller: SignedIn<Text>, request: Request, new: NewPost) -> Response {
     state.posts.insert(id, Frozen.of(post))
     Created(Posted { id }).respond()
   })
-}
-
-// Posts are never removed, so they stop while there's still room to read them. The store's own
-// limit is too high for that: it leaves none to pack a bundle in, and lets staff use up its
-// reserve.
-fn is_board_full() -> Bool {
-  limit = runtime.read(:memory_limit) else return false
-  kept = runtime.read(:memory_long_lived) else panic("a runtime that limits memory measures it")
-  kept > limit / 2
 }
 
 fn check_can_reply(state: State, parent_id: PostId) {

@@ -3,7 +3,9 @@ import exec
 import json
 import tasks
 import web
-import ./harness { Draft, Wanted, add_member, ask, log_in, start }
+import ./harness {
+  Draft, Wanted, add_member, add_team, ask, fill_board, log_in, start_small_server,
+}
 
 // A routine post whose texts have this many Nepali characters.
 fn draft_of(headline: Size, summary: Size, body: Size) -> Draft {
@@ -14,30 +16,6 @@ fn draft_of(headline: Size, summary: Size, body: Size) -> Draft {
     summary: "क".repeat(summary),
     body: "क".repeat(body),
   }
-}
-
-type Refusal = daily_limit | no_room
-
-fn post_until_refused(author: web.Client, draft: Draft) -> Refusal {
-  body = json.encode(draft)
-  loop {
-    match author.send("/posts", web.Request { method: "POST", body: :json(body) }).status() {
-      some(201) => {}
-      some(429) => return :daily_limit
-      some(507) => return :no_room
-      else => panic("a post got an unexpected answer")
-    }
-  }
-}
-
-// Adds one author after another. Each sends several posts at once, so that they share a disk sync.
-fn fill_board(admin: web.Client, role: Str, draft: Draft) {
-  for number in 0..1_000 {
-    author = add_member(admin, "author {number}", role)
-    if tasks.map_index(8, _ => post_until_refused(author, draft)).has(:no_room) { return }
-  }
-
-  panic("the server never filled up")
 }
 
 fn check_can_read(name: Str) {
@@ -62,24 +40,6 @@ fn check_can_ask_together(team: [web.Client], bytes: Int, times: Size) {
     alone = worker.post("/bundles", :json(wanted)).body
     if rounds.any(round => round[at] != alone) { panic("asking together changed a bundle") }
   }
-}
-
-// Adds workers who wait at most 10 seconds for an answer.
-fn add_team(admin: web.Client, size: Size) -> List<web.Client> {
-  var team = List<web.Client>()
-  for number in 0..size {
-    team.push(web.Client { ..add_member(admin, "worker {number}", "worker"), timeout: 10s })
-  }
-
-  team
-}
-
-fn start_small_server(folder: Setting) -> exec.Child {
-  start([
-    exec.EnvVar { name: "STET_MEMORY", value: "128M" },
-    exec.EnvVar { name: "STET_CORES", value: "4" },
-    exec.EnvVar { name: "DATA", value: folder },
-  ])
 }
 
 fn check_full_board(name: Setting, role: Str, draft: Draft) {

@@ -3,12 +3,22 @@
 import exec
 import json { Json }
 import settings
+import tasks
 import web
 
 data Login is Json { name: Text, password: Text }
 data Session is Json { token: Text }
 data NewMember is Json { name: Text, password: Text, role: Text }
-pub data Draft is Json { parent: Int?, priority: Text, headline: Text, summary: Text, body: Text }
+
+pub data Draft is Json {
+  parent: Int?,
+  priority: Text,
+  headline: Text,
+  summary: Text,
+  body: Text,
+  replaces: Int? = none,
+}
+
 pub data Entry is Json { id: Int, body: Text? }
 pub data Bundle is Json { posts: List<Entry>, id: Text }
 pub data Wanted is Json { bytes: Int, confirm: Text? }
@@ -53,4 +63,46 @@ pub fn ask(reader: web.Client, wanted: Wanted) -> Bundle {
   response = reader.post("/bundles", :json(json.encode(wanted)))
   if response.body.size > wanted.bytes { panic("a bundle is over its allowance") }
   response.parse_json<Bundle>()
+}
+
+type Refusal = daily_limit | no_room
+
+fn post_until_refused(author: web.Client, draft: Draft) -> Refusal {
+  body = json.encode(draft)
+  loop {
+    match author.send("/posts", web.Request { method: "POST", body: :json(body) }).status() {
+      some(201) => {}
+      some(429) => return :daily_limit
+      some(507) => return :no_room
+      else => panic("a post got an unexpected answer")
+    }
+  }
+}
+
+// Adds one author after another. Each sends several posts at once, so that they share a disk sync.
+pub fn fill_board(admin: web.Client, role: Str, draft: Draft) {
+  for number in 0..1_000 {
+    author = add_member(admin, "author {number}", role)
+    if tasks.map_index(8, _ => post_until_refused(author, draft)).has(:no_room) { return }
+  }
+
+  panic("the server never filled up")
+}
+
+// Adds workers who wait at most 10 seconds for an answer.
+pub fn add_team(admin: web.Client, size: Size) -> List<web.Client> {
+  var team = List<web.Client>()
+  for number in 0..size {
+    team.push(web.Client { ..add_member(admin, "worker {number}", "worker"), timeout: 10s })
+  }
+
+  team
+}
+
+pub fn start_small_server(folder: Setting) -> exec.Child {
+  start([
+    exec.EnvVar { name: "STET_MEMORY", value: "128M" },
+    exec.EnvVar { name: "STET_CORES", value: "4" },
+    exec.EnvVar { name: "DATA", value: folder },
+  ])
 }
