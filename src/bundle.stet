@@ -62,6 +62,11 @@ pub fn pack(posts: [Listing], held: [Depth], max_bytes: Size) -> Bundle {
       and result.deliveries.all(delivery => delivery.post <= posts.size)
   }
 
+  // A confirmation marks only what was waiting, so it never skips a current post's text.
+  claim if succeeds {
+    wire.was_waiting(posts, held, depths_after(held, result.deliveries))
+  }
+
   // A post that has ended brings no text but a headline that a current reply needs.
   claim if succeeds {
     wire.has_no_stale_text(posts, held, depths_after(held, result.deliveries))
@@ -98,7 +103,7 @@ pub fn memory_to_pack(post_count: Size, max_bytes: Size) -> Size {
 // The board as it stands for one reader. It keeps each post's sizes and not its Entry, since a
 // large board leaves no room for a copy of its headlines.
 type Backlog { posts: [Listing], held: [Depth], candidates: List<Candidate> }
-  claim stand_for(@candidates, @posts, @held)
+  claim stand_for(@candidates, @posts, @held) and packing.has_whole_threads(@candidates)
 
 fn Backlog.new(posts: [Listing], held: [Depth]) -> Backlog {
   proved require held.size == posts.size
@@ -107,6 +112,7 @@ fn Backlog.new(posts: [Listing], held: [Depth]) -> Backlog {
   needed = needed_headlines(posts, held)
   candidates =
     List.filled_by(posts.size, at => Entry(at + 1, posts[at], held[at]).to_candidate(needed[at]))
+  proof threads_are_whole(candidates, posts, held)
   Backlog { posts, held, candidates }
 }
 
@@ -115,9 +121,25 @@ fn needed_headlines(posts: [Listing], held: [Depth]) -> List<Bool> {
   proved require held.size == posts.size
   claim result.size == posts.size
   claim every at in 0..posts.size { result[at] == wire.needs_headline(posts, held, at) }
+  claim every at, listing in posts {
+    if result[at] and listing.post.parent is some(parent) { parent <= at }
+  }
 
   var needed = List.filled(posts.size, false)
   for at, listing in reverse posts {
+    invariant needed.size == posts.size
+    invariant every done in at..posts.size {
+      needed[done] == wire.needs_headline(posts, held, done)
+    }
+
+    invariant every left in 0..at {
+      needed[left] == any reply in at..posts.size {
+        posts[reply].post.parent is some(parent)
+          and parent == left + 1
+          and wire.needs_headline(posts, held, reply)
+      }
+    }
+
     needed[at] = held[at] is :nothing and (needed[at] or listing.status is :current)
     if needed[at] and listing.post.parent is some(parent) {
       if parent > at { panic("a reply comes after its parent") }
@@ -166,7 +188,7 @@ fn Backlog.choose(self, max_bytes: Size) -> List<Depth> {
 }
 
 fn Backlog.to_json(self, depths: [Depth], id: Str) -> Text {
-  proved require packing.is_within(@held, depths)
+  proved require wire.has_parents(@posts, @held, depths) and wire.was_waiting(@posts, @held, depths)
   claim result == bundle_json(@posts, @held, depths, id)
 
   var json: Text = opening
@@ -179,6 +201,7 @@ fn Backlog.to_json(self, depths: [Depth], id: Str) -> Text {
   }
 
   left = waiting_after(@candidates, depths)
+  proof coherence_agrees(@candidates, @posts, @held, depths)
   proof waiting_is_true(@candidates, @posts, @held, depths, left)
 
   // The id comes last, so a reader whose signal drops partway through has nothing to confirm.

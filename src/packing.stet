@@ -65,7 +65,7 @@ fn Candidate.headline_depth(self) -> Depth {
 // Whether this part counts as waiting until it's sent. Marks count only where they're a notice.
 pub fn Candidate.awaits(self, part: Depth) -> Bool {
   if @goal is not :marks { return @goal.includes(part) }
-  if @held is :nothing { part is :headline } else { part is :marks }
+  if @held is :nothing { part is :headline } else { part is :marks and @held is not :marks }
 }
 
 pub fn Candidate.is_notice(self, priority: Priority) -> Bool {
@@ -219,13 +219,25 @@ pub fn choose(posts: [Candidate], room: Size) -> List<Depth> {
   plan.deepen_all(posts, :routine, :headline, :summary)
   plan.deepen_all(posts, :routine, :summary, :body)
 
-  // The first two passes settled the urgent headlines, and the rest only added to them.
+  // The first three passes settled the urgent notices and headlines, and the rest only added to
+  // them.
   prove plan.extends(urgent, posts)
   prove every rival: List<Depth> {
-    if is_allowed(posts, rival, room) and has_urgent_of(posts, rival, plan.depths) {
+    if is_allowed(posts, rival, room) and has_notices_of(posts, :urgent, rival, plan.depths) {
+      warned.can_become(rival, posts) and has_notices_of(posts, :urgent, plan.depths, rival)
+    }
+  } by {
+    prove has_notices_of(posts, :urgent, rival, warned.depths)
+  }
+
+  prove every rival: List<Depth> {
+    if is_allowed(posts, rival, room)
+        and has_notices_of(posts, :urgent, rival, plan.depths)
+        and has_urgent_of(posts, rival, plan.depths) {
       has_urgent_of(posts, plan.depths, rival)
     }
   } by {
+    prove warned.can_become(rival, posts)
     prove has_turn_of(turns, :urgent_alone, 0, rival, alone.depths)
   }
 
@@ -235,9 +247,12 @@ pub fn choose(posts: [Candidate], room: Size) -> List<Depth> {
   } by {
     // Each plan along the way is within the rival.
     prove alone.can_become(rival, posts) and urgent.can_become(rival, posts)
+    prove warned.can_become(rival, posts) and all_notices.can_become(rival, posts)
     prove all_urgent.can_become(rival, posts) and routine.can_become(rival, posts)
 
     // So each pass leaves nothing of its kind that the rival has.
+    prove has_notices_of(posts, :urgent, warned.depths, rival)
+    prove has_notices_of(posts, :routine, all_notices.depths, rival)
     prove has_urgent_of(posts, urgent.depths, rival)
     prove has_part_of(posts, :urgent, :summary, all_urgent.depths, rival)
     prove has_part_of(posts, :urgent, :body, all_urgent.depths, rival)
@@ -298,6 +313,22 @@ fn Plan.add_notices(edit self, posts: [Candidate], priority: Priority) {
   }
 
   for at in reverse 0..posts.size {
+    invariant @extends(old self, posts)
+    invariant every rival: List<Depth> {
+      if (old self).can_become(rival, posts)
+          and has_notices_from(posts, priority, at, rival, @depths) {
+        is_within(@depths, rival) and has_notices_from(posts, priority, at, @depths, rival)
+      }
+    }
+
+    prove every rival: List<Depth> {
+      if @can_become(rival, posts) and rival[at] is :marks {
+        room_taken(posts, @depths.with_item_at(at, :marks)) <= @allowance(posts)
+      }
+    } by {
+      less_takes_less(posts, @depths.with_item_at(at, :marks), rival)
+    }
+
     if posts[at].is_notice(priority) { @deepen_if_fits(posts, at, :marks) }
   }
 }
@@ -324,6 +355,7 @@ fn Plan.add_headlines(edit self, posts: [Candidate], turns: [Turn], turn: Turn) 
       if @can_become(rival, posts) and has_headline(rival, at) { @has_room_for_thread(posts, at) }
     } by {
       rival_has_thread(posts, @depths, rival, at)
+      thread_is_reachable(posts, @depths, at)
       less_takes_less(posts, with_thread(posts, @depths, at), rival)
     }
 
@@ -348,6 +380,9 @@ fn Plan.budget_after_thread(self, posts: [Candidate], at: Size, room: Int) -> Bu
 
   if @depths[at] is not :nothing { return @budget }
   depth = posts[at].headline_depth()
+  proof thread_is_reachable(posts, @depths, at)
+  proof waiting.digits_cost_less_than_parts(posts, @depths, above_thread(posts, @depths, at))
+  proof one_post_changes(posts, above_thread(posts, @depths, at), at, depth)
   room_above = room - posts[at].cost(depth)
   if room_above < 0 { return none }
 
@@ -358,7 +393,6 @@ fn Plan.budget_after_thread(self, posts: [Candidate], at: Size, room: Int) -> Bu
     @budget
   }
 
-  proof one_post_changes(posts, above_thread(posts, @depths, at), at, depth)
   above.after_sending(posts[at], :nothing, depth)
 }
 
@@ -392,6 +426,7 @@ fn Plan.add_headlines_down_to(edit self, posts: [Candidate], at: Size) {
   }
 
   if @depths[at] is not :nothing { return }
+  proof thread_is_reachable(posts, @depths, at)
   proof less_takes_less(posts, above_thread(posts, @depths, at), with_thread(posts, @depths, at))
   if posts[at].parent is some(parent) {
     // allow(may-not-terminate): a parent comes first, and posting limits how deep replies nest
@@ -417,7 +452,9 @@ fn Plan.deepen_all(edit self, posts: [Candidate], priority: Priority, current: D
     invariant every rival: List<Depth> {
       if @can_become(rival, posts) and has_part_of(posts, priority, current, old @depths, rival) {
         every done in at..posts.size {
-          if posts[done].priority == priority and rival[done].includes(next) {
+          if posts[done].priority == priority
+              and posts[done].awaits(next)
+              and rival[done].includes(next) {
             @depths[done].includes(next)
           }
         }
@@ -425,7 +462,10 @@ fn Plan.deepen_all(edit self, posts: [Candidate], priority: Priority, current: D
     }
 
     prove every rival: List<Depth> {
-      if @can_become(rival, posts) and @depths[at] == current and rival[at].includes(next) {
+      if @can_become(rival, posts)
+          and @depths[at] == current
+          and posts[at].awaits(next)
+          and rival[at].includes(next) {
         room_taken(posts, @depths.with_item_at(at, next)) <= @allowance(posts)
       }
     } by {

@@ -7,6 +7,56 @@ spec fn stand_for(candidates: [Candidate], posts: [Listing], held: [Depth]) -> B
   }
 }
 
+proof fn coherence_agrees(
+  candidates: [Candidate],
+  posts: [Listing],
+  held: [Depth],
+  depths: [Depth],
+) {
+  require stand_for(candidates, posts, held)
+  claim packing.is_coherent(candidates, depths)
+    == (wire.has_parents(posts, held, depths) and wire.was_waiting(posts, held, depths))
+}
+
+// A bundle brings each reply's parent, so a headline that it leaves out is needed just as before.
+proof fn still_needed(posts: [Listing], held: [Depth], depths: [Depth], start: Int) {
+  require wire.has_parents(posts, held, depths) and 0 <= start <= posts.size
+  claim every at in start..posts.size {
+    wire.needs_headline(posts, depths, at)
+      == (wire.needs_headline(posts, held, at) and depths[at] is :nothing)
+  }
+
+  decreases posts.size - start
+
+  if start < posts.size { still_needed(posts, held, depths, start + 1) }
+}
+
+// What a bundle leaves of one post is the same to the packer as on the wire.
+proof fn rest_agrees(
+  candidates: [Candidate],
+  posts: [Listing],
+  held: [Depth],
+  depths: [Depth],
+  at: Int,
+) {
+  require stand_for(candidates, posts, held) and packing.is_coherent(candidates, depths)
+  require 0 <= at < posts.size
+
+  spec candidate = candidates[at]
+  spec goal = wire.goal(posts, depths, at)
+  claim if depths[at].includes(candidate.goal) {
+    depths[at].includes(goal)
+  } else {
+    goal == candidate.goal
+  }
+
+  claim (candidate.awaits(:marks) and depths[at] is not :marks)
+    == wire.is_owed_notice(posts[at], depths[at])
+
+  coherence_agrees(candidates, posts, held, depths)
+  still_needed(posts, held, depths, at)
+}
+
 proof fn totals_agree(
   candidates: [Candidate],
   posts: [Listing],
@@ -14,20 +64,26 @@ proof fn totals_agree(
   depths: [Depth],
   count: Int,
 ) {
-  require stand_for(candidates, posts, held) and packing.is_within(held, depths)
+  require stand_for(candidates, posts, held) and packing.is_coherent(candidates, depths)
   require 0 <= count <= posts.size
 
   spec entries_size = wire.entries_json(posts, held, depths, count).size
   claim packing.total_cost(candidates, depths, count) == entries_size + min(entries_size, 1)
   claim waiting.bytes_missing(candidates, depths, count) == wire.bytes_unsent(posts, depths, count)
+  claim waiting.notices_missing(candidates, depths, count)
+    == wire.notices_unsent(posts, depths, count)
   claim every priority: Priority {
     every part: Depth {
-      waiting.number_missing(candidates, depths, priority, part, count)
-        == wire.number_unsent(posts, depths, priority, part, count)
+      part is :marks
+        or waiting.number_missing(candidates, depths, priority, part, count)
+          == wire.number_unsent(posts, depths, priority, part, count)
     }
   }
 
-  if count > 0 { totals_agree(candidates, posts, held, depths, count - 1) }
+  if count > 0 {
+    totals_agree(candidates, posts, held, depths, count - 1)
+    rest_agrees(candidates, posts, held, depths, count - 1)
+  }
 }
 
 proof fn waiting_is_true(
@@ -37,7 +93,7 @@ proof fn waiting_is_true(
   depths: [Depth],
   left: Waiting,
 ) {
-  require stand_for(candidates, posts, held) and packing.is_within(held, depths)
+  require stand_for(candidates, posts, held) and packing.is_coherent(candidates, depths)
   require left.describes(candidates, depths)
   claim left.to_json() == wire.waiting_json(posts, depths)
 
@@ -50,7 +106,7 @@ proof fn size_is_room_taken(
   held: [Depth],
   depths: [Depth],
 ) {
-  require stand_for(candidates, posts, held) and packing.is_within(held, depths)
+  require stand_for(candidates, posts, held) and packing.is_coherent(candidates, depths)
 
   spec spare_comma = min(packing.total_cost(candidates, depths, posts.size), 1)
   claim wire.bundle_size(posts, held, depths)
@@ -82,6 +138,7 @@ proof fn allowed_is_possible(
   claim packing.is_allowed(candidates, depths, max_bytes - fixed_size + 1)
     == wire.is_possible(posts, held, depths, max_bytes)
 
+  coherence_agrees(candidates, posts, held, depths)
   if packing.is_coherent(candidates, depths) {
     size_is_room_taken(candidates, posts, held, depths)
     free_is_empty(candidates, depths, posts.size)
@@ -93,10 +150,11 @@ proof fn empty_is_smallest(candidates: [Candidate], posts: [Listing], held: [Dep
   require stand_for(candidates, posts, held)
   claim wire.bundle_size(posts, held, held) == fixed_size + waiting.digits_waiting(candidates, held)
   claim every rival: List<Depth> {
-    if wire.has_parents(posts, held, rival) {
+    if wire.has_parents(posts, held, rival) and wire.was_waiting(posts, held, rival) {
       wire.bundle_size(posts, held, held) <= wire.bundle_size(posts, held, rival)
     }
   } by {
+    coherence_agrees(candidates, posts, held, rival)
     size_is_room_taken(candidates, posts, held, rival)
     waiting.digits_cost_less_than_parts(candidates, held, rival)
   }
@@ -109,5 +167,27 @@ proof fn urgency_agrees(candidates: [Candidate], posts: [Listing], held: [Depth]
   claim every at in 0..posts.size {
     candidates[at].priority == wire.priority_of(posts[at])
       and packing.stands_alone(candidates, at) == wire.stands_alone(posts, held, at)
+  }
+
+  claim every depths: List<Depth> {
+    every other: List<Depth> {
+      packing.has_notices_of(candidates, :urgent, depths, other)
+        == wire.has_urgent_notices_of(posts, held, depths, other)
+    }
+  }
+}
+
+proof fn threads_are_whole(candidates: [Candidate], posts: [Listing], held: [Depth]) {
+  require stand_for(candidates, posts, held)
+  require every at, listing in posts {
+    if wire.needs_headline(posts, held, at) and listing.post.parent is some(parent) { parent <= at }
+  }
+
+  claim packing.has_whole_threads(candidates)
+
+  prove every at, listing in posts {
+    if wire.needs_headline(posts, held, at) and listing.post.parent is some(parent) {
+      held[parent - 1] is not :nothing or wire.needs_headline(posts, held, parent - 1)
+    }
   }
 }

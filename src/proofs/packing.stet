@@ -57,6 +57,19 @@ spec fn has_turn_of(
   }
 }
 
+// From `start` on, `depths` has every notice of this priority that `other` has.
+spec fn has_notices_from(
+  posts: [Candidate],
+  priority: Priority,
+  start: Int,
+  depths: [Depth],
+  other: [Depth],
+) -> Bool {
+  depths.size == posts.size and other.size == posts.size and every at, post in posts {
+    if at >= start and post.is_notice(priority) and other[at] is :marks { depths[at] is :marks }
+  }
+}
+
 // `depths` has this part of every post of this priority for which `other` has it.
 spec fn has_part_of(
   posts: [Candidate],
@@ -66,7 +79,9 @@ spec fn has_part_of(
   other: [Depth],
 ) -> Bool {
   depths.size == posts.size and other.size == posts.size and every at, post in posts {
-    if post.priority == priority and other[at].includes(part) { depths[at].includes(part) }
+    if post.priority == priority and post.awaits(part) and other[at].includes(part) {
+      depths[at].includes(part)
+    }
   }
 }
 
@@ -107,6 +122,22 @@ proof fn nothing_new_costs_nothing(posts: [Candidate], depths: [Depth], count: I
   if count > 0 { nothing_new_costs_nothing(posts, depths, count - 1) }
 }
 
+proof fn thread_is_reachable(posts: [Candidate], depths: [Depth], at: Int) {
+  require are_reachable(posts, depths) and has_whole_threads(posts) and 0 <= at < posts.size
+  require has_headline(depths, at) or posts[at].goal is not :nothing
+  require every later, post in posts {
+    if post.parent is some(parent) { parent < later }
+  }
+
+  claim are_reachable(posts, with_thread(posts, depths, at))
+  claim has_headline(depths, at) or are_reachable(posts, above_thread(posts, depths, at))
+  decreases at
+
+  if depths[at] is :nothing and posts[at].parent is some(parent) and parent < at {
+    thread_is_reachable(posts, depths, parent)
+  }
+}
+
 proof fn rival_has_thread(posts: [Candidate], depths: [Depth], rival: [Depth], at: Int) {
   require is_coherent(posts, depths) and is_coherent(posts, rival) and is_within(depths, rival)
   require has_headline(rival, at)
@@ -120,7 +151,7 @@ proof fn rival_has_thread(posts: [Candidate], depths: [Depth], rival: [Depth], a
 
 // Leaving something out of a bundle never makes it larger, though the waiting numbers may widen.
 pub proof fn less_takes_less(posts: [Candidate], less: [Depth], more: [Depth]) {
-  require are_reachable(posts, less) and is_within(less, more)
+  require are_reachable(posts, less) and are_reachable(posts, more) and is_within(less, more)
   claim room_taken(posts, less) <= room_taken(posts, more)
 
   waiting.digits_cost_less_than_parts(posts, less, more)

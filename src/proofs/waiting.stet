@@ -79,6 +79,9 @@ pub proof fn one_post_changes(posts: [Candidate], depths: [Depth], at: Int, dept
     == bytes_missing(posts, depths, posts.size)
       - post.sizes.between(depths[at], post.goal)
       + post.sizes.between(depth, post.goal)
+  claim notices_missing(posts, deeper, posts.size)
+    == notices_missing(posts, depths, posts.size)
+      - if post.awaits(:marks) and depth is :marks and depths[at] is not :marks { 1 } else { 0 }
   claim every priority: Priority {
     every part: Depth {
       is_sent = post.priority == priority
@@ -122,15 +125,19 @@ spec fn extra_parts(posts: [Candidate], less: [Depth], more: [Depth], count: Int
 }
 
 // Each part that's sent costs more than a digit of its count, and a digit for every ten bytes that
-// it takes off the total.
+// it takes off the total. A notice pays for the label of its count as well.
 proof fn parts_pay_for_digits(posts: [Candidate], less: [Depth], more: [Depth], count: Int) {
-  require are_reachable(posts, less) and is_within(less, more) and 0 <= count <= posts.size
+  require are_reachable(posts, less) and are_reachable(posts, more) and is_within(less, more)
+  require 0 <= count <= posts.size
 
   spec extra_bytes = bytes_missing(posts, less, count) - bytes_missing(posts, more, count)
   spec extra_cost = total_cost(posts, more, count) - total_cost(posts, less, count)
-  claim 0 <= extra_bytes <= 10 * (extra_cost - 3 * extra_parts(posts, less, more, count))
-  claim extra_bytes == 0 or extra_parts(posts, less, more, count) > 0
-  claim extra_parts(posts, less, more, count) >= 0
+  spec extra_notices = notices_missing(posts, less, count) - notices_missing(posts, more, count)
+  claim 0
+    <= extra_bytes
+    <= 10 * (extra_cost - 3 * extra_parts(posts, less, more, count) - 14 * extra_notices)
+  claim extra_bytes == 0 or extra_parts(posts, less, more, count) > 0 or extra_notices > 0
+  claim extra_parts(posts, less, more, count) >= 0 and extra_notices >= 0
 
   if count > 0 { parts_pay_for_digits(posts, less, more, count - 1) }
 }
@@ -152,13 +159,14 @@ proof fn counts_widen_slowly(
 }
 
 pub proof fn digits_cost_less_than_parts(posts: [Candidate], less: [Depth], more: [Depth]) {
-  require are_reachable(posts, less) and is_within(less, more)
+  require are_reachable(posts, less) and are_reachable(posts, more) and is_within(less, more)
 
   spec extra_cost = total_cost(posts, more, posts.size) - total_cost(posts, less, posts.size)
   claim digits_waiting(posts, less) - digits_waiting(posts, more) <= max(extra_cost - 1, 0)
   claim extra_cost >= 0
 
   parts_pay_for_digits(posts, less, more, posts.size)
+  widens_slowly(notices_missing(posts, more, posts.size), notices_missing(posts, less, posts.size))
   widens_slowly(bytes_missing(posts, more, posts.size), bytes_missing(posts, less, posts.size))
 
   // Each of the six counts gains at most one digit for each part that's left out.
