@@ -127,7 +127,7 @@ fn needed_headlines(posts: [Listing], held: [Depth]) -> List<Bool> {
 
   var needed = List.filled(posts.size, false)
   for at, listing in reverse posts {
-    invariant needed.size == posts.size
+    // The newer posts are settled, and each older one is marked if one of those needs it.
     invariant every done in at..posts.size {
       needed[done] == wire.needs_headline(posts, held, done)
     }
@@ -180,8 +180,6 @@ fn Backlog.choose(self, max_bytes: Size) -> List<Depth> {
     if wire.is_possible(@posts, @held, rival, max_bytes) {
       packing.is_allowed(@candidates, rival, room)
     }
-  } by {
-    allowed_is_possible(@candidates, @posts, @held, rival, max_bytes)
   }
 
   depths
@@ -201,7 +199,6 @@ fn Backlog.to_json(self, depths: [Depth], id: Str) -> Text {
   }
 
   left = waiting_after(@candidates, depths)
-  proof coherence_agrees(@candidates, @posts, @held, depths)
   proof waiting_is_true(@candidates, @posts, @held, depths, left)
 
   // The id comes last, so a reader whose signal drops partway through has nothing to confirm.

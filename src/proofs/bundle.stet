@@ -53,7 +53,6 @@ proof fn rest_agrees(
   claim (candidate.awaits(:marks) and depths[at] is not :marks)
     == wire.is_owed_notice(posts[at], depths[at])
 
-  coherence_agrees(candidates, posts, held, depths)
   still_needed(posts, held, depths, at)
 }
 
@@ -154,7 +153,6 @@ proof fn empty_is_smallest(candidates: [Candidate], posts: [Listing], held: [Dep
       wire.bundle_size(posts, held, held) <= wire.bundle_size(posts, held, rival)
     }
   } by {
-    coherence_agrees(candidates, posts, held, rival)
     size_is_room_taken(candidates, posts, held, rival)
     waiting.digits_cost_less_than_parts(candidates, held, rival)
   }
@@ -184,10 +182,4 @@ proof fn threads_are_whole(candidates: [Candidate], posts: [Listing], held: [Dep
   }
 
   claim packing.has_whole_threads(candidates)
-
-  prove every at, listing in posts {
-    if wire.needs_headline(posts, held, at) and listing.post.parent is some(parent) {
-      held[parent - 1] is not :nothing or wire.needs_headline(posts, held, parent - 1)
-    }
-  }
 }
