@@ -54,10 +54,12 @@ None.
   last 20 confirmations. Any other id gets 404 `no_bundle`: ask again without it, and nothing is lost.
 - A bundle's id is a short hash. In the rare case that a different bundle among those already has it,
   the request gets 409 `id_in_use`, and saves nothing. Ask for fewer bytes, so that the bundle differs.
-- An author already has their own posts. A new member has the whole board waiting.
+- An author already has their own posts. A new member has every current post waiting.
 - What's been received is kept for each account, not each phone. To start again on an empty phone, a
   member is removed and added back.
 - A removed member's posts stay, under the name that they had.
+- A member who was removed and added back isn't the author of their old posts, so as a worker they
+  can't withdraw those.
 - A name counts as used once `ADMIN_NAME` has had it, even if it added nobody because a member had
   that name. Any other removed member's name is free, and `ADMIN_NAME` makes a new account with it.
 - A session lasts a year, or 90 days without use. A post's idempotency key lasts 30 days.

@@ -10,7 +10,8 @@ bytes they can take, and gets the most useful unread text that fits, with a coun
 
 That adds the first member. `HOST` (127.0.0.1), `PORT` (8080) and `DATA` (the folder `data`) say
 where it listens and saves. The board can take half of `STET_MEMORY`, which is the machine's memory
-unless you set it. [Memory](#memory) says how much to allow.
+unless you set it. [Memory](#memory) says how much to allow. Back `DATA` up before you upgrade from a
+build that couldn't end posts, since that one won't open it again.
 
 In the field, put it behind a TLS proxy that sends `X-Forwarded-For`. Set `HOSTS` to its public name,
 and `STET_BEHIND_PROXY=https`, or a stranger's wrong passwords will hold up everyone's logins.
@@ -42,20 +43,40 @@ Once his phone has saved it, one request confirms it and fetches the next:
 ## Bundles
 
 - `posts` has only the parts that the reader lacks, so merge them by `id`. A parent comes before its
-  replies. `parent`, `priority`, `from` and `at` (Unix seconds) come with the headline.
+  replies. `parent`, `priority`, `from`, `at` and `expires` (Unix seconds) come with the headline.
 - `waiting` counts the `[headlines, summaries, bodies]` of each priority that remain after this
-  bundle, and the bytes that they would take in `posts`, with a comma for each post.
+  bundle, and the bytes that they would take in `posts`, with a comma for each post. If any
+  notices remain, it also has `"notices":N`, and its `bytes` includes them.
 - `bytes` limits the response's body. Leave about 200 more for HTTP's headers. 250 bytes can always
   say what's waiting, and 1,700 can carry any one headline.
-- Until a bundle is confirmed, its text stays unread and is offered again.
+- Until a bundle is confirmed, its text and notices stay unread and are offered again.
 
 A bundle is filled in this order. Each step takes the newest post first, and skips what doesn't fit.
 
-1. Urgent headlines that need no routine headline above them.
-2. The other urgent headlines, with the headlines above them.
-3. The start of any thread that's too long to reach its urgent reply in this bundle.
-4. Urgent summaries, and then urgent bodies.
-5. Routine headlines, then summaries, then bodies.
+1. Notices of urgent posts.
+2. Urgent headlines that need no routine headline above them.
+3. The other urgent headlines, with the headlines above them.
+4. The start of any thread that's too long to reach its urgent reply in this bundle.
+5. Urgent summaries, and then urgent bodies.
+6. Notices of routine posts.
+7. Routine headlines, then summaries, then bodies.
+
+## Ending a post
+
+A post is current until it's withdrawn or expires. Then it has ended, for good. It keeps its text and
+can still be replied to, and its replies stay current.
+
+- **Its author, a coordinator or an admin can withdraw it,** or post another that `replaces` it. Others
+  get 403 `forbidden`. Doing so again succeeds, but the first withdrawal stands.
+- **It expires at the second that `expires` gave,** which can be up to 366 days ahead (or else 422
+  `bad_expiry`). That comes with the headline, so there's no notice, and the phone has to check it.
+- **Its text is no longer sent in bundles, or counted as waiting.** The exception is its headline,
+  while the reader needs that above a current post whose headline they lack. It's then packed and
+  counted as routine, though it shows its own `priority`.
+- **A withdrawn post's headline comes with its marks:** `"withdrawn":true`, and `"replaced_by":N` if
+  it was withdrawn by being replaced.
+- **A reader who has the headline but not the marks is sent a notice,** unless they withdrew it. That's
+  an entry in `posts` like `{"id":1,"withdrawn":true,"replaced_by":2}`.
 
 ## Routes
 
@@ -63,10 +84,11 @@ Bodies are JSON. All routes but `/login` and `/healthz` need `Authorization: Bea
 
 | Route | Body | What it does |
 |-|-|-|
-| `POST /posts` | `priority` (`urgent` or `routine`), `headline`, `summary`, `body`, and `parent` for a reply | Returns the post's `id`. Send an `Idempotency-Key` header, so that a retry can't post twice. |
+| `POST /posts` | `priority` (`urgent` or `routine`), `headline`, `summary`, `body`, and optionally `parent`, `replaces` and `expires` | Returns the post's `id`. Send an `Idempotency-Key` header, so that a retry can't post twice. With `replaces`, it also withdraws that post, or does neither (422 `no_post` if it's unknown). |
+| `POST /posts/:id/withdraw` | | Withdraws a post, even on a full board. It's safe to retry. |
 | `POST /bundles` | `bytes` (up to 1,000,000), and optionally `confirm` | Returns a bundle. It's safe to retry. |
 | `POST /bundles/:id/confirm` | | Marks a bundle as received. It's safe to retry. |
-| `GET /posts/:id` | | Returns a whole post and the missing headlines above it, with no limit on size. It marks nothing as read. |
+| `GET /posts/:id` | | Returns a whole post, even one that has ended, with any marks and the missing headlines above it, with no limit on size. It marks nothing as read. |
 | `POST /login` | `name`, `password` | Returns a `token`. |
 | `POST /logout` | | Ends the session. |
 | `PUT /me/password` | `old_password`, `password` | Ends the caller's sessions, and returns a new `token`. |
@@ -115,8 +137,8 @@ a password that they were given, with `PUT /me/password`, so that only they know
 ## Memory
 
 **Allow at least 128 MB.** If readers ask for bundles of near 1 MB, allow 16 MB for each of them, so
-512 MB for a team of 30. Posts don't expire, so double `STET_MEMORY` once a post gets 507 `memory` or
-a bundle gets 500.
+512 MB for a team of 30. A post takes memory even after it has ended, so double `STET_MEMORY` once a
+post gets 507 `memory` or a bundle gets 500.
 
 Requests that come together take turns at the memory for packing. On four cores, 30 workers who each
 ask a full board for 2,000 bytes at once all get their bundles:
@@ -133,8 +155,9 @@ A bundle can still get 500 or 503 in these cases. Its posts stay unread, so it's
 - **Hundreds of unconfirmed 1 MB bundles.** Each keeps about 0.2 MB, and a reader can have 20. A full
   128 MB board has room for about 200, and a full 512 MB board for all 600 of a team of 30.
 - **A board full of one-letter posts.** Packing takes up to 128 bytes for each post, however short.
-  That leaves room for only about 60 unconfirmed 1 MB bundles in 128 MB, or 500 in 512 MB. Allow twice
-  the memory that the board filled.
+  That leaves room for only about 45 unconfirmed 1 MB bundles in 128 MB, or 400 in 512 MB, and for fewer
+  once most of its posts are withdrawn or the team has read them. Allow twice the memory that the
+  board filled.
 - **A 32 MB server.** Once its board is full, it can't be relied on even for small bundles.
 - **A very large crowd.** A full 128 MB board serves about 150 requests at once, and more may get 503.
   So does any request that has waited 30 seconds for its turn.
@@ -147,12 +170,17 @@ in src/bundle.stet). src/wire.stet spells out the bytes that these are about.
 - Its JSON is never larger than the allowance. An allowance is too small only if no bundle at all
   would fit, and 250 bytes never is.
 - A reply that's new to the reader comes with its parent's headline, unless they have that.
-- No other bundle that fits has these urgent headlines and one more, whatever else it leaves out.
-  Nor do routine parents keep out an urgent headline that needs none. Each of those other bundles is
-  measured by its own JSON, with its own `waiting`.
-- No further headline, summary or body could be added and still fit.
-- It has just the stored text that confirming it would mark as read, and none that the reader has.
-- `waiting` has the true counts and bytes of what the reader would still lack.
+- It has no summary or body of an ended post. It has the headline only if a current reply needs that,
+  and then with any marks and expiry.
+- No other bundle that fits has these notices of urgent posts and one more, whatever else it leaves
+  out. Nor does one have those notices, these urgent headlines and one more, and routine parents
+  don't keep out an urgent headline that needs none. Each of those other bundles is measured by its
+  own JSON, with its own `waiting`.
+- No further notice, headline, summary or body that's waiting could be added and still fit.
+- It has just the stored text and marks that confirming it would record, and none that the reader
+  has. Having a withdrawn post's marks counts as needing no more of that post.
+- `waiting` has the true counts and bytes of what the reader would still be owed. So each notice
+  that they're owed is either in the bundle or counted there.
 
 **Proved of confirmations** (src/reader.stet and src/proofs/reader.stet):
 
@@ -165,12 +193,18 @@ in src/bundle.stet). src/wire.stet spells out the bytes that these are about.
 **Proved of the routes:**
 
 - `POST /bundles` packs from the whole board and the caller's record, in the bytes that they asked
-  for. The step that saves the offer returns that same bundle's JSON (src/bundles.stet).
+  for. It goes by the saved withdrawals and expiries, and of those who have a withdrawn post, spares
+  only its withdrawer the notice. The step that saves the offer returns that same bundle's JSON
+  (src/bundles.stet).
 - Every route but `/login` and `/healthz` needs a signed-in caller (src/main.stet).
 - No route or job changes or removes a post, leaves a gap in the numbers, puts a reply before its
   parent, or saves a post as another member's. Only a member changes what they've received, and
   they lose none of it until they're removed (`State.rules` in src/state.stet). All of that is also
   checked on every write.
+- A withdrawal is saved only in the name of the member who made it, who is the post's author or one of
+  the staff. It's never changed or removed, and any replacement that it names was added in the same
+  change. The record of the times that posts have lived through never loses one (`State.rules`).
+  These are also checked on every write.
 - Nothing is marked as read unless the same change confirms a bundle that had it (`State.rules`).
   This one isn't checked at run time.
 
@@ -183,16 +217,20 @@ that only an admin adds staff, and none who outrank them (`State.rules`).
 **Only tested:**
 
 - That the bytes in src/wire.stet are valid JSON, and that a post's text reads back as it was written.
-- Which of the bundles that meet the rules is chosen: the order in steps 3 to 5, and newest first.
+- Which of the bundles that meet the rules is chosen: the order in steps 4 to 7, and newest first.
 - That a valid request is accepted and its response is sent, that the last 20 bundles can be
   confirmed, and that a reader catches up in the end.
-- That a post is saved with the priority and parent that were sent, and that
+- That a post is saved with the priority, parent and expiry that were sent, and that
   `POST /bundles/:id/confirm` confirms the bundle that it names.
-- That `GET /posts/:id` brings the missing headlines above a post.
+- That withdrawing or replacing a post withdraws that post, and that a bad expiry is refused.
+- That a bundle goes by the clock when it's packed, and saves the time, so that setting the clock
+  back revives no post.
+- That `GET /posts/:id` brings a post's marks, and the missing headlines above it.
 - That a session is its member's and ends when it should, what each role may do, and that no reply
   to a stranger or a removed member depends on what was posted.
 - Who outranks whom, that staff can remove and reset just those members, and that a removed member
   stays out, across restarts (src/team_model.tests).
-- That posts and confirmations survive crashes, retries and races.
+- That posts, withdrawals and confirmations survive crashes, retries and races.
 - That a board which is too full for another post can still be read, and that 30 readers who ask at
-  once each get the bundle that they'd get alone (test/full.stet).
+  once each get the bundle that they'd get alone (test/full.stet). Its posts can still be withdrawn,
+  and their readers told (test/withdraw.stet).
