@@ -1,7 +1,9 @@
 # Notes
 
 ## Open questions
-None.
+- Should a wanted urgent post go ahead of other urgent headlines? For now it doesn't. The ticket for
+  `want` lets routine posts and urgent summaries and bodies wait, but names no urgent headline. So
+  when they don't all fit, the newest come, whether they're wanted or not.
 
 ## Rules that must always hold
 1. My bundle is never larger than the number of bytes that I asked for.
@@ -22,6 +24,9 @@ None.
 13. I'm never sent any text while the notice of an urgent post is left waiting and would fit beside
     the other such notices.
 14. A post that has ended stays ended, and its first withdrawal stands.
+15. I'm never sent the summaries or bodies of posts that I didn't ask for, if leaving those out would
+    have let in more of one that I did.
+16. Wanting a post changes only that one bundle, and marks nothing as read.
 
 ## Other rules
 - A post needs all three of its texts, and none may be only white space.
@@ -34,9 +39,17 @@ None.
 - An urgent reply may bring a routine parent's headline, after the urgent headlines that need none.
 - "Would fit" means beside the notices of urgent posts and the urgent headlines already chosen.
   Routine text may fill what's left. An ended post's headline counts as routine.
+- Rules 2, 3, 11 and 13 outrank `want`. A wanted post comes after the notices of urgent posts and the
+  urgent headlines that fit, brings the headlines above it, and brings no stale text if it has ended.
+- A wanted reply whose headline doesn't fit along with those above it takes no room at all. To start
+  such a thread, want its earlier posts.
+- Wanting a withdrawn post doesn't hurry its notice.
+- A bad `confirm` (404) is reported ahead of an unknown wanted post (422 `no_post`), and that ahead of
+  an allowance that's too small.
 - An unconfirmed bundle is packed afresh, so it's the same again only if it's still the best bundle.
 - A bundle whose offer can't be saved isn't sent, so a full disk stops even urgent headlines (507).
-- An old urgent post goes ahead of today's routine ones until it's been read, or has ended.
+- An old urgent post goes ahead of today's routine ones until it's been read, or has ended. Only its
+  headline goes ahead of those that are wanted.
 - A bundle shows the board as it was when it was packed. If a post is withdrawn while that bundle is
   on its way, the reader is owed the notice once they confirm it.
 - An ended headline that a current reply needs may come ahead of that reply, in an earlier bundle.
