@@ -18,29 +18,29 @@ pub fn add_routes(edit router: http.Router<Text>) {
 type Allowance = Int where 1 <= it <= 1_000_000
 
 // A reader can confirm their last bundle here, which saves a round trip.
-data Wanted is Json { bytes: Allowance, confirm: Text? }
+data BundleRequest is Json { bytes: Allowance, confirm: Text? }
 
-fn offer(caller: SignedIn<Text>, request: Request, wanted: Wanted) -> Response {
+fn offer(caller: SignedIn<Text>, request: Request, asked: BundleRequest) -> Response {
   // The bundle that's saved and sent is the one that was packed for this caller and this request.
   claim before save_offer(_, _, confirmed, saved) {
-    confirmed == wanted.confirm and any pack_for(_, member_id, asked, _) returned made {
-      member_id == caller.id and asked == wanted and made == saved
+    confirmed == asked.confirm and any pack_for(_, member_id, given, _) returned made {
+      member_id == caller.id and given == asked and made == saved
     }
   }
 
   // Packing looks at the whole board, so it's done before the change, where it holds up no writer.
   // The bundle stays valid whatever is saved meanwhile, since `State.rules` lets posts and receipts
   // only be added. If one of its posts is withdrawn meanwhile, confirming it earns the notice.
-  packed = with_room_to_pack(wanted.bytes, () => {
+  packed = with_room_to_pack(asked.bytes, () => {
     now = Clock.now()  // Posts may have expired during the wait.
-    database.read(request, state => pack_for(state, caller.id, wanted, now))
+    database.read(request, state => pack_for(state, caller.id, asked, now))
   })
 
   // This is safe to repeat, and a replayed response would leave out urgent posts that came since.
   database.write(request, rules.caller(caller).ignore_idempotency_key(), (state, tx) => {
     tx.allow_when_full()  // Reading may use the store's reserve once the board is full.
     state.timeline.record(tx.now, state.posts.size())
-    save_offer(edit state, tx.user_id, wanted.confirm, packed)
+    save_offer(edit state, tx.user_id, asked.confirm, packed)
   })
 }
 
@@ -58,19 +58,19 @@ fn with_room_to_pack(bytes: Allowance, pack: fn() -> Bundle fails error.Error) -
     else fail error.unavailable("there was no turn to pack a bundle", code: "busy")
 }
 
-fn pack_for(state: State, member_id: Str, wanted: Wanted, now: Moment) -> Bundle {
+fn pack_for(state: State, member_id: Str, asked: BundleRequest, now: Moment) -> Bundle {
   // It's packed from the whole board, for what this member has, in the bytes that they asked for.
   claim before bundle.pack(posts, held, max_bytes) {
     posts == state.board(member_id, now)
-      and held == reader_after(state, member_id, wanted.confirm).depths_held(member_id, posts)
-      and max_bytes == wanted.bytes
+      and held == reader_after(state, member_id, asked.confirm).depths_held(member_id, posts)
+      and max_bytes == asked.bytes
   }
 
   claim if succeeds { last bundle.pack returned packed and result == packed }
 
   posts = state.board(member_id, now)
-  held = reader_after(state, member_id, wanted.confirm).depths_held(member_id, posts)
-  bundle.pack(posts, held, wanted.bytes) catch bundle.TooSmall { needed } {
+  held = reader_after(state, member_id, asked.confirm).depths_held(member_id, posts)
+  bundle.pack(posts, held, asked.bytes) catch bundle.TooSmall { needed } {
     fail error.new(422, "Ask for at least {needed} bytes.", code: "too_small")
   }
 }

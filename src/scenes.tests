@@ -67,11 +67,11 @@ pub fn draft(
   json.encode(Draft { parent, replaces, expires, priority, headline, summary, body })
 }
 
-data Wanted is json.Json { bytes: Int, confirm: Text? }
+data BundleRequest is json.Json { bytes: Int, confirm: Text? }
 
 // Asks for a bundle, and may confirm an earlier one.
 pub fn ask(reader: TestClient, bytes: Int, confirm: Str? = none) -> Reply {
-  reader.post("/bundles", json.encode(Wanted { bytes, confirm }))
+  reader.post("/bundles", json.encode(BundleRequest { bytes, confirm }))
 }
 
 pub fn confirm_bundle(reader: TestClient, id: Str) -> Reply {

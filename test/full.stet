@@ -4,7 +4,7 @@ import json
 import tasks
 import web
 import ./harness {
-  Draft, Wanted, add_member, add_team, ask, fill_board, log_in, start_small_server,
+  Draft, BundleRequest, add_member, add_team, ask, fill_board, log_in, start_small_server,
 }
 
 // A routine post whose texts have this many Nepali characters.
@@ -20,17 +20,17 @@ fn draft_of(headline: Size, summary: Size, body: Size) -> Draft {
 
 fn check_can_read(name: Str) {
   reader = log_in(name)
-  first = ask(reader, Wanted { bytes: 300, confirm: none })
+  first = ask(reader, BundleRequest { bytes: 300, confirm: none })
   if first.posts.first()?.id != 1 { panic("the urgent post didn't arrive") }
 
-  next = ask(reader, Wanted { bytes: 1_000_000, confirm: first.id })
+  next = ask(reader, BundleRequest { bytes: 1_000_000, confirm: first.id })
   if next.posts.is_empty() or next.posts[0].id == 1 { panic("the reader didn't move on") }
   _ = reader.post("/bundles/{next.id}/confirm", :empty)
 }
 
 // The workers all ask at once, this many times, and each gets the bundle that they get alone.
 fn check_can_ask_together(team: [web.Client], bytes: Int, times: Size) {
-  wanted = json.encode(Wanted { bytes, confirm: none })
+  wanted = json.encode(BundleRequest { bytes, confirm: none })
   var rounds = List<List<List<u8>>>()
   for _ in 0..times {
     rounds.push(tasks.map(team, worker => worker.post("/bundles", :json(wanted)).body))

@@ -21,7 +21,7 @@ pub data Draft is Json {
 
 pub data Entry is Json { id: Int, body: Text? }
 pub data Bundle is Json { posts: List<Entry>, id: Text }
-pub data Wanted is Json { bytes: Int, confirm: Text? }
+pub data BundleRequest is Json { bytes: Int, confirm: Text? }
 
 const password = "a long password"
 
@@ -59,7 +59,7 @@ pub fn add_member(staff: web.Client, name: Str, role: Str) -> web.Client {
   log_in(name)
 }
 
-pub fn ask(reader: web.Client, wanted: Wanted) -> Bundle {
+pub fn ask(reader: web.Client, wanted: BundleRequest) -> Bundle {
   response = reader.post("/bundles", :json(json.encode(wanted)))
   if response.body.size > wanted.bytes { panic("a bundle is over its allowance") }
   response.parse_json<Bundle>()

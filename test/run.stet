@@ -3,7 +3,7 @@ import exec
 import json { Json }
 import unix
 import web
-import ./harness { Draft, Entry, Wanted, add_member, ask, log_in, start }
+import ./harness { Draft, Entry, BundleRequest, add_member, ask, log_in, start }
 
 data Posted is Json { id: Int }
 data Thread is Json { posts: List<Entry> }
@@ -44,7 +44,7 @@ fn main() {
   _ = add_member(ann, "bo", "worker")
   fill_board(ann)
 
-  var bundle = ask(log_in("bo"), Wanted { bytes: 2_000, confirm: none })
+  var bundle = ask(log_in("bo"), BundleRequest { bytes: 2_000, confirm: none })
   if bundle.posts.map(post => post.id) != [1, 2] { panic("the thread wasn't started at its top") }
 
   // The posts and that offer are really on the disk.
@@ -57,7 +57,7 @@ fn main() {
 
   var whole_posts = List<Int>()
   while not bundle.posts.is_empty() {
-    bundle = ask(bo, Wanted { bytes: 1_000_000, confirm: bundle.id })
+    bundle = ask(bo, BundleRequest { bytes: 1_000_000, confirm: bundle.id })
     for post in bundle.posts {
       if post.body == "🌧".repeat(20_000) { whole_posts.push(post.id) }
     }

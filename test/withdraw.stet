@@ -4,7 +4,7 @@ import json
 import tasks
 import web
 import ./harness {
-  Draft, Wanted, add_member, add_team, ask, fill_board, log_in, start_small_server,
+  Draft, BundleRequest, add_member, add_team, ask, fill_board, log_in, start_small_server,
 }
 
 fn status_of(member: web.Client, path: Url, body: Str = "\{}") -> Int? {
@@ -13,7 +13,7 @@ fn status_of(member: web.Client, path: Url, body: Str = "\{}") -> Int? {
 
 // The workers all ask at once, and each bundle begins with the notice of post 1.
 fn check_all_are_told(team: [web.Client], bytes: Int) {
-  wanted = json.encode(Wanted { bytes, confirm: none })
+  wanted = json.encode(BundleRequest { bytes, confirm: none })
   for bundle in tasks.map(team, worker => worker.post("/bundles", :json(wanted)).body) {
     if not bundle.starts_with(`{"posts":[{"id":1,"withdrawn":true}`) {
       panic("a worker wasn't told")
@@ -29,7 +29,7 @@ fn main() {
   routine = Draft { parent: none, priority: "routine", headline, summary, body }
   _ = ann.post("/posts", :json(json.encode(Draft { ..routine, priority: "urgent" })))
   for worker in team {
-    bundle = ask(worker, Wanted { bytes: 2_000, confirm: none })
+    bundle = ask(worker, BundleRequest { bytes: 2_000, confirm: none })
     _ = worker.post("/bundles/{bundle.id}/confirm", :empty)
   }
 
