@@ -50,8 +50,9 @@ pub spec fn depths_after(held: [Depth], deliveries: [Delivery]) -> [Depth] {
 }
 
 // `posts` is the whole board, from post 1 on, and `held` is how much of each the reader has.
-pub fn pack(posts: [Listing], held: [Depth], max_bytes: Size) -> Bundle {
-  require held.size == posts.size
+// `wanted` lists the posts that they asked for, in the order that they gave.
+pub fn pack(posts: [Listing], held: [Depth], max_bytes: Size, wanted: [PostId] = []) -> Bundle {
+  require held.size == posts.size and wanted.all(id => id <= posts.size)
   claim if succeeds { result.json.size <= max_bytes }
   claim if max_bytes >= 250 { succeeds }
   claim if succeeds { brings_parents(posts, held, result.deliveries) }
@@ -89,7 +90,7 @@ pub fn pack(posts: [Listing], held: [Depth], max_bytes: Size) -> Bundle {
   }
 
   backlog = Backlog(posts, held)
-  depths = backlog.choose(max_bytes)
+  depths = backlog.choose(max_bytes, wanted)
   deliveries = deliveries_of(held, depths)
   id = id_of(deliveries)
   Bundle { id, deliveries, json: backlog.to_json(depths, id) }
@@ -151,7 +152,8 @@ fn needed_headlines(posts: [Listing], held: [Depth]) -> List<Bool> {
 }
 
 // Returns how much of each post the reader will have once the bundle has arrived.
-fn Backlog.choose(self, max_bytes: Size) -> List<Depth> {
+fn Backlog.choose(self, max_bytes: Size, wanted: [PostId]) -> List<Depth> {
+  proved require wanted.all(id => id <= @posts.size)
   claim if succeeds { wire.is_possible(@posts, @held, result, max_bytes) }
   claim if succeeds { wire.puts_notices_first(@posts, @held, result, max_bytes) }
   claim if succeeds { wire.puts_urgent_first(@posts, @held, result, max_bytes) }
@@ -171,7 +173,7 @@ fn Backlog.choose(self, max_bytes: Size) -> List<Depth> {
   // Each entry pays for a comma, and the first doesn't need one.
   room = max_bytes - fixed_size + ",".size
   prove @candidates.map(candidate => candidate.held) == @held
-  depths = packing.choose(@candidates, room)
+  depths = packing.choose(@candidates, room, wanted.map(id => id - 1))
   proof allowed_is_possible(@candidates, @posts, @held, depths, max_bytes)
   proof urgency_agrees(@candidates, @posts, @held)
 

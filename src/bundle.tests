@@ -81,6 +81,19 @@ test "an ended urgent headline is packed and counted as a routine one" {
   expect ids_in(bundle) == [3] and bundle.json.contains(`"urgent":[0,0,0],"routine":[2,2,2]`)
 }
 
+test "wanting an ended post brings only a headline that a current reply needs" {
+  ended = each(withdrawn(sample_post()), Listing { ..current(sample_post()), status: :expired })
+  (posts, held) = ([ended, current(sample_post())], [each(Depth.all), :nothing])
+  for max_bytes in 100..300 {
+    expect pack(posts, held, max_bytes, [1]) == pack(posts, held, max_bytes)
+  }
+
+  thread = [ended, current(Post { ..sample_post(), parent: 1 }), current(sample_post())]
+  unread = List.filled(3, Depth.nothing)
+  expect ids_in(pack(thread, unread, 200)) == [3] and ids_in(pack(thread, unread, 200, [1])) == [1]
+  expect pack(thread, unread, 1_000, [1]) == pack(thread, unread, 1_000)
+}
+
 test "the costliest headline fits in 1,700 bytes" {
   post = Post {
     ..sample_post(),

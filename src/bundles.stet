@@ -60,7 +60,7 @@ fn with_room_to_pack(bytes: Allowance, pack: fn() -> Bundle fails error.Error) -
 
 fn pack_for(state: State, member_id: Str, asked: BundleRequest, now: Moment) -> Bundle {
   // It's packed from the whole board, for what this member has, in the bytes that they asked for.
-  claim before bundle.pack(posts, held, max_bytes) {
+  claim before bundle.pack(posts, held, max_bytes, _) {
     posts == state.board(member_id, now)
       and held == reader_after(state, member_id, asked.confirm).depths_held(member_id, posts)
       and max_bytes == asked.bytes

@@ -158,8 +158,9 @@ pub spec fn has_standalone_of(posts: [Candidate], depths: [Depth], other: [Depth
 
 // Returns how much of each post the reader will have once the bundle has arrived. `room` is for the
 // posts and the digits of what's waiting, so it has to be enough for those of an empty bundle.
-pub fn choose(posts: [Candidate], room: Size) -> List<Depth> {
-  require parents_come_first(posts)
+// `wanted` has the positions of the posts that the reader asked for, in the order that they gave.
+pub fn choose(posts: [Candidate], room: Size, wanted: [Size]) -> List<Depth> {
+  require parents_come_first(posts) and wanted.all(at => at < posts.size)
   proved require has_whole_threads(posts)
   proved require digits_waiting(posts, posts.map(post => post.held)) <= room
   claim is_allowed(posts, result, room)
@@ -208,6 +209,7 @@ pub fn choose(posts: [Candidate], room: Size) -> List<Depth> {
   spec alone = plan
   plan.add_headlines(posts, turns, :urgent_under_routine)
   spec urgent = plan
+  for at in wanted { plan.add_wanted(posts, at) }
   plan.start_urgent_threads(posts)
   plan.deepen_all(posts, :urgent, :headline, :summary)
   plan.deepen_all(posts, :urgent, :summary, :body)
@@ -299,8 +301,8 @@ fn Budget.after_sending(self, post: Candidate, from: Depth, to: Depth) -> Budget
   }
 }
 
-// A bundle that's being filled. Each pass goes from the newest post to the oldest, and skips what
-// doesn't fit.
+// A bundle that's being filled. Each pass over the board goes from the newest post to the oldest,
+// and skips what doesn't fit.
 type Plan { depths: List<Depth>, budget: Budget }
 
 fn Plan.add_notices(edit self, posts: [Candidate], priority: Priority) {
@@ -359,10 +361,31 @@ fn Plan.add_headlines(edit self, posts: [Candidate], turns: [Turn], turn: Turn) 
       less_takes_less(posts, with_thread(posts, @depths, at), rival)
     }
 
-    if turns[at] != turn or posts[at].goal is :nothing { continue }
-    if @budget_after_thread(posts, at, @budget.room) is some(left) and left.is_enough() {
-      @add_headlines_down_to(posts, at)
-    }
+    if turns[at] == turn { @add_thread_if_fits(posts, at) }
+  }
+}
+
+// Adds as much of one post's text as is waiting and fits.
+fn Plan.add_wanted(edit self, posts: [Candidate], at: Size) {
+  proved require @is_sound(posts) and at < posts.size
+  claim @extends(old self, posts)
+
+  @add_thread_if_fits(posts, at)
+  if @depths[at] is :headline and posts[at].awaits(:summary) {
+    @deepen_if_fits(posts, at, :summary)
+  }
+
+  if @depths[at] is :summary and posts[at].awaits(:body) { @deepen_if_fits(posts, at, :body) }
+}
+
+// Adds a post's headline and the missing ones above it, unless they don't all fit.
+fn Plan.add_thread_if_fits(edit self, posts: [Candidate], at: Size) {
+  proved require @is_sound(posts) and at < posts.size
+  claim @extends(old self, posts)
+
+  if posts[at].goal is :nothing { return }
+  if @budget_after_thread(posts, at, @budget.room) is some(left) and left.is_enough() {
+    @add_headlines_down_to(posts, at)
   }
 }
 

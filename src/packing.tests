@@ -19,8 +19,8 @@ fn notice(priority: Priority, frame: Size = 30) -> Candidate {
 }
 
 // Chooses with this many bytes more than an empty bundle takes.
-fn fill(posts: [Candidate], spare: Size) -> List<Depth> {
-  choose(posts, waiting_after(posts, posts.map(post => post.held)).digits() + spare)
+fn fill(posts: [Candidate], spare: Size, wanted: [Size] = []) -> List<Depth> {
+  choose(posts, waiting_after(posts, posts.map(post => post.held)).digits() + spare, wanted)
 }
 
 test "an urgent post is sent whole before a routine one starts" {
@@ -107,6 +107,45 @@ test "the newest notice comes first, and one that can't fit doesn't hold up the 
   priority = each(Priority.all)
   posts = [notice(priority), notice(priority), notice(priority, 60)]
   expect fill(posts, 30) == [:body, :marks, :body]
+}
+
+test "a wanted post comes after urgent notices and headlines, and before urgent summaries" {
+  posts = [unread(:routine), notice(:urgent), notice(:routine), unread(:urgent)]
+  expect fill(posts, 30, [0]) == [:nothing, :marks, :body, :nothing]
+  expect fill(posts, 40, [0]) == [:nothing, :marks, :body, :headline]
+  expect fill(posts, 70, [0]) == [:summary, :marks, :body, :headline]
+  expect fill(posts, 170, [0]) == [:body, :marks, :body, :headline]
+  expect fill(posts, 190, [0]) == [:body, :marks, :body, :summary]
+}
+
+test "wanting a post doesn't change which urgent headlines come" {
+  posts = [unread(each(Priority.all)), unread(:routine), unread(:urgent, 1), unread(:urgent)]
+  expect fill(posts, 10, [0]) == [:nothing, :nothing, :nothing, :headline]
+  expect fill([unread(:routine)] + posts[1..], 30, [0])
+    == [:nothing, :headline, :headline, :headline]
+}
+
+test "a wanted post comes before the start of an urgent thread that can't fit" {
+  posts = [unread(:routine), unread(:routine, 0), unread(:urgent, 1), unread(:routine)]
+  expect fill(posts, 20, [3]) == [:headline, :nothing, :nothing, :headline]
+}
+
+test "each wanted post gets all that fits before the next, and a repeat changes nothing" {
+  posts = [unread(:routine), unread(:routine), unread(:routine)]
+  expect fill(posts, 140, [0, 1]) == [:body, :headline, :nothing]
+  expect fill(posts, 140, [1, 0, 1]) == [:headline, :body, :nothing]
+  expect fill(posts, 70, [1, 0]) == [:summary, :summary, :headline]
+}
+
+test "a wanted reply brings the headlines above it, or takes no room" {
+  posts = [unread(:routine), unread(:routine, 0), unread(:routine, 1), unread(:routine)]
+  expect fill(posts, 50, [2]) == [:headline, :headline, :summary, :nothing]
+  expect fill(posts, 10, [2, 3]) == [:nothing, :nothing, :nothing, :headline]
+}
+
+test "a wanted body doesn't come without its summary" {
+  long_summary = Sizes { frame: 2, headline: 8, summary: 100, body: 10 }
+  expect fill([Candidate { ..unread(:routine), sizes: long_summary }], 50, [0]) == [:headline]
 }
 
 expect fill([], 100) == []
