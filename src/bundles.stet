@@ -7,6 +7,7 @@ import server/rules
 import server/slots
 import server/verbs { Verbs }
 import ./bundle { Bundle }
+import ./post { PostId }
 import ./reader { Reader }
 import ./state { database, State }
 
@@ -16,9 +17,10 @@ pub fn add_routes(edit router: http.Router<Text>) {
 }
 
 type Allowance = Int where 1 <= it <= 1_000_000
+type Wanted = List<PostId> where it.size <= 20, "can have up to 20 ids"
 
 // A reader can confirm their last bundle here, which saves a round trip.
-data BundleRequest is Json { bytes: Allowance, confirm: Text? }
+data BundleRequest is Json { bytes: Allowance, confirm: Text?, want: Wanted? }
 
 fn offer(caller: SignedIn<Text>, request: Request, asked: BundleRequest) -> Response {
   // The bundle that's saved and sent is the one that was packed for this caller and this request.
@@ -59,18 +61,27 @@ fn with_room_to_pack(bytes: Allowance, pack: fn() -> Bundle fails error.Error) -
 }
 
 fn pack_for(state: State, member_id: Str, asked: BundleRequest, now: Moment) -> Bundle {
-  // It's packed from the whole board, for what this member has, in the bytes that they asked for.
-  claim before bundle.pack(posts, held, max_bytes, _) {
+  // It's packed from the whole board, for what this member has, and for the bytes and the posts
+  // that they asked for.
+  claim before bundle.pack(posts, held, max_bytes, wanted) {
     posts == state.board(member_id, now)
       and held == reader_after(state, member_id, asked.confirm).depths_held(member_id, posts)
       and max_bytes == asked.bytes
+      and wanted == (asked.want else [])
   }
 
   claim if succeeds { last bundle.pack returned packed and result == packed }
 
   posts = state.board(member_id, now)
   held = reader_after(state, member_id, asked.confirm).depths_held(member_id, posts)
-  bundle.pack(posts, held, asked.bytes) catch bundle.TooSmall { needed } {
+  wanted = asked.want else []
+  for id in wanted {
+    if id > posts.size {
+      fail error.new(422, "There's no post {id}.", code: "no_post")
+    }
+  }
+
+  bundle.pack(posts, held, asked.bytes, wanted) catch bundle.TooSmall { needed } {
     fail error.new(422, "Ask for at least {needed} bytes.", code: "too_small")
   }
 }

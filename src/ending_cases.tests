@@ -2,8 +2,8 @@
 // the one before.
 import server/scenarios { Reply, TestClient, day, kill, start, wait }
 import ./scenes {
-  add_member, admin, ask, confirm_bundle, draft, log_in_as, seconds_in, with_server, withdraw,
-  worker,
+  add_member, admin, ask, confirm_bundle, draft, expect_error, log_in_as, seconds_in, with_server,
+  withdraw, worker,
 }
 
 data Team { sita: TestClient, gita: TestClient, bo: TestClient, ann: TestClient, dev: TestClient }
@@ -14,10 +14,6 @@ const first_notice = `{"id":1,"withdrawn":true,"replaced_by":2}`
 fn expect_bundle(bundle: Reply, posts: [Text], waiting: Str = nothing_waiting) {
   expect bundle.json_at("posts") == "[{posts.join(",")}]"
   expect bundle.json_at("waiting") == waiting
-}
-
-fn expect_error(reply: Reply, status: Int, code: Str) {
-  expect reply.status() == status and reply.text_at("error") == code
 }
 
 fn confirm(reader: TestClient, bundle: Reply) {

@@ -67,11 +67,16 @@ pub fn draft(
   json.encode(Draft { parent, replaces, expires, priority, headline, summary, body })
 }
 
-data BundleRequest is json.Json { bytes: Int, confirm: Text? }
+data BundleRequest is json.Json { bytes: Int, confirm: Text?, want: List<Int>? }
 
 // Asks for a bundle, and may confirm an earlier one.
-pub fn ask(reader: TestClient, bytes: Int, confirm: Str? = none) -> Reply {
-  reader.post("/bundles", json.encode(BundleRequest { bytes, confirm }))
+pub fn ask(
+  reader: TestClient,
+  bytes: Int,
+  confirm: Str? = none,
+  take want: List<Int>? = none,
+) -> Reply {
+  reader.post("/bundles", json.encode(BundleRequest { bytes, confirm, want }))
 }
 
 pub fn confirm_bundle(reader: TestClient, id: Str) -> Reply {
@@ -82,3 +87,7 @@ pub fn withdraw(member: TestClient, id: Int) -> Reply { member.post("/posts/{id}
 
 // The time that's this far ahead, in Unix seconds.
 pub fn seconds_in(time: Duration) -> Int { (Clock.now() + time).seconds() }
+
+pub fn expect_error(reply: Reply, status: Int, code: Str) {
+  expect reply.status() == status and reply.text_at("error") == code
+}
