@@ -35,6 +35,18 @@ fn Sent.notice(self) -> Sent {
   Sent { id: @id, withdrawn: @withdrawn, replaced_by: @replaced_by }
 }
 
+// Joins the entries that are for the same post.
+fn merged(entries: [Sent]) -> List<Sent> {
+  var by_id = Map<Int, Sent>()
+  for sent in entries {
+    edit kept = by_id.get_or_insert(sent.id, sent)
+    if sent.summary is not none { kept.summary = sent.summary }
+    if sent.body is not none { kept.body = sent.body }
+  }
+
+  by_id.values()
+}
+
 // `has` lists each text that the reader has, by its post's id and its place in `texts`.
 type Phone { has: Set<(Int, Int)> = Set(), knows_withdrawn: Set<Int> = Set() }
 
@@ -107,7 +119,7 @@ fn bundle_json(board: [Sent], phone: Phone, posts: [Sent], id: Str) -> Text {
 
 fn posts_in(bundle: Reply) -> List<Sent> { json.decode<List<Sent>>(bundle.json_at("posts")) }
 
-fn check_bundle(board: [Sent], phone: Phone, bundle: Reply, max_bytes: Int) {
+fn check_bundle(board: [Sent], phone: Phone, bundle: Reply, max_bytes: Int, want: [Int] = []) {
   expect bundle.bytes().size <= max_bytes
   expect bundle.body == bundle_json(board, phone, posts_in(bundle), bundle.text_at("id"))
 
@@ -131,23 +143,60 @@ fn check_bundle(board: [Sent], phone: Phone, bundle: Reply, max_bytes: Int) {
 
   ids = posts_in(bundle).map(sent => sent.id)
   expect ids.is_sorted() and Set.of(ids).size == ids.size
-  check_notices(board, phone, bundle, max_bytes)
   check_urgency(board, phone, bundle, max_bytes)
+
+  // The bundle has just as much of each wanted post as fits in its turn.
+  wanted = wanted_that_fit(board, phone, bundle, max_bytes, want)
+  for sent in posts_in(bundle) {
+    if want.has(sent.id) and not sent.is_notice() { expect wanted.has(sent) }
+  }
+
+  expect merged(posts_in(bundle) + wanted) == posts_in(bundle)
+  check_notices(board, phone, bundle, max_bytes, wanted)
+}
+
+// The bundle's urgent notices and headlines, and then each wanted text that fits beside them.
+fn wanted_that_fit(
+  board: [Sent],
+  phone: Phone,
+  bundle: Reply,
+  max_bytes: Int,
+  want: [Int],
+) -> List<Sent> {
+  var chosen = notices_in(board, bundle, "urgent") + phone.needs(board, urgent_ids_in(bundle))
+  for id in want {
+    rest = phone.lacks(board, board[id - 1]) else continue
+    if rest.is_notice() { continue }
+    parts = [Sent { ..rest, summary: none, body: none }, Sent { ..rest, body: none }, rest]
+    for part in parts {
+      if part.is_notice() { continue }  // The phone has this much already.
+      more = merged(chosen + phone.needs(board, [id]) + [part])
+      if bundle_json(board, phone, more, "8 bytes.").size > max_bytes { break }
+      chosen = more
+    }
+  }
+
+  chosen
+}
+
+fn urgent_ids_in(bundle: Reply) -> List<Int> {
+  posts_in(bundle).filter(post => post.counts_as_urgent()).map(post => post.id)
 }
 
 // The bundle has just the notices that fit, newest first, beside what's packed ahead of them.
-fn check_notices(board: [Sent], phone: Phone, bundle: Reply, max_bytes: Int) {
+fn check_notices(board: [Sent], phone: Phone, bundle: Reply, max_bytes: Int, wanted: [Sent]) {
   expect notices_in(board, bundle, "urgent")
     == notices_that_fit(board, phone, [], "urgent", max_bytes)
 
-  // Urgent text is ahead of routine notices, and so is the start of any urgent post's thread.
+  // Wanted and urgent text is ahead of routine notices, and so is the start of any urgent post's
+  // thread.
   above_urgent =
     phone.needs(board, board.filter(post => post.counts_as_urgent()).map(post => post.id))
   urgent_text = posts_in(bundle).filter(sent => board[sent.id - 1].counts_as_urgent())
   parents = above_urgent.filter(
     post => not post.counts_as_urgent() and posts_in(bundle).any(sent => sent.id == post.id)
   )
-  ahead = notices_in(board, bundle, "urgent") + urgent_text + parents
+  ahead = merged(notices_in(board, bundle, "urgent") + urgent_text + parents + wanted)
   expect notices_in(board, bundle, "routine")
     == notices_that_fit(board, phone, ahead, "routine", max_bytes)
 }
@@ -176,7 +225,7 @@ fn notices_that_fit(
 
 // An urgent headline that's left waiting wouldn't fit even if the routine text were taken out.
 fn check_urgency(board: [Sent], phone: Phone, bundle: Reply, max_bytes: Int) {
-  urgent_ids = posts_in(bundle).filter(post => post.counts_as_urgent()).map(post => post.id)
+  urgent_ids = urgent_ids_in(bundle)
   notices = notices_in(board, bundle, "urgent")
   for post in board {
     if not post.counts_as_urgent() or phone.has_headline(post.id) or urgent_ids.has(post.id) {
@@ -258,6 +307,38 @@ test "every allowance keeps the rules as notices run out" with scenarios {
   })
 }
 
+// The wanted posts are a reply under a withdrawn post, an urgent post and one that's owed a notice.
+test "every allowance keeps the rules when posts are wanted" with scenarios {
+  set_time_limit(120s)
+  want = each([4, 5, 2], [2, 5, 4])
+  with_server(() => {
+    (sita, reader) = (admin(), worker("reader"))
+    var board = List<Sent>(), phone = Phone {}
+    for priority in ["urgent", "routine"] {
+      board.push(make_post(reader, "reader", priority, ["Go", "s", "b"], none))
+    }
+
+    phone.keep(board)
+    for (priority, parent) in [
+      ("routine", none),
+      ("routine", some(3)),
+      ("urgent", none),
+      ("urgent", none),
+    ] {
+      board.push(make_post(sita, "sita", priority, ["Stay", "In short.", "At length."], parent))
+    }
+
+    for edit post in board[..3] {
+      _ = withdraw(sita, post.id)
+      mark_withdrawn(edit post, edit phone, false, none)
+    }
+
+    for bytes in 100..620 {
+      check_bundle(board, phone, ask(reader, bytes, want: want), bytes, want)
+    }
+  })
+}
+
 table Wording | text: Str {
   short       | "Ok"
   nepali      | "पहिरोले बाटो बन्द छ"
@@ -268,6 +349,7 @@ table Wording | text: Str {
 type Author = ann | raj | reader
 data NewPost { author: Author, is_urgent: Bool, parent: u8?, texts: [Wording; 3], expires: Bool }
 type Allowance = Int where 110 <= it <= 900
+type Picks = List<u8> where it.size <= 20
 
 type Action =
   | post(NewPost, u8?)  // It may replace an earlier one.
@@ -275,6 +357,7 @@ type Action =
   | hour_passes
   | ask(Allowance)
   | ask_and_confirm(Allowance, u8)
+  | want(Allowance, Picks)
   | confirm(u8)
   | fetch(u8)
   | crash
@@ -331,6 +414,12 @@ test "every bundle keeps the rules, and the reader catches up in the end" (
           bundle = ask(reader, bytes, earlier.text_at("id"))
           phone.keep(posts_in(earlier))
           check_bundle(board, phone, bundle, bytes)
+          bundles.push(bundle)
+        }
+        :want(bytes, picks) => {
+          want = picks.map(back => board.size - Int(back) % board.size)
+          bundle = ask(reader, bytes, want: want)
+          check_bundle(board, phone, bundle, bytes, want)
           bundles.push(bundle)
         }
         :confirm(back) => {
