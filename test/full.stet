@@ -23,6 +23,12 @@ fn check_can_read(name: Str) {
   first = ask(reader, BundleRequest { bytes: 300, confirm: none })
   if first.posts.first()?.id != 1 { panic("the urgent post didn't arrive") }
 
+  want = List.filled_by(20, at => at + 2)
+  wanted = ask(reader, BundleRequest { bytes: 1_000_000, confirm: none, want })
+  if not wanted.posts.any(post => post.id == 2 and post.body is not none) {
+    panic("a wanted post didn't arrive")
+  }
+
   next = ask(reader, BundleRequest { bytes: 1_000_000, confirm: first.id })
   if next.posts.is_empty() or next.posts[0].id == 1 { panic("the reader didn't move on") }
   _ = reader.post("/bundles/{next.id}/confirm", :empty)

@@ -21,7 +21,7 @@ pub data Draft is Json {
 
 pub data Entry is Json { id: Int, body: Text? }
 pub data Bundle is Json { posts: List<Entry>, id: Text }
-pub data BundleRequest is Json { bytes: Int, confirm: Text? }
+pub data BundleRequest is Json { bytes: Int, confirm: Text?, want: List<Int>? = none }
 
 const password = "a long password"
 

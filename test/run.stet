@@ -38,11 +38,26 @@ fn fill_board(author: web.Client) {
   }
 }
 
+// Wants as many posts as it may, from the bottom of the thread, and confirms nothing.
+fn check_can_want(reader: web.Client) {
+  want = List.filled_by(20, at => deepest_post + at)
+  small = ask(reader, BundleRequest { bytes: 2_000, confirm: none, want })
+  if small.posts.map(post => post.id) != [1, 2] { panic("a reply came without its thread") }
+
+  // Every headline is urgent or above one that is, which leaves room for one whole post.
+  large = ask(reader, BundleRequest { bytes: 1_000_000, confirm: none, want })
+  whole_posts = large.posts.filter(post => post.body is not none).map(post => post.id)
+  if large.posts.size != post_count or whole_posts != [deepest_post] {
+    panic("the first wanted post didn't come right after the urgent headlines")
+  }
+}
+
 fn main() {
   var server = start()
   ann = log_in("ann")
   _ = add_member(ann, "bo", "worker")
   fill_board(ann)
+  check_can_want(log_in("bo"))
 
   var bundle = ask(log_in("bo"), BundleRequest { bytes: 2_000, confirm: none })
   if bundle.posts.map(post => post.id) != [1, 2] { panic("the thread wasn't started at its top") }
