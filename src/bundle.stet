@@ -82,6 +82,13 @@ pub fn pack(posts: [Listing], held: [Depth], max_bytes: Size, wanted: [PostId] =
       and wire.is_full(posts, held, after, max_bytes)
   }
 
+  // Wanted posts come next, in order, and no summary or body of another post keeps one out.
+  claim if succeeds {
+    after = depths_after(held, result.deliveries)
+    wire.puts_wanted_next(posts, held, after, max_bytes, wanted)
+      and wire.crowds_out_no_wanted(posts, held, after, max_bytes, wanted)
+  }
+
   // It refuses only if no bundle at all would fit, and then asks for the size of an empty one.
   claim fails == (wire.bundle_size(posts, held, held) > max_bytes)
   claim if fails TooSmall { needed } { needed == wire.bundle_size(posts, held, held) }
@@ -157,6 +164,14 @@ fn Backlog.choose(self, max_bytes: Size, wanted: [PostId]) -> List<Depth> {
   claim if succeeds { wire.is_possible(@posts, @held, result, max_bytes) }
   claim if succeeds { wire.puts_notices_first(@posts, @held, result, max_bytes) }
   claim if succeeds { wire.puts_urgent_first(@posts, @held, result, max_bytes) }
+  claim if succeeds {
+    wire.puts_wanted_next(@posts, @held, result, max_bytes, wanted)
+  }
+
+  claim if succeeds {
+    wire.crowds_out_no_wanted(@posts, @held, result, max_bytes, wanted)
+  }
+
   claim if succeeds { wire.is_full(@posts, @held, result, max_bytes) }
   claim if max_bytes >= 250 { succeeds }
   claim fails == (wire.bundle_size(@posts, @held, @held) > max_bytes)

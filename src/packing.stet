@@ -156,6 +156,40 @@ pub spec fn has_standalone_of(posts: [Candidate], depths: [Depth], other: [Depth
   }
 }
 
+// `depths` has all the text of this post that `other` has. A notice isn't text.
+pub spec fn has_text_of(posts: [Candidate], at: Int, depths: [Depth], other: [Depth]) -> Bool {
+  0 <= at < min(posts.size, min(depths.size, other.size))
+    and (posts[at].awaits(:marks) or depths[at].includes(other[at]))
+}
+
+// The same for each of the first `count` wanted posts.
+pub spec fn has_wanted_of(
+  posts: [Candidate],
+  wanted: [Size],
+  count: Int,
+  depths: [Depth],
+  other: [Depth],
+) -> Bool {
+  every place, at in wanted {
+    if place < count { has_text_of(posts, at, depths, other) }
+  }
+}
+
+// `depths` has all that `rival` has of each wanted post, up to the first of which it has more.
+pub spec fn serves_wanted_first(
+  posts: [Candidate],
+  wanted: [Size],
+  count: Int,
+  depths: [Depth],
+  rival: [Depth],
+) -> Bool {
+  every place, at in wanted {
+    if place < count and has_wanted_of(posts, wanted, place, rival, depths) {
+      has_text_of(posts, at, depths, rival)
+    }
+  }
+}
+
 // Returns how much of each post the reader will have once the bundle has arrived. `room` is for the
 // posts and the digits of what's waiting, so it has to be enough for those of an empty bundle.
 // `wanted` has the positions of the posts that the reader asked for, in the order that they gave.
@@ -190,6 +224,15 @@ pub fn choose(posts: [Candidate], room: Size, wanted: [Size]) -> List<Depth> {
     }
   }
 
+  // Beside those notices and urgent headlines, each wanted post gets all that it could in its turn.
+  claim every rival: List<Depth> {
+    if is_allowed(posts, rival, room)
+        and has_notices_of(posts, :urgent, rival, result)
+        and has_urgent_of(posts, rival, result) {
+      serves_wanted_first(posts, wanted, wanted.size, result, rival)
+    }
+  }
+
   // Nothing at all could be added.
   claim every rival: List<Depth> {
     if is_allowed(posts, rival, room) and is_within(result, rival) { is_within(rival, result) }
@@ -203,65 +246,42 @@ pub fn choose(posts: [Candidate], room: Size, wanted: [Size]) -> List<Depth> {
   }
 
   turns = turns_of(posts)
-  plan.add_notices(posts, :urgent)
+  plan.add_warnings(posts, turns)
   spec warned = plan
-  plan.add_headlines(posts, turns, :urgent_alone)
-  spec alone = plan
-  plan.add_headlines(posts, turns, :urgent_under_routine)
-  spec urgent = plan
-  for at in wanted { plan.add_wanted(posts, at) }
-  plan.start_urgent_threads(posts)
-  plan.deepen_all(posts, :urgent, :headline, :summary)
-  plan.deepen_all(posts, :urgent, :summary, :body)
-  spec all_urgent = plan
-  plan.add_notices(posts, :routine)
-  spec all_notices = plan
-  plan.add_headlines(posts, turns, :routine)
-  spec routine = plan
-  plan.deepen_all(posts, :routine, :headline, :summary)
-  plan.deepen_all(posts, :routine, :summary, :body)
+  plan.add_wanted(posts, wanted)
+  spec served = plan
+  plan.fill_rest(posts, turns)
 
-  // The first three passes settled the urgent notices and headlines, and the rest only added to
-  // them.
-  prove plan.extends(urgent, posts)
+  // The first step settled the urgent notices and headlines, and the rest only added to them.
+  prove plan.extends(warned, posts)
   prove every rival: List<Depth> {
     if is_allowed(posts, rival, room) and has_notices_of(posts, :urgent, rival, plan.depths) {
-      warned.can_become(rival, posts) and has_notices_of(posts, :urgent, plan.depths, rival)
+      has_notices_of(posts, :urgent, rival, warned.depths)
     }
-  } by {
-    prove has_notices_of(posts, :urgent, rival, warned.depths)
   }
 
+  // A rival that has those was in reach when the wanted posts' turn came.
   prove every rival: List<Depth> {
     if is_allowed(posts, rival, room)
         and has_notices_of(posts, :urgent, rival, plan.depths)
         and has_urgent_of(posts, rival, plan.depths) {
-      has_urgent_of(posts, plan.depths, rival)
+      serves_wanted_first(posts, wanted, wanted.size, plan.depths, rival)
     }
   } by {
+    prove has_urgent_of(posts, rival, warned.depths)
     prove warned.can_become(rival, posts)
-    prove has_turn_of(turns, :urgent_alone, 0, rival, alone.depths)
+    more_still_serves(posts, wanted, wanted.size, served.depths, plan.depths, rival)
   }
 
-  // A rival that has all of this was in reach at each pass, which then took all that it has.
+  // A rival that has all of this was in reach at each step, which then took all that it has.
   prove every rival: List<Depth> {
     if plan.can_become(rival, posts) { is_within(rival, plan.depths) }
   } by {
-    // Each plan along the way is within the rival.
-    prove alone.can_become(rival, posts) and urgent.can_become(rival, posts)
-    prove warned.can_become(rival, posts) and all_notices.can_become(rival, posts)
-    prove all_urgent.can_become(rival, posts) and routine.can_become(rival, posts)
-
-    // So each pass leaves nothing of its kind that the rival has.
-    prove has_notices_of(posts, :urgent, warned.depths, rival)
-    prove has_notices_of(posts, :routine, all_notices.depths, rival)
-    prove has_urgent_of(posts, urgent.depths, rival)
-    prove has_part_of(posts, :urgent, :summary, all_urgent.depths, rival)
-    prove has_part_of(posts, :urgent, :body, all_urgent.depths, rival)
-    prove has_turn_of(turns, :routine, 0, routine.depths, rival)
-    prove has_part_of(posts, :routine, :headline, routine.depths, rival)
-    prove has_part_of(posts, :routine, :summary, plan.depths, rival)
-    prove has_part_of(posts, :routine, :body, plan.depths, rival)
+    prove warned.can_become(rival, posts)
+    prove has_notices_of(posts, :urgent, rival, warned.depths)
+      and has_urgent_of(posts, rival, warned.depths)
+    prove has_notices_of(posts, :urgent, served.depths, rival)
+    prove has_urgent_of(posts, served.depths, rival)
   }
 
   plan.depths
@@ -304,6 +324,92 @@ fn Budget.after_sending(self, post: Candidate, from: Depth, to: Depth) -> Budget
 // A bundle that's being filled. Each pass over the board goes from the newest post to the oldest,
 // and skips what doesn't fit.
 type Plan { depths: List<Depth>, budget: Budget }
+
+// Adds the urgent notices and headlines, which nothing else may keep out.
+fn Plan.add_warnings(edit self, posts: [Candidate], turns: [Turn]) {
+  proved require @is_sound(posts) and turns.size == posts.size and are_turns(posts, turns)
+  claim @extends(old self, posts)
+  claim every rival: List<Depth> {
+    if (old self).can_become(rival, posts) and has_notices_of(posts, :urgent, rival, @depths) {
+      has_notices_of(posts, :urgent, @depths, rival)
+        and (if has_standalone_of(posts, rival, @depths) {
+          has_standalone_of(posts, @depths, rival)
+        })
+        and if has_urgent_of(posts, rival, @depths) {
+          is_within(@depths, rival) and has_urgent_of(posts, @depths, rival)
+        }
+    }
+  }
+
+  @add_notices(posts, :urgent)
+  spec noticed = self
+  @add_headlines(posts, turns, :urgent_alone)
+  spec alone = self
+  @add_headlines(posts, turns, :urgent_under_routine)
+
+  prove every rival: List<Depth> {
+    if (old self).can_become(rival, posts) and has_notices_of(posts, :urgent, rival, @depths) {
+      noticed.can_become(rival, posts) and has_notices_of(posts, :urgent, @depths, rival)
+    }
+  } by {
+    prove has_notices_of(posts, :urgent, rival, noticed.depths)
+  }
+
+  prove every rival: List<Depth> {
+    if noticed.can_become(rival, posts) and has_urgent_of(posts, rival, @depths) {
+      is_within(@depths, rival) and has_urgent_of(posts, @depths, rival)
+    }
+  } by {
+    prove has_turn_of(turns, :urgent_alone, 0, rival, alone.depths)
+    prove alone.can_become(rival, posts)
+    prove has_turn_of(turns, :urgent_under_routine, 0, rival, @depths)
+  }
+}
+
+// Fills the room that the warnings and the wanted posts have left.
+fn Plan.fill_rest(edit self, posts: [Candidate], turns: [Turn]) {
+  proved require @is_sound(posts) and turns.size == posts.size and are_turns(posts, turns)
+  claim @extends(old self, posts)
+  claim every rival: List<Depth> {
+    if @can_become(rival, posts)
+        and has_notices_of(posts, :urgent, old @depths, rival)
+        and has_urgent_of(posts, old @depths, rival) {
+      is_within(rival, @depths)
+    }
+  }
+
+  @start_urgent_threads(posts)
+  @deepen_all(posts, :urgent, :headline, :summary)
+  @deepen_all(posts, :urgent, :summary, :body)
+  spec all_urgent = self
+  @add_notices(posts, :routine)
+  spec all_notices = self
+  @add_headlines(posts, turns, :routine)
+  spec routine = self
+  @deepen_all(posts, :routine, :headline, :summary)
+  @deepen_all(posts, :routine, :summary, :body)
+
+  prove every rival: List<Depth> {
+    if @can_become(rival, posts)
+        and has_notices_of(posts, :urgent, old @depths, rival)
+        and has_urgent_of(posts, old @depths, rival) {
+      is_within(rival, @depths)
+    }
+  } by {
+    // Each plan along the way is within the rival.
+    prove all_urgent.can_become(rival, posts) and all_notices.can_become(rival, posts)
+    prove routine.can_become(rival, posts)
+
+    // So each pass leaves nothing of its kind that the rival has.
+    prove has_notices_of(posts, :routine, all_notices.depths, rival)
+    prove has_part_of(posts, :urgent, :summary, all_urgent.depths, rival)
+    prove has_part_of(posts, :urgent, :body, all_urgent.depths, rival)
+    prove has_turn_of(turns, :routine, 0, routine.depths, rival)
+    prove has_part_of(posts, :routine, :headline, routine.depths, rival)
+    prove has_part_of(posts, :routine, :summary, @depths, rival)
+    prove has_part_of(posts, :routine, :body, @depths, rival)
+  }
+}
 
 fn Plan.add_notices(edit self, posts: [Candidate], priority: Priority) {
   proved require @is_sound(posts)
@@ -353,35 +459,73 @@ fn Plan.add_headlines(edit self, posts: [Candidate], turns: [Turn], turn: Turn) 
       }
     }
 
-    prove every rival: List<Depth> {
-      if @can_become(rival, posts) and has_headline(rival, at) { @has_room_for_thread(posts, at) }
-    } by {
-      rival_has_thread(posts, @depths, rival, at)
-      thread_is_reachable(posts, @depths, at)
-      less_takes_less(posts, with_thread(posts, @depths, at), rival)
-    }
-
     if turns[at] == turn { @add_thread_if_fits(posts, at) }
   }
 }
 
-// Adds as much of one post's text as is waiting and fits.
-fn Plan.add_wanted(edit self, posts: [Candidate], at: Size) {
-  proved require @is_sound(posts) and at < posts.size
+fn Plan.add_wanted(edit self, posts: [Candidate], wanted: [Size]) {
+  proved require @is_sound(posts) and wanted.all(at => at < posts.size)
   claim @extends(old self, posts)
-
-  @add_thread_if_fits(posts, at)
-  if @depths[at] is :headline and posts[at].awaits(:summary) {
-    @deepen_if_fits(posts, at, :summary)
+  claim every rival: List<Depth> {
+    if (old self).can_become(rival, posts) {
+      serves_wanted_first(posts, wanted, wanted.size, @depths, rival)
+    }
   }
 
-  if @depths[at] is :summary and posts[at].awaits(:body) { @deepen_if_fits(posts, at, :body) }
+  for place, at in wanted {
+    invariant @extends(old self, posts)
+    invariant every rival: List<Depth> {
+      if (old self).can_become(rival, posts)
+          and has_wanted_of(posts, wanted, place, rival, @depths) {
+        is_within(@depths, rival)
+      }
+    }
+
+    invariant every rival: List<Depth> {
+      if (old self).can_become(rival, posts) {
+        serves_wanted_first(posts, wanted, place, @depths, rival)
+      }
+    }
+
+    @add_text_that_fits(posts, at)
+  }
+}
+
+// Adds as much of one post's text as is waiting and fits.
+fn Plan.add_text_that_fits(edit self, posts: [Candidate], at: Size) {
+  proved require @is_sound(posts) and at < posts.size
+  claim @extends(old self, posts)
+  claim every rival: List<Depth> {
+    if (old self).can_become(rival, posts) {
+      has_text_of(posts, at, @depths, rival)
+        and if has_text_of(posts, at, rival, @depths) { is_within(@depths, rival) }
+    }
+  }
+
+  @add_thread_if_fits(posts, at)
+  @add_part_if_fits(posts, at, :headline, :summary)
+  @add_part_if_fits(posts, at, :summary, :body)
 }
 
 // Adds a post's headline and the missing ones above it, unless they don't all fit.
 fn Plan.add_thread_if_fits(edit self, posts: [Candidate], at: Size) {
   proved require @is_sound(posts) and at < posts.size
   claim @extends(old self, posts)
+  claim every later in at + 1..posts.size { @depths[later] == (old @depths)[later] }
+  claim if not has_headline(@depths, at) or has_headline(old @depths, at) { @depths == old @depths }
+  claim every rival: List<Depth> {
+    if (old self).can_become(rival, posts) and has_headline(rival, at) {
+      has_headline(@depths, at) and is_within(@depths, rival)
+    }
+  }
+
+  prove every rival: List<Depth> {
+    if @can_become(rival, posts) and has_headline(rival, at) { @has_room_for_thread(posts, at) }
+  } by {
+    rival_has_thread(posts, @depths, rival, at)
+    thread_is_reachable(posts, @depths, at)
+    less_takes_less(posts, with_thread(posts, @depths, at), rival)
+  }
 
   if posts[at].goal is :nothing { return }
   if @budget_after_thread(posts, at, @budget.room) is some(left) and left.is_enough() {
@@ -484,21 +628,33 @@ fn Plan.deepen_all(edit self, posts: [Candidate], priority: Priority, current: D
       }
     }
 
-    prove every rival: List<Depth> {
-      if @can_become(rival, posts)
-          and @depths[at] == current
-          and posts[at].awaits(next)
-          and rival[at].includes(next) {
-        room_taken(posts, @depths.with_item_at(at, next)) <= @allowance(posts)
-      }
-    } by {
-      less_takes_less(posts, @depths.with_item_at(at, next), rival)
-    }
+    if posts[at].priority == priority { @add_part_if_fits(posts, at, current, next) }
+  }
+}
 
-    if posts[at].priority == priority and @depths[at] == current and posts[at].awaits(next) {
-      @deepen_if_fits(posts, at, next)
+// Adds a post's summary or body, if that's the next part that's waiting and it fits.
+fn Plan.add_part_if_fits(edit self, posts: [Candidate], at: Size, current: Depth, next: Depth) {
+  proved require @is_sound(posts) and at < posts.size
+  proved require current is not :nothing and Int(next) == Int(current) + 1 and next is not :marks
+
+  spec is_next = (old @depths)[at] == current and posts[at].awaits(next)
+  claim @extends(old self, posts)
+  claim @depths == old @depths or (is_next and @depths == (old @depths).with_item_at(at, next))
+  claim every rival: List<Depth> {
+    if is_next and (old self).can_become(rival, posts) and rival[at].includes(next) {
+      @depths[at] == next
     }
   }
+
+  prove every rival: List<Depth> {
+    if is_next and @can_become(rival, posts) and rival[at].includes(next) {
+      room_taken(posts, @depths.with_item_at(at, next)) <= @allowance(posts)
+    }
+  } by {
+    less_takes_less(posts, @depths.with_item_at(at, next), rival)
+  }
+
+  if @depths[at] == current and posts[at].awaits(next) { @deepen_if_fits(posts, at, next) }
 }
 
 fn Plan.deepen_if_fits(edit self, posts: [Candidate], at: Size, depth: Depth) {

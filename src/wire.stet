@@ -4,7 +4,7 @@
 // `posts` is the whole board, from post 1 on. `held` is how much of each the reader has now, and
 // `depths` is how much they have once the bundle has arrived.
 import ./packing { has_headline, is_within }
-import ./post { Depth, Listing, Post, Priority }
+import ./post { Depth, Listing, Post, PostId, Priority }
 
 // This bundle fits, has only what was waiting, and brings the parents that it needs.
 pub spec fn is_possible(posts: [Listing], held: [Depth], depths: [Depth], max_bytes: Int) -> Bool {
@@ -113,6 +113,65 @@ pub spec fn puts_urgent_first(
         }
     }
   }
+}
+
+// No possible bundle has those notices and urgent headlines, as much of the wanted posts that are
+// named before one, and more of that one, whatever else it leaves out.
+pub spec fn puts_wanted_next(
+  posts: [Listing],
+  held: [Depth],
+  depths: [Depth],
+  max_bytes: Int,
+  wanted: [PostId],
+) -> Bool {
+  every rival: List<Depth> {
+    if is_possible(posts, held, rival, max_bytes)
+        and has_urgent_notices_of(posts, held, rival, depths)
+        and has_urgent_of(posts, rival, depths) {
+      every place, id in wanted {
+        if every earlier in 0..place { has_text_of(posts, held, wanted[earlier], rival, depths) } {
+          has_text_of(posts, held, id, depths, rival)
+        }
+      }
+    }
+  }
+}
+
+// Leaving out the summaries and bodies of posts that weren't wanted would let in no more of one
+// that was.
+pub spec fn crowds_out_no_wanted(
+  posts: [Listing],
+  held: [Depth],
+  depths: [Depth],
+  max_bytes: Int,
+  wanted: [PostId],
+) -> Bool {
+  every rival: List<Depth> {
+    if is_possible(posts, held, rival, max_bytes) and drops_only_unwanted(wanted, depths, rival) {
+      every id in wanted { has_text_of(posts, held, id, depths, rival) }
+    }
+  }
+}
+
+// `other` has all that `depths` has, except perhaps summaries and bodies that weren't wanted.
+pub spec fn drops_only_unwanted(wanted: [PostId], depths: [Depth], other: [Depth]) -> Bool {
+  depths.size == other.size and every at, depth in depths {
+    may_drop = depth is :summary | :body and not wanted.has(at + 1)
+    other[at].includes(if may_drop { :headline } else { depth })
+  }
+}
+
+// `depths` has all the text of this post that `other` has. A notice isn't text.
+pub spec fn has_text_of(
+  posts: [Listing],
+  held: [Depth],
+  id: Int,
+  depths: [Depth],
+  other: [Depth],
+) -> Bool {
+  at = id - 1
+  0 <= at < min(min(posts.size, held.size), min(depths.size, other.size))
+    and (is_owed_notice(posts[at], held[at]) or depths[at].includes(other[at]))
 }
 
 // No other possible bundle has all that this one has.
