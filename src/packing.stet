@@ -249,7 +249,6 @@ pub fn choose(posts: [Candidate], room: Size, wanted: [Size]) -> List<Depth> {
   plan.add_warnings(posts, turns)
   spec warned = plan
   plan.add_wanted(posts, wanted)
-  spec served = plan
   plan.fill_rest(posts, turns)
 
   // The first step settled the urgent notices and headlines, and the rest only added to them.
@@ -267,21 +266,14 @@ pub fn choose(posts: [Candidate], room: Size, wanted: [Size]) -> List<Depth> {
         and has_urgent_of(posts, rival, plan.depths) {
       serves_wanted_first(posts, wanted, wanted.size, plan.depths, rival)
     }
-  } by {
-    prove has_urgent_of(posts, rival, warned.depths)
-    prove warned.can_become(rival, posts)
-    more_still_serves(posts, wanted, wanted.size, served.depths, plan.depths, rival)
   }
 
   // A rival that has all of this was in reach at each step, which then took all that it has.
   prove every rival: List<Depth> {
     if plan.can_become(rival, posts) { is_within(rival, plan.depths) }
   } by {
-    prove warned.can_become(rival, posts)
     prove has_notices_of(posts, :urgent, rival, warned.depths)
       and has_urgent_of(posts, rival, warned.depths)
-    prove has_notices_of(posts, :urgent, served.depths, rival)
-    prove has_urgent_of(posts, served.depths, rival)
   }
 
   plan.depths
@@ -342,28 +334,8 @@ fn Plan.add_warnings(edit self, posts: [Candidate], turns: [Turn]) {
   }
 
   @add_notices(posts, :urgent)
-  spec noticed = self
   @add_headlines(posts, turns, :urgent_alone)
-  spec alone = self
   @add_headlines(posts, turns, :urgent_under_routine)
-
-  prove every rival: List<Depth> {
-    if (old self).can_become(rival, posts) and has_notices_of(posts, :urgent, rival, @depths) {
-      noticed.can_become(rival, posts) and has_notices_of(posts, :urgent, @depths, rival)
-    }
-  } by {
-    prove has_notices_of(posts, :urgent, rival, noticed.depths)
-  }
-
-  prove every rival: List<Depth> {
-    if noticed.can_become(rival, posts) and has_urgent_of(posts, rival, @depths) {
-      is_within(@depths, rival) and has_urgent_of(posts, @depths, rival)
-    }
-  } by {
-    prove has_turn_of(turns, :urgent_alone, 0, rival, alone.depths)
-    prove alone.can_become(rival, posts)
-    prove has_turn_of(turns, :urgent_under_routine, 0, rival, @depths)
-  }
 }
 
 // Fills the room that the warnings and the wanted posts have left.
@@ -406,6 +378,8 @@ fn Plan.fill_rest(edit self, posts: [Candidate], turns: [Turn]) {
     prove has_part_of(posts, :urgent, :body, all_urgent.depths, rival)
     prove has_turn_of(turns, :routine, 0, routine.depths, rival)
     prove has_part_of(posts, :routine, :headline, routine.depths, rival)
+
+    // The last two passes complete that list.
     prove has_part_of(posts, :routine, :summary, @depths, rival)
     prove has_part_of(posts, :routine, :body, @depths, rival)
   }

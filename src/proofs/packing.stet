@@ -149,18 +149,6 @@ proof fn rival_has_thread(posts: [Candidate], depths: [Depth], rival: [Depth], a
   }
 }
 
-proof fn more_still_serves(
-  posts: [Candidate],
-  wanted: [Size],
-  count: Int,
-  less: [Depth],
-  more: [Depth],
-  rival: [Depth],
-) {
-  require is_within(less, more) and serves_wanted_first(posts, wanted, count, less, rival)
-  claim serves_wanted_first(posts, wanted, count, more, rival)
-}
-
 // Leaving something out of a bundle never makes it larger, though the waiting numbers may widen.
 pub proof fn less_takes_less(posts: [Candidate], less: [Depth], more: [Depth]) {
   require are_reachable(posts, less) and are_reachable(posts, more) and is_within(less, more)
