@@ -51,15 +51,30 @@ Once his phone has saved it, one request confirms it and fetches the next:
   say what's waiting, and 1,700 can carry any one headline.
 - Until a bundle is confirmed, its text and notices stay unread and are offered again.
 
-A bundle is filled in this order. Each step takes the newest post first, and skips what doesn't fit.
+A bundle is filled in this order. Each step but the fourth takes the newest post first, and each skips
+what doesn't fit.
 
 1. Notices of urgent posts.
 2. Urgent headlines that need no routine headline above them.
 3. The other urgent headlines, with the headlines above them.
-4. The start of any thread that's too long to reach its urgent reply in this bundle.
-5. Urgent summaries, and then urgent bodies.
-6. Notices of routine posts.
-7. Routine headlines, then summaries, then bodies.
+4. The posts in `want`, in the order given.
+5. The start of any thread that's too long to reach its urgent reply in this bundle.
+6. Urgent summaries, and then urgent bodies.
+7. Notices of routine posts.
+8. Routine headlines, then summaries, then bodies.
+
+## Asking for posts
+
+To get the rest of a post sooner, name it in `want`, as in `{"bytes":600,"want":[12,7]}`. That's for
+this request alone. Any `confirm` takes effect first.
+
+- **Each gets all that fits before the next gets any:** its headline with any missing ones above it,
+  then its summary, then its body. A text that doesn't fit waits, and the next post is tried.
+- **Notices of urgent posts and urgent headlines still come first,** just as they would without `want`.
+- **A repeated id changes nothing,** and nor does a post that the reader has whole. Of a post that has
+  ended, wanting it brings only a headline that a current reply needs.
+- **More than 20 ids, or an id below 1, gets 400,** and an unknown post gets 422 `no_post`. A refused
+  request saves nothing, not even its `confirm`.
 
 ## Ending a post
 
@@ -86,7 +101,7 @@ Bodies are JSON. All routes but `/login` and `/healthz` need `Authorization: Bea
 |-|-|-|
 | `POST /posts` | `priority` (`urgent` or `routine`), `headline`, `summary`, `body`, and optionally `parent`, `replaces` and `expires` | Returns the post's `id`. Send an `Idempotency-Key` header, so that a retry can't post twice. With `replaces`, it also withdraws that post, or does neither (422 `no_post` if it's unknown). |
 | `POST /posts/:id/withdraw` | | Withdraws a post, even on a full board. It's safe to retry. |
-| `POST /bundles` | `bytes` (up to 1,000,000), and optionally `confirm` | Returns a bundle. It's safe to retry. |
+| `POST /bundles` | `bytes` (up to 1,000,000), and optionally `confirm` and `want` (up to 20 post ids) | Returns a bundle. It's safe to retry. |
 | `POST /bundles/:id/confirm` | | Marks a bundle as received. It's safe to retry. |
 | `GET /posts/:id` | | Returns a whole post, even one that has ended, with any marks and the missing headlines above it, with no limit on size. It marks nothing as read. |
 | `POST /login` | `name`, `password` | Returns a `token`. |
@@ -164,8 +179,8 @@ A bundle can still get 500 or 503 in these cases. Its posts stay unread, so it's
 
 ## What's proved, and what's tested
 
-**Proved of each bundle,** for any board, any record of what the reader has and any allowance (`pack`
-in src/bundle.stet). src/wire.stet spells out the bytes that these are about.
+**Proved of each bundle,** for any board, any record of what the reader has, any allowance and any
+wanted posts (`pack` in src/bundle.stet). src/wire.stet spells out the bytes that these are about.
 
 - Its JSON is never larger than the allowance. An allowance is too small only if no bundle at all
   would fit, and 250 bytes never is.
@@ -176,6 +191,9 @@ in src/bundle.stet). src/wire.stet spells out the bytes that these are about.
   out. Nor does one have those notices, these urgent headlines and one more, and routine parents
   don't keep out an urgent headline that needs none. Each of those other bundles is measured by its
   own JSON, with its own `waiting`.
+- No other bundle that fits has those notices and urgent headlines, as much of the wanted posts that
+  were named before one, and more of that one's text. Leaving out the summaries and bodies of posts
+  that weren't wanted would let in no more text of one that was.
 - No further notice, headline, summary or body that's waiting could be added and still fit.
 - It has just the stored text and marks that confirming it would record, and none that the reader
   has. Having a withdrawn post's marks counts as needing no more of that post.
@@ -192,10 +210,10 @@ in src/bundle.stet). src/wire.stet spells out the bytes that these are about.
 
 **Proved of the routes:**
 
-- `POST /bundles` packs from the whole board and the caller's record, in the bytes that they asked
-  for. It goes by the saved withdrawals and expiries, and of those who have a withdrawn post, spares
-  only its withdrawer the notice. The step that saves the offer returns that same bundle's JSON
-  (src/bundles.stet).
+- `POST /bundles` packs from the whole board and the caller's record, with just the bytes and the
+  wanted posts that this request gave. It goes by the saved withdrawals and expiries, and of those
+  who have a withdrawn post, spares only its withdrawer the notice. The step that saves the offer
+  returns that same bundle's JSON (src/bundles.stet).
 - Every route but `/login` and `/healthz` needs a signed-in caller (src/main.stet).
 - No route or job changes or removes a post, leaves a gap in the numbers, puts a reply before its
   parent, or saves a post as another member's. Only a member changes what they've received, and
@@ -211,13 +229,15 @@ in src/bundle.stet). src/wire.stet spells out the bytes that these are about.
 The proofs take the store and HTTP libraries at their word, and say nothing of a request that panics
 or runs out of time or memory. The order of posts is proved for a store that began empty.
 
-**Checked at run time only:** the limits on texts, allowances, posts a day and depth of replies, and
-that only an admin adds staff, and none who outrank them (`State.rules`).
+**Checked at run time only:** the limits on texts, allowances, wanted posts, posts a day and depth of
+replies, and that only an admin adds staff, and none who outrank them (`State.rules`).
 
 **Only tested:**
 
 - That the bytes in src/wire.stet are valid JSON, and that a post's text reads back as it was written.
-- Which of the bundles that meet the rules is chosen: the order in steps 4 to 7, and newest first.
+- Which of the bundles that meet the rules is chosen: the order in steps 5 to 8, and newest first.
+- That `want` doesn't change which urgent notices and headlines come, that a repeated id changes
+  nothing, and that an unknown post is refused and saves nothing.
 - That a valid request is accepted and its response is sent, that the last 20 bundles can be
   confirmed, and that a reader catches up in the end.
 - That a post is saved with the priority, parent and expiry that were sent, and that
