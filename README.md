@@ -179,55 +179,67 @@ A bundle can still get 500 or 503 in these cases. Its posts stay unread, so it's
 
 ## What's proved, and what's tested
 
-**Proved of each bundle,** for any board, any record of what the reader has, any allowance and any
-wanted posts (`pack` in src/bundle.stet). src/wire.stet spells out the bytes that these are about.
+Here a reader *has* the posts that they wrote, and what was in the bundles that they confirmed. A post
+that they only fetched by `GET /posts/:id`, or got in an unconfirmed bundle, doesn't count. So they
+aren't owed a notice if it's withdrawn.
 
-- Its JSON is never larger than the allowance. An allowance is too small only if no bundle at all
-  would fit, and 250 bytes never is.
+**Proved of each bundle,** for any board, reader, allowance and `want` (`pack` in src/bundle.stet):
+
+- Its JSON is never larger than the allowance. An allowance is refused as too small only if no bundle
+  at all would fit, and 250 bytes is always enough.
 - A reply that's new to the reader comes with its parent's headline, unless they have that.
 - It has no summary or body of an ended post. It has the headline only if a current reply needs that,
   and then with any marks and expiry.
-- No other bundle that fits has these notices of urgent posts and one more, whatever else it leaves
-  out. Nor does one have those notices, these urgent headlines and one more, and routine parents
-  don't keep out an urgent headline that needs none. Each of those other bundles is measured by its
-  own JSON, with its own `waiting`.
-- No other bundle that fits has those notices and urgent headlines, as much of the wanted posts that
-  were named before one, and more of that one's text. Leaving out the summaries and bodies of posts
-  that weren't wanted would let in no more text of one that was.
+- Notices of urgent posts come first. One waits only if it won't fit beside the others that were sent.
+- Urgent headlines come next. One waits only if it won't fit, with the headlines that it needs above
+  it, beside those notices and the urgent headlines that were sent. A routine parent can keep out only
+  an urgent reply that needs a routine headline too.
+- Wanted posts come next, in the order given. Each gets all the text that fits beside those notices,
+  those urgent headlines and the wanted posts before it. Leaving out the summaries and bodies of posts
+  that weren't wanted would let in no more of one that was.
 - No further notice, headline, summary or body that's waiting could be added and still fit.
-- It has just the stored text and marks that confirming it would record, and none that the reader
-  has. Having a withdrawn post's marks counts as needing no more of that post.
+- It has exactly the stored text and marks that confirming it would record, and none that the reader
+  has already.
 - `waiting` has the true counts and bytes of what the reader would still be owed. So each notice
   that they're owed is either in the bundle or counted there.
 
-**Proved of confirmations** (src/reader.stet and src/proofs/reader.stet):
+To fit, a bundle's whole JSON has to, including its `waiting`. src/wire.stet spells out those bytes.
 
-- Offering a bundle marks nothing as read, and records its posts and depths under its id. Confirming
-  that id marks just those, and takes nothing back.
+**Proved of confirmations,** for the bundles that the server still remembers (src/reader.stet and
+src/proofs/reader.stet):
+
+- Offering a bundle marks nothing as read. Confirming it marks just what it had, and takes nothing back.
 - If an id is offered twice, or again after it was confirmed, confirming it marks only what the
-  reader was sent. That stops at the last 20 bundles of each kind. An older id is told from a new one
-  only by being a 48-bit hash of its bundle.
+  reader was sent.
+
+That it remembers a reader's last 20 unconfirmed bundles and last 20 confirmations is only tested. An
+older id is told from a new one only by being a 48-bit hash of its bundle.
 
 **Proved of the routes:**
 
-- `POST /bundles` packs from the whole board and the caller's record, with just the bytes and the
-  wanted posts that this request gave. It goes by the saved withdrawals and expiries, and of those
-  who have a withdrawn post, spares only its withdrawer the notice. The step that saves the offer
-  returns that same bundle's JSON (src/bundles.stet).
+- `POST /bundles` packs from the whole board, its saved withdrawals and expiries, and what the caller
+  has. It uses just this request's `bytes`, `want` and `confirm`. The bundle that it saves as offered
+  is the one that it puts in the response (src/bundles.stet).
+- Of those who have a withdrawn post, only the member who withdrew it is spared the notice.
 - Every route but `/login` and `/healthz` needs a signed-in caller (src/main.stet).
-- No route or job changes or removes a post, leaves a gap in the numbers, puts a reply before its
-  parent, or saves a post as another member's. Only a member changes what they've received, and
-  they lose none of it until they're removed (`State.rules` in src/state.stet). All of that is also
-  checked on every write.
-- A withdrawal is saved only in the name of the member who made it, who is the post's author or one of
-  the staff. It's never changed or removed, and any replacement that it names was added in the same
-  change. The record of the times that posts have lived through never loses one (`State.rules`).
-  These are also checked on every write.
-- Nothing is marked as read unless the same change confirms a bundle that had it (`State.rules`).
-  This one isn't checked at run time.
 
-The proofs take the store and HTTP libraries at their word, and say nothing of a request that panics
-or runs out of time or memory. The order of posts is proved for a store that began empty.
+**Proved of every change to the data** (`State.rules` in src/state.stet). All but the last are also
+checked on every write.
+
+- A post is never changed or removed. Posts are numbered without gaps, and a reply comes after its
+  parent.
+- A post is saved under the account that sent it. That its `from` shows that member's name is only
+  tested.
+- Only a post's author or one of the staff can withdraw it, and that's saved under their own account.
+  A withdrawal is never changed or removed, and any replacement that it names is saved along with it.
+- Once a time after a post's expiry has been saved, the post stays expired, even if the clock is set
+  back. That each bundle saves the time is only tested.
+- Only a member changes what they've received, and they lose none of it until they're removed.
+- Nothing is marked as read unless the same change confirms a bundle that had it.
+
+The proofs take the store and HTTP libraries at their word, and assume that the data began empty and
+was written only by this program. They say nothing of a request that panics or runs out of time or
+memory.
 
 **Checked at run time only:** the limits on texts, allowances, wanted posts, posts a day and depth of
 replies, and that only an admin adds staff, and none who outrank them (`State.rules`).
@@ -238,13 +250,11 @@ replies, and that only an admin adds staff, and none who outrank them (`State.ru
 - Which of the bundles that meet the rules is chosen: the order in steps 5 to 8, and newest first.
 - That `want` doesn't change which urgent notices and headlines come, that a repeated id changes
   nothing, and that an unknown post is refused and saves nothing.
-- That a valid request is accepted and its response is sent, that the last 20 bundles can be
-  confirmed, and that a reader catches up in the end.
-- That a post is saved with the priority, parent and expiry that were sent, and that
+- That a valid request is accepted and its response is sent, and that a reader catches up in the end.
+- That a post is saved with the text, priority, parent and expiry that were sent, and that
   `POST /bundles/:id/confirm` confirms the bundle that it names.
 - That withdrawing or replacing a post withdraws that post, and that a bad expiry is refused.
-- That a bundle goes by the clock when it's packed, and saves the time, so that setting the clock
-  back revives no post.
+- That a bundle goes by the clock at the time that it's packed.
 - That `GET /posts/:id` brings a post's marks, and the missing headlines above it.
 - That a session is its member's and ends when it should, what each role may do, and that no reply
   to a stranger or a removed member depends on what was posted.
