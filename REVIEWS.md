@@ -52,3 +52,54 @@ README.md or NOTES.md allows each of these, but each could hurt someone. The wor
    README.md says that it comes with "the missing headlines above it". He does have its parent.
 
 Also, README.md's 30,000 posts on a full 128 MB board were 26,175 when each had an `Idempotency-Key`.
+
+## 2027-01-08, a second review, at dfcffd9
+
+**No bug was found.** The code is the same as above, so this looked where that review didn't.
+
+### What was tried
+All of it ran on the built server, except the passing of days and a wrong clock, which were simulated.
+
+- Upgrades of full 128 MB boards that the builds at 7cece2e and e3a9488 had saved. Sessions, receipts,
+  unconfirmed bundles and idempotency keys all carried over.
+- 30 readers catching up on the whole of a full 128 MB board, with 15% of responses lost, through 16
+  kills and shutdowns and several rewrites of the log. Each saved every text once, and in order.
+- A board of 3,000,000 short posts, where a bundle took 3.5 s.
+- One member flooding `POST /bundles` on 300 connections, or hanging up on each. Another's bundles still
+  took at most 0.1 s. A stranger's 1,000 unfinished requests didn't make a board look full.
+- README.md's settings for a proxy. A small bundle's headers took 212 bytes. Guesses at a member's
+  password from 40 addresses didn't hold up that member's login.
+- Names and passwords that differ by case, spaces, accents or invisible characters, a removed admin's
+  name respelled in `ADMIN_NAME`, and idempotency keys reused on the account routes.
+- A session used daily for a year, with a power cut each day. It lasted the year. A cut can forget a use
+  from its last 40 s or less, and the 90 days then run from the use before.
+- A limit on file size. Withdrawals and removals still worked, and the rest resumed once it was lifted.
+- `DATA` reached through a link, and deleted, swapped or overwritten while in use (questions 3 and 4).
+
+### For the owner to decide
+An owner could accept each of these, but each could hurt someone. The worst comes first.
+
+1. **Should one worker be able to fill the board?** On a new 128 MB server, one worker sent 725 of the
+   longest Nepali posts in about a second, which is within the daily 1,000. Sita removed him and
+   withdrew them all, and her urgent post still got 507. A restart made room for just two posts. The
+   507 says only "there's no room to save it". The advice to raise `STET_MEMORY` goes only to the log.
+2. **Should bundles that were never confirmed keep out urgent posts?** On a 128 MB board with 20,000 of
+   its 30,000 posts, 30 readers each left six 1 MB bundles unconfirmed, and an urgent post got 507. It
+   still did after they had all caught up. After a restart, the board filled at about 23,800. README.md
+   does advise 512 MB for bundles of that size.
+3. **Should README.md say how to restore a backup, and what that undoes?** Post ids are used again. Bo
+   gets post 1 and the notice of its withdrawal, an earlier backup is restored, and the urgent
+   "Landslide" becomes post 1. A phone that merges by `id`, as README.md says to, would show it as
+   withdrawn. A member who was removed after the backup gets in again with their old token. Also, if
+   the backup is copied over a running server's files, posts still get 201, but the next start refuses
+   the data as damaged.
+4. **Should `/healthz` say `ok` when nobody can get a bundle?** With `DATA` swapped for a copy under a
+   running server, posts and bundles got 503 until a restart, while `/healthz` gave 200. For the first
+   10 ms or so, a post can still get 201, and it's saved only in the folder that was moved away.
+5. **Should a login end another session?** After a member's 20 further logins, as from a script, their
+   phone's new token gets 401. NOTES.md says only that a session lasts a year, or 90 days without use.
+   A clock that's 100 days fast for two hours also ends a session for good. Either way they must log
+   in again, with some of their minute of signal.
+6. **Should a notice lead to the current replacement?** Bo has post 1. Post 2 replaces it, and post 3
+   replaces post 2. His next bundle has `{"id":1,"withdrawn":true,"replaced_by":2}` and post 3, with
+   nothing waiting. Post 2 never comes, and nothing tells him that post 3 is the correction.
