@@ -3,8 +3,8 @@ import runtime
 import tasks
 import server/scenarios { day, move_clock, power_loss, start, stored_rows }
 import ./scenes {
-  add_member, admin, ask, confirm_bundle, draft, log_in_as, seconds_in, with_server, withdraw,
-  worker,
+  add_member, admin, ask, confirm_bundle, draft, log_in_as, nothing_waiting, seconds_in,
+  with_server, withdraw, worker,
 }
 
 test "a post can be withdrawn by its author or by staff, and keeps its text" with scenarios {
@@ -42,8 +42,6 @@ test "a withdrawn post can be replied to, and has its marks above a fetched repl
     expect thread.json_at("posts.1").ends_with(`"body":"At length."}`)
   })
 }
-
-const nothing_waiting = `{"urgent":[0,0,0],"routine":[0,0,0],"bytes":0}`
 
 test "a newcomer gets nothing of a withdrawn post but a headline that a reply needs"
     with scenarios {

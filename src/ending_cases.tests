@@ -2,23 +2,13 @@
 // the one before.
 import server/scenarios { Reply, TestClient, day, kill, start, wait }
 import ./scenes {
-  add_member, admin, ask, confirm_bundle, draft, expect_error, log_in_as, seconds_in, with_server,
-  withdraw, worker,
+  add_member, admin, ask, confirm, draft, expect_bundle, expect_error, log_in_as, seconds_in,
+  with_server, withdraw, worker,
 }
 
 data Team { sita: TestClient, gita: TestClient, bo: TestClient, ann: TestClient, dev: TestClient }
 
-const nothing_waiting = `{"urgent":[0,0,0],"routine":[0,0,0],"bytes":0}`
 const first_notice = `{"id":1,"withdrawn":true,"replaced_by":2}`
-
-fn expect_bundle(bundle: Reply, posts: [Text], waiting: Str = nothing_waiting) {
-  expect bundle.json_at("posts") == "[{posts.join(",")}]"
-  expect bundle.json_at("waiting") == waiting
-}
-
-fn confirm(reader: TestClient, bundle: Reply) {
-  expect confirm_bundle(reader, bundle.text_at("id")).status() == 204
-}
 
 // The entry for the whole of a post.
 fn Team.whole(self, id: Int) -> Text { @sita.get("/posts/{id}").json_at("posts.0") }

@@ -83,6 +83,10 @@ pub fn confirm_bundle(reader: TestClient, id: Str) -> Reply {
   reader.post("/bundles/{id}/confirm", "")
 }
 
+pub fn confirm(reader: TestClient, bundle: Reply) {
+  expect confirm_bundle(reader, bundle.text_at("id")).status() == 204
+}
+
 pub fn withdraw(member: TestClient, id: Int) -> Reply { member.post("/posts/{id}/withdraw", "") }
 
 // The time that's this far ahead, in Unix seconds.
@@ -90,4 +94,11 @@ pub fn seconds_in(time: Duration) -> Int { (Clock.now() + time).seconds() }
 
 pub fn expect_error(reply: Reply, status: Int, code: Str) {
   expect reply.status() == status and reply.text_at("error") == code
+}
+
+pub const nothing_waiting = `{"urgent":[0,0,0],"routine":[0,0,0],"bytes":0}`
+
+pub fn expect_bundle(bundle: Reply, posts: [Text], waiting: Str = nothing_waiting) {
+  expect bundle.json_at("posts") == "[{posts.join(",")}]"
+  expect bundle.json_at("waiting") == waiting
 }

@@ -1,7 +1,9 @@
 // One worker's story of asking for the posts that he wants, to the byte. Each part goes on from the
 // one before.
-import server/scenarios { Reply, TestClient, kill, start }
-import ./scenes { admin, ask, confirm_bundle, draft, expect_error, with_server, worker }
+import server/scenarios { TestClient, kill, start }
+import ./scenes {
+  admin, ask, confirm_bundle, draft, expect_bundle, expect_error, with_server, worker,
+}
 
 data Team { sita: TestClient, bo: TestClient }
 
@@ -22,11 +24,6 @@ fn Team.headline(self, id: Int, more_fields: Str = "") -> Text {
 
 fn summary(id: Int) -> Text { "\{\"id\":{id}{summary_field}}" }
 fn rest(id: Int) -> Text { "\{\"id\":{id}{summary_field}{body_field}}" }
-
-fn expect_bundle(bundle: Reply, posts: [Text], waiting: Str) {
-  expect bundle.json_at("posts") == "[{posts.join(",")}]"
-  expect bundle.json_at("waiting") == waiting
-}
 
 fn Team.confirm_headlines(self, bytes: Int, ids: [Int]) {
   bundle = ask(@bo, bytes)
