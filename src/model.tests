@@ -40,6 +40,7 @@ fn merged(entries: [Sent]) -> List<Sent> {
   var by_id = Map<Int, Sent>()
   for sent in entries {
     edit kept = by_id.get_or_insert(sent.id, sent)
+    if kept.is_notice() { kept = sent }
     if sent.summary is not none { kept.summary = sent.summary }
     if sent.body is not none { kept.body = sent.body }
   }
@@ -48,7 +49,18 @@ fn merged(entries: [Sent]) -> List<Sent> {
 }
 
 // `has` lists each text that the reader has, by its post's id and its place in `texts`.
-type Phone { has: Set<(Int, Int)> = Set(), knows_withdrawn: Set<Int> = Set() }
+// `has_seen` lists each post whose headline came without marks, whether it was confirmed or not.
+type Phone {
+  has: Set<(Int, Int)> = Set(),
+  has_seen: Set<Int> = Set(),
+  knows_withdrawn: Set<Int> = Set(),
+}
+
+fn Phone.see(edit self, posts: [Sent]) {
+  for post in posts {
+    if post.headline is not none and post.withdrawn is none { @has_seen.add(post.id) }
+  }
+}
 
 fn Phone.keep(edit self, posts: [Sent]) {
   for post in posts {
@@ -74,15 +86,17 @@ fn Phone.needs(self, board: [Sent], ids: [Int]) -> List<Sent> {
 }
 
 fn Phone.is_owed_notice(self, post: Sent) -> Bool {
-  post.withdrawn is not none and @has_headline(post.id) and not @knows_withdrawn.has(post.id)
+  post.withdrawn is not none
+    and (@has_headline(post.id) or @has_seen.has(post.id))
+    and not @knows_withdrawn.has(post.id)
 }
 
 // What's still to be sent of a post, if anything is.
 fn Phone.lacks(self, board: [Sent], post: Sent) -> Sent? {
-  if @is_owed_notice(post) { return post.notice() }
   if post.has_ended() {
     current_ids = board.filter(each => not each.has_ended()).map(each => each.id)
-    return @needs(board, current_ids).first_where(headline => headline.id == post.id)
+    headline = @needs(board, current_ids).first_where(each => each.id == post.id)
+    return if headline is none and @is_owed_notice(post) { post.notice() } else { headline }
   }
 
   if @has.has((post.id, 2)) { return none }
@@ -95,7 +109,7 @@ data Waiting is Json { urgent: List<Int>, routine: List<Int>, bytes: Int, notice
 
 fn Phone.waiting(self, board: [Sent]) -> Waiting {
   unsent = board.filter_map(post => @lacks(board, post))
-  notices = unsent.count(rest => rest.is_notice())
+  notices = board.count(post => @is_owed_notice(post))
   Waiting {
     urgent: count_texts(unsent.filter(rest => board[rest.id - 1].counts_as_urgent())),
     routine: count_texts(unsent.filter(rest => not board[rest.id - 1].counts_as_urgent())),
@@ -114,7 +128,7 @@ data Bundle is Json { posts: List<Sent>, waiting: Waiting, id: Text }
 fn bundle_json(board: [Sent], phone: Phone, posts: [Sent], id: Str) -> Text {
   var after = copy phone
   after.keep(posts)
-  json.encode(Bundle { posts, waiting: after.waiting(board), id })
+  json.encode(Bundle { posts: merged(posts), waiting: after.waiting(board), id })
 }
 
 fn posts_in(bundle: Reply) -> List<Sent> { json.decode<List<Sent>>(bundle.json_at("posts")) }
@@ -126,8 +140,12 @@ fn check_bundle(board: [Sent], phone: Phone, bundle: Reply, max_bytes: Int, want
   var after = copy phone
   for sent in posts_in(bundle) {
     post = board[sent.id - 1]
-    if post.has_ended() or sent.is_notice() { expect phone.lacks(board, post) == sent }
-    if sent.is_notice() { continue }
+    if sent.is_notice() {
+      expect phone.is_owed_notice(post) and sent == post.notice()
+      continue
+    }
+
+    if post.has_ended() { expect phone.lacks(board, post) == sent }
     if post.parent is some(parent) { expect after.has_headline(parent) }
     if sent.headline is not none {
       expect sent == Sent { ..post, summary: sent.summary, body: sent.body }
@@ -163,7 +181,8 @@ fn wanted_that_fit(
   max_bytes: Int,
   want: [Int],
 ) -> List<Sent> {
-  var chosen = notices_in(board, bundle, "urgent") + phone.needs(board, urgent_ids_in(bundle))
+  var chosen =
+    notices_in(board, phone, bundle, "urgent") + phone.needs(board, urgent_ids_in(bundle))
   for id in want {
     rest = phone.lacks(board, board[id - 1]) else continue
     if rest.is_notice() { continue }
@@ -185,7 +204,7 @@ fn urgent_ids_in(bundle: Reply) -> List<Int> {
 
 // The bundle has just the notices that fit, newest first, beside what's packed ahead of them.
 fn check_notices(board: [Sent], phone: Phone, bundle: Reply, max_bytes: Int, wanted: [Sent]) {
-  expect notices_in(board, bundle, "urgent")
+  expect notices_in(board, phone, bundle, "urgent")
     == notices_that_fit(board, phone, [], "urgent", max_bytes)
 
   // Wanted and urgent text is ahead of routine notices, and so is the start of any urgent post's
@@ -194,15 +213,20 @@ fn check_notices(board: [Sent], phone: Phone, bundle: Reply, max_bytes: Int, wan
     phone.needs(board, board.filter(post => post.counts_as_urgent()).map(post => post.id))
   urgent_text = posts_in(bundle).filter(sent => board[sent.id - 1].counts_as_urgent())
   parents = above_urgent.filter(
-    post => not post.counts_as_urgent() and posts_in(bundle).any(sent => sent.id == post.id)
+    post => not post.counts_as_urgent()
+      and posts_in(bundle).any(sent => sent.id == post.id and not sent.is_notice())
   )
-  ahead = merged(notices_in(board, bundle, "urgent") + urgent_text + parents + wanted)
-  expect notices_in(board, bundle, "routine")
+  ahead = merged(notices_in(board, phone, bundle, "urgent") + urgent_text + parents + wanted)
+  expect notices_in(board, phone, bundle, "routine")
     == notices_that_fit(board, phone, ahead, "routine", max_bytes)
 }
 
-fn notices_in(board: [Sent], bundle: Reply, priority: Str) -> List<Sent> {
-  posts_in(bundle).filter(sent => sent.is_notice() and board[sent.id - 1].priority == priority)
+// A notice comes alone, or in one entry with its post's headline.
+fn notices_in(board: [Sent], phone: Phone, bundle: Reply, priority: Str) -> List<Sent> {
+  posts_in(bundle)
+    .map(sent => board[sent.id - 1])
+    .filter(post => phone.is_owed_notice(post) and post.priority == priority)
+    .map(post => post.notice())
 }
 
 fn notices_that_fit(
@@ -226,7 +250,7 @@ fn notices_that_fit(
 // An urgent headline that's left waiting wouldn't fit even if the routine text were taken out.
 fn check_urgency(board: [Sent], phone: Phone, bundle: Reply, max_bytes: Int) {
   urgent_ids = urgent_ids_in(bundle)
-  notices = notices_in(board, bundle, "urgent")
+  notices = notices_in(board, phone, bundle, "urgent")
   for post in board {
     if not post.counts_as_urgent() or phone.has_headline(post.id) or urgent_ids.has(post.id) {
       continue
@@ -339,6 +363,35 @@ test "every allowance keeps the rules when posts are wanted" with scenarios {
   })
 }
 
+// The reader has only seen posts 1 to 4. Replies need the first three's headlines, which may come
+// with their notices or after them.
+test "every allowance keeps the rules when a notice and its headline are both waiting"
+    with scenarios {
+  set_time_limit(120s)
+  (priority, want) = each(("urgent", [6]), ("routine", [2]), ("routine", [4]))
+  with_server(() => {
+    (sita, reader) = (admin(), worker("reader"))
+    var board = List<Sent>(), phone = Phone {}
+    for each_priority in [priority, "routine", "urgent", "routine"] {
+      board.push(make_post(sita, "sita", each_priority, ["Go", "s", "b"], none))
+    }
+
+    phone.see(posts_in(ask(reader, 1_000)))
+    for edit post in board {
+      _ = withdraw(sita, post.id)
+      mark_withdrawn(edit post, edit phone, false, none)
+    }
+
+    for (parent, reply_priority) in [(1, "urgent"), (2, "routine"), (3, "routine")] {
+      board.push(make_post(sita, "sita", reply_priority, ["Why?", "s", "b"], parent))
+    }
+
+    for bytes in 100..750 {
+      check_bundle(board, phone, ask(reader, bytes, want: want), bytes, want)
+    }
+  })
+}
+
 table Wording | text: Str {
   short       | "Ok"
   nepali      | "पहिरोले बाटो बन्द छ"
@@ -407,6 +460,7 @@ test "every bundle keeps the rules, and the reader catches up in the end" (
           bundle = ask(reader, bytes)
           check_bundle(board, phone, bundle, bytes)
           expect ask(reader, bytes).body == bundle.body
+          phone.see(posts_in(bundle))
           bundles.push(bundle)
         }
         :ask_and_confirm(bytes, back) => {
@@ -414,12 +468,14 @@ test "every bundle keeps the rules, and the reader catches up in the end" (
           bundle = ask(reader, bytes, earlier.text_at("id"))
           phone.keep(posts_in(earlier))
           check_bundle(board, phone, bundle, bytes)
+          phone.see(posts_in(bundle))
           bundles.push(bundle)
         }
         :want(bytes, picks) => {
           want = picks.map(back => board.size - Int(back) % board.size)
           bundle = ask(reader, bytes, want: want)
           check_bundle(board, phone, bundle, bytes, want)
+          phone.see(posts_in(bundle))
           bundles.push(bundle)
         }
         :confirm(back) => {
@@ -431,7 +487,9 @@ test "every bundle keeps the rules, and the reader catches up in the end" (
           // The headlines above a post are sent unless they've been confirmed, and none is marked.
           post = board[board.size - 1 - Int(back) % board.size]
           above = phone.needs(board, if post.parent is some(parent) { [parent] } else { [] })
-          expect posts_in(reader.get("/posts/{post.id}")) == above.reversed() + [post]
+          thread = posts_in(reader.get("/posts/{post.id}"))
+          expect thread == above.reversed() + [post]
+          phone.see(thread)
         }
         :crash => {
           kill()
