@@ -24,8 +24,9 @@ const id_size = 8
 const fixed_size =
   `{"posts":[],"waiting":{"urgent":[,,],"routine":[,,],"bytes":},"id":""}`.size + id_size
 
+// A notice alone doesn't deliver a post.
 pub spec fn delivers(deliveries: [Delivery], id: Int) -> Bool {
-  any delivery in deliveries { delivery.post == id }
+  any delivery in deliveries { delivery.post == id and delivery.depth.has_headline() }
 }
 
 // Each reply that's new to the reader comes with its parent, unless they already have that.
@@ -45,14 +46,22 @@ pub spec fn depths_after(held: [Depth], deliveries: [Delivery]) -> [Depth] {
 
   last = deliveries.last() else return held
   earlier = depths_after(held, deliveries[..deliveries.size - 1])
-  if last.post > held.size or earlier[last.post - 1].includes(last.depth) { return earlier }
-  earlier.with_item_at(last.post - 1, last.depth)
+  if last.post > held.size { return earlier }
+  earlier.with_item_at(last.post - 1, earlier[last.post - 1].plus(last.depth))
+}
+
+// A reader has the notice only of a post that's withdrawn.
+fn has_true_notices(posts: [Listing], held: [Depth]) -> Bool {
+  require held.size == posts.size
+
+  every at, depth in held { depth is not :notice or posts[at].status.is_withdrawn() }
 }
 
 // `posts` is the whole board, from post 1 on, and `held` is how much of each the reader has.
 // `wanted` lists the posts that they asked for, in the order that they gave.
 pub fn pack(posts: [Listing], held: [Depth], max_bytes: Size, wanted: [PostId] = []) -> Bundle {
   require held.size == posts.size and wanted.all(id => id <= posts.size)
+  require has_true_notices(posts, held)
   claim if succeeds { result.json.size <= max_bytes }
   claim if max_bytes >= 250 { succeeds }
   claim if succeeds { brings_parents(posts, held, result.deliveries) }
@@ -114,7 +123,7 @@ type Backlog { posts: [Listing], held: [Depth], candidates: List<Candidate> }
   claim stand_for(@candidates, @posts, @held) and packing.has_whole_threads(@candidates)
 
 fn Backlog.new(posts: [Listing], held: [Depth]) -> Backlog {
-  proved require held.size == posts.size
+  proved require held.size == posts.size and has_true_notices(posts, held)
   claim result.posts == posts and result.held == held
 
   needed = needed_headlines(posts, held)
@@ -148,7 +157,7 @@ fn needed_headlines(posts: [Listing], held: [Depth]) -> List<Bool> {
       }
     }
 
-    needed[at] = held[at] is :nothing and (needed[at] or listing.status is :current)
+    needed[at] = not held[at].has_headline() and (needed[at] or listing.status is :current)
     if needed[at] and listing.post.parent is some(parent) {
       if parent > at { panic("a reply comes after its parent") }
       needed[parent - 1] = true
@@ -226,7 +235,9 @@ fn deliveries_of(held: [Depth], depths: [Depth]) -> List<Delivery> {
   proved require packing.is_within(held, depths)
   claim depths_after(held, result) == depths
   claim result.all(delivery => delivery.post <= held.size)
-  claim every at in 0..held.size { delivers(result, at + 1) == (depths[at] != held[at]) }
+  claim every at in 0..held.size {
+    delivers(result, at + 1) == (depths[at] != held[at] and depths[at].has_headline())
+  }
 
   var deliveries = List<Delivery>()
   for at, depth in depths {

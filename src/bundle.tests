@@ -3,6 +3,11 @@ import tasks
 import ./post { Post, Quoted }
 import ./samples { current, sample_post, withdrawn }
 
+// Every depth that a reader can have of this post.
+fn depths_of(listing: Listing) -> List<Depth> {
+  Depth.all.filter(depth => depth is not :notice or listing.status.is_withdrawn())
+}
+
 fn survey_and_warning() -> List<Listing> {
   warning = Post { ..sample_post(), parent: 1, priority: :urgent, headline: Quoted("पहिरो") }
   [current(sample_post()), current(warning)]
@@ -46,8 +51,8 @@ test "a bundle stays within its size as the waiting numbers lose digits" {
 }
 
 test "the bytes that are waiting are what it takes to send the rest" {
-  (posts, held) =
-    (survey_and_warning(), [each(Depth.all), each(Depth.nothing, :headline, :summary)])
+  posts = survey_and_warning()
+  held = [each(depths_of(posts[0])), each(Depth.nothing, :headline, :summary)]
   empty = pack(posts, held, 90).json
   whole = pack(posts, held, 1_000).json
   bytes = json.parse(empty).at("waiting").at("bytes").int()
@@ -83,7 +88,7 @@ test "an ended urgent headline is packed and counted as a routine one" {
 
 test "wanting an ended post brings only a headline that a current reply needs" {
   ended = each(withdrawn(sample_post()), Listing { ..current(sample_post()), status: :expired })
-  (posts, held) = ([ended, current(sample_post())], [each(Depth.all), :nothing])
+  (posts, held) = ([ended, current(sample_post())], [each(depths_of(ended)), :nothing])
   for max_bytes in 100..300 {
     expect pack(posts, held, max_bytes, [1]) == pack(posts, held, max_bytes)
   }
@@ -126,7 +131,8 @@ test "packing takes little memory for each post, however long its texts are" (
     body: texts[3],
   }
 
-  (posts, depths) = (List.filled(10_000, current(post)), List.filled(10_000, held))
+  listing = if held is :notice { withdrawn(post) } else { current(post) }
+  (posts, depths) = (List.filled(10_000, listing), List.filled(10_000, held))
   limits = tasks.Limits { memory: posts.size * 128 }
   expect tasks.isolated(limits: limits, () => pack(posts, depths, 1_000).json.size) <= 1_000
 }

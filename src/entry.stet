@@ -12,14 +12,14 @@ pub type Entry {
   mark_fields: Text,      // Every entry for a withdrawn post ends with these.
 }
   claim @id_field == `"id":`.bytes + signed_decimal(@id)
-  claim if @held is :nothing { @headline_fields == headline_json(@listing.post) }
+  claim if not @held.has_headline() { @headline_fields == headline_json(@listing.post) }
   claim @mark_fields == marks_json(@listing)
 
 const summary_label = `,"summary":`
 const body_label = `,"body":`
 
 pub fn Entry.new(id: PostId, listing: Listing, held: Depth) -> Entry {
-  headline_fields = if held is :nothing { headline_fields_of(listing.post) } else { "" }
+  headline_fields = if held.has_headline() { "" } else { headline_fields_of(listing.post) }
   mark_fields = mark_fields_of(listing)
   Entry { id, listing, held, id_field: "\"id\":{id}", headline_fields, mark_fields }
 }
@@ -54,7 +54,7 @@ pub fn Entry.to_json(self, depth: Depth) -> Text {
   claim ",".size + result.size == @sizes().between(@held, depth)
 
   var text = "\{{@id_field}"
-  if @held is :nothing { text.add(@headline_fields) }
+  if depth.has_headline() and not @held.has_headline() { text.add(@headline_fields) }
   if depth is :summary | :body and not @held.includes(:summary) {
     text.add(summary_label + @listing.post.summary.json)
   }
@@ -90,7 +90,7 @@ pub spec fn stands_for(
 
   has_parent
     and candidate.priority == wire.priority_of(listing)
-    and candidate.notice_priority == post.priority
+    and candidate.notice == (if wire.is_owed_notice(listing, held) { post.priority } else { none })
     and candidate.held == held
     and candidate.goal == goal
     and every from: Depth {
@@ -105,21 +105,28 @@ pub spec fn stands_for(
 // `is_needed` says that the reader lacks the headline, and that a current post can't do without it.
 pub fn Entry.to_candidate(self, is_needed: Bool) -> Candidate {
   require if @listing.post.parent is some(parent) { Size.of(parent - 1) is not none } else { true }
+  require @held is not :notice or @listing.status.is_withdrawn()
   claim stands_for(result, @id, @listing, @held, wire.goal_of(@listing, @held, is_needed))
   claim never panics  // Whatever its texts, a post is within a Candidate's bounds.
 
   Candidate {
     parent: @listing.post.parent.map(id => id - 1),
     priority: if @listing.status is :current { @listing.post.priority } else { :routine },
-    notice_priority: @listing.post.priority,
+    notice: if @is_owed_notice() { @listing.post.priority } else { none },
     held: @held,
     goal: @goal(is_needed),
     sizes: @sizes(),
   }
 }
 
+fn Entry.is_owed_notice(self) -> Bool {
+  @listing.status.is_withdrawn()
+    and (@held.has_headline() or @listing.was_sent_to_reader)
+    and not @held.includes(:notice)
+}
+
 fn Entry.goal(self, is_needed: Bool) -> Depth {
   if @listing.status is :current { return :body }
-  if @listing.status.is_withdrawn() and (is_needed or @held is not :nothing) { return :marks }
-  if is_needed { :headline } else { :nothing }
+  if @listing.status.is_withdrawn() and (is_needed or @held.has_headline()) { return :marks }
+  if is_needed { :headline } else if @is_owed_notice() { :notice } else { :nothing }
 }

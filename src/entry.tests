@@ -15,7 +15,9 @@ test "an entry has only the parts that the reader lacks" {
 test "a notice has just the id and the marks, and a withdrawn headline has them too" {
   held = each(Depth.headline, :summary, :body)
   expect Entry(7, withdrawn(sample_post()), held).to_json(:marks) == `{"id":7,"withdrawn":true}`
-  expect Entry(7, withdrawn(sample_post(), 9), :nothing).to_json(:marks)
+  expect Entry(7, withdrawn(sample_post()), :nothing).to_json(:notice)
+    == `{"id":7,"withdrawn":true}`
+  expect Entry(7, withdrawn(sample_post(), 9), each(Depth.nothing, :notice)).to_json(:marks)
     == `{"id":7,"priority":"routine","from":"Ann","at":1800000000,"headline":"Hello",`
       + `"withdrawn":true,"replaced_by":9}`
 }

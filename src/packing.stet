@@ -11,8 +11,9 @@ pub data Sizes { frame: Size, headline: Size, summary: Size, body: Size }
 // The bytes that take a reader from one depth to another.
 pub fn Sizes.between(self, held: Depth, depth: Depth) -> Int {
   if held.includes(depth) { return 0 }
+  if depth is :notice { return @frame }
   if depth is :marks {
-    return if held is :nothing { @frame + @headline } else { @frame }
+    return if held.has_headline() { @frame } else { @frame + @headline }
   }
 
   @frame + @up_to(depth) - @up_to(held)
@@ -20,7 +21,7 @@ pub fn Sizes.between(self, held: Depth, depth: Depth) -> Int {
 
 fn Sizes.up_to(self, depth: Depth) -> Int {
   match depth {
-    :nothing => 0
+    :nothing | :notice => 0
     :headline => @headline
     :summary => @headline + @summary
     :body | :marks => @headline + @summary + @body
@@ -35,15 +36,24 @@ fn Sizes.up_to(self, depth: Depth) -> Int {
 pub data Candidate {
   parent: Size?,
   priority: Priority,  // of its text, which is routine once it has ended
-  notice_priority: Priority,
+  notice: Priority?,   // The reader is owed a notice of this priority.
   held: Depth,
   goal: Depth,
   sizes: Sizes,
 }
-  where (goal is :nothing | :headline | :marks or sizes.frame <= max_frame_size)
-    and (goal is not :marks or sizes.frame >= min_notice_size)
+  where (goal is not :summary | :body or sizes.frame <= max_frame_size)
+    and (goal is not :notice | :marks or sizes.frame >= min_notice_size)
     and min(sizes.summary, sizes.body) >= min_part_size
-    and (held is not :nothing or sizes.headline >= min_part_size)
+    and (held.has_headline() or sizes.headline >= min_part_size)
+    // A headline that joins its notice takes their whole entry off what's waiting.
+    and (held.has_headline() or notice is none or sizes.frame <= 4 * sizes.headline)
+    // Marks are a notice, unless they come with a headline that the reader has never seen.
+    and match goal {
+      :notice => notice is not none and held is :nothing
+      :marks => held is :nothing or (notice is none) == held.includes(:notice)
+      :nothing => notice is none
+      :headline | :summary | :body => notice is none and held is not :notice
+    }
 
 const max_frame_size = 28   // a comma, braces, and the longest id with its label
 const min_notice_size = 26  // a comma and the shortest notice
@@ -54,7 +64,8 @@ pub fn Candidate.cost(self, depth: Depth) -> Int { @sizes.between(@held, depth) 
 // Whether the reader may have this much of the post once a bundle has arrived.
 pub fn Candidate.can_reach(self, depth: Depth) -> Bool {
   if depth == @held { return true }
-  if @goal is :marks { depth is :marks } else { depth.includes(@held) and @goal.includes(depth) }
+  if @goal is not :marks { return depth.includes(@held) and @goal.includes(depth) }
+  depth is :marks or (depth is :notice and @held is :nothing and @awaits(:notice))
 }
 
 // The depth that its headline brings the reader to. A withdrawn post's comes with its marks.
@@ -62,15 +73,17 @@ fn Candidate.headline_depth(self) -> Depth {
   if @goal is :marks { :marks } else { :headline }
 }
 
-// Whether this part counts as waiting until it's sent. Marks count only where they're a notice.
+// Whether this part counts as waiting until it's sent.
 pub fn Candidate.awaits(self, part: Depth) -> Bool {
-  if @goal is not :marks { return @goal.includes(part) }
-  if @held is :nothing { part is :headline } else { part is :marks and @held is not :marks }
+  if part is :notice { return @notice is not none }
+  if @goal is :marks {
+    part is :headline and not @held.has_headline()
+  } else {
+    @goal.includes(part)
+  }
 }
 
-pub fn Candidate.is_notice(self, priority: Priority) -> Bool {
-  @awaits(:marks) and @notice_priority == priority
-}
+pub fn Candidate.is_notice(self, priority: Priority) -> Bool { @notice == priority }
 
 pub fn parents_come_first(posts: [Candidate]) -> Bool {
   every at, post in posts {
@@ -81,9 +94,9 @@ pub fn parents_come_first(posts: [Candidate]) -> Bool {
 // Each headline that's waiting has its parent's either held or waiting too.
 pub spec fn has_whole_threads(posts: [Candidate]) -> Bool {
   every post in posts {
-    if post.held is :nothing and post.goal is not :nothing and post.parent is some(parent) {
+    if not post.held.has_headline() and post.goal.has_headline() and post.parent is some(parent) {
       parent < posts.size
-        and (posts[parent].held is not :nothing or posts[parent].goal is not :nothing)
+        and (posts[parent].held.has_headline() or posts[parent].goal.has_headline())
     }
   }
 }
@@ -95,7 +108,7 @@ pub spec fn total_cost(posts: [Candidate], depths: [Depth], count: Int) -> Int {
 }
 
 pub spec fn has_headline(depths: [Depth], at: Int) -> Bool {
-  0 <= at < depths.size and depths[at] is not :nothing
+  0 <= at < depths.size and depths[at].has_headline()
 }
 
 pub spec fn are_reachable(posts: [Candidate], depths: [Depth]) -> Bool {
@@ -106,7 +119,7 @@ pub spec fn are_reachable(posts: [Candidate], depths: [Depth]) -> Bool {
 // each new headline.
 pub spec fn is_coherent(posts: [Candidate], depths: [Depth]) -> Bool {
   are_reachable(posts, depths) and every at, post in posts {
-    if post.held is :nothing and has_headline(depths, at) and post.parent is some(parent) {
+    if not post.held.has_headline() and has_headline(depths, at) and post.parent is some(parent) {
       has_headline(depths, parent)
     }
   }
@@ -129,7 +142,7 @@ pub spec fn has_notices_of(
   other: [Depth],
 ) -> Bool {
   depths.size == posts.size and other.size == posts.size and every at, post in posts {
-    if post.is_notice(priority) and other[at] is :marks { depths[at] is :marks }
+    if post.is_notice(priority) and other[at].includes(:notice) { depths[at].includes(:notice) }
   }
 }
 
@@ -146,7 +159,7 @@ pub spec fn stands_alone(posts: [Candidate], at: Int) -> Bool {
 
   if not (0 <= at < posts.size) or posts[at].priority is :routine { return false }
   parent = posts[at].parent else return true
-  parent < at and (posts[parent].held is not :nothing or stands_alone(posts, parent))
+  parent < at and (posts[parent].held.has_headline() or stands_alone(posts, parent))
 }
 
 // `depths` has every such headline that `other` has.
@@ -159,7 +172,9 @@ pub spec fn has_standalone_of(posts: [Candidate], depths: [Depth], other: [Depth
 // `depths` has all the text of this post that `other` has. A notice isn't text.
 pub spec fn has_text_of(posts: [Candidate], at: Int, depths: [Depth], other: [Depth]) -> Bool {
   0 <= at < min(posts.size, min(depths.size, other.size))
-    and (posts[at].awaits(:marks) or depths[at].includes(other[at]))
+    and (if posts[at].awaits(:notice) { depths[at].plus(:notice) } else { depths[at] }).includes(
+      other[at]
+    )
 }
 
 // The same for each of the first `count` wanted posts.
@@ -290,7 +305,7 @@ fn turns_of(posts: [Candidate]) -> List<Turn> {
   var turns = List<Turn>()
   for post in posts {
     needs_routine = post.parent is some(parent)
-      and posts[parent].held is :nothing
+      and not posts[parent].held.has_headline()
       and turns[parent] is not :urgent_alone
     turns.push(match post.priority {
       :urgent => if needs_routine { :urgent_under_routine } else { :urgent_alone }
@@ -403,15 +418,17 @@ fn Plan.add_notices(edit self, posts: [Candidate], priority: Priority) {
       }
     }
 
+    if not posts[at].is_notice(priority) { continue }
+    told = @depths[at].plus(:notice)
     prove every rival: List<Depth> {
-      if @can_become(rival, posts) and rival[at] is :marks {
-        room_taken(posts, @depths.with_item_at(at, :marks)) <= @allowance(posts)
+      if @can_become(rival, posts) and rival[at].includes(:notice) {
+        room_taken(posts, @depths.with_item_at(at, told)) <= @allowance(posts)
       }
     } by {
-      less_takes_less(posts, @depths.with_item_at(at, :marks), rival)
+      less_takes_less(posts, @depths.with_item_at(at, told), rival)
     }
 
-    if posts[at].is_notice(priority) { @deepen_if_fits(posts, at, :marks) }
+    @deepen_if_fits(posts, at, told)
   }
 }
 
@@ -501,7 +518,7 @@ fn Plan.add_thread_if_fits(edit self, posts: [Candidate], at: Size) {
     less_takes_less(posts, with_thread(posts, @depths, at), rival)
   }
 
-  if posts[at].goal is :nothing { return }
+  if not posts[at].goal.has_headline() { return }
   if @budget_after_thread(posts, at, @budget.room) is some(left) and left.is_enough() {
     @add_headlines_down_to(posts, at)
   }
@@ -511,7 +528,7 @@ fn Plan.add_thread_if_fits(edit self, posts: [Candidate], at: Size) {
 // as they cost more than `room`, which saves walking the rest of a long thread.
 fn Plan.budget_after_thread(self, posts: [Candidate], at: Size, room: Int) -> Budget? {
   proved require @is_sound(posts) and at < posts.size
-  proved require has_headline(@depths, at) or posts[at].goal is not :nothing
+  proved require has_headline(@depths, at) or posts[at].goal.has_headline()
   spec thread = with_thread(posts, @depths, at)
   claim if result is some(budget) {
     budget.describes(posts, thread, @allowance(posts))
@@ -519,12 +536,12 @@ fn Plan.budget_after_thread(self, posts: [Candidate], at: Size, room: Int) -> Bu
     total_cost(posts, thread, posts.size) > total_cost(posts, @depths, posts.size) + room
   }
 
-  if @depths[at] is not :nothing { return @budget }
+  if @depths[at].has_headline() { return @budget }
   depth = posts[at].headline_depth()
   proof thread_is_reachable(posts, @depths, at)
   proof waiting.digits_cost_less_than_parts(posts, @depths, above_thread(posts, @depths, at))
   proof one_post_changes(posts, above_thread(posts, @depths, at), at, depth)
-  room_above = room - posts[at].cost(depth)
+  room_above = room - (posts[at].cost(depth) - posts[at].cost(@depths[at]))
   if room_above < 0 { return none }
 
   above = if posts[at].parent is some(parent) {
@@ -534,7 +551,7 @@ fn Plan.budget_after_thread(self, posts: [Candidate], at: Size, room: Int) -> Bu
     @budget
   }
 
-  above.after_sending(posts[at], :nothing, depth)
+  above.after_sending(posts[at], @depths[at], depth)
 }
 
 // An urgent reply may be under more headlines than any one bundle can hold. Sending the first of
@@ -544,7 +561,7 @@ fn Plan.start_urgent_threads(edit self, posts: [Candidate]) {
   claim @extends(old self, posts)
 
   for at in reverse 0..posts.size {
-    if posts[at].priority is :urgent and posts[at].goal is not :nothing {
+    if posts[at].priority is :urgent and posts[at].goal.has_headline() {
       @add_headlines_down_to(posts, at)
     }
   }
@@ -553,7 +570,7 @@ fn Plan.start_urgent_threads(edit self, posts: [Candidate]) {
 // Adds the missing headlines from the top of a thread down to this post, until one doesn't fit.
 fn Plan.add_headlines_down_to(edit self, posts: [Candidate], at: Size) {
   proved require @is_sound(posts) and at < posts.size
-  proved require has_headline(@depths, at) or posts[at].goal is not :nothing
+  proved require has_headline(@depths, at) or posts[at].goal.has_headline()
   claim @extends(old self, posts)
   claim every later in at + 1..posts.size { @depths[later] == (old @depths)[later] }
   claim if (old self).has_room_for_thread(posts, at) {
@@ -566,20 +583,20 @@ fn Plan.add_headlines_down_to(edit self, posts: [Candidate], at: Size) {
     }
   }
 
-  if @depths[at] is not :nothing { return }
+  if @depths[at].has_headline() { return }
   proof thread_is_reachable(posts, @depths, at)
   proof less_takes_less(posts, above_thread(posts, @depths, at), with_thread(posts, @depths, at))
   if posts[at].parent is some(parent) {
     // allow(may-not-terminate): a parent comes first, and posting limits how deep replies nest
     @add_headlines_down_to(posts, parent)
-    if @depths[parent] is :nothing { return }
+    if not @depths[parent].has_headline() { return }
   }
 
   @deepen_if_fits(posts, at, posts[at].headline_depth())
 }
 
 fn Plan.deepen_all(edit self, posts: [Candidate], priority: Priority, current: Depth, next: Depth) {
-  proved require @is_sound(posts) and current is not :nothing and Int(next) == Int(current) + 1
+  proved require @is_sound(posts) and current.has_headline() and Int(next) == Int(current) + 1
   proved require next is not :marks
   claim @extends(old self, posts)
   claim every rival: List<Depth> {
@@ -609,7 +626,7 @@ fn Plan.deepen_all(edit self, posts: [Candidate], priority: Priority, current: D
 // Adds a post's summary or body, if that's the next part that's waiting and it fits.
 fn Plan.add_part_if_fits(edit self, posts: [Candidate], at: Size, current: Depth, next: Depth) {
   proved require @is_sound(posts) and at < posts.size
-  proved require current is not :nothing and Int(next) == Int(current) + 1 and next is not :marks
+  proved require current.has_headline() and Int(next) == Int(current) + 1 and next is not :marks
 
   spec is_next = (old @depths)[at] == current and posts[at].awaits(next)
   claim @extends(old self, posts)
@@ -634,7 +651,9 @@ fn Plan.add_part_if_fits(edit self, posts: [Candidate], at: Size, current: Depth
 fn Plan.deepen_if_fits(edit self, posts: [Candidate], at: Size, depth: Depth) {
   proved require @is_sound(posts) and at < posts.size and depth.includes(@depths[at])
   proved require posts[at].can_reach(depth)
-  proved require if @depths[at] is :nothing and posts[at].parent is some(parent) {
+  proved require if depth.has_headline()
+      and not @depths[at].has_headline()
+      and posts[at].parent is some(parent) {
     has_headline(@depths, parent)
   }
 

@@ -2,20 +2,13 @@
 // and its body another 100.
 fn unread(priority: Priority, parent: Size? = none, headline: Size = 10) -> Candidate {
   sizes = Sizes { frame: 2, headline: headline - 2, summary: 20, body: 100 }
-  Candidate { parent, priority, notice_priority: priority, held: :nothing, goal: :body, sizes }
+  Candidate { parent, priority, notice: none, held: :nothing, goal: :body, sizes }
 }
 
 // A withdrawn post that the reader has, whose notice costs 30 bytes unless the test says otherwise.
 fn notice(priority: Priority, frame: Size = 30) -> Candidate {
   sizes = Sizes { frame, headline: 0, summary: 20, body: 100 }
-  Candidate {
-    parent: none,
-    priority: :routine,
-    notice_priority: priority,
-    held: :body,
-    goal: :marks,
-    sizes,
-  }
+  Candidate { parent: none, priority: :routine, notice: priority, held: :body, goal: :marks, sizes }
 }
 
 // Chooses with this many bytes more than an empty bundle takes.
@@ -107,6 +100,19 @@ test "the newest notice comes first, and one that can't fit doesn't hold up the 
   priority = each(Priority.all)
   posts = [notice(priority), notice(priority), notice(priority, 60)]
   expect fill(posts, 30) == [:body, :marks, :body]
+}
+
+test "a notice comes without a headline that doesn't fit, and shares its entry with one that does" {
+  sizes = Sizes { frame: 30, headline: 50, summary: 20, body: 100 }
+  seen = Candidate { ..notice(each(Priority.all)), held: :nothing, sizes }
+  posts = [seen, unread(:routine, 0)]
+
+  // The notice takes the 12 bytes of `,"notices":1` off what's waiting.
+  expect fill(posts, 17) == [:nothing, :nothing]
+  expect fill(posts, 67) == [:notice, :nothing]
+  expect fill(posts, 68) == [:marks, :nothing]
+  expect fill(posts, 78) == [:marks, :headline]
+  expect fill([Candidate { ..seen, goal: :notice }], 1_000) == [:notice]
 }
 
 test "a wanted post comes after urgent notices and headlines, and before urgent summaries" {

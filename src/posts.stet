@@ -143,7 +143,7 @@ fn show(caller: SignedIn<Text>, request: Request, id: PostId) -> Response {
     ]
     for (ancestor_id, ancestor) in state.ancestors(post) {
       listing = state.listing(ancestor_id, ancestor, caller.id, now)
-      if reader.depth_held(caller.id, ancestor_id, listing) is not :nothing { break }
+      if reader.depth_held(caller.id, ancestor_id, listing).has_headline() { break }
       thread.push(Entry(ancestor_id, listing, :nothing).to_json(:headline))
     }
 

@@ -27,16 +27,11 @@ pub fn Reader.new() -> Reader { Reader { received: [], unconfirmed: [], confirme
 fn Reader.depth_of(self, post: PostId) -> Depth { @received.get(post - 1) else :nothing }
 
 // How much of a post this reader has, given their member id. An author has the text of their own,
-// and whoever withdrew a post that they have knows its marks.
+// and whoever withdrew a post knows its marks.
 pub fn Reader.depth_held(self, member_id: Str, id: PostId, listing: Listing) -> Depth {
   received = @depth_of(id)
-  depth = if listing.post.author_id == member_id and received is not :marks {
-    :body
-  } else {
-    received
-  }
-
-  if listing.is_withdrawn_by_reader and depth is not :nothing { :marks } else { depth }
+  depth = if listing.post.author_id == member_id { received.plus(:body) } else { received }
+  if listing.is_withdrawn_by_reader { depth.plus(:notice) } else { depth }
 }
 
 // The same for the whole board, from post 1 on.
@@ -44,9 +39,8 @@ pub fn Reader.depths_held(self, member_id: Str, posts: [Listing]) -> List<Depth>
   claim result.size == posts.size and every at, listing in posts {
     received = @depth_of(at + 1)
     is_author = listing.post.author_id == member_id
-    if received is :marks
-        or (listing.is_withdrawn_by_reader and (is_author or received is not :nothing)) {
-      result[at] is :marks
+    if received is :notice | :marks or listing.is_withdrawn_by_reader {
+      result[at] == if is_author or received.has_headline() { :marks } else { :notice }
     } else {
       result[at] == if is_author { :body } else { received }
     }
@@ -92,9 +86,12 @@ fn Reader.is_id_taken(self, id: Str, deliveries: [Delivery]) -> Bool {
 // The reader has what they had before, and these deliveries, and nothing else.
 pub spec fn Reader.has_gained(self, before: Reader, deliveries: [Delivery]) -> Bool {
   deliveries.all(each => @depth_of(each.post).includes(each.depth)) and every post: PostId {
-    @depth_of(post).includes(before.depth_of(post))
-      and (@depth_of(post) == before.depth_of(post)
-        or deliveries.any(each => each.post == post and each.depth == @depth_of(post)))
+    @depth_of(post).includes(before.depth_of(post)) and every enough: Depth {
+      if enough.includes(before.depth_of(post))
+          and deliveries.all(each => each.post != post or enough.includes(each.depth)) {
+        enough.includes(@depth_of(post))
+      }
+    }
   }
 }
 
@@ -132,16 +129,11 @@ pub fn Reader.confirm(edit self, id: Str) {
 fn Reader.receive(edit self, delivery: Delivery) {
   claim every post: PostId {
     was = (old self).depth_of(post)
-    @depth_of(post)
-      == if post == delivery.post and not was.includes(delivery.depth) {
-        delivery.depth
-      } else {
-        was
-      }
+    @depth_of(post) == if post == delivery.post { was.plus(delivery.depth) } else { was }
   }
 
   // Bundles can be confirmed in any order, so a later one may have brought more of this post.
-  if @depth_of(delivery.post).includes(delivery.depth) { return }
+  depth = @depth_of(delivery.post).plus(delivery.depth)
   @received.grow_to(delivery.post, :nothing)
-  @received[delivery.post - 1] = delivery.depth
+  @received[delivery.post - 1] = depth
 }

@@ -20,6 +20,14 @@ test "a late confirmation adds what's new and takes nothing back" {
   expect reader.depth_of(1) == :headline and reader.depth_of(3) == :body
 }
 
+test "a notice and a headline add up, whichever is confirmed first" {
+  var reader = Reader()
+  reader.offer("text", [Delivery { post: 1, depth: each(Depth.headline, :summary, :body) }])
+  reader.offer("notice", [Delivery { post: 1, depth: :notice }])
+  for id in each(["text", "notice"], ["notice", "text"]) { reader.confirm(id) }
+  expect reader.depth_of(1) == :marks
+}
+
 test "an id that stands for one bundle isn't given to another" {
   (short, long) = ([Delivery { post: 1, depth: :headline }], [Delivery { post: 1, depth: :body }])
   var reader = Reader()

@@ -16,7 +16,7 @@ pub fn waiting_after(posts: [Candidate], depths: [Depth]) -> Waiting {
   var bytes = 0, notices = 0
   for at, post in posts {
     bytes += post.sizes.between(depths[at], post.goal)
-    if post.awaits(:marks) and depths[at] is not :marks { notices += 1 }
+    if post.awaits(:notice) and not depths[at].includes(:notice) { notices += 1 }
   }
 
   Waiting {
@@ -52,7 +52,7 @@ fn count_missing(posts: [Candidate], depths: [Depth], priority: Priority, part: 
 // What's waiting once a post goes from one depth to a deeper one.
 pub fn Waiting.after_sending(self, post: Candidate, from: Depth, to: Depth) -> Waiting {
   bytes = @bytes - post.sizes.between(from, post.goal) + post.sizes.between(to, post.goal)
-  notices = @notices - count_sent(post, :marks, from, to)
+  notices = @notices - count_sent(post, :notice, from, to)
   match post.priority {
     :urgent => Waiting { ..self, urgent: @urgent.after_sending(post, from, to), bytes, notices }
     :routine => Waiting { ..self, routine: @routine.after_sending(post, from, to), bytes, notices }

@@ -19,7 +19,7 @@ pub spec fn has_ended(listing: Listing) -> Bool { listing.status is not :current
 pub spec fn needs_headline(posts: [Listing], depths: [Depth], at: Int) -> Bool {
   decreases max(posts.size - at, 0)
 
-  if not (0 <= at < min(posts.size, depths.size)) or depths[at] is not :nothing { return false }
+  if not (0 <= at < min(posts.size, depths.size)) or has_headline(depths, at) { return false }
   not has_ended(posts[at]) or any reply in at + 1..posts.size {
     posts[reply].post.parent is some(parent)
       and parent == at + 1
@@ -39,12 +39,14 @@ pub spec fn goal_of(listing: Listing, held: Depth, is_needed: Bool) -> Depth {
     return if listing.status is :expired { :headline } else { :marks }
   }
 
-  if listing.status is not :expired and held is not :nothing { :marks } else { :nothing }
+  if listing.status is not :expired and held.has_headline() { return :marks }
+  if is_owed_notice(listing, held) { :notice } else { :nothing }
 }
 
-// The reader has a withdrawn post's headline, and not its marks.
+// The reader has a withdrawn post's headline or was sent it, and doesn't have its marks.
 pub spec fn is_owed_notice(listing: Listing, held: Depth) -> Bool {
-  listing.status is :withdrawn | :replaced(_) and held is :headline | :summary | :body
+  listing.status is :withdrawn | :replaced(_)
+    and (held is :headline | :summary | :body or (held is :nothing and listing.was_sent_to_reader))
 }
 
 // The priority that a post's text is packed and counted under.
@@ -55,7 +57,14 @@ pub spec fn priority_of(listing: Listing) -> Priority {
 pub spec fn was_waiting(posts: [Listing], held: [Depth], depths: [Depth]) -> Bool {
   held.size == depths.size and every at, depth in depths {
     most = goal(posts, held, at)
-    depth == held[at] or if most is :marks { depth is :marks } else { most.includes(depth) }
+    depth == held[at]
+      or if depth is :notice {
+        at < posts.size and is_owed_notice(posts[at], held[at])
+      } else if most is :marks {
+        depth is :marks
+      } else {
+        most.includes(depth)
+      }
   }
 }
 
@@ -74,7 +83,7 @@ pub spec fn has_parents(posts: [Listing], held: [Depth], depths: [Depth]) -> Boo
   held.size == posts.size and depths.size == posts.size and every at, listing in posts {
     depths[at].includes(held[at])
       and if is_sent(:headline, held[at], depths[at]) and listing.post.parent is some(parent) {
-        parent <= posts.size and depths[parent - 1] is not :nothing
+        parent <= posts.size and has_headline(depths, parent - 1)
       }
   }
 }
@@ -171,7 +180,11 @@ pub spec fn has_text_of(
 ) -> Bool {
   at = id - 1
   0 <= at < min(min(posts.size, held.size), min(depths.size, other.size))
-    and (is_owed_notice(posts[at], held[at]) or depths[at].includes(other[at]))
+    and if is_owed_notice(posts[at], held[at]) {
+      has_headline(depths, at) or not has_headline(other, at)
+    } else {
+      depths[at].includes(other[at])
+    }
 }
 
 // No other possible bundle has all that this one has.
@@ -196,8 +209,8 @@ pub spec fn has_urgent_notices_of(
     and every at, listing in posts {
       if listing.post.priority is :urgent
           and is_owed_notice(listing, held[at])
-          and other[at] is :marks {
-        depths[at] is :marks
+          and other[at] is :notice | :marks {
+        depths[at] is :notice | :marks
       }
     }
 }

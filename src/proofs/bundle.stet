@@ -23,7 +23,7 @@ proof fn still_needed(posts: [Listing], held: [Depth], depths: [Depth], start: I
   require wire.has_parents(posts, held, depths) and 0 <= start <= posts.size
   claim every at in start..posts.size {
     wire.needs_headline(posts, depths, at)
-      == (wire.needs_headline(posts, held, at) and depths[at] is :nothing)
+      == (wire.needs_headline(posts, held, at) and not has_headline(depths, at))
   }
 
   decreases posts.size - start
@@ -50,7 +50,7 @@ proof fn rest_agrees(
     goal == candidate.goal
   }
 
-  claim (candidate.awaits(:marks) and depths[at] is not :marks)
+  claim (candidate.awaits(:notice) and not depths[at].includes(:notice))
     == wire.is_owed_notice(posts[at], depths[at])
 
   still_needed(posts, held, depths, at)
@@ -73,7 +73,7 @@ proof fn totals_agree(
     == wire.notices_unsent(posts, depths, count)
   claim every priority: Priority {
     every part: Depth {
-      part is :marks
+      part is :notice | :marks
         or waiting.number_missing(candidates, depths, priority, part, count)
           == wire.number_unsent(posts, depths, priority, part, count)
     }

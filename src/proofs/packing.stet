@@ -66,7 +66,9 @@ spec fn has_notices_from(
   other: [Depth],
 ) -> Bool {
   depths.size == posts.size and other.size == posts.size and every at, post in posts {
-    if at >= start and post.is_notice(priority) and other[at] is :marks { depths[at] is :marks }
+    if at >= start and post.is_notice(priority) and other[at].includes(:notice) {
+      depths[at].includes(:notice)
+    }
   }
 }
 
@@ -102,7 +104,7 @@ spec fn with_thread(posts: [Candidate], depths: [Depth], at: Int) -> [Depth] {
     depths
   }
 
-  above.with_item_at(at, posts[at].headline_depth())
+  above.with_item_at(at, depths[at].plus(posts[at].headline_depth()))
 }
 
 // These depths, with just the missing headlines above a post.
@@ -124,7 +126,7 @@ proof fn nothing_new_costs_nothing(posts: [Candidate], depths: [Depth], count: I
 
 proof fn thread_is_reachable(posts: [Candidate], depths: [Depth], at: Int) {
   require are_reachable(posts, depths) and has_whole_threads(posts) and 0 <= at < posts.size
-  require has_headline(depths, at) or posts[at].goal is not :nothing
+  require has_headline(depths, at) or posts[at].goal.has_headline()
   require every later, post in posts {
     if post.parent is some(parent) { parent < later }
   }
@@ -133,7 +135,7 @@ proof fn thread_is_reachable(posts: [Candidate], depths: [Depth], at: Int) {
   claim has_headline(depths, at) or are_reachable(posts, above_thread(posts, depths, at))
   decreases at
 
-  if depths[at] is :nothing and posts[at].parent is some(parent) and parent < at {
+  if not has_headline(depths, at) and posts[at].parent is some(parent) and parent < at {
     thread_is_reachable(posts, depths, parent)
   }
 }
@@ -144,7 +146,7 @@ proof fn rival_has_thread(posts: [Candidate], depths: [Depth], rival: [Depth], a
   claim is_within(with_thread(posts, depths, at), rival)
   decreases at
 
-  if depths[at] is :nothing and posts[at].parent is some(parent) and parent < at {
+  if not has_headline(depths, at) and posts[at].parent is some(parent) and parent < at {
     rival_has_thread(posts, depths, rival, parent)
   }
 }

@@ -22,7 +22,7 @@ pub spec fn notices_missing(posts: [Candidate], depths: [Depth], count: Int) -> 
   claim result >= 0
 
   if not (0 < count <= min(posts.size, depths.size)) { return 0 }
-  is_missing = posts[count - 1].awaits(:marks) and depths[count - 1] is not :marks
+  is_missing = posts[count - 1].awaits(:notice) and not depths[count - 1].includes(:notice)
   notices_missing(posts, depths, count - 1) + if is_missing { 1 } else { 0 }
 }
 
@@ -79,9 +79,10 @@ pub proof fn one_post_changes(posts: [Candidate], depths: [Depth], at: Int, dept
     == bytes_missing(posts, depths, posts.size)
       - post.sizes.between(depths[at], post.goal)
       + post.sizes.between(depth, post.goal)
+  spec is_told =
+    post.awaits(:notice) and depth.includes(:notice) and not depths[at].includes(:notice)
   claim notices_missing(posts, deeper, posts.size)
-    == notices_missing(posts, depths, posts.size)
-      - if post.awaits(:marks) and depth is :marks and depths[at] is not :marks { 1 } else { 0 }
+    == notices_missing(posts, depths, posts.size) - if is_told { 1 } else { 0 }
   claim every priority: Priority {
     every part: Depth {
       is_sent = post.priority == priority
