@@ -19,14 +19,15 @@
 10. Asking at the same time as others gets me the same bundle as asking alone.
 11. Once a post has ended, no new bundle brings me its summary or body, and its headline comes only
     when a current reply needs it, showing its marks or its expiry.
-12. If someone else withdraws a post that I have, every bundle brings the notice or counts it as
-    waiting, until I've confirmed it.
+12. If someone else withdraws a post that I have or was sent, every bundle brings the notice or
+    counts it as waiting, until I've confirmed it.
 13. I'm never sent any text while the notice of an urgent post is left waiting and would fit beside
     the other such notices.
 14. A post that has ended stays ended, and its first withdrawal stands.
 15. I'm never sent the summaries or bodies of posts that I didn't ask for, if leaving those out would
     have let in more of one that I did.
-16. Wanting a post changes only that one bundle, and marks nothing as read.
+16. Wanting a post changes only what that one bundle brings. Being sent a post, wanted or not, marks
+    nothing as read.
 
 ## Other rules
 - A post needs all three of its texts, and none may be only white space.
@@ -51,10 +52,12 @@
 - An old urgent post goes ahead of today's routine ones until it's been read, or has ended. Only its
   headline goes ahead of those that are wanted.
 - A bundle shows the board as it was when it was packed. If a post is withdrawn while that bundle is
-  on its way, the reader is owed the notice once they confirm it.
+  on its way, the reader is owed the notice. So is one whose bundle or fetch never arrived.
 - An ended headline that a current reply needs may come ahead of that reply, in an earlier bundle.
 - Someone who withdraws or replaces a post that's already withdrawn is still owed its notice.
-- Fetching a post by `GET /posts/:id` neither earns its notice nor settles it.
+- A fetch earns the notices of the headlines above its post too. It settles no notice, even if it
+  shows the marks, and `HEAD` earns none.
+- A first fetch of a post is saved before it's answered, so it waits for a slow or hung disk.
 - A `replaces` below 1 gets 400, as a `parent` does.
 - If the server's clock is set back, a post stays expired so long as anyone was sent a bundle after
   it expired.

@@ -46,7 +46,8 @@ Once his phone has saved it, one request confirms it and fetches the next:
   replies. `parent`, `priority`, `from`, `at` and `expires` (Unix seconds) come with the headline.
 - `waiting` counts the `[headlines, summaries, bodies]` of each priority that remain after this
   bundle, and the bytes that they would take in `posts`, with a comma for each post. If any
-  notices remain, it also has `"notices":N`, and its `bytes` includes them.
+  notices remain, it also has `"notices":N`, and its `bytes` includes them. A post's notice and its
+  headline are each counted, but their entry's bytes only once.
 - `bytes` limits the response's body. Leave about 200 more for HTTP's headers. 250 bytes can always
   say what's waiting, and 1,700 can carry any one headline.
 - Until a bundle is confirmed, its text and notices stay unread and are offered again.
@@ -90,8 +91,14 @@ can still be replied to, and its replies stay current.
   counted as routine, though it shows its own `priority`.
 - **A withdrawn post's headline comes with its marks:** `"withdrawn":true`, and `"replaced_by":N` if
   it was withdrawn by being replaced.
-- **A reader who has the headline but not the marks is sent a notice,** unless they withdrew it. That's
-  an entry in `posts` like `{"id":1,"withdrawn":true,"replaced_by":2}`.
+- **A reader who wrote it, or was ever sent its headline without the marks, is sent a notice,** unless
+  they withdrew it. Any bundle or fetch counts, confirmed or not. A notice is an entry in `posts` like
+  `{"id":1,"withdrawn":true,"replaced_by":2}`, so a phone may get one for a post that it never saved.
+- **A notice isn't the headline.** If a current reply needs that, it still comes, in the same entry
+  when both come together.
+- **Two kinds of sending earn no notice.** One is a fetch when nothing can be saved, as on a full
+  disk, which still answers. The other is what a build that didn't record its sending had sent. Such a
+  bundle earns its notices only once it's confirmed, and such a fetch never does.
 
 ## Routes
 
@@ -103,7 +110,7 @@ Bodies are JSON. All routes but `/login` and `/healthz` need `Authorization: Bea
 | `POST /posts/:id/withdraw` | | Withdraws a post, even on a full board. It's safe to retry. |
 | `POST /bundles` | `bytes` (up to 1,000,000), and optionally `confirm` and `want` (up to 20 post ids) | Returns a bundle. It's safe to retry. |
 | `POST /bundles/:id/confirm` | | Marks a bundle as received. It's safe to retry. |
-| `GET /posts/:id` | | Returns a whole post, even one that has ended, with any marks and the missing headlines above it, with no limit on size. It marks nothing as read. |
+| `GET /posts/:id` | | Returns a whole post, even one that has ended, with any marks and the missing headlines above it, with no limit on size. It marks nothing as read, but earns the notices of what it brings. |
 | `POST /login` | `name`, `password` | Returns a `token`. |
 | `POST /logout` | | Ends the session. |
 | `PUT /me/password` | `old_password`, `password` | Ends the caller's sessions, and returns a new `token`. |

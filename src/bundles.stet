@@ -32,7 +32,7 @@ fn offer(caller: SignedIn<Text>, request: Request, asked: BundleRequest) -> Resp
 
   // Packing looks at the whole board, so it's done before the change, where it holds up no writer.
   // The bundle stays valid whatever is saved meanwhile, since `State.rules` lets posts and receipts
-  // only be added. If one of its posts is withdrawn meanwhile, confirming it earns the notice.
+  // only be added. If one of its posts is withdrawn meanwhile, the next bundle has its notice.
   packed = with_room_to_pack(asked.bytes, () => {
     now = Clock.now()  // Posts may have expired during the wait.
     database.read(request, state => pack_for(state, caller.id, asked, now))
@@ -95,12 +95,25 @@ fn save_offer(edit state: State, member_id: Str, confirmed: Str?, packed: Bundle
       and reader.has_gained(reader_after(old state, member_id, confirmed), [])
   }
 
+  // Just the posts that it has without marks earn a notice, whether or not it's ever confirmed.
+  claim if succeeds {
+    every id: PostId {
+      state.sent_to(member_id).has(id)
+        == ((old state).sent_to(member_id).has(id)
+          or packed.deliveries.any(
+            each => each.post == id and each.depth is :headline | :summary | :body
+          ))
+    }
+  }
+
   var reader = reader_after(state, member_id, confirmed)
   reader.offer(packed.id, packed.deliveries) catch _ {
     fail error.new(409, "Ask for a smaller bundle.", code: "id_in_use")
   }
 
   state.readers.put(member_id, reader)
+  unmarked = packed.deliveries.filter(each => not each.depth.includes(:notice))
+  state.record_sent(member_id, unmarked.map(each => each.post))
   http.json(200, packed.json)
 }
 

@@ -1,5 +1,8 @@
 import tasks
 import server/scenarios { becomes_true, power_loss, start, stored_rows }
+import ./bundle { Delivery }
+import ./post { Withdrawal }
+import ./samples { sample_post }
 import ./scenes {
   add_member, admin, ask, confirm_bundle, draft, expect_error, log_in_as, with_server, worker,
 }
@@ -174,10 +177,25 @@ test "a removed member's receipts are deleted, and their posts stay" with scenar
     ann = log_in_as("ann")
     _ = ann.post("/posts", draft("Goodbye"))
     _ = ask(ann, 1_000)
-    expect stored_rows("readers").size == 1
+    _ = ann.get("/posts/1")
+    expect stored_rows("readers").size == 1 and stored_rows("sent").size == 1
 
     _ = admin().delete("/members/{id}")
     expect becomes_true(20s, () => stored_rows("readers").is_empty())
+    expect stored_rows("sent").is_empty()
     expect ask(admin(), 1_000).text_at("posts.0.from") == "ann"
   })
+}
+
+test "a bundle that an older build offered earns a notice only once it's confirmed" {
+  var state = State {}, reader = Reader()
+  state.posts.put(1, Frozen.of(sample_post()))
+  state.withdrawals.put(1, Withdrawal { member_id: "ann", replaced_by: none })
+  reader.offer("old", [Delivery { post: 1, depth: :body }])
+  state.readers.put("bo", reader)
+
+  confirmed = each(none, some("old"))
+  asked = BundleRequest { bytes: 1_000, confirm: confirmed, want: none }
+  expect pack_for(state, "bo", asked, Moment.epoch()).json.contains("withdrawn")
+    == (confirmed is not none)
 }

@@ -9,6 +9,7 @@ import ./scenes {
 data Team { sita: TestClient, gita: TestClient, bo: TestClient, ann: TestClient, dev: TestClient }
 
 const first_notice = `{"id":1,"withdrawn":true,"replaced_by":2}`
+const reply_notice = `{"id":3,"withdrawn":true}`
 
 // The entry for the whole of a post.
 fn Team.whole(self, id: Int) -> Text { @sita.get("/posts/{id}").json_at("posts.0") }
@@ -46,7 +47,7 @@ fn Team.replace_warning(self) {
 }
 
 fn Team.confirm_late(self, old_bundle: Reply) {
-  expect_bundle(ask(@ann, 1_000), [@whole(2)])
+  expect_bundle(ask(@ann, 1_000), [first_notice, @whole(2)])
   bundle = ask(@ann, 1_000, old_bundle.text_at("id"))
   expect_bundle(bundle, [first_notice, @whole(2)])
   confirm(@ann, bundle)
@@ -79,7 +80,7 @@ fn Team.withdraw_again(self) {
   }
 
   expect @dev.get("/posts/1").int_at("posts.0.replaced_by") == 2
-  expect_bundle(ask(@dev, 1_000), [@whole(2)])
+  expect_bundle(ask(@dev, 1_000), [@whole(2), reply_notice])
   expect_bundle(ask(@ann, 1_000), [])
 }
 
@@ -98,7 +99,7 @@ fn Team.expire(self) {
 
   wait(5s)
   expect_bundle(ask(@ann, 1_000), [])
-  expect_bundle(ask(@dev, 1_000), [@whole(2)])
+  expect_bundle(ask(@dev, 1_000), [@whole(2), reply_notice])
   expect sender.post("/posts", clinic).int_at("id") == 4
 }
 

@@ -13,7 +13,7 @@ import ./post { Post, PostId, Priority, Quoted, Withdrawal }
 import ./state { database, State }
 
 pub fn add_routes(edit router: http.Router<Text>) {
-  router.read("GET /posts/:id", show)
+  router.write("GET HEAD /posts/:id", show)  // It saves what it has sent.
   router.write("POST /posts/:id/withdraw", withdraw)
 
   // This has room for the longest post, even if each character is sent as a 12-byte escape.
@@ -132,23 +132,42 @@ fn withdraw_post(edit state: State, tx: Tx, id: PostId, replaced_by: PostId?) {
   state.withdrawals.insert(id, Withdrawal { member_id: tx.user_id, replaced_by })
 }
 
-// Sends one whole post, after the headlines above it that the caller lacks.
 fn show(caller: SignedIn<Text>, request: Request, id: PostId) -> Response {
   now = Clock.now()
-  body: Text = database.read(request, state => {
-    post = error.found(state.posts.get(id))
-    reader = state.reader(caller.id)
-    var thread: List<Text> = [
-      Entry(id, state.listing(id, post, caller.id, now), :nothing).to_json(:body),
-    ]
-    for (ancestor_id, ancestor) in state.ancestors(post) {
-      listing = state.listing(ancestor_id, ancestor, caller.id, now)
-      if reader.depth_held(caller.id, ancestor_id, listing).has_headline() { break }
-      thread.push(Entry(ancestor_id, listing, :nothing).to_json(:headline))
+  thread = database.read(request, state => thread_for(state, caller.id, id, now))
+
+  // This is saved first, so that a crash can't leave the caller with a post and without its notice.
+  if request.method == "GET" and not thread.newly_sent.is_empty() {
+    database.change(caller, (state, tx) => {
+      tx.allow_when_full()
+      state.record_sent(tx.user_id, thread.newly_sent)
+    }) catch e {
+      // When nothing can be saved, this is the only way left to read a warning.
+      if e.status < 500 { fail e }
     }
+  }
 
-    `{"posts":[` + thread.reversed().join(",") + "]}"
-  })
+  http.json(200, thread.json)
+}
 
-  http.json(200, body)
+// `newly_sent` has the posts in it that the reader is being sent without marks for the first time.
+data Thread { json: Text, newly_sent: List<PostId> }
+
+// Writes one whole post, after the headlines above it that the reader lacks.
+fn thread_for(state: State, reader_id: Str, id: PostId, now: Moment) -> Thread {
+  post = error.found(state.posts.get(id))
+  (reader, sent) = (state.reader(reader_id), state.sent_to(reader_id))
+  var entries = List<Text>(), newly_sent = List<PostId>()
+  for (each_id, each_post) in [(id, post)] + state.ancestors(post) {
+    listing = state.listing(each_id, each_post, reader_id, sent, now)
+    if each_id != id and reader.depth_held(reader_id, each_id, listing).has_headline() { break }
+    entries.push(
+      Entry(each_id, listing, :nothing).to_json(if each_id == id { :body } else { :headline })
+    )
+    if not listing.status.is_withdrawn() and not listing.was_sent_to_reader {
+      newly_sent.push(each_id)
+    }
+  }
+
+  Thread { json: `{"posts":[` + entries.reversed().join(",") + "]}", newly_sent }
 }

@@ -1,7 +1,7 @@
 // The notices that a reader is owed for posts that they were sent, and never confirmed.
 import json
 import tasks
-import server/scenarios { Reply, TestClient, kill, power_loss, set_disk_fault, start }
+import server/scenarios { DiskFault, Reply, TestClient, kill, power_loss, set_disk_fault, start }
 import ./scenes {
   admin, ask, confirm, confirm_bundle, draft, expect_bundle, expect_error, with_server, withdraw,
   worker,
@@ -123,6 +123,16 @@ test "when nothing can be saved, a fetch still answers and earns no notice" with
     start([])
     expect withdraw(sita, 1).status() == 204
     expect_bundle(ask(bo, 1_000), [])
+  })
+}
+
+test "a fetch answers from a disk that's broken or slow" with scenarios {
+  fault: DiskFault = each(DiskFault.error, :slow(10s))
+  with_server(() => {
+    (sita, bo) = (admin(), worker("bo").with_timeout(1m))
+    post_warning(sita)
+    set_disk_fault(fault)
+    for _ in 0..2 { expect bo.get("/posts/1").text_at("posts.0.body") == "b" }
   })
 }
 

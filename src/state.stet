@@ -1,5 +1,6 @@
 // The stored data, and the rules that it follows. Rows are kept in memory, and each change is
 // synced to a log on disk before its response is sent.
+import bitset { BitSet }
 import server/saved_state { Tx }
 import server/store
 import ./accounts { Role }
@@ -20,6 +21,10 @@ pub type State {
   pub posts: store.Table<PostId, Frozen<Post>, store.InMemory, PostIndexes> = store.Table(),
   pub withdrawals: store.Table<PostId, Withdrawal> = store.Table(),
   pub readers: store.Table<Text, Reader> = store.Table(),  // by member id
+
+  // By member id, the posts whose headlines they've been sent without marks. This is kept apart
+  // from their Reader, which may be far too large to write again for a fetch.
+  pub sent: store.Table<Text, BitSet> = store.Table(),
   pub timeline: Timeline = Timeline(),
 }
 
@@ -30,22 +35,41 @@ pub const database = saved_state.Database<State>.new()
 // A member has no row until they first ask for a bundle.
 pub fn State.reader(self, member_id: Str) -> Reader { @readers.get(member_id) else Reader() }
 
+pub fn State.sent_to(self, member_id: Str) -> BitSet { @sent.get(member_id) else BitSet() }
+
+// Records that a member is being sent these posts' headlines, without marks.
+pub fn State.record_sent(edit self, member_id: Str, ids: [PostId]) {
+  claim every id: PostId {
+    @sent_to(member_id).has(id) == ((old self).sent_to(member_id).has(id) or ids.has(id))
+  }
+
+  var sent = @sent_to(member_id)
+  if ids.all(id => sent.has(id)) { return }
+  for id in ids { sent.add(id) }
+  @sent.put(member_id, sent)
+}
+
+// `sent` is what `sent_to` returns for this reader.
 pub fn State.listing(
   self,
   id: PostId,
   take post: Frozen<Post>,
   reader_id: Str,
+  sent: BitSet,
   now: Moment,
 ) -> Listing {
+  proved require sent.has(id) == @sent_to(reader_id).has(id)
   claim result.post == old post and @is_listed_truly(id, result, reader_id, now)
 
+  was_sent_to_reader = sent.has(id)
   if @withdrawals.get(id) is some(withdrawal) {
     status: Status = if withdrawal.replaced_by is some(by) { :replaced(by) } else { :withdrawn }
-    return Listing { post, status, is_withdrawn_by_reader: withdrawal.member_id == reader_id }
+    is_withdrawn_by_reader = withdrawal.member_id == reader_id
+    return Listing { post, status, is_withdrawn_by_reader, was_sent_to_reader }
   }
 
   has_expired = post.expires_at is some(end) and (end <= now or @timeline.has_reached(id, end))
-  Listing { post, status: if has_expired { :expired } else { :current } }
+  Listing { post, status: if has_expired { :expired } else { :current }, was_sent_to_reader }
 }
 
 pub spec fn State.is_listed_truly(
@@ -58,6 +82,7 @@ pub spec fn State.is_listed_truly(
   withdrawal = @withdrawals.row(id)
   is_past = listing.post.expires_at is some(end) and (end <= now or @timeline.has_reached(id, end))
   listing.is_withdrawn_by_reader == (withdrawal is some(row) and row.member_id == reader_id)
+    and listing.was_sent_to_reader == @sent_to(reader_id).has(id)
     and match listing.status {
       :current => withdrawal is none and not is_past
       :expired => withdrawal is none and is_past
@@ -76,9 +101,10 @@ pub fn State.board(self, reader_id: Str, now: Moment) -> List<Listing> {
 
   proof ids_are_positions(@posts.entries().map(row => row.0))
   posts = @posts.all().values()
+  sent = @sent_to(reader_id)
   var board = List<Listing>()
   board.reserve(posts.size)
-  for at, post in take posts { board.push(@listing(at + 1, post, reader_id, now)) }
+  for at, post in take posts { board.push(@listing(at + 1, post, reader_id, sent, now)) }
 
   board
 }
@@ -86,9 +112,10 @@ pub fn State.board(self, reader_id: Str, now: Moment) -> List<Listing> {
 // The library calls this as the member who was removed.
 pub fn State.remove_member(edit self, edit tx: Tx, _member_id: Str) {
   // A new table won't compile until it's listed here.
-  State { posts: _, withdrawals: _, readers: _, timeline: _ } = self
+  State { posts: _, withdrawals: _, readers: _, sent: _, timeline: _ } = self
   if tx.members.get(tx.user_id) is not none { panic("a member is removed before their rows are") }
   @readers.remove(tx.user_id)
+  @sent.remove(tx.user_id)
 }
 
 pub fn State.count_posts_since(self, author_id: Str, since: Moment) -> Int {
@@ -129,7 +156,7 @@ pub State is saved_state.Stored {
   // This runs after every change, whichever route made it. If a rule is broken, nothing is saved.
   fn rules(before: State, after: State, edit tx: Tx) {
     // A new table won't compile until it's listed here.
-    State { posts, withdrawals, readers, timeline } = after
+    State { posts, withdrawals, readers, sent, timeline } = after
 
     posts_are_fixed = posts.all_old_rows(before.posts, _ => false)
     kept_posts_are_fixed = tx.keeps_rule("a post is never changed or removed", posts_are_fixed)
@@ -188,6 +215,20 @@ pub State is saved_state.Stored {
 
     kept_only_gains = tx.keeps_rule("a member never loses what they've received", only_gains)
     proved require kept_only_gains
+
+    // Forgetting that a post was sent would lose its notice.
+    sent_only_grows = sent.all_changes(before.sent, (id, old_row, new_row) => {
+      id == tx.user_id
+        and if new_row is some(ids) {
+          ids.has_all(old_row else BitSet())
+        } else {
+          tx.members.get(id) is none
+        }
+    })
+
+    kept_sent_only_grows =
+      tx.keeps_rule("only a member adds to what they were sent, and it stays", sent_only_grows)
+    proved require kept_sent_only_grows
 
     // Whoever adds a member knows their password, and so could go on using their role.
     may_give_roles = tx.members.new_roles().all(given => {

@@ -123,6 +123,25 @@ test "a member never loses what they've received"
   }
 }
 
+test "only a member adds to what they were sent, and it stays"
+    with Fs, Disk, FileInfo, FileControl = FakeDisk.new() {
+  expect is_allowed("ann", state => state.record_sent("ann", [1]))
+  expect not is_allowed("bo", state => state.record_sent("ann", [1]))
+
+  with saved_state.Store = database.open_in("data") {
+    var sign_up = saved_state.fake_tx("", Moment.epoch())
+    ann = members.add_account(edit sign_up, "ann", members.no_password(), database).id
+    var before = State {}, tx = saved_state.fake_tx(ann, Moment.epoch())
+    tx.members = copy sign_up.members
+    before.record_sent(ann, [1])
+
+    var after = copy before
+    if each(true, false) { after.sent.remove(ann) } else { after.sent.put(ann, BitSet.of([2])) }
+    saved_state.run_rules(before, after, edit tx)
+    expect tx.broken_rule is not none
+  }
+}
+
 test "only an admin adds staff, and none who outrank them"
     with Fs, Disk, FileInfo, FileControl = FakeDisk.new() {
   (own_rank, highest_allowed) = each((0, 0), (1, 0), (2, 2), (3, 3))

@@ -25,6 +25,7 @@ fn main() {
   var server = start_small_server("data")
   ann = log_in("ann")
   (bo, team) = (add_member(ann, "bo", "worker"), add_team(ann, 30))
+  cy = add_member(ann, "cy", "worker")
   (headline, summary, body) = ("h".repeat(55), "s".repeat(205), "b".repeat(1_005))
   routine = Draft { parent: none, priority: "routine", headline, summary, body }
   _ = ann.post("/posts", :json(json.encode(Draft { ..routine, priority: "urgent" })))
@@ -39,13 +40,15 @@ fn main() {
     panic("a full board took a replacement")
   }
 
-  if ann.get("/posts/1").body.contains("withdrawn") { panic("a refused post withdrew another") }
+  // Cy only fetches the post, and not until the board is full.
+  if cy.get("/posts/1").body.contains("withdrawn") { panic("a refused post withdrew another") }
   if status_of(ann, "/posts/1/withdraw") != 204 { panic("the admin couldn't withdraw a post") }
   if status_of(bo, "/posts/2/withdraw") != 204 { panic("a worker couldn't withdraw their post") }
-  for bytes in [2_000, 1_000_000] { check_all_are_told(team, bytes) }
+  told = team + [cy]
+  for bytes in [2_000, 1_000_000] { check_all_are_told(told, bytes) }
 
   _ = exec.stop(server, :kill, 0s)
   server = start_small_server("data")
-  check_all_are_told(team, 2_000)
+  check_all_are_told(told, 2_000)
   _ = exec.stop(server, :kill, 0s)
 }
