@@ -18,7 +18,7 @@ fn Team.post(self, headline: Str, priority: Str = "routine", body: Str = body_te
 
 // The entry for a post's headline, followed by these other fields.
 fn Team.headline(self, id: Int, more_fields: Str = "") -> Text {
-  (fields, _) = @sita.get("/posts/{id}").json_at("posts.0").cut_text(summary_field)
+  (fields, _) = @sita.get("/posts/{id}").json_at("posts.0").cut_text(`,"summary":`)
   "{fields}{more_fields}}"
 }
 
@@ -125,5 +125,35 @@ test "a worker gets the posts that he wants" with scenarios {
     team.confirm_first(unconfirmed)
     team.want_without_headline()
     team.skip_long_body()
+  })
+}
+
+test "wanting each day's post doesn't hold back an urgent reply under a long thread"
+    with scenarios {
+  with_server(() => {
+    team = Team { sita: admin(), bo: worker("bo") }
+    for id in 1..=7 {
+      (headline, priority) = if id < 7 {
+        ("h".repeat(60), "routine")
+      } else {
+        ("Landslide", "urgent")
+      }
+
+      parent = if id > 1 { some(id - 1) } else { none }
+      _ = team.sita.post("/posts", draft(headline, priority, "s", "b", parent))
+    }
+
+    var last_bundle: Text? = none, days = List<Text>()
+    for day in 1..=3 {
+      team.post("Day {day}")
+      bundle = ask(team.bo, 600, last_bundle, [7 + day])
+      last_bundle = bundle.text_at("id")
+      days.push(bundle.json_at("posts"))
+    }
+
+    expect days[0] == "[{[1, 2, 3, 8].map(id => team.headline(id)).join(",")}]"
+    expect days[1] == "[{[4, 5, 6, 9].map(id => team.headline(id)).join(",")}]"
+    expect days[2]
+      == "[{team.headline(7, `,"summary":"s"`)},{team.headline(10, summary_field + body_field)}]"
   })
 }
