@@ -99,6 +99,56 @@ test "wanting an ended post brings only a headline that a current reply needs" {
   expect pack(thread, unread, 1_000, [1]) == pack(thread, unread, 1_000)
 }
 
+type HeadlineSize = Int where 1 <= it <= 60
+
+// A reply's parent is this many posts back, if there are that many.
+type Distance = Int where 1 <= it <= 3
+type Fate = current | expired | withdrawn | withdrawn_after_sending
+
+data Drawn { priority: Priority, back: Distance, headline: HeadlineSize, fate: Fate, is_read: Bool }
+
+fn Drawn.listing(self, id: PostId) -> Listing {
+  headline = Quoted("h".repeat(@headline))
+  post = Post { ..sample_post(), parent: PostId.of(id - @back), priority: @priority, headline }
+  match @fate {
+    :current => current(post)
+    :expired => Listing { ..current(post), status: :expired }
+    :withdrawn => withdrawn(post)
+    :withdrawn_after_sending => Listing { ..withdrawn(post), was_sent_to_reader: true }
+  }
+}
+
+// The bundle's headlines that are urgent, or that the reader needs above one that is.
+fn warnings_in(posts: [Listing], held: [Depth], bundle: Bundle) -> List<Int> {
+  var needed = Set<Int>()
+  for at, listing in reverse posts {
+    is_urgent = listing.status is :current and listing.post.priority is :urgent
+    if held[at].has_headline() {
+      needed.swap_remove(at + 1)
+      continue
+    }
+
+    if is_urgent { needed.add(at + 1) }
+    if needed.has(at + 1) and listing.post.parent is some(parent) { needed.add(parent) }
+  }
+
+  headlines = bundle.deliveries.filter(each => each.depth.has_headline()).map(each => each.post)
+  headlines.filter(id => needed.has(id))
+}
+
+test "wanting posts never changes which urgent headlines come, or how far their threads start" (
+  drawn: [Drawn; 10],
+  picks: [u8; 3],
+) {
+  posts = List.filled_by(drawn.size, at => drawn[at].listing(at + 1))
+  held: List<Depth> = drawn.map(each => if each.is_read { Depth.headline } else { :nothing })
+  wanted: List<PostId> = picks.map(pick => Int(pick) % posts.size + 1)
+  for max_bytes in 110..800 by 23 {
+    expect warnings_in(posts, held, pack(posts, held, max_bytes, wanted))
+      == warnings_in(posts, held, pack(posts, held, max_bytes))
+  }
+}
+
 test "the costliest headline fits in 1,700 bytes" {
   post = Post {
     ..sample_post(),
