@@ -1,10 +1,5 @@
 # Notes
 
-## Open questions
-- Should a wanted urgent post go ahead of other urgent headlines? For now it doesn't. The ticket for
-  `want` lets routine posts and urgent summaries and bodies wait, but names no urgent headline. So
-  when they don't all fit, the newest come, whether they're wanted or not.
-
 ## Rules that must always hold
 1. My bundle is never larger than the number of bytes that I asked for.
 2. A reply never reaches me without its parent's headline, unless I already have that.
@@ -28,6 +23,8 @@
     have let in more of one that I did.
 16. Wanting a post changes only what that one bundle brings. Being sent a post, wanted or not, marks
     nothing as read.
+17. Wanting posts never keeps an urgent headline out of my bundle, nor the start of the thread above
+    one.
 
 ## Other rules
 - A post needs all three of its texts, and none may be only white space.
@@ -40,8 +37,10 @@
 - An urgent reply may bring a routine parent's headline, after the urgent headlines that need none.
 - "Would fit" means beside the notices of urgent posts and the urgent headlines already chosen.
   Routine text may fill what's left. An ended post's headline counts as routine.
-- Rules 2, 3, 11 and 13 outrank `want`. A wanted post comes after the notices of urgent posts and the
-  urgent headlines that fit, brings the headlines above it, and brings no stale text if it has ended.
+- Rules 2, 3, 11, 13 and 17 outrank `want`. A wanted post brings the headlines above it, and brings no
+  stale text if it has ended.
+- A wanted urgent post doesn't go ahead of other urgent headlines. When they don't all fit, the newest
+  come, whether they're wanted or not.
 - A wanted reply whose headline doesn't fit along with those above it takes no room at all. To start
   such a thread, want its earlier posts.
 - Wanting a withdrawn post doesn't hurry its notice.
@@ -50,7 +49,7 @@
 - An unconfirmed bundle is packed afresh, so it's the same again only if it's still the best bundle.
 - A bundle whose offer can't be saved isn't sent, so a full disk stops even urgent headlines (507).
 - An old urgent post goes ahead of today's routine ones until it's been read, or has ended. Only its
-  headline goes ahead of those that are wanted.
+  headline and the thread above it go ahead of those that are wanted.
 - A bundle shows the board as it was when it was packed. If a post is withdrawn while that bundle is
   on its way, the reader is owed the notice. So is one whose bundle or fetch never arrived.
 - An ended headline that a current reply needs may come ahead of that reply, in an earlier bundle.

@@ -52,14 +52,14 @@ Once his phone has saved it, one request confirms it and fetches the next:
   say what's waiting, and 1,700 can carry any one headline.
 - Until a bundle is confirmed, its text and notices stay unread and are offered again.
 
-A bundle is filled in this order. Each step but the fourth takes the newest post first, and each skips
+A bundle is filled in this order. Each step but the fifth takes the newest post first, and each skips
 what doesn't fit.
 
 1. Notices of urgent posts.
 2. Urgent headlines that need no routine headline above them.
 3. The other urgent headlines, with the headlines above them.
-4. The posts in `want`, in the order given.
-5. The start of any thread that's too long to reach its urgent reply in this bundle.
+4. The start of any thread that's too long to reach its urgent reply in this bundle.
+5. The posts in `want`, in the order given.
 6. Urgent summaries, and then urgent bodies.
 7. Notices of routine posts.
 8. Routine headlines, then summaries, then bodies.
@@ -71,7 +71,8 @@ this request alone. Any `confirm` takes effect first.
 
 - **Each gets all that fits before the next gets any:** its headline with any missing ones above it,
   then its summary, then its body. A text that doesn't fit waits, and the next post is tried.
-- **Notices of urgent posts and urgent headlines still come first,** just as they would without `want`.
+- **Notices of urgent posts, urgent headlines and the starts of their threads still come first,** just
+  as they would without `want`.
 - **A repeated id changes nothing,** and nor does a post that the reader has whole. Of a post that has
   ended, wanting it brings only a headline that a current reply needs.
 - **More than 20 ids, or an id below 1, gets 400,** and an unknown post gets 422 `no_post`. A refused

@@ -91,6 +91,11 @@ pub fn pack(posts: [Listing], held: [Depth], max_bytes: Size, wanted: [PostId] =
       and wire.is_full(posts, held, after, max_bytes)
   }
 
+  // Nothing else keeps out the start of a thread that's too long to reach its urgent reply.
+  claim if succeeds {
+    wire.starts_urgent_threads(posts, held, depths_after(held, result.deliveries), max_bytes)
+  }
+
   // Wanted posts come next, in order, and no summary or body of another post keeps one out.
   claim if succeeds {
     after = depths_after(held, result.deliveries)
@@ -173,6 +178,7 @@ fn Backlog.choose(self, max_bytes: Size, wanted: [PostId]) -> List<Depth> {
   claim if succeeds { wire.is_possible(@posts, @held, result, max_bytes) }
   claim if succeeds { wire.puts_notices_first(@posts, @held, result, max_bytes) }
   claim if succeeds { wire.puts_urgent_first(@posts, @held, result, max_bytes) }
+  claim if succeeds { wire.starts_urgent_threads(@posts, @held, result, max_bytes) }
   claim if succeeds {
     wire.puts_wanted_next(@posts, @held, result, max_bytes, wanted)
   }

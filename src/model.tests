@@ -173,7 +173,8 @@ fn check_bundle(board: [Sent], phone: Phone, bundle: Reply, max_bytes: Int, want
   check_notices(board, phone, bundle, max_bytes, wanted)
 }
 
-// The bundle's urgent notices and headlines, and then each wanted text that fits beside them.
+// The bundle's urgent notices and headlines, the start of each urgent post's thread, and then each
+// wanted text that fits beside them.
 fn wanted_that_fit(
   board: [Sent],
   phone: Phone,
@@ -183,6 +184,14 @@ fn wanted_that_fit(
 ) -> List<Sent> {
   var chosen =
     notices_in(board, phone, bundle, "urgent") + phone.needs(board, urgent_ids_in(bundle))
+  for post in reverse board {
+    if not post.counts_as_urgent() { continue }
+    for headline in phone.needs(board, [post.id]).reversed() {
+      if bundle_json(board, phone, chosen + [headline], "8 bytes.").size > max_bytes { break }
+      chosen = merged(chosen + [headline])
+    }
+  }
+
   for id in want {
     rest = phone.lacks(board, board[id - 1]) else continue
     if rest.is_notice() { continue }

@@ -169,6 +169,36 @@ pub spec fn has_standalone_of(posts: [Candidate], depths: [Depth], other: [Depth
   }
 }
 
+// The reader lacks this post's headline, and `above` is that post or one that they need above it.
+pub spec fn needs_above(posts: [Candidate], at: Int, above: Int) -> Bool {
+  decreases max(at, 0)
+
+  if not (0 <= at < posts.size) or posts[at].held.has_headline() { return false }
+  above == at
+    or (posts[at].parent is some(parent) and parent < at and needs_above(posts, parent, above))
+}
+
+// `depths` has every such headline of this post's that `other` has.
+pub spec fn has_thread_of(posts: [Candidate], at: Int, depths: [Depth], other: [Depth]) -> Bool {
+  every above in 0..posts.size {
+    if needs_above(posts, at, above) and has_headline(other, above) { has_headline(depths, above) }
+  }
+}
+
+// The same for each urgent post from `start` on.
+pub spec fn has_urgent_threads_of(
+  posts: [Candidate],
+  start: Int,
+  depths: [Depth],
+  other: [Depth],
+) -> Bool {
+  every at, post in posts {
+    if at >= start and post.priority is :urgent and post.goal.has_headline() {
+      has_thread_of(posts, at, depths, other)
+    }
+  }
+}
+
 // `depths` has all the text of this post that `other` has. A notice isn't text.
 pub spec fn has_text_of(posts: [Candidate], at: Int, depths: [Depth], other: [Depth]) -> Bool {
   0 <= at < min(posts.size, min(depths.size, other.size))
@@ -239,11 +269,20 @@ pub fn choose(posts: [Candidate], room: Size, wanted: [Size]) -> List<Depth> {
     }
   }
 
-  // Beside those notices and urgent headlines, each wanted post gets all that it could in its turn.
+  // Nor does one go as far down every urgent post's thread, and further down one of them.
   claim every rival: List<Depth> {
     if is_allowed(posts, rival, room)
         and has_notices_of(posts, :urgent, rival, result)
-        and has_urgent_of(posts, rival, result) {
+        and has_urgent_threads_of(posts, 0, rival, result) {
+      has_urgent_threads_of(posts, 0, result, rival)
+    }
+  }
+
+  // Beside those notices and threads, each wanted post gets all that it could in its turn.
+  claim every rival: List<Depth> {
+    if is_allowed(posts, rival, room)
+        and has_notices_of(posts, :urgent, rival, result)
+        and has_urgent_threads_of(posts, 0, rival, result) {
       serves_wanted_first(posts, wanted, wanted.size, result, rival)
     }
   }
@@ -263,6 +302,7 @@ pub fn choose(posts: [Candidate], room: Size, wanted: [Size]) -> List<Depth> {
   turns = turns_of(posts)
   plan.add_warnings(posts, turns)
   spec warned = plan
+  plan.start_urgent_threads(posts)
   plan.add_wanted(posts, wanted)
   plan.fill_rest(posts, turns)
 
@@ -278,7 +318,7 @@ pub fn choose(posts: [Candidate], room: Size, wanted: [Size]) -> List<Depth> {
   prove every rival: List<Depth> {
     if is_allowed(posts, rival, room)
         and has_notices_of(posts, :urgent, rival, plan.depths)
-        and has_urgent_of(posts, rival, plan.depths) {
+        and has_urgent_threads_of(posts, 0, rival, plan.depths) {
       serves_wanted_first(posts, wanted, wanted.size, plan.depths, rival)
     }
   }
@@ -365,7 +405,6 @@ fn Plan.fill_rest(edit self, posts: [Candidate], turns: [Turn]) {
     }
   }
 
-  @start_urgent_threads(posts)
   @deepen_all(posts, :urgent, :headline, :summary)
   @deepen_all(posts, :urgent, :summary, :body)
   spec all_urgent = self
@@ -559,8 +598,20 @@ fn Plan.budget_after_thread(self, posts: [Candidate], at: Size, room: Int) -> Bu
 fn Plan.start_urgent_threads(edit self, posts: [Candidate]) {
   proved require @is_sound(posts)
   claim @extends(old self, posts)
+  claim every rival: List<Depth> {
+    if (old self).can_become(rival, posts) and has_urgent_threads_of(posts, 0, rival, @depths) {
+      is_within(@depths, rival) and has_urgent_threads_of(posts, 0, @depths, rival)
+    }
+  }
 
   for at in reverse 0..posts.size {
+    invariant @extends(old self, posts)
+    invariant every rival: List<Depth> {
+      if (old self).can_become(rival, posts) and has_urgent_threads_of(posts, at, rival, @depths) {
+        is_within(@depths, rival) and has_urgent_threads_of(posts, at, @depths, rival)
+      }
+    }
+
     if posts[at].priority is :urgent and posts[at].goal.has_headline() {
       @add_headlines_down_to(posts, at)
     }
@@ -580,6 +631,12 @@ fn Plan.add_headlines_down_to(edit self, posts: [Candidate], at: Size) {
   claim every rival: List<Depth> {
     if is_coherent(posts, rival) and is_within(old @depths, rival) and has_headline(rival, at) {
       is_within(@depths, rival)
+    }
+  }
+
+  claim every rival: List<Depth> {
+    if (old self).can_become(rival, posts) and has_thread_of(posts, at, rival, @depths) {
+      is_within(@depths, rival) and has_thread_of(posts, at, @depths, rival)
     }
   }
 

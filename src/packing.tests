@@ -131,9 +131,9 @@ test "wanting a post doesn't change which urgent headlines come" {
     == [:nothing, :headline, :headline, :headline]
 }
 
-test "a wanted post comes before the start of an urgent thread that can't fit" {
+test "a wanted post comes after the start of an urgent thread that can't fit" {
   posts = [unread(:routine), unread(:routine, 0), unread(:urgent, 1), unread(:routine)]
-  expect fill(posts, 20, [3]) == [:headline, :nothing, :nothing, :headline]
+  expect fill(posts, 20, [3]) == [:headline, :headline, :nothing, :nothing]
 }
 
 test "each wanted post gets all that fits before the next, and a repeat changes nothing" {

@@ -124,8 +124,25 @@ pub spec fn puts_urgent_first(
   }
 }
 
-// No possible bundle has those notices and urgent headlines, as much of the wanted posts that are
-// named before one, and more of that one, whatever else it leaves out.
+// No possible bundle has those notices, goes as far down the thread of every urgent post, and goes
+// further down one of them, whatever else it leaves out.
+pub spec fn starts_urgent_threads(
+  posts: [Listing],
+  held: [Depth],
+  depths: [Depth],
+  max_bytes: Int,
+) -> Bool {
+  every rival: List<Depth> {
+    if is_possible(posts, held, rival, max_bytes)
+        and has_urgent_notices_of(posts, held, rival, depths)
+        and has_urgent_threads_of(posts, held, rival, depths) {
+      has_urgent_threads_of(posts, held, depths, rival)
+    }
+  }
+}
+
+// No possible bundle has those notices and as much of those threads, as much of the wanted posts
+// that are named before one, and more of that one, whatever else it leaves out.
 pub spec fn puts_wanted_next(
   posts: [Listing],
   held: [Depth],
@@ -136,7 +153,7 @@ pub spec fn puts_wanted_next(
   every rival: List<Depth> {
     if is_possible(posts, held, rival, max_bytes)
         and has_urgent_notices_of(posts, held, rival, depths)
-        and has_urgent_of(posts, rival, depths) {
+        and has_urgent_threads_of(posts, held, rival, depths) {
       every place, id in wanted {
         if every earlier in 0..place { has_text_of(posts, held, wanted[earlier], rival, depths) } {
           has_text_of(posts, held, id, depths, rival)
@@ -219,6 +236,35 @@ pub spec fn has_urgent_notices_of(
 pub spec fn has_urgent_of(posts: [Listing], depths: [Depth], other: [Depth]) -> Bool {
   every at, listing in posts {
     if priority_of(listing) is :urgent and has_headline(other, at) { has_headline(depths, at) }
+  }
+}
+
+// The reader lacks this post's headline, and `above` is that post or one that they need above it.
+pub spec fn needs_above(posts: [Listing], held: [Depth], at: Int, above: Int) -> Bool {
+  decreases max(at, 0)
+
+  if not (0 <= at < posts.size) or has_headline(held, at) { return false }
+  above == at
+    or (posts[at].post.parent is some(parent)
+      and parent <= at
+      and needs_above(posts, held, parent - 1, above))
+}
+
+// `depths` has every such headline of an urgent post's that `other` has.
+pub spec fn has_urgent_threads_of(
+  posts: [Listing],
+  held: [Depth],
+  depths: [Depth],
+  other: [Depth],
+) -> Bool {
+  every at, listing in posts {
+    if priority_of(listing) is :urgent {
+      every above in 0..posts.size {
+        if needs_above(posts, held, at, above) and has_headline(other, above) {
+          has_headline(depths, above)
+        }
+      }
+    }
   }
 }
 
