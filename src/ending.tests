@@ -3,8 +3,8 @@ import runtime
 import tasks
 import server/scenarios { day, move_clock, power_loss, start, stored_rows }
 import ./scenes {
-  add_member, admin, ask, confirm_bundle, draft, log_in_as, nothing_waiting, seconds_in,
-  with_server, withdraw, worker,
+  add_member, admin, ask, confirm_bundle, draft, expect_bundle, log_in_as, nothing_waiting,
+  seconds_in, with_server, withdraw, worker,
 }
 
 test "a post can be withdrawn by its author or by staff, and keeps its text" with scenarios {
@@ -172,6 +172,27 @@ test "a post ends at the second that it expires, and can still be replied to and
 
     expect withdraw(ann, 1).status() == 204
     expect ask(bo, 1_000, thread.text_at("id")).json_at("posts") == notice
+  })
+}
+
+test "a warning comes again once a fast clock is corrected, until it really expires"
+    with scenarios {
+  with_server(() => {
+    (ann, bo) = (worker("ann"), worker("bo"))
+    expires = seconds_in(day * 7)
+    _ = admin().post("/posts", draft("Landslide", "urgent", "s", "b", expires: expires))
+    whole = admin().get("/posts/1").json_at("posts.0")
+    move_clock(day * 30)
+    expect_bundle(ask(ann, 1_000), [])
+
+    move_clock(day * -30)
+    for reader in [ann, bo] { expect_bundle(ask(reader, 1_000), [whole]) }
+    power_loss()
+    start([])
+    for reader in [ann, bo] { expect_bundle(ask(reader, 1_000), [whole]) }
+
+    move_clock(Moment.from_seconds(expires) - Clock.now())
+    for reader in [ann, bo] { expect_bundle(ask(reader, 1_000), []) }
   })
 }
 
