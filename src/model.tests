@@ -417,6 +417,7 @@ type Action =
   | post(NewPost, u8?)  // It may replace an earlier one.
   | withdraw(Author, u8)
   | hour_passes
+  | clock_goes_back
   | ask(Allowance)
   | ask_and_confirm(Allowance, u8)
   | want(Allowance, Picks)
@@ -465,6 +466,7 @@ test "every bundle keeps the rules, and the reader catches up in the end" (
           mark_withdrawn(edit board[id - 1], edit phone, member is :reader, none)
         }
         :hour_passes => move_clock(1h)
+        :clock_goes_back => move_clock(0s - 1h)
         :ask(bytes) => {
           bundle = ask(reader, bytes)
           check_bundle(board, phone, bundle, bytes)

@@ -80,7 +80,7 @@ pub spec fn State.is_listed_truly(
   now: Moment,
 ) -> Bool {
   withdrawal = @withdrawals.row(id)
-  is_past = listing.post.expires_at is some(end) and (end <= now or @timeline.has_reached(id, end))
+  is_past = listing.post.expires_at is some(end) and end <= now
   listing.is_withdrawn_by_reader == (withdrawal is some(row) and row.member_id == reader_id)
     and listing.was_sent_to_reader == @sent_to(reader_id).has(id)
     and match listing.status {
