@@ -12,13 +12,14 @@
 8. Once a member is removed, whatever their role, they can't get in under that account again.
 9. Nobody can remove or reset a member whom they don't outrank, or add one who outranks them.
 10. Asking at the same time as others gets me the same bundle as asking alone.
-11. Once a post has ended, no new bundle brings me its summary or body, and its headline comes only
+11. No new bundle brings me the summary or body of a post that has ended, and its headline comes only
     when a current reply needs it, showing its marks or its expiry.
 12. If someone else withdraws a post that I have or was sent, every bundle brings the notice or
     counts it as waiting, until I've confirmed it.
 13. I'm never sent any text while the notice of an urgent post is left waiting and would fit beside
     the other such notices.
-14. A post that has ended stays ended, and its first withdrawal stands.
+14. A withdrawal is for good, and a post's first one stands. A post that isn't withdrawn is current
+    whenever the clock is before its expiry.
 15. I'm never sent the summaries or bodies of posts that I didn't ask for, if leaving those out would
     have let in more of one that I did.
 16. Wanting a post changes only what that one bundle brings. Being sent a post, wanted or not, marks
@@ -58,8 +59,6 @@
   shows the marks, and `HEAD` earns none.
 - A first fetch of a post is saved before it's answered, so it waits for a slow or hung disk.
 - A `replaces` below 1 gets 400, as a `parent` does.
-- If the server's clock is set back, a post stays expired so long as anyone was sent a bundle after
-  it expired.
 - Once half of the server's memory is taken, every new post gets 507 `memory`, whoever sends it and
   however urgent it is. The other half is for reading the board and withdrawing posts. Ending a post
   frees no memory. The board stays full until a 32nd of the memory is freed, or the server restarts.

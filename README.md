@@ -10,8 +10,8 @@ bytes they can take, and gets the most useful unread text that fits, with a coun
 
 That adds the first member. `HOST` (127.0.0.1), `PORT` (8080) and `DATA` (the folder `data`) say
 where it listens and saves. The board can take half of `STET_MEMORY`, which is the machine's memory
-unless you set it. [Memory](#memory) says how much to allow. Back `DATA` up before you upgrade from a
-build that couldn't end posts, since that one won't open it again.
+unless you set it. [Memory](#memory) says how much to allow. Back `DATA` up before you upgrade, since
+an older build won't open it again.
 
 In the field, put it behind a TLS proxy that sends `X-Forwarded-For`. Set `HOSTS` to its public name,
 and `STET_BEHIND_PROXY=https`, or a stranger's wrong passwords will hold up everyone's logins.
@@ -80,13 +80,15 @@ this request alone. Any `confirm` takes effect first.
 
 ## Ending a post
 
-A post is current until it's withdrawn or expires. Then it has ended, for good. It keeps its text and
-can still be replied to, and its replies stay current.
+A post is current until it's withdrawn or expires. Then it has ended. It keeps its text and can still
+be replied to, and its replies stay current.
 
 - **Its author, a coordinator or an admin can withdraw it,** or post another that `replaces` it. Others
-  get 403 `forbidden`. Doing so again succeeds, but the first withdrawal stands.
+  get 403 `forbidden`. A withdrawal is for good. Another succeeds, but the first stands.
 - **It expires at the second that `expires` gave,** which can be up to 366 days ahead (or else 422
   `bad_expiry`). That comes with the headline, so there's no notice, and the phone has to check it.
+- **Expiry goes only by the server's clock when a bundle is packed.** So setting that clock back can
+  make an expired post current again.
 - **Its text is no longer sent in bundles, or counted as waiting.** The exception is its headline,
   while the reader needs that above a current post whose headline they lack. It's then packed and
   counted as routine, though it shows its own `priority`.
@@ -240,8 +242,6 @@ checked on every write.
   tested.
 - Only a post's author or one of the staff can withdraw it, and that's saved under their own account.
   A withdrawal is never changed or removed, and any replacement that it names is saved along with it.
-- Once a time after a post's expiry has been saved, the post stays expired, even if the clock is set
-  back. That each bundle saves the time is only tested.
 - Only a member changes what they've received, and they lose none of it until they're removed.
 - Nothing is marked as read unless the same change confirms a bundle that had it.
 

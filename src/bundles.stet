@@ -41,7 +41,6 @@ fn offer(caller: SignedIn<Text>, request: Request, asked: BundleRequest) -> Resp
   // This is safe to repeat, and a replayed response would leave out urgent posts that came since.
   database.write(request, rules.caller(caller).ignore_idempotency_key(), (state, tx) => {
     tx.allow_when_full()  // Reading may use the store's reserve once the board is full.
-    state.timeline.record(tx.now, state.posts.size())
     save_offer(edit state, tx.user_id, asked.confirm, packed)
   })
 }

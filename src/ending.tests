@@ -196,11 +196,16 @@ test "a warning comes again once a fast clock is corrected, until it really expi
   })
 }
 
-test "setting the clock back revives no post, and ends no new one early" with scenarios {
+test "setting the clock back revives an expired post but no withdrawn one, and ends no new one early"
+    with scenarios {
   with_server(() => {
     (ann, bo) = (worker("ann"), worker("bo"))
-    _ = ann.post("/posts", draft("Clinic today", expires: seconds_in(1h)))
+    for _ in 0..2 {
+      _ = ann.post("/posts", draft("Clinic today", expires: seconds_in(1h)))
+    }
+
     move_clock(3h)
+    _ = withdraw(ann, 2)
     expect ask(bo, 1_000).json_at("posts") == "[]"
 
     power_loss()
@@ -209,7 +214,8 @@ test "setting the clock back revives no post, and ends no new one early" with sc
     _ = ann.post("/posts", draft("River is rising", expires: seconds_in(1h)))
     for _ in 0..2 {
       bundle = ask(bo, 1_000)
-      expect bundle.int_at("posts.size") == 1 and bundle.int_at("posts.0.id") == 2
+      expect bundle.int_at("posts.size") == 2
+      expect bundle.int_at("posts.0.id") == 1 and bundle.int_at("posts.1.id") == 3
     }
   })
 }

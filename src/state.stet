@@ -6,7 +6,6 @@ import server/store
 import ./accounts { Role }
 import ./post { Listing, Post, PostId, Status, Withdrawal }
 import ./reader { Reader }
-import ./timeline { Timeline }
 
 pub data PostIndexes { by_author: store.Index<(Text, Moment)> }
 
@@ -25,10 +24,9 @@ pub type State {
   // By member id, the posts whose headlines they've been sent without marks. This is kept apart
   // from their Reader, which may be far too large to write again for a fetch.
   pub sent: store.Table<Text, BitSet> = store.Table(),
-  pub timeline: Timeline = Timeline(),
 }
 
-pub State is store.Tables
+pub State is store.Tables { removed = ["timeline"] }
 
 pub const database = saved_state.Database<State>.new()
 
@@ -68,7 +66,7 @@ pub fn State.listing(
     return Listing { post, status, is_withdrawn_by_reader, was_sent_to_reader }
   }
 
-  has_expired = post.expires_at is some(end) and (end <= now or @timeline.has_reached(id, end))
+  has_expired = post.expires_at is some(end) and end <= now
   Listing { post, status: if has_expired { :expired } else { :current }, was_sent_to_reader }
 }
 
@@ -112,7 +110,7 @@ pub fn State.board(self, reader_id: Str, now: Moment) -> List<Listing> {
 // The library calls this as the member who was removed.
 pub fn State.remove_member(edit self, edit tx: Tx, _member_id: Str) {
   // A new table won't compile until it's listed here.
-  State { posts: _, withdrawals: _, readers: _, sent: _, timeline: _ } = self
+  State { posts: _, withdrawals: _, readers: _, sent: _ } = self
   if tx.members.get(tx.user_id) is not none { panic("a member is removed before their rows are") }
   @readers.remove(tx.user_id)
   @sent.remove(tx.user_id)
@@ -156,7 +154,7 @@ pub State is saved_state.Stored {
   // This runs after every change, whichever route made it. If a rule is broken, nothing is saved.
   fn rules(before: State, after: State, edit tx: Tx) {
     // A new table won't compile until it's listed here.
-    State { posts, withdrawals, readers, sent, timeline } = after
+    State { posts, withdrawals, readers, sent } = after
 
     posts_are_fixed = posts.all_old_rows(before.posts, _ => false)
     kept_posts_are_fixed = tx.keeps_rule("a post is never changed or removed", posts_are_fixed)
@@ -198,10 +196,6 @@ pub State is saved_state.Stored {
     kept_replaced_by_new =
       tx.keeps_rule("a replacement is added in the same change", replaced_by_new)
     proved require kept_replaced_by_new
-
-    kept_expired =
-      tx.keeps_rule("an expired post stays expired", timeline.has_all_of(before.timeline))
-    proved require kept_expired
 
     only_own_row = readers.all_changes(before.readers, (id, _, _) => id == tx.user_id)
     kept_only_own_row = tx.keeps_rule("only a member changes what they've received", only_own_row)

@@ -77,13 +77,6 @@ test "a withdrawal is never changed or removed" {
   expect tx.broken_rule is not none
 }
 
-test "an expired post stays expired" {
-  var before = State {}, tx = saved_state.fake_tx("ann", Moment.epoch())
-  before.timeline.record(Moment.epoch(), 1)
-  saved_state.run_rules(before, State {}, edit tx)
-  expect tx.broken_rule is not none
-}
-
 test "only a member changes what they've received" {
   expect is_allowed("ann", state => state.readers.put("ann", Reader()))
   expect not is_allowed("bo", state => state.readers.put("ann", Reader()))
