@@ -1,7 +1,9 @@
 import runtime
 import tasks
-import server/scenarios { anonymous, day, move_clock, stored_rows, wait }
-import ./scenes { add_member, admin, ask, confirm_bundle, draft, log_in_as, with_server, worker }
+import server/scenarios { anonymous, day, kill, move_clock, start, stored_rows, wait }
+import ./scenes {
+  add_member, admin, ask, confirm_bundle, draft, expect_error, log_in_as, with_server, worker,
+}
 
 test "only a member can post" with scenarios {
   with_server(() => {
@@ -67,6 +69,36 @@ test "a member can make 1,000 posts in 24 hours" with scenarios {
   })
 }
 
+test "a member can post 2,000,000 bytes in 24 hours" with scenarios {
+  with_server(() => {
+    (ann, bo) = (worker("ann"), worker("bo"))
+    longest = draft("प".repeat(200), summary: "प".repeat(1_000), body: "प".repeat(20_000))
+    for _ in 0..31 { expect bo.post("/posts", longest).status() == 201 }
+    refusal = bo.post("/posts", longest)
+    expect_error(refusal, 429, "too_many")
+    expect refusal.text_at("message") == "You can post 2,000,000 bytes in 24 hours."
+
+    retrying = bo.with_header("idempotency-key", "key")
+    for _ in 0..2 {
+      expect retrying.post("/posts", draft("h", "routine", "s", "प".repeat(9_466))).int_at("id")
+        == 32
+    }
+
+    shortest = draft("h", "routine", "s", "b", replaces: 2)
+    expect_error(bo.post("/posts", shortest), 429, "too_many")
+    expect scenes.withdraw(bo, 1).status() == 204
+    expect_error(bo.post("/posts", shortest), 429, "too_many")
+    kill()
+    start([])
+    expect_error(bo.post("/posts", shortest), 429, "too_many")
+    expect not bo.get("/posts/2").contains("withdrawn")
+
+    expect ann.post("/posts", draft("h")).int_at("id") == 33
+    move_clock(25h)
+    expect bo.post("/posts", longest).status() == 201
+  })
+}
+
 test "a server that's short of memory takes no post from anyone, but still answers a retry"
     with scenarios {
   role = each("worker", "coordinator", "admin")
@@ -79,6 +111,7 @@ test "a server that's short of memory takes no post from anyone, but still answe
     runtime.simulate_memory_shortage(true)
     refusal = ann.post("/posts", draft("One more"))
     expect refusal.status() == 507 and refusal.text_at("error") == "memory"
+    expect refusal.text_at("message") == "The board is full. Raise STET_MEMORY."
     expect retrying.post("/posts", draft("Hello")).int_at("id") == 1
 
     runtime.simulate_memory_shortage(false)

@@ -65,15 +65,19 @@ pub fn ask(reader: web.Client, wanted: BundleRequest) -> Bundle {
   response.parse_json<Bundle>()
 }
 
+const board_is_full = `{"error":"memory","message":"The board is full. Raise STET_MEMORY."}`
+
 type Refusal = daily_limit | no_room
 
 fn post_until_refused(author: web.Client, draft: Draft) -> Refusal {
   body = json.encode(draft)
   loop {
-    match author.send("/posts", web.Request { method: "POST", body: :json(body) }).status() {
-      some(201) => {}
-      some(429) => return :daily_limit
-      some(507) => return :no_room
+    :response(response) = author.send("/posts", web.Request { method: "POST", body: :json(body) })
+      else panic("a post got no answer")
+    match response.status {
+      201 => {}
+      429 => return :daily_limit
+      507 if response.body == board_is_full.bytes => return :no_room
       else => panic("a post got an unexpected answer")
     }
   }
