@@ -99,6 +99,54 @@ test "a member can post 2,000,000 bytes in 24 hours" with scenarios {
   })
 }
 
+// What each takes in a bundle.
+table Letter | text: Str | bytes: Int {
+  control    | "\u{1}"   | 6
+  emoji      | "🌧"       | 4
+  nepali     | "प"       | 3
+  quote      | "\""      | 2
+  plain      | "a"       | 1
+}
+
+type Hours = Int where 0 <= it <= 25
+type BodyLength = Int where 15_000 <= it <= 20_000
+
+// After some hours, a member sends 20 long posts, and may withdraw each at once.
+data Burst { after: Hours, is_by_admin: Bool, letter: Letter, length: BodyLength, withdraws: Bool }
+data Accepted { hour: Int, is_by_admin: Bool, bytes: Int }
+
+test "a post is refused just when it would take its author past 2,000,000 bytes in 24 hours" (
+  bursts: [Burst; 5],
+) with scenarios {
+  set_time_limit(5m)
+  with_server(() => {
+    (sita, bo) = (admin(), worker("bo"))
+    var accepted = List<Accepted>(), hour = 0
+    for burst in bursts {
+      move_clock(1h * burst.after)
+      hour += burst.after
+      (author, text) = (if burst.is_by_admin { sita } else { bo }, burst.letter.text)
+      long = draft(text.repeat(200), "urgent", text.repeat(1_000), text.repeat(burst.length))
+      bytes = (1_200 + burst.length) * burst.letter.bytes
+      for _ in 0..20 {
+        recent =
+          accepted.filter(each => each.is_by_admin == burst.is_by_admin and hour - each.hour < 24)
+        reply = author.post("/posts", long)
+        if recent.sum(each => each.bytes) + bytes > 2_000_000 {
+          expect_error(reply, 429, "too_many")
+          continue
+        }
+
+        accepted.push(Accepted { hour, is_by_admin: burst.is_by_admin, bytes })
+        expect reply.int_at("id") == accepted.size
+        if burst.withdraws {
+          expect scenes.withdraw(author, accepted.size).status() == 204
+        }
+      }
+    }
+  })
+}
+
 test "a server that's short of memory takes no post from anyone, but still answers a retry"
     with scenarios {
   role = each("worker", "coordinator", "admin")
