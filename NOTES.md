@@ -1,5 +1,11 @@
 # Notes
 
+## Open questions
+- Should posts that a fast clock dated in the future count toward a member's daily limits? For now
+  they do, for bytes as they already did for posts, until 24 hours after the time that they show. So
+  a member who uses up a limit while the clock is 30 days fast can't post for 31 days. Leaving them
+  out would give everyone a fresh allowance whenever the clock is set back.
+
 ## Rules that must always hold
 1. My bundle is never larger than the number of bytes that I asked for.
 2. A reply never reaches me without its parent's headline, unless I already have that.
@@ -77,4 +83,5 @@
 - A name counts as used once `ADMIN_NAME` has had it, even if it added nobody because a member had
   that name. Any other removed member's name is free, and `ADMIN_NAME` makes a new account with it.
 - A session lasts a year, or 90 days without use. A post's idempotency key lasts 30 days.
-- A member can make 1,000 posts in 24 hours (429), and replies nest 500 deep (422).
+- Replies nest 500 deep (422).
+- A full board's 507 is reported ahead of a daily limit's 429, and that ahead of any 422 or 403.

@@ -125,6 +125,10 @@ Bodies are JSON. All routes but `/login` and `/healthz` need `Authorization: Bea
 Only coordinators and admins can use `/members`. A headline can have 200 characters, a summary 1,000
 and a body 20,000. An error looks like `{"error":"too_small","message":"Ask for at least 85 bytes."}`.
 
+In any 24 hours, a member can make 1,000 posts and post 2,000,000 bytes. That counts headlines,
+summaries and bodies as a bundle writes them, without their enclosing quotes, whether or not they've
+ended. A post that would go over gets 429 `too_many`, and saves nothing.
+
 ## Who may manage whom
 
 Staff can remove a member, or reset their password, only if they outrank them. Otherwise they get 403
@@ -249,7 +253,7 @@ The proofs take the store and HTTP libraries at their word, and assume that the 
 was written only by this program. They say nothing of a request that panics or runs out of time or
 memory.
 
-**Checked at run time only:** the limits on texts, allowances, wanted posts, posts a day and depth of
+**Checked at run time only:** the limits on texts, allowances, wanted posts, posts and bytes a day, and depth of
 replies, and that only an admin adds staff, and none who outrank them (`State.rules`).
 
 **Only tested:**

@@ -20,8 +20,9 @@ pub fn add_routes(edit router: http.Router<Text>) {
   router.with(http.Options { max_body: 256 << 10 }, group => group.write("POST /posts", create))
 }
 
-// No person writes this many. It stops a runaway client from filling the server.
+// No person writes this much. These stop a runaway client from filling the server.
 const max_daily_posts = 1_000
+const max_daily_bytes = 2_000_000
 
 // Packing a reply walks up its thread, so this bounds the work for each post.
 const max_ancestors = 500
@@ -52,18 +53,22 @@ data NewPost is Json {
 
 data Posted is Json { id: PostId }
 
+// A 5xx's reason is only logged, so this is given again as the message for the client.
+const board_is_full = "The board is full. Raise STET_MEMORY."
+
 fn create(caller: SignedIn<Text>, request: Request, new: NewPost) -> Response {
   is_full = capacity.is_board_full()
   database.write(request, caller, (state, tx) => {
     // This is inside the change, so that a retry of an accepted post still gets its id.
     if is_full {
-      fail error.new(507, "The board is full. Raise STET_MEMORY.", code: "memory")
+      fail error.with_client_message(error.new(507, board_is_full, code: "memory"), board_is_full)
     }
 
-    if state.count_posts_since(tx.user_id, tx.now - 24h) >= max_daily_posts {
-      fail error.new(429, "You can make {max_daily_posts} posts in 24 hours.", code: "too_many")
-    }
-
+    (headline, summary, body) = (Quoted(new.headline), Quoted(new.summary), Quoted(new.body))
+    check_daily_limits(
+      state.posts_since(tx.user_id, tx.now - 24h),
+      text_size(headline, summary, body),
+    )
     if new.parent is some(parent) { check_can_reply(state, parent) }
     expires_at = new.expires.map(seconds => checked_expiry(seconds, tx.now))
 
@@ -83,15 +88,32 @@ fn create(caller: SignedIn<Text>, request: Request, new: NewPost) -> Response {
       posted_at: tx.now,
       parent: new.parent,
       priority: new.priority,
-      headline: Quoted(new.headline),
-      summary: Quoted(new.summary),
-      body: Quoted(new.body),
+      headline,
+      summary,
+      body,
       expires_at,
     }
 
     state.posts.insert(id, Frozen.of(post))
     Created(Posted { id }).respond()
   })
+}
+
+// The bytes that a post's texts take in a bundle, without their enclosing quotes.
+fn text_size(headline: Quoted, summary: Quoted, body: Quoted) -> Int {
+  headline.json.size + summary.json.size + body.json.size - 3 * `""`.size
+}
+
+// `recent` is the author's posts from the last 24 hours, whether or not they've ended.
+fn check_daily_limits(recent: [Frozen<Post>], new_bytes: Int) {
+  if recent.size >= max_daily_posts {
+    fail error.new(429, "You can make {max_daily_posts} posts in 24 hours.", code: "too_many")
+  }
+
+  used = recent.sum(post => text_size(post.headline, post.summary, post.body))
+  if used + new_bytes > max_daily_bytes {
+    fail error.new(429, "You can post 2,000,000 bytes in 24 hours.", code: "too_many")
+  }
 }
 
 fn check_can_reply(state: State, parent_id: PostId) {

@@ -116,8 +116,8 @@ pub fn State.remove_member(edit self, edit tx: Tx, _member_id: Str) {
   @sent.remove(tx.user_id)
 }
 
-pub fn State.count_posts_since(self, author_id: Str, since: Moment) -> Int {
-  @posts.all_by(it => it.by_author).under(author_id).after((author_id, since)).count()
+pub fn State.posts_since(self, author_id: Str, since: Moment) -> List<Frozen<Post>> {
+  @posts.all_by(it => it.by_author).under(author_id).after((author_id, since)).values()
 }
 
 // Returns a post's parent, that post's parent, and so on up to the start of its thread.

@@ -8,12 +8,17 @@ import ./harness { Draft, Entry, BundleRequest, add_member, ask, log_in, start }
 data Posted is Json { id: Int }
 data Thread is Json { posts: List<Entry> }
 
-// The most that one member can post in a day, and the last post of the longest thread.
 const post_count = 1_000
-const deepest_post = 501
 
-// Makes a day's worth of the longest posts, in the deepest thread.
-fn fill_board(author: web.Client) {
+// The last post of the longest thread, and how many of the longest posts a member can make in a
+// day.
+const deepest_post = 501
+const posts_per_author = 23
+
+// Makes the longest posts, in the deepest thread.
+fn fill_board(admin: web.Client) {
+  var author = add_member(admin, "a1", "worker")
+
   // The first is the largest request too, since each character is sent as its longest escape.
   escape = `\ud83c\udf27`
   first: Text = `{"priority":"routine","headline":"`
@@ -26,6 +31,7 @@ fn fill_board(author: web.Client) {
   _ = author.post_json<Posted>("/posts", first)
 
   for id in 2..=post_count {
+    if id % posts_per_author == 1 { author = add_member(admin, "a{id}", "worker") }
     reply = Draft {
       parent: min(id, deepest_post) - 1,
       priority: if id < deepest_post { "routine" } else { "urgent" },
