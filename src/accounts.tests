@@ -4,7 +4,7 @@ import server/scenarios { anonymous, day, move_clock }
 import ./main
 import ./scenes {
   add_member, admin, ask, draft, id_of, is_outranked, log_in_as, remove_member, restart_with_admin,
-  send_login, set_password, with_server, worker,
+  send_login, set_password, warnings_at_restart, with_server, worker,
 }
 
 test "only staff add members, and never above their own role" with scenarios {
@@ -99,6 +99,21 @@ test "a new ADMIN_NAME outranks the last, and a used one changes nothing" with s
   })
 }
 
+test "a restart warns if ADMIN_NAME adds nobody, unless it names the newest admin" with scenarios {
+  with_server(() => {
+    _ = worker("maya")
+    for name in ["sita", "Sita"] { expect warnings_at_restart(name) == 0 }
+    for _ in 0..2 { expect warnings_at_restart("maya") == 1 }
+    expect send_login("maya", "maya password").text_at("role") == "worker"
+    expect admin().get("/members").int_at("members.size") == 2
+
+    for _ in 0..2 { expect warnings_at_restart("gita") == 0 }
+    expect send_login("gita", "gita password").text_at("role") == "admin"
+    expect warnings_at_restart("sita") == 1
+    for _ in 0..2 { expect warnings_at_restart("ops@example.org") == 0 }
+  })
+}
+
 // Saves what a first start did when the admin from ADMIN_NAME got rank 2, like any other admin.
 fn save_old_admin() {
   with saved_state.Store = database.open() {
@@ -117,7 +132,7 @@ test "admins in old data stay equals until there's a new ADMIN_NAME" with scenar
   settings = ["ADMIN_NAME=sita", "ADMIN_PASSWORD=sita password"]
   scenarios.run(main_on_old_data, settings: settings, () => {
     ram_id = add_member(admin(), "ram", "admin").text_at("id")
-    restart_with_admin("sita")
+    expect warnings_at_restart("sita") == 0 and warnings_at_restart("ram") == 1
     expect is_outranked(remove_member(admin(), ram_id))
     expect is_outranked(remove_member(log_in_as("ram"), id_of("sita")))
 

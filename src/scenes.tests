@@ -1,6 +1,6 @@
 // Helpers for the tests that run the real server on a simulated network, disk and clock.
 import json
-import server/scenarios { Reply, TestClient, anonymous, as_user, start }
+import server/scenarios { Reply, TestClient, anonymous, as_user, checkpoint, start }
 import ./main
 
 pub fn with_server(scene: fn()) {
@@ -9,6 +9,13 @@ pub fn with_server(scene: fn()) {
 
 pub fn restart_with_admin(name: Str) {
   start(["ADMIN_NAME={name}", "ADMIN_PASSWORD={name} password"])
+}
+
+// Restarts with this ADMIN_NAME, and returns how many warnings about the admin that logs.
+pub fn warnings_at_restart(name: Str) -> Int {
+  since = checkpoint()
+  restart_with_admin(name)
+  since.log_lines().count(line => line.contains("WARNING") and line.contains("admin"))
 }
 
 pub fn send_login(name: Str, password: Str) -> Reply {
