@@ -2,8 +2,8 @@
 import server/scenarios { Reply, TestClient, hour, move_clock }
 import ./accounts { Role }
 import ./scenes {
-  add_member, ask, id_of, is_outranked, log_in_as, remove_member, restart_with_admin, send_login,
-  set_password, with_server,
+  add_member, ask, id_of, is_outranked, log_in_as, remove_member, send_login, set_password,
+  warnings_at_restart, with_server,
 }
 
 data Account {
@@ -51,6 +51,12 @@ fn expect_refused(caller: Account, reply: Reply) {
   expect reply.status() == 403 and is_outranked(reply) == (caller.role is not :worker)
 }
 
+// That's worth a warning, unless it names the newest admin from ADMIN_NAME.
+fn Team.restart_adding_nobody(self, named: Account) {
+  is_newest = @members.last_where(member => member.is_from_admin_name)?.id == named.id
+  expect warnings_at_restart(named.name) == if is_newest { 0 } else { 1 }
+}
+
 fn Team.take_step(edit self, step: Step) {
   new_name: Text = "member{@account_count()}"
   match step {
@@ -70,12 +76,12 @@ fn Team.take_step(edit self, step: Step) {
       @removed.push(target)
     }
     :restart_with_new_name => {
-      restart_with_admin(new_name)
+      expect warnings_at_restart(new_name) == 0
       @record(new_name, :admin, is_from_admin_name: true)
     }
     :restart_with_used_name(number) => {
       used = (@members + @removed).filter(account => account.is_from_admin_name)
-      restart_with_admin(used[Int(number) % used.size].name)
+      @restart_adding_nobody(used[Int(number) % used.size])
     }
   }
 }
@@ -126,6 +132,7 @@ test "staff manage just those whom they outrank, and the removed stay out" (step
       team.check_who_gets_in()
     }
 
+    for member in team.members { team.restart_adding_nobody(member) }
     for by in 0..team.members.size {
       for role in Role.all { team.take_step(:add(u8(by), role)) }
     }
