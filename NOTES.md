@@ -82,6 +82,8 @@
   can't withdraw those.
 - A name counts as used once `ADMIN_NAME` has had it, even if it added nobody because a member had
   that name. Any other removed member's name is free, and `ADMIN_NAME` makes a new account with it.
+- Data from before admins had ranks doesn't say which came from `ADMIN_NAME`. Until there's a new one,
+  the first admin counts as the newest, so a restart that names any other logs the warning.
 - A session lasts a year, or 90 days without use. A post's idempotency key lasts 30 days.
 - Replies nest 500 deep (422).
 - A full board's 507 is reported ahead of a daily limit's 429, and that ahead of any 422 or 403.

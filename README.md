@@ -140,8 +140,9 @@ Staff can remove a member, or reset their password, only if they outrank them. O
 4. Workers.
 
 Restarting with a new `ADMIN_NAME` and `ADMIN_PASSWORD` adds an admin above everyone. Restarting with
-a name that `ADMIN_NAME` has had before, or that a member has, changes nothing. Admins who were saved
-before there were ranks among them stay equals, in the second rank.
+a name that `ADMIN_NAME` has had before, or that a member has, changes nothing. That logs a warning,
+unless it names the newest admin from `ADMIN_NAME`. Admins who were saved before there were ranks
+among them stay equals, in the second rank.
 
 An admin can add a member in any role. A coordinator can add only workers, and otherwise gets 403
 `outranked`.

@@ -1,6 +1,7 @@
 // The team. Nobody joins by themselves: the admin or a coordinator adds each member.
 import error
 import json { Json }
+import settings
 import server/account { Password }
 import server/http { Anyone, Created, NoLimit, Reply, Request, Response, SignedIn, Staff }
 import server/members
@@ -23,9 +24,18 @@ pub const member_options = members.Options { lifetime: 24h * 365, idle_timeout: 
 // Adds the admin whom ADMIN_NAME names, unless it has named them before. They outrank everyone, so
 // whoever runs the server can always have a member shut out.
 pub fn add_admin_from_env() {
+  team = database.members().list().items
   var highest = Role.admin.rank
-  for member in database.members().list().items { highest = max(highest, member.role) }
-  members.add_admin_from_env("ADMIN_NAME", "ADMIN_PASSWORD", database, highest + 1)
+  for member in team { highest = max(highest, member.role) }
+
+  // In data from before admins had ranks, only the first is known to be from ADMIN_NAME.
+  newest = team.first_where(member => member.role == highest)
+  named = database.members().by_name(settings.text("ADMIN_NAME") else "")
+  is_newest = named is some(member) and member.id == newest?.id
+
+  // When the library adds nobody, it warns unless the name's owner has the rank that's asked for.
+  rank = if is_newest { highest } else { highest + 1 }
+  members.add_admin_from_env("ADMIN_NAME", "ADMIN_PASSWORD", database, rank)
 }
 
 pub fn add_routes(edit router: http.Router<Text>) {
