@@ -206,6 +206,7 @@ fn Backlog.choose(self, max_bytes: Size, wanted: [PostId]) -> List<Depth> {
   depths = packing.choose(@candidates, room, wanted.map(id => id - 1))
   proof allowed_is_possible(@candidates, @posts, @held, depths, max_bytes)
   proof urgency_agrees(@candidates, @posts, @held)
+  proof urgent_threads_agree(@candidates, @posts, @held)
 
   // The room is exact, so the packer's claims cover every bundle whose JSON would fit.
   prove every rival: List<Depth> {

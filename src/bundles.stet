@@ -111,7 +111,7 @@ fn save_offer(edit state: State, member_id: Str, confirmed: Str?, packed: Bundle
   }
 
   state.readers.put(member_id, reader)
-  unmarked = packed.deliveries.filter(each => not each.depth.includes(:notice))
+  unmarked = packed.deliveries.filter(each => each.depth is :headline | :summary | :body)
   state.record_sent(member_id, unmarked.map(each => each.post))
   http.json(200, packed.json)
 }

@@ -303,6 +303,7 @@ pub fn choose(posts: [Candidate], room: Size, wanted: [Size]) -> List<Depth> {
   plan.add_warnings(posts, turns)
   spec warned = plan
   plan.start_urgent_threads(posts)
+  spec started = plan
   plan.add_wanted(posts, wanted)
   plan.fill_rest(posts, turns)
 
@@ -314,7 +315,20 @@ pub fn choose(posts: [Candidate], room: Size, wanted: [Size]) -> List<Depth> {
     }
   }
 
-  // A rival that has those was in reach when the wanted posts' turn came.
+  // A rival that also has as much of their threads was in reach when the wanted posts' turn came.
+  prove every rival: List<Depth> {
+    if is_allowed(posts, rival, room)
+        and has_notices_of(posts, :urgent, rival, plan.depths)
+        and has_urgent_threads_of(posts, 0, rival, plan.depths) {
+      started.can_become(rival, posts) and has_urgent_threads_of(posts, 0, started.depths, rival)
+    }
+  } by {
+    prove has_urgent_threads_of(posts, 0, rival, started.depths)
+    prove every at, post in posts { post.held.has_headline() or needs_above(posts, at, at) }
+    prove has_urgent_of(posts, rival, warned.depths)
+    prove warned.can_become(rival, posts)
+  }
+
   prove every rival: List<Depth> {
     if is_allowed(posts, rival, room)
         and has_notices_of(posts, :urgent, rival, plan.depths)
@@ -640,16 +654,44 @@ fn Plan.add_headlines_down_to(edit self, posts: [Candidate], at: Size) {
     }
   }
 
-  if @depths[at].has_headline() { return }
+  if @depths[at].has_headline() {
+    proof headline_has_thread(posts, @depths, at)
+    return
+  }
+
   proof thread_is_reachable(posts, @depths, at)
   proof less_takes_less(posts, above_thread(posts, @depths, at), with_thread(posts, @depths, at))
   if posts[at].parent is some(parent) {
     // allow(may-not-terminate): a parent comes first, and posting limits how deep replies nest
     @add_headlines_down_to(posts, parent)
+    prove every rival: List<Depth> {
+      if has_thread_of(posts, at, rival, @depths) { has_thread_of(posts, parent, rival, @depths) }
+    }
+
     if not @depths[parent].has_headline() { return }
   }
 
+  spec above = self
+  spec deeper = @depths.with_item_at(at, posts[at].headline_depth())
+  prove every rival: List<Depth> {
+    if (old self).can_become(rival, posts) and has_thread_of(posts, at, rival, above.depths) {
+      above.can_become(rival, posts)
+    }
+  }
+
+  prove every rival: List<Depth> {
+    if above.can_become(rival, posts) and has_headline(rival, at) {
+      is_within(deeper, rival) and room_taken(posts, deeper) <= @allowance(posts)
+    }
+  } by {
+    less_takes_less(posts, deeper, rival)
+  }
+
   @deepen_if_fits(posts, at, posts[at].headline_depth())
+  prove needs_above(posts, at, at)
+  prove every rival: List<Depth> {
+    if has_thread_of(posts, at, rival, @depths) { has_thread_of(posts, at, rival, above.depths) }
+  }
 }
 
 fn Plan.deepen_all(edit self, posts: [Candidate], priority: Priority, current: Depth, next: Depth) {

@@ -43,7 +43,14 @@ pub fn State.record_sent(edit self, member_id: Str, ids: [PostId]) {
 
   var sent = @sent_to(member_id)
   if ids.all(id => sent.has(id)) { return }
-  for id in ids { sent.add(id) }
+  for at, id in ids {
+    invariant every other: PostId {
+      sent.has(other) == (@sent_to(member_id).has(other) or ids[..at].has(other))
+    }
+
+    sent.add(id)
+  }
+
   @sent.put(member_id, sent)
 }
 

@@ -175,6 +175,29 @@ proof fn urgency_agrees(candidates: [Candidate], posts: [Listing], held: [Depth]
   }
 }
 
+proof fn needs_agree(candidates: [Candidate], posts: [Listing], held: [Depth], count: Int) {
+  require stand_for(candidates, posts, held) and 0 <= count <= posts.size
+  claim every at in 0..count {
+    every above in 0..posts.size {
+      packing.needs_above(candidates, at, above) == wire.needs_above(posts, held, at, above)
+    }
+  }
+
+  if count > 0 { needs_agree(candidates, posts, held, count - 1) }
+}
+
+proof fn urgent_threads_agree(candidates: [Candidate], posts: [Listing], held: [Depth]) {
+  require stand_for(candidates, posts, held)
+  claim every depths: List<Depth> {
+    every other: List<Depth> {
+      packing.has_urgent_threads_of(candidates, 0, depths, other)
+        == wire.has_urgent_threads_of(posts, held, depths, other)
+    }
+  }
+
+  needs_agree(candidates, posts, held, posts.size)
+}
+
 proof fn threads_are_whole(candidates: [Candidate], posts: [Listing], held: [Depth]) {
   require stand_for(candidates, posts, held)
   require every at, listing in posts {

@@ -140,6 +140,19 @@ proof fn thread_is_reachable(posts: [Candidate], depths: [Depth], at: Int) {
   }
 }
 
+proof fn headline_has_thread(posts: [Candidate], depths: [Depth], at: Int) {
+  require is_coherent(posts, depths) and has_headline(depths, at)
+  claim every above in 0..posts.size {
+    if needs_above(posts, at, above) { has_headline(depths, above) }
+  }
+
+  decreases at
+
+  if not posts[at].held.has_headline() and posts[at].parent is some(parent) and parent < at {
+    headline_has_thread(posts, depths, parent)
+  }
+}
+
 proof fn rival_has_thread(posts: [Candidate], depths: [Depth], rival: [Depth], at: Int) {
   require is_coherent(posts, depths) and is_coherent(posts, rival) and is_within(depths, rival)
   require has_headline(rival, at)
