@@ -325,16 +325,6 @@ pub fn choose(posts: [Candidate], room: Size, wanted: [Size]) -> List<Depth> {
   } by {
     prove has_urgent_threads_of(posts, 0, rival, started.depths)
     prove every at, post in posts { post.held.has_headline() or needs_above(posts, at, at) }
-    prove has_urgent_of(posts, rival, warned.depths)
-    prove warned.can_become(rival, posts)
-  }
-
-  prove every rival: List<Depth> {
-    if is_allowed(posts, rival, room)
-        and has_notices_of(posts, :urgent, rival, plan.depths)
-        and has_urgent_threads_of(posts, 0, rival, plan.depths) {
-      serves_wanted_first(posts, wanted, wanted.size, plan.depths, rival)
-    }
   }
 
   // A rival that has all of this was in reach at each step, which then took all that it has.
@@ -689,9 +679,6 @@ fn Plan.add_headlines_down_to(edit self, posts: [Candidate], at: Size) {
 
   @deepen_if_fits(posts, at, posts[at].headline_depth())
   prove needs_above(posts, at, at)
-  prove every rival: List<Depth> {
-    if has_thread_of(posts, at, rival, @depths) { has_thread_of(posts, at, rival, above.depths) }
-  }
 }
 
 fn Plan.deepen_all(edit self, posts: [Candidate], priority: Priority, current: Depth, next: Depth) {
