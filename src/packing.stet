@@ -47,7 +47,7 @@ pub data Candidate {
     and (held.has_headline() or sizes.headline >= min_part_size)
     // A headline that joins its notice takes their whole entry off what's waiting.
     and (held.has_headline() or notice is none or sizes.frame <= 4 * sizes.headline)
-    // Marks are a notice, unless they come with a headline that the reader has never seen.
+    // Only a withdrawn post has a notice, which is owed to anyone with its text and not its marks.
     and match goal {
       :notice => notice is not none and held is :nothing
       :marks => held is :nothing or (notice is none) == held.includes(:notice)

@@ -9,7 +9,7 @@ import server/verbs { Verbs }
 import ./accounts { Role }
 import ./capacity
 import ./entry { Entry }
-import ./post { Post, PostId, Priority, Quoted, Withdrawal }
+import ./post { Depth, Post, PostId, Priority, Quoted, Withdrawal }
 import ./state { database, State }
 
 pub fn add_routes(edit router: http.Router<Text>) {
@@ -65,10 +65,9 @@ fn create(caller: SignedIn<Text>, request: Request, new: NewPost) -> Response {
     }
 
     (headline, summary, body) = (Quoted(new.headline), Quoted(new.summary), Quoted(new.body))
-    check_daily_limits(
-      state.posts_since(tx.user_id, tx.now - 24h),
-      text_size(headline, summary, body),
-    )
+    recent = state.posts_since(tx.user_id, tx.now - 24h)
+    check_daily_limits(recent, text_size(headline, summary, body))
+
     if new.parent is some(parent) { check_can_reply(state, parent) }
     expires_at = new.expires.map(seconds => checked_expiry(seconds, tx.now))
 
@@ -182,10 +181,11 @@ fn thread_for(state: State, reader_id: Str, id: PostId, now: Moment) -> Thread {
   var entries = List<Text>(), newly_sent = List<PostId>()
   for (each_id, each_post) in [(id, post)] + state.ancestors(post) {
     listing = state.listing(each_id, each_post, reader_id, sent, now)
-    if each_id != id and reader.depth_held(reader_id, each_id, listing).has_headline() { break }
-    entries.push(
-      Entry(each_id, listing, :nothing).to_json(if each_id == id { :body } else { :headline })
-    )
+    is_above = each_id != id
+    if is_above and reader.depth_held(reader_id, each_id, listing).has_headline() { break }
+
+    depth: Depth = if is_above { :headline } else { :body }
+    entries.push(Entry(each_id, listing, :nothing).to_json(depth))
     if not listing.status.is_withdrawn() and not listing.was_sent_to_reader {
       newly_sent.push(each_id)
     }
