@@ -58,12 +58,14 @@
 - An old urgent post goes ahead of today's routine ones until it's been read, or has ended. Only its
   headline and the thread above it go ahead of those that are wanted.
 - A bundle shows the board as it was when it was packed. If a post is withdrawn while that bundle is
-  on its way, the reader is owed the notice. So is one whose bundle or fetch never arrived.
+  on its way, the reader is owed the notice.
 - An ended headline that a current reply needs may come ahead of that reply, in an earlier bundle.
 - Someone who withdraws or replaces a post that's already withdrawn is still owed its notice.
 - A fetch earns the notices of the headlines above its post too. It settles no notice, even if it
   shows the marks, and `HEAD` earns none.
-- A first fetch of a post is saved before it's answered, so it waits for a slow or hung disk.
+- A first fetch of a post is saved before it's answered, so it waits for a slow or hung disk. As on
+  any route that saves, a browser's prefetch gets 403 `other_site`.
+- A headline that comes after its post's notice shows the marks again.
 - A `replaces` below 1 gets 400, as a `parent` does.
 - Once half of the server's memory is taken, every new post gets 507 `memory`, whoever sends it and
   however urgent it is. The other half is for reading the board and withdrawing posts. Ending a post

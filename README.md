@@ -194,9 +194,8 @@ A bundle can still get 500 or 503 in these cases. Its posts stay unread, so it's
 
 ## What's proved, and what's tested
 
-Here a reader *has* the posts that they wrote, and what was in the bundles that they confirmed. A post
-that they only fetched by `GET /posts/:id`, or got in an unconfirmed bundle, doesn't count. So they
-aren't owed a notice if it's withdrawn.
+Here a reader *has* the posts that they wrote, and what was in the bundles that they confirmed. They
+were *sent* the posts that the server has recorded as sent to them without marks, confirmed or not.
 
 **Proved of each bundle,** for any board, reader, allowance and `want` (`pack` in src/bundle.stet):
 
@@ -209,12 +208,14 @@ aren't owed a notice if it's withdrawn.
 - Urgent headlines come next. One waits only if it won't fit, with the headlines that it needs above
   it, beside those notices and the urgent headlines that were sent. A routine parent can keep out only
   an urgent reply that needs a routine headline too.
-- Wanted posts come next, in the order given. Each gets all the text that fits beside those notices,
-  those urgent headlines and the wanted posts before it. Leaving out the summaries and bodies of posts
-  that weren't wanted would let in no more of one that was.
+- The threads above urgent replies come next. A headline there waits only if it won't fit, with those
+  above it, beside those notices, those urgent headlines and what was sent of those threads.
+- Wanted posts come next, in the order given. Each gets all the text that fits beside all of the above
+  and the wanted posts before it. Leaving out the summaries and bodies of posts that weren't wanted
+  would let in no more of one that was.
 - No further notice, headline, summary or body that's waiting could be added and still fit.
-- It has exactly the stored text and marks that confirming it would record, and none that the reader
-  has already.
+- It has exactly the stored text and marks that confirming it would record, and no text that the reader
+  has already. Marks come again only with a headline that they lack.
 - `waiting` has the true counts and bytes of what the reader would still be owed. So each notice
   that they're owed is either in the bundle or counted there.
 
@@ -233,9 +234,13 @@ older id is told from a new one only by being a 48-bit hash of its bundle.
 **Proved of the routes:**
 
 - `POST /bundles` packs from the whole board, its saved withdrawals and expiries, and what the caller
-  has. It uses just this request's `bytes`, `want` and `confirm`. The bundle that it saves as offered
-  is the one that it puts in the response (src/bundles.stet).
-- Of those who have a withdrawn post, only the member who withdrew it is spared the notice.
+  has and was sent. It uses just this request's `bytes`, `want` and `confirm`. The bundle that it saves
+  as offered is the one that it puts in the response, and it records as sent just the posts that are in
+  it without marks (src/bundles.stet). That a fetch records its posts is only tested.
+- Of those who have a withdrawn post or were sent it, only the member who withdrew it is spared the
+  notice. The others are owed it until they confirm a bundle that has its marks.
+- A post that isn't withdrawn is packed as current just when the bundle's time is before any expiry.
+  That this time is the clock's is only tested.
 - Every route but `/login` and `/healthz` needs a signed-in caller (src/main.stet).
 
 **Proved of every change to the data** (`State.rules` in src/state.stet). All but the last are also
@@ -247,28 +252,31 @@ checked on every write.
   tested.
 - Only a post's author or one of the staff can withdraw it, and that's saved under their own account.
   A withdrawal is never changed or removed, and any replacement that it names is saved along with it.
-- Only a member changes what they've received, and they lose none of it until they're removed.
+- Only a member changes what they've received or been sent, and they lose none of either until they're
+  removed.
 - Nothing is marked as read unless the same change confirms a bundle that had it.
 
 The proofs take the store and HTTP libraries at their word, and assume that the data began empty and
 was written only by this program. They say nothing of a request that panics or runs out of time or
 memory.
 
-**Checked at run time only:** the limits on texts, allowances, wanted posts, posts and bytes a day, and depth of
-replies, and that only an admin adds staff, and none who outrank them (`State.rules`).
+**Checked at run time only:** the limits on texts, allowances, wanted posts, posts and bytes a day, and
+depth of replies, that a reader has a notice only of a withdrawn post, and that only an admin adds
+staff, and none who outrank them (`State.rules`).
 
 **Only tested:**
 
 - That the bytes in src/wire.stet are valid JSON, and that a post's text reads back as it was written.
-- Which of the bundles that meet the rules is chosen: the order in steps 5 to 8, and newest first.
-- That `want` doesn't change which urgent notices and headlines come, that a repeated id changes
-  nothing, and that an unknown post is refused and saves nothing.
+- Which of the bundles that meet the rules is chosen: the order in steps 6 to 8, and newest first.
+- That `want` doesn't change which urgent notices and headlines come, or which threads are started,
+  that a repeated id changes nothing, and that an unknown post is refused and saves nothing.
 - That a valid request is accepted and its response is sent, and that a reader catches up in the end.
 - That a post is saved with the text, priority, parent and expiry that were sent, and that
   `POST /bundles/:id/confirm` confirms the bundle that it names.
 - That withdrawing or replacing a post withdraws that post, and that a bad expiry is refused.
-- That a bundle goes by the clock at the time that it's packed.
-- That `GET /posts/:id` brings a post's marks, and the missing headlines above it.
+- That `GET /posts/:id` brings a post's marks, and the missing headlines above it, even when nothing
+  can be saved.
+- That the daily limits count the right posts and bytes, and when `ADMIN_NAME` logs its warning.
 - That a session is its member's and ends when it should, what each role may do, and that no reply
   to a stranger or a removed member depends on what was posted.
 - Who outranks whom, that staff can remove and reset just those members, and that a removed member
