@@ -3,8 +3,9 @@ import server/saved_state
 import server/scenarios { anonymous, day, move_clock }
 import ./main
 import ./scenes {
-  add_member, admin, ask, draft, id_of, is_outranked, log_in_as, remove_member, restart_with_admin,
-  send_login, set_password, warnings_at_restart, with_server, worker,
+  add_member, admin, ask, draft, expect_bundle, expect_error, id_of, is_outranked, log_in_as,
+  post_short, remove_member, restart_with_admin, send_login, set_password, warnings_at_restart,
+  whole, with_server, withdraw, worker,
 }
 
 test "only staff add members, and never above their own role" with scenarios {
@@ -152,6 +153,24 @@ test "a removed member is shut out" with scenarios {
   })
 }
 
+test "a member who's added back is owed no old notice, and isn't the author of their old posts"
+    with scenarios {
+  with_server(() => {
+    (sita, old_bo) = (admin(), worker("bo"))
+    post_short(old_bo, "Goodbye")
+    post_short(sita, "Bridge is safe", "urgent")
+    expect old_bo.get("/posts/2").status() == 200
+    expect remove_member(sita, id_of("bo")).status() == 204
+
+    bo = worker("bo")
+    expect withdraw(sita, 2).status() == 204
+    bundle = ask(bo, 1_000)
+    expect_bundle(bundle, [whole(sita, 1)])
+    expect bundle.text_at("posts.0.from") == "bo"
+    expect_error(withdraw(bo, 1), 403, "forbidden")
+  })
+}
+
 test "an admin can't keep a session by racing their removal" with scenarios {
   with_server(() => {
     id = add_member(admin(), "ram", "admin").text_at("id")
@@ -216,6 +235,15 @@ test "a session that's in use ends after a year" with scenarios {
 
     move_clock(day * 2)
     expect ann.post("/posts", draft("Still here")).status() == 401
+  })
+}
+
+test "a 21st login ends the member's oldest session" with scenarios {
+  with_server(() => {
+    _ = add_member(admin(), "bo", "worker")
+    sessions = List.filled_by(21, _ => log_in_as("bo"))
+    expect ask(sessions[0], 1_000).status() == 401
+    for session in sessions[1..] { expect_bundle(ask(session, 1_000), []) }
   })
 }
 

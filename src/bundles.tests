@@ -4,7 +4,8 @@ import ./bundle { Delivery }
 import ./post { Withdrawal }
 import ./samples { sample_post }
 import ./scenes {
-  add_member, admin, ask, confirm_bundle, draft, expect_error, log_in_as, with_server, worker,
+  add_member, admin, ask, confirm_bundle, draft, expect_bundle, expect_error, log_in_as, post_short,
+  whole, with_server, worker,
 }
 
 test "a bundle is offered again until it's confirmed, even after a power cut" with scenarios {
@@ -92,6 +93,25 @@ test "an allowance that's out of range is refused" with scenarios {
     refusal = ask(ann, 84)
     expect refusal.status() == 422 and refusal.text_at("message") == "Ask for at least 85 bytes."
     for bytes in [85, 1_000_000] { expect ask(ann, bytes).status() == 200 }
+  })
+}
+
+test "an allowance that's too small doesn't save its confirmation" with scenarios {
+  with_server(() => {
+    (sita, bo) = (admin(), worker("bo"))
+    post_short(sita, "Rice has come")
+    first = ask(bo, 1_000)
+    expect_bundle(first, [whole(sita, 1)])
+    expect first.text_at("id") == "gfTabJBb"
+
+    refusal = ask(bo, 84, "gfTabJBb")
+    expect_error(refusal, 422, "too_small")
+    expect refusal.text_at("message") == "Ask for at least 85 bytes."
+    expect ask(bo, 1_000).body == first.body
+
+    empty = ask(bo, 85, "gfTabJBb")
+    expect_bundle(empty, [])
+    expect empty.text_at("id") == "47DEQpj8"
   })
 }
 

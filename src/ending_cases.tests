@@ -2,8 +2,8 @@
 // the one before.
 import server/scenarios { Reply, TestClient, day, kill, start, wait }
 import ./scenes {
-  add_member, admin, ask, confirm, draft, expect_bundle, expect_error, log_in_as, seconds_in,
-  with_server, withdraw, worker,
+  add_member, admin, ask, confirm, draft, expect_bundle, expect_error, log_in_as, notice,
+  post_short, seconds_in, whole, with_server, withdraw, worker,
 }
 
 data Team { sita: TestClient, gita: TestClient, bo: TestClient, ann: TestClient, dev: TestClient }
@@ -137,5 +137,25 @@ test "a team is told of the posts that end" with scenarios {
     team.withdraw_again()
     team.expire()
     team.withdraw_routine()
+  })
+}
+
+test "a notice names the post's own replacement, even once that's been replaced" with scenarios {
+  with_server(() => {
+    (sita, bo, ann) = (admin(), worker("bo"), worker("ann"))
+    post_short(sita, "Clinic Monday")
+    confirm(bo, ask(bo, 1_000))
+    expect ann.get("/posts/1").status() == 200
+    post_short(sita, "Clinic Tuesday", replaces: 1)
+    post_short(sita, "Clinic Friday", replaces: 2)
+
+    // The ids differ because Bo has the text of post 1, and Ann was only sent it.
+    for (reader, id) in [(bo, "-9lWHArI"), (ann, "I-MwkzUl")] {
+      bundle = ask(reader, 1_000)
+      expect_bundle(bundle, [notice(1, replaced_by: 2), whole(sita, 3)])
+      expect bundle.bytes().size == 238 and bundle.text_at("id") == id
+    }
+
+    expect bo.get("/posts/2").int_at("posts.0.replaced_by") == 3
   })
 }

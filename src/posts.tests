@@ -2,7 +2,8 @@ import runtime
 import tasks
 import server/scenarios { anonymous, day, kill, move_clock, start, stored_rows, wait }
 import ./scenes {
-  add_member, admin, ask, confirm_bundle, draft, expect_error, log_in_as, with_server, worker,
+  add_member, admin, ask, confirm_bundle, draft, expect_error, log_in_as, post_short, whole,
+  with_server, worker,
 }
 
 test "only a member can post" with scenarios {
@@ -69,10 +70,15 @@ test "a member can make 1,000 posts in 24 hours" with scenarios {
   })
 }
 
+// A member can make 31 of these in 24 hours.
+fn longest_draft() -> Text {
+  draft("प".repeat(200), summary: "प".repeat(1_000), body: "प".repeat(20_000))
+}
+
 test "a member can post 2,000,000 bytes in 24 hours" with scenarios {
   with_server(() => {
     (ann, bo) = (worker("ann"), worker("bo"))
-    longest = draft("प".repeat(200), summary: "प".repeat(1_000), body: "प".repeat(20_000))
+    longest = longest_draft()
     for _ in 0..31 { expect bo.post("/posts", longest).status() == 201 }
     refusal = bo.post("/posts", longest)
     expect_error(refusal, 429, "too_many")
@@ -96,6 +102,22 @@ test "a member can post 2,000,000 bytes in 24 hours" with scenarios {
     expect ann.post("/posts", draft("h")).int_at("id") == 33
     move_clock(25h)
     expect bo.post("/posts", longest).status() == 201
+  })
+}
+
+test "posts that a fast clock dated in the future count toward the daily limit" with scenarios {
+  with_server(() => {
+    (bo, longest) = (worker("bo"), longest_draft())
+    move_clock(day * 30)
+    for _ in 0..31 { expect bo.post("/posts", longest).status() == 201 }
+
+    move_clock(day * -30)
+    expect_error(bo.post("/posts", longest), 429, "too_many")
+    move_clock(day * 30 + 23h)
+    expect_error(bo.post("/posts", longest), 429, "too_many")
+    move_clock(2h)
+    accepted = bo.post("/posts", longest)
+    expect accepted.status() == 201 and accepted.int_at("id") == 32
   })
 }
 
@@ -200,10 +222,36 @@ test "a fetched reply comes without its parent only once that's confirmed" with 
   })
 }
 
+test "a fetch goes up a thread only as far as the first headline that the reader has"
+    with scenarios {
+  with_server(() => {
+    (sita, bo, ann) = (admin(), worker("bo"), worker("ann"))
+    post_short(sita, "Which road?")
+    post_short(bo, "The upper one", parent: 1)
+    post_short(sita, "Thank you", parent: 2)
+    expect bo.get("/posts/3").json_at("posts") == "[{whole(sita, 3)}]"
+
+    thread = ann.get("/posts/3")
+    expect thread.int_at("posts.size") == 3 and thread.json_at("posts.2") == whole(sita, 3)
+    expect thread.json_at("posts.0").ends_with(`"headline":"Which road?"}`)
+    expect thread.json_at("posts.1").ends_with(`"headline":"The upper one"}`)
+  })
+}
+
 test "a reply needs a parent that's already on the board" with scenarios {
   with_server(() => {
     refusal = worker("ann").post("/posts", draft("To myself", parent: 1))
     expect refusal.status() == 422 and refusal.text_at("error") == "no_parent"
+  })
+}
+
+test "a parent or a replaced post below 1 is refused, and uses up no id" with scenarios {
+  with_server(() => {
+    for refused in [draft("Hello", replaces: 0), draft("Hello", parent: 0)] {
+      expect_error(admin().post("/posts", refused), 400, "bad_request")
+    }
+
+    expect admin().post("/posts", draft("Hello")).int_at("id") == 1
   })
 }
 

@@ -74,6 +74,18 @@ pub fn draft(
   json.encode(Draft { parent, replaces, expires, priority, headline, summary, body })
 }
 
+// Makes a post whose summary is "s" and whose body is "b".
+pub fn post_short(
+  author: TestClient,
+  headline: Str,
+  priority: Str = "routine",
+  parent: Int? = none,
+  replaces: Int? = none,
+) {
+  expect author.post("/posts", draft(headline, priority, "s", "b", parent, replaces)).status()
+    == 201
+}
+
 data BundleRequest is json.Json { bytes: Int, confirm: Text?, want: List<Int>? }
 
 // Asks for a bundle, and may confirm an earlier one.
@@ -101,6 +113,18 @@ pub fn seconds_in(time: Duration) -> Int { (Clock.now() + time).seconds() }
 
 pub fn expect_error(reply: Reply, status: Int, code: Str) {
   expect reply.status() == status and reply.text_at("error") == code
+}
+
+// Fetches the entry for the whole of a post. Like any fetch, that earns this member its notice.
+pub fn whole(member: TestClient, id: Int) -> Text {
+  thread = member.get("/posts/{id}")
+  thread.json_at("posts.{thread.int_at("posts.size") - 1}")
+}
+
+// The entry for a post's notice.
+pub fn notice(id: Int, replaced_by: Int? = none) -> Text {
+  replacement = if replaced_by is some(by) { ",\"replaced_by\":{by}" } else { "" }
+  "\{\"id\":{id},\"withdrawn\":true{replacement}}"
 }
 
 pub const nothing_waiting = `{"urgent":[0,0,0],"routine":[0,0,0],"bytes":0}`
