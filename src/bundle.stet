@@ -3,8 +3,9 @@ part proofs/bundle
 
 import codec
 import sha256
+import ./candidate { Candidate }
 import ./entry { Entry }
-import ./packing { Candidate, has_headline }
+import ./packing { has_headline }
 import ./post { Depth, Listing, PostId, Priority }
 import ./waiting { Waiting, waiting_after }
 import ./wire { bundle_json }

@@ -1,5 +1,5 @@
 // How a post is written for a reader. An entry has the post's id and only the parts that they lack.
-import ./packing { Candidate, Sizes }
+import ./candidate { Candidate, Sizes }
 import ./post { Depth, Listing, Post, PostId }
 import ./wire { entry_json, headline_json, marks_json }
 

@@ -1,3 +1,5 @@
+import ./candidate { Sizes }
+
 // A post whose headline costs 10 bytes unless the test says otherwise. Its summary costs 20 more,
 // and its body another 100.
 fn unread(priority: Priority, parent: Size? = none, headline: Size = 10) -> Candidate {

@@ -1,7 +1,8 @@
 // The numbers at the end of a bundle, which say what the reader still lacks.
 part proofs/waiting
 
-import ./packing { Candidate, is_within, are_reachable, total_cost }
+import ./candidate { Candidate }
+import ./packing { is_within, are_reachable, total_cost }
 import ./post { Depth, Priority }
 
 // `bytes` is what all that's waiting would add to a bundle.
