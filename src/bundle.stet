@@ -3,15 +3,19 @@ part proofs/bundle
 
 import codec
 import sha256
+import server/store
 import ./candidate { Candidate }
 import ./entry { Entry }
 import ./packing { has_headline }
-import ./post { Depth, Listing, PostId, Priority }
+import ./holding { Depth, Holding }
+import ./post { Listing, PostId, Priority }
+import ./receipt { Receipt }
 import ./waiting { Waiting, waiting_after }
 import ./wire { bundle_json }
 
-// A post in a bundle, and how much of it the reader has once that bundle has arrived.
-pub data Delivery { post: PostId, depth: Depth }
+// A post in a bundle, and what confirming that bundle records of it.
+pub data Delivery { post: PostId, receipt: Receipt }
+pub Delivery is store.Row { receipt as "depth" }
 
 pub data Bundle { id: Text, deliveries: List<Delivery>, json: Text }
 
@@ -27,11 +31,13 @@ const fixed_size =
 
 // A notice alone doesn't deliver a post.
 pub spec fn delivers(deliveries: [Delivery], id: Int) -> Bool {
-  any delivery in deliveries { delivery.post == id and delivery.depth.has_headline() }
+  any delivery in deliveries {
+    delivery.post == id and delivery.receipt.depth.includes(:headline)
+  }
 }
 
 // Each reply that's new to the reader comes with its parent, unless they already have that.
-pub spec fn brings_parents(posts: [Listing], held: [Depth], deliveries: [Delivery]) -> Bool {
+pub spec fn brings_parents(posts: [Listing], held: [Holding], deliveries: [Delivery]) -> Bool {
   every at, listing in posts {
     if listing.post.parent is some(parent)
         and delivers(deliveries, at + 1)
@@ -42,25 +48,27 @@ pub spec fn brings_parents(posts: [Listing], held: [Depth], deliveries: [Deliver
 }
 
 // How much of each post a reader has once they've confirmed these deliveries.
-pub spec fn depths_after(held: [Depth], deliveries: [Delivery]) -> [Depth] {
+pub spec fn depths_after(held: [Holding], deliveries: [Delivery]) -> [Holding] {
   claim result.size == held.size
 
   last = deliveries.last() else return held
   earlier = depths_after(held, deliveries[..deliveries.size - 1])
   if last.post > held.size { return earlier }
-  earlier.with_item_at(last.post - 1, earlier[last.post - 1].plus(last.depth))
+  earlier.with_item_at(last.post - 1, earlier[last.post - 1].plus(last.receipt.holding()))
 }
 
 // A reader has the notice only of a post that's withdrawn.
-fn has_true_notices(posts: [Listing], held: [Depth]) -> Bool {
+fn has_true_notices(posts: [Listing], held: [Holding]) -> Bool {
   require held.size == posts.size
 
-  every at, depth in held { depth is not :notice or posts[at].status.is_withdrawn() }
+  every at, holding in held {
+    Receipt(holding) is not :notice or posts[at].status.is_withdrawn()
+  }
 }
 
 // `posts` is the whole board, from post 1 on, and `held` is how much of each the reader has.
 // `wanted` lists the posts that they asked for, in the order that they gave.
-pub fn pack(posts: [Listing], held: [Depth], max_bytes: Size, wanted: [PostId] = []) -> Bundle {
+pub fn pack(posts: [Listing], held: [Holding], max_bytes: Size, wanted: [PostId] = []) -> Bundle {
   require held.size == posts.size and wanted.all(id => id <= posts.size)
   require has_true_notices(posts, held)
   claim if succeeds { result.json.size <= max_bytes }
@@ -107,7 +115,7 @@ pub fn pack(posts: [Listing], held: [Depth], max_bytes: Size, wanted: [PostId] =
   // It refuses only if no bundle at all would fit, and then asks for the size of an empty one.
   claim fails == (wire.bundle_size(posts, held, held) > max_bytes)
   claim if fails TooSmall { needed } { needed == wire.bundle_size(posts, held, held) }
-  claim every rival: List<Depth> {
+  claim every rival: List<Holding> {
     if wire.is_possible(posts, held, rival, max_bytes) { succeeds }
   }
 
@@ -125,10 +133,10 @@ pub fn memory_to_pack(post_count: Size, max_bytes: Size) -> Size {
 
 // The board as it stands for one reader. It keeps each post's sizes and not its Entry, since a
 // large board leaves no room for a copy of its headlines.
-type Backlog { posts: [Listing], held: [Depth], candidates: List<Candidate> }
+type Backlog { posts: [Listing], held: [Holding], candidates: List<Candidate> }
   claim stand_for(@candidates, @posts, @held) and packing.has_whole_threads(@candidates)
 
-fn Backlog.new(posts: [Listing], held: [Depth]) -> Backlog {
+fn Backlog.new(posts: [Listing], held: [Holding]) -> Backlog {
   proved require held.size == posts.size and has_true_notices(posts, held)
   claim result.posts == posts and result.held == held
 
@@ -140,7 +148,7 @@ fn Backlog.new(posts: [Listing], held: [Depth]) -> Backlog {
 }
 
 // Finds the headlines that the reader lacks and needs: each current post's, and those above it.
-fn needed_headlines(posts: [Listing], held: [Depth]) -> List<Bool> {
+fn needed_headlines(posts: [Listing], held: [Holding]) -> List<Bool> {
   proved require held.size == posts.size
   claim result.size == posts.size
   claim every at in 0..posts.size { result[at] == wire.needs_headline(posts, held, at) }
@@ -163,7 +171,7 @@ fn needed_headlines(posts: [Listing], held: [Depth]) -> List<Bool> {
       }
     }
 
-    needed[at] = not held[at].has_headline() and (needed[at] or listing.status is :current)
+    needed[at] = not held[at].has(:headline) and (needed[at] or listing.status is :current)
     if needed[at] and listing.post.parent is some(parent) {
       if parent > at { panic("a reply comes after its parent") }
       needed[parent - 1] = true
@@ -174,7 +182,7 @@ fn needed_headlines(posts: [Listing], held: [Depth]) -> List<Bool> {
 }
 
 // Returns how much of each post the reader will have once the bundle has arrived.
-fn Backlog.choose(self, max_bytes: Size, wanted: [PostId]) -> List<Depth> {
+fn Backlog.choose(self, max_bytes: Size, wanted: [PostId]) -> List<Holding> {
   proved require wanted.all(id => id <= @posts.size)
   claim if succeeds { wire.is_possible(@posts, @held, result, max_bytes) }
   claim if succeeds { wire.puts_notices_first(@posts, @held, result, max_bytes) }
@@ -192,7 +200,7 @@ fn Backlog.choose(self, max_bytes: Size, wanted: [PostId]) -> List<Depth> {
   claim if max_bytes >= 250 { succeeds }
   claim fails == (wire.bundle_size(@posts, @held, @held) > max_bytes)
   claim if fails TooSmall { needed } { needed == wire.bundle_size(@posts, @held, @held) }
-  claim every rival: List<Depth> {
+  claim every rival: List<Holding> {
     if wire.is_possible(@posts, @held, rival, max_bytes) { succeeds }
   }
 
@@ -210,7 +218,7 @@ fn Backlog.choose(self, max_bytes: Size, wanted: [PostId]) -> List<Depth> {
   proof urgent_threads_agree(@candidates, @posts, @held)
 
   // The room is exact, so the packer's claims cover every bundle whose JSON would fit.
-  prove every rival: List<Depth> {
+  prove every rival: List<Holding> {
     if wire.is_possible(@posts, @held, rival, max_bytes) {
       packing.is_allowed(@candidates, rival, room)
     }
@@ -219,7 +227,7 @@ fn Backlog.choose(self, max_bytes: Size, wanted: [PostId]) -> List<Depth> {
   depths
 }
 
-fn Backlog.to_json(self, depths: [Depth], id: Str) -> Text {
+fn Backlog.to_json(self, depths: [Holding], id: Str) -> Text {
   proved require wire.has_parents(@posts, @held, depths) and wire.was_waiting(@posts, @held, depths)
   claim result == bundle_json(@posts, @held, depths, id)
 
@@ -239,19 +247,27 @@ fn Backlog.to_json(self, depths: [Depth], id: Str) -> Text {
   json + "],\"waiting\":{left.to_json()},\"id\":\"{id}\"}"
 }
 
-fn deliveries_of(held: [Depth], depths: [Depth]) -> List<Delivery> {
+fn deliveries_of(held: [Holding], depths: [Holding]) -> List<Delivery> {
   proved require packing.is_within(held, depths)
+
+  // Whatever text a receipt leaves out, the reader had already.
+  proved require every at, holding in depths {
+    if holding.has_marks and holding.has(:summary) { holding.depth == held[at].depth }
+  }
+
   claim depths_after(held, result) == depths
   claim result.all(delivery => delivery.post <= held.size)
   claim every at in 0..held.size {
-    delivers(result, at + 1) == (depths[at] != held[at] and depths[at].has_headline())
+    delivers(result, at + 1) == (depths[at] != held[at] and depths[at].has(:headline))
   }
 
   var deliveries = List<Delivery>()
-  for at, depth in depths {
+  for at, holding in depths {
     invariant depths_after(held, deliveries) == depths[..at] + held[at..]
 
-    if depth != held[at] { deliveries.push(Delivery { post: at + 1, depth }) }
+    if holding != held[at] {
+      deliveries.push(Delivery { post: at + 1, receipt: Receipt(holding) })
+    }
   }
 
   deliveries
@@ -262,6 +278,6 @@ fn id_of(deliveries: [Delivery]) -> Text {
   claim result.size == id_size
 
   var hash = sha256.Sha256.new()
-  for delivery in deliveries { hash.add("{delivery.post} {delivery.depth.name},") }
+  for delivery in deliveries { hash.add("{delivery.post} {delivery.receipt.hashed_as},") }
   codec.base64_url(hash.digest()).first_bytes(id_size)
 }

@@ -64,7 +64,7 @@ fn pack_for(state: State, member_id: Str, asked: BundleRequest, now: Moment) -> 
   // that they asked for.
   claim before bundle.pack(posts, held, max_bytes, wanted) {
     posts == state.board(member_id, now)
-      and held == reader_after(state, member_id, asked.confirm).depths_held(member_id, posts)
+      and held == reader_after(state, member_id, asked.confirm).holdings(member_id, posts)
       and max_bytes == asked.bytes
       and wanted == (asked.want else [])
   }
@@ -72,7 +72,7 @@ fn pack_for(state: State, member_id: Str, asked: BundleRequest, now: Moment) -> 
   claim if succeeds { last bundle.pack returned packed and result == packed }
 
   posts = state.board(member_id, now)
-  held = reader_after(state, member_id, asked.confirm).depths_held(member_id, posts)
+  held = reader_after(state, member_id, asked.confirm).holdings(member_id, posts)
   wanted = asked.want else []
   for id in wanted {
     if id > posts.size {
@@ -100,7 +100,7 @@ fn save_offer(edit state: State, member_id: Str, confirmed: Str?, packed: Bundle
       state.sent_to(member_id).has(id)
         == ((old state).sent_to(member_id).has(id)
           or packed.deliveries.any(
-            each => each.post == id and each.depth is :headline | :summary | :body
+            each => each.post == id and each.receipt is :headline | :summary | :body
           ))
     }
   }
@@ -111,7 +111,7 @@ fn save_offer(edit state: State, member_id: Str, confirmed: Str?, packed: Bundle
   }
 
   state.readers.put(member_id, reader)
-  unmarked = packed.deliveries.filter(each => each.depth is :headline | :summary | :body)
+  unmarked = packed.deliveries.filter(each => each.receipt is :headline | :summary | :body)
   state.record_sent(member_id, unmarked.map(each => each.post))
   http.json(200, packed.json)
 }

@@ -211,7 +211,7 @@ test "a bundle that an older build offered earns a notice only once it's confirm
   var state = State {}, reader = Reader()
   state.posts.put(1, Frozen.of(sample_post()))
   state.withdrawals.put(1, Withdrawal { member_id: "ann", replaced_by: none })
-  reader.offer("old", [Delivery { post: 1, depth: :body }])
+  reader.offer("old", [Delivery { post: 1, receipt: :body }])
   state.readers.put("bo", reader)
 
   confirmed = each(none, some("old"))

@@ -2,7 +2,8 @@
 part proofs/packing
 
 import ./candidate { Candidate }
-import ./post { Depth, Priority }
+import ./holding { Depth, Holding }
+import ./post { Priority }
 import ./waiting { Waiting, digits_waiting, one_post_changes, waiting_after }
 
 pub fn parents_come_first(posts: [Candidate]) -> Bool {
@@ -14,43 +15,43 @@ pub fn parents_come_first(posts: [Candidate]) -> Bool {
 // Each headline that's waiting has its parent's either held or waiting too.
 pub spec fn has_whole_threads(posts: [Candidate]) -> Bool {
   every post in posts {
-    if not post.held.has_headline() and post.goal.has_headline() and post.parent is some(parent) {
+    if not post.held.has(:headline) and post.goal.has(:headline) and post.parent is some(parent) {
       parent < posts.size
-        and (posts[parent].held.has_headline() or posts[parent].goal.has_headline())
+        and (posts[parent].held.has(:headline) or posts[parent].goal.has(:headline))
     }
   }
 }
 
 // The bytes that the first `count` posts take, in a bundle that brings the reader to these depths.
-pub spec fn total_cost(posts: [Candidate], depths: [Depth], count: Int) -> Int {
+pub spec fn total_cost(posts: [Candidate], depths: [Holding], count: Int) -> Int {
   if not (0 < count <= min(posts.size, depths.size)) { return 0 }
   total_cost(posts, depths, count - 1) + posts[count - 1].cost(depths[count - 1])
 }
 
-pub spec fn has_headline(depths: [Depth], at: Int) -> Bool {
-  0 <= at < depths.size and depths[at].has_headline()
+pub spec fn has_headline(depths: [Holding], at: Int) -> Bool {
+  0 <= at < depths.size and depths[at].has(:headline)
 }
 
-pub spec fn are_reachable(posts: [Candidate], depths: [Depth]) -> Bool {
+pub spec fn are_reachable(posts: [Candidate], depths: [Holding]) -> Bool {
   depths.size == posts.size and every at, post in posts { post.can_reach(depths[at]) }
 }
 
 // The reader keeps what they had, gets only what may be sent, and has the parent's headline for
 // each new headline.
-pub spec fn is_coherent(posts: [Candidate], depths: [Depth]) -> Bool {
+pub spec fn is_coherent(posts: [Candidate], depths: [Holding]) -> Bool {
   are_reachable(posts, depths) and every at, post in posts {
-    if not post.held.has_headline() and has_headline(depths, at) and post.parent is some(parent) {
+    if not post.held.has(:headline) and has_headline(depths, at) and post.parent is some(parent) {
       has_headline(depths, parent)
     }
   }
 }
 
 // The bytes that depend on what's chosen: the posts, and the numbers that say what's left waiting.
-pub spec fn room_taken(posts: [Candidate], depths: [Depth]) -> Int {
+pub spec fn room_taken(posts: [Candidate], depths: [Holding]) -> Int {
   total_cost(posts, depths, posts.size) + digits_waiting(posts, depths)
 }
 
-pub spec fn is_allowed(posts: [Candidate], depths: [Depth], room: Int) -> Bool {
+pub spec fn is_allowed(posts: [Candidate], depths: [Holding], room: Int) -> Bool {
   is_coherent(posts, depths) and room_taken(posts, depths) <= room
 }
 
@@ -58,16 +59,16 @@ pub spec fn is_allowed(posts: [Candidate], depths: [Depth], room: Int) -> Bool {
 pub spec fn has_notices_of(
   posts: [Candidate],
   priority: Priority,
-  depths: [Depth],
-  other: [Depth],
+  depths: [Holding],
+  other: [Holding],
 ) -> Bool {
   depths.size == posts.size and other.size == posts.size and every at, post in posts {
-    if post.is_notice(priority) and other[at].includes(:notice) { depths[at].includes(:notice) }
+    if post.owed_notice == priority and other[at].has_marks { depths[at].has_marks }
   }
 }
 
 // `depths` has every urgent headline that `other` has.
-pub spec fn has_urgent_of(posts: [Candidate], depths: [Depth], other: [Depth]) -> Bool {
+pub spec fn has_urgent_of(posts: [Candidate], depths: [Holding], other: [Holding]) -> Bool {
   every at, post in posts {
     if post.priority is :urgent and has_headline(other, at) { has_headline(depths, at) }
   }
@@ -79,11 +80,11 @@ pub spec fn stands_alone(posts: [Candidate], at: Int) -> Bool {
 
   if not (0 <= at < posts.size) or posts[at].priority is :routine { return false }
   parent = posts[at].parent else return true
-  parent < at and (posts[parent].held.has_headline() or stands_alone(posts, parent))
+  parent < at and (posts[parent].held.has(:headline) or stands_alone(posts, parent))
 }
 
 // `depths` has every such headline that `other` has.
-pub spec fn has_standalone_of(posts: [Candidate], depths: [Depth], other: [Depth]) -> Bool {
+pub spec fn has_standalone_of(posts: [Candidate], depths: [Holding], other: [Holding]) -> Bool {
   every at in 0..posts.size {
     if stands_alone(posts, at) and has_headline(other, at) { has_headline(depths, at) }
   }
@@ -93,13 +94,18 @@ pub spec fn has_standalone_of(posts: [Candidate], depths: [Depth], other: [Depth
 pub spec fn needs_above(posts: [Candidate], at: Int, above: Int) -> Bool {
   decreases max(at, 0)
 
-  if not (0 <= at < posts.size) or posts[at].held.has_headline() { return false }
+  if not (0 <= at < posts.size) or posts[at].held.has(:headline) { return false }
   above == at
     or (posts[at].parent is some(parent) and parent < at and needs_above(posts, parent, above))
 }
 
 // `depths` has every such headline of this post's that `other` has.
-pub spec fn has_thread_of(posts: [Candidate], at: Int, depths: [Depth], other: [Depth]) -> Bool {
+pub spec fn has_thread_of(
+  posts: [Candidate],
+  at: Int,
+  depths: [Holding],
+  other: [Holding],
+) -> Bool {
   every above in 0..posts.size {
     if needs_above(posts, at, above) and has_headline(other, above) { has_headline(depths, above) }
   }
@@ -109,48 +115,38 @@ pub spec fn has_thread_of(posts: [Candidate], at: Int, depths: [Depth], other: [
 pub spec fn has_urgent_threads_of(
   posts: [Candidate],
   start: Int,
-  depths: [Depth],
-  other: [Depth],
+  depths: [Holding],
+  other: [Holding],
 ) -> Bool {
   every at, post in posts {
-    if at >= start and post.priority is :urgent and post.goal.has_headline() {
+    if at >= start and post.priority is :urgent and post.goal.has(:headline) {
       has_thread_of(posts, at, depths, other)
     }
   }
 }
 
-// `depths` has all the text of this post that `other` has. A notice isn't text.
-pub spec fn has_text_of(posts: [Candidate], at: Int, depths: [Depth], other: [Depth]) -> Bool {
-  0 <= at < min(posts.size, min(depths.size, other.size))
-    and (if posts[at].awaits(:notice) { depths[at].plus(:notice) } else { depths[at] }).includes(
-      other[at]
-    )
+// `depths` has all the text of this post that `other` has.
+pub spec fn has_text_of(at: Int, depths: [Holding], other: [Holding]) -> Bool {
+  0 <= at < min(depths.size, other.size) and depths[at].has(other[at].depth)
 }
 
 // The same for each of the first `count` wanted posts.
-pub spec fn has_wanted_of(
-  posts: [Candidate],
-  wanted: [Size],
-  count: Int,
-  depths: [Depth],
-  other: [Depth],
-) -> Bool {
+pub spec fn has_wanted_of(wanted: [Size], count: Int, depths: [Holding], other: [Holding]) -> Bool {
   every place, at in wanted {
-    if place < count { has_text_of(posts, at, depths, other) }
+    if place < count { has_text_of(at, depths, other) }
   }
 }
 
 // `depths` has all that `rival` has of each wanted post, up to the first of which it has more.
 pub spec fn serves_wanted_first(
-  posts: [Candidate],
   wanted: [Size],
   count: Int,
-  depths: [Depth],
-  rival: [Depth],
+  depths: [Holding],
+  rival: [Holding],
 ) -> Bool {
   every place, at in wanted {
-    if place < count and has_wanted_of(posts, wanted, place, rival, depths) {
-      has_text_of(posts, at, depths, rival)
+    if place < count and has_wanted_of(wanted, place, rival, depths) {
+      has_text_of(at, depths, rival)
     }
   }
 }
@@ -158,21 +154,21 @@ pub spec fn serves_wanted_first(
 // Returns how much of each post the reader will have once the bundle has arrived. `room` is for the
 // posts and the digits of what's waiting, so it has to be enough for those of an empty bundle.
 // `wanted` has the positions of the posts that the reader asked for, in the order that they gave.
-pub fn choose(posts: [Candidate], room: Size, wanted: [Size]) -> List<Depth> {
+pub fn choose(posts: [Candidate], room: Size, wanted: [Size]) -> List<Holding> {
   require parents_come_first(posts) and wanted.all(at => at < posts.size)
   proved require has_whole_threads(posts)
   proved require digits_waiting(posts, posts.map(post => post.held)) <= room
   claim is_allowed(posts, result, room)
 
   // No bundle that fits has these urgent notices and one more, whatever else it leaves out.
-  claim every rival: List<Depth> {
+  claim every rival: List<Holding> {
     if is_allowed(posts, rival, room) and has_notices_of(posts, :urgent, rival, result) {
       has_notices_of(posts, :urgent, result, rival)
     }
   }
 
   // Nor does one have those notices, these urgent headlines and one more.
-  claim every rival: List<Depth> {
+  claim every rival: List<Holding> {
     if is_allowed(posts, rival, room)
         and has_notices_of(posts, :urgent, rival, result)
         and has_urgent_of(posts, rival, result) {
@@ -181,7 +177,7 @@ pub fn choose(posts: [Candidate], room: Size, wanted: [Size]) -> List<Depth> {
   }
 
   // Nor would one that stands alone fit in place of the routine parents and their urgent replies.
-  claim every rival: List<Depth> {
+  claim every rival: List<Holding> {
     if is_allowed(posts, rival, room)
         and has_notices_of(posts, :urgent, rival, result)
         and has_standalone_of(posts, rival, result) {
@@ -190,7 +186,7 @@ pub fn choose(posts: [Candidate], room: Size, wanted: [Size]) -> List<Depth> {
   }
 
   // Nor does one go as far down every urgent post's thread, and further down one of them.
-  claim every rival: List<Depth> {
+  claim every rival: List<Holding> {
     if is_allowed(posts, rival, room)
         and has_notices_of(posts, :urgent, rival, result)
         and has_urgent_threads_of(posts, 0, rival, result) {
@@ -199,23 +195,23 @@ pub fn choose(posts: [Candidate], room: Size, wanted: [Size]) -> List<Depth> {
   }
 
   // Beside those notices and threads, each wanted post gets all that it could in its turn.
-  claim every rival: List<Depth> {
+  claim every rival: List<Holding> {
     if is_allowed(posts, rival, room)
         and has_notices_of(posts, :urgent, rival, result)
         and has_urgent_threads_of(posts, 0, rival, result) {
-      serves_wanted_first(posts, wanted, wanted.size, result, rival)
+      serves_wanted_first(wanted, wanted.size, result, rival)
     }
   }
 
   // Nothing at all could be added.
-  claim every rival: List<Depth> {
+  claim every rival: List<Holding> {
     if is_allowed(posts, rival, room) and is_within(result, rival) { is_within(rival, result) }
   }
 
   held = posts.map(post => post.held)
   var plan = Plan { depths: held, budget: Budget { room, waiting: waiting_after(posts, held) } }
   proof nothing_new_costs_nothing(posts, plan.depths, posts.size)
-  prove every rival: List<Depth> {
+  prove every rival: List<Holding> {
     if is_allowed(posts, rival, room) { plan.can_become(rival, posts) }
   }
 
@@ -229,14 +225,14 @@ pub fn choose(posts: [Candidate], room: Size, wanted: [Size]) -> List<Depth> {
 
   // The first step settled the urgent notices and headlines, and the rest only added to them.
   prove plan.extends(warned, posts)
-  prove every rival: List<Depth> {
+  prove every rival: List<Holding> {
     if is_allowed(posts, rival, room) and has_notices_of(posts, :urgent, rival, plan.depths) {
       has_notices_of(posts, :urgent, rival, warned.depths)
     }
   }
 
   // A rival that also has as much of their threads was in reach when the wanted posts' turn came.
-  prove every rival: List<Depth> {
+  prove every rival: List<Holding> {
     if is_allowed(posts, rival, room)
         and has_notices_of(posts, :urgent, rival, plan.depths)
         and has_urgent_threads_of(posts, 0, rival, plan.depths) {
@@ -244,11 +240,11 @@ pub fn choose(posts: [Candidate], room: Size, wanted: [Size]) -> List<Depth> {
     }
   } by {
     prove has_urgent_threads_of(posts, 0, rival, started.depths)
-    prove every at, post in posts { post.held.has_headline() or needs_above(posts, at, at) }
+    prove every at, post in posts { post.held.has(:headline) or needs_above(posts, at, at) }
   }
 
   // A rival that has all of this was in reach at each step, which then took all that it has.
-  prove every rival: List<Depth> {
+  prove every rival: List<Holding> {
     if plan.can_become(rival, posts) { is_within(rival, plan.depths) }
   } by {
     prove has_notices_of(posts, :urgent, rival, warned.depths)
@@ -269,7 +265,7 @@ fn turns_of(posts: [Candidate]) -> List<Turn> {
   var turns = List<Turn>()
   for post in posts {
     needs_routine = post.parent is some(parent)
-      and not posts[parent].held.has_headline()
+      and not posts[parent].held.has(:headline)
       and turns[parent] is not :urgent_alone
     turns.push(match post.priority {
       :urgent => if needs_routine { :urgent_under_routine } else { :urgent_alone }
@@ -285,7 +281,7 @@ type Budget { room: Int, waiting: Waiting }
 
 fn Budget.is_enough(self) -> Bool { @waiting.digits() <= @room }
 
-fn Budget.after_sending(self, post: Candidate, from: Depth, to: Depth) -> Budget {
+fn Budget.after_sending(self, post: Candidate, from: Holding, to: Holding) -> Budget {
   Budget {
     room: @room - (post.cost(to) - post.cost(from)),
     waiting: @waiting.after_sending(post, from, to),
@@ -294,13 +290,13 @@ fn Budget.after_sending(self, post: Candidate, from: Depth, to: Depth) -> Budget
 
 // A bundle that's being filled. Each pass over the board goes from the newest post to the oldest,
 // and skips what doesn't fit.
-type Plan { depths: List<Depth>, budget: Budget }
+type Plan { depths: List<Holding>, budget: Budget }
 
 // Adds the urgent notices and headlines, which nothing else may keep out.
 fn Plan.add_warnings(edit self, posts: [Candidate], turns: [Turn]) {
   proved require @is_sound(posts) and turns.size == posts.size and are_turns(posts, turns)
   claim @extends(old self, posts)
-  claim every rival: List<Depth> {
+  claim every rival: List<Holding> {
     if (old self).can_become(rival, posts) and has_notices_of(posts, :urgent, rival, @depths) {
       has_notices_of(posts, :urgent, @depths, rival)
         and (if has_standalone_of(posts, rival, @depths) {
@@ -321,7 +317,7 @@ fn Plan.add_warnings(edit self, posts: [Candidate], turns: [Turn]) {
 fn Plan.fill_rest(edit self, posts: [Candidate], turns: [Turn]) {
   proved require @is_sound(posts) and turns.size == posts.size and are_turns(posts, turns)
   claim @extends(old self, posts)
-  claim every rival: List<Depth> {
+  claim every rival: List<Holding> {
     if @can_become(rival, posts)
         and has_notices_of(posts, :urgent, old @depths, rival)
         and has_urgent_of(posts, old @depths, rival) {
@@ -339,7 +335,7 @@ fn Plan.fill_rest(edit self, posts: [Candidate], turns: [Turn]) {
   @deepen_all(posts, :routine, :headline, :summary)
   @deepen_all(posts, :routine, :summary, :body)
 
-  prove every rival: List<Depth> {
+  prove every rival: List<Holding> {
     if @can_become(rival, posts)
         and has_notices_of(posts, :urgent, old @depths, rival)
         and has_urgent_of(posts, old @depths, rival) {
@@ -366,7 +362,7 @@ fn Plan.fill_rest(edit self, posts: [Candidate], turns: [Turn]) {
 fn Plan.add_notices(edit self, posts: [Candidate], priority: Priority) {
   proved require @is_sound(posts)
   claim @extends(old self, posts)
-  claim every rival: List<Depth> {
+  claim every rival: List<Holding> {
     if (old self).can_become(rival, posts) and has_notices_of(posts, priority, rival, @depths) {
       is_within(@depths, rival) and has_notices_of(posts, priority, @depths, rival)
     }
@@ -374,17 +370,17 @@ fn Plan.add_notices(edit self, posts: [Candidate], priority: Priority) {
 
   for at in reverse 0..posts.size {
     invariant @extends(old self, posts)
-    invariant every rival: List<Depth> {
+    invariant every rival: List<Holding> {
       if (old self).can_become(rival, posts)
           and has_notices_from(posts, priority, at, rival, @depths) {
         is_within(@depths, rival) and has_notices_from(posts, priority, at, @depths, rival)
       }
     }
 
-    if not posts[at].is_notice(priority) { continue }
-    told = @depths[at].plus(:notice)
-    prove every rival: List<Depth> {
-      if @can_become(rival, posts) and rival[at].includes(:notice) {
+    if posts[at].owed_notice != priority { continue }
+    told = posts[at].after_entry(@depths[at].depth)
+    prove every rival: List<Holding> {
+      if @can_become(rival, posts) and rival[at].has_marks {
         room_taken(posts, @depths.with_item_at(at, told)) <= @allowance(posts)
       }
     } by {
@@ -399,7 +395,7 @@ fn Plan.add_notices(edit self, posts: [Candidate], priority: Priority) {
 fn Plan.add_headlines(edit self, posts: [Candidate], turns: [Turn], turn: Turn) {
   proved require @is_sound(posts) and turns.size == posts.size
   claim @extends(old self, posts)
-  claim every rival: List<Depth> {
+  claim every rival: List<Holding> {
     if (old self).can_become(rival, posts) and has_turn_of(turns, turn, 0, rival, @depths) {
       is_within(@depths, rival) and has_turn_of(turns, turn, 0, @depths, rival)
     }
@@ -407,7 +403,7 @@ fn Plan.add_headlines(edit self, posts: [Candidate], turns: [Turn], turn: Turn) 
 
   for at in reverse 0..posts.size {
     invariant @extends(old self, posts)
-    invariant every rival: List<Depth> {
+    invariant every rival: List<Holding> {
       if (old self).can_become(rival, posts) and has_turn_of(turns, turn, at, rival, @depths) {
         is_within(@depths, rival) and has_turn_of(turns, turn, at, @depths, rival)
       }
@@ -420,25 +416,22 @@ fn Plan.add_headlines(edit self, posts: [Candidate], turns: [Turn], turn: Turn) 
 fn Plan.add_wanted(edit self, posts: [Candidate], wanted: [Size]) {
   proved require @is_sound(posts) and wanted.all(at => at < posts.size)
   claim @extends(old self, posts)
-  claim every rival: List<Depth> {
+  claim every rival: List<Holding> {
     if (old self).can_become(rival, posts) {
-      serves_wanted_first(posts, wanted, wanted.size, @depths, rival)
+      serves_wanted_first(wanted, wanted.size, @depths, rival)
     }
   }
 
   for place, at in wanted {
     invariant @extends(old self, posts)
-    invariant every rival: List<Depth> {
-      if (old self).can_become(rival, posts)
-          and has_wanted_of(posts, wanted, place, rival, @depths) {
+    invariant every rival: List<Holding> {
+      if (old self).can_become(rival, posts) and has_wanted_of(wanted, place, rival, @depths) {
         is_within(@depths, rival)
       }
     }
 
-    invariant every rival: List<Depth> {
-      if (old self).can_become(rival, posts) {
-        serves_wanted_first(posts, wanted, place, @depths, rival)
-      }
+    invariant every rival: List<Holding> {
+      if (old self).can_become(rival, posts) { serves_wanted_first(wanted, place, @depths, rival) }
     }
 
     @add_text_that_fits(posts, at)
@@ -449,10 +442,10 @@ fn Plan.add_wanted(edit self, posts: [Candidate], wanted: [Size]) {
 fn Plan.add_text_that_fits(edit self, posts: [Candidate], at: Size) {
   proved require @is_sound(posts) and at < posts.size
   claim @extends(old self, posts)
-  claim every rival: List<Depth> {
+  claim every rival: List<Holding> {
     if (old self).can_become(rival, posts) {
-      has_text_of(posts, at, @depths, rival)
-        and if has_text_of(posts, at, rival, @depths) { is_within(@depths, rival) }
+      has_text_of(at, @depths, rival)
+        and if has_text_of(at, rival, @depths) { is_within(@depths, rival) }
     }
   }
 
@@ -467,13 +460,13 @@ fn Plan.add_thread_if_fits(edit self, posts: [Candidate], at: Size) {
   claim @extends(old self, posts)
   claim every later in at + 1..posts.size { @depths[later] == (old @depths)[later] }
   claim if not has_headline(@depths, at) or has_headline(old @depths, at) { @depths == old @depths }
-  claim every rival: List<Depth> {
+  claim every rival: List<Holding> {
     if (old self).can_become(rival, posts) and has_headline(rival, at) {
       has_headline(@depths, at) and is_within(@depths, rival)
     }
   }
 
-  prove every rival: List<Depth> {
+  prove every rival: List<Holding> {
     if @can_become(rival, posts) and has_headline(rival, at) { @has_room_for_thread(posts, at) }
   } by {
     rival_has_thread(posts, @depths, rival, at)
@@ -481,7 +474,7 @@ fn Plan.add_thread_if_fits(edit self, posts: [Candidate], at: Size) {
     less_takes_less(posts, with_thread(posts, @depths, at), rival)
   }
 
-  if not posts[at].goal.has_headline() { return }
+  if not posts[at].goal.has(:headline) { return }
   if @budget_after_thread(posts, at, @budget.room) is some(left) and left.is_enough() {
     @add_headlines_down_to(posts, at)
   }
@@ -491,7 +484,7 @@ fn Plan.add_thread_if_fits(edit self, posts: [Candidate], at: Size) {
 // as they cost more than `room`, which saves walking the rest of a long thread.
 fn Plan.budget_after_thread(self, posts: [Candidate], at: Size, room: Int) -> Budget? {
   proved require @is_sound(posts) and at < posts.size
-  proved require has_headline(@depths, at) or posts[at].goal.has_headline()
+  proved require has_headline(@depths, at) or posts[at].goal.has(:headline)
   spec thread = with_thread(posts, @depths, at)
   claim if result is some(budget) {
     budget.describes(posts, thread, @allowance(posts))
@@ -499,12 +492,12 @@ fn Plan.budget_after_thread(self, posts: [Candidate], at: Size, room: Int) -> Bu
     total_cost(posts, thread, posts.size) > total_cost(posts, @depths, posts.size) + room
   }
 
-  if @depths[at].has_headline() { return @budget }
-  depth = posts[at].headline_depth()
+  if @depths[at].has(:headline) { return @budget }
+  holding = posts[at].after_entry(:headline)
   proof thread_is_reachable(posts, @depths, at)
   proof waiting.digits_cost_less_than_parts(posts, @depths, above_thread(posts, @depths, at))
-  proof one_post_changes(posts, above_thread(posts, @depths, at), at, depth)
-  room_above = room - (posts[at].cost(depth) - posts[at].cost(@depths[at]))
+  proof one_post_changes(posts, above_thread(posts, @depths, at), at, holding)
+  room_above = room - (posts[at].cost(holding) - posts[at].cost(@depths[at]))
   if room_above < 0 { return none }
 
   above = if posts[at].parent is some(parent) {
@@ -514,7 +507,7 @@ fn Plan.budget_after_thread(self, posts: [Candidate], at: Size, room: Int) -> Bu
     @budget
   }
 
-  above.after_sending(posts[at], @depths[at], depth)
+  above.after_sending(posts[at], @depths[at], holding)
 }
 
 // An urgent reply may be under more headlines than any one bundle can hold. Sending the first of
@@ -522,7 +515,7 @@ fn Plan.budget_after_thread(self, posts: [Candidate], at: Size, room: Int) -> Bu
 fn Plan.start_urgent_threads(edit self, posts: [Candidate]) {
   proved require @is_sound(posts)
   claim @extends(old self, posts)
-  claim every rival: List<Depth> {
+  claim every rival: List<Holding> {
     if (old self).can_become(rival, posts) and has_urgent_threads_of(posts, 0, rival, @depths) {
       is_within(@depths, rival) and has_urgent_threads_of(posts, 0, @depths, rival)
     }
@@ -530,13 +523,13 @@ fn Plan.start_urgent_threads(edit self, posts: [Candidate]) {
 
   for at in reverse 0..posts.size {
     invariant @extends(old self, posts)
-    invariant every rival: List<Depth> {
+    invariant every rival: List<Holding> {
       if (old self).can_become(rival, posts) and has_urgent_threads_of(posts, at, rival, @depths) {
         is_within(@depths, rival) and has_urgent_threads_of(posts, at, @depths, rival)
       }
     }
 
-    if posts[at].priority is :urgent and posts[at].goal.has_headline() {
+    if posts[at].priority is :urgent and posts[at].goal.has(:headline) {
       @add_headlines_down_to(posts, at)
     }
   }
@@ -545,26 +538,26 @@ fn Plan.start_urgent_threads(edit self, posts: [Candidate]) {
 // Adds the missing headlines from the top of a thread down to this post, until one doesn't fit.
 fn Plan.add_headlines_down_to(edit self, posts: [Candidate], at: Size) {
   proved require @is_sound(posts) and at < posts.size
-  proved require has_headline(@depths, at) or posts[at].goal.has_headline()
+  proved require has_headline(@depths, at) or posts[at].goal.has(:headline)
   claim @extends(old self, posts)
   claim every later in at + 1..posts.size { @depths[later] == (old @depths)[later] }
   claim if (old self).has_room_for_thread(posts, at) {
     @depths == with_thread(posts, old @depths, at)
   }
 
-  claim every rival: List<Depth> {
+  claim every rival: List<Holding> {
     if is_coherent(posts, rival) and is_within(old @depths, rival) and has_headline(rival, at) {
       is_within(@depths, rival)
     }
   }
 
-  claim every rival: List<Depth> {
+  claim every rival: List<Holding> {
     if (old self).can_become(rival, posts) and has_thread_of(posts, at, rival, @depths) {
       is_within(@depths, rival) and has_thread_of(posts, at, @depths, rival)
     }
   }
 
-  if @depths[at].has_headline() {
+  if @depths[at].has(:headline) {
     proof headline_has_thread(posts, @depths, at)
     return
   }
@@ -574,22 +567,22 @@ fn Plan.add_headlines_down_to(edit self, posts: [Candidate], at: Size) {
   if posts[at].parent is some(parent) {
     // allow(may-not-terminate): a parent comes first, and posting limits how deep replies nest
     @add_headlines_down_to(posts, parent)
-    prove every rival: List<Depth> {
+    prove every rival: List<Holding> {
       if has_thread_of(posts, at, rival, @depths) { has_thread_of(posts, parent, rival, @depths) }
     }
 
-    if not @depths[parent].has_headline() { return }
+    if not @depths[parent].has(:headline) { return }
   }
 
   spec above = self
-  spec deeper = @depths.with_item_at(at, posts[at].headline_depth())
-  prove every rival: List<Depth> {
+  spec deeper = @depths.with_item_at(at, posts[at].after_entry(:headline))
+  prove every rival: List<Holding> {
     if (old self).can_become(rival, posts) and has_thread_of(posts, at, rival, above.depths) {
       above.can_become(rival, posts)
     }
   }
 
-  prove every rival: List<Depth> {
+  prove every rival: List<Holding> {
     if above.can_become(rival, posts) and has_headline(rival, at) {
       is_within(deeper, rival) and room_taken(posts, deeper) <= @allowance(posts)
     }
@@ -597,15 +590,14 @@ fn Plan.add_headlines_down_to(edit self, posts: [Candidate], at: Size) {
     less_takes_less(posts, deeper, rival)
   }
 
-  @deepen_if_fits(posts, at, posts[at].headline_depth())
+  @deepen_if_fits(posts, at, posts[at].after_entry(:headline))
   prove needs_above(posts, at, at)
 }
 
 fn Plan.deepen_all(edit self, posts: [Candidate], priority: Priority, current: Depth, next: Depth) {
-  proved require @is_sound(posts) and current.has_headline() and Int(next) == Int(current) + 1
-  proved require next is not :marks
+  proved require @is_sound(posts) and current.includes(:headline) and Int(next) == Int(current) + 1
   claim @extends(old self, posts)
-  claim every rival: List<Depth> {
+  claim every rival: List<Holding> {
     if @can_become(rival, posts) and has_part_of(posts, priority, current, old @depths, rival) {
       has_part_of(posts, priority, next, @depths, rival)
     }
@@ -613,13 +605,13 @@ fn Plan.deepen_all(edit self, posts: [Candidate], priority: Priority, current: D
 
   for at in reverse 0..posts.size {
     invariant @extends(old self, posts)
-    invariant every rival: List<Depth> {
+    invariant every rival: List<Holding> {
       if @can_become(rival, posts) and has_part_of(posts, priority, current, old @depths, rival) {
         every done in at..posts.size {
           if posts[done].priority == priority
               and posts[done].awaits(next)
-              and rival[done].includes(next) {
-            @depths[done].includes(next)
+              and rival[done].has(next) {
+            @depths[done].has(next)
           }
         }
       }
@@ -632,45 +624,48 @@ fn Plan.deepen_all(edit self, posts: [Candidate], priority: Priority, current: D
 // Adds a post's summary or body, if that's the next part that's waiting and it fits.
 fn Plan.add_part_if_fits(edit self, posts: [Candidate], at: Size, current: Depth, next: Depth) {
   proved require @is_sound(posts) and at < posts.size
-  proved require current.has_headline() and Int(next) == Int(current) + 1 and next is not :marks
+  proved require current.includes(:headline) and Int(next) == Int(current) + 1
 
-  spec is_next = (old @depths)[at] == current and posts[at].awaits(next)
+  spec is_next = (old @depths)[at].depth == current and posts[at].awaits(next)
   claim @extends(old self, posts)
-  claim @depths == old @depths or (is_next and @depths == (old @depths).with_item_at(at, next))
-  claim every rival: List<Depth> {
-    if is_next and (old self).can_become(rival, posts) and rival[at].includes(next) {
-      @depths[at] == next
+  claim @depths == old @depths
+    or (is_next and @depths == (old @depths).with_item_at(at, posts[at].after_entry(next)))
+  claim every rival: List<Holding> {
+    if is_next and (old self).can_become(rival, posts) and rival[at].has(next) {
+      @depths[at].depth == next
     }
   }
 
-  prove every rival: List<Depth> {
-    if is_next and @can_become(rival, posts) and rival[at].includes(next) {
-      room_taken(posts, @depths.with_item_at(at, next)) <= @allowance(posts)
+  prove every rival: List<Holding> {
+    if is_next and @can_become(rival, posts) and rival[at].has(next) {
+      room_taken(posts, @depths.with_item_at(at, posts[at].after_entry(next))) <= @allowance(posts)
     }
   } by {
-    less_takes_less(posts, @depths.with_item_at(at, next), rival)
+    less_takes_less(posts, @depths.with_item_at(at, posts[at].after_entry(next)), rival)
   }
 
-  if @depths[at] == current and posts[at].awaits(next) { @deepen_if_fits(posts, at, next) }
+  if @depths[at].depth == current and posts[at].awaits(next) {
+    @deepen_if_fits(posts, at, posts[at].after_entry(next))
+  }
 }
 
-fn Plan.deepen_if_fits(edit self, posts: [Candidate], at: Size, depth: Depth) {
-  proved require @is_sound(posts) and at < posts.size and depth.includes(@depths[at])
-  proved require posts[at].can_reach(depth)
-  proved require if depth.has_headline()
-      and not @depths[at].has_headline()
+fn Plan.deepen_if_fits(edit self, posts: [Candidate], at: Size, holding: Holding) {
+  proved require @is_sound(posts) and at < posts.size and holding.includes(@depths[at])
+  proved require posts[at].can_reach(holding)
+  proved require if holding.has(:headline)
+      and not @depths[at].has(:headline)
       and posts[at].parent is some(parent) {
     has_headline(@depths, parent)
   }
 
-  spec deeper = (old @depths).with_item_at(at, depth)
+  spec deeper = (old @depths).with_item_at(at, holding)
   claim @extends(old self, posts)
   claim @depths == if room_taken(posts, deeper) <= @allowance(posts) { deeper } else { old @depths }
 
-  proof one_post_changes(posts, @depths, at, depth)
-  budget = @budget.after_sending(posts[at], @depths[at], depth)
+  proof one_post_changes(posts, @depths, at, holding)
+  budget = @budget.after_sending(posts[at], @depths[at], holding)
   if budget.is_enough() {
-    @depths[at] = depth
+    @depths[at] = holding
     @budget = budget
   }
 }

@@ -9,29 +9,6 @@ pub type PostId = Int where it >= 1
 pub type Priority = urgent | routine
 pub Priority is Json
 
-// How much of a post someone has, or is sent. Each depth includes those before it, except that no
-// text includes a notice.
-//
-// Two are for a withdrawn post. `notice` stands for its marks alone, and `marks` for its headline
-// and its marks. That counts as the deepest, since someone who has those is never sent any more of
-// that post.
-pub type Depth = nothing | notice | headline | summary | body | marks
-
-pub fn Depth.includes(self, part: Depth) -> Bool {
-  if part is :notice { self is :notice | :marks } else { Int(self) >= Int(part) }
-}
-
-pub fn Depth.has_headline(self) -> Bool { @includes(:headline) }
-
-// How much someone has who has both of these.
-pub fn Depth.plus(self, other: Depth) -> Depth {
-  claim every depth: Depth {
-    depth.includes(result) == (depth.includes(self) and depth.includes(other))
-  }
-
-  if @includes(other) { self } else if other.includes(self) { other } else { :marks }
-}
-
 // A text that's kept as a JSON string, with its quotes and escapes. Its size is then just what it
 // costs to send, so a bundle can be planned without encoding all that's unread.
 pub type Quoted { pub readonly json: Text }

@@ -9,7 +9,8 @@ import server/verbs { Verbs }
 import ./accounts { Role }
 import ./capacity
 import ./entry { Entry }
-import ./post { Depth, Post, PostId, Priority, Quoted, Withdrawal }
+import ./holding { Depth, Holding }
+import ./post { Post, PostId, Priority, Quoted, Withdrawal }
 import ./state { database, State }
 
 pub fn add_routes(edit router: http.Router<Text>) {
@@ -182,10 +183,10 @@ fn thread_for(state: State, reader_id: Str, id: PostId, now: Moment) -> Thread {
   for (each_id, each_post) in [(id, post)] + state.ancestors(post) {
     listing = state.listing(each_id, each_post, reader_id, sent, now)
     is_above = each_id != id
-    if is_above and reader.depth_held(reader_id, each_id, listing).has_headline() { break }
+    if is_above and reader.holding(reader_id, each_id, listing).has(:headline) { break }
 
     depth: Depth = if is_above { :headline } else { :body }
-    entries.push(Entry(each_id, listing, :nothing).to_json(depth))
+    entries.push(Entry(each_id, listing, Holding(:nothing)).to_json(Holding(depth)))
     if not listing.status.is_withdrawn() and not listing.was_sent_to_reader {
       newly_sent.push(each_id)
     }

@@ -3,7 +3,9 @@ part proofs/reader
 
 import server/store
 import ./bundle { Delivery }
-import ./post { Depth, Listing, PostId }
+import ./holding { Holding }
+import ./post { Listing, PostId }
+import ./receipt { Receipt }
 
 // A confirmation may come late or twice, so this many of each kind of bundle are remembered.
 const remembered_bundles = 20
@@ -11,7 +13,7 @@ const remembered_bundles = 20
 data Offer { id: Text, deliveries: List<Delivery> }
 
 pub type Reader {
-  received: List<Depth>,      // by post, starting at post 1
+  received: List<Receipt>,    // by post, starting at post 1
   unconfirmed: List<Offer>,   // oldest first
   confirmed_ids: List<Text>,  // oldest first
 }
@@ -24,36 +26,36 @@ pub data IdInUse {}
 pub fn Reader.new() -> Reader { Reader { received: [], unconfirmed: [], confirmed_ids: [] } }
 
 // How much of a post was in the bundles that they've confirmed.
-fn Reader.depth_of(self, post: PostId) -> Depth { @received.get(post - 1) else :nothing }
+fn Reader.receipt_of(self, post: PostId) -> Receipt { @received.get(post - 1) else :nothing }
 
-// How much of a post this reader has, given their member id. An author has the text of their own,
-// and whoever withdrew a post knows its marks.
-pub fn Reader.depth_held(self, member_id: Str, id: PostId, listing: Listing) -> Depth {
-  received = @depth_of(id)
-  depth = if listing.post.author_id == member_id { received.plus(:body) } else { received }
-  if listing.is_withdrawn_by_reader { depth.plus(:notice) } else { depth }
+// What this reader has of a post, given their member id. An author has the text of their own, and
+// whoever withdrew a post knows its marks.
+pub fn Reader.holding(self, member_id: Str, id: PostId, listing: Listing) -> Holding {
+  receipt = @receipt_of(id)
+  Holding {
+    depth: if listing.post.author_id == member_id { :body } else { receipt.depth },
+    has_marks: receipt.has_marks or listing.is_withdrawn_by_reader,
+  }
 }
 
 // The same for the whole board, from post 1 on.
-pub fn Reader.depths_held(self, member_id: Str, posts: [Listing]) -> List<Depth> {
+pub fn Reader.holdings(self, member_id: Str, posts: [Listing]) -> List<Holding> {
   claim result.size == posts.size and every at, listing in posts {
-    received = @depth_of(at + 1)
+    receipt = @receipt_of(at + 1)
     is_author = listing.post.author_id == member_id
-    if received is :notice | :marks or listing.is_withdrawn_by_reader {
-      result[at] == if is_author or received.has_headline() { :marks } else { :notice }
-    } else {
-      result[at] == if is_author { :body } else { received }
-    }
+    result[at].has_marks
+        == (receipt is :notice | :marked_headline or listing.is_withdrawn_by_reader)
+      and result[at].depth == if is_author { :body } else { receipt.depth }
   }
 
-  List.filled_by(posts.size, at => @depth_held(member_id, at + 1, posts[at]))
+  List.filled_by(posts.size, at => @holding(member_id, at + 1, posts[at]))
 }
 
 // The reader has at least as much of each post as they had before.
 pub fn Reader.has_all_of(self, before: Reader) -> Bool {
-  claim result == every post: PostId { @depth_of(post).includes(before.depth_of(post)) }
+  claim result == every post: PostId { @receipt_of(post).covers(before.receipt_of(post)) }
 
-  every at, depth in before.received { @depth_of(at + 1).includes(depth) }
+  every at, receipt in before.received { @receipt_of(at + 1).covers(receipt) }
 }
 
 // What a confirmation of this id would mark as received, if that bundle is still unconfirmed.
@@ -80,16 +82,16 @@ pub fn Reader.offer(edit self, id: Str, deliveries: [Delivery]) {
 fn Reader.is_id_taken(self, id: Str, deliveries: [Delivery]) -> Bool {
   @unconfirmed.any(offer => offer.id == id and offer.deliveries != deliveries)
     or (@confirmed_ids.has(id)
-      and deliveries.any(each => not @depth_of(each.post).includes(each.depth)))
+      and deliveries.any(each => not @receipt_of(each.post).covers(each.receipt)))
 }
 
 // The reader has what they had before, and these deliveries, and nothing else.
 pub spec fn Reader.has_gained(self, before: Reader, deliveries: [Delivery]) -> Bool {
-  deliveries.all(each => @depth_of(each.post).includes(each.depth)) and every post: PostId {
-    @depth_of(post).includes(before.depth_of(post)) and every enough: Depth {
-      if enough.includes(before.depth_of(post))
-          and deliveries.all(each => each.post != post or enough.includes(each.depth)) {
-        enough.includes(@depth_of(post))
+  deliveries.all(each => @receipt_of(each.post).covers(each.receipt)) and every post: PostId {
+    @receipt_of(post).covers(before.receipt_of(post)) and every enough: Receipt {
+      if enough.covers(before.receipt_of(post))
+          and deliveries.all(each => each.post != post or enough.covers(each.receipt)) {
+        enough.covers(@receipt_of(post))
       }
     }
   }
@@ -128,12 +130,12 @@ pub fn Reader.confirm(edit self, id: Str) {
 
 fn Reader.receive(edit self, delivery: Delivery) {
   claim every post: PostId {
-    was = (old self).depth_of(post)
-    @depth_of(post) == if post == delivery.post { was.plus(delivery.depth) } else { was }
+    was = (old self).receipt_of(post)
+    @receipt_of(post) == if post == delivery.post { was.plus(delivery.receipt) } else { was }
   }
 
   // Bundles can be confirmed in any order, so a later one may have brought more of this post.
-  depth = @depth_of(delivery.post).plus(delivery.depth)
+  receipt = @receipt_of(delivery.post).plus(delivery.receipt)
   @received.grow_to(delivery.post, :nothing)
-  @received[delivery.post - 1] = depth
+  @received[delivery.post - 1] = receipt
 }

@@ -1,35 +1,36 @@
 test "only a confirmed bundle counts as received" {
   var reader = Reader()
-  reader.offer("lost", [Delivery { post: 1, depth: :body }])
-  reader.offer("arrived", [Delivery { post: 2, depth: :summary }])
-  expect reader.depth_of(2) == :nothing
+  reader.offer("lost", [Delivery { post: 1, receipt: :body }])
+  reader.offer("arrived", [Delivery { post: 2, receipt: :summary }])
+  expect reader.receipt_of(2) == :nothing
 
   reader.confirm("arrived")
-  expect [1, 2, 3].map(post => reader.depth_of(post)) == [:nothing, :summary, :nothing]
+  expect [1, 2, 3].map(post => reader.receipt_of(post)) == [:nothing, :summary, :nothing]
   expect reader.confirm("made up") fails UnknownBundle {}
 }
 
 test "a late confirmation adds what's new and takes nothing back" {
   var reader = Reader()
   reader.offer("early", [
-    Delivery { post: 1, depth: :headline },
-    Delivery { post: 3, depth: :headline },
+    Delivery { post: 1, receipt: :headline },
+    Delivery { post: 3, receipt: :headline },
   ])
-  reader.offer("late", [Delivery { post: 3, depth: :body }])
+  reader.offer("late", [Delivery { post: 3, receipt: :body }])
   for id in ["late", "early", "late"] { reader.confirm(id) }
-  expect reader.depth_of(1) == :headline and reader.depth_of(3) == :body
+  expect reader.receipt_of(1) == :headline and reader.receipt_of(3) == :body
 }
 
 test "a notice and a headline add up, whichever is confirmed first" {
   var reader = Reader()
-  reader.offer("text", [Delivery { post: 1, depth: each(Depth.headline, :summary, :body) }])
-  reader.offer("notice", [Delivery { post: 1, depth: :notice }])
+  reader.offer("text", [Delivery { post: 1, receipt: each(Receipt.headline, :summary, :body) }])
+  reader.offer("notice", [Delivery { post: 1, receipt: :notice }])
   for id in each(["text", "notice"], ["notice", "text"]) { reader.confirm(id) }
-  expect reader.depth_of(1) == :marks
+  expect reader.receipt_of(1) == :marked_headline
 }
 
 test "an id that stands for one bundle isn't given to another" {
-  (short, long) = ([Delivery { post: 1, depth: :headline }], [Delivery { post: 1, depth: :body }])
+  (short, long) =
+    ([Delivery { post: 1, receipt: :headline }], [Delivery { post: 1, receipt: :body }])
   var reader = Reader()
   reader.offer("same", short)
   reader.offer("same", short)
@@ -40,7 +41,7 @@ test "an id that stands for one bundle isn't given to another" {
   expect reader.offer("same", long) fails IdInUse {}
   reader.offer("same", short)
   reader.confirm("same")
-  expect reader.depth_of(1) == :headline
+  expect reader.receipt_of(1) == :headline
 }
 
 test "the 20 bundles that were offered last can be confirmed" {

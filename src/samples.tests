@@ -1,3 +1,4 @@
+import ./holding { Depth, Holding }
 import ./post { Listing, Post, Quoted }
 
 // A routine post by Ann, for tests to vary.
@@ -22,3 +23,6 @@ pub fn withdrawn(post: Post, replaced_by: Int? = none) -> Listing {
     status: if replaced_by is some(id) { :replaced(id) } else { :withdrawn },
   }
 }
+
+// What a reader holds who has each post to these depths, and knows of no withdrawal.
+pub fn unmarked(depths: [Depth]) -> List<Holding> { depths.map(depth => Holding(depth)) }

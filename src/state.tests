@@ -3,7 +3,8 @@
 import system { FakeDisk }
 import server/members
 import ./bundle { Delivery }
-import ./post { Depth, Quoted }
+import ./post { Quoted }
+import ./receipt { Receipt }
 import ./samples { sample_post }
 
 // Returns whether the rules let `user_id` make this edit to a board that has one post, by Ann.
@@ -82,9 +83,9 @@ test "only a member changes what they've received" {
   expect not is_allowed("bo", state => state.readers.put("ann", Reader()))
 }
 
-fn reader_with(depth: Depth) -> Reader {
+fn reader_with(receipt: Receipt) -> Reader {
   var reader = Reader()
-  reader.offer("id", [Delivery { post: 2, depth }]) catch _ { panic("a new reader has no ids") }
+  reader.offer("id", [Delivery { post: 2, receipt }]) catch _ { panic("a new reader has no ids") }
   reader.confirm("id") catch _ { panic("it was just offered") }
   reader
 }

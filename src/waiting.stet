@@ -3,21 +3,22 @@ part proofs/waiting
 
 import ./candidate { Candidate }
 import ./packing { is_within, are_reachable, total_cost }
-import ./post { Depth, Priority }
+import ./holding { Depth, Holding }
+import ./post { Priority }
 
 // `bytes` is what all that's waiting would add to a bundle.
 pub data Waiting { urgent: Parts, routine: Parts, bytes: Int, notices: Int }
 pub data Parts { headlines: Int, summaries: Int, bodies: Int }
 
 // Counts what the reader will still lack once they have each post to these depths.
-pub fn waiting_after(posts: [Candidate], depths: [Depth]) -> Waiting {
+pub fn waiting_after(posts: [Candidate], depths: [Holding]) -> Waiting {
   require depths.size == posts.size
   claim result.describes(posts, depths)
 
   var bytes = 0, notices = 0
   for at, post in posts {
     bytes += post.sizes.between(depths[at], post.goal)
-    if post.awaits(:notice) and not depths[at].includes(:notice) { notices += 1 }
+    if post.awaits_notice() and not depths[at].has_marks { notices += 1 }
   }
 
   Waiting {
@@ -28,7 +29,7 @@ pub fn waiting_after(posts: [Candidate], depths: [Depth]) -> Waiting {
   }
 }
 
-fn missing_parts(posts: [Candidate], depths: [Depth], priority: Priority) -> Parts {
+fn missing_parts(posts: [Candidate], depths: [Holding], priority: Priority) -> Parts {
   Parts {
     headlines: count_missing(posts, depths, priority, :headline),
     summaries: count_missing(posts, depths, priority, :summary),
@@ -36,31 +37,30 @@ fn missing_parts(posts: [Candidate], depths: [Depth], priority: Priority) -> Par
   }
 }
 
-fn count_missing(posts: [Candidate], depths: [Depth], priority: Priority, part: Depth) -> Int {
+fn count_missing(posts: [Candidate], depths: [Holding], priority: Priority, part: Depth) -> Int {
   require depths.size == posts.size
   claim result == number_missing(posts, depths, priority, part, posts.size)
 
   var count = 0
   for at, post in posts {
-    if post.priority == priority and post.awaits(part) and not depths[at].includes(part) {
-      count += 1
-    }
+    if post.priority == priority and post.awaits(part) and not depths[at].has(part) { count += 1 }
   }
 
   count
 }
 
-// What's waiting once a post goes from one depth to a deeper one.
-pub fn Waiting.after_sending(self, post: Candidate, from: Depth, to: Depth) -> Waiting {
+// What's waiting once a post goes from one holding to a larger one.
+pub fn Waiting.after_sending(self, post: Candidate, from: Holding, to: Holding) -> Waiting {
   bytes = @bytes - post.sizes.between(from, post.goal) + post.sizes.between(to, post.goal)
-  notices = @notices - count_sent(post, :notice, from, to)
+  is_told = post.awaits_notice() and to.has_marks and not from.has_marks
+  notices = if is_told { @notices - 1 } else { @notices }
   match post.priority {
     :urgent => Waiting { ..self, urgent: @urgent.after_sending(post, from, to), bytes, notices }
     :routine => Waiting { ..self, routine: @routine.after_sending(post, from, to), bytes, notices }
   }
 }
 
-fn Parts.after_sending(self, post: Candidate, from: Depth, to: Depth) -> Parts {
+fn Parts.after_sending(self, post: Candidate, from: Holding, to: Holding) -> Parts {
   Parts {
     headlines: @headlines - count_sent(post, :headline, from, to),
     summaries: @summaries - count_sent(post, :summary, from, to),
@@ -68,8 +68,8 @@ fn Parts.after_sending(self, post: Candidate, from: Depth, to: Depth) -> Parts {
   }
 }
 
-fn count_sent(post: Candidate, part: Depth, from: Depth, to: Depth) -> Int {
-  if post.awaits(part) and to.includes(part) and not from.includes(part) { 1 } else { 0 }
+fn count_sent(post: Candidate, part: Depth, from: Holding, to: Holding) -> Int {
+  if post.awaits(part) and to.has(part) and not from.has(part) { 1 } else { 0 }
 }
 
 const notices_label = `,"notices":`

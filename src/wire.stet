@@ -4,10 +4,16 @@
 // `posts` is the whole board, from post 1 on. `held` is how much of each the reader has now, and
 // `depths` is how much they have once the bundle has arrived.
 import ./packing { has_headline, is_within }
-import ./post { Depth, Listing, Post, PostId, Priority }
+import ./holding { Depth, Holding }
+import ./post { Listing, Post, PostId, Priority }
 
 // This bundle fits, has only what was waiting, and brings the parents that it needs.
-pub spec fn is_possible(posts: [Listing], held: [Depth], depths: [Depth], max_bytes: Int) -> Bool {
+pub spec fn is_possible(
+  posts: [Listing],
+  held: [Holding],
+  depths: [Holding],
+  max_bytes: Int,
+) -> Bool {
   has_parents(posts, held, depths)
     and was_waiting(posts, held, depths)
     and bundle_size(posts, held, depths) <= max_bytes
@@ -16,7 +22,7 @@ pub spec fn is_possible(posts: [Listing], held: [Depth], depths: [Depth], max_by
 pub spec fn has_ended(listing: Listing) -> Bool { listing.status is not :current }
 
 // The reader lacks this headline, and it's a current post's or lies above one that they need.
-pub spec fn needs_headline(posts: [Listing], depths: [Depth], at: Int) -> Bool {
+pub spec fn needs_headline(posts: [Listing], depths: [Holding], at: Int) -> Bool {
   decreases max(posts.size - at, 0)
 
   if not (0 <= at < min(posts.size, depths.size)) or has_headline(depths, at) { return false }
@@ -28,25 +34,25 @@ pub spec fn needs_headline(posts: [Listing], depths: [Depth], at: Int) -> Bool {
 }
 
 // How much of a post a reader at these depths has to have before none of it is waiting.
-pub spec fn goal(posts: [Listing], depths: [Depth], at: Int) -> Depth {
-  if not (0 <= at < min(posts.size, depths.size)) { return :nothing }
+pub spec fn goal(posts: [Listing], depths: [Holding], at: Int) -> Holding {
+  if not (0 <= at < min(posts.size, depths.size)) { return Holding(:nothing) }
   goal_of(posts[at], depths[at], needs_headline(posts, depths, at))
 }
 
-pub spec fn goal_of(listing: Listing, held: Depth, is_needed: Bool) -> Depth {
-  if not has_ended(listing) { return :body }
+pub spec fn goal_of(listing: Listing, held: Holding, is_needed: Bool) -> Holding {
+  if not has_ended(listing) and not held.has_marks { return Holding(:body) }
   if is_needed {
-    return if listing.status is :expired { :headline } else { :marks }
+    return held.plus(Holding(:headline, has_marks: listing.status is not :expired))
   }
 
-  if listing.status is not :expired and held.has_headline() { return :marks }
-  if is_owed_notice(listing, held) { :notice } else { :nothing }
+  if is_owed_notice(listing, held) { Holding { ..held, has_marks: true } } else { held }
 }
 
 // The reader has a withdrawn post's headline or was sent it, and doesn't have its marks.
-pub spec fn is_owed_notice(listing: Listing, held: Depth) -> Bool {
+pub spec fn is_owed_notice(listing: Listing, held: Holding) -> Bool {
   listing.status is :withdrawn | :replaced(_)
-    and (held is :headline | :summary | :body or (held is :nothing and listing.was_sent_to_reader))
+    and (held.has(:headline) or listing.was_sent_to_reader)
+    and not held.has_marks
 }
 
 // The priority that a post's text is packed and counted under.
@@ -54,21 +60,20 @@ pub spec fn priority_of(listing: Listing) -> Priority {
   if has_ended(listing) { :routine } else { listing.post.priority }
 }
 
-pub spec fn was_waiting(posts: [Listing], held: [Depth], depths: [Depth]) -> Bool {
-  held.size == depths.size and every at, depth in depths {
+// Each entry has only what's waiting, and leaves out no marks. One without text is an owed notice.
+pub spec fn was_waiting(posts: [Listing], held: [Holding], depths: [Holding]) -> Bool {
+  held.size == depths.size and every at, holding in depths {
     most = goal(posts, held, at)
-    depth == held[at]
-      or if depth is :notice {
-        at < posts.size and is_owed_notice(posts[at], held[at])
-      } else if most is :marks {
-        depth is :marks
-      } else {
-        most.includes(depth)
-      }
+    if holding != held[at] {
+      at < posts.size
+        and most.has(holding.depth)
+        and holding.has_marks == most.has_marks
+        and (holding.depth != held[at].depth or is_owed_notice(posts[at], held[at]))
+    }
   }
 }
 
-pub spec fn has_no_stale_text(posts: [Listing], held: [Depth], depths: [Depth]) -> Bool {
+pub spec fn has_no_stale_text(posts: [Listing], held: [Holding], depths: [Holding]) -> Bool {
   held.size == posts.size and depths.size == posts.size and every at, listing in posts {
     if has_ended(listing) {
       not is_sent(:summary, held[at], depths[at])
@@ -79,7 +84,7 @@ pub spec fn has_no_stale_text(posts: [Listing], held: [Depth], depths: [Depth]) 
 }
 
 // The reader keeps what they had, and has the parent's headline for each new headline.
-pub spec fn has_parents(posts: [Listing], held: [Depth], depths: [Depth]) -> Bool {
+pub spec fn has_parents(posts: [Listing], held: [Holding], depths: [Holding]) -> Bool {
   held.size == posts.size and depths.size == posts.size and every at, listing in posts {
     depths[at].includes(held[at])
       and if is_sent(:headline, held[at], depths[at]) and listing.post.parent is some(parent) {
@@ -92,11 +97,11 @@ pub spec fn has_parents(posts: [Listing], held: [Depth], depths: [Depth]) -> Boo
 // leaves out.
 pub spec fn puts_notices_first(
   posts: [Listing],
-  held: [Depth],
-  depths: [Depth],
+  held: [Holding],
+  depths: [Holding],
   max_bytes: Int,
 ) -> Bool {
-  every rival: List<Depth> {
+  every rival: List<Holding> {
     if is_possible(posts, held, rival, max_bytes)
         and has_urgent_notices_of(posts, held, rival, depths) {
       has_urgent_notices_of(posts, held, depths, rival)
@@ -109,11 +114,11 @@ pub spec fn puts_notices_first(
 // urgent replies.
 pub spec fn puts_urgent_first(
   posts: [Listing],
-  held: [Depth],
-  depths: [Depth],
+  held: [Holding],
+  depths: [Holding],
   max_bytes: Int,
 ) -> Bool {
-  every rival: List<Depth> {
+  every rival: List<Holding> {
     if is_possible(posts, held, rival, max_bytes)
         and has_urgent_notices_of(posts, held, rival, depths) {
       (if has_urgent_of(posts, rival, depths) { has_urgent_of(posts, depths, rival) })
@@ -128,11 +133,11 @@ pub spec fn puts_urgent_first(
 // further down one of them, whatever else it leaves out.
 pub spec fn starts_urgent_threads(
   posts: [Listing],
-  held: [Depth],
-  depths: [Depth],
+  held: [Holding],
+  depths: [Holding],
   max_bytes: Int,
 ) -> Bool {
-  every rival: List<Depth> {
+  every rival: List<Holding> {
     if is_possible(posts, held, rival, max_bytes)
         and has_urgent_notices_of(posts, held, rival, depths)
         and has_urgent_threads_of(posts, held, rival, depths) {
@@ -145,18 +150,18 @@ pub spec fn starts_urgent_threads(
 // that are named before one, and more of that one, whatever else it leaves out.
 pub spec fn puts_wanted_next(
   posts: [Listing],
-  held: [Depth],
-  depths: [Depth],
+  held: [Holding],
+  depths: [Holding],
   max_bytes: Int,
   wanted: [PostId],
 ) -> Bool {
-  every rival: List<Depth> {
+  every rival: List<Holding> {
     if is_possible(posts, held, rival, max_bytes)
         and has_urgent_notices_of(posts, held, rival, depths)
         and has_urgent_threads_of(posts, held, rival, depths) {
       every place, id in wanted {
-        if every earlier in 0..place { has_text_of(posts, held, wanted[earlier], rival, depths) } {
-          has_text_of(posts, held, id, depths, rival)
+        if every earlier in 0..place { has_text_of(wanted[earlier], rival, depths) } {
+          has_text_of(id, depths, rival)
         }
       }
     }
@@ -167,46 +172,34 @@ pub spec fn puts_wanted_next(
 // that was.
 pub spec fn crowds_out_no_wanted(
   posts: [Listing],
-  held: [Depth],
-  depths: [Depth],
+  held: [Holding],
+  depths: [Holding],
   max_bytes: Int,
   wanted: [PostId],
 ) -> Bool {
-  every rival: List<Depth> {
+  every rival: List<Holding> {
     if is_possible(posts, held, rival, max_bytes) and drops_only_unwanted(wanted, depths, rival) {
-      every id in wanted { has_text_of(posts, held, id, depths, rival) }
+      every id in wanted { has_text_of(id, depths, rival) }
     }
   }
 }
 
 // `other` has all that `depths` has, except perhaps summaries and bodies that weren't wanted.
-pub spec fn drops_only_unwanted(wanted: [PostId], depths: [Depth], other: [Depth]) -> Bool {
-  depths.size == other.size and every at, depth in depths {
-    may_drop = depth is :summary | :body and not wanted.has(at + 1)
-    other[at].includes(if may_drop { :headline } else { depth })
+pub spec fn drops_only_unwanted(wanted: [PostId], depths: [Holding], other: [Holding]) -> Bool {
+  depths.size == other.size and every at, holding in depths {
+    may_drop = holding.has(:summary) and not wanted.has(at + 1)
+    other[at].includes(if may_drop { Holding { ..holding, depth: :headline } } else { holding })
   }
 }
 
-// `depths` has all the text of this post that `other` has. A notice isn't text.
-pub spec fn has_text_of(
-  posts: [Listing],
-  held: [Depth],
-  id: Int,
-  depths: [Depth],
-  other: [Depth],
-) -> Bool {
-  at = id - 1
-  0 <= at < min(min(posts.size, held.size), min(depths.size, other.size))
-    and if is_owed_notice(posts[at], held[at]) {
-      has_headline(depths, at) or not has_headline(other, at)
-    } else {
-      depths[at].includes(other[at])
-    }
+// `depths` has all the text of this post that `other` has.
+pub spec fn has_text_of(id: Int, depths: [Holding], other: [Holding]) -> Bool {
+  1 <= id <= min(depths.size, other.size) and depths[id - 1].has(other[id - 1].depth)
 }
 
 // No other possible bundle has all that this one has.
-pub spec fn is_full(posts: [Listing], held: [Depth], depths: [Depth], max_bytes: Int) -> Bool {
-  every rival: List<Depth> {
+pub spec fn is_full(posts: [Listing], held: [Holding], depths: [Holding], max_bytes: Int) -> Bool {
+  every rival: List<Holding> {
     if is_possible(posts, held, rival, max_bytes) and is_within(depths, rival) {
       is_within(rival, depths)
     }
@@ -216,9 +209,9 @@ pub spec fn is_full(posts: [Listing], held: [Depth], depths: [Depth], max_bytes:
 // `depths` has every notice of an urgent post that `other` has.
 pub spec fn has_urgent_notices_of(
   posts: [Listing],
-  held: [Depth],
-  depths: [Depth],
-  other: [Depth],
+  held: [Holding],
+  depths: [Holding],
+  other: [Holding],
 ) -> Bool {
   held.size == posts.size
     and depths.size == posts.size
@@ -226,21 +219,21 @@ pub spec fn has_urgent_notices_of(
     and every at, listing in posts {
       if listing.post.priority is :urgent
           and is_owed_notice(listing, held[at])
-          and other[at] is :notice | :marks {
-        depths[at] is :notice | :marks
+          and other[at].has_marks {
+        depths[at].has_marks
       }
     }
 }
 
 // `depths` has every urgent headline that `other` has.
-pub spec fn has_urgent_of(posts: [Listing], depths: [Depth], other: [Depth]) -> Bool {
+pub spec fn has_urgent_of(posts: [Listing], depths: [Holding], other: [Holding]) -> Bool {
   every at, listing in posts {
     if priority_of(listing) is :urgent and has_headline(other, at) { has_headline(depths, at) }
   }
 }
 
 // The reader lacks this post's headline, and `above` is that post or one that they need above it.
-pub spec fn needs_above(posts: [Listing], held: [Depth], at: Int, above: Int) -> Bool {
+pub spec fn needs_above(posts: [Listing], held: [Holding], at: Int, above: Int) -> Bool {
   decreases max(at, 0)
 
   if not (0 <= at < posts.size) or has_headline(held, at) { return false }
@@ -253,9 +246,9 @@ pub spec fn needs_above(posts: [Listing], held: [Depth], at: Int, above: Int) ->
 // `depths` has every such headline of an urgent post's that `other` has.
 pub spec fn has_urgent_threads_of(
   posts: [Listing],
-  held: [Depth],
-  depths: [Depth],
-  other: [Depth],
+  held: [Holding],
+  depths: [Holding],
+  other: [Holding],
 ) -> Bool {
   every at, listing in posts {
     if priority_of(listing) is :urgent {
@@ -269,7 +262,7 @@ pub spec fn has_urgent_threads_of(
 }
 
 // The post is urgent, and so is every headline that the reader needs above it.
-pub spec fn stands_alone(posts: [Listing], held: [Depth], at: Int) -> Bool {
+pub spec fn stands_alone(posts: [Listing], held: [Holding], at: Int) -> Bool {
   decreases max(at, 0)
 
   if not (0 <= at < posts.size) or priority_of(posts[at]) is :routine { return false }
@@ -280,21 +273,21 @@ pub spec fn stands_alone(posts: [Listing], held: [Depth], at: Int) -> Bool {
 // `depths` has every such headline that `other` has.
 pub spec fn has_standalone_of(
   posts: [Listing],
-  held: [Depth],
-  depths: [Depth],
-  other: [Depth],
+  held: [Holding],
+  depths: [Holding],
+  other: [Holding],
 ) -> Bool {
   every at in 0..posts.size {
     if stands_alone(posts, held, at) and has_headline(other, at) { has_headline(depths, at) }
   }
 }
 
-pub spec fn bundle_size(posts: [Listing], held: [Depth], depths: [Depth]) -> Int {
+pub spec fn bundle_size(posts: [Listing], held: [Holding], depths: [Holding]) -> Int {
   bundle_json(posts, held, depths, "8 bytes.").size
 }
 
 // The text that takes a reader from `held` to `depths`, what they'll still lack, and an id.
-pub spec fn bundle_json(posts: [Listing], held: [Depth], depths: [Depth], id: Str) -> [u8] {
+pub spec fn bundle_json(posts: [Listing], held: [Holding], depths: [Holding], id: Str) -> [u8] {
   `{"posts":[`.bytes
     + entries_json(posts, held, depths, posts.size)
     + `],"waiting":`.bytes
@@ -305,7 +298,7 @@ pub spec fn bundle_json(posts: [Listing], held: [Depth], depths: [Depth], id: St
 }
 
 // The entries for the first `count` posts, with commas between them.
-pub spec fn entries_json(posts: [Listing], held: [Depth], depths: [Depth], count: Int) -> [u8] {
+pub spec fn entries_json(posts: [Listing], held: [Holding], depths: [Holding], count: Int) -> [u8] {
   if not (0 < count <= min(posts.size, min(held.size, depths.size))) { return [] }
   at = count - 1
   earlier = entries_json(posts, held, depths, at)
@@ -314,12 +307,15 @@ pub spec fn entries_json(posts: [Listing], held: [Depth], depths: [Depth], count
   if earlier.size == 0 { entry } else { earlier + ",".bytes + entry }
 }
 
-pub spec fn entry_json(id: Int, listing: Listing, held: Depth, depth: Depth) -> [u8] {
+pub spec fn entry_json(id: Int, listing: Listing, held: Holding, holding: Holding) -> [u8] {
   post = listing.post
   var text = `{"id":`.bytes + signed_decimal(id)
-  if is_sent(:headline, held, depth) { text = text + headline_json(post) }
-  if is_sent(:summary, held, depth) { text = text + `,"summary":`.bytes + post.summary.json.bytes }
-  if is_sent(:body, held, depth) { text = text + `,"body":`.bytes + post.body.json.bytes }
+  if is_sent(:headline, held, holding) { text = text + headline_json(post) }
+  if is_sent(:summary, held, holding) {
+    text = text + `,"summary":`.bytes + post.summary.json.bytes
+  }
+
+  if is_sent(:body, held, holding) { text = text + `,"body":`.bytes + post.body.json.bytes }
   text + marks_json(listing) + "}".bytes
 }
 
@@ -331,9 +327,8 @@ pub spec fn marks_json(listing: Listing) -> [u8] {
   }
 }
 
-// The only text that comes on the way to `marks` is the headline.
-spec fn is_sent(part: Depth, held: Depth, depth: Depth) -> Bool {
-  depth.includes(part) and not held.includes(part) and (depth is not :marks or part is :headline)
+spec fn is_sent(part: Depth, held: Holding, holding: Holding) -> Bool {
+  holding.has(part) and not held.has(part)
 }
 
 pub spec fn headline_json(post: Post) -> [u8] {
@@ -360,7 +355,7 @@ pub spec fn headline_json(post: Post) -> [u8] {
     + post.headline.json.bytes
 }
 
-pub spec fn waiting_json(posts: [Listing], depths: [Depth]) -> [u8] {
+pub spec fn waiting_json(posts: [Listing], depths: [Holding]) -> [u8] {
   `{"urgent":`.bytes
     + counts_json(posts, depths, :urgent)
     + `,"routine":`.bytes
@@ -376,13 +371,13 @@ pub spec fn notices_json(count: Int) -> [u8] {
 }
 
 // How many of the first `count` posts the reader is still owed a notice of.
-pub spec fn notices_unsent(posts: [Listing], depths: [Depth], count: Int) -> Int {
+pub spec fn notices_unsent(posts: [Listing], depths: [Holding], count: Int) -> Int {
   if not (0 < count <= min(posts.size, depths.size)) { return 0 }
   at = count - 1
   notices_unsent(posts, depths, at) + if is_owed_notice(posts[at], depths[at]) { 1 } else { 0 }
 }
 
-pub spec fn counts_json(posts: [Listing], depths: [Depth], priority: Priority) -> [u8] {
+pub spec fn counts_json(posts: [Listing], depths: [Holding], priority: Priority) -> [u8] {
   "[".bytes
     + signed_decimal(number_unsent(posts, depths, priority, :headline, posts.size))
     + ",".bytes
@@ -395,7 +390,7 @@ pub spec fn counts_json(posts: [Listing], depths: [Depth], priority: Priority) -
 // How many of the first `count` posts have this priority and lack this part.
 pub spec fn number_unsent(
   posts: [Listing],
-  depths: [Depth],
+  depths: [Holding],
   priority: Priority,
   part: Depth,
   count: Int,
@@ -408,7 +403,7 @@ pub spec fn number_unsent(
 }
 
 // The size of the entries that would complete the first `count` posts, each with a comma.
-pub spec fn bytes_unsent(posts: [Listing], depths: [Depth], count: Int) -> Int {
+pub spec fn bytes_unsent(posts: [Listing], depths: [Holding], count: Int) -> Int {
   if not (0 < count <= min(posts.size, depths.size)) { return 0 }
   at = count - 1
   earlier = bytes_unsent(posts, depths, at)

@@ -1,7 +1,7 @@
 // Why the sizes and counts that the packer works with are those of the JSON in wire.stet.
 part of bundle
 
-spec fn stand_for(candidates: [Candidate], posts: [Listing], held: [Depth]) -> Bool {
+spec fn stand_for(candidates: [Candidate], posts: [Listing], held: [Holding]) -> Bool {
   candidates.size == posts.size and held.size == posts.size and every at, candidate in candidates {
     entry.stands_for(candidate, at + 1, posts[at], held[at], wire.goal(posts, held, at))
   }
@@ -10,8 +10,8 @@ spec fn stand_for(candidates: [Candidate], posts: [Listing], held: [Depth]) -> B
 proof fn coherence_agrees(
   candidates: [Candidate],
   posts: [Listing],
-  held: [Depth],
-  depths: [Depth],
+  held: [Holding],
+  depths: [Holding],
 ) {
   require stand_for(candidates, posts, held)
   claim packing.is_coherent(candidates, depths)
@@ -19,7 +19,7 @@ proof fn coherence_agrees(
 }
 
 // A bundle brings each reply's parent, so a headline that it leaves out is needed just as before.
-proof fn still_needed(posts: [Listing], held: [Depth], depths: [Depth], start: Int) {
+proof fn still_needed(posts: [Listing], held: [Holding], depths: [Holding], start: Int) {
   require wire.has_parents(posts, held, depths) and 0 <= start <= posts.size
   claim every at in start..posts.size {
     wire.needs_headline(posts, depths, at)
@@ -35,22 +35,16 @@ proof fn still_needed(posts: [Listing], held: [Depth], depths: [Depth], start: I
 proof fn rest_agrees(
   candidates: [Candidate],
   posts: [Listing],
-  held: [Depth],
-  depths: [Depth],
+  held: [Holding],
+  depths: [Holding],
   at: Int,
 ) {
   require stand_for(candidates, posts, held) and packing.is_coherent(candidates, depths)
   require 0 <= at < posts.size
 
   spec candidate = candidates[at]
-  spec goal = wire.goal(posts, depths, at)
-  claim if depths[at].includes(candidate.goal) {
-    depths[at].includes(goal)
-  } else {
-    goal == candidate.goal
-  }
-
-  claim (candidate.awaits(:notice) and not depths[at].includes(:notice))
+  claim wire.goal(posts, depths, at) == candidate.goal
+  claim (candidate.awaits_notice() and not depths[at].has_marks)
     == wire.is_owed_notice(posts[at], depths[at])
 
   still_needed(posts, held, depths, at)
@@ -59,8 +53,8 @@ proof fn rest_agrees(
 proof fn totals_agree(
   candidates: [Candidate],
   posts: [Listing],
-  held: [Depth],
-  depths: [Depth],
+  held: [Holding],
+  depths: [Holding],
   count: Int,
 ) {
   require stand_for(candidates, posts, held) and packing.is_coherent(candidates, depths)
@@ -73,9 +67,8 @@ proof fn totals_agree(
     == wire.notices_unsent(posts, depths, count)
   claim every priority: Priority {
     every part: Depth {
-      part is :notice | :marks
-        or waiting.number_missing(candidates, depths, priority, part, count)
-          == wire.number_unsent(posts, depths, priority, part, count)
+      waiting.number_missing(candidates, depths, priority, part, count)
+        == wire.number_unsent(posts, depths, priority, part, count)
     }
   }
 
@@ -88,8 +81,8 @@ proof fn totals_agree(
 proof fn waiting_is_true(
   candidates: [Candidate],
   posts: [Listing],
-  held: [Depth],
-  depths: [Depth],
+  held: [Holding],
+  depths: [Holding],
   left: Waiting,
 ) {
   require stand_for(candidates, posts, held) and packing.is_coherent(candidates, depths)
@@ -102,8 +95,8 @@ proof fn waiting_is_true(
 proof fn size_is_room_taken(
   candidates: [Candidate],
   posts: [Listing],
-  held: [Depth],
-  depths: [Depth],
+  held: [Holding],
+  depths: [Holding],
 ) {
   require stand_for(candidates, posts, held) and packing.is_coherent(candidates, depths)
 
@@ -115,7 +108,7 @@ proof fn size_is_room_taken(
 }
 
 // A choice that costs nothing sends nothing.
-proof fn free_is_empty(candidates: [Candidate], depths: [Depth], count: Int) {
+proof fn free_is_empty(candidates: [Candidate], depths: [Holding], count: Int) {
   require packing.are_reachable(candidates, depths) and 0 <= count <= depths.size
   claim packing.total_cost(candidates, depths, count) >= 0
   claim (packing.total_cost(candidates, depths, count) == 0)
@@ -128,8 +121,8 @@ proof fn free_is_empty(candidates: [Candidate], depths: [Depth], count: Int) {
 proof fn allowed_is_possible(
   candidates: [Candidate],
   posts: [Listing],
-  held: [Depth],
-  depths: [Depth],
+  held: [Holding],
+  depths: [Holding],
   max_bytes: Int,
 ) {
   require stand_for(candidates, posts, held)
@@ -145,10 +138,10 @@ proof fn allowed_is_possible(
   }
 }
 
-proof fn empty_is_smallest(candidates: [Candidate], posts: [Listing], held: [Depth]) {
+proof fn empty_is_smallest(candidates: [Candidate], posts: [Listing], held: [Holding]) {
   require stand_for(candidates, posts, held)
   claim wire.bundle_size(posts, held, held) == fixed_size + waiting.digits_waiting(candidates, held)
-  claim every rival: List<Depth> {
+  claim every rival: List<Holding> {
     if wire.has_parents(posts, held, rival) and wire.was_waiting(posts, held, rival) {
       wire.bundle_size(posts, held, held) <= wire.bundle_size(posts, held, rival)
     }
@@ -160,22 +153,22 @@ proof fn empty_is_smallest(candidates: [Candidate], posts: [Listing], held: [Dep
   free_is_empty(candidates, held, posts.size)
 }
 
-proof fn urgency_agrees(candidates: [Candidate], posts: [Listing], held: [Depth]) {
+proof fn urgency_agrees(candidates: [Candidate], posts: [Listing], held: [Holding]) {
   require stand_for(candidates, posts, held)
   claim every at in 0..posts.size {
     candidates[at].priority == wire.priority_of(posts[at])
       and packing.stands_alone(candidates, at) == wire.stands_alone(posts, held, at)
   }
 
-  claim every depths: List<Depth> {
-    every other: List<Depth> {
+  claim every depths: List<Holding> {
+    every other: List<Holding> {
       packing.has_notices_of(candidates, :urgent, depths, other)
         == wire.has_urgent_notices_of(posts, held, depths, other)
     }
   }
 }
 
-proof fn needs_agree(candidates: [Candidate], posts: [Listing], held: [Depth], count: Int) {
+proof fn needs_agree(candidates: [Candidate], posts: [Listing], held: [Holding], count: Int) {
   require stand_for(candidates, posts, held) and 0 <= count <= posts.size
   claim every at in 0..count {
     every above in 0..posts.size {
@@ -186,10 +179,10 @@ proof fn needs_agree(candidates: [Candidate], posts: [Listing], held: [Depth], c
   if count > 0 { needs_agree(candidates, posts, held, count - 1) }
 }
 
-proof fn urgent_threads_agree(candidates: [Candidate], posts: [Listing], held: [Depth]) {
+proof fn urgent_threads_agree(candidates: [Candidate], posts: [Listing], held: [Holding]) {
   require stand_for(candidates, posts, held)
-  claim every depths: List<Depth> {
-    every other: List<Depth> {
+  claim every depths: List<Holding> {
+    every other: List<Holding> {
       packing.has_urgent_threads_of(candidates, 0, depths, other)
         == wire.has_urgent_threads_of(posts, held, depths, other)
     }
@@ -198,7 +191,7 @@ proof fn urgent_threads_agree(candidates: [Candidate], posts: [Listing], held: [
   needs_agree(candidates, posts, held, posts.size)
 }
 
-proof fn threads_are_whole(candidates: [Candidate], posts: [Listing], held: [Depth]) {
+proof fn threads_are_whole(candidates: [Candidate], posts: [Listing], held: [Holding]) {
   require stand_for(candidates, posts, held)
   require every at, listing in posts {
     if wire.needs_headline(posts, held, at) and listing.post.parent is some(parent) { parent <= at }

@@ -3,12 +3,12 @@
 // so has room for whichever of the rival's headlines comes next.
 part of packing
 
-pub spec fn is_within(depths: [Depth], other: [Depth]) -> Bool {
-  depths.size == other.size and every at, depth in depths { other[at].includes(depth) }
+pub spec fn is_within(depths: [Holding], other: [Holding]) -> Bool {
+  depths.size == other.size and every at, holding in depths { other[at].includes(holding) }
 }
 
 // This is what's left of `allowance` in a bundle that brings the reader to these depths.
-spec fn Budget.describes(self, posts: [Candidate], depths: [Depth], allowance: Int) -> Bool {
+spec fn Budget.describes(self, posts: [Candidate], depths: [Holding], allowance: Int) -> Bool {
   @room == allowance - total_cost(posts, depths, posts.size) and @waiting.describes(posts, depths)
 }
 
@@ -33,7 +33,7 @@ spec fn Plan.extends(self, before: Plan, posts: [Candidate]) -> Bool {
     and @allowance(posts) == before.allowance(posts)
 }
 
-spec fn Plan.can_become(self, rival: [Depth], posts: [Candidate]) -> Bool {
+spec fn Plan.can_become(self, rival: [Holding], posts: [Candidate]) -> Bool {
   is_within(@depths, rival) and is_allowed(posts, rival, @allowance(posts))
 }
 
@@ -49,8 +49,8 @@ spec fn has_turn_of(
   turns: [Turn],
   turn: Turn,
   start: Int,
-  depths: [Depth],
-  other: [Depth],
+  depths: [Holding],
+  other: [Holding],
 ) -> Bool {
   every at in 0..turns.size {
     if at >= start and turns[at] == turn and has_headline(other, at) { has_headline(depths, at) }
@@ -62,13 +62,11 @@ spec fn has_notices_from(
   posts: [Candidate],
   priority: Priority,
   start: Int,
-  depths: [Depth],
-  other: [Depth],
+  depths: [Holding],
+  other: [Holding],
 ) -> Bool {
   depths.size == posts.size and other.size == posts.size and every at, post in posts {
-    if at >= start and post.is_notice(priority) and other[at].includes(:notice) {
-      depths[at].includes(:notice)
-    }
+    if at >= start and post.owed_notice == priority and other[at].has_marks { depths[at].has_marks }
   }
 }
 
@@ -77,18 +75,18 @@ spec fn has_part_of(
   posts: [Candidate],
   priority: Priority,
   part: Depth,
-  depths: [Depth],
-  other: [Depth],
+  depths: [Holding],
+  other: [Holding],
 ) -> Bool {
   depths.size == posts.size and other.size == posts.size and every at, post in posts {
-    if post.priority == priority and post.awaits(part) and other[at].includes(part) {
-      depths[at].includes(part)
+    if post.priority == priority and post.awaits(part) and other[at].has(part) {
+      depths[at].has(part)
     }
   }
 }
 
 // These depths, with a post's headline and the missing ones above it.
-spec fn with_thread(posts: [Candidate], depths: [Depth], at: Int) -> [Depth] {
+spec fn with_thread(posts: [Candidate], depths: [Holding], at: Int) -> [Holding] {
   claim is_within(depths, result)
   claim every later in 0..depths.size {
     if later > at { result[later] == depths[later] }
@@ -104,11 +102,11 @@ spec fn with_thread(posts: [Candidate], depths: [Depth], at: Int) -> [Depth] {
     depths
   }
 
-  above.with_item_at(at, depths[at].plus(posts[at].headline_depth()))
+  above.with_item_at(at, depths[at].plus(posts[at].after_entry(:headline)))
 }
 
 // These depths, with just the missing headlines above a post.
-spec fn above_thread(posts: [Candidate], depths: [Depth], at: Int) -> [Depth] {
+spec fn above_thread(posts: [Candidate], depths: [Holding], at: Int) -> [Holding] {
   parent = posts.get(at)?.parent else return depths
   with_thread(posts, depths, parent)
 }
@@ -117,16 +115,16 @@ spec fn Plan.has_room_for_thread(self, posts: [Candidate], at: Int) -> Bool {
   room_taken(posts, with_thread(posts, @depths, at)) <= @allowance(posts)
 }
 
-proof fn nothing_new_costs_nothing(posts: [Candidate], depths: [Depth], count: Int) {
+proof fn nothing_new_costs_nothing(posts: [Candidate], depths: [Holding], count: Int) {
   require depths == posts.map(post => post.held) and 0 <= count <= posts.size
   claim total_cost(posts, depths, count) == 0
 
   if count > 0 { nothing_new_costs_nothing(posts, depths, count - 1) }
 }
 
-proof fn thread_is_reachable(posts: [Candidate], depths: [Depth], at: Int) {
+proof fn thread_is_reachable(posts: [Candidate], depths: [Holding], at: Int) {
   require are_reachable(posts, depths) and has_whole_threads(posts) and 0 <= at < posts.size
-  require has_headline(depths, at) or posts[at].goal.has_headline()
+  require has_headline(depths, at) or posts[at].goal.has(:headline)
   require every later, post in posts {
     if post.parent is some(parent) { parent < later }
   }
@@ -140,7 +138,7 @@ proof fn thread_is_reachable(posts: [Candidate], depths: [Depth], at: Int) {
   }
 }
 
-proof fn headline_has_thread(posts: [Candidate], depths: [Depth], at: Int) {
+proof fn headline_has_thread(posts: [Candidate], depths: [Holding], at: Int) {
   require is_coherent(posts, depths) and has_headline(depths, at)
   claim every above in 0..posts.size {
     if needs_above(posts, at, above) { has_headline(depths, above) }
@@ -148,12 +146,12 @@ proof fn headline_has_thread(posts: [Candidate], depths: [Depth], at: Int) {
 
   decreases at
 
-  if not posts[at].held.has_headline() and posts[at].parent is some(parent) and parent < at {
+  if not posts[at].held.has(:headline) and posts[at].parent is some(parent) and parent < at {
     headline_has_thread(posts, depths, parent)
   }
 }
 
-proof fn rival_has_thread(posts: [Candidate], depths: [Depth], rival: [Depth], at: Int) {
+proof fn rival_has_thread(posts: [Candidate], depths: [Holding], rival: [Holding], at: Int) {
   require is_coherent(posts, depths) and is_coherent(posts, rival) and is_within(depths, rival)
   require has_headline(rival, at)
   claim is_within(with_thread(posts, depths, at), rival)
@@ -165,7 +163,7 @@ proof fn rival_has_thread(posts: [Candidate], depths: [Depth], rival: [Depth], a
 }
 
 // Leaving something out of a bundle never makes it larger, though the waiting numbers may widen.
-pub proof fn less_takes_less(posts: [Candidate], less: [Depth], more: [Depth]) {
+pub proof fn less_takes_less(posts: [Candidate], less: [Holding], more: [Holding]) {
   require are_reachable(posts, less) and are_reachable(posts, more) and is_within(less, more)
   claim room_taken(posts, less) <= room_taken(posts, more)
 

@@ -4,7 +4,7 @@ part of waiting
 // How many of the first `count` posts have this priority and lack this part.
 pub spec fn number_missing(
   posts: [Candidate],
-  depths: [Depth],
+  depths: [Holding],
   priority: Priority,
   part: Depth,
   count: Int,
@@ -13,20 +13,19 @@ pub spec fn number_missing(
 
   if not (0 < count <= min(posts.size, depths.size)) { return 0 }
   post = posts[count - 1]
-  is_missing =
-    post.priority == priority and post.awaits(part) and not depths[count - 1].includes(part)
+  is_missing = post.priority == priority and post.awaits(part) and not depths[count - 1].has(part)
   number_missing(posts, depths, priority, part, count - 1) + if is_missing { 1 } else { 0 }
 }
 
-pub spec fn notices_missing(posts: [Candidate], depths: [Depth], count: Int) -> Int {
+pub spec fn notices_missing(posts: [Candidate], depths: [Holding], count: Int) -> Int {
   claim result >= 0
 
   if not (0 < count <= min(posts.size, depths.size)) { return 0 }
-  is_missing = posts[count - 1].awaits(:notice) and not depths[count - 1].includes(:notice)
+  is_missing = posts[count - 1].awaits_notice() and not depths[count - 1].has_marks
   notices_missing(posts, depths, count - 1) + if is_missing { 1 } else { 0 }
 }
 
-pub spec fn bytes_missing(posts: [Candidate], depths: [Depth], count: Int) -> Int {
+pub spec fn bytes_missing(posts: [Candidate], depths: [Holding], count: Int) -> Int {
   claim result >= 0
 
   if not (0 < count <= min(posts.size, depths.size)) { return 0 }
@@ -34,13 +33,13 @@ pub spec fn bytes_missing(posts: [Candidate], depths: [Depth], count: Int) -> In
   bytes_missing(posts, depths, count - 1) + post.sizes.between(depths[count - 1], post.goal)
 }
 
-spec fn Parts.describes(self, posts: [Candidate], depths: [Depth], priority: Priority) -> Bool {
+spec fn Parts.describes(self, posts: [Candidate], depths: [Holding], priority: Priority) -> Bool {
   @headlines == number_missing(posts, depths, priority, :headline, posts.size)
     and @summaries == number_missing(posts, depths, priority, :summary, posts.size)
     and @bodies == number_missing(posts, depths, priority, :body, posts.size)
 }
 
-pub spec fn Waiting.describes(self, posts: [Candidate], depths: [Depth]) -> Bool {
+pub spec fn Waiting.describes(self, posts: [Candidate], depths: [Holding]) -> Bool {
   @urgent.describes(posts, depths, :urgent)
     and @routine.describes(posts, depths, :routine)
     and @bytes == bytes_missing(posts, depths, posts.size)
@@ -53,14 +52,14 @@ spec fn notices_width(count: Int) -> Int {
   if count > 0 { notices_label.size + width(count) } else { 0 }
 }
 
-spec fn digits_missing(posts: [Candidate], depths: [Depth], priority: Priority) -> Int {
+spec fn digits_missing(posts: [Candidate], depths: [Holding], priority: Priority) -> Int {
   width(number_missing(posts, depths, priority, :headline, posts.size))
     + width(number_missing(posts, depths, priority, :summary, posts.size))
     + width(number_missing(posts, depths, priority, :body, posts.size))
 }
 
 // The bytes that the numbers take, once the reader has each post to these depths.
-pub spec fn digits_waiting(posts: [Candidate], depths: [Depth]) -> Int {
+pub spec fn digits_waiting(posts: [Candidate], depths: [Holding]) -> Int {
   digits_missing(posts, depths, :urgent)
     + digits_missing(posts, depths, :routine)
     + width(bytes_missing(posts, depths, posts.size))
@@ -68,27 +67,26 @@ pub spec fn digits_waiting(posts: [Candidate], depths: [Depth]) -> Int {
 }
 
 // Each total moves by just the share of the post that changed.
-pub proof fn one_post_changes(posts: [Candidate], depths: [Depth], at: Int, depth: Depth) {
-  require depths.size == posts.size and 0 <= at < posts.size and depth.includes(depths[at])
+pub proof fn one_post_changes(posts: [Candidate], depths: [Holding], at: Int, holding: Holding) {
+  require depths.size == posts.size and 0 <= at < posts.size and holding.includes(depths[at])
 
   spec post = posts[at]
-  spec deeper = depths.with_item_at(at, depth)
+  spec deeper = depths.with_item_at(at, holding)
   claim total_cost(posts, deeper, posts.size)
-    == total_cost(posts, depths, posts.size) - post.cost(depths[at]) + post.cost(depth)
+    == total_cost(posts, depths, posts.size) - post.cost(depths[at]) + post.cost(holding)
   claim bytes_missing(posts, deeper, posts.size)
     == bytes_missing(posts, depths, posts.size)
       - post.sizes.between(depths[at], post.goal)
-      + post.sizes.between(depth, post.goal)
-  spec is_told =
-    post.awaits(:notice) and depth.includes(:notice) and not depths[at].includes(:notice)
+      + post.sizes.between(holding, post.goal)
+  spec is_told = post.awaits_notice() and holding.has_marks and not depths[at].has_marks
   claim notices_missing(posts, deeper, posts.size)
     == notices_missing(posts, depths, posts.size) - if is_told { 1 } else { 0 }
   claim every priority: Priority {
     every part: Depth {
       is_sent = post.priority == priority
         and post.awaits(part)
-        and depth.includes(part)
-        and not depths[at].includes(part)
+        and holding.has(part)
+        and not depths[at].has(part)
       number_missing(posts, deeper, priority, part, posts.size)
         == number_missing(posts, depths, priority, part, posts.size) - if is_sent { 1 } else { 0 }
     }
@@ -106,8 +104,8 @@ proof fn widens_slowly(small: Int, large: Int) {
 // How many more of the first `count` posts lack this part at the lesser depths.
 spec fn extra_missing(
   posts: [Candidate],
-  less: [Depth],
-  more: [Depth],
+  less: [Holding],
+  more: [Holding],
   priority: Priority,
   part: Depth,
   count: Int,
@@ -116,7 +114,7 @@ spec fn extra_missing(
     - number_missing(posts, more, priority, part, count)
 }
 
-spec fn extra_parts(posts: [Candidate], less: [Depth], more: [Depth], count: Int) -> Int {
+spec fn extra_parts(posts: [Candidate], less: [Holding], more: [Holding], count: Int) -> Int {
   extra_missing(posts, less, more, :urgent, :headline, count)
     + extra_missing(posts, less, more, :urgent, :summary, count)
     + extra_missing(posts, less, more, :urgent, :body, count)
@@ -127,7 +125,7 @@ spec fn extra_parts(posts: [Candidate], less: [Depth], more: [Depth], count: Int
 
 // Each part that's sent costs more than a digit of its count, and a digit for every ten bytes that
 // it takes off the total. A notice pays for the label of its count as well.
-proof fn parts_pay_for_digits(posts: [Candidate], less: [Depth], more: [Depth], count: Int) {
+proof fn parts_pay_for_digits(posts: [Candidate], less: [Holding], more: [Holding], count: Int) {
   require are_reachable(posts, less) and are_reachable(posts, more) and is_within(less, more)
   require 0 <= count <= posts.size
 
@@ -145,8 +143,8 @@ proof fn parts_pay_for_digits(posts: [Candidate], less: [Depth], more: [Depth], 
 
 proof fn counts_widen_slowly(
   posts: [Candidate],
-  less: [Depth],
-  more: [Depth],
+  less: [Holding],
+  more: [Holding],
   priority: Priority,
   part: Depth,
 ) {
@@ -159,7 +157,7 @@ proof fn counts_widen_slowly(
   widens_slowly(smaller, larger)
 }
 
-pub proof fn digits_cost_less_than_parts(posts: [Candidate], less: [Depth], more: [Depth]) {
+pub proof fn digits_cost_less_than_parts(posts: [Candidate], less: [Holding], more: [Holding]) {
   require are_reachable(posts, less) and are_reachable(posts, more) and is_within(less, more)
 
   spec extra_cost = total_cost(posts, more, posts.size) - total_cost(posts, less, posts.size)
