@@ -5,8 +5,9 @@ import codec
 import sha256
 import server/store
 import ./candidate { Candidate }
+import ./choice { has_headline }
 import ./entry { Entry }
-import ./packing { has_headline }
+import ./packing
 import ./holding { Depth, Holding }
 import ./post { Listing, PostId, Priority }
 import ./receipt { Receipt }
@@ -134,7 +135,7 @@ pub fn memory_to_pack(post_count: Size, max_bytes: Size) -> Size {
 // The board as it stands for one reader. It keeps each post's sizes and not its Entry, since a
 // large board leaves no room for a copy of its headlines.
 type Backlog { posts: [Listing], held: [Holding], candidates: List<Candidate> }
-  claim stand_for(@candidates, @posts, @held) and packing.has_whole_threads(@candidates)
+  claim stand_for(@candidates, @posts, @held) and choice.has_whole_threads(@candidates)
 
 fn Backlog.new(posts: [Listing], held: [Holding]) -> Backlog {
   proved require held.size == posts.size and has_true_notices(posts, held)
@@ -220,7 +221,7 @@ fn Backlog.choose(self, max_bytes: Size, wanted: [PostId]) -> List<Holding> {
   // The room is exact, so the packer's claims cover every bundle whose JSON would fit.
   prove every rival: List<Holding> {
     if wire.is_possible(@posts, @held, rival, max_bytes) {
-      packing.is_allowed(@candidates, rival, room)
+      choice.is_allowed(@candidates, rival, room)
     }
   }
 
@@ -248,7 +249,7 @@ fn Backlog.to_json(self, depths: [Holding], id: Str) -> Text {
 }
 
 fn deliveries_of(held: [Holding], depths: [Holding]) -> List<Delivery> {
-  proved require packing.is_within(held, depths)
+  proved require choice.is_within(held, depths)
 
   // Whatever text a receipt leaves out, the reader had already.
   proved require every at, holding in depths {

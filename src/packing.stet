@@ -2,6 +2,12 @@
 part proofs/packing
 
 import ./candidate { Candidate }
+import ./choice {
+  above_thread, are_reachable, has_headline, has_notices_from, has_notices_of, has_part_of,
+  has_standalone_of, has_text_of, has_thread_of, has_urgent_of, has_urgent_threads_from,
+  has_urgent_threads_of, has_wanted_of, has_whole_threads, is_allowed, is_coherent, is_within,
+  needs_above, room_taken, serves_wanted_first, stands_alone, total_cost, with_thread,
+}
 import ./holding { Depth, Holding }
 import ./post { Priority }
 import ./waiting { Waiting, digits_waiting, one_post_changes, waiting_after }
@@ -9,145 +15,6 @@ import ./waiting { Waiting, digits_waiting, one_post_changes, waiting_after }
 pub fn parents_come_first(posts: [Candidate]) -> Bool {
   every at, post in posts {
     if post.parent is some(parent) { parent < at } else { true }
-  }
-}
-
-// Each headline that's waiting has its parent's either held or waiting too.
-pub spec fn has_whole_threads(posts: [Candidate]) -> Bool {
-  every post in posts {
-    if not post.held.has(:headline) and post.goal.has(:headline) and post.parent is some(parent) {
-      parent < posts.size
-        and (posts[parent].held.has(:headline) or posts[parent].goal.has(:headline))
-    }
-  }
-}
-
-// The bytes that the first `count` posts take, in a bundle that brings the reader to these depths.
-pub spec fn total_cost(posts: [Candidate], depths: [Holding], count: Int) -> Int {
-  if not (0 < count <= min(posts.size, depths.size)) { return 0 }
-  total_cost(posts, depths, count - 1) + posts[count - 1].cost(depths[count - 1])
-}
-
-pub spec fn has_headline(depths: [Holding], at: Int) -> Bool {
-  0 <= at < depths.size and depths[at].has(:headline)
-}
-
-pub spec fn are_reachable(posts: [Candidate], depths: [Holding]) -> Bool {
-  depths.size == posts.size and every at, post in posts { post.can_reach(depths[at]) }
-}
-
-// The reader keeps what they had, gets only what may be sent, and has the parent's headline for
-// each new headline.
-pub spec fn is_coherent(posts: [Candidate], depths: [Holding]) -> Bool {
-  are_reachable(posts, depths) and every at, post in posts {
-    if not post.held.has(:headline) and has_headline(depths, at) and post.parent is some(parent) {
-      has_headline(depths, parent)
-    }
-  }
-}
-
-// The bytes that depend on what's chosen: the posts, and the numbers that say what's left waiting.
-pub spec fn room_taken(posts: [Candidate], depths: [Holding]) -> Int {
-  total_cost(posts, depths, posts.size) + digits_waiting(posts, depths)
-}
-
-pub spec fn is_allowed(posts: [Candidate], depths: [Holding], room: Int) -> Bool {
-  is_coherent(posts, depths) and room_taken(posts, depths) <= room
-}
-
-// `depths` has every notice of this priority that `other` has.
-pub spec fn has_notices_of(
-  posts: [Candidate],
-  priority: Priority,
-  depths: [Holding],
-  other: [Holding],
-) -> Bool {
-  depths.size == posts.size and other.size == posts.size and every at, post in posts {
-    if post.owed_notice == priority and other[at].has_marks { depths[at].has_marks }
-  }
-}
-
-// `depths` has every urgent headline that `other` has.
-pub spec fn has_urgent_of(posts: [Candidate], depths: [Holding], other: [Holding]) -> Bool {
-  every at, post in posts {
-    if post.priority is :urgent and has_headline(other, at) { has_headline(depths, at) }
-  }
-}
-
-// The post is urgent, and so is every headline that it needs above it.
-pub spec fn stands_alone(posts: [Candidate], at: Int) -> Bool {
-  decreases max(at, 0)
-
-  if not (0 <= at < posts.size) or posts[at].priority is :routine { return false }
-  parent = posts[at].parent else return true
-  parent < at and (posts[parent].held.has(:headline) or stands_alone(posts, parent))
-}
-
-// `depths` has every such headline that `other` has.
-pub spec fn has_standalone_of(posts: [Candidate], depths: [Holding], other: [Holding]) -> Bool {
-  every at in 0..posts.size {
-    if stands_alone(posts, at) and has_headline(other, at) { has_headline(depths, at) }
-  }
-}
-
-// The reader lacks this post's headline, and `above` is that post or one that they need above it.
-pub spec fn needs_above(posts: [Candidate], at: Int, above: Int) -> Bool {
-  decreases max(at, 0)
-
-  if not (0 <= at < posts.size) or posts[at].held.has(:headline) { return false }
-  above == at
-    or (posts[at].parent is some(parent) and parent < at and needs_above(posts, parent, above))
-}
-
-// `depths` has every such headline of this post's that `other` has.
-pub spec fn has_thread_of(
-  posts: [Candidate],
-  at: Int,
-  depths: [Holding],
-  other: [Holding],
-) -> Bool {
-  every above in 0..posts.size {
-    if needs_above(posts, at, above) and has_headline(other, above) { has_headline(depths, above) }
-  }
-}
-
-// The same for each urgent post from `start` on.
-pub spec fn has_urgent_threads_of(
-  posts: [Candidate],
-  start: Int,
-  depths: [Holding],
-  other: [Holding],
-) -> Bool {
-  every at, post in posts {
-    if at >= start and post.priority is :urgent and post.goal.has(:headline) {
-      has_thread_of(posts, at, depths, other)
-    }
-  }
-}
-
-// `depths` has all the text of this post that `other` has.
-pub spec fn has_text_of(at: Int, depths: [Holding], other: [Holding]) -> Bool {
-  0 <= at < min(depths.size, other.size) and depths[at].has(other[at].depth)
-}
-
-// The same for each of the first `count` wanted posts.
-pub spec fn has_wanted_of(wanted: [Size], count: Int, depths: [Holding], other: [Holding]) -> Bool {
-  every place, at in wanted {
-    if place < count { has_text_of(at, depths, other) }
-  }
-}
-
-// `depths` has all that `rival` has of each wanted post, up to the first of which it has more.
-pub spec fn serves_wanted_first(
-  wanted: [Size],
-  count: Int,
-  depths: [Holding],
-  rival: [Holding],
-) -> Bool {
-  every place, at in wanted {
-    if place < count and has_wanted_of(wanted, place, rival, depths) {
-      has_text_of(at, depths, rival)
-    }
   }
 }
 
@@ -189,8 +56,8 @@ pub fn choose(posts: [Candidate], room: Size, wanted: [Size]) -> List<Holding> {
   claim every rival: List<Holding> {
     if is_allowed(posts, rival, room)
         and has_notices_of(posts, :urgent, rival, result)
-        and has_urgent_threads_of(posts, 0, rival, result) {
-      has_urgent_threads_of(posts, 0, result, rival)
+        and has_urgent_threads_of(posts, rival, result) {
+      has_urgent_threads_of(posts, result, rival)
     }
   }
 
@@ -198,7 +65,7 @@ pub fn choose(posts: [Candidate], room: Size, wanted: [Size]) -> List<Holding> {
   claim every rival: List<Holding> {
     if is_allowed(posts, rival, room)
         and has_notices_of(posts, :urgent, rival, result)
-        and has_urgent_threads_of(posts, 0, rival, result) {
+        and has_urgent_threads_of(posts, rival, result) {
       serves_wanted_first(wanted, wanted.size, result, rival)
     }
   }
@@ -235,11 +102,11 @@ pub fn choose(posts: [Candidate], room: Size, wanted: [Size]) -> List<Holding> {
   prove every rival: List<Holding> {
     if is_allowed(posts, rival, room)
         and has_notices_of(posts, :urgent, rival, plan.depths)
-        and has_urgent_threads_of(posts, 0, rival, plan.depths) {
-      started.can_become(rival, posts) and has_urgent_threads_of(posts, 0, started.depths, rival)
+        and has_urgent_threads_of(posts, rival, plan.depths) {
+      started.can_become(rival, posts) and has_urgent_threads_of(posts, started.depths, rival)
     }
   } by {
-    prove has_urgent_threads_of(posts, 0, rival, started.depths)
+    prove has_urgent_threads_of(posts, rival, started.depths)
     prove every at, post in posts { post.held.has(:headline) or needs_above(posts, at, at) }
   }
 
@@ -350,7 +217,7 @@ fn Plan.fill_rest(edit self, posts: [Candidate], turns: [Turn]) {
     prove has_notices_of(posts, :routine, all_notices.depths, rival)
     prove has_part_of(posts, :urgent, :summary, all_urgent.depths, rival)
     prove has_part_of(posts, :urgent, :body, all_urgent.depths, rival)
-    prove has_turn_of(turns, :routine, 0, routine.depths, rival)
+    prove has_turn_of(turns, :routine, routine.depths, rival)
     prove has_part_of(posts, :routine, :headline, routine.depths, rival)
 
     // The last two passes complete that list.
@@ -396,16 +263,16 @@ fn Plan.add_headlines(edit self, posts: [Candidate], turns: [Turn], turn: Turn) 
   proved require @is_sound(posts) and turns.size == posts.size
   claim @extends(old self, posts)
   claim every rival: List<Holding> {
-    if (old self).can_become(rival, posts) and has_turn_of(turns, turn, 0, rival, @depths) {
-      is_within(@depths, rival) and has_turn_of(turns, turn, 0, @depths, rival)
+    if (old self).can_become(rival, posts) and has_turn_of(turns, turn, rival, @depths) {
+      is_within(@depths, rival) and has_turn_of(turns, turn, @depths, rival)
     }
   }
 
   for at in reverse 0..posts.size {
     invariant @extends(old self, posts)
     invariant every rival: List<Holding> {
-      if (old self).can_become(rival, posts) and has_turn_of(turns, turn, at, rival, @depths) {
-        is_within(@depths, rival) and has_turn_of(turns, turn, at, @depths, rival)
+      if (old self).can_become(rival, posts) and has_turn_from(turns, turn, at, rival, @depths) {
+        is_within(@depths, rival) and has_turn_from(turns, turn, at, @depths, rival)
       }
     }
 
@@ -516,16 +383,17 @@ fn Plan.start_urgent_threads(edit self, posts: [Candidate]) {
   proved require @is_sound(posts)
   claim @extends(old self, posts)
   claim every rival: List<Holding> {
-    if (old self).can_become(rival, posts) and has_urgent_threads_of(posts, 0, rival, @depths) {
-      is_within(@depths, rival) and has_urgent_threads_of(posts, 0, @depths, rival)
+    if (old self).can_become(rival, posts) and has_urgent_threads_of(posts, rival, @depths) {
+      is_within(@depths, rival) and has_urgent_threads_of(posts, @depths, rival)
     }
   }
 
   for at in reverse 0..posts.size {
     invariant @extends(old self, posts)
     invariant every rival: List<Holding> {
-      if (old self).can_become(rival, posts) and has_urgent_threads_of(posts, at, rival, @depths) {
-        is_within(@depths, rival) and has_urgent_threads_of(posts, at, @depths, rival)
+      if (old self).can_become(rival, posts)
+          and has_urgent_threads_from(posts, at, rival, @depths) {
+        is_within(@depths, rival) and has_urgent_threads_from(posts, at, @depths, rival)
       }
     }
 

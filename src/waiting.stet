@@ -2,7 +2,7 @@
 part proofs/waiting
 
 import ./candidate { Candidate }
-import ./packing { is_within, are_reachable, total_cost }
+import ./choice { is_within, are_reachable, total_cost }
 import ./holding { Depth, Holding }
 import ./post { Priority }
 

@@ -3,7 +3,7 @@
 //
 // `posts` is the whole board, from post 1 on. `held` is how much of each the reader has now, and
 // `depths` is how much they have once the bundle has arrived.
-import ./packing { has_headline, is_within }
+import ./choice { has_headline, is_within }
 import ./holding { Depth, Holding }
 import ./post { Listing, Post, PostId, Priority }
 

@@ -14,7 +14,7 @@ proof fn coherence_agrees(
   depths: [Holding],
 ) {
   require stand_for(candidates, posts, held)
-  claim packing.is_coherent(candidates, depths)
+  claim choice.is_coherent(candidates, depths)
     == (wire.has_parents(posts, held, depths) and wire.was_waiting(posts, held, depths))
 }
 
@@ -39,7 +39,7 @@ proof fn rest_agrees(
   depths: [Holding],
   at: Int,
 ) {
-  require stand_for(candidates, posts, held) and packing.is_coherent(candidates, depths)
+  require stand_for(candidates, posts, held) and choice.is_coherent(candidates, depths)
   require 0 <= at < posts.size
 
   spec candidate = candidates[at]
@@ -57,11 +57,11 @@ proof fn totals_agree(
   depths: [Holding],
   count: Int,
 ) {
-  require stand_for(candidates, posts, held) and packing.is_coherent(candidates, depths)
+  require stand_for(candidates, posts, held) and choice.is_coherent(candidates, depths)
   require 0 <= count <= posts.size
 
   spec entries_size = wire.entries_json(posts, held, depths, count).size
-  claim packing.total_cost(candidates, depths, count) == entries_size + min(entries_size, 1)
+  claim choice.total_cost(candidates, depths, count) == entries_size + min(entries_size, 1)
   claim waiting.bytes_missing(candidates, depths, count) == wire.bytes_unsent(posts, depths, count)
   claim waiting.notices_missing(candidates, depths, count)
     == wire.notices_unsent(posts, depths, count)
@@ -85,7 +85,7 @@ proof fn waiting_is_true(
   depths: [Holding],
   left: Waiting,
 ) {
-  require stand_for(candidates, posts, held) and packing.is_coherent(candidates, depths)
+  require stand_for(candidates, posts, held) and choice.is_coherent(candidates, depths)
   require left.describes(candidates, depths)
   claim left.to_json() == wire.waiting_json(posts, depths)
 
@@ -98,20 +98,20 @@ proof fn size_is_room_taken(
   held: [Holding],
   depths: [Holding],
 ) {
-  require stand_for(candidates, posts, held) and packing.is_coherent(candidates, depths)
+  require stand_for(candidates, posts, held) and choice.is_coherent(candidates, depths)
 
-  spec spare_comma = min(packing.total_cost(candidates, depths, posts.size), 1)
+  spec spare_comma = min(choice.total_cost(candidates, depths, posts.size), 1)
   claim wire.bundle_size(posts, held, depths)
-    == fixed_size + packing.room_taken(candidates, depths) - spare_comma
+    == fixed_size + choice.room_taken(candidates, depths) - spare_comma
 
   totals_agree(candidates, posts, held, depths, posts.size)
 }
 
 // A choice that costs nothing sends nothing.
 proof fn free_is_empty(candidates: [Candidate], depths: [Holding], count: Int) {
-  require packing.are_reachable(candidates, depths) and 0 <= count <= depths.size
-  claim packing.total_cost(candidates, depths, count) >= 0
-  claim (packing.total_cost(candidates, depths, count) == 0)
+  require choice.are_reachable(candidates, depths) and 0 <= count <= depths.size
+  claim choice.total_cost(candidates, depths, count) >= 0
+  claim (choice.total_cost(candidates, depths, count) == 0)
     == every at in 0..count { depths[at] == candidates[at].held }
 
   if count > 0 { free_is_empty(candidates, depths, count - 1) }
@@ -127,14 +127,14 @@ proof fn allowed_is_possible(
 ) {
   require stand_for(candidates, posts, held)
   require fixed_size + waiting.digits_waiting(candidates, held) <= max_bytes
-  claim packing.is_allowed(candidates, depths, max_bytes - fixed_size + 1)
+  claim choice.is_allowed(candidates, depths, max_bytes - fixed_size + 1)
     == wire.is_possible(posts, held, depths, max_bytes)
 
   coherence_agrees(candidates, posts, held, depths)
-  if packing.is_coherent(candidates, depths) {
+  if choice.is_coherent(candidates, depths) {
     size_is_room_taken(candidates, posts, held, depths)
     free_is_empty(candidates, depths, posts.size)
-    prove if packing.total_cost(candidates, depths, posts.size) == 0 { depths == held }
+    prove if choice.total_cost(candidates, depths, posts.size) == 0 { depths == held }
   }
 }
 
@@ -157,12 +157,12 @@ proof fn urgency_agrees(candidates: [Candidate], posts: [Listing], held: [Holdin
   require stand_for(candidates, posts, held)
   claim every at in 0..posts.size {
     candidates[at].priority == wire.priority_of(posts[at])
-      and packing.stands_alone(candidates, at) == wire.stands_alone(posts, held, at)
+      and choice.stands_alone(candidates, at) == wire.stands_alone(posts, held, at)
   }
 
   claim every depths: List<Holding> {
     every other: List<Holding> {
-      packing.has_notices_of(candidates, :urgent, depths, other)
+      choice.has_notices_of(candidates, :urgent, depths, other)
         == wire.has_urgent_notices_of(posts, held, depths, other)
     }
   }
@@ -172,7 +172,7 @@ proof fn needs_agree(candidates: [Candidate], posts: [Listing], held: [Holding],
   require stand_for(candidates, posts, held) and 0 <= count <= posts.size
   claim every at in 0..count {
     every above in 0..posts.size {
-      packing.needs_above(candidates, at, above) == wire.needs_above(posts, held, at, above)
+      choice.needs_above(candidates, at, above) == wire.needs_above(posts, held, at, above)
     }
   }
 
@@ -183,7 +183,7 @@ proof fn urgent_threads_agree(candidates: [Candidate], posts: [Listing], held: [
   require stand_for(candidates, posts, held)
   claim every depths: List<Holding> {
     every other: List<Holding> {
-      packing.has_urgent_threads_of(candidates, 0, depths, other)
+      choice.has_urgent_threads_of(candidates, depths, other)
         == wire.has_urgent_threads_of(posts, held, depths, other)
     }
   }
@@ -197,5 +197,5 @@ proof fn threads_are_whole(candidates: [Candidate], posts: [Listing], held: [Hol
     if wire.needs_headline(posts, held, at) and listing.post.parent is some(parent) { parent <= at }
   }
 
-  claim packing.has_whole_threads(candidates)
+  claim choice.has_whole_threads(candidates)
 }

@@ -1,11 +1,9 @@
-// The terms and lemmas behind the claims of `choose`. Urgency is proved against a rival: any bundle
-// that fits. While the rival has each headline that the plan chose, the plan stays within it, and
-// so has room for whichever of the rival's headlines comes next.
+// The lemmas behind the claims of `choose`, and what they say of the packer's private types.
+//
+// Urgency is proved against a rival: any bundle that fits. While the rival has each headline that
+// the plan chose, the plan stays within it, and so has room for whichever of the rival's headlines
+// comes next.
 part of packing
-
-pub spec fn is_within(depths: [Holding], other: [Holding]) -> Bool {
-  depths.size == other.size and every at, holding in depths { other[at].includes(holding) }
-}
 
 // This is what's left of `allowance` in a bundle that brings the reader to these depths.
 spec fn Budget.describes(self, posts: [Candidate], depths: [Holding], allowance: Int) -> Bool {
@@ -44,8 +42,12 @@ spec fn are_turns(posts: [Candidate], turns: [Turn]) -> Bool {
   }
 }
 
-// From `start` on, `depths` has every headline of this turn that `other` has.
-spec fn has_turn_of(
+// `depths` has every headline of this turn that `other` has.
+spec fn has_turn_of(turns: [Turn], turn: Turn, depths: [Holding], other: [Holding]) -> Bool {
+  has_turn_from(turns, turn, 0, depths, other)
+}
+
+spec fn has_turn_from(
   turns: [Turn],
   turn: Turn,
   start: Int,
@@ -55,60 +57,6 @@ spec fn has_turn_of(
   every at in 0..turns.size {
     if at >= start and turns[at] == turn and has_headline(other, at) { has_headline(depths, at) }
   }
-}
-
-// From `start` on, `depths` has every notice of this priority that `other` has.
-spec fn has_notices_from(
-  posts: [Candidate],
-  priority: Priority,
-  start: Int,
-  depths: [Holding],
-  other: [Holding],
-) -> Bool {
-  depths.size == posts.size and other.size == posts.size and every at, post in posts {
-    if at >= start and post.owed_notice == priority and other[at].has_marks { depths[at].has_marks }
-  }
-}
-
-// `depths` has this part of every post of this priority for which `other` has it.
-spec fn has_part_of(
-  posts: [Candidate],
-  priority: Priority,
-  part: Depth,
-  depths: [Holding],
-  other: [Holding],
-) -> Bool {
-  depths.size == posts.size and other.size == posts.size and every at, post in posts {
-    if post.priority == priority and post.awaits(part) and other[at].has(part) {
-      depths[at].has(part)
-    }
-  }
-}
-
-// These depths, with a post's headline and the missing ones above it.
-spec fn with_thread(posts: [Candidate], depths: [Holding], at: Int) -> [Holding] {
-  claim is_within(depths, result)
-  claim every later in 0..depths.size {
-    if later > at { result[later] == depths[later] }
-  }
-
-  claim if 0 <= at < posts.size and depths.size == posts.size { has_headline(result, at) }
-  decreases max(at, 0)
-
-  if not (0 <= at < min(posts.size, depths.size)) or has_headline(depths, at) { return depths }
-  above = if posts[at].parent is some(parent) and parent < at {
-    with_thread(posts, depths, parent)
-  } else {
-    depths
-  }
-
-  above.with_item_at(at, depths[at].plus(posts[at].after_entry(:headline)))
-}
-
-// These depths, with just the missing headlines above a post.
-spec fn above_thread(posts: [Candidate], depths: [Holding], at: Int) -> [Holding] {
-  parent = posts.get(at)?.parent else return depths
-  with_thread(posts, depths, parent)
 }
 
 spec fn Plan.has_room_for_thread(self, posts: [Candidate], at: Int) -> Bool {
