@@ -80,3 +80,9 @@ pub spec fn Candidate.can_reach(self, holding: Holding) -> Bool {
     and @goal.includes(holding)
     and (holding.depth != @held.depth or @awaits_notice())
 }
+
+pub fn parents_come_first(posts: [Candidate]) -> Bool {
+  every at, post in posts {
+    if post.parent is some(parent) { parent < at } else { true }
+  }
+}
