@@ -26,7 +26,7 @@ pub data TooSmall { needed: Int }
 const opening = `{"posts":[`
 const id_size = 8
 
-// The bytes of a bundle that are neither posts nor the digits of what's waiting.
+// The bytes of a bundle that are neither posts nor the `width` of what's waiting.
 const fixed_size =
   `{"posts":[],"waiting":{"urgent":[,,],"routine":[,,],"bytes":},"id":""}`.size + id_size
 
@@ -49,11 +49,11 @@ pub spec fn brings_parents(posts: [Listing], held: [Holding], deliveries: [Deliv
 }
 
 // How much of each post a reader has once they've confirmed these deliveries.
-pub spec fn depths_after(held: [Holding], deliveries: [Delivery]) -> [Holding] {
+pub spec fn holdings_after(held: [Holding], deliveries: [Delivery]) -> [Holding] {
   claim result.size == held.size
 
   last = deliveries.last() else return held
-  earlier = depths_after(held, deliveries[..deliveries.size - 1])
+  earlier = holdings_after(held, deliveries[..deliveries.size - 1])
   if last.post > held.size { return earlier }
   earlier.with_item_at(last.post - 1, earlier[last.post - 1].plus(last.receipt.holding()))
 }
@@ -78,24 +78,24 @@ pub fn pack(posts: [Listing], held: [Holding], max_bytes: Size, wanted: [PostId]
 
   // The JSON has just the text that a confirmation would mark as read, and says what that leaves.
   claim if succeeds {
-    result.json == bundle_json(posts, held, depths_after(held, result.deliveries), result.id)
+    result.json == bundle_json(posts, held, holdings_after(held, result.deliveries), result.id)
       and result.deliveries.all(delivery => delivery.post <= posts.size)
   }
 
   // A confirmation marks only what was waiting, so it never skips a current post's text.
   claim if succeeds {
-    wire.was_waiting(posts, held, depths_after(held, result.deliveries))
+    wire.was_waiting(posts, held, holdings_after(held, result.deliveries))
   }
 
   // A post that has ended brings no text but a headline that a current reply needs.
   claim if succeeds {
-    wire.has_no_stale_text(posts, held, depths_after(held, result.deliveries))
+    wire.has_no_stale_text(posts, held, holdings_after(held, result.deliveries))
   }
 
   // No urgent notice is left out for any text, nor an urgent headline for routine text. Nothing is
   // left out that could be added.
   claim if succeeds {
-    after = depths_after(held, result.deliveries)
+    after = holdings_after(held, result.deliveries)
     wire.puts_notices_first(posts, held, after, max_bytes)
       and wire.puts_urgent_first(posts, held, after, max_bytes)
       and wire.is_full(posts, held, after, max_bytes)
@@ -103,12 +103,12 @@ pub fn pack(posts: [Listing], held: [Holding], max_bytes: Size, wanted: [PostId]
 
   // Nothing else keeps out the start of a thread that's too long to reach its urgent reply.
   claim if succeeds {
-    wire.starts_urgent_threads(posts, held, depths_after(held, result.deliveries), max_bytes)
+    wire.starts_urgent_threads(posts, held, holdings_after(held, result.deliveries), max_bytes)
   }
 
   // Wanted posts come next, in order, and no summary or body of another post keeps one out.
   claim if succeeds {
-    after = depths_after(held, result.deliveries)
+    after = holdings_after(held, result.deliveries)
     wire.puts_wanted_next(posts, held, after, max_bytes, wanted)
       and wire.crowds_out_no_wanted(posts, held, after, max_bytes, wanted)
   }
@@ -121,10 +121,10 @@ pub fn pack(posts: [Listing], held: [Holding], max_bytes: Size, wanted: [PostId]
   }
 
   backlog = Backlog(posts, held)
-  depths = backlog.choose(max_bytes, wanted)
-  deliveries = deliveries_of(held, depths)
+  holdings = backlog.choose(max_bytes, wanted)
+  deliveries = deliveries_of(held, holdings)
   id = id_of(deliveries)
-  Bundle { id, deliveries, json: backlog.to_json(depths, id) }
+  Bundle { id, deliveries, json: backlog.to_json(holdings, id) }
 }
 
 // About how much memory `pack` takes. The JSON is counted several times, as it's copied to grow.
@@ -205,16 +205,15 @@ fn Backlog.choose(self, max_bytes: Size, wanted: [PostId]) -> List<Holding> {
     if wire.is_possible(@posts, @held, rival, max_bytes) { succeeds }
   }
 
-  digits = waiting_after(@candidates, @held).digits()
-  needed = fixed_size + digits
+  needed = fixed_size + waiting_after(@candidates, @held).width()
   proof empty_is_smallest(@candidates, @posts, @held)
   if max_bytes < needed { fail TooSmall { needed } }
 
   // Each entry pays for a comma, and the first doesn't need one.
   room = max_bytes - fixed_size + ",".size
   prove @candidates.map(candidate => candidate.held) == @held
-  depths = packing.choose(@candidates, room, wanted.map(id => id - 1))
-  proof allowed_is_possible(@candidates, @posts, @held, depths, max_bytes)
+  holdings = packing.choose(@candidates, room, wanted.map(id => id - 1))
+  proof allowed_is_possible(@candidates, @posts, @held, holdings, max_bytes)
   proof urgency_agrees(@candidates, @posts, @held)
   proof urgent_threads_agree(@candidates, @posts, @held)
 
@@ -225,46 +224,47 @@ fn Backlog.choose(self, max_bytes: Size, wanted: [PostId]) -> List<Holding> {
     }
   }
 
-  depths
+  holdings
 }
 
-fn Backlog.to_json(self, depths: [Holding], id: Str) -> Text {
-  proved require wire.has_parents(@posts, @held, depths) and wire.was_waiting(@posts, @held, depths)
-  claim result == bundle_json(@posts, @held, depths, id)
+fn Backlog.to_json(self, holdings: [Holding], id: Str) -> Text {
+  proved require wire.has_parents(@posts, @held, holdings)
+    and wire.was_waiting(@posts, @held, holdings)
+  claim result == bundle_json(@posts, @held, holdings, id)
 
   var json: Text = opening
   for at, listing in @posts {
-    invariant json == opening.bytes + wire.entries_json(@posts, @held, depths, at)
+    invariant json == opening.bytes + wire.entries_json(@posts, @held, holdings, at)
 
-    if @held[at].includes(depths[at]) { continue }
+    if @held[at].includes(holdings[at]) { continue }
     if json.size > opening.size { json.push(',') }
-    json.add(Entry(at + 1, listing, @held[at]).to_json(depths[at]))
+    json.add(Entry(at + 1, listing, @held[at]).to_json(holdings[at]))
   }
 
-  left = waiting_after(@candidates, depths)
-  proof waiting_is_true(@candidates, @posts, @held, depths, left)
+  left = waiting_after(@candidates, holdings)
+  proof waiting_is_true(@candidates, @posts, @held, holdings, left)
 
   // The id comes last, so a reader whose signal drops partway through has nothing to confirm.
   json + "],\"waiting\":{left.to_json()},\"id\":\"{id}\"}"
 }
 
-fn deliveries_of(held: [Holding], depths: [Holding]) -> List<Delivery> {
-  proved require choice.is_within(held, depths)
+fn deliveries_of(held: [Holding], holdings: [Holding]) -> List<Delivery> {
+  proved require choice.is_within(held, holdings)
 
   // Whatever text a receipt leaves out, the reader had already.
-  proved require every at, holding in depths {
+  proved require every at, holding in holdings {
     if holding.has_marks and holding.has(:summary) { holding.depth == held[at].depth }
   }
 
-  claim depths_after(held, result) == depths
+  claim holdings_after(held, result) == holdings
   claim result.all(delivery => delivery.post <= held.size)
   claim every at in 0..held.size {
-    delivers(result, at + 1) == (depths[at] != held[at] and depths[at].has(:headline))
+    delivers(result, at + 1) == (holdings[at] != held[at] and holdings[at].has(:headline))
   }
 
   var deliveries = List<Delivery>()
-  for at, holding in depths {
-    invariant depths_after(held, deliveries) == depths[..at] + held[at..]
+  for at, holding in holdings {
+    invariant holdings_after(held, deliveries) == holdings[..at] + held[at..]
 
     if holding != held[at] {
       deliveries.push(Delivery { post: at + 1, receipt: Receipt(holding) })

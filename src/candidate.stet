@@ -42,7 +42,7 @@ fn is_legal(held: Holding, goal: Holding, is_owed_notice: Bool) -> Bool {
 
 // Sending something can take digits off the numbers that are waiting, but within these bounds it
 // never saves more than it costs. So what didn't fit in a bundle can't fit later. They're here for
-// the proof of `parts_pay_for_digits`, and every real post is proved to meet them.
+// the proof of `parts_pay_for_width`, and every real post is proved to meet them.
 fn pays_its_way(held: Holding, goal: Holding, sizes: Sizes) -> Bool {
   awaits_more_than_headline = goal.has(:summary) and goal.depth != held.depth
   (goal.has_marks == held.has_marks or sizes.frame >= min_notice_size)

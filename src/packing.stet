@@ -13,15 +13,15 @@ import ./choice {
 }
 import ./holding { Depth, Holding }
 import ./post { Priority }
-import ./waiting { Waiting, digits_waiting, one_post_changes, waiting_after }
+import ./waiting { Waiting, width_waiting, one_post_changes, waiting_after }
 
 // Returns how much of each post the reader will have once the bundle has arrived. `room` is for the
-// posts and the digits of what's waiting, so it has to be enough for those of an empty bundle.
+// posts and the `width` of what's waiting, so it has to be enough for that of an empty bundle.
 // `wanted` has the positions of the posts that the reader asked for, in the order that they gave.
 pub fn choose(posts: [Candidate], room: Size, wanted: [Size]) -> List<Holding> {
   require parents_come_first(posts) and wanted.all(at => at < posts.size)
   proved require has_whole_threads(posts)
-  proved require digits_waiting(posts, posts.map(post => post.held)) <= room
+  proved require width_waiting(posts, posts.map(post => post.held)) <= room
   claim is_allowed(posts, result, room)
 
   // No bundle that fits has these urgent notices and one more, whatever else it leaves out.
@@ -73,8 +73,8 @@ pub fn choose(posts: [Candidate], room: Size, wanted: [Size]) -> List<Holding> {
   }
 
   held = posts.map(post => post.held)
-  var plan = Plan { depths: held, budget: Budget { room, waiting: waiting_after(posts, held) } }
-  proof nothing_new_costs_nothing(posts, plan.depths, posts.size)
+  var plan = Plan { holdings: held, budget: Budget { room, waiting: waiting_after(posts, held) } }
+  proof nothing_new_costs_nothing(posts, plan.holdings, posts.size)
   prove every rival: List<Holding> {
     if is_allowed(posts, rival, room) { plan.can_become(rival, posts) }
   }
@@ -90,32 +90,32 @@ pub fn choose(posts: [Candidate], room: Size, wanted: [Size]) -> List<Holding> {
   // The first step settled the urgent notices and headlines, and the rest only added to them.
   prove plan.extends(warned, posts)
   prove every rival: List<Holding> {
-    if is_allowed(posts, rival, room) and has_notices_of(posts, :urgent, rival, plan.depths) {
-      has_notices_of(posts, :urgent, rival, warned.depths)
+    if is_allowed(posts, rival, room) and has_notices_of(posts, :urgent, rival, plan.holdings) {
+      has_notices_of(posts, :urgent, rival, warned.holdings)
     }
   }
 
   // A rival that also has as much of their threads was in reach when the wanted posts' turn came.
   prove every rival: List<Holding> {
     if is_allowed(posts, rival, room)
-        and has_notices_of(posts, :urgent, rival, plan.depths)
-        and has_urgent_threads_of(posts, rival, plan.depths) {
-      started.can_become(rival, posts) and has_urgent_threads_of(posts, started.depths, rival)
+        and has_notices_of(posts, :urgent, rival, plan.holdings)
+        and has_urgent_threads_of(posts, rival, plan.holdings) {
+      started.can_become(rival, posts) and has_urgent_threads_of(posts, started.holdings, rival)
     }
   } by {
-    prove has_urgent_threads_of(posts, rival, started.depths)
+    prove has_urgent_threads_of(posts, rival, started.holdings)
     prove every at, post in posts { post.held.has(:headline) or needs_above(posts, at, at) }
   }
 
   // A rival that has all of this was in reach at each step, which then took all that it has.
   prove every rival: List<Holding> {
-    if plan.can_become(rival, posts) { is_within(rival, plan.depths) }
+    if plan.can_become(rival, posts) { is_within(rival, plan.holdings) }
   } by {
-    prove has_notices_of(posts, :urgent, rival, warned.depths)
-      and has_urgent_of(posts, rival, warned.depths)
+    prove has_notices_of(posts, :urgent, rival, warned.holdings)
+      and has_urgent_of(posts, rival, warned.holdings)
   }
 
-  plan.depths
+  plan.holdings
 }
 
 // Adds the urgent notices and headlines, which nothing else may keep out.
@@ -123,13 +123,13 @@ fn Plan.add_warnings(edit self, posts: [Candidate], turns: [Turn]) {
   proved require @is_sound(posts) and turns.size == posts.size and are_turns(posts, turns)
   claim @extends(old self, posts)
   claim every rival: List<Holding> {
-    if (old self).can_become(rival, posts) and has_notices_of(posts, :urgent, rival, @depths) {
-      has_notices_of(posts, :urgent, @depths, rival)
-        and (if has_standalone_of(posts, rival, @depths) {
-          has_standalone_of(posts, @depths, rival)
+    if (old self).can_become(rival, posts) and has_notices_of(posts, :urgent, rival, @holdings) {
+      has_notices_of(posts, :urgent, @holdings, rival)
+        and (if has_standalone_of(posts, rival, @holdings) {
+          has_standalone_of(posts, @holdings, rival)
         })
-        and if has_urgent_of(posts, rival, @depths) {
-          is_within(@depths, rival) and has_urgent_of(posts, @depths, rival)
+        and if has_urgent_of(posts, rival, @holdings) {
+          is_within(@holdings, rival) and has_urgent_of(posts, @holdings, rival)
         }
     }
   }
@@ -145,8 +145,8 @@ fn Plan.start_urgent_threads(edit self, posts: [Candidate]) {
   proved require @is_sound(posts)
   claim @extends(old self, posts)
   claim every rival: List<Holding> {
-    if (old self).can_become(rival, posts) and has_urgent_threads_of(posts, rival, @depths) {
-      is_within(@depths, rival) and has_urgent_threads_of(posts, @depths, rival)
+    if (old self).can_become(rival, posts) and has_urgent_threads_of(posts, rival, @holdings) {
+      is_within(@holdings, rival) and has_urgent_threads_of(posts, @holdings, rival)
     }
   }
 
@@ -154,8 +154,8 @@ fn Plan.start_urgent_threads(edit self, posts: [Candidate]) {
     invariant @extends(old self, posts)
     invariant every rival: List<Holding> {
       if (old self).can_become(rival, posts)
-          and has_urgent_threads_from(posts, at, rival, @depths) {
-        is_within(@depths, rival) and has_urgent_threads_from(posts, at, @depths, rival)
+          and has_urgent_threads_from(posts, at, rival, @holdings) {
+        is_within(@holdings, rival) and has_urgent_threads_from(posts, at, @holdings, rival)
       }
     }
 
@@ -171,20 +171,22 @@ fn Plan.add_wanted(edit self, posts: [Candidate], wanted: [Size]) {
   claim @extends(old self, posts)
   claim every rival: List<Holding> {
     if (old self).can_become(rival, posts) {
-      serves_wanted_first(wanted, wanted.size, @depths, rival)
+      serves_wanted_first(wanted, wanted.size, @holdings, rival)
     }
   }
 
   for place, at in wanted {
     invariant @extends(old self, posts)
     invariant every rival: List<Holding> {
-      if (old self).can_become(rival, posts) and has_wanted_of(wanted, place, rival, @depths) {
-        is_within(@depths, rival)
+      if (old self).can_become(rival, posts) and has_wanted_of(wanted, place, rival, @holdings) {
+        is_within(@holdings, rival)
       }
     }
 
     invariant every rival: List<Holding> {
-      if (old self).can_become(rival, posts) { serves_wanted_first(wanted, place, @depths, rival) }
+      if (old self).can_become(rival, posts) {
+        serves_wanted_first(wanted, place, @holdings, rival)
+      }
     }
 
     @add_text_that_fits(posts, at)
@@ -197,27 +199,27 @@ fn Plan.fill_rest(edit self, posts: [Candidate], turns: [Turn]) {
   claim @extends(old self, posts)
   claim every rival: List<Holding> {
     if @can_become(rival, posts)
-        and has_notices_of(posts, :urgent, old @depths, rival)
-        and has_urgent_of(posts, old @depths, rival) {
-      is_within(rival, @depths)
+        and has_notices_of(posts, :urgent, old @holdings, rival)
+        and has_urgent_of(posts, old @holdings, rival) {
+      is_within(rival, @holdings)
     }
   }
 
-  @deepen_all(posts, :urgent, :headline, :summary)
-  @deepen_all(posts, :urgent, :summary, :body)
+  @add_parts(posts, :urgent, :headline, :summary)
+  @add_parts(posts, :urgent, :summary, :body)
   spec all_urgent = self
   @add_notices(posts, :routine)
   spec all_notices = self
   @add_headlines(posts, turns, :routine)
   spec routine = self
-  @deepen_all(posts, :routine, :headline, :summary)
-  @deepen_all(posts, :routine, :summary, :body)
+  @add_parts(posts, :routine, :headline, :summary)
+  @add_parts(posts, :routine, :summary, :body)
 
   prove every rival: List<Holding> {
     if @can_become(rival, posts)
-        and has_notices_of(posts, :urgent, old @depths, rival)
-        and has_urgent_of(posts, old @depths, rival) {
-      is_within(rival, @depths)
+        and has_notices_of(posts, :urgent, old @holdings, rival)
+        and has_urgent_of(posts, old @holdings, rival) {
+      is_within(rival, @holdings)
     }
   } by {
     // Each plan along the way is within the rival.
@@ -225,15 +227,15 @@ fn Plan.fill_rest(edit self, posts: [Candidate], turns: [Turn]) {
     prove routine.can_become(rival, posts)
 
     // So each pass leaves nothing of its kind that the rival has.
-    prove has_notices_of(posts, :routine, all_notices.depths, rival)
-    prove has_part_of(posts, :urgent, :summary, all_urgent.depths, rival)
-    prove has_part_of(posts, :urgent, :body, all_urgent.depths, rival)
-    prove has_turn_of(turns, :routine, routine.depths, rival)
-    prove has_part_of(posts, :routine, :headline, routine.depths, rival)
+    prove has_notices_of(posts, :routine, all_notices.holdings, rival)
+    prove has_part_of(posts, :urgent, :summary, all_urgent.holdings, rival)
+    prove has_part_of(posts, :urgent, :body, all_urgent.holdings, rival)
+    prove has_turn_of(turns, :routine, routine.holdings, rival)
+    prove has_part_of(posts, :routine, :headline, routine.holdings, rival)
 
     // The last two passes complete that list.
-    prove has_part_of(posts, :routine, :summary, @depths, rival)
-    prove has_part_of(posts, :routine, :body, @depths, rival)
+    prove has_part_of(posts, :routine, :summary, @holdings, rival)
+    prove has_part_of(posts, :routine, :body, @holdings, rival)
   }
 }
 
@@ -243,8 +245,8 @@ fn Plan.add_notices(edit self, posts: [Candidate], priority: Priority) {
   proved require @is_sound(posts)
   claim @extends(old self, posts)
   claim every rival: List<Holding> {
-    if (old self).can_become(rival, posts) and has_notices_of(posts, priority, rival, @depths) {
-      is_within(@depths, rival) and has_notices_of(posts, priority, @depths, rival)
+    if (old self).can_become(rival, posts) and has_notices_of(posts, priority, rival, @holdings) {
+      is_within(@holdings, rival) and has_notices_of(posts, priority, @holdings, rival)
     }
   }
 
@@ -252,22 +254,22 @@ fn Plan.add_notices(edit self, posts: [Candidate], priority: Priority) {
     invariant @extends(old self, posts)
     invariant every rival: List<Holding> {
       if (old self).can_become(rival, posts)
-          and has_notices_from(posts, priority, at, rival, @depths) {
-        is_within(@depths, rival) and has_notices_from(posts, priority, at, @depths, rival)
+          and has_notices_from(posts, priority, at, rival, @holdings) {
+        is_within(@holdings, rival) and has_notices_from(posts, priority, at, @holdings, rival)
       }
     }
 
     if posts[at].owed_notice != priority { continue }
-    told = posts[at].after_entry(@depths[at].depth)
+    told = posts[at].after_entry(@holdings[at].depth)
     prove every rival: List<Holding> {
       if @can_become(rival, posts) and rival[at].has_marks {
-        room_taken(posts, @depths.with_item_at(at, told)) <= @allowance(posts)
+        room_taken(posts, @holdings.with_item_at(at, told)) <= @allowance(posts)
       }
     } by {
-      less_takes_less(posts, @depths.with_item_at(at, told), rival)
+      less_takes_less(posts, @holdings.with_item_at(at, told), rival)
     }
 
-    @deepen_if_fits(posts, at, told)
+    @add_if_fits(posts, at, told)
   }
 }
 
@@ -298,16 +300,16 @@ fn Plan.add_headlines(edit self, posts: [Candidate], turns: [Turn], turn: Turn) 
   proved require @is_sound(posts) and turns.size == posts.size
   claim @extends(old self, posts)
   claim every rival: List<Holding> {
-    if (old self).can_become(rival, posts) and has_turn_of(turns, turn, rival, @depths) {
-      is_within(@depths, rival) and has_turn_of(turns, turn, @depths, rival)
+    if (old self).can_become(rival, posts) and has_turn_of(turns, turn, rival, @holdings) {
+      is_within(@holdings, rival) and has_turn_of(turns, turn, @holdings, rival)
     }
   }
 
   for at in reverse 0..posts.size {
     invariant @extends(old self, posts)
     invariant every rival: List<Holding> {
-      if (old self).can_become(rival, posts) and has_turn_from(turns, turn, at, rival, @depths) {
-        is_within(@depths, rival) and has_turn_from(turns, turn, at, @depths, rival)
+      if (old self).can_become(rival, posts) and has_turn_from(turns, turn, at, rival, @holdings) {
+        is_within(@holdings, rival) and has_turn_from(turns, turn, at, @holdings, rival)
       }
     }
 
@@ -315,24 +317,24 @@ fn Plan.add_headlines(edit self, posts: [Candidate], turns: [Turn], turn: Turn) 
   }
 }
 
-fn Plan.deepen_all(edit self, posts: [Candidate], priority: Priority, current: Depth, next: Depth) {
+fn Plan.add_parts(edit self, posts: [Candidate], priority: Priority, current: Depth, next: Depth) {
   proved require @is_sound(posts) and current.includes(:headline) and Int(next) == Int(current) + 1
   claim @extends(old self, posts)
   claim every rival: List<Holding> {
-    if @can_become(rival, posts) and has_part_of(posts, priority, current, old @depths, rival) {
-      has_part_of(posts, priority, next, @depths, rival)
+    if @can_become(rival, posts) and has_part_of(posts, priority, current, old @holdings, rival) {
+      has_part_of(posts, priority, next, @holdings, rival)
     }
   }
 
   for at in reverse 0..posts.size {
     invariant @extends(old self, posts)
     invariant every rival: List<Holding> {
-      if @can_become(rival, posts) and has_part_of(posts, priority, current, old @depths, rival) {
+      if @can_become(rival, posts) and has_part_of(posts, priority, current, old @holdings, rival) {
         every done in at..posts.size {
           if posts[done].priority == priority
               and posts[done].awaits(next)
               and rival[done].has(next) {
-            @depths[done].has(next)
+            @holdings[done].has(next)
           }
         }
       }

@@ -30,7 +30,7 @@ fn notice(priority: Priority, frame: Size = 30) -> Candidate {
 
 // Chooses with this many bytes more than an empty bundle takes.
 fn fill(posts: [Candidate], spare: Size, wanted: [Size] = []) -> List<Holding> {
-  choose(posts, waiting_after(posts, posts.map(post => post.held)).digits() + spare, wanted)
+  choose(posts, waiting_after(posts, posts.map(post => post.held)).width() + spare, wanted)
 }
 
 test "an urgent post is sent whole before a routine one starts" {

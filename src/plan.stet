@@ -1,12 +1,12 @@
 // A bundle that's being filled, and the ways to add one post to it.
 part of packing
 
-type Plan { depths: List<Holding>, budget: Budget }
+type Plan { holdings: List<Holding>, budget: Budget }
 
 // The bytes that a bundle's posts have left, and the numbers that still have to be written in them.
 type Budget { room: Int, waiting: Waiting }
 
-fn Budget.is_enough(self) -> Bool { @waiting.digits() <= @room }
+fn Budget.is_enough(self) -> Bool { @waiting.width() <= @room }
 
 fn Budget.after_sending(self, post: Candidate, from: Holding, to: Holding) -> Budget {
   Budget {
@@ -21,8 +21,8 @@ fn Plan.add_text_that_fits(edit self, posts: [Candidate], at: Size) {
   claim @extends(old self, posts)
   claim every rival: List<Holding> {
     if (old self).can_become(rival, posts) {
-      has_text_of(at, @depths, rival)
-        and if has_text_of(at, rival, @depths) { is_within(@depths, rival) }
+      has_text_of(at, @holdings, rival)
+        and if has_text_of(at, rival, @holdings) { is_within(@holdings, rival) }
     }
   }
 
@@ -35,20 +35,23 @@ fn Plan.add_text_that_fits(edit self, posts: [Candidate], at: Size) {
 fn Plan.add_thread_if_fits(edit self, posts: [Candidate], at: Size) {
   proved require @is_sound(posts) and at < posts.size
   claim @extends(old self, posts)
-  claim every later in at + 1..posts.size { @depths[later] == (old @depths)[later] }
-  claim if not has_headline(@depths, at) or has_headline(old @depths, at) { @depths == old @depths }
+  claim every later in at + 1..posts.size { @holdings[later] == (old @holdings)[later] }
+  claim if not has_headline(@holdings, at) or has_headline(old @holdings, at) {
+    @holdings == old @holdings
+  }
+
   claim every rival: List<Holding> {
     if (old self).can_become(rival, posts) and has_headline(rival, at) {
-      has_headline(@depths, at) and is_within(@depths, rival)
+      has_headline(@holdings, at) and is_within(@holdings, rival)
     }
   }
 
   prove every rival: List<Holding> {
     if @can_become(rival, posts) and has_headline(rival, at) { @has_room_for_thread(posts, at) }
   } by {
-    rival_has_thread(posts, @depths, rival, at)
-    thread_is_reachable(posts, @depths, at)
-    less_takes_less(posts, with_thread(posts, @depths, at), rival)
+    rival_has_thread(posts, @holdings, rival, at)
+    thread_is_reachable(posts, @holdings, at)
+    less_takes_less(posts, with_thread(posts, @holdings, at), rival)
   }
 
   if not posts[at].goal.has(:headline) { return }
@@ -61,20 +64,20 @@ fn Plan.add_thread_if_fits(edit self, posts: [Candidate], at: Size) {
 // as they cost more than `room`, which saves walking the rest of a long thread.
 fn Plan.budget_after_thread(self, posts: [Candidate], at: Size, room: Int) -> Budget? {
   proved require @is_sound(posts) and at < posts.size
-  proved require has_headline(@depths, at) or posts[at].goal.has(:headline)
-  spec thread = with_thread(posts, @depths, at)
+  proved require has_headline(@holdings, at) or posts[at].goal.has(:headline)
+  spec thread = with_thread(posts, @holdings, at)
   claim if result is some(budget) {
     budget.describes(posts, thread, @allowance(posts))
   } else {
-    total_cost(posts, thread, posts.size) > total_cost(posts, @depths, posts.size) + room
+    total_cost(posts, thread, posts.size) > total_cost(posts, @holdings, posts.size) + room
   }
 
-  if @depths[at].has(:headline) { return @budget }
+  if @holdings[at].has(:headline) { return @budget }
   holding = posts[at].after_entry(:headline)
-  proof thread_is_reachable(posts, @depths, at)
-  proof waiting.digits_cost_less_than_parts(posts, @depths, above_thread(posts, @depths, at))
-  proof one_post_changes(posts, above_thread(posts, @depths, at), at, holding)
-  room_above = room - (posts[at].cost(holding) - posts[at].cost(@depths[at]))
+  proof thread_is_reachable(posts, @holdings, at)
+  proof waiting.width_costs_less_than_parts(posts, @holdings, above_thread(posts, @holdings, at))
+  proof one_post_changes(posts, above_thread(posts, @holdings, at), at, holding)
+  room_above = room - (posts[at].cost(holding) - posts[at].cost(@holdings[at]))
   if room_above < 0 { return none }
 
   above = if posts[at].parent is some(parent) {
@@ -84,65 +87,71 @@ fn Plan.budget_after_thread(self, posts: [Candidate], at: Size, room: Int) -> Bu
     @budget
   }
 
-  above.after_sending(posts[at], @depths[at], holding)
+  above.after_sending(posts[at], @holdings[at], holding)
 }
 
 // Adds the missing headlines from the top of a thread down to this post, until one doesn't fit.
 fn Plan.add_headlines_down_to(edit self, posts: [Candidate], at: Size) {
   proved require @is_sound(posts) and at < posts.size
-  proved require has_headline(@depths, at) or posts[at].goal.has(:headline)
+  proved require has_headline(@holdings, at) or posts[at].goal.has(:headline)
   claim @extends(old self, posts)
-  claim every later in at + 1..posts.size { @depths[later] == (old @depths)[later] }
+  claim every later in at + 1..posts.size { @holdings[later] == (old @holdings)[later] }
   claim if (old self).has_room_for_thread(posts, at) {
-    @depths == with_thread(posts, old @depths, at)
+    @holdings == with_thread(posts, old @holdings, at)
   }
 
   claim every rival: List<Holding> {
-    if is_coherent(posts, rival) and is_within(old @depths, rival) and has_headline(rival, at) {
-      is_within(@depths, rival)
+    if is_coherent(posts, rival) and is_within(old @holdings, rival) and has_headline(rival, at) {
+      is_within(@holdings, rival)
     }
   }
 
   claim every rival: List<Holding> {
-    if (old self).can_become(rival, posts) and has_thread_of(posts, at, rival, @depths) {
-      is_within(@depths, rival) and has_thread_of(posts, at, @depths, rival)
+    if (old self).can_become(rival, posts) and has_thread_of(posts, at, rival, @holdings) {
+      is_within(@holdings, rival) and has_thread_of(posts, at, @holdings, rival)
     }
   }
 
-  if @depths[at].has(:headline) {
-    proof headline_has_thread(posts, @depths, at)
+  if @holdings[at].has(:headline) {
+    proof headline_has_thread(posts, @holdings, at)
     return
   }
 
-  proof thread_is_reachable(posts, @depths, at)
-  proof less_takes_less(posts, above_thread(posts, @depths, at), with_thread(posts, @depths, at))
+  proof thread_is_reachable(posts, @holdings, at)
+  proof less_takes_less(
+    posts,
+    above_thread(posts, @holdings, at),
+    with_thread(posts, @holdings, at),
+  )
   if posts[at].parent is some(parent) {
     // allow(may-not-terminate): a parent comes first, and posting limits how deep replies nest
     @add_headlines_down_to(posts, parent)
     prove every rival: List<Holding> {
-      if has_thread_of(posts, at, rival, @depths) { has_thread_of(posts, parent, rival, @depths) }
+      if has_thread_of(posts, at, rival, @holdings) {
+        has_thread_of(posts, parent, rival, @holdings)
+      }
     }
 
-    if not @depths[parent].has(:headline) { return }
+    if not @holdings[parent].has(:headline) { return }
   }
 
   spec above = self
-  spec deeper = @depths.with_item_at(at, posts[at].after_entry(:headline))
+  spec fuller = @holdings.with_item_at(at, posts[at].after_entry(:headline))
   prove every rival: List<Holding> {
-    if (old self).can_become(rival, posts) and has_thread_of(posts, at, rival, above.depths) {
+    if (old self).can_become(rival, posts) and has_thread_of(posts, at, rival, above.holdings) {
       above.can_become(rival, posts)
     }
   }
 
   prove every rival: List<Holding> {
     if above.can_become(rival, posts) and has_headline(rival, at) {
-      is_within(deeper, rival) and room_taken(posts, deeper) <= @allowance(posts)
+      is_within(fuller, rival) and room_taken(posts, fuller) <= @allowance(posts)
     }
   } by {
-    less_takes_less(posts, deeper, rival)
+    less_takes_less(posts, fuller, rival)
   }
 
-  @deepen_if_fits(posts, at, posts[at].after_entry(:headline))
+  @add_if_fits(posts, at, posts[at].after_entry(:headline))
   prove needs_above(posts, at, at)
 }
 
@@ -151,46 +160,48 @@ fn Plan.add_part_if_fits(edit self, posts: [Candidate], at: Size, current: Depth
   proved require @is_sound(posts) and at < posts.size
   proved require current.includes(:headline) and Int(next) == Int(current) + 1
 
-  spec is_next = (old @depths)[at].depth == current and posts[at].awaits(next)
+  spec is_next = (old @holdings)[at].depth == current and posts[at].awaits(next)
   claim @extends(old self, posts)
-  claim @depths == old @depths
-    or (is_next and @depths == (old @depths).with_item_at(at, posts[at].after_entry(next)))
+  claim @holdings == old @holdings
+    or (is_next and @holdings == (old @holdings).with_item_at(at, posts[at].after_entry(next)))
   claim every rival: List<Holding> {
     if is_next and (old self).can_become(rival, posts) and rival[at].has(next) {
-      @depths[at].depth == next
+      @holdings[at].depth == next
     }
   }
 
   prove every rival: List<Holding> {
     if is_next and @can_become(rival, posts) and rival[at].has(next) {
-      room_taken(posts, @depths.with_item_at(at, posts[at].after_entry(next))) <= @allowance(posts)
+      room_taken(posts, @holdings.with_item_at(at, posts[at].after_entry(next)))
+        <= @allowance(posts)
     }
   } by {
-    less_takes_less(posts, @depths.with_item_at(at, posts[at].after_entry(next)), rival)
+    less_takes_less(posts, @holdings.with_item_at(at, posts[at].after_entry(next)), rival)
   }
 
-  if @depths[at].depth == current and posts[at].awaits(next) {
-    @deepen_if_fits(posts, at, posts[at].after_entry(next))
+  if @holdings[at].depth == current and posts[at].awaits(next) {
+    @add_if_fits(posts, at, posts[at].after_entry(next))
   }
 }
 
-fn Plan.deepen_if_fits(edit self, posts: [Candidate], at: Size, holding: Holding) {
-  proved require @is_sound(posts) and at < posts.size and holding.includes(@depths[at])
+fn Plan.add_if_fits(edit self, posts: [Candidate], at: Size, holding: Holding) {
+  proved require @is_sound(posts) and at < posts.size and holding.includes(@holdings[at])
   proved require posts[at].can_reach(holding)
   proved require if holding.has(:headline)
-      and not @depths[at].has(:headline)
+      and not @holdings[at].has(:headline)
       and posts[at].parent is some(parent) {
-    has_headline(@depths, parent)
+    has_headline(@holdings, parent)
   }
 
-  spec deeper = (old @depths).with_item_at(at, holding)
+  spec fuller = (old @holdings).with_item_at(at, holding)
   claim @extends(old self, posts)
-  claim @depths == if room_taken(posts, deeper) <= @allowance(posts) { deeper } else { old @depths }
+  claim @holdings
+    == if room_taken(posts, fuller) <= @allowance(posts) { fuller } else { old @holdings }
 
-  proof one_post_changes(posts, @depths, at, holding)
-  budget = @budget.after_sending(posts[at], @depths[at], holding)
+  proof one_post_changes(posts, @holdings, at, holding)
+  budget = @budget.after_sending(posts[at], @holdings[at], holding)
   if budget.is_enough() {
-    @depths[at] = holding
+    @holdings[at] = holding
     @budget = budget
   }
 }

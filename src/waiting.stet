@@ -10,40 +10,40 @@ import ./post { Priority }
 pub data Waiting { urgent: Parts, routine: Parts, bytes: Int, notices: Int }
 pub data Parts { headlines: Int, summaries: Int, bodies: Int }
 
-// Counts what the reader will still lack once they have each post to these depths.
-pub fn waiting_after(posts: [Candidate], depths: [Holding]) -> Waiting {
-  require depths.size == posts.size
-  claim result.describes(posts, depths)
+// Counts what the reader will still lack once they have these holdings.
+pub fn waiting_after(posts: [Candidate], holdings: [Holding]) -> Waiting {
+  require holdings.size == posts.size
+  claim result.describes(posts, holdings)
 
   var bytes = 0, notices = 0
   for at, post in posts {
-    bytes += post.sizes.between(depths[at], post.goal)
-    if post.awaits_notice() and not depths[at].has_marks { notices += 1 }
+    bytes += post.sizes.between(holdings[at], post.goal)
+    if post.awaits_notice() and not holdings[at].has_marks { notices += 1 }
   }
 
   Waiting {
-    urgent: missing_parts(posts, depths, :urgent),
-    routine: missing_parts(posts, depths, :routine),
+    urgent: missing_parts(posts, holdings, :urgent),
+    routine: missing_parts(posts, holdings, :routine),
     bytes,
     notices,
   }
 }
 
-fn missing_parts(posts: [Candidate], depths: [Holding], priority: Priority) -> Parts {
+fn missing_parts(posts: [Candidate], holdings: [Holding], priority: Priority) -> Parts {
   Parts {
-    headlines: count_missing(posts, depths, priority, :headline),
-    summaries: count_missing(posts, depths, priority, :summary),
-    bodies: count_missing(posts, depths, priority, :body),
+    headlines: count_missing(posts, holdings, priority, :headline),
+    summaries: count_missing(posts, holdings, priority, :summary),
+    bodies: count_missing(posts, holdings, priority, :body),
   }
 }
 
-fn count_missing(posts: [Candidate], depths: [Holding], priority: Priority, part: Depth) -> Int {
-  require depths.size == posts.size
-  claim result == number_missing(posts, depths, priority, part, posts.size)
+fn count_missing(posts: [Candidate], holdings: [Holding], priority: Priority, part: Depth) -> Int {
+  require holdings.size == posts.size
+  claim result == number_missing(posts, holdings, priority, part, posts.size)
 
   var count = 0
   for at, post in posts {
-    if post.priority == priority and post.awaits(part) and not depths[at].has(part) { count += 1 }
+    if post.priority == priority and post.awaits(part) and not holdings[at].has(part) { count += 1 }
   }
 
   count
@@ -76,12 +76,12 @@ const notices_label = `,"notices":`
 
 // The bytes that the numbers take in a bundle. That includes the label of `notices`, which is left
 // out along with its number if there are none.
-pub fn Waiting.digits(self) -> Int {
+pub fn Waiting.width(self) -> Int {
   notices = if @notices > 0 { notices_label.size + count_digits(@notices) } else { 0 }
-  @urgent.digits() + @routine.digits() + count_digits(@bytes) + notices
+  @urgent.width() + @routine.width() + count_digits(@bytes) + notices
 }
 
-fn Parts.digits(self) -> Int {
+fn Parts.width(self) -> Int {
   count_digits(@headlines) + count_digits(@summaries) + count_digits(@bodies)
 }
 

@@ -5,14 +5,15 @@
 // comes next.
 part of packing
 
-// This is what's left of `allowance` in a bundle that brings the reader to these depths.
-spec fn Budget.describes(self, posts: [Candidate], depths: [Holding], allowance: Int) -> Bool {
-  @room == allowance - total_cost(posts, depths, posts.size) and @waiting.describes(posts, depths)
+// This is what's left of `allowance` in a bundle that brings the reader to these holdings.
+spec fn Budget.describes(self, posts: [Candidate], holdings: [Holding], allowance: Int) -> Bool {
+  @room == allowance - total_cost(posts, holdings, posts.size)
+    and @waiting.describes(posts, holdings)
 }
 
 spec fn Plan.is_sound(self, posts: [Candidate]) -> Bool {
-  is_allowed(posts, @depths, @allowance(posts))
-    and @budget.waiting.describes(posts, @depths)
+  is_allowed(posts, @holdings, @allowance(posts))
+    and @budget.waiting.describes(posts, @holdings)
     and has_whole_threads(posts)
     and every at, post in posts {
       if post.parent is some(parent) { parent < at }
@@ -21,18 +22,18 @@ spec fn Plan.is_sound(self, posts: [Candidate]) -> Bool {
 
 // The bytes that the plan started with.
 spec fn Plan.allowance(self, posts: [Candidate]) -> Int {
-  @budget.room + total_cost(posts, @depths, posts.size)
+  @budget.room + total_cost(posts, @holdings, posts.size)
 }
 
 // The plan has only grown, and has paid for all that it added.
 spec fn Plan.extends(self, before: Plan, posts: [Candidate]) -> Bool {
   @is_sound(posts)
-    and is_within(before.depths, @depths)
+    and is_within(before.holdings, @holdings)
     and @allowance(posts) == before.allowance(posts)
 }
 
 spec fn Plan.can_become(self, rival: [Holding], posts: [Candidate]) -> Bool {
-  is_within(@depths, rival) and is_allowed(posts, rival, @allowance(posts))
+  is_within(@holdings, rival) and is_allowed(posts, rival, @allowance(posts))
 }
 
 spec fn are_turns(posts: [Candidate], turns: [Turn]) -> Bool {
@@ -42,71 +43,71 @@ spec fn are_turns(posts: [Candidate], turns: [Turn]) -> Bool {
   }
 }
 
-// `depths` has every headline of this turn that `other` has.
-spec fn has_turn_of(turns: [Turn], turn: Turn, depths: [Holding], other: [Holding]) -> Bool {
-  has_turn_from(turns, turn, 0, depths, other)
+// `holdings` has every headline of this turn that `other` has.
+spec fn has_turn_of(turns: [Turn], turn: Turn, holdings: [Holding], other: [Holding]) -> Bool {
+  has_turn_from(turns, turn, 0, holdings, other)
 }
 
 spec fn has_turn_from(
   turns: [Turn],
   turn: Turn,
   start: Int,
-  depths: [Holding],
+  holdings: [Holding],
   other: [Holding],
 ) -> Bool {
   every at in 0..turns.size {
-    if at >= start and turns[at] == turn and has_headline(other, at) { has_headline(depths, at) }
+    if at >= start and turns[at] == turn and has_headline(other, at) { has_headline(holdings, at) }
   }
 }
 
 spec fn Plan.has_room_for_thread(self, posts: [Candidate], at: Int) -> Bool {
-  room_taken(posts, with_thread(posts, @depths, at)) <= @allowance(posts)
+  room_taken(posts, with_thread(posts, @holdings, at)) <= @allowance(posts)
 }
 
-proof fn nothing_new_costs_nothing(posts: [Candidate], depths: [Holding], count: Int) {
-  require depths == posts.map(post => post.held) and 0 <= count <= posts.size
-  claim total_cost(posts, depths, count) == 0
+proof fn nothing_new_costs_nothing(posts: [Candidate], holdings: [Holding], count: Int) {
+  require holdings == posts.map(post => post.held) and 0 <= count <= posts.size
+  claim total_cost(posts, holdings, count) == 0
 
-  if count > 0 { nothing_new_costs_nothing(posts, depths, count - 1) }
+  if count > 0 { nothing_new_costs_nothing(posts, holdings, count - 1) }
 }
 
-proof fn thread_is_reachable(posts: [Candidate], depths: [Holding], at: Int) {
-  require are_reachable(posts, depths) and has_whole_threads(posts) and 0 <= at < posts.size
-  require has_headline(depths, at) or posts[at].goal.has(:headline)
+proof fn thread_is_reachable(posts: [Candidate], holdings: [Holding], at: Int) {
+  require are_reachable(posts, holdings) and has_whole_threads(posts) and 0 <= at < posts.size
+  require has_headline(holdings, at) or posts[at].goal.has(:headline)
   require every later, post in posts {
     if post.parent is some(parent) { parent < later }
   }
 
-  claim are_reachable(posts, with_thread(posts, depths, at))
-  claim has_headline(depths, at) or are_reachable(posts, above_thread(posts, depths, at))
+  claim are_reachable(posts, with_thread(posts, holdings, at))
+  claim has_headline(holdings, at) or are_reachable(posts, above_thread(posts, holdings, at))
   decreases at
 
-  if not has_headline(depths, at) and posts[at].parent is some(parent) and parent < at {
-    thread_is_reachable(posts, depths, parent)
+  if not has_headline(holdings, at) and posts[at].parent is some(parent) and parent < at {
+    thread_is_reachable(posts, holdings, parent)
   }
 }
 
-proof fn headline_has_thread(posts: [Candidate], depths: [Holding], at: Int) {
-  require is_coherent(posts, depths) and has_headline(depths, at)
+proof fn headline_has_thread(posts: [Candidate], holdings: [Holding], at: Int) {
+  require is_coherent(posts, holdings) and has_headline(holdings, at)
   claim every above in 0..posts.size {
-    if needs_above(posts, at, above) { has_headline(depths, above) }
+    if needs_above(posts, at, above) { has_headline(holdings, above) }
   }
 
   decreases at
 
   if not posts[at].held.has(:headline) and posts[at].parent is some(parent) and parent < at {
-    headline_has_thread(posts, depths, parent)
+    headline_has_thread(posts, holdings, parent)
   }
 }
 
-proof fn rival_has_thread(posts: [Candidate], depths: [Holding], rival: [Holding], at: Int) {
-  require is_coherent(posts, depths) and is_coherent(posts, rival) and is_within(depths, rival)
+proof fn rival_has_thread(posts: [Candidate], holdings: [Holding], rival: [Holding], at: Int) {
+  require is_coherent(posts, holdings) and is_coherent(posts, rival) and is_within(holdings, rival)
   require has_headline(rival, at)
-  claim is_within(with_thread(posts, depths, at), rival)
+  claim is_within(with_thread(posts, holdings, at), rival)
   decreases at
 
-  if not has_headline(depths, at) and posts[at].parent is some(parent) and parent < at {
-    rival_has_thread(posts, depths, rival, parent)
+  if not has_headline(holdings, at) and posts[at].parent is some(parent) and parent < at {
+    rival_has_thread(posts, holdings, rival, parent)
   }
 }
 
@@ -115,5 +116,5 @@ pub proof fn less_takes_less(posts: [Candidate], less: [Holding], more: [Holding
   require are_reachable(posts, less) and are_reachable(posts, more) and is_within(less, more)
   claim room_taken(posts, less) <= room_taken(posts, more)
 
-  waiting.digits_cost_less_than_parts(posts, less, more)
+  waiting.width_costs_less_than_parts(posts, less, more)
 }
