@@ -23,7 +23,7 @@ pub fn add_routes(edit router: http.Router<Text>) {
 
 // No person writes this much. These stop a runaway client from filling the server.
 const max_daily_posts = 1_000
-const max_daily_bytes = 2_000_000
+const max_daily_megabytes = 2
 
 // Packing a reply walks up its thread, so this bounds the work for each post.
 const max_ancestors = 500
@@ -54,65 +54,65 @@ data NewPost is Json {
 
 data Posted is Json { id: PostId }
 
-// A 5xx's reason is only logged, so this is given again as the message for the client.
-const board_is_full = "The board is full. Raise STET_MEMORY."
-
 fn create(caller: SignedIn<Text>, request: Request, new: NewPost) -> Response {
   is_full = capacity.is_board_full()
+
+  // All of the checks are inside the change, so that a retry of an accepted post still gets its id.
   database.write(request, caller, (state, tx) => {
-    // This is inside the change, so that a retry of an accepted post still gets its id.
-    if is_full {
-      fail error.with_client_message(error.new(507, board_is_full, code: "memory"), board_is_full)
-    }
-
-    (headline, summary, body) = (Quoted(new.headline), Quoted(new.summary), Quoted(new.body))
-    recent = state.posts_since(tx.user_id, tx.now - 24h)
-    check_daily_limits(recent, text_size(headline, summary, body))
-
-    if new.parent is some(parent) { check_can_reply(state, parent) }
-    expires_at = new.expires.map(seconds => checked_expiry(seconds, tx.now))
-
-    author = tx.members.get(tx.user_id) else panic("the store refuses a removed member's writes")
-    id = state.posts.size() + 1
-    if new.replaces is some(old_id) {
-      if not state.posts.has(old_id) {
-        fail error.new(422, "There's no post {old_id} to replace.", code: "no_post")
-      }
-
-      withdraw_post(edit state, tx, old_id, replaced_by: id)
-    }
-
-    post = Post {
-      author_id: tx.user_id,
-      author_name: Quoted(author.name),
-      posted_at: tx.now,
-      parent: new.parent,
-      priority: new.priority,
-      headline,
-      summary,
-      body,
-      expires_at,
-    }
-
-    state.posts.insert(id, Frozen.of(post))
-    Created(Posted { id }).respond()
+    post = checked_post(state, tx, new, is_full)
+    Created(Posted { id: state.add_post(post, new.replaces) }).respond()
   })
 }
+
+// Returns the post to save. The checks come in the order that their errors are reported.
+fn checked_post(state: State, tx: Tx, new: NewPost, is_full: Bool) -> Post {
+  if is_full { fail full_board_error() }
+  (headline, summary, body) = (Quoted(new.headline), Quoted(new.summary), Quoted(new.body))
+  check_daily_limits(state, tx, text_size(headline, summary, body))
+  if new.parent is some(parent_id) { check_can_reply(state, parent_id) }
+  expires_at = new.expires.map(seconds => checked_expiry(seconds, tx.now))
+  if new.replaces is some(old_id) { check_can_replace(state, tx, old_id) }
+
+  author = tx.members.get(tx.user_id) else panic("the store refuses a removed member's writes")
+  Post {
+    author_id: tx.user_id,
+    author_name: Quoted(author.name),
+    posted_at: tx.now,
+    parent: new.parent,
+    priority: new.priority,
+    headline,
+    summary,
+    body,
+    expires_at,
+  }
+}
+
+// A 5xx's reason is only logged, so it's given again as the message for the client.
+fn full_board_error() -> error.Error {
+  error.with_client_message(error.new(507, board_is_full, code: "memory"), board_is_full)
+}
+
+const board_is_full = "The board is full. Raise STET_MEMORY."
 
 // The bytes that a post's texts take in a bundle, without their enclosing quotes.
 fn text_size(headline: Quoted, summary: Quoted, body: Quoted) -> Int {
   headline.json.size + summary.json.size + body.json.size - 3 * `""`.size
 }
 
-// `recent` is the author's posts from the last 24 hours, whether or not they've ended.
-fn check_daily_limits(recent: [Frozen<Post>], new_bytes: Int) {
+// Posts count whether or not they've ended, and so do any that a fast clock dated in the future.
+fn check_daily_limits(state: State, tx: Tx, new_bytes: Int) {
+  recent = state.posts_since(tx.user_id, tx.now - 24h)
   if recent.size >= max_daily_posts {
     fail error.new(429, "You can make {max_daily_posts} posts in 24 hours.", code: "too_many")
   }
 
   used = recent.sum(post => text_size(post.headline, post.summary, post.body))
-  if used + new_bytes > max_daily_bytes {
-    fail error.new(429, "You can post 2,000,000 bytes in 24 hours.", code: "too_many")
+  if used + new_bytes > max_daily_megabytes * 1_000_000 {
+    fail error.new(
+      429,
+      "You can post {max_daily_megabytes},000,000 bytes in 24 hours.",
+      code: "too_many",
+    )
   }
 }
 
@@ -137,21 +137,24 @@ fn checked_expiry(seconds: Int, now: Moment) -> Moment {
   )
 }
 
+fn check_can_replace(state: State, tx: Tx, old_id: PostId) {
+  old_post = state.posts.get(old_id)
+    else fail error.new(422, "There's no post {old_id} to replace.", code: "no_post")
+  check_can_withdraw(tx, old_post)
+}
+
 fn withdraw(caller: SignedIn<Text>, request: Request, id: PostId) -> Response {
   // This is safe to repeat, and stored keys would take the memory that's left for reading.
   database.write(request, rules.caller(caller).ignore_idempotency_key(), (state, tx) => {
     tx.allow_when_full()
-    withdraw_post(edit state, tx, id, replaced_by: none)
+    check_can_withdraw(tx, error.found(state.posts.get(id)))
+    state.withdraw(id, Withdrawal { member_id: tx.user_id, replaced_by: none })
     http.empty(204)
   })
 }
 
-// If the post is already withdrawn, the first withdrawal stands.
-fn withdraw_post(edit state: State, tx: Tx, id: PostId, replaced_by: PostId?) {
-  post = error.found(state.posts.get(id))
+fn check_can_withdraw(tx: Tx, post: Post) {
   if post.author_id != tx.user_id and tx.role < Role.coordinator.rank { fail error.forbidden() }
-  if state.withdrawals.has(id) { return }
-  state.withdrawals.insert(id, Withdrawal { member_id: tx.user_id, replaced_by })
 }
 
 fn show(caller: SignedIn<Text>, request: Request, id: PostId) -> Response {

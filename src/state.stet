@@ -34,6 +34,22 @@ pub State is store.Tables { removed = ["timeline"] }
 
 pub const database = saved_state.Database<State>.new()
 
+// Adds a post as the newest, withdraws any that it replaces, and returns its id.
+pub fn State.add_post(edit self, take post: Post, replaces: PostId?) -> PostId {
+  id = @posts.size() + 1
+  if replaces is some(old_id) {
+    @withdraw(old_id, Withdrawal { member_id: post.author_id, replaced_by: id })
+  }
+
+  @posts.insert(id, Frozen.of(post))
+  id
+}
+
+// If the post is already withdrawn, the first withdrawal stands.
+pub fn State.withdraw(edit self, id: PostId, take withdrawal: Withdrawal) {
+  if not @withdrawals.has(id) { @withdrawals.insert(id, withdrawal) }
+}
+
 // A member has no row until they first ask for a bundle.
 pub fn State.reader(self, member_id: Str) -> Reader { @readers.get(member_id) else Reader() }
 
