@@ -12,6 +12,7 @@ import server/saved_state
 import ./accounts { Role }
 import ./bundles
 import ./capacity
+import ./fetching
 import ./posts
 import ./state { database }
 
@@ -30,6 +31,7 @@ fn add_routes(edit router: http.Router<Text>) {
   }
 
   accounts.add_routes(edit router)
+  fetching.add_routes(edit router)
   posts.add_routes(edit router)
   bundles.add_routes(edit router)
   router.health("/healthz", () => true)

@@ -1,4 +1,4 @@
-// The routes for posts.
+// The routes for making and withdrawing posts.
 import error
 import json { Json }
 import unicode
@@ -8,13 +8,10 @@ import server/saved_state { Tx }
 import server/verbs { Verbs }
 import ./accounts { Role }
 import ./capacity
-import ./entry { Entry }
-import ./holding { Depth, Holding }
 import ./post { Post, PostId, Priority, Quoted, Withdrawal }
 import ./state { database, State }
 
 pub fn add_routes(edit router: http.Router<Text>) {
-  router.write("GET HEAD /posts/:id", show)  // It saves what it has sent.
   router.write("POST /posts/:id/withdraw", withdraw)
 
   // This has room for the longest post, even if each character is sent as a 12-byte escape.
@@ -155,45 +152,4 @@ fn withdraw(caller: SignedIn<Text>, request: Request, id: PostId) -> Response {
 
 fn check_can_withdraw(tx: Tx, post: Post) {
   if post.author_id != tx.user_id and tx.role < Role.coordinator.rank { fail error.forbidden() }
-}
-
-fn show(caller: SignedIn<Text>, request: Request, id: PostId) -> Response {
-  now = Clock.now()
-  thread = database.read(request, state => thread_for(state, caller.id, id, now))
-
-  // This is saved first, so that a crash can't leave the caller with a post and without its notice.
-  if request.method == "GET" and not thread.newly_sent.is_empty() {
-    database.change(caller, (state, tx) => {
-      tx.allow_when_full()
-      state.record_sent(tx.user_id, thread.newly_sent)
-    }) catch e {
-      // When nothing can be saved, this is the only way left to read a warning.
-      if e.status < 500 { fail e }
-    }
-  }
-
-  http.json(200, thread.json)
-}
-
-// `newly_sent` has the posts in it that the reader is being sent without marks for the first time.
-data Thread { json: Text, newly_sent: List<PostId> }
-
-// Writes one whole post, after the headlines above it that the reader lacks.
-fn thread_for(state: State, reader_id: Str, id: PostId, now: Moment) -> Thread {
-  post = error.found(state.posts.get(id))
-  (reader, sent) = (state.reader(reader_id), state.sent_to(reader_id))
-  var entries = List<Text>(), newly_sent = List<PostId>()
-  for (each_id, each_post) in [(id, post)] + state.ancestors(post) {
-    listing = state.listing(each_id, each_post, reader_id, sent, now)
-    is_above = each_id != id
-    if is_above and reader.holding(reader_id, each_id, listing).has(:headline) { break }
-
-    depth: Depth = if is_above { :headline } else { :body }
-    entries.push(Entry(each_id, listing, Holding(:nothing)).to_json(Holding(depth)))
-    if not listing.status.is_withdrawn() and not listing.was_sent_to_reader {
-      newly_sent.push(each_id)
-    }
-  }
-
-  Thread { json: `{"posts":[` + entries.reversed().join(",") + "]}", newly_sent }
 }

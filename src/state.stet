@@ -74,26 +74,25 @@ pub fn State.record_sent(edit self, member_id: Str, ids: [PostId]) {
   @sent.put(member_id, sent)
 }
 
-// `sent` is what `sent_to` returns for this reader.
-pub fn State.listing(
-  self,
-  id: PostId,
-  take post: Frozen<Post>,
-  reader_id: Str,
-  sent: BitSet,
-  now: Moment,
-) -> Listing {
-  proved require sent.has(id) == @sent_to(reader_id).has(id)
-  claim result.post == old post and @is_listed_truly(id, result, reader_id, now)
+// The board as one reader sees it at one time. What they were sent is read once, for all its posts.
+pub type View { state: read State, reader_id: Str, now: Moment, sent: BitSet }
+  claim every id: PostId { @sent.has(id) == @state.sent_to(@reader_id).has(id) }
 
-  was_sent_to_reader = sent.has(id)
-  if @withdrawals.get(id) is some(withdrawal) {
+pub fn State.view(self, reader_id: Str, now: Moment) -> View {
+  View { state: self, reader_id, now, sent: @sent_to(reader_id) }
+}
+
+pub fn View.listing(self, id: PostId, take post: Frozen<Post>) -> Listing {
+  claim result.post == old post and @state.is_listed_truly(id, result, @reader_id, @now)
+
+  was_sent_to_reader = @sent.has(id)
+  if @state.withdrawals.get(id) is some(withdrawal) {
     status: Status = if withdrawal.replaced_by is some(by) { :replaced(by) } else { :withdrawn }
-    is_withdrawn_by_reader = withdrawal.member_id == reader_id
+    is_withdrawn_by_reader = withdrawal.member_id == @reader_id
     return Listing { post, status, is_withdrawn_by_reader, was_sent_to_reader }
   }
 
-  has_expired = post.expires_at is some(end) and end <= now
+  has_expired = post.expires_at is some(end) and end <= @now
   Listing { post, status: if has_expired { :expired } else { :current }, was_sent_to_reader }
 }
 
@@ -126,10 +125,10 @@ pub fn State.board(self, reader_id: Str, now: Moment) -> List<Listing> {
 
   proof ids_are_positions(@posts.entries().map(row => row.0))
   posts = @posts.all().values()
-  sent = @sent_to(reader_id)
+  view = @view(reader_id, now)
   var board = List<Listing>()
   board.reserve(posts.size)
-  for at, post in take posts { board.push(@listing(at + 1, post, reader_id, sent, now)) }
+  for at, post in take posts { board.push(view.listing(at + 1, post)) }
 
   board
 }
