@@ -115,43 +115,6 @@ test "an allowance that's too small doesn't save its confirmation" with scenario
   })
 }
 
-test "up to 20 posts can be wanted, and a request that's refused saves nothing" with scenarios {
-  with_server(() => {
-    _ = admin().post("/posts", draft("Hello"))
-    bo = worker("bo")
-    for want in [List.filled(21, 1), [1, 0], [-1]] {
-      expect ask(bo, 1_000, want: want).status() == 400
-    }
-
-    for id in [2, Int.max_value()] { expect_error(ask(bo, 1_000, want: [1, id]), 422, "no_post") }
-    expect_error(ask(bo, 1, "unknown", [2]), 404, "no_bundle")
-    expect_error(ask(bo, 1, want: [2]), 422, "no_post")
-    expect_error(ask(bo, 1, want: [1]), 422, "too_small")
-    expect stored_rows("readers").is_empty()
-
-    usual = ask(bo, 1_000).body
-    expect ask(bo, 1_000, want: List.filled(20, 1)).body == usual
-    expect bo.post("/bundles", `{"bytes":1000,"want":null}`).body == usual
-  })
-}
-
-test "requests at the same time each get the posts that they want" with scenarios {
-  with_server(() => {
-    for headline in ["One", "Two", "Six"] { _ = admin().post("/posts", draft(headline)) }
-    (ann, bo) = (worker("ann"), worker("bo"))
-    replies = simulate(only: [], () => tasks.map_index(4, i => match i {
-      0 => ask(bo, 170, want: [1])
-      1 => ask(bo, 170, want: [2])
-      2 => ask(bo, 170)
-      else => ask(ann, 170)
-    }))
-
-    expect replies.map(reply => reply.int_at("posts.0.id")) == [1, 2, 3, 3]
-    expect ask(bo, 100).json_at("waiting.routine") == "[3,3,3]"
-    expect ask(bo, 100, replies[0].text_at("id")).json_at("waiting.routine") == "[2,3,3]"
-  })
-}
-
 test "bundles that are asked for and confirmed at the same time all count" with scenarios {
   with_server(() => {
     (ann, bo) = (worker("ann"), worker("bo"))

@@ -1,10 +1,10 @@
-// Withdrawing, replacing and expiring posts, on the whole server.
+// Withdrawing, replacing and expiring posts, on the whole server. notices.tests has who is told.
 import runtime
 import tasks
 import server/scenarios { day, move_clock, power_loss, start, stored_rows }
 import ./scenes {
-  add_member, admin, ask, confirm_bundle, draft, expect_bundle, log_in_as, nothing_waiting,
-  seconds_in, with_server, withdraw, worker,
+  add_member, admin, ask, draft, expect_bundle, log_in_as, nothing_waiting, notice, seconds_in,
+  with_server, withdraw, worker,
 }
 
 test "a post can be withdrawn by its author or by staff, and keeps its text" with scenarios {
@@ -29,20 +29,6 @@ test "a post can be withdrawn by its author or by staff, and keeps its text" wit
   })
 }
 
-test "a withdrawn post can be replied to, and has its marks above a fetched reply" with scenarios {
-  with_server(() => {
-    (ann, bo) = (worker("ann"), worker("bo"))
-    _ = ann.post("/posts", draft("Take the upper trail"))
-    _ = withdraw(ann, 1)
-    expect ann.post("/posts", draft("Why not?", parent: 1)).status() == 201
-
-    thread = bo.get("/posts/2")
-    expect thread.json_at("posts.0")
-      .ends_with(`"headline":"Take the upper trail","withdrawn":true}`)
-    expect thread.json_at("posts.1").ends_with(`"body":"At length."}`)
-  })
-}
-
 test "a newcomer gets nothing of a withdrawn post but a headline that a reply needs"
     with scenarios {
   with_server(() => {
@@ -58,43 +44,6 @@ test "a newcomer gets nothing of a withdrawn post but a headline that a reply ne
     expect thread.json_at("posts.0").ends_with(`"Take the upper trail","withdrawn":true}`)
     expect thread.text_at("posts.1.body") == "At length."
     expect thread.json_at("waiting") == nothing_waiting
-  })
-}
-
-const notice = `[{"id":1,"withdrawn":true}]`
-
-test "a notice is offered until it's confirmed, to all who have the post but its withdrawer"
-    with scenarios {
-  with_server(() => {
-    (sita, ann, bo) = (admin(), worker("ann"), worker("bo"))
-    _ = ann.post("/posts", draft("Take the upper trail"))
-    for reader in [sita, bo] { _ = confirm_bundle(reader, ask(reader, 1_000).text_at("id")) }
-    for member in [sita, ann] { expect withdraw(member, 1).status() == 204 }
-    expect ask(sita, 1_000).json_at("posts") == "[]"
-
-    for reader in [ann, bo] {
-      expect ask(reader, 98).int_at("waiting.notices") == 1
-      for _ in 0..2 { expect ask(reader, 1_000).json_at("posts") == notice }
-      next = ask(reader, 1_000, ask(reader, 1_000).text_at("id"))
-      expect next.json_at("posts") == "[]" and next.json_at("waiting") == nothing_waiting
-    }
-  })
-}
-
-test "a bundle that races a withdrawal has none of the post, or is followed by the notice"
-    with scenarios {
-  with_server(() => {
-    (sita, ann, bo) = (admin(), worker("ann"), worker("bo"))
-    _ = ann.post("/posts", draft("Take the upper trail"))
-    replies = simulate(only: [], () => tasks.map_index(3, i => match i {
-      0 => ask(bo, 1_000)
-      1 => withdraw(ann, 1)
-      else => withdraw(sita, 1)
-    }))
-
-    expect replies[1].status() == 204 and replies[2].status() == 204
-    next = ask(bo, 1_000, replies[0].text_at("id"))
-    expect next.json_at("posts") == if replies[0].json_at("posts") == "[]" { "[]" } else { notice }
   })
 }
 
@@ -171,7 +120,7 @@ test "a post ends at the second that it expires, and can still be replied to and
       .ends_with("\"expires\":{expires},\"headline\":\"Clinic today\"}")
 
     expect withdraw(ann, 1).status() == 204
-    expect ask(bo, 1_000, thread.text_at("id")).json_at("posts") == notice
+    expect_bundle(ask(bo, 1_000, thread.text_at("id")), [notice(1)])
   })
 }
 

@@ -1,10 +1,7 @@
 import runtime
 import tasks
 import server/scenarios { anonymous, day, kill, move_clock, start, stored_rows, wait }
-import ./scenes {
-  add_member, admin, ask, confirm_bundle, draft, expect_error, log_in_as, post_short, whole,
-  with_server, worker,
-}
+import ./scenes { add_member, admin, draft, expect_error, log_in_as, with_server, worker }
 
 test "only a member can post" with scenarios {
   with_server(() => {
@@ -186,55 +183,6 @@ test "a server that's short of memory takes no post from anyone, but still answe
 
     runtime.simulate_memory_shortage(false)
     expect ann.post("/posts", draft("One more")).int_at("id") == 2
-  })
-}
-
-test "a reply is fetched with the headlines above it" with scenarios {
-  with_server(() => {
-    (ann, bo) = (worker("ann"), worker("bo"))
-    _ = ann.post("/posts", draft("Road survey"))
-    _ = ann.post("/posts", draft("Lunch"))
-    _ = ann.post("/posts", draft("Which road?", parent: 1))
-    _ = ann.post("/posts", draft("The upper one", parent: 3))
-
-    thread = bo.get("/posts/4")
-    expect thread.int_at("posts.size") == 3
-    expect thread.text_at("posts.0.headline") == "Road survey"
-    expect thread.text_at("posts.1.headline") == "Which road?"
-    expect thread.text_at("posts.2.from") == "ann"
-      and thread.text_at("posts.2.body") == "At length."
-    expect thread.body.count("At length.") == 1
-    expect bo.get("/posts/5").status() == 404
-  })
-}
-
-test "a fetched reply comes without its parent only once that's confirmed" with scenarios {
-  with_server(() => {
-    (ann, bo) = (worker("ann"), worker("bo"))
-    _ = ann.post("/posts", draft("Which road?"))
-    offered = ask(bo, 1_000).text_at("id")
-    _ = ann.post("/posts", draft("The upper one", parent: 1))
-    expect bo.get("/posts/2").text_at("posts.0.headline") == "Which road?"
-
-    _ = confirm_bundle(bo, offered)
-    expect bo.get("/posts/2").int_at("posts.size") == 1
-    expect ask(bo, 1_000).text_at("posts.0.headline") == "The upper one"
-  })
-}
-
-test "a fetch goes up a thread only as far as the first headline that the reader has"
-    with scenarios {
-  with_server(() => {
-    (sita, bo, ann) = (admin(), worker("bo"), worker("ann"))
-    post_short(sita, "Which road?")
-    post_short(bo, "The upper one", parent: 1)
-    post_short(sita, "Thank you", parent: 2)
-    expect bo.get("/posts/3").json_at("posts") == "[{whole(sita, 3)}]"
-
-    thread = ann.get("/posts/3")
-    expect thread.int_at("posts.size") == 3 and thread.json_at("posts.2") == whole(sita, 3)
-    expect thread.json_at("posts.0").ends_with(`"headline":"Which road?"}`)
-    expect thread.json_at("posts.1").ends_with(`"headline":"The upper one"}`)
   })
 }
 
