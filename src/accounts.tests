@@ -39,9 +39,9 @@ test "a coordinator can't remove a peer or take over their account" with scenari
     peer = add_member(admin(), "raj", "coordinator").text_at("id")
     _ = add_member(admin(), "maya", "coordinator")
     maya = log_in_as("maya")
-    expect maya.put("/members/{peer}/password", `{"password":"mine from now"}`).status() == 403
-    expect maya.delete("/members/{peer}").status() == 403
-    expect admin().delete("/members/{peer}").status() == 204
+    expect set_password(maya, peer, "mine from now").status() == 403
+    expect remove_member(maya, peer).status() == 403
+    expect remove_member(admin(), peer).status() == 204
   })
 }
 
@@ -148,7 +148,7 @@ test "a removed member is shut out" with scenarios {
   with_server(() => {
     id = add_member(admin(), "ann", "worker").text_at("id")
     ann = log_in_as("ann")
-    expect admin().delete("/members/{id}").status() == 204
+    expect remove_member(admin(), id).status() == 204
     expect ann.post("/posts", draft("Hello")).status() == 401
   })
 }
@@ -202,7 +202,7 @@ test "a new password ends the old sessions, whoever sets it" with scenarios {
     expect first.post("/posts", draft("Hello")).status() == 401
     expect second.post("/posts", draft("Hello")).status() == 201
 
-    expect admin().put("/members/{id}/password", `{"password":"ann password"}`).status() == 204
+    expect set_password(admin(), id, "ann password").status() == 204
     expect second.post("/posts", draft("Hello")).status() == 401
     expect log_in_as("ann").post("/posts", draft("Hello")).status() == 201
   })

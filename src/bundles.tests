@@ -5,7 +5,7 @@ import ./post { Withdrawal }
 import ./samples { sample_post }
 import ./scenes {
   add_member, admin, ask, confirm_bundle, draft, expect_bundle, expect_error, log_in_as, post_short,
-  whole, with_server, worker,
+  remove_member, whole, with_server, worker,
 }
 
 test "a bundle is offered again until it's confirmed, even after a power cut" with scenarios {
@@ -19,11 +19,11 @@ test "a bundle is offered again until it's confirmed, even after a power cut" wi
     power_loss()
     start([])
     expect ask(bo, 180).body == first.body
-    expect confirm_bundle(bo, first.text_at("id")).status() == 204
+    scenes.confirm(bo, first)
 
     power_loss()
     start([])
-    expect ask(bo, 180).json_at("posts") == `[{"id":1,"summary":"In short.","body":"At length."}]`
+    expect_bundle(ask(bo, 180), [`{"id":1,"summary":"In short.","body":"At length."}`])
   })
 }
 
@@ -45,8 +45,8 @@ test "a confirmation's idempotency key isn't kept" with scenarios {
     (ann, bo) = (worker("ann"), worker("bo").with_header("idempotency-key", "key"))
     for headline in ["One", "Two"] {
       _ = ann.post("/posts", draft(headline))
-      expect confirm_bundle(bo, ask(bo, 1_000).text_at("id")).status() == 204
-      expect ask(bo, 1_000).int_at("posts.size") == 0
+      scenes.confirm(bo, ask(bo, 1_000))
+      expect_bundle(ask(bo, 1_000), [])
     }
   })
 }
@@ -54,7 +54,7 @@ test "a confirmation's idempotency key isn't kept" with scenarios {
 test "an urgent headline gets the byte that it takes off the waiting numbers" with scenarios {
   with_server(() => {
     _ = admin().post("/posts", draft("Bridge is out at Dobhan", "urgent", "s", "b".repeat(800)))
-    _ = admin().post("/posts", draft("Lunch", "routine", "s", "b"))
+    post_short(admin(), "Lunch")
     bo = worker("bo")
     expect ask(bo, 181).text_at("posts.0.headline") == "Lunch"
 
@@ -81,7 +81,7 @@ test "each member confirms only their own bundles" with scenarios {
     _ = admin().post("/posts", draft("Hello"))
     id = ask(ann, 1_000).text_at("id")
     expect confirm_bundle(bo, id).status() == 404 and ask(bo, 1_000, id).status() == 404
-    expect ask(ann, 1_000, id).int_at("posts.size") == 0
+    expect_bundle(ask(ann, 1_000, id), [])
     expect ask(bo, 1_000).int_at("posts.size") == 1
   })
 }
@@ -134,9 +134,7 @@ test "bundles that are asked for and confirmed at the same time all count" with 
     left = ask(bo, 100)
     expect left.json_at("waiting.routine") == "[0,2,2]"
     expect left.json_at("waiting.urgent") == "[1,1,1]"
-    for offered in replies[1..3] {
-      expect confirm_bundle(bo, offered.text_at("id")).status() == 204
-    }
+    for offered in replies[1..3] { scenes.confirm(bo, offered) }
   })
 }
 
@@ -149,8 +147,8 @@ test "whatever fails, a bundle that arrived can be confirmed and a retry loses n
 
     attempt = simulate(() => ask(bo, 180, id))
     rest = if attempt.end is :status(200) { attempt } else { ask(bo, 180, id) }
-    expect rest.json_at("posts") == `[{"id":1,"summary":"In short.","body":"At length."}]`
-    expect ask(bo, 180, rest.text_at("id")).int_at("posts.size") == 0
+    expect_bundle(rest, [`{"id":1,"summary":"In short.","body":"At length."}`])
+    expect_bundle(ask(bo, 180, rest.text_at("id")), [])
   })
 }
 
@@ -163,7 +161,7 @@ test "a removed member's receipts are deleted, and their posts stay" with scenar
     _ = ann.get("/posts/1")
     expect stored_rows("readers").size == 1 and stored_rows("sent").size == 1
 
-    _ = admin().delete("/members/{id}")
+    _ = remove_member(admin(), id)
     expect becomes_true(20s, () => stored_rows("readers").is_empty())
     expect stored_rows("sent").is_empty()
     expect ask(admin(), 1_000).text_at("posts.0.from") == "ann"

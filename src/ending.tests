@@ -3,8 +3,8 @@ import runtime
 import tasks
 import server/scenarios { day, move_clock, power_loss, start, stored_rows }
 import ./scenes {
-  add_member, admin, ask, draft, expect_bundle, log_in_as, nothing_waiting, notice, seconds_in,
-  with_server, withdraw, worker,
+  add_member, admin, ask, draft, expect_bundle, expect_error, log_in_as, nothing_waiting, notice,
+  seconds_in, with_server, withdraw, worker,
 }
 
 test "a post can be withdrawn by its author or by staff, and keeps its text" with scenarios {
@@ -25,7 +25,7 @@ test "a post can be withdrawn by its author or by staff, and keeps its text" wit
     expect bo.get("/posts/1").body == before.replace("}]", marks + "}]")
 
     _ = withdraw(ann, 1)
-    expect withdraw(bo, 1).text_at("error") == "forbidden"
+    expect_error(withdraw(bo, 1), 403, "forbidden")
   })
 }
 
@@ -36,7 +36,7 @@ test "a newcomer gets nothing of a withdrawn post but a headline that a reply ne
     _ = ann.post("/posts", draft("Take the upper trail", "urgent"))
     _ = withdraw(ann, 1)
     empty = ask(bo, 1_000)
-    expect empty.json_at("posts") == "[]" and empty.json_at("waiting") == nothing_waiting
+    expect_bundle(empty, [])
 
     _ = ann.post("/posts", draft("Why not?", parent: 1))
     thread = ask(bo, 1_000)
@@ -66,8 +66,8 @@ test "a replacement that's refused withdraws nothing" with scenarios {
   with_server(() => {
     (sita, ann) = (admin(), worker("ann"))
     _ = ann.post("/posts", draft("Take the upper trail"))
-    expect ann.post("/posts", draft("No", parent: 9, replaces: 1)).text_at("error") == "no_parent"
-    expect ann.post("/posts", draft("Itself", replaces: 2)).text_at("error") == "no_post"
+    expect_error(ann.post("/posts", draft("No", parent: 9, replaces: 1)), 422, "no_parent")
+    expect_error(ann.post("/posts", draft("Itself", replaces: 2)), 422, "no_post")
 
     runtime.simulate_memory_shortage(true)
     expect ann.post("/posts", draft("No", replaces: 1)).status() == 507
@@ -90,7 +90,7 @@ test "an expiry has to be in the future, by 366 days at most" with scenarios {
       Int.max_value(),
     ] {
       refusal = ann.post("/posts", draft("Clinic", replaces: 1, expires: expires))
-      expect refusal.status() == 422 and refusal.text_at("error") == "bad_expiry"
+      expect_error(refusal, 422, "bad_expiry")
     }
 
     expect not ann.get("/posts/1").contains("withdrawn")
@@ -110,7 +110,7 @@ test "a post ends at the second that it expires, and can still be replied to and
     move_clock(Moment.from_seconds(expires) - Clock.now() - 1ms)
     expect ask(bo, 1_000).text_at("posts.0.body") == "At length."
     move_clock(1ms)
-    expect ask(bo, 1_000).json_at("posts") == "[]"
+    expect_bundle(ask(bo, 1_000), [])
     expect bo.get("/posts/1").text_at("posts.0.body") == "At length."
 
     _ = ann.post("/posts", draft("Who came?", parent: 1))
@@ -155,7 +155,7 @@ test "setting the clock back revives an expired post but no withdrawn one, and e
 
     move_clock(3h)
     _ = withdraw(ann, 2)
-    expect ask(bo, 1_000).json_at("posts") == "[]"
+    expect_bundle(ask(bo, 1_000), [])
 
     power_loss()
     move_clock(0s - 3h)

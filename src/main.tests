@@ -5,8 +5,8 @@ import server/request_search
 import server/scenarios { anonymous }
 import server/two_worlds
 import ./scenes {
-  add_member, admin, ask, confirm_bundle, draft, log_in_as, seconds_in, with_server, withdraw,
-  worker,
+  add_member, admin, ask, confirm, draft, log_in_as, remove_member, seconds_in, with_server,
+  withdraw, worker,
 }
 
 fn set_up_team(name: Str) -> Customer {
@@ -19,11 +19,11 @@ fn set_up_team(name: Str) -> Customer {
   slip = member.post("/posts", draft("A slip", expires: seconds_in(1h))).int_at("id")
   _ = withdraw(member, member.post("/posts", draft("Another", replaces: slip)).int_at("id"))
   first = ask(member, 300).text_at("id")
-  _ = confirm_bundle(member, ask(member, 300, first).text_at("id"))
+  confirm(member, ask(member, 300, first))
 
   gone_id = add_member(boss, "{name}-gone", "worker").text_at("id")
   gone = log_in_as("{name}-gone")
-  _ = boss.delete("/members/{gone_id}")
+  _ = remove_member(boss, gone_id)
   Customer {
     people: [member],
     staff: [boss],
@@ -43,7 +43,7 @@ test "neither a stranger nor a removed member can tell that a post was made" wit
     gone_id = add_member(admin(), "gone", "worker").text_at("id")
     (ann, gone) = (worker("ann"), log_in_as("gone"))
     _ = ask(gone, 300)
-    _ = admin().delete("/members/{gone_id}")
+    _ = remove_member(admin(), gone_id)
     _ = worlds.secretly(
       owner: ann,
       outsiders: [gone, anonymous()],

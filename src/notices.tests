@@ -4,7 +4,7 @@ import tasks
 import server/scenarios { Reply, TestClient, day, kill, power_loss, set_disk_fault, start, wait }
 import ./scenes {
   add_member, admin, ask, confirm, confirm_bundle, draft, expect_bundle, expect_error, log_in_as,
-  nothing_waiting, notice, post_short, seconds_in, whole, with_server, withdraw, worker,
+  notice, post_short, seconds_in, whole, with_server, withdraw, worker,
 }
 
 fn post_warning(author: TestClient) {
@@ -16,15 +16,15 @@ test "a notice is offered until it's confirmed, to all who have the post but its
   with_server(() => {
     (sita, ann, bo) = (admin(), worker("ann"), worker("bo"))
     _ = ann.post("/posts", draft("Take the upper trail"))
-    for reader in [sita, bo] { _ = confirm_bundle(reader, ask(reader, 1_000).text_at("id")) }
+    for reader in [sita, bo] { confirm(reader, ask(reader, 1_000)) }
     for member in [sita, ann] { expect withdraw(member, 1).status() == 204 }
-    expect ask(sita, 1_000).json_at("posts") == "[]"
+    expect_bundle(ask(sita, 1_000), [])
 
     for reader in [ann, bo] {
       expect ask(reader, 98).int_at("waiting.notices") == 1
       for _ in 0..2 { expect_bundle(ask(reader, 1_000), [notice(1)]) }
       next = ask(reader, 1_000, ask(reader, 1_000).text_at("id"))
-      expect next.json_at("posts") == "[]" and next.json_at("waiting") == nothing_waiting
+      expect_bundle(next, [])
     }
   })
 }
@@ -76,7 +76,7 @@ test "a notice is still owed once the bundle that earned it is forgotten" with s
     _ = withdraw(sita, 1)
 
     for _ in 0..20 {
-      _ = sita.post("/posts", draft("Lunch", "routine", "s", "b"))
+      post_short(sita, "Lunch")
       expect ask(ann, 10_000).json_at("posts.0") == notice(1)
     }
 
@@ -198,7 +198,7 @@ fn Team.warn(self) -> Reply {
 }
 
 fn Team.replace_warning(self) {
-  _ = @gita.post("/posts", draft("Upper trail is closed", "urgent", "s", "b", replaces: 1))
+  post_short(@gita, "Upper trail is closed", "urgent", replaces: 1)
   expect_error(ask(@bo, 98), 422, "too_small")
   expect ask(@bo, 98).text_at("message") == "Ask for at least 99 bytes."
   expect_bundle(ask(@bo, 127), [], `{"urgent":[1,1,1],"routine":[0,0,0],"bytes":161,"notices":1}`)
@@ -230,7 +230,7 @@ fn Team.confirm_late(self, old_bundle: Reply) {
 }
 
 fn Team.reply_to_withdrawn(self) {
-  _ = @bo.post("/posts", draft("Seen it", "routine", "s", "b", parent: 1))
+  post_short(@bo, "Seen it", parent: 1)
   expect_bundle(ask(@dev, 323), [@whole(2)], `{"urgent":[0,0,0],"routine":[2,1,1],"bytes":234}`)
 
   at = @dev.get("/posts/1").int_at("posts.0.at")
@@ -271,13 +271,13 @@ fn Team.expire(self) {
 }
 
 fn Team.withdraw_routine(self) {
-  _ = @sita.post("/posts", draft("Rice has come", "routine", "s", "b"))
+  post_short(@sita, "Rice has come")
   bundle = ask(@ann, 1_000)
   expect_bundle(bundle, [@whole(5)])
   confirm(@ann, bundle)
 
   _ = withdraw(@sita, 5)
-  _ = @sita.post("/posts", draft("River is rising", "urgent", "s", "b"))
+  post_short(@sita, "River is rising", "urgent")
   expect_bundle(
     ask(@ann, 222),
     [@whole(6)],
@@ -318,7 +318,7 @@ fn Team.reply_to_it(self, unconfirmed: Reply) {
   for reader in [@bo, @ann] { confirm(reader, ask(reader, 1_000)) }
   expect_bundle(ask(@ann, 1_000, unconfirmed.text_at("id")), [])
 
-  _ = @sita.post("/posts", draft("Who checked it?", "routine", "s", "b", parent: 1))
+  post_short(@sita, "Who checked it?", parent: 1)
   expect_bundle(ask(@ann, 1_000), [@whole(2)])
   thread: List<Text> = [@whole(1).replace(`,"summary":"s","body":"b"`, ""), @whole(2)]
   expect_bundle(ask(@bo, 1_000), thread)

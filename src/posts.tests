@@ -177,7 +177,7 @@ test "a server that's short of memory takes no post from anyone, but still answe
 
     runtime.simulate_memory_shortage(true)
     refusal = ann.post("/posts", draft("One more"))
-    expect refusal.status() == 507 and refusal.text_at("error") == "memory"
+    expect_error(refusal, 507, "memory")
     expect refusal.text_at("message") == "The board is full. Raise STET_MEMORY."
     expect retrying.post("/posts", draft("Hello")).int_at("id") == 1
 
@@ -189,7 +189,7 @@ test "a server that's short of memory takes no post from anyone, but still answe
 test "a reply needs a parent that's already on the board" with scenarios {
   with_server(() => {
     refusal = worker("ann").post("/posts", draft("To myself", parent: 1))
-    expect refusal.status() == 422 and refusal.text_at("error") == "no_parent"
+    expect_error(refusal, 422, "no_parent")
   })
 }
 
@@ -212,7 +212,7 @@ test "replies nest 500 deep" with scenarios {
       expect ann.post("/posts", draft("Yes", parent: parent)).status() == 201
     }
 
-    expect ann.post("/posts", draft("Yes", parent: 501)).text_at("error") == "too_deep"
+    expect_error(ann.post("/posts", draft("Yes", parent: 501)), 422, "too_deep")
     expect ann.post("/posts", draft("No", parent: 500)).status() == 201
   })
 }

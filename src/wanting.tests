@@ -2,7 +2,7 @@
 import tasks
 import server/scenarios { TestClient, kill, start, stored_rows }
 import ./scenes {
-  admin, ask, confirm_bundle, draft, expect_bundle, expect_error, with_server, worker,
+  admin, ask, confirm, draft, expect_bundle, expect_error, post_short, with_server, worker,
 }
 
 // Sita posts, and Bo reads.
@@ -29,7 +29,7 @@ fn rest(id: Int) -> Text { "\{\"id\":{id}{summary_field}{body_field}}" }
 fn Pair.confirm_headlines(self, bytes: Int, ids: [Int]) {
   bundle = ask(@bo, bytes)
   expect bundle.json_at("posts") == "[{ids.map(id => @headline(id)).join(",")}]"
-  expect confirm_bundle(@bo, bundle.text_at("id")).status() == 204
+  confirm(@bo, bundle)
 }
 
 // One worker's story, to the byte. Each part goes on from the one before.
@@ -142,7 +142,7 @@ test "wanting each day's post doesn't hold back an urgent reply under a long thr
       }
 
       parent = if id > 1 { some(id - 1) } else { none }
-      _ = pair.sita.post("/posts", draft(headline, priority, "s", "b", parent))
+      post_short(pair.sita, headline, priority, parent)
     }
 
     var last_bundle: Text? = none, days = List<Text>()

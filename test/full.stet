@@ -4,7 +4,7 @@ import json
 import tasks
 import web
 import ./harness {
-  Draft, BundleRequest, add_member, add_team, ask, fill_board, log_in, start_small_server,
+  Draft, BundleRequest, add_member, add_team, ask, post_until_full, log_in, start_small_server,
 }
 
 // A routine post whose texts have this many Nepali characters.
@@ -55,7 +55,7 @@ fn check_full_board(name: Setting, role: Str, draft: Draft) {
   for reader in ["bo", "cy"] { _ = add_member(ann, reader, "worker") }
   _ = ann.post("/posts", :json(json.encode(Draft { ..draft_of(5, 5, 5), priority: "urgent" })))
   team = add_team(ann, 30)
-  fill_board(ann, role, draft)
+  post_until_full(ann, role, draft)
   check_can_ask_together(team, 2_000, times: 5)
   for bytes in [250, 1_000_000] { check_can_ask_together(team, bytes, times: 1) }
   check_can_read("bo")

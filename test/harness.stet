@@ -84,7 +84,7 @@ fn post_until_refused(author: web.Client, draft: Draft) -> Refusal {
 }
 
 // Adds one author after another. Each sends several posts at once, so that they share a disk sync.
-pub fn fill_board(admin: web.Client, role: Str, draft: Draft) {
+pub fn post_until_full(admin: web.Client, role: Str, draft: Draft) {
   for number in 0..1_000 {
     author = add_member(admin, "author {number}", role)
     if tasks.map_index(8, _ => post_until_refused(author, draft)).has(:no_room) { return }

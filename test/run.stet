@@ -16,7 +16,7 @@ const deepest_post = 501
 const posts_per_author = 23
 
 // Makes the longest posts, in the deepest thread.
-fn fill_board(admin: web.Client) {
+fn post_largest_thread(admin: web.Client) {
   var author = add_member(admin, "a1", "worker")
 
   // The first is the largest request too, since each character is sent as its longest escape.
@@ -62,7 +62,7 @@ fn main() {
   var server = start()
   ann = log_in("ann")
   _ = add_member(ann, "bo", "worker")
-  fill_board(ann)
+  post_largest_thread(ann)
   check_can_want(log_in("bo"))
 
   var bundle = ask(log_in("bo"), BundleRequest { bytes: 2_000, confirm: none })

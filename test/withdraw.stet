@@ -4,7 +4,7 @@ import json
 import tasks
 import web
 import ./harness {
-  Draft, BundleRequest, add_member, add_team, ask, fill_board, log_in, start_small_server,
+  Draft, BundleRequest, add_member, add_team, ask, post_until_full, log_in, start_small_server,
 }
 
 fn status_of(member: web.Client, path: Url, body: Str = "\{}") -> Int? {
@@ -35,7 +35,7 @@ fn main() {
   }
 
   _ = bo.post("/posts", :json(json.encode(routine)))
-  fill_board(ann, "worker", routine)
+  post_until_full(ann, "worker", routine)
   if status_of(ann, "/posts", json.encode(Draft { ..routine, replaces: 1 })) != 507 {
     panic("a full board took a replacement")
   }
