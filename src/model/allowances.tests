@@ -1,47 +1,38 @@
 // Checks a few boards at every allowance. A slip of one byte shows only at one allowance, which a
 // generated history seldom asks for.
 import server/scenarios
-import ../scenes { admin, ask, with_server, withdraw, worker }
-import ./checks { check_bundle }
-import ./phone { Entry, Phone, posts_in }
-import ./session { make_post, mark_withdrawn }
+import ../scenes { with_server }
+import ./session { Session, Texts }
+
+const go = Texts { headline: "Go" }
 
 // The first few headlines take a digit off both a count and the bytes, alone or with their parent.
 test "every allowance keeps the rules as the waiting numbers lose digits" with scenarios {
   set_time_limit(120s)
   parent = each(none, some(1))
   with_server(() => {
-    (ann, reader) = (worker("ann"), worker("reader"))
-    var board: List<Entry> = [make_post(ann, "ann", "routine", ["Lunch", "s", "b"], none)]
-    for _ in 0..10 {
-      board.push(make_post(ann, "ann", "urgent", ["Go", "s", "b"], parent))
-    }
+    var session = Session("worker")
+    session.post(:ann, "routine", Texts { headline: "Lunch" })
+    for _ in 0..10 { session.post(:ann, "urgent", go, parent) }
 
-    for bytes in 91..400 { check_bundle(board, Phone(), ask(reader, bytes), bytes) }
+    for bytes in 91..400 { _ = session.ask_and_check(bytes) }
   })
 }
 
-// Here the first notice takes a digit off their count, and the last takes the count away.
+// The first notice takes a digit off their count, and the last takes the count away.
 test "every allowance keeps the rules as notices run out" with scenarios {
   set_time_limit(120s)
   urgent_count = each(0, 5, 10)
   with_server(() => {
-    (sita, reader) = (admin(), worker("reader"))
-    var board = List<Entry>(), phone = Phone()
-    for at in 0..10 {
-      priority = if at < urgent_count { "urgent" } else { "routine" }
-      board.push(make_post(reader, "reader", priority, ["Go", "s", "b"], none))
+    var session = Session("worker")
+    for id in 1..=10 {
+      session.post(:reader, if id <= urgent_count { "urgent" } else { "routine" }, go)
     }
 
-    phone.keep(board)
-    board.push(make_post(sita, "sita", "urgent", ["Stay", "s", "b"], none, replaces: 3))
-    mark_withdrawn(edit board[2], edit phone, false, 11)
-    for edit post in board[..10] {
-      _ = withdraw(sita, post.id)
-      mark_withdrawn(edit post, edit phone, false, none)
-    }
+    session.post(:sita, "urgent", Texts { headline: "Stay" }, replaces: 3)
+    for id in 1..=10 { session.withdraw(:sita, id) }
 
-    for bytes in 100..500 { check_bundle(board, phone, ask(reader, bytes), bytes) }
+    for bytes in 100..500 { _ = session.ask_and_check(bytes) }
   })
 }
 
@@ -50,30 +41,14 @@ test "every allowance keeps the rules when posts are wanted" with scenarios {
   set_time_limit(120s)
   want = each([4, 5, 2], [2, 5, 4])
   with_server(() => {
-    (sita, reader) = (admin(), worker("reader"))
-    var board = List<Entry>(), phone = Phone()
-    for priority in ["urgent", "routine"] {
-      board.push(make_post(reader, "reader", priority, ["Go", "s", "b"], none))
-    }
+    var session = Session("worker")
+    for priority in ["urgent", "routine"] { session.post(:reader, priority, go) }
+    stay = Texts { headline: "Stay", summary: "In short.", body: "At length." }
+    for parent in [none, some(3)] { session.post(:sita, "routine", stay, parent) }
+    for _ in 0..2 { session.post(:sita, "urgent", stay) }
+    for id in 1..=3 { session.withdraw(:sita, id) }
 
-    phone.keep(board)
-    for (priority, parent) in [
-      ("routine", none),
-      ("routine", some(3)),
-      ("urgent", none),
-      ("urgent", none),
-    ] {
-      board.push(make_post(sita, "sita", priority, ["Stay", "In short.", "At length."], parent))
-    }
-
-    for edit post in board[..3] {
-      _ = withdraw(sita, post.id)
-      mark_withdrawn(edit post, edit phone, false, none)
-    }
-
-    for bytes in 100..620 {
-      check_bundle(board, phone, ask(reader, bytes, want: want), bytes, want)
-    }
+    for bytes in 100..620 { _ = session.ask_and_check(bytes, want: want) }
   })
 }
 
@@ -82,26 +57,19 @@ test "every allowance keeps the rules when posts are wanted" with scenarios {
 test "every allowance keeps the rules when a notice and its headline are both waiting"
     with scenarios {
   set_time_limit(120s)
-  (priority, want) = each(("urgent", [6]), ("routine", [2]), ("routine", [4]))
+  (first_priority, want) = each(("urgent", [6]), ("routine", [2]), ("routine", [4]))
   with_server(() => {
-    (sita, reader) = (admin(), worker("reader"))
-    var board = List<Entry>(), phone = Phone()
-    for each_priority in [priority, "routine", "urgent", "routine"] {
-      board.push(make_post(sita, "sita", each_priority, ["Go", "s", "b"], none))
+    var session = Session("worker")
+    for priority in [first_priority, "routine", "urgent", "routine"] {
+      session.post(:sita, priority, go)
     }
 
-    phone.note_sent(posts_in(ask(reader, 1_000)))
-    for edit post in board {
-      _ = withdraw(sita, post.id)
-      mark_withdrawn(edit post, edit phone, false, none)
+    _ = session.ask_and_check(1_000)
+    for id in 1..=4 { session.withdraw(:sita, id) }
+    for (parent, priority) in [(1, "urgent"), (2, "routine"), (3, "routine")] {
+      session.post(:sita, priority, Texts { headline: "Why?" }, parent)
     }
 
-    for (parent, reply_priority) in [(1, "urgent"), (2, "routine"), (3, "routine")] {
-      board.push(make_post(sita, "sita", reply_priority, ["Why?", "s", "b"], parent))
-    }
-
-    for bytes in 100..750 {
-      check_bundle(board, phone, ask(reader, bytes, want: want), bytes, want)
-    }
+    for bytes in 100..750 { _ = session.ask_and_check(bytes, want: want) }
   })
 }
