@@ -183,6 +183,7 @@ fn Plan.add_wanted(edit self, posts: [Candidate], wanted: [Size]) {
       }
     }
 
+    // Each wanted post so far has had all that it could in its turn.
     invariant every rival: List<Holding> {
       if (old self).can_become(rival, posts) {
         serves_wanted_first(wanted, place, @holdings, rival)
