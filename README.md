@@ -1,22 +1,26 @@
 # Catch Up in Few Bytes
 
-A message board for a field team that may get one minute of signal a day. A reader says how many
-bytes they can take, and gets the most useful unread text that fits, with a count of what's waiting.
+This is an HTTP message board for a field team that may get one minute of signal a day. Each post is
+urgent or routine, and has a headline, a summary and a body. A reader says how many bytes they can
+take, and gets a *bundle* of the most useful unread text that fits, with a count of what's still
+waiting. That text is offered again until they confirm that it arrived.
+
+The board makes three promises, and each is [proved](#whats-proved-and-whats-tested) for every board
+and every size of bundle:
+
+1. **A bundle never exceeds the number of bytes that was asked for.**
+2. **A reply never arrives in a bundle without its parent's headline,** unless the reader already has it.
+3. **No routine text is included while an urgent headline that would fit is left waiting.**
 
 ## Running it
+
+Build the server and start it. The two settings add the first member, who is an admin.
 
     stet build
     ADMIN_NAME=sita ADMIN_PASSWORD='a long password' tmp/main
 
-That adds the first member. `HOST` (127.0.0.1), `PORT` (8080) and `DATA` (the folder `data`) say
-where it listens and saves. The board can take half of `STET_MEMORY`, which is the machine's memory
-unless you set it. [Memory](#memory) says how much to allow. Back `DATA` up before you upgrade, since
-an older build won't open it again.
-
-In the field, put it behind a TLS proxy that sends `X-Forwarded-For`. Set `HOSTS` to its public name,
-and `STET_BEHIND_PROXY=https`, or a stranger's wrong passwords will hold up everyone's logins.
-
-Sita adds a worker and posts a warning, and the worker asks for 300 bytes:
+Then run this in another terminal. Sita adds a worker and posts a warning, and the worker asks for 300
+bytes.
 
     api=127.0.0.1:8080
     field() { sed "s/.*\"$1\":\"\([^\"]*\)\".*/\1/"; }
@@ -30,7 +34,7 @@ Sita adds a worker and posts a warning, and the worker asks for 300 bytes:
     bikash=$(curl -s $api/login --json '{"name":"bikash","password":"up in the hills"}' | field token)
     curl -s $api/bundles --oauth2-bearer $bikash --json '{"bytes":300}'
 
-The body doesn't fit, so he gets this, without the line breaks:
+The body doesn't fit, so he gets this bundle. Yours will be on one line, and have its own time in `at`.
 
     {"posts":[{"id":1,"priority":"urgent","from":"sita","at":1799354400,
       "headline":"Bridge is out at Dobhan","summary":"Take the upper trail."}],
@@ -40,17 +44,67 @@ Once his phone has saved it, one request confirms it and fetches the next:
 
     curl -s $api/bundles --oauth2-bearer $bikash --json '{"bytes":300,"confirm":"X5pBsxzH"}'
 
+### In the field
+
+`HOST` (127.0.0.1), `PORT` (8080) and `DATA` (the folder `data`) say where the server listens and saves.
+The board can take half of `STET_MEMORY`, which is the machine's memory unless you set it.
+[Memory](#memory) says how much to allow. Back `DATA` up before you upgrade, since an older build may
+not open it again.
+
+Put the server behind a TLS proxy that sends `X-Forwarded-For`. Set `HOSTS` to its public name, and
+`STET_BEHIND_PROXY=https`, or a stranger's wrong passwords will hold up everyone's logins.
+
+## Posts, and how they end
+
+A post can reply to another, which is its `parent`. A reader *has* the posts that they wrote, and what
+was in the bundles that they confirmed. They can also *fetch* a whole post by its id, which marks
+nothing as read.
+
+A post is *current* until it's withdrawn or expires. Then it has *ended*. It keeps its text and can
+still be replied to, and its replies stay current.
+
+- **Its author, a coordinator or an admin can withdraw it,** or post another that `replaces` it. Others
+  get 403 `forbidden`. A withdrawal is for good. A second one succeeds, but the first stands.
+- **It expires at the second that `expires` gave,** which can be up to 366 days ahead (or else 422
+  `bad_expiry`). That time comes with the headline, and the phone has to check it, since nothing is
+  sent when it passes.
+- **Expiry goes only by the server's clock when a bundle is packed.** So setting that clock back can
+  make an expired post current again.
+- **Its text is no longer sent in bundles, or counted as waiting.** The exception is its headline,
+  while the reader needs that above a current post whose headline they lack. It's then packed and
+  counted as routine, though it shows its own `priority`.
+- **A withdrawn post's headline always comes with its *marks*.** Those are `"withdrawn":true`, and
+  `"replaced_by":N` if it was withdrawn by being replaced.
+
+### Notices
+
+A *notice* tells a reader that a post was withdrawn. It's an entry in a bundle that has just the post's
+id and marks, like `{"id":1,"withdrawn":true,"replaced_by":2}`.
+
+- **A reader is owed one if they wrote the post, or were ever sent its headline without the marks,**
+  unless they withdrew it. Any bundle or fetch counts, confirmed or not, so a phone may get the notice
+  of a post that it never saved.
+- **A notice isn't the headline.** If a current reply needs that, it still comes, in the same entry
+  when both come together.
+- **Two kinds of sending earn no notice.** One is a fetch when nothing can be saved, as on a full
+  disk, which still answers. The other is what an older build sent without recording it. Such a bundle
+  earns its notices only once it's confirmed, and such a fetch never does.
+
 ## Bundles
 
+- `bytes` is the reader's *allowance*, and limits the response's body. Leave about 200 more for HTTP's
+  headers. 250 bytes can always say what's waiting, and 1,700 can carry any one headline. An allowance
+  that can't say what's waiting gets 422 `too_small`.
 - `posts` has only the parts that the reader lacks, so merge them by `id`. A parent comes before its
   replies. `parent`, `priority`, `from`, `at` and `expires` (Unix seconds) come with the headline.
 - `waiting` counts the `[headlines, summaries, bodies]` of each priority that remain after this
   bundle, and the bytes that they would take in `posts`, with a comma for each post. If any
   notices remain, it also has `"notices":N`, and its `bytes` includes them. A post's notice and its
   headline are each counted, but their entry's bytes only once.
-- `bytes` limits the response's body. Leave about 200 more for HTTP's headers. 250 bytes can always
-  say what's waiting, and 1,700 can carry any one headline.
-- Until a bundle is confirmed, its text and notices stay unread and are offered again.
+- Until a bundle is confirmed, its text and notices stay unread and are offered again. A reader can
+  confirm any of their last 20 unconfirmed bundles, in any order, and repeat any of their last 20
+  confirmations. Any other id gets 404 `no_bundle`. Ask again without it, and nothing is lost.
+- A request that's refused saves nothing, not even its `confirm`.
 
 A bundle is filled in this order. Each step but the fifth takes the newest post first, and each skips
 what doesn't fit.
@@ -64,7 +118,7 @@ what doesn't fit.
 7. Notices of routine posts.
 8. Routine headlines, then summaries, then bodies.
 
-## Asking for posts
+### Asking for posts
 
 To get the rest of a post sooner, name it in `want`, as in `{"bytes":600,"want":[12,7]}`. That's for
 this request alone. Any `confirm` takes effect first.
@@ -72,36 +126,10 @@ this request alone. Any `confirm` takes effect first.
 - **Each gets all that fits before the next gets any:** its headline with any missing ones above it,
   then its summary, then its body. A text that doesn't fit waits, and the next post is tried.
 - **Notices of urgent posts, urgent headlines and the starts of their threads still come first,** just
-  as they would without `want`.
+  as they would without `want`. So a wanted urgent post doesn't go ahead of other urgent headlines.
 - **A repeated id changes nothing,** and nor does a post that the reader has whole. Of a post that has
-  ended, wanting it brings only a headline that a current reply needs.
-- **More than 20 ids, or an id below 1, gets 400,** and an unknown post gets 422 `no_post`. A refused
-  request saves nothing, not even its `confirm`.
-
-## Ending a post
-
-A post is current until it's withdrawn or expires. Then it has ended. It keeps its text and can still
-be replied to, and its replies stay current.
-
-- **Its author, a coordinator or an admin can withdraw it,** or post another that `replaces` it. Others
-  get 403 `forbidden`. A withdrawal is for good. Another succeeds, but the first stands.
-- **It expires at the second that `expires` gave,** which can be up to 366 days ahead (or else 422
-  `bad_expiry`). That comes with the headline, so there's no notice, and the phone has to check it.
-- **Expiry goes only by the server's clock when a bundle is packed.** So setting that clock back can
-  make an expired post current again.
-- **Its text is no longer sent in bundles, or counted as waiting.** The exception is its headline,
-  while the reader needs that above a current post whose headline they lack. It's then packed and
-  counted as routine, though it shows its own `priority`.
-- **A withdrawn post's headline comes with its marks:** `"withdrawn":true`, and `"replaced_by":N` if
-  it was withdrawn by being replaced.
-- **A reader who wrote it, or was ever sent its headline without the marks, is sent a notice,** unless
-  they withdrew it. Any bundle or fetch counts, confirmed or not. A notice is an entry in `posts` like
-  `{"id":1,"withdrawn":true,"replaced_by":2}`, so a phone may get one for a post that it never saved.
-- **A notice isn't the headline.** If a current reply needs that, it still comes, in the same entry
-  when both come together.
-- **Two kinds of sending earn no notice.** One is a fetch when nothing can be saved, as on a full
-  disk, which still answers. The other is what a build that didn't record its sending had sent. Such a
-  bundle earns its notices only once it's confirmed, and such a fetch never does.
+  ended, wanting it brings only a headline that a current reply needs, and doesn't hurry its notice.
+- **More than 20 ids, or an id below 1, gets 400,** and an unknown post gets 422 `no_post`.
 
 ## Routes
 
@@ -113,7 +141,7 @@ Bodies are JSON. All routes but `/login` and `/healthz` need `Authorization: Bea
 | `POST /posts/:id/withdraw` | | Withdraws a post, even on a full board. It's safe to retry. |
 | `POST /bundles` | `bytes` (up to 1,000,000), and optionally `confirm` and `want` (up to 20 post ids) | Returns a bundle. It's safe to retry. |
 | `POST /bundles/:id/confirm` | | Marks a bundle as received. It's safe to retry. |
-| `GET /posts/:id` | | Returns a whole post, even one that has ended, with any marks and the missing headlines above it, with no limit on size. It marks nothing as read, but earns the notices of what it brings. |
+| `GET /posts/:id` | | Returns a whole post, even one that has ended, with any marks and the missing headlines above it. It has no limit on size. It marks nothing as read, but earns the notices of all that it brings. |
 | `POST /login` | `name`, `password` | Returns a `token`. |
 | `POST /logout` | | Ends the session. |
 | `PUT /me/password` | `old_password`, `password` | Ends the caller's sessions, and returns a new `token`. |
@@ -121,13 +149,25 @@ Bodies are JSON. All routes but `/login` and `/healthz` need `Authorization: Bea
 | `POST /members` | `name`, `password`, `role` (`worker`, `coordinator` or `admin`) | Adds a member. |
 | `PUT /members/:id/password` | `password` | Resets a password, and ends that member's sessions. |
 | `DELETE /members/:id` | | Removes a member. |
+| `GET /healthz` | | Says `ok` while the server is running. |
 
-Only coordinators and admins can use `/members`. A headline can have 200 characters, a summary 1,000
-and a body 20,000. An error looks like `{"error":"too_small","message":"Ask for at least 85 bytes."}`.
+Only coordinators and admins, who are the *staff*, can use `/members`. An error looks like
+`{"error":"too_small","message":"Ask for at least 85 bytes."}`.
 
-In any 24 hours, a member can make 1,000 posts and post 2,000,000 bytes. That counts headlines,
-summaries and bodies as a bundle writes them, without their enclosing quotes, whether or not they've
-ended. A post that would go over gets 429 `too_many`, and saves nothing.
+## Limits
+
+- A headline can have 200 characters, a summary 1,000 and a body 20,000.
+- In any 24 hours, a member can make 1,000 posts and post 2,000,000 bytes. That counts headlines,
+  summaries and bodies as a bundle writes them, without their enclosing quotes, whether or not they've
+  ended. A post that would go over gets 429 `too_many`, and saves nothing.
+- A daily limit's 429 says `Retry-After: 1`, however long the limit has left.
+- A member has 20 sessions at most, so a 21st login ends one of the others.
+- A fetch goes up a thread only as far as the first headline that the reader has.
+- `replaced_by` can name a post that was itself replaced. Fetch that post to find the next.
+- A full board holds fewer posts if they have idempotency keys.
+- `/healthz` says `ok` even when nothing can be saved.
+- Restore a backup only with the server stopped. Post ids made since the backup are then used again,
+  and members removed since can get back in.
 
 ## Who may manage whom
 
@@ -190,26 +230,34 @@ A bundle can still get 500 or 503 in these cases. Its posts stay unread, so it's
   board filled.
 - **A 32 MB server.** Once its board is full, it can't be relied on even for small bundles.
 - **A very large crowd.** A full 128 MB board serves about 150 requests at once, and more may get 503.
-  So does any request that has waited 30 seconds for its turn.
+  Any request that has waited 30 seconds for its turn gets 503 `busy`.
 
 ## What's proved, and what's tested
 
-Here a reader *has* the posts that they wrote, and what was in the bundles that they confirmed. They
-were *sent* the posts that the server has recorded as sent to them without marks, confirmed or not.
+`stet prove --thorough` checks the proofs, and `stet test --thorough --scripts` runs the tests.
 
-**Proved of each bundle,** for any board, reader, allowance and `want` (`pack` in src/bundle.stet):
+### The three promises
 
-- Its JSON is never larger than the allowance. An allowance is refused as too small only if no bundle
-  at all would fit, and 250 bytes is always enough.
-- A reply that's new to the reader comes with its parent's headline, unless they have that.
+These are proved of `pack` in src/bundle.stet, for any board, reader, allowance and `want`.
+
+1. A bundle's whole JSON, including its `waiting`, is never larger than the allowance.
+2. A reply that's new to the reader comes with its parent's headline, unless they have that.
+3. An urgent headline waits only if it won't fit, with the headlines that it needs above it, beside the
+   bundle's notices of urgent posts, its urgent headlines and the headlines that those need. A routine
+   parent can keep out only an urgent reply that needs a routine headline too.
+
+### What else is proved
+
+**Of each bundle,** whose bytes src/wire.stet spells out:
+
+- An allowance is refused as too small only if no bundle at all would fit, and 250 bytes is always
+  enough.
 - It has no summary or body of an ended post. It has the headline only if a current reply needs that,
   and then with any marks and expiry.
 - Notices of urgent posts come first. One waits only if it won't fit beside the others that were sent.
-- Urgent headlines come next. One waits only if it won't fit, with the headlines that it needs above
-  it, beside those notices and the urgent headlines that were sent. A routine parent can keep out only
-  an urgent reply that needs a routine headline too.
-- The threads above urgent replies come next. A headline there waits only if it won't fit, with those
-  above it, beside those notices, those urgent headlines and what was sent of those threads.
+- The threads above urgent replies come after the urgent headlines. A headline there waits only if it
+  won't fit, with those above it, beside those notices, those urgent headlines and what was sent of
+  those threads.
 - Wanted posts come next, in the order given. Each gets all the text that fits beside all of the above
   and the wanted posts before it. Leaving out the summaries and bodies of posts that weren't wanted
   would let in no more of one that was.
@@ -219,32 +267,31 @@ were *sent* the posts that the server has recorded as sent to them without marks
 - `waiting` has the true counts and bytes of what the reader would still be owed. So each notice
   that they're owed is either in the bundle or counted there.
 
-To fit, a bundle's whole JSON has to, including its `waiting`. src/wire.stet spells out those bytes.
-
-**Proved of confirmations,** for the bundles that the server still remembers (src/reader.stet and
+**Of confirmations,** for the bundles that the server still remembers (src/reader.stet and
 src/proofs/reader.stet):
 
 - Offering a bundle marks nothing as read. Confirming it marks just what it had, and takes nothing back.
+  Once a reader has a withdrawn post's headline and marks, they count as having all of it.
 - If an id is offered twice, or again after it was confirmed, confirming it marks only what the
   reader was sent.
 
 That it remembers a reader's last 20 unconfirmed bundles and last 20 confirmations is only tested. An
 older id is told from a new one only by being a 48-bit hash of its bundle.
 
-**Proved of the routes:**
+**Of the routes:**
 
 - `POST /bundles` packs from the whole board, its saved withdrawals and expiries, and what the caller
   has and was sent. It uses just this request's `bytes`, `want` and `confirm`. The bundle that it saves
   as offered is the one that it puts in the response, and it records as sent just the posts that are in
   it without marks (src/bundles.stet). That a fetch records its posts is only tested.
-- Of those who have a withdrawn post or were sent it, only the member who withdrew it is spared the
-  notice. The others are owed it until they confirm a bundle that has its marks.
+- Of those who have a withdrawn post or are recorded as sent it, only the member who withdrew it is
+  spared the notice. The others are owed it until they confirm a bundle that has its marks.
 - A post that isn't withdrawn is packed as current just when the bundle's time is before any expiry.
   That this time is the clock's is only tested.
 - Every route but `/login` and `/healthz` needs a signed-in caller (src/main.stet).
 
-**Proved of every change to the data** (`State.rules` in src/state.stet). All but the last are also
-checked on every write.
+**Of every change to the data** (src/state_rules.stet), where all but the last are also checked on
+every write:
 
 - A post is never changed or removed. Posts are numbered without gaps, and a reply comes after its
   parent.
@@ -260,11 +307,15 @@ The proofs take the store and HTTP libraries at their word, and assume that the 
 was written only by this program. They say nothing of a request that panics or runs out of time or
 memory.
 
-**Checked at run time only:** the limits on texts, allowances, wanted posts, posts and bytes a day, and
-depth of replies, that a reader has a notice only of a withdrawn post, and that only an admin adds
-staff, and none who outrank them (`State.rules`).
+### What's only checked as it runs
 
-**Only tested:**
+The server checks the limits on texts, allowances, wanted posts, posts and bytes a day, and the depth
+of replies. It also checks that a reader has a notice only of a withdrawn post, and that only an admin
+adds staff, and none who outrank them. None of that is proved.
+
+### What's only tested
+
+Tests, and no proofs, check these things:
 
 - That the bytes in src/wire.stet are valid JSON, and that a post's text reads back as it was written.
 - Which of the bundles that meet the rules is chosen: the order in steps 6 to 8, and newest first.
