@@ -1,7 +1,9 @@
 import runtime
 import tasks
 import server/scenarios { anonymous, day, kill, move_clock, start, stored_rows, wait }
-import ./scenes { add_member, admin, draft, expect_error, log_in_as, with_server, worker }
+import ./scenes {
+  add_member, admin, draft, expect_error, log_in_as, post_short, with_server, worker,
+}
 
 test "only a member can post" with scenarios {
   with_server(() => {
@@ -183,6 +185,22 @@ test "a server that's short of memory takes no post from anyone, but still answe
 
     runtime.simulate_memory_shortage(false)
     expect ann.post("/posts", draft("One more")).int_at("id") == 2
+  })
+}
+
+test "a post that has several faults gets the error of the first check" with scenarios {
+  with_server(() => {
+    bo = worker("bo")
+    post_short(admin(), "Hello")
+    expect_error(bo.post("/posts", draft("No", replaces: 1)), 403, "forbidden")
+    expect_error(bo.post("/posts", draft("No", replaces: 1, expires: 0)), 422, "bad_expiry")
+    worst = draft("No", body: "प".repeat(20_000), parent: 99, replaces: 1, expires: 0)
+    expect_error(bo.post("/posts", worst), 422, "no_parent")
+
+    for _ in 0..31 { expect bo.post("/posts", longest_draft()).status() == 201 }
+    expect_error(bo.post("/posts", worst), 429, "too_many")
+    runtime.simulate_memory_shortage(true)
+    expect_error(bo.post("/posts", worst), 507, "memory")
   })
 }
 

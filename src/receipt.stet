@@ -39,6 +39,7 @@ pub fn Receipt.covers(self, other: Receipt) -> Bool {
   @plus(other) == self
 }
 
+// A sum of receipts is the least one that covers both. This is proved, and needs no caller.
 pub proof fn plus_adds_nothing_else(first: Receipt, second: Receipt, more: Receipt) {
   claim more.covers(first.plus(second)) == (more.covers(first) and more.covers(second))
 }
